@@ -1,0 +1,23 @@
+# Notes
+
+## Open questions about the spec
+- **What if the network breaks a limit before any application?** Nothing is approved, even on a
+  street far from the trouble, and even if new solar would cure it.
+- **Are the phases balanced?** The model assumes so. Single-phase roofs that crowd onto one phase
+  raise its voltage by more than this program reports.
+- **What is a street's room?** Here it is the most that one more application could have at *any*
+  node of the street, so the weakest node sets it. Streets share equipment, so rooms don't add up.
+- **May an application get part of what it asked for?** Yes, and that part is then held for it.
+- **Must there be a whole year of hours?** No. The hours that are given are the ones modeled, and
+  the report warns if they are fewer than 8,760.
+
+## Rules that must always hold
+1. With all the approved solar built, nobody's voltage is out of range and no line or transformer
+   is overloaded, in any modeled hour.
+2. An hour whose voltages don't converge never counts as a pass.
+3. A later application never takes anything from an earlier approval.
+4. An approval is a whole number of kilowatts, and never more than was asked for.
+5. Nobody is cut back without cause: one more kilowatt would break a limit, in the hour and at the
+   equipment that the report names.
+6. The room that is reported for a street can really be had, at any node of that street.
+7. A mistake in the input is refused with its place, and never guessed around.
