@@ -1,0 +1,75 @@
+// Reads the CSV files of a study, and says where they are wrong.
+import csv
+
+// A mistake in the input. `line` is none if no single line is at fault.
+pub data Mistake { file: Text, line: Int?, message: Text }
+
+pub Mistake is Shown {
+  fn text(self) -> Text {
+    if @line is some(line) { "{@file}:{line}: {@message}" } else { "{@file}: {@message}" }
+  }
+}
+
+// These ranges are far beyond any real network's. They keep out infinities and NaN, and keep the
+// conversion to per-unit values from overflowing.
+pub type Signed = F64 where -1e9 <= it <= 1e9, "must be from -1e9 to 1e9"
+pub type NotNegative = F64 where 0.0 <= it <= 1e9, "must be from 0 to 1e9"
+pub type Positive = F64 where 1e-9 <= it <= 1e9, "must be from 1e-9 to 1e9"
+
+// The range catches volts or a percentage that was given in place of a ratio.
+pub type PerUnit = F64 where 0.5 <= it <= 1.5, "must be a ratio from 0.5 to 1.5"
+
+pub type Name = Text where not it.is_blank(), "can't be blank"
+
+pub data Place { file: Text, line: Int }
+
+pub fn Place.mistake(self, message: Str) -> Mistake {
+  Mistake { file: @file, line: @line, message }
+}
+
+// Calls `handle` on each row below the header, which has to have all of `columns`. Returns the
+// header's names.
+pub fn each_row(
+  file: Str,
+  text: Str,
+  columns: [Text],
+  handle: fn(Place, csv.Reader) fails Mistake,
+) -> List<Text> {
+  var reader = csv.named_reader(text, ',') catch e { fail syntax_mistake(file, e) }
+  reader.rename_columns(name => name.trim()) catch e { fail syntax_mistake(file, e) }
+  if columns.first_where(column => not reader.names.has(column)) is some(missing) {
+    fail Mistake { file, line: none, message: "there is no column called {missing}" }
+  }
+
+  while (reader.next() catch e { fail syntax_mistake(file, e) }) {
+    handle(Place { file, line: reader.line }, reader)
+  }
+
+  reader.names
+}
+
+fn syntax_mistake(file: Str, error: csv.ParseError) -> Mistake {
+  Mistake { file, line: error.line, message: "{error.kind.message()}" }
+}
+
+pub fn decode_row<T: csv.Csv + Owned>(place: Place, row: csv.Reader) -> T {
+  row.decode<T>(csv.RecordOptions { trim_cells: true }) catch e {
+    fail place.mistake("{e.column}: {e.message}")
+  }
+}
+
+// Returns every row of a file whose columns are the fields of `T`. Other columns are ignored.
+pub fn records<T: csv.Csv + Owned>(file: Str, text: Str) -> List<(Place, T)> {
+  var found = List<(Place, T)>()
+  _ = each_row(file, text, csv.column_names<T>(), (place, row) => {
+    found.push((place, decode_row<T>(place, row)))
+  })
+
+  found
+}
+
+// Adds a name to those that have been seen, and fails if it's there already.
+pub fn add_new_name(edit seen: Set<Text>, name: Str, place: Place) {
+  if seen.has(name) { fail place.mistake("{name} is listed twice") }
+  seen.add(name)
+}
