@@ -1,0 +1,65 @@
+const four_nodes = "far,0.4,Elm\nsub,11,\nnear,0.4,Elm\nshop,0.4,Oak"
+const two_lines = "L1,near,far,0.16,0.08,100\nL2,near,shop,0,0,100"
+const one_transformer = "T1,sub,near,200,1,4,1.025"
+
+fn grid_of(nodes: Str, lines: Str, transformers: Str) -> Grid {
+  Grid.read(
+    "node,kv,street\n{nodes}",
+    "line,from,to,r_ohms,x_ohms,amps\n{lines}",
+    "transformer,from,to,kva,r_percent,x_percent,tap\n{transformers}",
+  )
+}
+
+test "nodes are put in order from the substation, and streets stay in the file's order" {
+  grid = grid_of(four_nodes, two_lines, one_transformer)
+  expect grid.nodes.map(node => node.name) == ["sub", "near", "far", "shop"]
+  expect grid.nodes[1..].map(node => node.equipment) == ["transformer T1", "line L1", "line L2"]
+  expect grid.branches.map(branch => branch.parent) == [0, 1, 1]
+  expect grid.streets == [Street { name: "Elm", nodes: [2, 1] }, Street { name: "Oak", nodes: [3] }]
+}
+
+test "ohms, amps and percentages become per-unit values" {
+  [transformer, line, _] =
+    grid_of(four_nodes, two_lines, one_transformer).branches else panic("there are three branches")
+  expect transformer
+    == Branch { parent: 0, ratio: 1.025, resistance: 0.00005, reactance: 0.0002, rating: 200.0 }
+  expect line.ratio == 1.0
+  expect (line.resistance - 0.001).abs() < 1e-12 and (line.reactance - 0.0005).abs() < 1e-12
+  expect (line.rating - 69.282).abs() < 0.001
+}
+
+fn mistake_with(extra_nodes: Str, extra_lines: Str) -> Text {
+  _ = grid_of(
+    "{four_nodes}\n{extra_nodes}",
+    "{two_lines}\n{extra_lines}",
+    one_transformer,
+  ) catch e {
+    return "{e}"
+  }
+
+  "none"
+}
+
+test mistake_with {
+  "far,0.4,", ""                             => "nodes.csv:6: far is listed twice"
+  "a,0.4,", ""                               => "nodes.csv:6: a has no path from sub"
+  "a,0.4,", "L1,far,a,1,1,1"                 => "lines.csv:4: L1 is listed twice"
+  "a,0.4,", "L3,a,a,1,1,1"                   => "nodes.csv:6: a has no path from sub"
+  "a,1,\nb,1,", "L3,a,b,1,1,1\nL4,b,a,1,1,1" => "nodes.csv:6: a has no path from sub"
+  "a,1,", "L3,far,a,1,1,1"                   => "lines.csv:4: far and a differ in kv, so they need a transformer"
+  "", "L3,far,a,1,1,1"                       => "lines.csv:4: a isn't in nodes.csv"
+  "", "L3,far,shop,1,1,1"                    => "lines.csv:4: shop is already fed by line L2"
+  "", "L3,far,near,1,1,1"                    => "transformers.csv:2: near is already fed by line L3"
+}
+
+test "there has to be a substation, on no street" {
+  expect grid_of(each("", "a,1,"), "", "") fails Mistake { file: "nodes.csv", line: none, .. }
+  expect grid_of("a,1,Elm\nb,1,", "L1,a,b,1,1,1", "") fails Mistake { line: some(2), .. }
+}
+
+test "anything but the substation can be connected to" {
+  grid = grid_of(four_nodes, two_lines, one_transformer)
+  place = Place { file: "loads.csv", line: 2 }
+  expect grid.connection("far", place) == 2
+  expect grid.connection(each("sub", "nowhere"), place) fails Mistake { file: "loads.csv", .. }
+}
