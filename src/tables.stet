@@ -27,14 +27,13 @@ pub fn Place.mistake(self, message: Str) -> Mistake {
   Mistake { file: @file, line: @line, message }
 }
 
-// Calls `handle` on each row below the header, which has to have all of `columns`. Returns the
-// header's names.
+// Calls `handle` on each row below the header, which has to have all of `columns`.
 pub fn each_row(
   file: Str,
   text: Str,
   columns: [Text],
   handle: fn(Place, csv.Reader) fails Mistake,
-) -> List<Text> {
+) {
   var reader = csv.named_reader(text, ',') catch e { fail syntax_mistake(file, e) }
   reader.rename_columns(name => name.trim()) catch e { fail syntax_mistake(file, e) }
   if columns.first_where(column => not reader.names.has(column)) is some(missing) {
@@ -44,8 +43,6 @@ pub fn each_row(
   while (reader.next() catch e { fail syntax_mistake(file, e) }) {
     handle(Place { file, line: reader.line }, reader)
   }
-
-  reader.names
 }
 
 fn syntax_mistake(file: Str, error: csv.ParseError) -> Mistake {
@@ -61,7 +58,7 @@ pub fn decode_row<T: csv.Csv + Owned>(place: Place, row: csv.Reader) -> T {
 // Returns every row of a file whose columns are the fields of `T`. Other columns are ignored.
 pub fn records<T: csv.Csv + Owned>(file: Str, text: Str) -> List<(Place, T)> {
   var found = List<(Place, T)>()
-  _ = each_row(file, text, csv.column_names<T>(), (place, row) => {
+  each_row(file, text, csv.column_names<T>(), (place, row) => {
     found.push((place, decode_row<T>(place, row)))
   })
 

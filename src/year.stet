@@ -1,0 +1,100 @@
+// The hours that are modeled: sunshine, the substation's voltage and the loads.
+import arrays
+import csv
+import ./grid { Grid, NodeId }
+import ./tables { Mistake, Name, NotNegative, PerUnit, Place, Signed }
+
+// How many hours are solved side by side. Eight F64s fill an AVX-512 register, or two of AVX2's.
+pub const lanes = 8
+
+// One number for each lane.
+pub type Row = [F64; lanes]
+
+// A position in `Year.hours`.
+pub type HourId = Size
+
+// In each hour, a load draws its kW and kvar times that hour's value of its shape.
+pub data Load { node: NodeId, kw: F64, kvar: F64, shape: Size }
+
+// `sun` is the kW that each approved kW produces, and `source` is the substation's voltage.
+pub data Hour { label: Text, sun: F64, source: F64, shapes: List<F64> }
+
+pub data Year { loads: List<Load>, hours: List<Hour> }
+
+// Hours that are solved together, one in each lane.
+pub data Block { hours: [HourId; lanes], sun: Row, source: Row, shapes: List<Row> }
+
+data LoadRow { node: Name, kw: Signed, kvar: Signed, shape: Name }
+LoadRow is csv.Csv
+
+data HourRow { hour: Name, sun: NotNegative, source_pu: PerUnit }
+HourRow is csv.Csv
+
+// Reads the contents of loads.csv and hours.csv.
+pub fn Year.read(network: Grid, loads_text: Str, hours_text: Str) -> Year {
+  var loads = List<Load>(), shapes = Map<Text, Size>()
+  for (place, row) in tables.records<LoadRow>("loads.csv", loads_text) {
+    node = network.connection(row.node, place)
+    next_shape = shapes.size
+    shape = shapes.get_or_insert(row.shape, next_shape)
+    loads.push(Load { node, kw: row.kw, kvar: row.kvar, shape })
+  }
+
+  Year { loads, hours: read_hours(hours_text, shapes.keys()) }
+}
+
+fn read_hours(text: Str, shapes: [Text]) -> List<Hour> {
+  var hours = List<Hour>(), labels = Set<Text>(), columns = List<Int>()
+  tables.each_row("hours.csv", text, csv.column_names<HourRow>() + shapes, (place, reader) => {
+    // Metered loads can have thousands of shapes, so their columns are only looked for once.
+    if hours.is_empty() {
+      columns = shapes.map(shape => reader.names.find(shape) else panic("each_row checked it"))
+    }
+
+    row = tables.decode_row<HourRow>(place, reader)
+    tables.add_new_name(edit labels, row.hour, place)
+    values = columns.map(column => shape_value(reader.row[column], reader.names[column], place))
+    hours.push(Hour { label: row.hour, sun: row.sun, source: row.source_pu, shapes: values })
+  })
+
+  // Any amount of solar would pass a study that has no sunshine.
+  if not hours.any(hour => hour.sun > 0.0) {
+    fail Mistake { file: "hours.csv", line: none, message: "no hour has any sun" }
+  }
+
+  hours
+}
+
+fn shape_value(cell: Str, shape: Str, place: Place) -> F64 {
+  if cell.trim().to_float() is some(number) and Signed.of(number) is some(value) { return value }
+  fail place.mistake("{shape}: must be a number from -1e9 to 1e9")
+}
+
+// The hours that have sun, brightest first, since those are the likeliest to break a limit.
+pub fn Year.sunny_blocks(self) -> List<Block> {
+  sunny = @hour_ids().filter(id => @hours[id].sun > 0.0).sorted_by(id => -@hours[id].sun)
+  sunny.chunks(lanes).map(ids => @block(ids))
+}
+
+// The other hours, in which new solar makes no difference.
+pub fn Year.dark_blocks(self) -> List<Block> {
+  dark = @hour_ids().filter(id => not @hours[id].sun > 0.0)
+  dark.chunks(lanes).map(ids => @block(ids))
+}
+
+fn Year.hour_ids(self) -> List<HourId> { List<HourId>.filled_by(@hours.size, id => id) }
+
+// If there are fewer hours than lanes, the last one is repeated in the spare lanes.
+pub fn Year.block(self, ids: [HourId]) -> Block {
+  require 1 <= ids.size <= lanes
+
+  var hours: [HourId; lanes] = [ids[ids.size - 1]; lanes]
+  for lane, id in ids { hours[lane] = id }
+  shape_count = @hours[ids[0]].shapes.size
+  Block {
+    hours,
+    sun: arrays.map(hours, id => @hours[id].sun),
+    source: arrays.map(hours, id => @hours[id].source),
+    shapes: List.filled_by(shape_count, shape => arrays.map(hours, id => @hours[id].shapes[shape])),
+  }
+}

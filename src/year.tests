@@ -1,0 +1,55 @@
+fn year_of(loads: Str, hours: Str) -> Year {
+  network = Grid.read(
+    "node,kv,street\nsub,0.4,\nhouse,0.4,Elm",
+    "line,from,to,r_ohms,x_ohms,amps\nL1,sub,house,1,1,1",
+    "transformer,from,to,kva,r_percent,x_percent,tap",
+  )
+
+  Year.read(network, "node,kw,kvar,shape\n{loads}", "hour,sun,source_pu,homes,note\n{hours}")
+}
+
+test "loads share shapes, and existing solar is a negative load that follows the sun" {
+  year = year_of("house,3,1,homes\nhouse,-4,0,sun\nhouse,2,0,homes", "noon,0.9,1.02,0.4,windy")
+  expect year.loads.map(load => (load.kw, load.shape)) == [(3.0, 0), (-4.0, 1), (2.0, 0)]
+  expect year.hours == [Hour { label: "noon", sun: 0.9, source: 1.02, shapes: [0.4, 0.9] }]
+}
+
+fn mistake_in(loads: Str, hours: Str) -> Text {
+  _ = year_of(loads, hours) catch e { return "{e}" }
+  "none"
+}
+
+test mistake_in {
+  "", "a,1,1,1,"                  => "none"
+  "", ""                          => "hours.csv: no hour has any sun"
+  "", "a,0,1,1,"                  => "hours.csv: no hour has any sun"
+  "", "a,1,1,1,\na,1,1,1,"        => "hours.csv:3: a is listed twice"
+  "", "a,-0.1,1,1,"               => "hours.csv:2: sun: must be from 0 to 1e9"
+  "", "a,1,230,1,"                => "hours.csv:2: source_pu: must be a ratio from 0.5 to 1.5"
+  "shed,1,0,homes", "a,1,1,1,"    => "loads.csv:2: shed isn't in nodes.csv"
+  "house,1,0,shops", "a,1,1,1,"   => "hours.csv: there is no column called shops"
+  "house,1,0,homes", "a,1,1,,"    => "hours.csv:2: homes: must be a number from -1e9 to 1e9"
+  "house,1,0,homes", "a,1,1,NaN," => "hours.csv:2: homes: must be a number from -1e9 to 1e9"
+}
+
+test "every hour is in a lane, with its own values" (sunshine: List<u8>) {
+  var hours = List<Hour>()
+  for id, level in sunshine {
+    hours.push(Hour { label: "", sun: F64(level % 3), source: F64(id), shapes: [1.0, F64(-id)] })
+  }
+
+  year = Year { loads: [], hours }
+  dark = year.dark_blocks()
+  expect dark.all(block => block.sun.all(sun => sun == 0.0))
+
+  var seen = Set<HourId>()
+  for block in year.sunny_blocks() + dark {
+    for lane, id in block.hours {
+      seen.add(id)
+      expect block.sun[lane] == hours[id].sun and block.source[lane] == hours[id].source
+      expect block.shapes.map(row => row[lane]) == hours[id].shapes
+    }
+  }
+
+  expect seen.size == hours.size
+}
