@@ -1,0 +1,60 @@
+// Decides whether a solved hour passes.
+import ./flow { Extreme, Outcome }
+import ./tables { PerUnit }
+
+// An hour has to be this far inside each limit. It's ten times the solver's tolerance, so that
+// what's left of the solver's error doesn't turn a near miss into a pass.
+const margin = 1e-6
+
+pub data Limits { min_voltage: PerUnit, max_voltage: PerUnit }
+
+// Why an hour fails.
+pub type Cause = unconverged | high_voltage(Extreme) | low_voltage(Extreme) | overload(Extreme)
+
+pub fn Limits.allow(self, outcome: Outcome) -> Bool {
+  // No hour passes that didn't converge, or that is beyond a limit or has a NaN in its place.
+  claim if result {
+    outcome is :converged(found)
+      and found.highest_voltage.value <= @max_voltage
+      and found.lowest_voltage.value >= @min_voltage
+      and found.heaviest_loading.value <= 1.0
+  }
+
+  // An hour that is clear of every limit does pass.
+  claim if outcome is :converged(found)
+      and found.highest_voltage.value <= @max_voltage - 2e-6
+      and found.lowest_voltage.value >= @min_voltage + 2e-6
+      and found.heaviest_loading.value <= 0.999998 {
+    result
+  }
+
+  :converged(found) = outcome else return false
+  found.highest_voltage.value <= @max_voltage - margin
+    and found.lowest_voltage.value >= @min_voltage + margin
+    and found.heaviest_loading.value <= 1.0 - margin
+}
+
+// Returns the limit that a failing hour is furthest beyond.
+pub fn Limits.cause(self, outcome: Outcome) -> Cause? {
+  claim (result is none) == @allow(outcome)
+
+  if @allow(outcome) { return none }
+  :converged(found) = outcome else return :unconverged
+  causes: [Cause; 3] = [
+    :high_voltage(found.highest_voltage),
+    :low_voltage(found.lowest_voltage),
+    :overload(found.heaviest_loading),
+  ]
+
+  causes.max_by(cause => @excess(cause))
+}
+
+// How far beyond its limit a value is, as a fraction of the nominal voltage or the rated current.
+pub fn Limits.excess(self, cause: Cause) -> F64 {
+  match cause {
+    :unconverged => F64.infinity()
+    :high_voltage(voltage) => voltage.value - @max_voltage
+    :low_voltage(voltage) => @min_voltage - voltage.value
+    :overload(loading) => loading.value - 1.0
+  }
+}
