@@ -1,0 +1,84 @@
+// Words the results for an engineer.
+import unicode
+import ./flow { Extreme, Extremes }
+import ./grid { Grid, NodeId }
+import ./limits { Cause }
+import ./study { Breach, Solved, Study }
+
+const hours_in_a_year = 8760
+
+// Says what was modeled, and whether the network is within its limits before any application.
+pub fn heading(study: Study, existing: Breach?) -> Text {
+  hours = study.year.hours.size
+  var text = "Modeled {hours.with_noun("hour", "hours")} at "
+  text.add("{study.network.nodes.size.with_noun("node", "nodes")}, with voltage limits of ")
+  text.add("{study.limits.min_voltage} and {study.limits.max_voltage} pu.\n")
+  if hours < hours_in_a_year {
+    text.add("Warning: that is less than a year, and other hours may leave less room.\n")
+  }
+
+  if existing is some(breach) {
+    text.add("\nThe network fails without any new solar, so nothing can be approved:\n")
+    cells = [study.year.hours[breach.hour].label, cause_text(study.network, breach.cause)]
+    text.add(unicode.format_table([cells], []))
+  }
+
+  text
+}
+
+fn cause_text(network: Grid, cause: Cause) -> Text {
+  match cause {
+    :unconverged => "the voltages don't converge"
+    :high_voltage(high) => "high voltage, {per_unit(high.value)}, at {place(network, high.node)}"
+    :low_voltage(low) => "low voltage, {per_unit(low.value)}, at {place(network, low.node)}"
+    :overload(load) => "overload, {percent(load.value)}, on {network.nodes[load.node].equipment}"
+  }
+}
+
+fn per_unit(voltage: F64) -> Text { "{voltage.to_fixed(5)} pu" }
+fn percent(loading: F64) -> Text { "{(100.0 * loading).to_fixed(2)}%" }
+
+fn place(network: Grid, node: NodeId) -> Text {
+  "{network.nodes[node].name} ({network.nodes[node].equipment})"
+}
+
+table Gauge        | title: Str         | sign: F64 {
+  highest_voltage  | "Highest voltage"  | 1.0
+  lowest_voltage   | "Lowest voltage"   | -1.0
+  heaviest_loading | "Heaviest loading" | 1.0
+}
+
+fn Gauge.read(self, found: Extremes) -> Extreme {
+  match self {
+    :highest_voltage => found.highest_voltage
+    :lowest_voltage => found.lowest_voltage
+    :heaviest_loading => found.heaviest_loading
+  }
+}
+
+// Shows how near the converged hours come to each limit.
+pub fn extremes(study: Study, hours: [Solved]) -> Text {
+  var rows: List<List<Text>> = [["Over all hours", "Value", "Hour", "Where"]]
+  for gauge in Gauge.all {
+    readings = hours.filter_map(solved => {
+      if solved.outcome is :converged(found) { (solved.hour, gauge.read(found)) } else { none }
+    })
+
+    (hour, extreme) = readings.min_by(((_, reading)) => -gauge.sign * reading.value) else continue
+    (value, location) = if gauge is :heaviest_loading {
+      (percent(extreme.value), study.network.nodes[extreme.node].equipment)
+    } else {
+      (per_unit(extreme.value), place(study.network, extreme.node))
+    }
+
+    rows.push([gauge.title, value, study.year.hours[hour].label, location])
+  }
+
+  var text = unicode.format_table(rows, [:left, :right])
+  unconverged = hours.count(solved => solved.outcome is :unconverged)
+  if unconverged > 0 {
+    text.add("That leaves out {unconverged.with_noun("hour", "hours")} that didn't converge.\n")
+  }
+
+  text
+}
