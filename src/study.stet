@@ -25,6 +25,11 @@ pub fn Study.new(take network: Grid, take year: Year, limits: Limits) -> Study {
 
 pub fn Study.no_solar(self) -> List<Int> { List.filled(@network.nodes.size, 0) }
 
+// Whether every hour of a block converges, and is within the limits.
+pub fn Study.passes(self, block: Block, solar: [Int]) -> Bool {
+  flow.solve(@network, @year.loads, block, solar).all(outcome => @limits.allow(outcome))
+}
+
 // Solves every hour, and returns them in order.
 pub fn Study.survey(self, solar: [Int]) -> List<Solved> {
   in_order(@solve_all(@sunny, solar) + @solve_all(@dark, solar))

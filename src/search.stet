@@ -1,0 +1,86 @@
+// Finds how many more whole kilowatts a node can take.
+//
+// Solving a year is costly, and solving one block is cheap. So the search goes through the year
+// until a block fails, shrinks the size until that block passes, and goes on from there. It ends
+// after a whole lap at one size. Nothing assumes that a smaller size is safer: an hour that passed
+// at a larger one is solved again.
+import parallel
+import ./grid { NodeId }
+import ./study { Study }
+import ./year { Block }
+
+// A terawatt is beyond any power line. The search for a street's room starts from there.
+pub const max_kilowatts = 1_000_000_000
+pub type Kilowatts = Int where 0 <= it <= max_kilowatts, "must be from 0 to 1,000,000,000"
+
+// `weakest` is a node that can't take one more kilowatt. It's none if `kw` is the ceiling.
+pub data Fit { kw: Kilowatts, weakest: NodeId? }
+
+pub fn with_added(solar: [Int], node: NodeId, kw: Int) -> List<Int> {
+  var more = copy solar
+  more[node] += kw
+  more
+}
+
+pub spec fn passes_in_sun(study: Study, solar: [Int]) -> Bool {
+  every block in study.sunny { study.passes(block, solar) }
+}
+
+// Returns a size, up to `ceiling`, that could be added at any one of `nodes`. The study has to pass
+// with `solar` as it is, since a size of 0 isn't tried.
+pub fn largest_fit(study: Study, solar: [Int], nodes: [NodeId], ceiling: Kilowatts) -> Fit {
+  claim result.kw <= ceiling
+  claim (result.weakest is none) == (result.kw == ceiling)
+  claim if result.kw > 0 {
+    every node in nodes { passes_in_sun(study, with_added(solar, node, result.kw)) }
+  }
+
+  claim if result.weakest is some(node) {
+    nodes.has(node) and not passes_in_sun(study, with_added(solar, node, result.kw + 1))
+  }
+
+  var fit = Fit { kw: ceiling, weakest: none }, start: Size = 0
+  while fit.kw > 0 {
+    start = failing_block(study, solar, nodes, fit.kw, start) else break
+    block = study.sunny[start]
+    for node in nodes {
+      if fit.kw > 0 and not fits(study, block, solar, node, fit.kw) {
+        fit = Fit { kw: largest_below(study, block, solar, node, fit.kw), weakest: node }
+      }
+    }
+  }
+
+  fit
+}
+
+fn fits(study: Study, block: Block, solar: [Int], node: NodeId, kw: Int) -> Bool {
+  study.passes(block, with_added(solar, node, kw))
+}
+
+// Goes once around the sunny blocks from `start`, to the first that fails at any of the nodes.
+fn failing_block(study: Study, solar: [Int], nodes: [NodeId], kw: Int, start: Size) -> Size? {
+  if first_failure(study, study.sunny[start..], solar, nodes, kw) is some(at) { return start + at }
+  first_failure(study, study.sunny[..start], solar, nodes, kw)
+}
+
+fn first_failure(study: Study, blocks: [Block], solar: [Int], nodes: [NodeId], kw: Int) -> Size? {
+  parallel.find_where(blocks, block => nodes.any(node => not fits(study, block, solar, node, kw)))
+}
+
+// Narrows down where one block starts to fail. The sizes that are tried double from 1 before they
+// bisect, since those far above the answer don't converge, and take ten times as long.
+fn largest_below(
+  study: Study,
+  block: Block,
+  solar: [Int],
+  node: NodeId,
+  too_large: Kilowatts,
+) -> Kilowatts {
+  var low: Kilowatts = 0, high = too_large
+  while high - low > 1 {
+    kw = min(2 * low + 1, (low + high) / 2)
+    if fits(study, block, solar, node, kw) { low = kw } else { high = kw }
+  }
+
+  low
+}
