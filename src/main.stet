@@ -6,13 +6,14 @@ import io
 import system
 import ./grid { Grid }
 import ./limits { Limits }
+import ./plan
 import ./report
 import ./study { Study }
 import ./tables { Mistake, PerUnit }
 import ./year { Year }
 
 // Finds how much more rooftop solar a power line can take. FOLDER has nodes.csv, lines.csv,
-// transformers.csv, loads.csv and hours.csv.
+// transformers.csv, loads.csv, hours.csv and applications.csv.
 data Options {
   folder: cli.File,
   min_voltage: PerUnit = 0.95,  // the lowest voltage allowed, per unit
@@ -40,13 +41,18 @@ fn read_study(folder: Path, limits: Limits) -> Study {
 
 fn run(options: Options) -> Output {
   limits = Limits { min_voltage: options.min_voltage, max_voltage: options.max_voltage }
-  study = read_study(options.folder.path(), limits)
-  hours = study.survey(study.no_solar())
-  existing = study.worst_breach(hours)
-  Output {
-    text: [report.heading(study, existing), report.extremes(study, hours)].join("\n"),
-    exit_code: if existing is none { 0 } else { exit_network_fails },
-  }
+  folder = options.folder.path()
+  study = read_study(folder, limits)
+  applications = plan.read_applications(study.network, io.read_text("{folder}/applications.csv"))
+  found = plan.assess(study, applications)
+  sections = [
+    report.heading(study, found.existing),
+    report.decisions(study, found.decisions),
+    report.extremes(study, found.hours),
+  ]
+
+  exit_code = if found.existing is none { 0 } else { exit_network_fails }
+  Output { text: sections.join("\n"), exit_code }
 }
 
 fn complain(exit_code: u8, message: Str) -> u8 {

@@ -9,6 +9,7 @@ const small_study: [(Str, Str)] = [
   ("s/transformers.csv", "transformer,from,to,kva,r_percent,x_percent,tap\nT,sub,bus,70,0,0,1\n"),
   ("s/loads.csv", "node,kw,kvar,shape\nelm,20,0,homes\n"),
   ("s/hours.csv", "hour,sun,source_pu,homes\ndawn,0.1,1,0.5\nnoon,1,1,0\nnight,0,1,1\n"),
+  ("s/applications.csv", "application,node,kw\nAnn,elm,10\nBo,elm,60\nCy,oak,5\n"),
 ]
 
 fn with_study(scene: fn()) {
@@ -21,10 +22,15 @@ test "the whole report" with scenarios {
     Modeled 3 hours at 4 nodes, with voltage limits of 0.95 and 1.05 pu.
     Warning: that is less than a year, and other hours may leave less room.
 
-    Over all hours         Value  Hour   Where
-    Highest voltage   1.00000 pu  dawn   bus (transformer T)
-    Lowest voltage    0.97958 pu  night  elm (line E)
-    Heaviest loading      29.17%  night  transformer T
+    Application  Node  Asked kW  Approved kW  Limiting hour  Limit
+    Ann          elm         10           10
+    Bo           elm         60           42  noon           high voltage, 1.05045 pu, at elm (line E)
+    Cy           oak          5            5
+
+    With the approvals       Value  Hour   Where
+    Highest voltage     1.04955 pu  noon   elm (line E)
+    Lowest voltage      0.97958 pu  night  elm (line E)
+    Heaviest loading        77.89%  noon   transformer T
 
     """
 
@@ -38,6 +44,7 @@ test "a network that fails in the dark has no room" with scenarios {
     result = run_command("s --min-voltage 0.98")
     expect result.exit_code == 1
     expect result.stdout.contains("approved:\nnight  low voltage, 0.97958 pu, at elm (line E)\n")
+    expect result.stdout.contains("Cy           oak          5            0  night ")
   })
 }
 
@@ -60,6 +67,8 @@ test "bad input is refused, with no report" with scenarios {
     expect run_command("x") == refusal(`"x/nodes.csv": no such file or folder`)
     expect run_command("s --max-voltage 0.9").exit_code == 2
     expect run_command("s --max-voltage 105").exit_code == 2
+    write_file("s/applications.csv", "application,node,kw\nAnn,elm,4\nAnn,oak,4\n")
+    expect run_command("s") == refusal("applications.csv:3: Ann is listed twice")
     write_file("s/loads.csv", "node,kw,kvar,shape\nash,1,0,homes\n")
     expect run_command("s") == refusal("loads.csv:2: ash isn't in nodes.csv")
   })

@@ -3,6 +3,7 @@ import unicode
 import ./flow { Extreme, Extremes }
 import ./grid { Grid, NodeId }
 import ./limits { Cause }
+import ./plan { Decision }
 import ./study { Breach, Solved, Study }
 
 const hours_in_a_year = 8760
@@ -19,11 +20,29 @@ pub fn heading(study: Study, existing: Breach?) -> Text {
 
   if existing is some(breach) {
     text.add("\nThe network fails without any new solar, so nothing can be approved:\n")
-    cells = [study.year.hours[breach.hour].label, cause_text(study.network, breach.cause)]
-    text.add(unicode.format_table([cells], []))
+    text.add(unicode.format_table([breach_cells(study, breach)], []))
   }
 
   text
+}
+
+pub fn decisions(study: Study, decided: [Decision]) -> Text {
+  var rows: List<List<Text>> = [
+    ["Application", "Node", "Asked kW", "Approved kW", "Limiting hour", "Limit"],
+  ]
+  for decision in decided {
+    asked = decision.application
+    node = study.network.nodes[asked.node].name
+    var row: List<Text> = [asked.name, node, "{asked.kw}", "{decision.kw}"]
+    if decision.limit is some(breach) { row.append(breach_cells(study, breach)) }
+    rows.push(row)
+  }
+
+  unicode.format_table(rows, [:left, :left, :right, :right])
+}
+
+fn breach_cells(study: Study, breach: Breach) -> List<Text> {
+  [study.year.hours[breach.hour].label, cause_text(study.network, breach.cause)]
 }
 
 fn cause_text(network: Grid, cause: Cause) -> Text {
@@ -58,7 +77,7 @@ fn Gauge.read(self, found: Extremes) -> Extreme {
 
 // Shows how near the converged hours come to each limit.
 pub fn extremes(study: Study, hours: [Solved]) -> Text {
-  var rows: List<List<Text>> = [["Over all hours", "Value", "Hour", "Where"]]
+  var rows: List<List<Text>> = [["With the approvals", "Value", "Hour", "Where"]]
   for gauge in Gauge.all {
     readings = hours.filter_map(solved => {
       if solved.outcome is :converged(found) { (solved.hour, gauge.read(found)) } else { none }

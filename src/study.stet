@@ -35,6 +35,11 @@ pub fn Study.survey(self, solar: [Int]) -> List<Solved> {
   in_order(@solve_all(@sunny, solar) + @solve_all(@dark, solar))
 }
 
+// Solves the hours that new solar can change, and returns them in order.
+pub fn Study.survey_sunny(self, solar: [Int]) -> List<Solved> {
+  in_order(@solve_all(@sunny, solar))
+}
+
 fn Study.solve_all(self, blocks: [Block], solar: [Int]) -> List<Solved> {
   outcomes = parallel.map(blocks, block => flow.solve(@network, @year.loads, block, solar))
   var solved = List<Solved>()

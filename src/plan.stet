@@ -1,0 +1,64 @@
+// Answers the applications, first come first served.
+import csv
+import ./grid { Grid, NodeId }
+import ./search { Fit, Kilowatts, passes_in_sun, with_added }
+import ./study { Breach, Solved, Study }
+import ./tables { Name, Positive }
+
+// `kw` is the whole kilowatts that were asked for.
+pub data Application { name: Text, node: NodeId, kw: Kilowatts }
+
+// `limit` is what one more kilowatt would break. It's none if the application got all it asked for.
+pub data Decision { application: Application, kw: Kilowatts, limit: Breach? }
+
+// `existing` is the worst hour of a network that fails without any new solar. `hours` has every
+// hour, solved with all the approved solar.
+pub data Assessment { existing: Breach?, decisions: List<Decision>, hours: List<Solved> }
+
+data ApplicationRow { application: Name, node: Name, kw: Positive }
+ApplicationRow is csv.Csv
+
+// Reads the contents of applications.csv. A fraction of a kilowatt can't be approved, so it's
+// dropped.
+pub fn read_applications(network: Grid, text: Str) -> List<Application> {
+  var applications = List<Application>(), names = Set<Text>()
+  for (place, row) in tables.records<ApplicationRow>("applications.csv", text) {
+    tables.add_new_name(edit names, row.application, place)
+    node = network.connection(row.node, place)
+    kw = row.kw.floor().to_int() else panic("a Positive is finite")
+    applications.push(Application { name: row.application, node, kw })
+  }
+
+  applications
+}
+
+pub fn assess(study: Study, applications: [Application]) -> Assessment {
+  before = study.survey(study.no_solar())
+  if study.worst_breach(before) is some(breach) {
+    decisions = applications.map(application => Decision { application, kw: 0, limit: breach })
+    return Assessment { existing: breach, decisions, hours: before }
+  }
+
+  var plan = Plan { solar: study.no_solar(), decisions: [] }
+  for application in applications { plan.consider(study, application) }
+
+  // The search skips the dark hours, so this is the check that covers them all.
+  hours = study.survey(plan.solar)
+  if study.worst_breach(hours) is not none { panic("the approvals break a limit") }
+  Assessment { existing: none, decisions: plan.decisions, hours }
+}
+
+// `solar` has the kilowatts that are approved at each node.
+type Plan { solar: List<Int>, decisions: List<Decision> }
+
+fn Plan.consider(edit self, study: Study, application: Application) {
+  fit = search.largest_fit(study, @solar, [application.node], application.kw)
+  @decisions.push(Decision { application, kw: fit.kw, limit: @limit_of(study, fit) })
+  @solar = with_added(@solar, application.node, fit.kw)
+}
+
+// The search stops at any hour that fails. This finds the one that fails worst.
+fn Plan.limit_of(self, study: Study, fit: Fit) -> Breach? {
+  hours = study.survey_sunny(with_added(@solar, try fit.weakest, fit.kw + 1))
+  study.worst_breach(hours) else panic("the search found that this size fails")
+}

@@ -1,0 +1,102 @@
+import ./model { Sample }
+import ./samples
+
+data Request { site: u8, kw: u8 }
+type Requests = List<Request> where it.size <= 6
+
+fn applications_of(study: Study, requests: [Request]) -> List<Application> {
+  var text = "application,node,kw\n"
+  for i, request in requests {
+    text.add("a{i},n{1 + Int(request.site) % (study.network.nodes.size - 1)},{request.kw}.5\n")
+  }
+
+  read_applications(study.network, text)
+}
+
+fn site_of(study: Study, node: NodeId) -> Int { model.site_number(study.network.nodes[node].name) }
+
+// How far the plain solver finds the worst of all hours to be beyond a limit. Below 0 is a pass.
+fn plain_excess(sample: Sample, solar: [Int]) -> F64 {
+  var worst = -1.0
+  for hour in sample.hours {
+    meters = sample.solve(hour, solar) else return F64.infinity()
+    for meter in meters[1..] {
+      for excess in [meter.voltage - 1.05, 0.95 - meter.voltage, meter.loading - 1.0] {
+        if excess > worst { worst = excess }
+      }
+    }
+  }
+
+  worst
+}
+
+// Checks that the equipment that's named is at its limit in the hour that's named, and that no
+// other is further beyond one. The program keeps a margin of 1e-6.
+fn check_limit(sample: Sample, study: Study, solar: [Int], breach: Breach) {
+  meters = sample.solve(sample.hours[breach.hour], solar) else panic("the samples are mild")
+  excess = match breach.cause {
+    :high_voltage(at) => meters[site_of(study, at.node)].voltage - 1.05
+    :low_voltage(at) => 0.95 - meters[site_of(study, at.node)].voltage
+    :overload(at) => meters[site_of(study, at.node)].loading - 1.0
+    :unconverged => panic("the samples are mild")
+  }
+
+  expect excess > -1.1e-6 and excess > plain_excess(sample, solar) - 2e-7
+}
+
+test "the plain solver finds each approval safe, and one more kilowatt unsafe" (
+  seed: u64,
+  requests: Requests,
+) {
+  sample = model.any_sample(seed)
+  study = samples.study_of(sample)
+  applications = applications_of(study, requests)
+  found = assess(study, applications)
+  expect found.decisions.map(decision => decision.application) == applications
+
+  var solar = List.filled(sample.sites.size, 0)
+  if found.existing is some(breach) {
+    check_limit(sample, study, solar, breach)
+    expect found.decisions.all(decision => decision.kw == 0 and decision.limit == breach)
+    return
+  }
+
+  for i, decision in found.decisions {
+    site = site_of(study, decision.application.node)
+    solar[site] += decision.kw
+    expect plain_excess(sample, solar) < 0.0
+    expect decision.kw <= requests[i].kw
+    expect (decision.limit is none) == (decision.kw == requests[i].kw)
+    if decision.limit is some(breach) {
+      var more = copy solar
+      more[site] += 1
+      check_limit(sample, study, more, breach)
+    }
+  }
+}
+
+test "later applications don't change earlier answers" (
+  seed: u64,
+  first: Requests,
+  later: Requests,
+) {
+  study = samples.study_of(model.any_sample(seed))
+  alone = assess(study, applications_of(study, first)).decisions
+  expect assess(study, applications_of(study, first + later)).decisions[..first.size] == alone
+}
+
+fn approvals(hours: Str, sizes: [Kilowatts]) -> List<Int> {
+  applications = sizes.map(kw => Application { name: "", node: 1, kw })
+  assess(samples.one_line("1,0,100", hours), applications).decisions
+    .map(decision => Int(decision.kw))
+}
+
+test "the first to ask is served first, even if the others are smaller" {
+  expect approvals("noon,1,1,0", [50, 1, 5, 1]) == [50, 1, 1, 0]
+  expect approvals("noon,1,1,0", [search.max_kilowatts, 1]) == [52, 0]
+  expect approvals("noon,1,1,0", []) == []
+}
+
+test "nothing is approved if a dark hour is out of range or doesn't converge" {
+  expect approvals("noon,1,1,0\nnight,0,1,{each(60, 300)}", [1]) == [0]
+}
