@@ -48,6 +48,7 @@ fn run(options: Options) -> Output {
   sections = [
     report.heading(study, found.existing),
     report.decisions(study, found.decisions),
+    report.rooms(study, found.rooms),
     report.extremes(study, found.hours),
   ]
 

@@ -27,6 +27,11 @@ test "the whole report" with scenarios {
     Bo           elm         60           42  noon           high voltage, 1.05045 pu, at elm (line E)
     Cy           oak          5            5
 
+    Street      Weakest node  Room kW  Limiting hour  Limit
+    Elm Street  elm                 0  noon           high voltage, 1.05045 pu, at elm (line E)
+    Oak Road    oak                15  noon           overload, 100.17%, on transformer T
+    Streets share equipment, so their rooms don't add up.
+
     With the approvals       Value  Hour   Where
     Highest voltage     1.04955 pu  noon   elm (line E)
     Lowest voltage      0.97958 pu  night  elm (line E)
@@ -45,6 +50,7 @@ test "a network that fails in the dark has no room" with scenarios {
     expect result.exit_code == 1
     expect result.stdout.contains("approved:\nnight  low voltage, 0.97958 pu, at elm (line E)\n")
     expect result.stdout.contains("Cy           oak          5            0  night ")
+    expect result.stdout.contains("Oak Road                        0  night ")
   })
 }
 
@@ -55,6 +61,13 @@ test "an hour that doesn't converge is reported" with scenarios {
     expect result.exit_code == 1
     expect result.stdout.contains("approved:\nnight  the voltages don't converge\n")
     expect result.stdout.contains("That leaves out 1 hour that didn't converge.\n")
+  })
+}
+
+test "a room that reaches the search's ceiling says so" with scenarios {
+  with_study(() => {
+    write_file("s/hours.csv", "hour,sun,source_pu,homes\nfaint,1e-12,1,0\n")
+    expect run_command("s").stdout.contains("1000000000                 none up to this size\n")
   })
 }
 

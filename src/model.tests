@@ -42,6 +42,12 @@ pub fn any_sample(seed: u64) -> Sample {
     })
   }
 
+  // Some networks fail before any application, from a substation that's set too high or too low.
+  if rng.chance(0.15) {
+    hour = rng.below(hours.size)
+    hours[hour].source = if rng.chance(0.5) { 1.06 } else { 0.95 }
+  }
+
   Sample { sites, hours }
 }
 

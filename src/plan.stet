@@ -1,6 +1,6 @@
-// Answers the applications, first come first served.
+// Answers the applications, first come first served, and then finds the room on each street.
 import csv
-import ./grid { Grid, NodeId }
+import ./grid { Grid, NodeId, Street }
 import ./search { Fit, Kilowatts, passes_in_sun, with_added }
 import ./study { Breach, Solved, Study }
 import ./tables { Name, Positive }
@@ -11,9 +11,18 @@ pub data Application { name: Text, node: NodeId, kw: Kilowatts }
 // `limit` is what one more kilowatt would break. It's none if the application got all it asked for.
 pub data Decision { application: Application, kw: Kilowatts, limit: Breach? }
 
+// The most that one more application could have, at any node of a street. `weakest` is a node that
+// can't take one more kilowatt, and `limit` is what that would break.
+pub data Room { street: Text, kw: Kilowatts, weakest: NodeId?, limit: Breach? }
+
 // `existing` is the worst hour of a network that fails without any new solar. `hours` has every
 // hour, solved with all the approved solar.
-pub data Assessment { existing: Breach?, decisions: List<Decision>, hours: List<Solved> }
+pub data Assessment {
+  existing: Breach?,
+  decisions: List<Decision>,
+  rooms: List<Room>,
+  hours: List<Solved>,
+}
 
 data ApplicationRow { application: Name, node: Name, kw: Positive }
 ApplicationRow is csv.Csv
@@ -36,7 +45,14 @@ pub fn assess(study: Study, applications: [Application]) -> Assessment {
   before = study.survey(study.no_solar())
   if study.worst_breach(before) is some(breach) {
     decisions = applications.map(application => Decision { application, kw: 0, limit: breach })
-    return Assessment { existing: breach, decisions, hours: before }
+    rooms = study.network.streets.map(street => Room {
+      street: street.name,
+      kw: 0,
+      weakest: none,
+      limit: breach,
+    })
+
+    return Assessment { existing: breach, decisions, rooms, hours: before }
   }
 
   var plan = Plan { solar: study.no_solar(), decisions: [] }
@@ -45,7 +61,8 @@ pub fn assess(study: Study, applications: [Application]) -> Assessment {
   // The search skips the dark hours, so this is the check that covers them all.
   hours = study.survey(plan.solar)
   if study.worst_breach(hours) is not none { panic("the approvals break a limit") }
-  Assessment { existing: none, decisions: plan.decisions, hours }
+  rooms = study.network.streets.map(street => plan.room(study, street))
+  Assessment { existing: none, decisions: plan.decisions, rooms, hours }
 }
 
 // `solar` has the kilowatts that are approved at each node.
@@ -55,6 +72,13 @@ fn Plan.consider(edit self, study: Study, application: Application) {
   fit = search.largest_fit(study, @solar, [application.node], application.kw)
   @decisions.push(Decision { application, kw: fit.kw, limit: @limit_of(study, fit) })
   @solar = with_added(@solar, application.node, fit.kw)
+}
+
+fn Plan.room(self, study: Study, street: Street) -> Room {
+  // The weakest node is usually far out, and trying it first saves narrowing down the others.
+  outermost_first = street.nodes.sorted_by(node => -node)
+  fit = search.largest_fit(study, @solar, outermost_first, search.max_kilowatts)
+  Room { street: street.name, kw: fit.kw, weakest: fit.weakest, limit: @limit_of(study, fit) }
 }
 
 // The search stops at any hour that fails. This finds the one that fails worst.

@@ -85,6 +85,36 @@ test "later applications don't change earlier answers" (
   expect assess(study, applications_of(study, first + later)).decisions[..first.size] == alone
 }
 
+test "a street's room can be had at each of its nodes, and no more at the weakest" (
+  seed: u64,
+  requests: Requests,
+) {
+  sample = model.any_sample(seed)
+  study = samples.study_of(sample)
+  applications = applications_of(study, requests)
+  found = assess(study, applications)
+  expect found.rooms.map(room => room.street) == study.network.streets.map(street => street.name)
+  if found.existing is some(breach) {
+    expect found.rooms.all(room => room.kw == 0 and room.limit == breach)
+    return
+  }
+
+  var solar = List.filled(sample.sites.size, 0)
+  for decision in found.decisions {
+    solar[site_of(study, decision.application.node)] += decision.kw
+  }
+
+  for i, room in found.rooms {
+    for node in study.network.streets[i].nodes {
+      expect plain_excess(sample, with_added(solar, site_of(study, node), room.kw)) < 0.0
+    }
+
+    (some(weakest), some(breach)) = (room.weakest, room.limit) else panic("every link has a rating")
+    expect study.network.streets[i].nodes.has(weakest)
+    check_limit(sample, study, with_added(solar, site_of(study, weakest), room.kw + 1), breach)
+  }
+}
+
 fn approvals(hours: Str, sizes: [Kilowatts]) -> List<Int> {
   applications = sizes.map(kw => Application { name: "", node: 1, kw })
   assess(samples.one_line("1,0,100", hours), applications).decisions

@@ -3,7 +3,7 @@ import unicode
 import ./flow { Extreme, Extremes }
 import ./grid { Grid, NodeId }
 import ./limits { Cause }
-import ./plan { Decision }
+import ./plan { Decision, Room }
 import ./study { Breach, Solved, Study }
 
 const hours_in_a_year = 8760
@@ -39,6 +39,25 @@ pub fn decisions(study: Study, decided: [Decision]) -> Text {
   }
 
   unicode.format_table(rows, [:left, :left, :right, :right])
+}
+
+pub fn rooms(study: Study, streets: [Room]) -> Text {
+  var rows: List<List<Text>> = [["Street", "Weakest node", "Room kW", "Limiting hour", "Limit"]]
+  for room in streets {
+    weakest = if room.weakest is some(node) { study.network.nodes[node].name } else { "" }
+    var row: List<Text> = [room.street, weakest, "{room.kw}"]
+    row.append(
+      if room.limit is some(breach) {
+        breach_cells(study, breach)
+      } else {
+        ["", "none up to this size"]
+      }
+    )
+    rows.push(row)
+  }
+
+  unicode.format_table(rows, [:left, :left, :right])
+    + "Streets share equipment, so their rooms don't add up.\n"
 }
 
 fn breach_cells(study: Study, breach: Breach) -> List<Text> {

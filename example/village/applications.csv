@@ -5,4 +5,3 @@ A-103,mill-2,30
 A-104,market-1,60
 A-105,elm-3,25
 A-106,mill-1,40
-A-107,market-2,20
