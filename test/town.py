@@ -1,0 +1,105 @@
+#!/usr/bin/env python3
+"""Runs $PROGRAM on a made-up town for a whole year, in the current folder.
+
+It checks the report at the hours that it names, with a solver of its own in volts and amps. An
+argument sets the number of streets, each of which has a transformer and 19 houses.
+"""
+import csv
+import os
+import random
+import re
+import subprocess
+import sys
+import time
+from collections import Counter
+from pathlib import Path
+
+STREETS = int(sys.argv[1]) if len(sys.argv) > 1 else 12
+ROOT3 = 3**0.5
+rng = random.Random(1)
+nodes, lines, transformers, loads = [("sub", 20, "")], [], [], []
+links = {}  # For each node, in order from the substation: its parent, turns ratio, ohms and amps.
+
+
+def add_line(parent, node, kv, street, ohms, amps):
+    nodes.append((node, kv, street))
+    lines.append((node, parent, node, ohms.real, ohms.imag, amps))
+    links[node] = (parent, 1, ohms, amps)
+
+
+for s in range(STREETS):
+    parent = f"pole{rng.randint(max(0, s - 6), s - 1)}" if s else "sub"
+    add_line(parent, f"pole{s}", 20, "", (0.2 + 0.2j) * (20 / STREETS) ** 2, 5 * STREETS)
+    kva = rng.choice([100, 160, 250])
+    nodes.append((f"s{s}-0", 0.4, ""))
+    transformers.append((f"T{s}", f"pole{s}", f"s{s}-0", kva, 1.2, 3.8, 1))
+    links[f"s{s}-0"] = (f"pole{s}", 0.4 / 20, (0.012 + 0.038j) * 160 / kva, kva / ROOT3 / 0.4)
+    for h in range(1, 20):
+        parent, house = f"s{s}-{max(0, h - rng.randint(1, 3))}", f"s{s}-{h}"
+        add_line(parent, house, 0.4, f"Street {s}", (0.004 + 0.001j) * rng.uniform(0.5, 1.5), 240)
+        loads.append((house, rng.uniform(1, 4), 0.5, rng.choice(["homes"] * 9 + ["shops"])))
+applications = [(f"A{a}", rng.choice(loads)[0], rng.randint(4, 30)) for a in range(5 * STREETS)]
+
+os.makedirs("town", exist_ok=True)
+for name, header, rows in [
+    ("nodes", "node,kv,street", nodes),
+    ("lines", "line,from,to,r_ohms,x_ohms,amps", lines),
+    ("transformers", "transformer,from,to,kva,r_percent,x_percent,tap", transformers),
+    ("loads", "node,kw,kvar,shape", loads),
+    ("applications", "application,node,kw", applications),
+]:
+    with open(f"town/{name}.csv", "w") as file:
+        csv.writer(file).writerows([header.split(","), *rows])
+year = subprocess.check_output(["awk", "-f", Path(__file__).parent / "../example/year.awk"], text=True)
+Path("town/hours.csv").write_text(year)
+hours = {row["hour"]: row for row in csv.DictReader(year.splitlines())}
+
+started = time.time()
+report = subprocess.check_output([os.environ["PROGRAM"], "town"], text=True)
+print(f"{len(nodes)} nodes and {len(applications)} applications in {time.time() - started:.1f} s")
+
+
+def excess(label, solar):
+    """How far an hour is beyond its nearest limit. It's negative if the hour passes."""
+    hour = hours[label]
+    power = Counter({node: -1000 * kw * float(hour["sun"]) for node, kw in solar.items()})
+    for node, kw, kvar, shape in loads:
+        power[node] += 1000 * complex(kw, kvar) * float(hour[shape])
+    nominal = {node: 1000 * kv / ROOT3 for node, kv, _ in nodes}
+    volts = {node: v * float(hour["source_pu"]) for node, v in nominal.items()}
+    for _ in range(10):
+        amps = {node: (power[node] / 3 / v).conjugate() for node, v in volts.items()}
+        for node, (parent, turns, _, _) in reversed(links.items()):
+            amps[parent] += turns * amps[node]
+        for node, (parent, turns, ohms, _) in links.items():
+            volts[node] = turns * volts[parent] - ohms * amps[node]
+    return max(
+        max(abs(abs(volts[node]) / nominal[node] - 1) - 0.05, abs(amps[node]) / rating - 1)
+        for node, (_, _, _, rating) in links.items()
+    )
+
+
+def check_limit(solar, node, kw, label):
+    assert excess(label, solar + Counter({node: kw})) < 0, (node, kw, label)
+    assert excess(label, solar + Counter({node: kw + 1})) > -1.1e-6, (node, kw, label)
+
+
+_, decisions, rooms, extremes = [
+    [re.split(" {2,}", line) for line in section.splitlines()[1:]] for section in report.split("\n\n")
+]
+assert [row[0] for row in decisions] == [name for name, _, _ in applications]
+assert len(rooms[:-1]) == STREETS
+solar, cut = Counter(), 0
+for _, node, asked, approved, *limit in decisions:
+    assert int(approved) <= int(asked) and (approved != asked) == bool(limit)
+    if limit:
+        cut += 1
+        if cut <= 20:
+            check_limit(solar, node, int(approved), limit[0])
+    solar[node] += int(approved)
+assert 0 < cut < len(decisions)
+assert any(int(row[2]) > 0 for row in rooms[:20])
+for _, weakest, room, label, _ in rooms[:-1][:20]:
+    check_limit(solar, weakest, int(room), label)
+for _, _, label, _ in extremes:
+    assert excess(label, solar) < 0
