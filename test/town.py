@@ -38,7 +38,7 @@ for s in range(STREETS):
         parent, house = f"s{s}-{max(0, h - rng.randint(1, 3))}", f"s{s}-{h}"
         add_line(parent, house, 0.4, f"Street {s}", (0.004 + 0.001j) * rng.uniform(0.5, 1.5), 240)
         loads.append((house, rng.uniform(1, 4), 0.5, rng.choice(["homes"] * 9 + ["shops"])))
-applications = [(f"A{a}", rng.choice(loads)[0], rng.randint(4, 30)) for a in range(5 * STREETS)]
+applications = [(f"A{a}", rng.choice(loads)[0], rng.randint(4, 50)) for a in range(5 * STREETS)]
 
 os.makedirs("town", exist_ok=True)
 for name, header, rows in [
