@@ -19,6 +19,8 @@ pub data Extremes { highest_voltage: Extreme, lowest_voltage: Extreme, heaviest_
 
 pub type Outcome = converged(Extremes) | unconverged
 
+pub data Reading { node: NodeId, voltage: F64, loading: F64 }
+
 // A complex number in each lane.
 data Phasors { re: Row, im: Row }
 
@@ -33,9 +35,7 @@ type Flags = [u64; lanes]
 
 // `solar` has the kilowatts of new solar at each node.
 pub fn solve(network: Grid, loads: [Load], block: Block, solar: [Int]) -> [Outcome; lanes] {
-  var nodes = no_load_state(network.branches, block, solar)
-  add_loads(edit nodes, loads, block)
-  unsettled = sweep_until_settled(network.branches, edit nodes)
+  (nodes, unsettled) = final_state(network, loads, block, solar)
   found = extremes(network.branches, nodes)
 
   var outcomes = [Outcome.unconverged; lanes]
@@ -44,6 +44,32 @@ pub fn solve(network: Grid, loads: [Load], block: Block, solar: [Int]) -> [Outco
   }
 
   outcomes
+}
+
+// Returns the reading at each branch's far end in a block's first hour, or none if that hour
+// doesn't converge.
+pub fn readings(network: Grid, loads: [Load], block: Block, solar: [Int]) -> List<Reading>? {
+  (nodes, unsettled) = final_state(network, loads, block, solar)
+  if unsettled[0] != 0 { return none }
+  List.filled_by(network.branches.size, i => Reading {
+    node: i + 1,
+    voltage: nodes[i + 1].voltage.first_size(),
+    loading: nodes[i + 1].current.first_size() / network.branches[i].rating,
+  })
+}
+
+fn Phasors.first_size(self) -> F64 { squared_size(@re[0], @im[0]).sqrt() }
+
+fn final_state(
+  network: Grid,
+  loads: [Load],
+  block: Block,
+  solar: [Int],
+) -> (List<NodeState>, Flags) {
+  var nodes = no_load_state(network.branches, block, solar)
+  add_loads(edit nodes, loads, block)
+  unsettled = sweep_until_settled(network.branches, edit nodes)
+  (nodes, unsettled)
 }
 
 simd fn no_load_state(branches: [Branch], block: Block, solar: [Int]) -> List<NodeState> {

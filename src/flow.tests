@@ -88,6 +88,13 @@ test "every lane agrees with the plain solver" (seed: u64, kw: [u8; 9]) {
         expect low.value - 1e-7 < meter.voltage < high.value + 1e-7
         expect meter.loading < heavy.value + 1e-7
       }
+
+      all = readings(network, given.loads, given.block([hour]), solar) else panic("it converged")
+      expect all.size == meters.size - 1
+      for reading in all {
+        expect (meters[site_of[reading.node]].voltage - reading.voltage).abs() < 1e-7
+        expect (meters[site_of[reading.node]].loading - reading.loading).abs() < 1e-7
+      }
     }
   }
 }

@@ -10,7 +10,7 @@ import ./plan
 import ./report
 import ./study { Study }
 import ./tables { Mistake, PerUnit }
-import ./year { Year }
+import ./year { HourId, Year }
 
 // Finds how much more rooftop solar a power line can take. FOLDER has nodes.csv, lines.csv,
 // transformers.csv, loads.csv, hours.csv and applications.csv.
@@ -18,9 +18,10 @@ data Options {
   folder: cli.File,
   min_voltage: PerUnit = 0.95,  // the lowest voltage allowed, per unit
   max_voltage: PerUnit = 1.05,  // the highest voltage allowed, per unit
+  hour: Text?,                  // also show every node in this hour of hours.csv
 } where min_voltage < max_voltage, "--min-voltage has to be below --max-voltage"
 
-Options is cli.Cli { folder as "FOLDER" }
+Options is cli.Cli { folder as "FOLDER", hour as "--hour HOUR" }
 
 const exit_network_fails: u8 = 1
 const exit_bad_input: u8 = 2
@@ -39,18 +40,26 @@ fn read_study(folder: Path, limits: Limits) -> Study {
   Study(network, year, limits)
 }
 
+fn find_hour(year: Year, label: Str) -> HourId {
+  year.hours.find_where(hour => hour.label == label)
+    else fail Mistake { file: "hours.csv", line: none, message: "there is no hour called {label}" }
+}
+
 fn run(options: Options) -> Output {
   limits = Limits { min_voltage: options.min_voltage, max_voltage: options.max_voltage }
   folder = options.folder.path()
   study = read_study(folder, limits)
   applications = plan.read_applications(study.network, io.read_text("{folder}/applications.csv"))
+  detailed = options.hour.map(label => find_hour(study.year, label))
   found = plan.assess(study, applications)
-  sections = [
+  var sections: List<Text> = [
     report.heading(study, found.existing),
     report.decisions(study, found.decisions),
     report.rooms(study, found.rooms),
     report.extremes(study, found.hours),
   ]
+
+  if detailed is some(hour) { sections.push(report.one_hour(study, hour, found.solar)) }
 
   exit_code = if found.existing is none { 0 } else { exit_network_fails }
   Output { text: sections.join("\n"), exit_code }

@@ -44,6 +44,22 @@ test "the whole report" with scenarios {
   })
 }
 
+test "one hour can be shown in detail" with scenarios {
+  expected = """
+    With the approvals, in hour noon:
+    Node  Approved kW     Voltage  Loading  Fed by
+    bus             0  1.00000 pu   77.89%  transformer T
+    elm            52  1.04955 pu   28.60%  line E
+    oak             5  1.00498 pu    2.87%  line O
+
+    """
+
+  with_study(() => {
+    expect run_command("s --hour noon").stdout == "{run_command("s").stdout}\n{expected}"
+    expect run_command("s --hour dusk") == refusal("hours.csv: there is no hour called dusk")
+  })
+}
+
 test "a network that fails in the dark has no room" with scenarios {
   with_study(() => {
     result = run_command("s --min-voltage 0.98")
@@ -57,7 +73,8 @@ test "a network that fails in the dark has no room" with scenarios {
 test "an hour that doesn't converge is reported" with scenarios {
   with_study(() => {
     write_file("s/hours.csv", "hour,sun,source_pu,homes\nnoon,1,1,0\nnight,0,1,20\n")
-    result = run_command("s")
+    result = run_command("s --hour night")
+    expect result.stdout.ends_with("The chosen hour doesn't converge.\n")
     expect result.exit_code == 1
     expect result.stdout.contains("approved:\nnight  the voltages don't converge\n")
     expect result.stdout.contains("That leaves out 1 hour that didn't converge.\n")

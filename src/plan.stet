@@ -15,12 +15,13 @@ pub data Decision { application: Application, kw: Kilowatts, limit: Breach? }
 // can't take one more kilowatt, and `limit` is what that would break.
 pub data Room { street: Text, kw: Kilowatts, weakest: NodeId?, limit: Breach? }
 
-// `existing` is the worst hour of a network that fails without any new solar. `hours` has every
-// hour, solved with all the approved solar.
+// `existing` is the worst hour of a network that fails without any new solar. `solar` has the
+// kilowatts that are approved at each node, and `hours` has every hour, solved with them all.
 pub data Assessment {
   existing: Breach?,
   decisions: List<Decision>,
   rooms: List<Room>,
+  solar: List<Int>,
   hours: List<Solved>,
 }
 
@@ -52,7 +53,7 @@ pub fn assess(study: Study, applications: [Application]) -> Assessment {
       limit: breach,
     })
 
-    return Assessment { existing: breach, decisions, rooms, hours: before }
+    return Assessment { existing: breach, decisions, rooms, solar: study.no_solar(), hours: before }
   }
 
   var plan = Plan { solar: study.no_solar(), decisions: [] }
@@ -62,7 +63,7 @@ pub fn assess(study: Study, applications: [Application]) -> Assessment {
   hours = study.survey(plan.solar)
   if study.worst_breach(hours) is not none { panic("the approvals break a limit") }
   rooms = study.network.streets.map(street => plan.room(study, street))
-  Assessment { existing: none, decisions: plan.decisions, rooms, hours }
+  Assessment { existing: none, decisions: plan.decisions, rooms, solar: plan.solar, hours }
 }
 
 // `solar` has the kilowatts that are approved at each node.

@@ -5,6 +5,7 @@ import ./grid { Grid, NodeId }
 import ./limits { Cause }
 import ./plan { Decision, Room }
 import ./study { Breach, Solved, Study }
+import ./year { HourId }
 
 const hours_in_a_year = 8760
 
@@ -119,4 +120,24 @@ pub fn extremes(study: Study, hours: [Solved]) -> Text {
   }
 
   text
+}
+
+// Shows every node in one hour.
+pub fn one_hour(study: Study, hour: HourId, solar: [Int]) -> Text {
+  readings = study.readings(hour, solar) else return "The chosen hour doesn't converge.\n"
+  var rows: List<List<Text>> = [["Node", "Approved kW", "Voltage", "Loading", "Fed by"]]
+  for reading in readings {
+    node = study.network.nodes[reading.node]
+    approved = "{solar[reading.node]}"
+    rows.push([
+      node.name,
+      approved,
+      per_unit(reading.voltage),
+      percent(reading.loading),
+      node.equipment,
+    ])
+  }
+
+  unicode.format_table([["With the approvals, in hour {study.year.hours[hour].label}:"]], [])
+    + unicode.format_table(rows, [:left, :right, :right, :right])
 }

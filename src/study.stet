@@ -1,7 +1,7 @@
 // A network, its hours and its limits, and what they say about a given amount of new solar.
 // Throughout, `solar` has the kilowatts of new solar at each node.
 import parallel
-import ./flow { Outcome }
+import ./flow { Outcome, Reading }
 import ./grid { Grid }
 import ./limits { Cause, Limits }
 import ./year { Block, HourId, Year }
@@ -38,6 +38,11 @@ pub fn Study.survey(self, solar: [Int]) -> List<Solved> {
 // Solves the hours that new solar can change, and returns them in order.
 pub fn Study.survey_sunny(self, solar: [Int]) -> List<Solved> {
   in_order(@solve_all(@sunny, solar))
+}
+
+// Solves one hour in detail. Returns none if it doesn't converge.
+pub fn Study.readings(self, hour: HourId, solar: [Int]) -> List<Reading>? {
+  flow.readings(@network, @year.loads, @year.block([hour]), solar)
 }
 
 fn Study.solve_all(self, blocks: [Block], solar: [Int]) -> List<Solved> {
