@@ -38,7 +38,8 @@ for s in range(STREETS):
         parent, house = f"s{s}-{max(0, h - rng.randint(1, 3))}", f"s{s}-{h}"
         add_line(parent, house, 0.4, f"Street {s}", (0.004 + 0.001j) * rng.uniform(0.5, 1.5), 240)
         loads.append((house, rng.uniform(1, 4), 0.5, rng.choice(["homes"] * 9 + ["shops"])))
-applications = [(f"A{a}", rng.choice(loads)[0], rng.randint(4, 50)) for a in range(5 * STREETS)]
+applications = [(f"A{a}", rng.choice(loads)[0], rng.randint(4, 30)) for a in range(5 * STREETS)]
+applications[1] = ("Warehouse", "s0-0", 400)  # This is more than any of the transformers can take.
 
 os.makedirs("town", exist_ok=True)
 for name, header, rows in [
@@ -88,7 +89,8 @@ _, decisions, rooms, extremes = [
     [re.split(" {2,}", line) for line in section.splitlines()[1:]] for section in report.split("\n\n")
 ]
 assert [row[0] for row in decisions] == [name for name, _, _ in applications]
-assert len(rooms[:-1]) == STREETS
+rooms.pop()  # The last line is a note.
+assert len(rooms) == STREETS
 solar, cut = Counter(), 0
 for _, node, asked, approved, *limit in decisions:
     assert int(approved) <= int(asked) and (approved != asked) == bool(limit)
@@ -99,7 +101,7 @@ for _, node, asked, approved, *limit in decisions:
     solar[node] += int(approved)
 assert 0 < cut < len(decisions)
 assert any(int(row[2]) > 0 for row in rooms[:20])
-for _, weakest, room, label, _ in rooms[:-1][:20]:
+for _, weakest, room, label, _ in rooms[:20]:
     check_limit(solar, weakest, int(room), label)
 for _, _, label, _ in extremes:
     assert excess(label, solar) < 0
