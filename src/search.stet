@@ -17,11 +17,18 @@ pub type Kilowatts = Int where 0 <= it <= max_kilowatts, "must be from 0 to 1,00
 pub data Fit { kw: Kilowatts, weakest: NodeId? }
 
 pub fn with_added(solar: [Int], node: NodeId, kw: Int) -> List<Int> {
+  claim node < solar.size and result == plus(solar, node, kw)
+
   var more = copy solar
   more[node] += kw
   more
 }
 
+pub spec fn plus(solar: [Int], node: NodeId, kw: Int) -> [Int] {
+  if node < solar.size { solar.with_item_at(node, solar[node] + kw) } else { solar }
+}
+
+// Every hour that has sun converges and is within the limits.
 pub spec fn passes_in_sun(study: Study, solar: [Int]) -> Bool {
   every block in study.sunny { study.passes(block, solar) }
 }
@@ -41,9 +48,13 @@ pub fn largest_fit(study: Study, solar: [Int], nodes: [NodeId], ceiling: Kilowat
 
   var fit = Fit { kw: ceiling, weakest: none }, start: Size = 0
   while fit.kw > 0 {
+    invariant is_explained(study, solar, nodes, ceiling, fit)
+
     start = failing_block(study, solar, nodes, fit.kw, start) else break
     block = study.sunny[start]
     for node in nodes {
+      invariant is_explained(study, solar, nodes, ceiling, fit)
+
       if fit.kw > 0 and not fits(study, block, solar, node, fit.kw) {
         fit = Fit { kw: largest_below(study, block, solar, node, fit.kw), weakest: node }
       }
@@ -53,18 +64,49 @@ pub fn largest_fit(study: Study, solar: [Int], nodes: [NodeId], ceiling: Kilowat
   fit
 }
 
+spec fn is_explained(study: Study, solar: [Int], nodes: [NodeId], ceiling: Int, fit: Fit) -> Bool {
+  node = fit.weakest else return fit.kw == ceiling
+  fit.kw < ceiling
+    and nodes.has(node)
+    and any block in study.sunny { not fits(study, block, solar, node, fit.kw + 1) }
+}
+
 fn fits(study: Study, block: Block, solar: [Int], node: NodeId, kw: Int) -> Bool {
   study.passes(block, with_added(solar, node, kw))
 }
 
 // Goes once around the sunny blocks from `start`, to the first that fails at any of the nodes.
 fn failing_block(study: Study, solar: [Int], nodes: [NodeId], kw: Int, start: Size) -> Size? {
+  claim if result is none {
+    every block in study.sunny {
+      every node in nodes { fits(study, block, solar, node, kw) }
+    }
+  }
+
   if first_failure(study, study.sunny[start..], solar, nodes, kw) is some(at) { return start + at }
   first_failure(study, study.sunny[..start], solar, nodes, kw)
 }
 
 fn first_failure(study: Study, blocks: [Block], solar: [Int], nodes: [NodeId], kw: Int) -> Size? {
-  parallel.find_where(blocks, block => nodes.any(node => not fits(study, block, solar, node, kw)))
+  claim if result is none {
+    every block in blocks {
+      every node in nodes { fits(study, block, solar, node, kw) }
+    }
+  }
+
+  parallel.find_where(blocks, block => not fits_at_each(study, block, solar, nodes, kw))
+}
+
+fn fits_at_each(study: Study, block: Block, solar: [Int], nodes: [NodeId], kw: Int) -> Bool {
+  claim if result {
+    every node in nodes { fits(study, block, solar, node, kw) }
+  }
+
+  for node in nodes {
+    if not fits(study, block, solar, node, kw) { return false }
+  }
+
+  true
 }
 
 // Narrows down where one block starts to fail. The sizes that are tried double from 1 before they
@@ -76,8 +118,13 @@ fn largest_below(
   node: NodeId,
   too_large: Kilowatts,
 ) -> Kilowatts {
+  proved require too_large > 0 and not fits(study, block, solar, node, too_large)
+  claim result < too_large and not fits(study, block, solar, node, result + 1)
+
   var low: Kilowatts = 0, high = too_large
   while high - low > 1 {
+    invariant low < high <= too_large and not fits(study, block, solar, node, high)
+
     kw = min(2 * low + 1, (low + high) / 2)
     if fits(study, block, solar, node, kw) { low = kw } else { high = kw }
   }
