@@ -43,6 +43,10 @@ pub fn read_applications(network: Grid, text: Str) -> List<Application> {
 }
 
 pub fn assess(study: Study, applications: [Application]) -> Assessment {
+  claim answers(result.decisions, applications)
+  claim adds_up(result.decisions, result.solar)
+  claim is_safe(study, result.decisions, result.solar)
+
   before = study.survey(study.no_solar())
   if study.worst_breach(before) is some(breach) {
     decisions = applications.map(application => Decision { application, kw: 0, limit: breach })
@@ -57,7 +61,12 @@ pub fn assess(study: Study, applications: [Application]) -> Assessment {
   }
 
   var plan = Plan { solar: study.no_solar(), decisions: [] }
-  for application in applications { plan.consider(study, application) }
+  for at, application in applications {
+    invariant answers(plan.decisions, applications[..at])
+    invariant is_safe(study, plan.decisions, plan.solar)
+
+    plan.consider(study, application)
+  }
 
   // The search skips the dark hours, so this is the check that covers them all.
   hours = study.survey(plan.solar)
@@ -66,16 +75,64 @@ pub fn assess(study: Study, applications: [Application]) -> Assessment {
   Assessment { existing: none, decisions: plan.decisions, rooms, solar: plan.solar, hours }
 }
 
-// `solar` has the kilowatts that are approved at each node.
+// Each application has one decision, in order, and gets no more than it asked for.
+spec fn answers(decisions: [Decision], applications: [Application]) -> Bool {
+  decisions.size == applications.size and every i in 0..decisions.size {
+    decisions[i].application == applications[i] and decisions[i].kw <= applications[i].kw
+  }
+}
+
+// The solar that's modeled at each node is exactly what was approved there.
+spec fn adds_up(decisions: [Decision], solar: [Int]) -> Bool {
+  (every decision in decisions { decision.kw == 0 or decision.application.node < solar.size })
+    and every node in 0..solar.size {
+      solar[node] == decisions.sum(decision => if decision.application.node == node {
+        Int(decision.kw)
+      } else {
+        0
+      })
+    }
+}
+
+// If anything is approved, every sunny hour passes with all of it built.
+spec fn is_safe(study: Study, decisions: [Decision], solar: [Int]) -> Bool {
+  (every decision in decisions { decision.kw == 0 }) or passes_in_sun(study, solar)
+}
+
 type Plan { solar: List<Int>, decisions: List<Decision> }
+  claim adds_up(@decisions, @solar)
 
 fn Plan.consider(edit self, study: Study, application: Application) {
+  // The earlier decisions stand, and one is added.
+  spec count = old @decisions.size
+  claim @decisions.size == count + 1 and identical(@decisions[..count], old @decisions)
+  claim @decisions[count].application == application and @decisions[count].kw <= application.kw
+
+  claim if is_safe(study, old @decisions, old @solar) { is_safe(study, @decisions, @solar) }
+
+  // An application is cut only if one more kilowatt would fail, and then it's given a reason.
+  claim (@decisions[count].limit is none) == (@decisions[count].kw == application.kw)
+  claim if @decisions[count].kw < application.kw {
+    not passes_in_sun(study, with_added(old @solar, application.node, @decisions[count].kw + 1))
+  }
+
   fit = search.largest_fit(study, @solar, [application.node], application.kw)
-  @decisions.push(Decision { application, kw: fit.kw, limit: @limit_of(study, fit) })
+  limit = @limit_of(study, fit)
+  @decisions.push(Decision { application, kw: fit.kw, limit })
   @solar = with_added(@solar, application.node, fit.kw)
 }
 
 fn Plan.room(self, study: Study, street: Street) -> Room {
+  claim if result.kw > 0 {
+    every node in street.nodes { passes_in_sun(study, with_added(@solar, node, result.kw)) }
+  }
+
+  claim if result.kw < search.max_kilowatts {
+    result.weakest is some(node)
+      and street.nodes.has(node)
+      and not passes_in_sun(study, with_added(@solar, node, result.kw + 1))
+  }
+
   // The weakest node is usually far out, and trying it first saves narrowing down the others.
   outermost_first = street.nodes.sorted_by(node => -node)
   fit = search.largest_fit(study, @solar, outermost_first, search.max_kilowatts)

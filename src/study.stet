@@ -27,6 +27,9 @@ pub fn Study.no_solar(self) -> List<Int> { List.filled(@network.nodes.size, 0) }
 
 // Whether every hour of a block converges, and is within the limits.
 pub fn Study.passes(self, block: Block, solar: [Int]) -> Bool {
+  spec outcomes = flow.solve(@network, @year.loads, block, solar)
+  claim result == every outcome in outcomes { outcome is :converged(_) and @limits.allow(outcome) }
+
   flow.solve(@network, @year.loads, block, solar).all(outcome => @limits.allow(outcome))
 }
 
