@@ -9,7 +9,7 @@ const small_study: [(Str, Str)] = [
   ("s/transformers.csv", "transformer,from,to,kva,r_percent,x_percent,tap\nT,sub,bus,70,0,0,1\n"),
   ("s/loads.csv", "node,kw,kvar,shape\nelm,20,0,homes\n"),
   ("s/hours.csv", "hour,sun,source_pu,homes\ndawn,0.1,1,0.5\nnoon,1,1,0\nnight,0,1,1\n"),
-  ("s/applications.csv", "application,node,kw\nAnn,elm,10\nBo,elm,60\nCy,oak,5\n"),
+  ("s/applications.csv", "application,node,kw\nAnn,elm,10\nBo,elm,60\nCy,oak,5.8\n"),
 ]
 
 fn with_study(scene: fn()) {
@@ -25,7 +25,7 @@ test "the whole report" with scenarios {
     Application  Node  Asked kW  Approved kW  Limiting hour  Limit
     Ann          elm         10           10
     Bo           elm         60           42  noon           high voltage, 1.05045 pu, at elm (line E)
-    Cy           oak          5            5
+    Cy           oak        5.8            5
 
     Street      Weakest node  Room kW  Limiting hour  Limit
     Elm Street  elm                 0  noon           high voltage, 1.05045 pu, at elm (line E)
@@ -65,7 +65,7 @@ test "a network that fails in the dark has no room" with scenarios {
     result = run_command("s --min-voltage 0.98")
     expect result.exit_code == 1
     expect result.stdout.contains("approved:\nnight  low voltage, 0.97958 pu, at elm (line E)\n")
-    expect result.stdout.contains("Cy           oak          5            0  night ")
+    expect result.stdout.contains("Cy           oak        5.8            0  night ")
     expect result.stdout.contains("Oak Road                        0  night ")
   })
 }

@@ -5,10 +5,10 @@ import ./search { Fit, Kilowatts, passes_in_sun, with_added }
 import ./study { Breach, Solved, Study }
 import ./tables { Name, Positive }
 
-// `kw` is the whole kilowatts that were asked for.
-pub data Application { name: Text, node: NodeId, kw: Kilowatts }
+// `kw` is the whole part of `asked_kw`, since a fraction of a kilowatt can't be approved.
+pub data Application { name: Text, node: NodeId, asked_kw: F64, kw: Kilowatts }
 
-// `limit` is what one more kilowatt would break. It's none if the application got all it asked for.
+// `limit` is what one more kilowatt would break. It's none if every whole kilowatt was approved.
 pub data Decision { application: Application, kw: Kilowatts, limit: Breach? }
 
 // The most that one more application could have, at any node of a street. `weakest` is a node that
@@ -28,15 +28,14 @@ pub data Assessment {
 data ApplicationRow { application: Name, node: Name, kw: Positive }
 ApplicationRow is csv.Csv
 
-// Reads the contents of applications.csv. A fraction of a kilowatt can't be approved, so it's
-// dropped.
+// Reads the contents of applications.csv.
 pub fn read_applications(network: Grid, text: Str) -> List<Application> {
   var applications = List<Application>(), names = Set<Text>()
   for (place, row) in tables.records<ApplicationRow>("applications.csv", text) {
     tables.add_new_name(edit names, row.application, place)
     node = network.connection(row.node, place)
     kw = row.kw.floor().to_int() else panic("a Positive is finite")
-    applications.push(Application { name: row.application, node, kw })
+    applications.push(Application { name: row.application, node, asked_kw: row.kw, kw })
   }
 
   applications
@@ -78,7 +77,7 @@ pub fn assess(study: Study, applications: [Application]) -> Assessment {
 // Each application has one decision, in order, and gets no more than it asked for.
 spec fn answers(decisions: [Decision], applications: [Application]) -> Bool {
   decisions.size == applications.size and every i in 0..decisions.size {
-    decisions[i].application == applications[i] and decisions[i].kw <= applications[i].kw
+    identical(decisions[i].application, applications[i]) and decisions[i].kw <= applications[i].kw
   }
 }
 
@@ -106,7 +105,8 @@ fn Plan.consider(edit self, study: Study, application: Application) {
   // The earlier decisions stand, and one is added.
   spec count = old @decisions.size
   claim @decisions.size == count + 1 and identical(@decisions[..count], old @decisions)
-  claim @decisions[count].application == application and @decisions[count].kw <= application.kw
+  claim identical(@decisions[count].application, application)
+    and @decisions[count].kw <= application.kw
 
   claim if is_safe(study, old @decisions, old @solar) { is_safe(study, @decisions, @solar) }
 

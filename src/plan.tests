@@ -116,7 +116,7 @@ test "a street's room can be had at each of its nodes, and no more at the weakes
 }
 
 fn approvals(hours: Str, sizes: [Kilowatts]) -> List<Int> {
-  applications = sizes.map(kw => Application { name: "", node: 1, kw })
+  applications = sizes.map(kw => Application { name: "", node: 1, asked_kw: F64(kw), kw })
   assess(samples.one_line("1,0,100", hours), applications).decisions
     .map(decision => Int(decision.kw))
 }

@@ -34,7 +34,7 @@ pub fn decisions(study: Study, decided: [Decision]) -> Text {
   for decision in decided {
     asked = decision.application
     node = study.network.nodes[asked.node].name
-    var row: List<Text> = [asked.name, node, "{asked.kw}", "{decision.kw}"]
+    var row: List<Text> = [asked.name, node, "{asked.asked_kw}", "{decision.kw}"]
     if decision.limit is some(breach) { row.append(breach_cells(study, breach)) }
     rows.push(row)
   }
