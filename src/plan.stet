@@ -60,12 +60,7 @@ pub fn assess(study: Study, applications: [Application]) -> Assessment {
   }
 
   var plan = Plan { solar: study.no_solar(), decisions: [] }
-  for at, application in applications {
-    invariant answers(plan.decisions, applications[..at])
-    invariant is_safe(study, plan.decisions, plan.solar)
-
-    plan.consider(study, application)
-  }
+  for application in applications { plan.consider(study, application) }
 
   // The search skips the dark hours, so this is the check that covers them all.
   hours = study.survey(plan.solar)

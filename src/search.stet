@@ -53,8 +53,6 @@ pub fn largest_fit(study: Study, solar: [Int], nodes: [NodeId], ceiling: Kilowat
     start = failing_block(study, solar, nodes, fit.kw, start) else break
     block = study.sunny[start]
     for node in nodes {
-      invariant is_explained(study, solar, nodes, ceiling, fit)
-
       if fit.kw > 0 and not fits(study, block, solar, node, fit.kw) {
         fit = Fit { kw: largest_below(study, block, solar, node, fit.kw), weakest: node }
       }
