@@ -3,7 +3,6 @@
 // Loads and solar are constant power. Every solution starts from the no-load voltages, and a lane
 // stops changing as soon as it converges. So an hour's answer depends neither on the hours beside
 // it nor on what was solved before.
-import arrays
 import ./grid { Branch, Grid, NodeId, substation }
 import ./year { Block, Load, Row, lanes }
 
@@ -36,11 +35,11 @@ type Flags = [u64; lanes]
 // `solar` has the kilowatts of new solar at each node.
 pub fn solve(network: Grid, loads: [Load], block: Block, solar: [Int]) -> [Outcome; lanes] {
   (nodes, unsettled) = final_state(network, loads, block, solar)
-  found = extremes(network.branches, nodes)
+  found = leaders(network.branches, nodes)
 
   var outcomes = [Outcome.unconverged; lanes]
   for lane in 0..lanes {
-    if unsettled[lane] == 0 { outcomes[lane] = :converged(found[lane]) }
+    if unsettled[lane] == 0 { outcomes[lane] = :converged(found.extremes(lane)) }
   }
 
   outcomes
@@ -192,8 +191,19 @@ inline fn Leaders.add(edit self, scores: Row, node: NodeId) {
   }
 }
 
+// The scores are squares, and those of `low` are negated.
+data AllLeaders { high: Leaders, low: Leaders, heavy: Leaders }
+
+fn AllLeaders.extremes(self, lane: Size) -> Extremes {
+  Extremes {
+    highest_voltage: Extreme { value: @high.scores[lane].sqrt(), node: @high.nodes[lane] },
+    lowest_voltage: Extreme { value: (-@low.scores[lane]).sqrt(), node: @low.nodes[lane] },
+    heaviest_loading: Extreme { value: @heavy.scores[lane].sqrt(), node: @heavy.nodes[lane] },
+  }
+}
+
 // The substation's own voltage is an input, and isn't counted.
-simd fn extremes(branches: [Branch], nodes: [NodeState]) -> [Extremes; lanes] {
+simd fn leaders(branches: [Branch], nodes: [NodeState]) -> AllLeaders {
   require nodes.size == branches.size + 1
 
   var high = Leaders {}, low = Leaders {}, heavy = Leaders {}
@@ -212,11 +222,5 @@ simd fn extremes(branches: [Branch], nodes: [NodeState]) -> [Extremes; lanes] {
     heavy.add(loadings, i + 1)
   }
 
-  arrays.map(lane_numbers, k => Extremes {
-    highest_voltage: Extreme { value: high.scores[k].sqrt(), node: high.nodes[k] },
-    lowest_voltage: Extreme { value: (-low.scores[k]).sqrt(), node: low.nodes[k] },
-    heaviest_loading: Extreme { value: heavy.scores[k].sqrt(), node: heavy.nodes[k] },
-  })
+  AllLeaders { high, low, heavy }
 }
-
-const lane_numbers = [0, 1, 2, 3, 4, 5, 6, 7]

@@ -1,5 +1,4 @@
 // The hours that are modeled: sunshine, the substation's voltage and the loads.
-import arrays
 import csv
 import ./grid { Grid, NodeId }
 import ./tables { Mistake, Name, NotNegative, PerUnit, Place, Signed }
@@ -93,8 +92,14 @@ pub fn Year.block(self, ids: [HourId]) -> Block {
   shape_count = @hours[ids[0]].shapes.size
   Block {
     hours,
-    sun: arrays.map(hours, id => @hours[id].sun),
-    source: arrays.map(hours, id => @hours[id].source),
-    shapes: List.filled_by(shape_count, shape => arrays.map(hours, id => @hours[id].shapes[shape])),
+    sun: @row(hours, hour => hour.sun),
+    source: @row(hours, hour => hour.source),
+    shapes: List.filled_by(shape_count, shape => @row(hours, hour => hour.shapes[shape])),
   }
+}
+
+fn Year.row(self, ids: [HourId; lanes], value: fn(Hour) -> F64) -> Row {
+  var row: Row = [0.0; lanes]
+  for lane, id in ids { row[lane] = value(@hours[id]) }
+  row
 }
