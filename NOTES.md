@@ -21,3 +21,19 @@
    equipment that the report names.
 6. The room that is reported for a street can really be had, at any node of that street.
 7. A mistake in the input is refused with its place, and never guessed around.
+
+## Other rules
+- An hour has to be 1e-6 inside each limit, so a value that is exactly on a limit fails. That goes
+  for an unloaded node whose substation is set to exactly the highest voltage, too.
+- A request for 7.6 kW can get 7 at most. Its limit is left blank if it gets all 7.
+- Each approval assumes that the earlier ones are built in full.
+- Once one node is at its voltage limit, solar anywhere that would raise it is refused. So a single
+  street can close the whole line.
+- A size passes and the next one fails, but on a very reactive line a much larger size could pass
+  again. The search doesn't look for that, though it does try the full request first.
+- If several hours are equally far beyond a limit, the first in hours.csv is reported. An hour that
+  doesn't converge counts as the furthest.
+- Loads, applications and streets can't be at the substation, whose own capacity isn't modeled.
+- A study with no sunny hour is refused, and so is a name or an hour that's listed twice in a file.
+- No number may be beyond 1e9 in size, and a tap or a per-unit voltage has to be from 0.5 to 1.5.
+  The search for a street's room stops at 1e9 kW, and the report says so.

@@ -24,7 +24,7 @@ pub fn with_added(solar: [Int], node: NodeId, kw: Int) -> List<Int> {
   more
 }
 
-pub spec fn plus(solar: [Int], node: NodeId, kw: Int) -> [Int] {
+spec fn plus(solar: [Int], node: NodeId, kw: Int) -> [Int] {
   if node < solar.size { solar.with_item_at(node, solar[node] + kw) } else { solar }
 }
 
