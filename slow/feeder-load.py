@@ -1,0 +1,29 @@
+#!/usr/bin/env python3
+"""Times $PROGRAM on the three studies of a suburban feeder that it's tuned on.
+
+Each report has to be the one that was printed before tuning, when every size was solved for every
+sunny hour.
+"""
+import hashlib
+import os
+import subprocess
+import sys
+import tempfile
+import time
+from pathlib import Path
+
+sys.dont_write_bytecode = True
+sys.path.append(str(Path(__file__).parent / "../test"))
+import feeder
+
+for name, queue, is_metered, expected in [
+    ("150 applications", 150, False, "552570aafdf35177"),
+    ("500 applications", 500, False, "991e433950a1fde5"),
+    ("metered loads", 150, True, "141f9fc948790b49"),
+]:
+    with tempfile.TemporaryDirectory(dir=".") as folder:
+        feeder.write(folder, 100, queue, is_metered)
+        started = time.time()
+        report = subprocess.check_output([os.environ["PROGRAM"], folder])
+        print(f"{name}: {time.time() - started:.3f} s")
+        assert hashlib.sha256(report).hexdigest().startswith(expected), report.decode()
