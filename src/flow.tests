@@ -1,11 +1,11 @@
 import ./model
-import ./year { Year }
+import ./year { Year, group, groups }
 
 const no_transformers = "transformer,from,to,kva,r_percent,x_percent,tap"
 
 fn solve_hours(network: Grid, loads: Str, hours: Str) -> [Outcome; lanes] {
   given = Year.read(network, "node,kw,kvar,shape\n{loads}", "hour,sun,source_pu,use\n{hours}")
-  block = given.block(List<Size>.filled_by(given.hours.size, id => id))
+  block = given.block(group(List<Size>.filled_by(given.hours.size, id => id)))
   solve(network, given.loads, block, List.filled(network.nodes.size, 0))
 }
 
@@ -73,10 +73,11 @@ test "every lane agrees with the plain solver" (seed: u64, kw: [u8; 9]) {
   solar_by_site = kw.map(size => Int(size % 32))
   solar = site_of.map(site => solar_by_site[site])
 
-  for block in given.sunny_blocks() + given.dark_blocks() {
-    for lane, outcome in solve(network, given.loads, block, solar) {
-      hour = block.hours[lane]
-      expect outcome == solve(network, given.loads, given.block([hour]), solar)[0]
+  for hours in groups(given.sunny_hours() + given.dark_hours()) {
+    for lane, outcome in solve(network, given.loads, given.block(hours), solar) {
+      hour = hours[lane]
+      alone = given.block(group([hour]))
+      expect outcome == solve(network, given.loads, alone, solar)[0]
 
       meters = sample.solve(sample.hours[hour], solar_by_site) else panic("the samples are mild")
       :converged(found) = outcome else panic("the samples are mild")
@@ -89,7 +90,7 @@ test "every lane agrees with the plain solver" (seed: u64, kw: [u8; 9]) {
         expect meter.loading < heavy.value + 1e-7
       }
 
-      all = readings(network, given.loads, given.block([hour]), solar) else panic("it converged")
+      all = readings(network, given.loads, alone, solar) else panic("it converged")
       expect all.size == meters.size - 1
       for reading in all {
         expect (meters[site_of[reading.node]].voltage - reading.voltage).abs() < 1e-7

@@ -1,13 +1,13 @@
 // Finds how many more whole kilowatts a node can take.
 //
-// Solving a year is costly, and solving one block is cheap. So the search goes through the year
-// until a block fails, shrinks the size until that block passes, and goes on from there. It ends
+// Solving a year is costly, and solving one group is cheap. So the search goes through the year
+// until a group fails, shrinks the size until that group passes, and goes on from there. It ends
 // after a whole lap at one size. Nothing assumes that a smaller size is safer: an hour that passed
 // at a larger one is solved again.
 import parallel
 import ./grid { NodeId }
 import ./study { Study }
-import ./year { Block }
+import ./year { Group }
 
 // A terawatt is beyond any power line. The search for a street's room starts from there.
 pub const max_kilowatts = 1_000_000_000
@@ -30,7 +30,7 @@ spec fn plus(solar: [Int], node: NodeId, kw: Int) -> [Int] {
 
 // Every hour that has sun converges and is within the limits.
 pub spec fn passes_in_sun(study: Study, solar: [Int]) -> Bool {
-  every block in study.sunny { study.passes(block, solar) }
+  every group in study.sunny { study.passes(group, solar) }
 }
 
 // Returns a size, up to `ceiling`, that could be added at any one of `nodes`. The study has to pass
@@ -50,11 +50,11 @@ pub fn largest_fit(study: Study, solar: [Int], nodes: [NodeId], ceiling: Kilowat
   while fit.kw > 0 {
     invariant is_explained(study, solar, nodes, ceiling, fit)
 
-    start = failing_block(study, solar, nodes, fit.kw, start) else break
-    block = study.sunny[start]
+    start = failing_group(study, solar, nodes, fit.kw, start) else break
+    group = study.sunny[start]
     for node in nodes {
-      if fit.kw > 0 and not fits(study, block, solar, node, fit.kw) {
-        fit = Fit { kw: largest_below(study, block, solar, node, fit.kw), weakest: node }
+      if fit.kw > 0 and not fits(study, group, solar, node, fit.kw) {
+        fit = Fit { kw: largest_below(study, group, solar, node, fit.kw), weakest: node }
       }
     }
   }
@@ -66,18 +66,18 @@ spec fn is_explained(study: Study, solar: [Int], nodes: [NodeId], ceiling: Int, 
   node = fit.weakest else return fit.kw == ceiling
   fit.kw < ceiling
     and nodes.has(node)
-    and any block in study.sunny { not fits(study, block, solar, node, fit.kw + 1) }
+    and any group in study.sunny { not fits(study, group, solar, node, fit.kw + 1) }
 }
 
-fn fits(study: Study, block: Block, solar: [Int], node: NodeId, kw: Int) -> Bool {
-  study.passes(block, with_added(solar, node, kw))
+fn fits(study: Study, group: Group, solar: [Int], node: NodeId, kw: Int) -> Bool {
+  study.passes(group, with_added(solar, node, kw))
 }
 
-// Goes once around the sunny blocks from `start`, to the first that fails at any of the nodes.
-fn failing_block(study: Study, solar: [Int], nodes: [NodeId], kw: Int, start: Size) -> Size? {
+// Goes once around the sunny groups from `start`, to the first that fails at any of the nodes.
+fn failing_group(study: Study, solar: [Int], nodes: [NodeId], kw: Int, start: Size) -> Size? {
   claim if result is none {
-    every block in study.sunny {
-      every node in nodes { fits(study, block, solar, node, kw) }
+    every group in study.sunny {
+      every node in nodes { fits(study, group, solar, node, kw) }
     }
   }
 
@@ -85,46 +85,46 @@ fn failing_block(study: Study, solar: [Int], nodes: [NodeId], kw: Int, start: Si
   first_failure(study, study.sunny[..start], solar, nodes, kw)
 }
 
-fn first_failure(study: Study, blocks: [Block], solar: [Int], nodes: [NodeId], kw: Int) -> Size? {
+fn first_failure(study: Study, groups: [Group], solar: [Int], nodes: [NodeId], kw: Int) -> Size? {
   claim if result is none {
-    every block in blocks {
-      every node in nodes { fits(study, block, solar, node, kw) }
+    every group in groups {
+      every node in nodes { fits(study, group, solar, node, kw) }
     }
   }
 
-  parallel.find_where(blocks, block => not fits_at_each(study, block, solar, nodes, kw))
+  parallel.find_where(groups, group => not fits_at_each(study, group, solar, nodes, kw))
 }
 
-fn fits_at_each(study: Study, block: Block, solar: [Int], nodes: [NodeId], kw: Int) -> Bool {
+fn fits_at_each(study: Study, group: Group, solar: [Int], nodes: [NodeId], kw: Int) -> Bool {
   claim if result {
-    every node in nodes { fits(study, block, solar, node, kw) }
+    every node in nodes { fits(study, group, solar, node, kw) }
   }
 
   for node in nodes {
-    if not fits(study, block, solar, node, kw) { return false }
+    if not fits(study, group, solar, node, kw) { return false }
   }
 
   true
 }
 
-// Narrows down where one block starts to fail. The sizes that are tried double from 1 before they
+// Narrows down where one group starts to fail. The sizes that are tried double from 1 before they
 // bisect, since those far above the answer don't converge, and take ten times as long.
 fn largest_below(
   study: Study,
-  block: Block,
+  group: Group,
   solar: [Int],
   node: NodeId,
   too_large: Kilowatts,
 ) -> Kilowatts {
-  proved require too_large > 0 and not fits(study, block, solar, node, too_large)
-  claim result < too_large and not fits(study, block, solar, node, result + 1)
+  proved require too_large > 0 and not fits(study, group, solar, node, too_large)
+  claim result < too_large and not fits(study, group, solar, node, result + 1)
 
   var low: Kilowatts = 0, high = too_large
   while high - low > 1 {
-    invariant low < high <= too_large and not fits(study, block, solar, node, high)
+    invariant low < high <= too_large and not fits(study, group, solar, node, high)
 
     kw = min(2 * low + 1, (low + high) / 2)
-    if fits(study, block, solar, node, kw) { low = kw } else { high = kw }
+    if fits(study, group, solar, node, kw) { low = kw } else { high = kw }
   }
 
   low

@@ -4,33 +4,37 @@ import parallel
 import ./flow { Outcome, Reading }
 import ./grid { Grid }
 import ./limits { Cause, Limits }
-import ./year { Block, HourId, Year }
+import ./year { Group, HourId, Year, group, groups, lanes }
 
 pub type Study {
   pub readonly network: Grid,
   pub readonly year: Year,
   pub readonly limits: Limits,
-  pub readonly sunny: List<Block>,
-  pub readonly dark: List<Block>,
+  pub readonly sunny: List<Group>,
+  pub readonly dark: List<Group>,
 }
 
 pub data Solved { hour: HourId, outcome: Outcome }
 pub data Breach { hour: HourId, cause: Cause }
 
 pub fn Study.new(take network: Grid, take year: Year, limits: Limits) -> Study {
-  sunny = year.sunny_blocks()
-  dark = year.dark_blocks()
+  sunny = groups(year.sunny_hours())
+  dark = groups(year.dark_hours())
   Study { network, year, limits, sunny, dark }
 }
 
 pub fn Study.no_solar(self) -> List<Int> { List.filled(@network.nodes.size, 0) }
 
-// Whether every hour of a block converges, and is within the limits.
-pub fn Study.passes(self, block: Block, solar: [Int]) -> Bool {
-  spec outcomes = flow.solve(@network, @year.loads, block, solar)
+// Whether every hour of a group converges, and is within the limits.
+pub fn Study.passes(self, hours: Group, solar: [Int]) -> Bool {
+  spec outcomes = @solve(hours, solar)
   claim result == every outcome in outcomes { outcome is :converged(_) and @limits.allow(outcome) }
 
-  flow.solve(@network, @year.loads, block, solar).all(outcome => @limits.allow(outcome))
+  @solve(hours, solar).all(outcome => @limits.allow(outcome))
+}
+
+pub fn Study.solve(self, hours: Group, solar: [Int]) -> [Outcome; lanes] {
+  flow.solve(@network, @year.loads, @year.block(hours), solar)
 }
 
 // Solves every hour, and returns them in order.
@@ -45,20 +49,20 @@ pub fn Study.survey_sunny(self, solar: [Int]) -> List<Solved> {
 
 // Solves one hour in detail. Returns none if it doesn't converge.
 pub fn Study.readings(self, hour: HourId, solar: [Int]) -> List<Reading>? {
-  flow.readings(@network, @year.loads, @year.block([hour]), solar)
+  flow.readings(@network, @year.loads, @year.block(group([hour])), solar)
 }
 
-fn Study.solve_all(self, blocks: [Block], solar: [Int]) -> List<Solved> {
-  outcomes = parallel.map(blocks, block => flow.solve(@network, @year.loads, block, solar))
+fn Study.solve_all(self, all: [Group], solar: [Int]) -> List<Solved> {
+  outcomes = parallel.map(all, hours => @solve(hours, solar))
   var solved = List<Solved>()
-  for i, block in blocks {
-    for lane, hour in block.hours { solved.push(Solved { hour, outcome: outcomes[i][lane] }) }
+  for i, hours in all {
+    for lane, hour in hours { solved.push(Solved { hour, outcome: outcomes[i][lane] }) }
   }
 
   solved
 }
 
-// Also drops the repeats that filled a block's spare lanes.
+// Also drops the repeats that filled a group's spare lanes.
 fn in_order(take solved: List<Solved>) -> List<Solved> {
   solved.sort_by_int(entry => entry.hour)
   solved.dedup_by(entry => entry.hour)

@@ -12,16 +12,20 @@ pub type Row = [F64; lanes]
 // A position in `Year.hours`.
 pub type HourId = Size
 
-// In each hour, a load draws its kW and kvar times that hour's value of its shape.
+// The hour that each lane solves.
+pub type Group = [HourId; lanes]
+
+// In each hour, a load draws its kW and kvar times that hour's value of its shape. Shape 0 is the
+// sun, and shape n is the hour's level n - 1.
 pub data Load { node: NodeId, kw: F64, kvar: F64, shape: Size }
 
 // `sun` is the kW that each approved kW produces, and `source` is the substation's voltage.
-pub data Hour { label: Text, sun: F64, source: F64, shapes: List<F64> }
+pub data Hour { label: Text, sun: F64, source: F64, levels: List<F64> }
 
 pub data Year { loads: List<Load>, hours: List<Hour> }
 
-// Hours that are solved together, one in each lane.
-pub data Block { hours: [HourId; lanes], sun: Row, source: Row, shapes: List<Row> }
+// The values of a group of hours, laid out for the solver.
+pub data Block { sun: Row, source: Row, shapes: List<Row> }
 
 data LoadRow { node: Name, kw: Signed, kvar: Signed, shape: Name }
 LoadRow is csv.Csv
@@ -32,6 +36,7 @@ HourRow is csv.Csv
 // Reads the contents of loads.csv and hours.csv.
 pub fn Year.read(network: Grid, loads_text: Str, hours_text: Str) -> Year {
   var loads = List<Load>(), shapes = Map<Text, Size>()
+  shapes["sun"] = 0
   for (place, row) in tables.records<LoadRow>("loads.csv", loads_text) {
     node = network.connection(row.node, place)
     next_shape = shapes.size
@@ -39,7 +44,7 @@ pub fn Year.read(network: Grid, loads_text: Str, hours_text: Str) -> Year {
     loads.push(Load { node, kw: row.kw, kvar: row.kvar, shape })
   }
 
-  Year { loads, hours: read_hours(hours_text, shapes.keys()) }
+  Year { loads, hours: read_hours(hours_text, shapes.keys()[1..]) }
 }
 
 fn read_hours(text: Str, shapes: [Text]) -> List<Hour> {
@@ -52,8 +57,8 @@ fn read_hours(text: Str, shapes: [Text]) -> List<Hour> {
 
     row = tables.decode_row<HourRow>(place, reader)
     tables.add_new_name(edit labels, row.hour, place)
-    values = columns.map(column => shape_value(reader.row[column], reader.names[column], place))
-    hours.push(Hour { label: row.hour, sun: row.sun, source: row.source_pu, shapes: values })
+    levels = columns.map(column => shape_value(reader.row[column], reader.names[column], place))
+    hours.push(Hour { label: row.hour, sun: row.sun, source: row.source_pu, levels })
   })
 
   // Any amount of solar would pass a study that has no sunshine.
@@ -70,36 +75,35 @@ fn shape_value(cell: Str, shape: Str, place: Place) -> F64 {
 }
 
 // The hours that have sun, brightest first, since those are the likeliest to break a limit.
-pub fn Year.sunny_blocks(self) -> List<Block> {
-  sunny = @hour_ids().filter(id => @hours[id].sun > 0.0).sorted_by(id => -@hours[id].sun)
-  sunny.chunks(lanes).map(ids => @block(ids))
+pub fn Year.sunny_hours(self) -> List<HourId> {
+  @hour_ids().filter(id => @hours[id].sun > 0.0).sorted_by(id => -@hours[id].sun)
 }
 
 // The other hours, in which new solar makes no difference.
-pub fn Year.dark_blocks(self) -> List<Block> {
-  dark = @hour_ids().filter(id => not @hours[id].sun > 0.0)
-  dark.chunks(lanes).map(ids => @block(ids))
-}
+pub fn Year.dark_hours(self) -> List<HourId> { @hour_ids().filter(id => not @hours[id].sun > 0.0) }
 
 fn Year.hour_ids(self) -> List<HourId> { List<HourId>.filled_by(@hours.size, id => id) }
 
-// If there are fewer hours than lanes, the last one is repeated in the spare lanes.
-pub fn Year.block(self, ids: [HourId]) -> Block {
-  require 1 <= ids.size <= lanes
+pub fn groups(hours: [HourId]) -> List<Group> { hours.chunks(lanes).map(ids => group(ids)) }
 
-  var hours: [HourId; lanes] = [ids[ids.size - 1]; lanes]
-  for lane, id in ids { hours[lane] = id }
-  shape_count = @hours[ids[0]].shapes.size
-  Block {
-    hours,
-    sun: @row(hours, hour => hour.sun),
-    source: @row(hours, hour => hour.source),
-    shapes: List.filled_by(shape_count, shape => @row(hours, hour => hour.shapes[shape])),
-  }
+// If there are fewer hours than lanes, the last one is repeated in the spare lanes.
+pub fn group(hours: [HourId]) -> Group {
+  require 1 <= hours.size <= lanes
+
+  var filled: Group = [hours[hours.size - 1]; lanes]
+  for lane, id in hours { filled[lane] = id }
+  filled
 }
 
-fn Year.row(self, ids: [HourId; lanes], value: fn(Hour) -> F64) -> Row {
-  var row: Row = [0.0; lanes]
-  for lane, id in ids { row[lane] = value(@hours[id]) }
-  row
+pub fn Year.block(self, hours: Group) -> Block {
+  var sun: Row = [0.0; lanes], source: Row = [0.0; lanes]
+  var shapes = List<Row>.filled(@hours[hours[0]].levels.size + 1, sun)
+  for lane, id in hours {
+    hour = @hours[id]
+    (sun[lane], source[lane]) = (hour.sun, hour.source)
+    for i, level in hour.levels { shapes[i + 1][lane] = level }
+  }
+
+  shapes[0] = sun
+  Block { sun, source, shapes }
 }

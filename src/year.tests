@@ -10,8 +10,8 @@ fn year_of(loads: Str, hours: Str) -> Year {
 
 test "loads share shapes, and existing solar is a negative load that follows the sun" {
   year = year_of("house,3,1,homes\nhouse,-4,0,sun\nhouse,2,0,homes", "noon,0.9,1.02,0.4,windy")
-  expect year.loads.map(load => (load.kw, load.shape)) == [(3.0, 0), (-4.0, 1), (2.0, 0)]
-  expect year.hours == [Hour { label: "noon", sun: 0.9, source: 1.02, shapes: [0.4, 0.9] }]
+  expect year.loads.map(load => (load.kw, load.shape)) == [(3.0, 1), (-4.0, 0), (2.0, 1)]
+  expect year.hours == [Hour { label: "noon", sun: 0.9, source: 1.02, levels: [0.4] }]
 }
 
 fn mistake_in(loads: Str, hours: Str) -> Text {
@@ -35,19 +35,20 @@ test mistake_in {
 test "every hour is in a lane, with its own values" (sunshine: List<u8>) {
   var hours = List<Hour>()
   for id, level in sunshine {
-    hours.push(Hour { label: "", sun: F64(level % 3), source: F64(id), shapes: [1.0, F64(-id)] })
+    hours.push(Hour { label: "", sun: F64(level % 3), source: F64(id), levels: [1.0, F64(-id)] })
   }
 
   year = Year { loads: [], hours }
-  dark = year.dark_blocks()
-  expect dark.all(block => block.sun.all(sun => sun == 0.0))
+  dark = year.dark_hours()
+  expect dark.all(id => hours[id].sun == 0.0)
 
   var seen = Set<HourId>()
-  for block in year.sunny_blocks() + dark {
-    for lane, id in block.hours {
+  for ids in groups(year.sunny_hours()) + groups(dark) {
+    block = year.block(ids)
+    for lane, id in ids {
       seen.add(id)
       expect block.sun[lane] == hours[id].sun and block.source[lane] == hours[id].source
-      expect block.shapes.map(row => row[lane]) == hours[id].shapes
+      expect block.shapes.map(row => row[lane]) == [hours[id].sun] + hours[id].levels
     }
   }
 
