@@ -1,10 +1,11 @@
 // solar-room FOLDER
 //
-// Reads a study's CSV files, and prints the report. This is the only module that uses ports.
+// Reads a study's CSV files, and prints the report. Only this module and hours_file use ports.
 import cli
 import io
 import system
 import ./grid { Grid }
+import ./hours_file
 import ./limits { Limits }
 import ./plan
 import ./report
@@ -36,12 +37,20 @@ fn read_study(folder: Path, limits: Limits) -> Study {
     io.read_text("{folder}/transformers.csv"),
   )
 
-  year = Year.read(network, io.read_text("{folder}/loads.csv"), io.read_text("{folder}/hours.csv"))
-  Study(network, year, limits)
+  loads = io.read_text("{folder}/loads.csv")
+  hours: Path = "{folder}/hours.csv"
+  modeled = read_quickly(network, loads, hours) else Year.read(network, loads, io.read_text(hours))
+  Study(network, modeled, limits)
 }
 
-fn find_hour(year: Year, label: Str) -> HourId {
-  year.hours.find_where(hour => hour.label == label)
+// Returns none for any mistake, which `Year.read` then finds and explains.
+fn read_quickly(network: Grid, loads_text: Str, hours: Path) -> Year? {
+  (loads, shapes) = year.read_loads(network, loads_text) catch _ { return none }
+  Year.of(loads, try hours_file.read(hours, shapes))
+}
+
+fn find_hour(modeled: Year, label: Str) -> HourId {
+  modeled.hours.find_where(hour => hour.label == label)
     else fail Mistake { file: "hours.csv", line: none, message: "there is no hour called {label}" }
 }
 

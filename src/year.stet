@@ -1,6 +1,7 @@
 // The hours that are modeled: sunshine, the substation's voltage and the loads.
 import csv
 import ./grid { Grid, NodeId }
+import ./levels { Levels }
 import ./tables { Mistake, Name, NotNegative, PerUnit, Place, Signed }
 
 // How many hours are solved side by side. Eight F64s fill an AVX-512 register, or two of AVX2's.
@@ -20,7 +21,7 @@ pub type Group = [HourId; lanes]
 pub data Load { node: NodeId, kw: F64, kvar: F64, shape: Size }
 
 // `sun` is the kW that each approved kW produces, and `source` is the substation's voltage.
-pub data Hour { label: Text, sun: F64, source: F64, levels: List<F64> }
+pub data Hour { label: Text, sun: F64, source: F64, levels: Levels }
 
 pub data Year { loads: List<Load>, hours: List<Hour> }
 
@@ -35,19 +36,32 @@ HourRow is csv.Csv
 
 // Reads the contents of loads.csv and hours.csv.
 pub fn Year.read(network: Grid, loads_text: Str, hours_text: Str) -> Year {
+  (loads, shapes) = read_loads(network, loads_text)
+  Year { loads, hours: read_hours(hours_text, shapes) }
+}
+
+// Returns none unless the hours pass the checks that `read_hours` makes across rows.
+pub fn Year.of(take loads: List<Load>, take hours: List<Hour>) -> Year? {
+  is_rising = every i in 1..hours.size { hours[i - 1].label < hours[i].label }
+  are_distinct = is_rising or Set.of(hours.map(hour => hour.label)).size == hours.size
+  if are_distinct and hours.any(hour => hour.sun > 0.0) { Year { loads, hours } } else { none }
+}
+
+// Returns the loads, and the column of hours.csv for each level.
+pub fn read_loads(network: Grid, text: Str) -> (List<Load>, List<Text>) {
   var loads = List<Load>(), shapes = Map<Text, Size>()
   shapes["sun"] = 0
-  for (place, row) in tables.records<LoadRow>("loads.csv", loads_text) {
+  for (place, row) in tables.records<LoadRow>("loads.csv", text) {
     node = network.connection(row.node, place)
     next_shape = shapes.size
     shape = shapes.get_or_insert(row.shape, next_shape)
     loads.push(Load { node, kw: row.kw, kvar: row.kvar, shape })
   }
 
-  Year { loads, hours: read_hours(hours_text, shapes.keys()[1..]) }
+  (loads, shapes.keys()[1..])
 }
 
-fn read_hours(text: Str, shapes: [Text]) -> List<Hour> {
+pub fn read_hours(text: Str, shapes: [Text]) -> List<Hour> {
   var hours = List<Hour>(), labels = Set<Text>(), columns = List<Int>()
   tables.each_row("hours.csv", text, csv.column_names<HourRow>() + shapes, (place, reader) => {
     // Metered loads can have thousands of shapes, so their columns are only looked for once.
@@ -57,8 +71,8 @@ fn read_hours(text: Str, shapes: [Text]) -> List<Hour> {
 
     row = tables.decode_row<HourRow>(place, reader)
     tables.add_new_name(edit labels, row.hour, place)
-    levels = columns.map(column => shape_value(reader.row[column], reader.names[column], place))
-    hours.push(Hour { label: row.hour, sun: row.sun, source: row.source_pu, levels })
+    values = columns.map(column => shape_value(reader.row[column], reader.names[column], place))
+    hours.push(Hour { label: row.hour, sun: row.sun, source: row.source_pu, levels: :full(values) })
   })
 
   // Any amount of solar would pass a study that has no sunshine.
@@ -97,11 +111,11 @@ pub fn group(hours: [HourId]) -> Group {
 
 pub fn Year.block(self, hours: Group) -> Block {
   var sun: Row = [0.0; lanes], source: Row = [0.0; lanes]
-  var shapes = List<Row>.filled(@hours[hours[0]].levels.size + 1, sun)
+  var shapes = List<Row>.filled(@hours[hours[0]].levels.size() + 1, sun)
   for lane, id in hours {
     hour = @hours[id]
     (sun[lane], source[lane]) = (hour.sun, hour.source)
-    for i, level in hour.levels { shapes[i + 1][lane] = level }
+    for i, level in hour.levels.list() { shapes[i + 1][lane] = level }
   }
 
   shapes[0] = sun

@@ -11,7 +11,7 @@ fn year_of(loads: Str, hours: Str) -> Year {
 test "loads share shapes, and existing solar is a negative load that follows the sun" {
   year = year_of("house,3,1,homes\nhouse,-4,0,sun\nhouse,2,0,homes", "noon,0.9,1.02,0.4,windy")
   expect year.loads.map(load => (load.kw, load.shape)) == [(3.0, 1), (-4.0, 0), (2.0, 1)]
-  expect year.hours == [Hour { label: "noon", sun: 0.9, source: 1.02, levels: [0.4] }]
+  expect year.hours == [Hour { label: "noon", sun: 0.9, source: 1.02, levels: :full([0.4]) }]
 }
 
 fn mistake_in(loads: Str, hours: Str) -> Text {
@@ -35,7 +35,12 @@ test mistake_in {
 test "every hour is in a lane, with its own values" (sunshine: List<u8>) {
   var hours = List<Hour>()
   for id, level in sunshine {
-    hours.push(Hour { label: "", sun: F64(level % 3), source: F64(id), levels: [1.0, F64(-id)] })
+    hours.push(Hour {
+      label: "",
+      sun: F64(level % 3),
+      source: F64(id),
+      levels: :full([1.0, F64(-id)]),
+    })
   }
 
   year = Year { loads: [], hours }
@@ -48,9 +53,17 @@ test "every hour is in a lane, with its own values" (sunshine: List<u8>) {
     for lane, id in ids {
       seen.add(id)
       expect block.sun[lane] == hours[id].sun and block.source[lane] == hours[id].source
-      expect block.shapes.map(row => row[lane]) == [hours[id].sun] + hours[id].levels
+      expect block.shapes.map(row => row[lane]) == [hours[id].sun] + hours[id].levels.list()
     }
   }
 
   expect seen.size == hours.size
+}
+
+test "hours that were read elsewhere get the same checks across rows" {
+  hour = Hour { label: "b", sun: 1.0, source: 1.0, levels: :full([]) }
+  expect Year.of([], [hour, Hour { ..hour, label: each("a", "c") }]) is not none
+  expect Year.of([], [hour, Hour { ..hour, label: "a" }, hour]) is none
+  expect Year.of([], [hour, hour]) is none
+  expect Year.of([], [Hour { ..hour, sun: 0.0 }]) is none
 }
