@@ -4,7 +4,7 @@ import ./tables { PerUnit }
 
 // An hour has to be this far inside each limit. It's ten times the solver's tolerance, so that
 // what's left of the solver's error doesn't turn a near miss into a pass.
-const margin = 1e-6
+pub const margin = 1e-6
 
 pub data Limits { min_voltage: PerUnit, max_voltage: PerUnit }
 

@@ -1,0 +1,209 @@
+// The network and the hours in single precision, for passes that take sixteen hours at a time.
+import parallel
+import ./circuit { Circuit }
+import ./grid { NodeId, substation }
+import ./year { HourId, Year }
+
+pub const width = 16
+
+// One number for each lane.
+pub type Wide = [F32; width]
+
+pub const zeros: Wide = [0.0; width]
+
+// Unlike `max` and `min`, these are one instruction. They may drop a NaN.
+pub inline fn larger<T: Ordered + Plain>(a: T, b: T) -> T {
+  if a > b { a } else { b }
+}
+
+pub inline fn smaller<T: Ordered + Plain>(a: T, b: T) -> T {
+  if a < b { a } else { b }
+}
+
+pub data Draw { kw: F32, kvar: F32, kva: F32, shape: u32 }
+
+// A node and its link. Most nodes have one load, which is `draw`. Any others are in `Walk.extra`.
+pub data Step {
+  depth: u32,
+  resistance: F32,
+  reactance: F32,
+  impedance: F32,
+  scale_squared: F32,
+  floor: F32,
+  ceiling: F32,
+  per_rating: F32,
+  draw: Draw,
+  extra_from: u32,
+  extra_to: u32,
+}
+
+// Every node but the substation, depth first, and each before those beyond it. In this order a pass
+// needs to remember only one value for each depth, so it stays in the cache.
+pub type Walk {
+  pub readonly nodes: List<NodeId>,
+  pub readonly steps: List<Step>,
+  pub readonly depths: Size,
+  extra: List<Draw>,
+}
+
+pub fn Walk.new(network: Circuit) -> Walk {
+  var nodes = List<NodeId>(), steps = List<Step>(), extra = List<Draw>()
+  var waiting: List<NodeId> = [substation]
+  steps.reserve(network.links.size)
+  while waiting.pop() is some(node) {
+    (first, end) = network.children(node)
+    for child in first..end { waiting.push(child) }
+    if node == substation { continue }
+
+    link = network.links[node]
+    draws = network.draws_at(node)
+    extra_from = u32(extra.size)
+    for i in 1..draws.size { extra.push(narrowed(draws[i])) }
+    nodes.push(node)
+    steps.push(Step {
+      depth: u32(link.depth),
+      resistance: F32(link.resistance),
+      reactance: F32(link.reactance),
+      impedance: F32(link.impedance),
+      scale_squared: F32(link.scale * link.scale),
+      floor: F32(link.floor),
+      ceiling: F32(link.ceiling),
+      per_rating: F32(1.0 / link.rating),
+      draw: if draws.first() is some(draw) { narrowed(draw) } else { no_draw },
+      extra_from,
+      extra_to: u32(extra.size),
+    })
+  }
+
+  // The last node is the deepest, since they're numbered breadth first.
+  Walk { nodes, steps, depths: network.links[network.links.size - 1].depth + 1, extra }
+}
+
+const no_draw = Draw { kw: 0.0, kvar: 0.0, kva: 0.0, shape: 0 }
+
+fn narrowed(draw: circuit.Draw) -> Draw {
+  Draw { kw: F32(draw.kw), kvar: F32(draw.kvar), kva: F32(draw.kva), shape: u32(draw.shape) }
+}
+
+// What some loads draw. `gross` adds up their sizes, so that none cancels another.
+pub data Demand { kw: Wide, kvar: Wide, gross: Wide }
+
+pub const no_demand = Demand { kw: zeros, kvar: zeros, gross: zeros }
+
+// Returns `demand` plus the loads at a step's node.
+pub inline fn Walk.with_loads(self, demand: Demand, step: Step, shapes: [Wide]) -> Demand {
+  var total = with_draw(demand, step.draw, shapes)
+  for i in step.extra_from..step.extra_to { total = with_draw(total, @extra[i], shapes) }
+  total
+}
+
+inline fn with_draw(demand: Demand, draw: Draw, shapes: [Wide]) -> Demand {
+  level = shapes[draw.shape]
+  var total = no_demand
+  for k in 0..width {
+    total.kw[k] = level[k].mul_add(draw.kw, demand.kw[k])
+    total.kvar[k] = level[k].mul_add(draw.kvar, demand.kvar[k])
+    total.gross[k] = level[k].abs().mul_add(draw.kva, demand.gross[k])
+  }
+
+  total
+}
+
+// Up to sixteen hours. The last is repeated in any spare lanes, and shape 0 is the sun.
+pub data Block { source: Wide, shapes: List<Wide> }
+
+// Enough jobs to keep the cores evenly busy, and few enough that their scratch space costs little.
+const jobs = 24
+
+// Returns a result for each hour. `f` gives one for each lane of a block, and may use the scratch
+// space that `prepare` makes.
+pub fn map_hours<S, T: Plain>(
+  modeled: Year,
+  hours: [HourId],
+  prepare: pure fn() -> S,
+  f: pure fn(edit S, Block) -> [T; width],
+) -> List<T> {
+  if hours.is_empty() { return [] }
+  shapes = modeled.hours[0].levels.size() + 1
+  parts = parallel.map(hours.chunks(width * hours.size.ceil_div(width * jobs)).list(), part => {
+    var scratch = prepare(), block = Block { source: zeros, shapes: List.filled(shapes, zeros) }
+    var results = List<T>()
+    for some_hours in part.chunks(width) {
+      block.fill(modeled, some_hours)
+      results.extend(f(edit scratch, block)[..some_hours.size])
+    }
+
+    results
+  })
+
+  parts.flatten()
+}
+
+fn Block.fill(edit self, modeled: Year, hours: [HourId]) {
+  in_lanes = List.filled_by(width, lane => hours[min(lane, hours.size - 1)])
+  var rows = List<[i16]>(), units = zeros
+  for lane, id in in_lanes {
+    hour = modeled.hours[id]
+    (@shapes[0][lane], @source[lane]) = (F32(hour.sun), F32(hour.source))
+    if hour.levels is :short(counts, scale) {
+      rows.push(counts)
+      units[lane] = F32(1.0 / scale)
+    } else {
+      rows.push([])
+    }
+  }
+
+  // Any short row can stand in for the full ones, whose lanes are then filled one at a time.
+  if rows.find_where(row => not row.is_empty()) is some(short) {
+    for lane in 0..width {
+      if rows[lane].is_empty() { rows[lane] = rows[short] }
+    }
+
+    transpose(rows, units, edit @shapes[1..])
+  }
+
+  for lane, id in in_lanes {
+    if modeled.hours[id].levels is :full(values) {
+      for i, value in values { @shapes[i + 1][lane] = F32(value) }
+    }
+  }
+}
+
+// Puts each row's counts in a lane of `shapes`, times that lane's unit.
+simd fn transpose(rows: [[i16]], units: Wide, edit shapes: [Wide]) {
+  require rows.size == width
+
+  whole = shapes.size - shapes.size % width
+  for at in 0..whole by width {
+    var tile = [zeros; width]
+    for lane in 0..width {
+      counts = rows[lane][at..at + width]
+      for k in 0..width { tile[lane][k] = F32(counts[k]) }
+    }
+
+    turned = riffled(riffled(riffled(riffled(tile))))
+    for i in 0..width {
+      for k in 0..width { shapes[at + i][k] = turned[i][k] * units[k] }
+    }
+  }
+
+  for lane, row in rows {
+    for at in whole..shapes.size { shapes[at][lane] = F32(row[at]) * units[lane] }
+  }
+}
+
+// Interleaves a tile's two halves, like a pack of cards. Doing so four times transposes it.
+inline fn riffled(tile: [Wide; width]) -> [Wide; width] {
+  var out = [zeros; width]
+  for i in 0..8 {
+    for k in 0..width {
+      out[2 * i][k] = if k % 2 == 0 { tile[i][k / 2] } else { tile[i + 8][k / 2] }
+    }
+
+    for k in 0..width {
+      out[2 * i + 1][k] = if k % 2 == 0 { tile[i][8 + k / 2] } else { tile[i + 8][8 + k / 2] }
+    }
+  }
+
+  out
+}
