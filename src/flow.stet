@@ -7,7 +7,7 @@ import ./grid { Branch, Grid, NodeId, substation }
 import ./year { Block, Load, Row, lanes }
 
 // An hour has converged once a sweep moves no voltage by more than this, per unit.
-const tolerance = 1e-7
+pub const tolerance = 1e-7
 const max_sweeps = 50
 
 pub data Extreme { value: F64, node: NodeId }

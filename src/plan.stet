@@ -3,6 +3,7 @@ import csv
 import ./grid { Grid, NodeId, Street }
 import ./search { Fit, Kilowatts, passes_in_sun, with_added }
 import ./study { Breach, Solved, Study }
+import ./survey
 import ./tables { Name, Positive }
 
 // `kw` is the whole part of `asked_kw`, since a fraction of a kilowatt can't be approved.
@@ -16,7 +17,8 @@ pub data Decision { application: Application, kw: Kilowatts, limit: Breach? }
 pub data Room { street: Text, kw: Kilowatts, weakest: NodeId?, limit: Breach? }
 
 // `existing` is the worst hour of a network that fails without any new solar. `solar` has the
-// kilowatts that are approved at each node, and `hours` has every hour, solved with them all.
+// kilowatts that are approved at each node, and `hours` has the year's most extreme hours,
+// solved with them all.
 pub data Assessment {
   existing: Breach?,
   decisions: List<Decision>,
@@ -46,7 +48,10 @@ pub fn assess(study: Study, applications: [Application]) -> Assessment {
   claim adds_up(result.decisions, result.solar)
   claim is_safe(study, result.decisions, result.solar)
 
-  before = study.survey(study.no_solar())
+  // New solar makes no difference in the dark, so those hours are solved only once.
+  dark = survey.estimates(study, study.dark_hours, study.no_solar())
+  sunny = survey.estimates(study, study.sunny_hours, study.no_solar())
+  before = survey.extreme_hours(study, dark + sunny, study.no_solar())
   if study.worst_breach(before) is some(breach) {
     decisions = applications.map(application => Decision { application, kw: 0, limit: breach })
     rooms = study.network.streets.map(street => Room {
@@ -62,8 +67,8 @@ pub fn assess(study: Study, applications: [Application]) -> Assessment {
   var plan = Plan { solar: study.no_solar(), decisions: [] }
   for application in applications { plan.consider(study, application) }
 
-  // The search skips the dark hours, so this is the check that covers them all.
-  hours = study.survey(plan.solar)
+  built = survey.estimates(study, study.sunny_hours, plan.solar)
+  hours = survey.extreme_hours(study, dark + built, plan.solar)
   if study.worst_breach(hours) is not none { panic("the approvals break a limit") }
   rooms = study.network.streets.map(street => plan.room(study, street))
   Assessment { existing: none, decisions: plan.decisions, rooms, solar: plan.solar, hours }

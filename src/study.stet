@@ -1,26 +1,40 @@
 // A network, its hours and its limits, and what they say about a given amount of new solar.
 // Throughout, `solar` has the kilowatts of new solar at each node.
 import parallel
+import ./circuit { Circuit }
 import ./flow { Outcome, Reading }
 import ./grid { Grid }
 import ./limits { Cause, Limits }
+import ./wide { Walk }
 import ./year { Group, HourId, Year, group, groups, lanes }
 
 pub type Study {
   pub readonly network: Grid,
   pub readonly year: Year,
   pub readonly limits: Limits,
+  pub readonly circuit: Circuit,
+  pub readonly walk: Walk,
+  pub readonly sunny_hours: List<HourId>,
+  pub readonly dark_hours: List<HourId>,
   pub readonly sunny: List<Group>,
-  pub readonly dark: List<Group>,
 }
 
 pub data Solved { hour: HourId, outcome: Outcome }
 pub data Breach { hour: HourId, cause: Cause }
 
 pub fn Study.new(take network: Grid, take year: Year, limits: Limits) -> Study {
-  sunny = groups(year.sunny_hours())
-  dark = groups(year.dark_hours())
-  Study { network, year, limits, sunny, dark }
+  folded = Circuit(network, year.loads, limits)
+  sunny_hours = year.sunny_hours()
+  Study {
+    walk: Walk(folded),
+    dark_hours: year.dark_hours(),
+    sunny: groups(sunny_hours),
+    sunny_hours,
+    circuit: folded,
+    network,
+    year,
+    limits,
+  }
 }
 
 pub fn Study.no_solar(self) -> List<Int> { List.filled(@network.nodes.size, 0) }
@@ -39,31 +53,26 @@ pub fn Study.solve(self, hours: Group, solar: [Int]) -> [Outcome; lanes] {
 
 // Solves every hour, and returns them in order.
 pub fn Study.survey(self, solar: [Int]) -> List<Solved> {
-  in_order(@solve_all(@sunny, solar) + @solve_all(@dark, solar))
+  @solve_all(@sunny + groups(@dark_hours), solar)
 }
 
 // Solves the hours that new solar can change, and returns them in order.
-pub fn Study.survey_sunny(self, solar: [Int]) -> List<Solved> {
-  in_order(@solve_all(@sunny, solar))
-}
+pub fn Study.survey_sunny(self, solar: [Int]) -> List<Solved> { @solve_all(@sunny, solar) }
 
 // Solves one hour in detail. Returns none if it doesn't converge.
 pub fn Study.readings(self, hour: HourId, solar: [Int]) -> List<Reading>? {
   flow.readings(@network, @year.loads, @year.block(group([hour])), solar)
 }
 
-fn Study.solve_all(self, all: [Group], solar: [Int]) -> List<Solved> {
+// Solves some hours, and returns them in order.
+pub fn Study.solve_all(self, all: [Group], solar: [Int]) -> List<Solved> {
   outcomes = parallel.map(all, hours => @solve(hours, solar))
   var solved = List<Solved>()
   for i, hours in all {
     for lane, hour in hours { solved.push(Solved { hour, outcome: outcomes[i][lane] }) }
   }
 
-  solved
-}
-
-// Also drops the repeats that filled a group's spare lanes.
-fn in_order(take solved: List<Solved>) -> List<Solved> {
+  // This also drops the repeats that filled a group's spare lanes.
   solved.sort_by_int(entry => entry.hour)
   solved.dedup_by(entry => entry.hour)
   solved

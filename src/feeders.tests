@@ -1,0 +1,72 @@
+// Random studies that are harder than model.tests' own, for comparing the quick ways with the
+// plain. They have long lines, taps, negative reactance, loads that cancel, loose ratings and wide
+// limits.
+import random
+import ./grid { Grid }
+import ./limits { Limits }
+import ./study { Study }
+import ./year { Year }
+
+fn among(edit rng: random.Rng, choices: [F64]) -> F64 { choices[rng.below(choices.size)] }
+
+fn any_network(edit rng: random.Rng, size: Int) -> Grid {
+  var nodes = "node,kv,street\nn0,1,\n", lines = "line,from,to,r_ohms,x_ohms,amps\n"
+  var transformers = "transformer,from,to,kva,r_percent,x_percent,tap\n"
+  ohms = among(edit rng, [0.05, 0.2, 0.2, 1.0])
+  reactive = among(edit rng, [0.0, 0.5, 0.5, 1.0, 3.0])
+  amps = among(edit rng, [40.0, 100.0, 300.0, 1e6])
+  for n in 1..size {
+    parent = rng.between(max(0, n - rng.between(1, 4)), n - 1)
+    nodes.add("n{n},1,{if rng.chance(0.85) { "s{n / 4}" } else { "" }}\n")
+    if rng.chance(0.2) {
+      tap = among(edit rng, [1.0, 0.99, 1.012])
+      transformers.add("T{n},n{parent},n{n},{60 + rng.below(300)},{rng.below(2)},4,{tap}\n")
+    } else {
+      r = if rng.chance(0.1) { 0.0 } else { ohms * rng.float() }
+      x = ohms * reactive * (if rng.chance(0.1) { -rng.float() } else { rng.float() })
+      lines.add("L{n},n{parent},n{n},{r},{x},{amps * (0.5 + rng.float())}\n")
+    }
+  }
+
+  Grid.read(nodes, lines, transformers)
+}
+
+pub fn any_study(seed: u64) -> Study {
+  var rng = random.new(seed)
+  size = rng.between(2, 14)
+  network = any_network(edit rng, size)
+
+  var loads = "node,kw,kvar,shape\n"
+  kw = among(edit rng, [0.0, 2.0, 2.0, 6.0, 60.0])
+  for _ in 0..rng.below(2 * size) {
+    (node, shape) = (rng.between(1, size - 1), ["a", "b", "sun"][rng.below(3)])
+    loads.add("n{node},{kw * (rng.float() - 0.2)},{0.5 * kw * (rng.float() - 0.3)},{shape}\n")
+  }
+
+  // Some hours come twice, so that there are ties.
+  var hours = "hour,sun,source_pu,a,b\n", values = ""
+  swing = among(edit rng, [0.0, 0.01, 0.04])
+  for h in 0..rng.between(1, 50) {
+    if h == 0 or rng.chance(0.9) {
+      sun = if h == 0 or rng.chance(0.8) { 1.0 - rng.float() * rng.float() } else { 0.0 }
+      values = "{sun},{0.995 + swing * rng.float()},{rng.float()},{rng.float() - 0.1}"
+    }
+
+    hours.add("h{h},{values}\n")
+  }
+
+  band = among(edit rng, [0.05, 0.05, 0.05, 0.1, 0.5])
+  allowed = Limits { min_voltage: 1.0 - band, max_voltage: 1.0 + band }
+  Study(network, Year.read(network, loads, hours), allowed)
+}
+
+// Solar at a few nodes, from a little to far too much.
+pub fn any_solar(study: Study, seed: u64) -> List<Int> {
+  var rng = random.new(~seed), solar = study.no_solar()
+  most = [1, 10, 10, 60, 600][rng.below(5)]
+  for _ in 0..rng.below(5) {
+    solar[rng.between(1, solar.size - 1)] += rng.between(1, most)
+  }
+
+  solar
+}

@@ -1,0 +1,17 @@
+import ./feeders
+import ./report
+
+test "the contenders give the same extremes and the same worst hour as every hour does" (
+  seed: u64,
+) {
+  study = feeders.any_study(seed)
+  solar = feeders.any_solar(study, seed)
+  all = study.survey(solar)
+  estimated = estimates(study, all.map(solved => solved.hour), solar)
+  few = extreme_hours(study, estimated, solar)
+  expect report.extremes(study, few) == report.extremes(study, all)
+  expect study.worst_breach(few) == study.worst_breach(all)
+  for estimate in estimated {
+    if is_clear(study, estimate) { expect study.limits.allow(all[estimate.hour].outcome) }
+  }
+}
