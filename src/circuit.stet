@@ -2,9 +2,16 @@
 //
 // Taps are folded away here. Each node's voltage is divided by its `scale`, the product of the
 // ratios above it, so that every branch has a ratio of 1. Powers stay as they are.
+import ./flow
 import ./grid { Grid, NodeId, substation }
 import ./limits { Limits }
 import ./year { Load }
+
+// If an hour has a solution, and its stress (see rough.stet) is below this share of the square of
+// any voltage in it, then flow.stet converges to that solution. Its first sweep leaves an error of
+// at most a quarter of that voltage, and each later one at most two thirds of the last, so 50 are
+// enough.
+pub const max_stress = 0.49
 
 // The branch that feeds a node. `impedance` is the size of the other two. An hour passes if the
 // node's squared voltage is from `floor` to `ceiling`, and the squared current is up to `capacity`.
@@ -35,6 +42,10 @@ pub type Circuit {
   // A bound on the relative error that single precision adds to a sum along the tree.
   pub readonly rounding: F64,
 
+  // Where flow.stet stops and passes, it has exactly solved a network whose loads and solar are
+  // each off by at most this share, since its last sweep moved no voltage by more.
+  pub readonly stray: F64,
+
   // A node's children and its draws run from its entry here up to the next node's.
   first_child: List<NodeId>,
   first_draw: List<Size>,
@@ -64,6 +75,7 @@ pub fn Circuit.new(network: Grid, loads: [Load], allowed: Limits) -> Circuit {
     lowest_floor: link_of(no_branch, 0, most_scale, allowed).floor,
     highest_ceiling: link_of(no_branch, 0, least_scale, allowed).ceiling,
     rounding: rounding(links, first_child, first_draw),
+    stray: 1.01 * flow.tolerance / allowed.min_voltage,
     links,
     first_child,
     first_draw,
