@@ -14,7 +14,8 @@ import ./year { Load }
 pub const max_stress = 0.49
 
 // The branch that feeds a node. `impedance` is the size of the other two. An hour passes if the
-// node's squared voltage is from `floor` to `ceiling`, and the squared current is up to `capacity`.
+// node's squared voltage is from `floor` to `ceiling`, and the squared current is up to its
+// capacity.
 pub data Link {
   parent: NodeId,
   depth: Size,
@@ -25,7 +26,8 @@ pub data Link {
   rating: F64,
   floor: F64,
   ceiling: F64,
-  capacity: F64,
+  per_floor: F64,
+  per_capacity: F64,
 }
 
 // A load, with `kva` as the size of its power.
@@ -45,6 +47,12 @@ pub type Circuit {
   // Where flow.stet stops and passes, it has exactly solved a network whose loads and solar are
   // each off by at most this share, since its last sweep moved no voltage by more.
   pub readonly stray: F64,
+
+  // It then works out the currents once more, which moves a flow by this share of its gross load.
+  pub readonly current_stray: F64,
+
+  // A bound on what rounding in double precision adds to a squared voltage.
+  pub readonly slack: F64,
 
   // A node's children and its draws run from its entry here up to the next node's.
   first_child: List<NodeId>,
@@ -69,13 +77,18 @@ pub fn Circuit.new(network: Grid, loads: [Load], allowed: Limits) -> Circuit {
     (least_scale, most_scale) = (min(least_scale, link.scale), max(most_scale, link.scale))
   }
 
+  highest_ceiling = link_of(no_branch, 0, least_scale, allowed).ceiling
+  stray = 1.01 * flow.tolerance / allowed.min_voltage
+  single = rounding(links, first_child, first_draw)
   Circuit {
     least_scale,
     most_scale,
     lowest_floor: link_of(no_branch, 0, most_scale, allowed).floor,
-    highest_ceiling: link_of(no_branch, 0, least_scale, allowed).ceiling,
-    rounding: rounding(links, first_child, first_draw),
-    stray: 1.01 * flow.tolerance / allowed.min_voltage,
+    highest_ceiling,
+    rounding: single,
+    stray,
+    current_stray: stray * (allowed.max_voltage / allowed.min_voltage) * (most_scale / least_scale),
+    slack: 1e-7 * single * max(highest_ceiling, 1.0),
     links,
     first_child,
     first_draw,
@@ -123,6 +136,7 @@ fn link_of(branch: grid.Branch, depth: Size, scale: F64, allowed: Limits) -> Lin
   resistance = branch.resistance / (scale * scale)
   reactance = branch.reactance / (scale * scale)
   rating = branch.rating * scale
+  floor = squared((allowed.min_voltage + limits.margin) / scale)
   Link {
     parent: branch.parent,
     depth,
@@ -131,9 +145,10 @@ fn link_of(branch: grid.Branch, depth: Size, scale: F64, allowed: Limits) -> Lin
     reactance,
     impedance: (resistance * resistance + reactance * reactance).sqrt(),
     rating,
-    floor: squared((allowed.min_voltage + limits.margin) / scale),
+    floor,
     ceiling: squared((allowed.max_voltage - limits.margin) / scale),
-    capacity: squared(rating * (1.0 - limits.margin)),
+    per_floor: 1.0 / floor,
+    per_capacity: 1.0 / squared(rating * (1.0 - limits.margin)),
   }
 }
 

@@ -61,7 +61,7 @@ fn rank_by(edit ranks: [Int?], excesses: [F32], turn: Int) {
 
 // A flow may be off by this share of the gross load, from rounding here or from flow.stet's error.
 fn blur(network: Circuit) -> F64 {
-  4.0 * network.rounding + 4.0 * network.stray * (network.highest_ceiling / network.lowest_floor)
+  4.0 * network.rounding + 2.0 * (network.stray + network.current_stray)
 }
 
 // A step's range of solar, and its branch's coefficients. Losses only lower the voltage, unless a
@@ -80,8 +80,8 @@ fn shares_of(network: Circuit, walk: Walk, range: Range) -> List<Share> {
       least: F32(range.least[node]),
       most: F32(range.most[node]),
       backlash: if is_mixed[node] { F32(2.0 * link.reactance.abs()) } else { 0.0 },
-      loss_rate: F32(link.impedance / link.floor),
-      per_capacity: F32(1.0 / link.capacity),
+      loss_rate: F32(link.impedance * link.per_floor),
+      per_capacity: F32(link.per_capacity),
     }
   })
 }

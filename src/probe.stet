@@ -1,0 +1,189 @@
+// Tries a range of sizes at some nodes of a sketch, looking only at the paths to those nodes.
+import ./beyond { Beyond, Blurred, Limb, zeros }
+import ./circuit { Circuit, Link }
+import ./grid { NodeId, substation }
+import ./sketch { Sketch }
+import ./wide { larger, smaller }
+import ./year { Row, lanes }
+
+// A set of lanes, with a bit for each.
+pub type Lanes = u8
+
+pub const all_lanes: Lanes = 0xff
+
+// The hours in which flow.stet is sure to pass every size at every node, and sure to fail them all.
+pub data Verdict { passing: Lanes, failing: Lanes }
+
+// A node on one of the paths. `aside` has its own loads and its limbs that are off the paths, at
+// the sketch's guess at its voltage. `is_shared` says that every path goes through it.
+data Stop {
+  node: NodeId,
+  parent: Size,
+  onward: Size,
+  is_shared: Bool,
+  aside: Beyond,
+  sketched: Row,
+  voltage: Row,
+  drop: Row,
+}
+
+// The stops are depth first from the substation. The other lists are scratch space.
+pub type Probe {
+  stops: List<Stop> = [],
+  limbs: List<Limb> = [],
+  waiting: List<(NodeId, Size)> = [],
+  paths_through: List<u32>,
+}
+
+pub fn Probe.new(network: Circuit) -> Probe {
+  Probe { paths_through: List.filled(network.links.size, 0) }
+}
+
+// Chooses the nodes for `judge`. It has to be called again if the sketch changes.
+pub simd fn Probe.aim(edit self, network: Circuit, drawn: Sketch, nodes: [NodeId]) {
+  for target in nodes {
+    var node = target
+    while node != substation {
+      @paths_through[node] += 1
+      node = network.links[node].parent
+    }
+  }
+
+  @stops.clear()
+  @waiting.push((substation, 0))
+  while @waiting.pop() is some((node, parent)) {
+    voltage = drawn.entries[node].voltage
+    var aside = beyond.own(network, drawn.block, node, F64(drawn.solar[node])), onward: Size = 0
+    (first, end) = network.children(node)
+    for child in first..end {
+      if @paths_through[child] == 0 {
+        aside = aside.with_limb(drawn.entries[child].limb, voltage)
+      } else {
+        @waiting.push((child, @stops.size))
+        onward += 1
+      }
+    }
+
+    is_shared = replace(edit @paths_through[node], 0) == nodes.size
+    @stops.push(Stop {
+      node,
+      parent,
+      onward,
+      is_shared,
+      aside,
+      sketched: voltage,
+      voltage,
+      drop: zeros,
+    })
+  }
+}
+
+// Tries every size from `least` to `most` kilowatts, at any one of the nodes. Each of up to
+// `sweeps` has a better guess at the voltages. They end early once every lane is decided.
+pub fn Probe.judge(
+  edit self,
+  network: Circuit,
+  drawn: Sketch,
+  least: Int,
+  most: Int,
+  sweeps: Int,
+) -> Verdict {
+  var verdict = Verdict { passing: 0, failing: 0 }
+  for _ in 0..sweeps {
+    found = @sweep(network, drawn.block.sun, F64(least), F64(most))
+    verdict.passing |= found.passing
+    verdict.failing |= found.failing
+    if (verdict.passing | verdict.failing) == all_lanes { break }
+  }
+
+  verdict
+}
+
+simd fn Probe.sweep(edit self, network: Circuit, sun: Row, least: F64, most: F64) -> Verdict {
+  // A branch that only some of the paths use may export none of the trial.
+  shared = trial_of(network, sun, least, most)
+  unshared = trial_of(network, sun, 0.0, most)
+
+  var doom = zeros
+  for i in reverse 1..@stops.size {
+    here = @gather(i)
+    edit stop = @stops[i]
+    link = network.links[stop.node]
+    trial = if stop.is_shared { shared } else { unshared }
+    limb = here.limb(network, link, stop.voltage, trial)
+    for k in 0..lanes { stop.drop[k] = limb.above.value[k] - stop.voltage[k] }
+    doom = with_doom(doom, here, network, link, stop.voltage, trial)
+    @limbs.push(limb)
+  }
+
+  verdict = verdict_of(network, @gather(0), @stops[0].voltage, doom)
+  for i in 1..@stops.size {
+    link = network.links[@stops[i].node]
+    @stops[i].voltage = beyond.guess(link, @stops[@stops[i].parent].voltage, @stops[i].drop)
+  }
+
+  verdict
+}
+
+inline fn trial_of(network: Circuit, sun: Row, least: F64, most: F64) -> Blurred {
+  var value = zeros, error = zeros
+  for k in 0..lanes {
+    value[k] = sun[k] * (0.5 * (least + most))
+    error[k] = sun[k] * (0.5 * (most - least) + most * network.stray)
+  }
+
+  Blurred { value, error }
+}
+
+// All that's beyond a stop. Going backward through the stops leaves its onward limbs on top.
+inline fn Probe.gather(edit self, i: Size) -> Beyond {
+  stop = @stops[i]
+  var here = stop.aside.moved(Blurred { value: stop.sketched, error: zeros }, stop.voltage)
+  rest = @limbs.size - stop.onward
+  for limb in @limbs[rest..] { here = here.with_limb(limb, stop.voltage) }
+  @limbs.truncate(rest)
+  here
+}
+
+// Makes a lane positive if the node's branch is overloaded, or a voltage beyond it is too high,
+// wherever in its limits the node's own voltage is. That catches a size so large that the bounds
+// are lost before they reach the substation.
+inline fn with_doom(
+  doom: Row,
+  here: Beyond,
+  network: Circuit,
+  link: Link,
+  voltage: Row,
+  trial: Blurred,
+) -> Row {
+  most_power = (link.ceiling / link.per_capacity).sqrt()
+  var out = doom
+  for k in 0..lanes {
+    distance = larger(voltage[k] - link.floor, link.ceiling - voltage[k])
+    too_high =
+      (link.floor - network.slack) + here.voltage_slope[k].mul_add(-distance, here.top.least[k])
+    gross = here.gross[k] + trial.value[k] + trial.error[k]
+    error = gross.mul_add(network.current_stray, here.kw.error[k] + trial.error[k])
+    export = here.power_slope[k].mul_add(-distance, trial.value[k] - here.kw.value[k] - error)
+    worst = larger(too_high, export - most_power)
+    out[k] = if here.stress[k] < F64.infinity() { larger(worst, doom[k]) } else { doom[k] }
+  }
+
+  out
+}
+
+// If the solver passes, its answer is within the bounds, so bounds beyond a limit mean that it
+// fails. Bounds inside the limits show that there's a solution, and the stress that it's found.
+inline fn verdict_of(network: Circuit, whole: Beyond, source: Row, doom: Row) -> Verdict {
+  var passing: u64 = 0, failing: u64 = 0
+  for k in 0..lanes {
+    most = larger(source[k] + whole.top.most[k], whole.bottom.most[k] - source[k])
+    least = larger(source[k] + whole.top.least[k], whole.bottom.least[k] - source[k])
+    converges = whole.stress[k] < circuit.max_stress * smaller(network.lowest_floor, source[k])
+    is_sound = whole.stress[k] < F64.infinity()
+    passing |= if converges & (most < -network.slack) { u64(1) << k } else { 0 }
+    failing |= if (is_sound & (least > network.slack)) | (doom[k] > 0.0) { u64(1) << k } else { 0 }
+  }
+
+  Verdict { passing: u8(passing), failing: u8(failing) }
+}
