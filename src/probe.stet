@@ -11,8 +11,11 @@ pub type Lanes = u8
 
 pub const all_lanes: Lanes = 0xff
 
+pub fn has(set: Lanes, lane: Size) -> Bool { ((set >> lane) & 1) == 1 }
+
 // The hours in which flow.stet is sure to pass every size at every node, and sure to fail them all.
-pub data Verdict { passing: Lanes, failing: Lanes }
+// A `strained` hour has too much stress to be found passing, however far it is from the limits.
+pub data Verdict { passing: Lanes, failing: Lanes, strained: Lanes }
 
 // A node on one of the paths. `aside` has its own loads and its limbs that are off the paths, at
 // the sketch's guess at its voltage. `is_shared` says that every path goes through it.
@@ -88,11 +91,12 @@ pub fn Probe.judge(
   most: Int,
   sweeps: Int,
 ) -> Verdict {
-  var verdict = Verdict { passing: 0, failing: 0 }
+  var verdict = Verdict { passing: 0, failing: 0, strained: 0 }
   for _ in 0..sweeps {
     found = @sweep(network, drawn.block.sun, F64(least), F64(most))
     verdict.passing |= found.passing
     verdict.failing |= found.failing
+    verdict.strained = found.strained & ~verdict.passing
     if (verdict.passing | verdict.failing) == all_lanes { break }
   }
 
@@ -175,7 +179,7 @@ inline fn with_doom(
 // If the solver passes, its answer is within the bounds, so bounds beyond a limit mean that it
 // fails. Bounds inside the limits show that there's a solution, and the stress that it's found.
 inline fn verdict_of(network: Circuit, whole: Beyond, source: Row, doom: Row) -> Verdict {
-  var passing: u64 = 0, failing: u64 = 0
+  var passing: u64 = 0, failing: u64 = 0, strained: u64 = 0
   for k in 0..lanes {
     most = larger(source[k] + whole.top.most[k], whole.bottom.most[k] - source[k])
     least = larger(source[k] + whole.top.least[k], whole.bottom.least[k] - source[k])
@@ -183,7 +187,8 @@ inline fn verdict_of(network: Circuit, whole: Beyond, source: Row, doom: Row) ->
     is_sound = whole.stress[k] < F64.infinity()
     passing |= if converges & (most < -network.slack) { u64(1) << k } else { 0 }
     failing |= if (is_sound & (least > network.slack)) | (doom[k] > 0.0) { u64(1) << k } else { 0 }
+    strained |= if converges { 0 } else { u64(1) << k }
   }
 
-  Verdict { passing: u8(passing), failing: u8(failing) }
+  Verdict { passing: u8(passing), failing: u8(failing), strained: u8(strained) }
 }

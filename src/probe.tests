@@ -57,8 +57,8 @@ fn verdict_on_line(source: Str, least: Int, most: Int) -> Str {
   var tool = Probe(study.circuit)
   tool.aim(study.circuit, drawn, [1])
   match tool.judge(study.circuit, drawn, least, most, 4) {
-    Verdict { passing: 0xff, failing: 0 } => "passes"
-    Verdict { passing: 0, failing: 0xff } => "fails"
+    Verdict { passing: 0xff, failing: 0, .. } => "passes"
+    Verdict { passing: 0, failing: 0xff, .. } => "fails"
     else => "unsure"
   }
 }

@@ -17,6 +17,7 @@ pub type Study {
   pub readonly sunny_hours: List<HourId>,
   pub readonly dark_hours: List<HourId>,
   pub readonly sunny: List<Group>,
+  pub readonly group_of: List<Size>,  // For each sunny hour, its position in `sunny`.
 }
 
 pub data Solved { hour: HourId, outcome: Outcome }
@@ -25,7 +26,10 @@ pub data Breach { hour: HourId, cause: Cause }
 pub fn Study.new(take network: Grid, take year: Year, limits: Limits) -> Study {
   folded = Circuit(network, year.loads, limits)
   sunny_hours = year.sunny_hours()
+  var group_of = List<Size>.filled(year.hours.size, 0)
+  for i, hour in sunny_hours { group_of[hour] = i / lanes }
   Study {
+    group_of,
     walk: Walk(folded),
     dark_hours: year.dark_hours(),
     sunny: groups(sunny_hours),

@@ -1,0 +1,198 @@
+// Finds what search.stet would, from sketches of the few hours that matter.
+//
+// That search ends at a size that passes while the next one fails. On a very reactive line there
+// can be several such sizes, and which it finds depends on its route. So this shows more: that
+// every smaller size passes, and that the first group and node to fail go on failing all the way to
+// the ceiling. Then any route ends there. Where it can't show that, the caller uses the search.
+import ./grid { NodeId }
+import ./probe { Lanes, Probe, all_lanes }
+import ./search { Fit, Kilowatts }
+import ./sketch { Sketch }
+import ./study { Study }
+import ./year { HourId, lanes }
+
+// Why a sketch gave no answer. One that's worn may give one once it's refreshed.
+pub type Doubt = worn | hopeless
+
+// A position in `Study.sunny`, and one in the list of nodes. The search tries them in this order.
+type Turn = (Size, Size)
+
+// `size` is the least that has been found to fail, or the ceiling + 1. `hours` has every hour so
+// far that may fail at that size, and `turn` is the first that does.
+pub type Finding {
+  pub readonly ceiling: Kilowatts,
+  pub readonly size: Int,
+  pub readonly hours: List<HourId> = [],
+  turn: Turn = (0, 0),
+  is_lasting: Bool = true,
+}
+
+pub fn Finding.new(ceiling: Kilowatts) -> Finding { Finding { ceiling, size: ceiling + 1 } }
+
+// Returns none if the search might end somewhere else. It's only right once every sunny hour has
+// been either narrowed on or cleared.
+pub fn Finding.fit(self, nodes: [NodeId]) -> Fit? {
+  if not @is_lasting { return none }
+  Fit { kw: @size - 1, weakest: if @size <= @ceiling { nodes[@turn.1] } else { none } }
+}
+
+// The largest size that still has to be tried.
+pub fn Finding.top(self) -> Int { min(@size, @ceiling) }
+
+// Takes a sketch's hours into account. It's left as it was if this fails.
+pub fn Finding.narrow(edit self, study: Study, drawn: Sketch, nodes: [NodeId], edit tool: Probe) {
+  var job = Job { study, drawn, nodes, found: self }
+
+  // With nothing known, the range is too wide to clear several nodes at once.
+  rest = if @size > @ceiling { 1 } else { 0 }
+  job.visit(0, rest, 1, edit tool)
+  job.visit(rest, nodes.size, 1, edit tool)
+  if job.lane is some(lane) { job.found.is_lasting = job.lasts(lane, edit tool) }
+  self = take job.found
+}
+
+// `lane` is the one that has the finding's turn, if this sketch has changed that.
+type Job {
+  study: read Study,
+  drawn: read Sketch,
+  nodes: [NodeId],
+  found: Finding,
+  lane: Size? = none,
+}
+
+// A good guess at the voltages matters only for a close call, which a range seldom is.
+const sweeps_for_range = 2
+const sweeps_for_size = 4
+
+// Past these, the search is likely to be quicker.
+const most_tries = 200
+const most_solves = 16
+
+fn Job.judge(self, least: Int, most: Int, edit tool: Probe) -> probe.Verdict {
+  sweeps = if least == most { sweeps_for_size } else { sweeps_for_range }
+  tool.judge(@study.circuit, @drawn, least, most, sweeps)
+}
+
+fn Job.passes(self, least: Int, most: Int, edit tool: Probe) -> Bool {
+  least > most or @judge(least, most, edit tool).passing == all_lanes
+}
+
+fn Job.turn(self, lane: Size, position: Size) -> Turn {
+  (@study.group_of[@drawn.hours[lane]], position)
+}
+
+// Narrows on `nodes[first..end]`, at which every size below `from` is known to pass.
+fn Job.visit(edit self, first: Size, end: Size, from: Int, edit tool: Probe) fails Doubt {
+  top = @found.top()
+  if first == end or from > top { return }
+  tool.aim(@study.circuit, @drawn, @nodes[first..end])
+  whole = @judge(from, top, edit tool)
+  if whole.passing == all_lanes { return }
+  if end - first == 1 {
+    return @pin(first, from, if whole.failing == 0 { top } else { from }, edit tool)
+  }
+
+  var untried = from
+  if @passes(from, top - 1, edit tool) {
+    untried = top
+    if @adds_nothing(first, ~@judge(top, top, edit tool).passing) { return }
+  } else if top - top / 8 < top - 1 and @passes(from, top - top / 8, edit tool) {
+    untried = max(from, top - top / 8 + 1)
+  }
+
+  middle = (first + end) / 2
+  @visit(first, middle, untried, edit tool)
+  @visit(middle, end, untried, edit tool)
+}
+
+// Whether it would change nothing if these lanes failed at the finding's size, from `position` on.
+fn Job.adds_nothing(self, position: Size, doubtful: Lanes) -> Bool {
+  every lane in 0..lanes {
+    not probe.has(doubtful, lane)
+      or (@found.hours.has(@drawn.hours[lane]) and @turn(lane, position) >= @found.turn)
+  }
+}
+
+// Looks for the least size that fails at one node. It's likely to be from `from` to `likely`.
+fn Job.pin(edit self, position: Size, from: Int, likely: Int, edit tool: Probe) {
+  var at = from, doubted = likely, reach = 1, solves = 0
+  for _ in 0..most_tries {
+    if at > @found.top() { return }
+    if at > doubted {
+      (doubted, reach) = (min(at + reach, @found.top()), min(4 * reach, @found.top()))
+    }
+
+    end = min((at + doubted) / 2, 4 * at + 28)
+    verdict = @judge(at, end, edit tool)
+    if verdict.passing == all_lanes {
+      at = end + 1
+    } else if end > at {
+      doubted = if verdict.failing == 0 { end } else { at }
+    } else {
+      failing = if (verdict.passing | verdict.failing) == all_lanes {
+        verdict.failing
+      } else {
+        @solved(position, at, verdict, edit solves)
+      }
+
+      if failing != 0 { return @record(position, at, failing) }
+      at += 1
+    }
+  }
+
+  fail Doubt.hopeless
+}
+
+// Returns the lanes that fail at a size that's too close for the bounds to call.
+fn Job.solved(self, position: Size, kw: Int, verdict: probe.Verdict, edit solves: Int) -> Lanes {
+  if (verdict.strained & ~verdict.failing) != 0 or solves == most_solves { fail Doubt.hopeless }
+  if @drawn.is_worn { fail Doubt.worn }
+  solves += 1
+
+  var failing: Lanes = 0
+  solar = search.with_added(@drawn.solar, @nodes[position], kw)
+  for lane, outcome in @study.solve(@drawn.hours, solar) {
+    if not @study.limits.allow(outcome) { failing |= u8(1) << lane }
+  }
+
+  failing
+}
+
+fn Job.record(edit self, position: Size, size: Int, failing: Lanes) {
+  if size < @found.size {
+    @found.size = size
+    @found.hours.clear()
+  }
+
+  for lane, hour in @drawn.hours {
+    if not probe.has(failing, lane) { continue }
+    if @found.hours.is_empty() or @turn(lane, position) < @found.turn {
+      (@found.turn, @lane) = (@turn(lane, position), lane)
+    }
+
+    _ = @found.hours.push_unique(hour)
+  }
+}
+
+// Whether a lane that fails at the finding's size fails at every larger one too.
+fn Job.lasts(self, lane: Size, edit tool: Probe) -> Bool {
+  position = @found.turn.1
+  var at = @found.size + 1, stride = 4, solves = 0
+  if at <= @found.ceiling { tool.aim(@study.circuit, @drawn, [@nodes[position]]) }
+  for _ in 0..most_tries {
+    if at > @found.ceiling { return true }
+    end = min(at + stride - 1, @found.ceiling)
+    verdict = @judge(at, end, edit tool)
+    if probe.has(verdict.failing, lane) {
+      (at, stride) = (end + 1, min(stride * max(4, stride / 16), @found.ceiling))
+    } else if end > at {
+      stride = max((end - at + 1) / 4, 1)
+    } else {
+      failing = @solved(position, at, verdict, edit solves) catch :hopeless { 0 }
+      if not probe.has(failing, lane) { return false }
+      at += 1
+    }
+  }
+
+  false
+}
