@@ -36,6 +36,25 @@ pub fn Finding.fit(self, nodes: [NodeId]) -> Fit? {
   Fit { kw: @size - 1, weakest: if @size <= @ceiling { nodes[@turn.1] } else { none } }
 }
 
+// A size, and the hours that may fail with one more kilowatt at its weakest node. `hours` is none
+// if the size came from the search, so that any sunny hour may.
+pub data Sizing { fit: Fit, hours: List<HourId>? }
+
+// Takes the size from a finished finding if it can, and otherwise from the search.
+pub fn sizing(
+  study: Study,
+  solar: [Int],
+  nodes: [NodeId],
+  ceiling: Kilowatts,
+  finished: Finding?,
+) -> Sizing {
+  if finished is some(found) and found.fit(nodes) is some(fit) {
+    return Sizing { fit, hours: found.hours }
+  }
+
+  Sizing { fit: search.largest_fit(study, solar, nodes, ceiling), hours: none }
+}
+
 // The largest size that still has to be tried.
 pub fn Finding.top(self) -> Int { min(@size, @ceiling) }
 

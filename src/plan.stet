@@ -1,10 +1,13 @@
 // Answers the applications, first come first served, and then finds the room on each street.
 import csv
+import ./finding { Sizing }
 import ./grid { Grid, NodeId, Street }
-import ./search { Fit, Kilowatts, passes_in_sun, with_added }
+import ./rooms
+import ./search { Kilowatts, passes_in_sun, with_added }
 import ./study { Breach, Solved, Study }
 import ./survey
 import ./tables { Name, Positive }
+import ./year { HourId, groups }
 
 // `kw` is the whole part of `asked_kw`, since a fraction of a kilowatt can't be approved.
 pub data Application { name: Text, node: NodeId, asked_kw: F64, kw: Kilowatts }
@@ -54,14 +57,20 @@ pub fn assess(study: Study, applications: [Application]) -> Assessment {
   before = survey.extreme_hours(study, dark + sunny, study.no_solar())
   if study.worst_breach(before) is some(breach) {
     decisions = applications.map(application => Decision { application, kw: 0, limit: breach })
-    rooms = study.network.streets.map(street => Room {
+    closed = study.network.streets.map(street => Room {
       street: street.name,
       kw: 0,
       weakest: none,
       limit: breach,
     })
 
-    return Assessment { existing: breach, decisions, rooms, solar: study.no_solar(), hours: before }
+    return Assessment {
+      existing: breach,
+      decisions,
+      rooms: closed,
+      solar: study.no_solar(),
+      hours: before,
+    }
   }
 
   var plan = Plan { solar: study.no_solar(), decisions: [] }
@@ -70,8 +79,8 @@ pub fn assess(study: Study, applications: [Application]) -> Assessment {
   built = survey.estimates(study, study.sunny_hours, plan.solar)
   hours = survey.extreme_hours(study, dark + built, plan.solar)
   if study.worst_breach(hours) is not none { panic("the approvals break a limit") }
-  rooms = study.network.streets.map(street => plan.room(study, street))
-  Assessment { existing: none, decisions: plan.decisions, rooms, solar: plan.solar, hours }
+  left = plan.rooms(study, survey.likely_hours(built))
+  Assessment { existing: none, decisions: plan.decisions, rooms: left, solar: plan.solar, hours }
 }
 
 // Each application has one decision, in order, and gets no more than it asked for.
@@ -117,30 +126,42 @@ fn Plan.consider(edit self, study: Study, application: Application) {
   }
 
   fit = search.largest_fit(study, @solar, [application.node], application.kw)
-  limit = @limit_of(study, fit)
+  limit = @limit_of(study, Sizing { fit, hours: none })
   @decisions.push(Decision { application, kw: fit.kw, limit })
   @solar = with_added(@solar, application.node, fit.kw)
 }
 
-fn Plan.room(self, study: Study, street: Street) -> Room {
-  claim if result.kw > 0 {
-    every node in street.nodes { passes_in_sun(study, with_added(@solar, node, result.kw)) }
-  }
+fn Plan.rooms(self, study: Study, likely: [HourId]) -> List<Room> {
+  tested claim result.size == study.network.streets.size
+    and every i in 0..result.size { is_room(study, @solar, study.network.streets[i], result[i]) }
 
-  claim if result.kw < search.max_kilowatts {
-    result.weakest is some(node)
-      and street.nodes.has(node)
-      and not passes_in_sun(study, with_added(@solar, node, result.kw + 1))
-  }
-
-  // The weakest node is usually far out, and trying it first saves narrowing down the others.
-  outermost_first = street.nodes.sorted_by(node => -node)
-  fit = search.largest_fit(study, @solar, outermost_first, search.max_kilowatts)
-  Room { street: street.name, kw: fit.kw, weakest: fit.weakest, limit: @limit_of(study, fit) }
+  found = rooms.sizings(study, @solar, likely)
+  List.filled_by(found.size, i => Room {
+    street: study.network.streets[i].name,
+    kw: found[i].fit.kw,
+    weakest: found[i].fit.weakest,
+    limit: @limit_of(study, found[i]),
+  })
 }
 
-// The search stops at any hour that fails. This finds the one that fails worst.
-fn Plan.limit_of(self, study: Study, fit: Fit) -> Breach? {
-  hours = study.survey_sunny(with_added(@solar, try fit.weakest, fit.kw + 1))
-  study.worst_breach(hours) else panic("the search found that this size fails")
+// The room can be had at each node of its street, and one more kilowatt fails at the weakest.
+spec fn is_room(study: Study, solar: [Int], street: Street, room: Room) -> Bool {
+  (room.kw == 0
+      or every node in street.nodes { passes_in_sun(study, with_added(solar, node, room.kw)) })
+    and (room.kw == search.max_kilowatts
+      or (room.weakest is some(node)
+        and street.nodes.has(node)
+        and not passes_in_sun(study, with_added(solar, node, room.kw + 1))))
+}
+
+// Finds the hour that fails worst with one more kilowatt.
+fn Plan.limit_of(self, study: Study, sized: Sizing) -> Breach? {
+  solar = with_added(@solar, try sized.fit.weakest, sized.fit.kw + 1)
+  hours = if sized.hours is some(few) {
+    study.solve_all(groups(few), solar)
+  } else {
+    study.survey_sunny(solar)
+  }
+
+  study.worst_breach(hours) else panic("this size was found to fail")
 }

@@ -1,4 +1,7 @@
+import ./feeders
 import ./model { Sample }
+import ./plain
+import ./report
 import ./samples
 
 data Request { site: u8, kw: u8 }
@@ -129,4 +132,15 @@ test "the first to ask is served first, even if the others are smaller" {
 
 test "nothing is approved if a dark hour is out of range or doesn't converge" {
   expect approvals("noon,1,1,0\nnight,0,1,{each(60, 300)}", [1]) == [0]
+}
+
+fn check_against_plain(study: Study, applications: [Application]) {
+  (quick, slow) = (assess(study, applications), plain.assess(study, applications))
+  expect Assessment { ..quick, hours: [] } == Assessment { ..slow, hours: [] }
+  expect report.extremes(study, quick.hours) == report.extremes(study, slow.hours)
+}
+
+test "every answer is the plain search's, to the last bit" (seed: u64, requests: Requests) {
+  study = feeders.any_study(seed)
+  check_against_plain(study, applications_of(study, requests))
 }

@@ -5,6 +5,7 @@ import ./circuit { Circuit }
 import ./flow { Outcome, Reading }
 import ./grid { Grid }
 import ./limits { Cause, Limits }
+import ./screen
 import ./wide { Walk }
 import ./year { Group, HourId, Year, group, groups, lanes }
 
@@ -53,6 +54,11 @@ pub fn Study.passes(self, hours: Group, solar: [Int]) -> Bool {
 
 pub fn Study.solve(self, hours: Group, solar: [Int]) -> [Outcome; lanes] {
   flow.solve(@network, @year.loads, @year.block(hours), solar)
+}
+
+// Returns those of `hours` that may fail with some solar in the range, with the likeliest first.
+pub fn Study.suspects(self, hours: [HourId], range: screen.Range) -> List<HourId> {
+  screen.suspects(@circuit, @walk, @year, hours, range)
 }
 
 // Solves every hour, and returns them in order.

@@ -1,6 +1,6 @@
 // Finds a year's extremes. Every hour is solved roughly, and only the contenders in full.
 import ./limits
-import ./rough { Estimate }
+import ./rough { Estimate, Gauges }
 import ./study { Solved, Study }
 import ./year { HourId, groups }
 
@@ -44,4 +44,35 @@ fn contenders(estimated: [Estimate]) -> List<HourId> {
       and found.heaviest_loading.most < heaviest
     if is_outdone { none } else { estimate.hour }
   })
+}
+
+// Returns one group of the sunny hours that are likeliest to limit more solar: the brightest, and
+// those with the highest voltage or loading now. `estimated` is brightest first.
+pub fn likely_hours(estimated: [Estimate]) -> List<HourId> {
+  var hours = List<HourId>()
+  for _ in 0..4 {
+    add_greatest(edit hours, estimated, found => found.highest_voltage.most)
+  }
+
+  for _ in 0..2 {
+    add_greatest(edit hours, estimated, found => found.heaviest_loading.most)
+  }
+
+  for estimate in estimated {
+    if hours.size == year.lanes { break }
+    _ = hours.push_unique(estimate.hour)
+  }
+
+  hours
+}
+
+fn add_greatest(edit hours: List<HourId>, estimated: [Estimate], score: fn(Gauges) -> F32) {
+  var best: HourId? = none, greatest = F32(0)
+  for estimate in estimated {
+    if estimate.gauges is some(found) and score(found) > greatest and not hours.has(estimate.hour) {
+      (best, greatest) = (estimate.hour, score(found))
+    }
+  }
+
+  if best is some(hour) { hours.push(hour) }
 }

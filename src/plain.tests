@@ -1,0 +1,45 @@
+// The plain way to assess a study, which the quick way has to agree with. It searches for every
+// size by solving every sunny hour, and uses no estimate, screen or sketch.
+import ./grid { NodeId }
+import ./plan { Application, Assessment, Decision, Room }
+import ./search { Fit, with_added }
+import ./study { Breach, Study }
+
+pub fn assess(study: Study, applications: [Application]) -> Assessment {
+  before = study.survey(study.no_solar())
+  if study.worst_breach(before) is some(breach) {
+    decisions = applications.map(application => Decision { application, kw: 0, limit: breach })
+    rooms = study.network.streets.map(street => Room {
+      street: street.name,
+      kw: 0,
+      weakest: none,
+      limit: breach,
+    })
+
+    return Assessment { existing: breach, decisions, rooms, solar: study.no_solar(), hours: before }
+  }
+
+  var solar = study.no_solar(), decisions = List<Decision>()
+  for application in applications {
+    fit = search.largest_fit(study, solar, [application.node], application.kw)
+    decisions.push(Decision { application, kw: fit.kw, limit: limit_of(study, solar, fit) })
+    solar[application.node] += fit.kw
+  }
+
+  rooms = study.network.streets.map(street => {
+    nodes: List<NodeId> = street.nodes.sorted_by(node => -node)
+    fit = search.largest_fit(study, solar, nodes, search.max_kilowatts)
+    Room {
+      street: street.name,
+      kw: fit.kw,
+      weakest: fit.weakest,
+      limit: limit_of(study, solar, fit),
+    }
+  })
+
+  Assessment { existing: none, decisions, rooms, hours: study.survey(solar), solar }
+}
+
+fn limit_of(study: Study, solar: [Int], fit: Fit) -> Breach? {
+  study.worst_breach(study.survey_sunny(with_added(solar, try fit.weakest, fit.kw + 1)))
+}
