@@ -112,6 +112,18 @@ pub fn Circuit.totals(self, solar: [Int]) -> List<Int> {
   totals
 }
 
+// The same, with the most that `extra` has at any one of those nodes added to each total.
+pub fn Circuit.totals_with_one(self, solar: [Int], extra: [Int]) -> List<Int> {
+  var most = copy extra
+  for node in reverse 1..most.size {
+    parent = @links[node].parent
+    most[parent] = max(most[parent], most[node])
+  }
+
+  for node, total in @totals(solar) { most[node] += total }
+  most
+}
+
 fn links_of(network: Grid, allowed: Limits) -> List<Link> {
   var links = List<Link>()
   links.reserve(network.nodes.size)

@@ -23,4 +23,5 @@ test "children, loads and solar are found by node" {
   expect found.draws_at(3).map(draw => (draw.kva, draw.shape)) == [(5.0, 0), (5.0, 2)]
   expect found.draws_at(2).is_empty()
   expect found.totals([0, 1, 10, 100]) == [111, 111, 10, 100]
+  expect found.totals_with_one([0, 1, 10, 100], [0, 2, 5, 3]) == [116, 116, 15, 103]
 }

@@ -2,7 +2,10 @@
 import csv
 import ./finding { Sizing }
 import ./grid { Grid, NodeId, Street }
+import ./queue
 import ./rooms
+import ./rough { Estimate }
+import ./screen
 import ./search { Kilowatts, passes_in_sun, with_added }
 import ./study { Breach, Solved, Study }
 import ./survey
@@ -47,40 +50,60 @@ pub fn read_applications(network: Grid, text: Str) -> List<Application> {
 }
 
 pub fn assess(study: Study, applications: [Application]) -> Assessment {
-  claim answers(result.decisions, applications)
-  claim adds_up(result.decisions, result.solar)
-  claim is_safe(study, result.decisions, result.solar)
+  tested claim answers(result.decisions, applications)
+  tested claim adds_up(result.decisions, result.solar)
+  tested claim is_safe(study, result.decisions, result.solar)
+  tested claim result.existing is not none or every i in 0..result.decisions.size {
+    is_fair(study, result.decisions[..i], result.decisions[i])
+  }
 
   // New solar makes no difference in the dark, so those hours are solved only once.
   dark = survey.estimates(study, study.dark_hours, study.no_solar())
-  sunny = survey.estimates(study, study.sunny_hours, study.no_solar())
-  before = survey.extreme_hours(study, dark + sunny, study.no_solar())
-  if study.worst_breach(before) is some(breach) {
-    decisions = applications.map(application => Decision { application, kw: 0, limit: breach })
-    closed = study.network.streets.map(street => Room {
-      street: street.name,
-      kw: 0,
-      weakest: none,
-      limit: breach,
-    })
-
-    return Assessment {
-      existing: breach,
-      decisions,
-      rooms: closed,
-      solar: study.no_solar(),
-      hours: before,
+  requests =
+    applications.map(application => queue.Request { node: application.node, kw: application.kw })
+  suspected = queue.suspects(study, requests)
+  if may_fail_already(study, dark, suspected) {
+    sunny = survey.estimates(study, study.sunny_hours, study.no_solar())
+    before = survey.extreme_hours(study, dark + sunny, study.no_solar())
+    if study.worst_breach(before) is some(breach) {
+      return refuse_all(study, applications, breach, before)
     }
   }
 
   var plan = Plan { solar: study.no_solar(), decisions: [] }
-  for application in applications { plan.consider(study, application) }
+  for i, sized in queue.sizings(study, requests, suspected) {
+    plan.record(applications[i], sized.fit.kw, plan.limit_of(study, sized))
+  }
 
+  // This check of every hour doesn't rely on the bounds that found the sizes.
   built = survey.estimates(study, study.sunny_hours, plan.solar)
   hours = survey.extreme_hours(study, dark + built, plan.solar)
   if study.worst_breach(hours) is not none { panic("the approvals break a limit") }
   left = plan.rooms(study, survey.likely_hours(built))
   Assessment { existing: none, decisions: plan.decisions, rooms: left, solar: plan.solar, hours }
+}
+
+fn may_fail_already(study: Study, dark: [Estimate], suspected: [HourId]) -> Bool {
+  nothing = screen.Range { least: study.no_solar(), most: study.no_solar() }
+  not dark.all(estimate => survey.is_clear(study, estimate))
+    or not study.suspects(suspected, nothing).is_empty()
+}
+
+fn refuse_all(
+  study: Study,
+  applications: [Application],
+  breach: Breach,
+  take hours: List<Solved>,
+) -> Assessment {
+  decisions = applications.map(application => Decision { application, kw: 0, limit: breach })
+  closed = study.network.streets.map(street => Room {
+    street: street.name,
+    kw: 0,
+    weakest: none,
+    limit: breach,
+  })
+
+  Assessment { existing: breach, decisions, rooms: closed, solar: study.no_solar(), hours }
 }
 
 // Each application has one decision, in order, and gets no more than it asked for.
@@ -107,28 +130,34 @@ spec fn is_safe(study: Study, decisions: [Decision], solar: [Int]) -> Bool {
   (every decision in decisions { decision.kw == 0 }) or passes_in_sun(study, solar)
 }
 
+// An application is cut only if one more kilowatt would fail, and then it's given a reason.
+spec fn is_fair(study: Study, earlier: [Decision], decision: Decision) -> Bool {
+  asked = decision.application
+  (decision.limit is none) == (decision.kw == asked.kw)
+    and (decision.kw == asked.kw
+      or not passes_in_sun(
+        study,
+        with_added(solar_of(study, earlier), asked.node, decision.kw + 1),
+      ))
+}
+
+spec fn solar_of(study: Study, decisions: [Decision]) -> List<Int> {
+  List.filled_by(study.network.nodes.size, node => {
+    decisions.sum(decision => if decision.application.node == node { Int(decision.kw) } else { 0 })
+  })
+}
+
 type Plan { solar: List<Int>, decisions: List<Decision> }
   claim adds_up(@decisions, @solar)
 
-fn Plan.consider(edit self, study: Study, application: Application) {
+fn Plan.record(edit self, application: Application, kw: Kilowatts, limit: Breach?) {
   // The earlier decisions stand, and one is added.
   spec count = old @decisions.size
   claim @decisions.size == count + 1 and identical(@decisions[..count], old @decisions)
-  claim identical(@decisions[count].application, application)
-    and @decisions[count].kw <= application.kw
+  claim identical(@decisions[count].application, application) and @decisions[count].kw == kw
 
-  claim if is_safe(study, old @decisions, old @solar) { is_safe(study, @decisions, @solar) }
-
-  // An application is cut only if one more kilowatt would fail, and then it's given a reason.
-  claim (@decisions[count].limit is none) == (@decisions[count].kw == application.kw)
-  claim if @decisions[count].kw < application.kw {
-    not passes_in_sun(study, with_added(old @solar, application.node, @decisions[count].kw + 1))
-  }
-
-  fit = search.largest_fit(study, @solar, [application.node], application.kw)
-  limit = @limit_of(study, Sizing { fit, hours: none })
-  @decisions.push(Decision { application, kw: fit.kw, limit })
-  @solar = with_added(@solar, application.node, fit.kw)
+  @decisions.push(Decision { application, kw, limit })
+  @solar[application.node] += kw
 }
 
 fn Plan.rooms(self, study: Study, likely: [HourId]) -> List<Room> {

@@ -80,11 +80,8 @@ fn range_of(study: Study, solar: [Int], streets: [List<NodeId>], sizes: [Int]) -
     for node in nodes { added[node] = sizes[i] }
   }
 
-  for node in reverse 1..added.size {
-    parent = study.circuit.links[node].parent
-    added[parent] = max(added[parent], added[node])
+  screen.Range {
+    least: study.circuit.totals(solar),
+    most: study.circuit.totals_with_one(solar, added),
   }
-
-  least = study.circuit.totals(solar)
-  screen.Range { most: List.filled_by(least.size, node => least[node] + added[node]), least }
 }
