@@ -34,6 +34,13 @@ type Flags = [u64; lanes]
 
 // `solar` has the kilowatts of new solar at each node.
 pub fn solve(network: Grid, loads: [Load], block: Block, solar: [Int]) -> [Outcome; lanes] {
+  solve_each(network, loads, block, in_every_lane(solar))
+}
+
+fn in_every_lane(solar: [Int]) -> List<Row> { solar.map(kw => [F64(kw); lanes]) }
+
+// The same, with a solar of its own in each lane.
+pub fn solve_each(network: Grid, loads: [Load], block: Block, solar: [Row]) -> [Outcome; lanes] {
   (nodes, unsettled) = final_state(network, loads, block, solar)
   found = leaders(network.branches, nodes)
 
@@ -48,7 +55,7 @@ pub fn solve(network: Grid, loads: [Load], block: Block, solar: [Int]) -> [Outco
 // Returns the reading at each branch's far end in a block's first hour, or none if that hour
 // doesn't converge.
 pub fn readings(network: Grid, loads: [Load], block: Block, solar: [Int]) -> List<Reading>? {
-  (nodes, unsettled) = final_state(network, loads, block, solar)
+  (nodes, unsettled) = final_state(network, loads, block, in_every_lane(solar))
   if unsettled[0] != 0 { return none }
   List.filled_by(network.branches.size, i => Reading {
     node: i + 1,
@@ -63,7 +70,7 @@ fn final_state(
   network: Grid,
   loads: [Load],
   block: Block,
-  solar: [Int],
+  solar: [Row],
 ) -> (List<NodeState>, Flags) {
   var nodes = no_load_state(network.branches, block, solar)
   add_loads(edit nodes, loads, block)
@@ -71,7 +78,7 @@ fn final_state(
   (nodes, unsettled)
 }
 
-simd fn no_load_state(branches: [Branch], block: Block, solar: [Int]) -> List<NodeState> {
+simd fn no_load_state(branches: [Branch], block: Block, solar: [Row]) -> List<NodeState> {
   require solar.size == branches.size + 1
 
   var nodes = List<NodeState>()
@@ -80,11 +87,11 @@ simd fn no_load_state(branches: [Branch], block: Block, solar: [Int]) -> List<No
   nodes.push(NodeState { voltage: source, current: no_phasors, power: no_phasors })
   for i, branch in branches {
     above = nodes[branch.parent].voltage.re
-    installed = F64(solar[i + 1])
+    installed = solar[i + 1]
     var voltage = no_phasors, power = no_phasors
     for k in 0..lanes {
       voltage.re[k] = branch.ratio * above[k]
-      power.re[k] = -installed * block.sun[k]
+      power.re[k] = -installed[k] * block.sun[k]
     }
 
     nodes.push(NodeState { voltage, current: no_phasors, power })

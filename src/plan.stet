@@ -1,8 +1,8 @@
 // Answers the applications, first come first served, and then finds the room on each street.
 import csv
-import ./finding { Sizing }
 import ./grid { Grid, NodeId, Street }
 import ./queue
+import ./reasons { Approval, Question }
 import ./rooms
 import ./rough { Estimate }
 import ./screen
@@ -10,7 +10,7 @@ import ./search { Kilowatts, passes_in_sun, with_added }
 import ./study { Breach, Solved, Study }
 import ./survey
 import ./tables { Name, Positive }
-import ./year { HourId, groups }
+import ./year { HourId }
 
 // `kw` is the whole part of `asked_kw`, since a fraction of a kilowatt can't be approved.
 pub data Application { name: Text, node: NodeId, asked_kw: F64, kw: Kilowatts }
@@ -57,6 +57,11 @@ pub fn assess(study: Study, applications: [Application]) -> Assessment {
     is_fair(study, result.decisions[..i], result.decisions[i])
   }
 
+  tested claim result.rooms.size == study.network.streets.size
+  tested claim result.existing is not none or every i in 0..result.rooms.size {
+    is_room(study, result.solar, study.network.streets[i], result.rooms[i])
+  }
+
   // New solar makes no difference in the dark, so those hours are solved only once.
   dark = survey.estimates(study, study.dark_hours, study.no_solar())
   requests =
@@ -70,17 +75,39 @@ pub fn assess(study: Study, applications: [Application]) -> Assessment {
     }
   }
 
-  var plan = Plan { solar: study.no_solar(), decisions: [] }
-  for i, sized in queue.sizings(study, requests, suspected) {
-    plan.record(applications[i], sized.fit.kw, plan.limit_of(study, sized))
-  }
+  sizes = queue.sizings(study, requests, suspected)
+  approvals =
+    List.filled_by(sizes.size, i => Approval { node: requests[i].node, kw: sizes[i].fit.kw })
+  var solar = study.no_solar()
+  for approval in approvals { solar[approval.node] += approval.kw }
 
   // This check of every hour doesn't rely on the bounds that found the sizes.
-  built = survey.estimates(study, study.sunny_hours, plan.solar)
-  hours = survey.extreme_hours(study, dark + built, plan.solar)
+  built = survey.estimates(study, study.sunny_hours, solar)
+  hours = survey.extreme_hours(study, dark + built, solar)
   if study.worst_breach(hours) is not none { panic("the approvals break a limit") }
-  left = plan.rooms(study, survey.likely_hours(built))
-  Assessment { existing: none, decisions: plan.decisions, rooms: left, solar: plan.solar, hours }
+
+  left = rooms.sizings(study, solar, survey.likely_hours(built))
+  limiting = reasons.breaches(
+    study,
+    approvals,
+    List.filled_by(sizes.size, i => Question { earlier: i, sized: sizes[i] })
+      + left.map(sized => Question { earlier: sizes.size, sized }),
+  )
+
+  decisions = List.filled_by(sizes.size, i => Decision {
+    application: applications[i],
+    kw: sizes[i].fit.kw,
+    limit: limiting[i],
+  })
+
+  streets = List.filled_by(left.size, i => Room {
+    street: study.network.streets[i].name,
+    kw: left[i].fit.kw,
+    weakest: left[i].fit.weakest,
+    limit: limiting[sizes.size + i],
+  })
+
+  Assessment { existing: none, decisions, rooms: streets, solar, hours }
 }
 
 fn may_fail_already(study: Study, dark: [Estimate], suspected: [HourId]) -> Bool {
@@ -147,32 +174,6 @@ spec fn solar_of(study: Study, decisions: [Decision]) -> List<Int> {
   })
 }
 
-type Plan { solar: List<Int>, decisions: List<Decision> }
-  claim adds_up(@decisions, @solar)
-
-fn Plan.record(edit self, application: Application, kw: Kilowatts, limit: Breach?) {
-  // The earlier decisions stand, and one is added.
-  spec count = old @decisions.size
-  claim @decisions.size == count + 1 and identical(@decisions[..count], old @decisions)
-  claim identical(@decisions[count].application, application) and @decisions[count].kw == kw
-
-  @decisions.push(Decision { application, kw, limit })
-  @solar[application.node] += kw
-}
-
-fn Plan.rooms(self, study: Study, likely: [HourId]) -> List<Room> {
-  tested claim result.size == study.network.streets.size
-    and every i in 0..result.size { is_room(study, @solar, study.network.streets[i], result[i]) }
-
-  found = rooms.sizings(study, @solar, likely)
-  List.filled_by(found.size, i => Room {
-    street: study.network.streets[i].name,
-    kw: found[i].fit.kw,
-    weakest: found[i].fit.weakest,
-    limit: @limit_of(study, found[i]),
-  })
-}
-
 // The room can be had at each node of its street, and one more kilowatt fails at the weakest.
 spec fn is_room(study: Study, solar: [Int], street: Street, room: Room) -> Bool {
   (room.kw == 0
@@ -181,16 +182,4 @@ spec fn is_room(study: Study, solar: [Int], street: Street, room: Room) -> Bool 
       or (room.weakest is some(node)
         and street.nodes.has(node)
         and not passes_in_sun(study, with_added(solar, node, room.kw + 1))))
-}
-
-// Finds the hour that fails worst with one more kilowatt.
-fn Plan.limit_of(self, study: Study, sized: Sizing) -> Breach? {
-  solar = with_added(@solar, try sized.fit.weakest, sized.fit.kw + 1)
-  hours = if sized.hours is some(few) {
-    study.solve_all(groups(few), solar)
-  } else {
-    study.survey_sunny(solar)
-  }
-
-  study.worst_breach(hours) else panic("this size was found to fail")
 }

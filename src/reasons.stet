@@ -1,0 +1,80 @@
+// Finds the worst hour with one more kilowatt, for many sizes at once.
+//
+// Most sizes have only an hour or two that can fail, so each lane takes an hour and a solar of its
+// own. A lane's answer doesn't depend on its neighbors.
+import parallel
+import ./finding { Sizing }
+import ./flow { Outcome }
+import ./grid { NodeId }
+import ./search
+import ./study { Breach, Solved, Study }
+import ./year { HourId, Row, group, lanes }
+
+pub data Approval { node: NodeId, kw: Int }
+
+// A size that was found with the first `earlier` approvals built.
+pub data Question { earlier: Size, sized: Sizing }
+
+data Trial { earlier: Size, more: Approval, hour: HourId }
+
+// Returns what one more kilowatt would break for each question, or none if its size is its ceiling.
+pub fn breaches(study: Study, approvals: [Approval], questions: [Question]) -> List<Breach?> {
+  var trials = List<Trial>()
+  for question in questions {
+    if one_more(question) is some(more) and question.sized.hours is some(hours) {
+      for hour in hours.sorted() { trials.push(Trial { earlier: question.earlier, more, hour }) }
+    }
+  }
+
+  outcomes =
+    parallel.map(trials.chunks(lanes).list(), some_trials => solve(study, approvals, some_trials))
+  var found = List<Breach?>(), next: Size = 0
+  for question in questions {
+    more = one_more(question) else {
+      found.push(none)
+      continue
+    }
+
+    var solved = List<Solved>()
+    if question.sized.hours is some(hours) {
+      for i in next..next + hours.size {
+        solved.push(Solved { hour: trials[i].hour, outcome: outcomes[i / lanes][i % lanes] })
+      }
+
+      next += hours.size
+    } else {
+      var solar = search.with_added(study.no_solar(), more.node, more.kw)
+      for approval in approvals[..question.earlier] { solar[approval.node] += approval.kw }
+      solved = study.survey_sunny(solar)
+    }
+
+    found.push(study.worst_breach(solved) else panic("this size was found to fail"))
+  }
+
+  found
+}
+
+fn one_more(question: Question) -> Approval? {
+  Approval { node: try question.sized.fit.weakest, kw: question.sized.fit.kw + 1 }
+}
+
+// Whole kilowatts add up exactly in an F64, as far as 9e15.
+fn solve(study: Study, approvals: [Approval], trials: [Trial]) -> [Outcome; lanes] {
+  var solar = List<Row>.filled(study.network.nodes.size, [0.0; lanes])
+  in_lanes = List.filled_by(lanes, lane => trials[min(lane, trials.size - 1)])
+  shared = in_lanes.map(trial => trial.earlier).min() else panic("there are lanes")
+  for approval in approvals[..shared] {
+    for edit kw in solar[approval.node] { kw += F64(approval.kw) }
+  }
+
+  for lane, trial in in_lanes {
+    for approval in approvals[shared..trial.earlier] {
+      solar[approval.node][lane] += F64(approval.kw)
+    }
+
+    solar[trial.more.node][lane] += F64(trial.more.kw)
+  }
+
+  block = study.year.block(group(in_lanes.map(trial => trial.hour)))
+  flow.solve_each(study.network, study.year.loads, block, solar)
+}

@@ -1,0 +1,21 @@
+import ./samples
+import ./search { Fit }
+
+test "each question has its own earlier approvals and its own hours" {
+  study = samples.one_line("1,0,100", "dim,0.9,1,0\nnoon,1,1,0\ntwin,1,1,0")
+  approvals = [Approval { node: 1, kw: 30 }, Approval { node: 1, kw: 22 }]
+  hours: List<HourId>? = each(none, some([2, 1]), some([0, 1, 2]))
+  var questions: List<Question> = [
+    Question { earlier: 0, sized: Sizing { fit: Fit { kw: 30, weakest: none }, hours } },
+  ]
+  for _ in 0..3 {
+    for (earlier, kw) in [(0, 52), (1, 22), (2, 0)] {
+      questions.push(Question { earlier, sized: Sizing { fit: Fit { kw, weakest: 1 }, hours } })
+    }
+  }
+
+  found = breaches(study, approvals, questions)
+  expected = study.worst_breach(study.survey([0, 53]))
+  expect expected?.hour == 1
+  expect found[0] is none and found[1..] == List.filled(9, expected)
+}
