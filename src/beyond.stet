@@ -53,6 +53,8 @@ pub const nothing = Beyond {
   stress: zeros,
 }
 
+pub const no_limb = Limb { beyond: nothing, above: exactly_zero }
+
 // A node's own loads, and `solar` kilowatts there. The error allows for where flow.stet stops.
 pub inline fn own(network: Circuit, block: Block, node: NodeId, solar: F64) -> Beyond {
   var kw = zeros, kvar = zeros, gross = zeros, error = zeros
@@ -78,61 +80,89 @@ pub inline fn own(network: Circuit, block: Block, node: NodeId, solar: F64) -> B
   }
 }
 
-// Widens the bounds, for a node whose squared voltage is `to` where it was `from`.
-pub inline fn Beyond.moved(self, from: Blurred, to: Row) -> Beyond {
-  var out = self
-  for k in 0..lanes {
-    distance = (to[k] - from.value[k]).abs() + from.error[k]
-    (power, voltage) = (@power_slope[k] * distance, @voltage_slope[k] * distance)
-    out.kw.error[k] += power
-    out.kvar.error[k] += power
-    out.top.least[k] -= voltage
-    out.top.most[k] += voltage
-    out.bottom.least[k] -= voltage
-    out.bottom.most[k] += voltage
-  }
-
-  out
+// The same as an assignment, but that copies a record this large through the stack.
+pub inline fn Limb.store(edit self, bounds: Beyond, above: Blurred) {
+  @beyond.kw = bounds.kw
+  @beyond.kvar = bounds.kvar
+  @beyond.top = bounds.top
+  @beyond.bottom = bounds.bottom
+  @beyond.power_slope = bounds.power_slope
+  @beyond.voltage_slope = bounds.voltage_slope
+  @beyond.gross = bounds.gross
+  @beyond.stress = bounds.stress
+  @above = above
 }
 
-// Adds one of the node's limbs, given the node's squared voltage.
-pub inline fn Beyond.with_limb(self, limb: Limb, voltage: Row) -> Beyond {
-  more = limb.beyond.moved(limb.above, voltage)
-  var out = self
+// The limb's bounds, widened for a near end whose squared voltage is `voltage`.
+pub inline fn Limb.at(self, voltage: Row) -> Beyond {
+  var power = zeros, shift = zeros
   for k in 0..lanes {
-    out.kw.value[k] += more.kw.value[k]
-    out.kw.error[k] += more.kw.error[k]
-    out.kvar.value[k] += more.kvar.value[k]
-    out.kvar.error[k] += more.kvar.error[k]
-    out.top.least[k] = larger(@top.least[k], more.top.least[k])
-    out.top.most[k] = larger(@top.most[k], more.top.most[k])
-    out.bottom.least[k] = larger(@bottom.least[k], more.bottom.least[k])
-    out.bottom.most[k] = larger(@bottom.most[k], more.bottom.most[k])
-    out.power_slope[k] += more.power_slope[k]
-    out.voltage_slope[k] = larger(@voltage_slope[k], more.voltage_slope[k])
-    out.gross[k] += more.gross[k]
-    out.stress[k] = larger(@stress[k], more.stress[k])
+    distance = (voltage[k] - @above.value[k]).abs() + @above.error[k]
+    (power[k], shift[k]) = (@beyond.power_slope[k] * distance, @beyond.voltage_slope[k] * distance)
   }
 
-  out
+  Beyond {
+    kw: Blurred { value: @beyond.kw.value, error: sum(@beyond.kw.error, power) },
+    kvar: Blurred { value: @beyond.kvar.value, error: sum(@beyond.kvar.error, power) },
+    top: widened(@beyond.top.least, @beyond.top.most, shift),
+    bottom: widened(@beyond.bottom.least, @beyond.bottom.most, shift),
+    power_slope: @beyond.power_slope,
+    voltage_slope: @beyond.voltage_slope,
+    gross: @beyond.gross,
+    stress: @beyond.stress,
+  }
 }
 
-// Carries the bounds up the branch that feeds their node, whose squared voltage is `voltage`. The
-// branch also exports `trial`, which is left out of the limb's power and its gross load.
-pub inline fn Beyond.limb(
-  self,
+inline fn sum(a: Row, b: Row) -> Row {
+  var total = zeros
+  for k in 0..lanes { total[k] = a[k] + b[k] }
+  total
+}
+
+inline fn widened(least: Row, most: Row, shift: Row) -> Span {
+  var span = lowest
+  for k in 0..lanes {
+    (span.least[k], span.most[k]) = (least[k] - shift[k], most[k] + shift[k])
+  }
+
+  span
+}
+
+// Adds the bounds of another of the node's limbs.
+pub inline fn Beyond.add(edit self, more: Beyond) {
+  for k in 0..lanes {
+    @kw.value[k] += more.kw.value[k]
+    @kw.error[k] += more.kw.error[k]
+    @kvar.value[k] += more.kvar.value[k]
+    @kvar.error[k] += more.kvar.error[k]
+    @top.least[k] = larger(@top.least[k], more.top.least[k])
+    @top.most[k] = larger(@top.most[k], more.top.most[k])
+    @bottom.least[k] = larger(@bottom.least[k], more.bottom.least[k])
+    @bottom.most[k] = larger(@bottom.most[k], more.bottom.most[k])
+    @power_slope[k] += more.power_slope[k]
+    @voltage_slope[k] = larger(@voltage_slope[k], more.voltage_slope[k])
+    @gross[k] += more.gross[k]
+    @stress[k] = larger(@stress[k], more.stress[k])
+  }
+}
+
+// Makes this the limb of a branch, from the bounds beyond its far end, whose squared voltage is
+// `voltage`. The branch also exports `trial`, which is left out of the limb's power and gross load.
+pub inline fn Limb.carry(
+  edit self,
+  here: Beyond,
   network: Circuit,
   link: Link,
   voltage: Row,
   trial: Blurred,
-) -> Limb {
+) {
   (r, x, z) = (link.resistance, link.reactance, link.impedance)
   span = network.highest_ceiling - network.lowest_floor
-  var out = self, above = exactly_zero
+  var out = nothing, above = exactly_zero
   for k in 0..lanes {
-    gross = @gross[k] + trial.value[k] + trial.error[k]
-    (kw, kw_error) = (@kw.value[k] - trial.value[k], @kw.error[k] + trial.error[k])
-    (kvar, kvar_error) = (@kvar.value[k], @kvar.error[k])
+    gross = here.gross[k] + trial.value[k] + trial.error[k]
+    (kw, kw_error) = (here.kw.value[k] - trial.value[k], here.kw.error[k] + trial.error[k])
+    (kvar, kvar_error) = (here.kvar.value[k], here.kvar.error[k])
     real_error = gross.mul_add(network.current_stray, kw_error)
     reactive_error = gross.mul_add(network.current_stray, kvar_error)
     (real, reactive) = (kw.abs() + real_error, kvar.abs() + reactive_error)
@@ -143,8 +173,8 @@ pub inline fn Beyond.limb(
     // The squared current, what it loses, and the drop in squared voltage.
     half_per_volt = 0.5 / smaller(larger(voltage[k], link.floor), link.ceiling)
     (current, current_error) = ((most + least) * half_per_volt, (most - least) * half_per_volt)
-    out.kw.value[k] = current.mul_add(r, @kw.value[k])
-    out.kw.error[k] = current_error.mul_add(r, @kw.error[k])
+    out.kw.value[k] = current.mul_add(r, here.kw.value[k])
+    out.kw.error[k] = current_error.mul_add(r, here.kw.error[k])
     out.kvar.value[k] = current.mul_add(x, kvar)
     out.kvar.error[k] = current_error.mul_add(x.abs(), kvar_error)
     drop = current.mul_add(z * z, kw.mul_add(2.0 * r, kvar * (2.0 * x)))
@@ -152,16 +182,16 @@ pub inline fn Beyond.limb(
     (above.value[k], above.error[k]) = (voltage[k] + drop, error)
 
     (least_drop, most_drop) = (drop - error, drop + error)
-    out.top.least[k] = larger(@top.least[k], -link.ceiling) - most_drop
-    out.top.most[k] = larger(@top.most[k], -link.ceiling) - least_drop
+    out.top.least[k] = larger(here.top.least[k], -link.ceiling) - most_drop
+    out.top.most[k] = larger(here.top.most[k], -link.ceiling) - least_drop
     out.bottom.least[k] =
-      larger(larger(@bottom.least[k], link.floor), least * link.per_capacity) + least_drop
+      larger(larger(here.bottom.least[k], link.floor), least * link.per_capacity) + least_drop
     out.bottom.most[k] =
-      larger(larger(@bottom.most[k], link.floor), most * link.per_capacity) + most_drop
+      larger(larger(here.bottom.most[k], link.floor), most * link.per_capacity) + most_drop
 
     // The slopes of the squared power, the squared current and the drop, at any voltage. If the
     // last is at most a half, the far end moves at most `stretch` times as much as the near end.
-    slope = @power_slope[k]
+    slope = here.power_slope[k]
     (any_real, any_reactive) = (slope.mul_add(span, real), slope.mul_add(span, reactive))
     square_slope = (any_real + any_reactive) * (slope + slope)
     current_slope =
@@ -170,15 +200,16 @@ pub inline fn Beyond.limb(
     stretch = drop_slope.mul_add(drop_slope.mul_add(2.0, 1.0), 1.0)
     out.power_slope[k] = current_slope.mul_add(z, slope) * stretch
     voltage_slope =
-      (larger(@voltage_slope[k], square_slope * link.per_capacity) + drop_slope) * stretch
+      (larger(here.voltage_slope[k], square_slope * link.per_capacity) + drop_slope) * stretch
     out.voltage_slope[k] = voltage_slope
 
     // An overflow or a NaN anywhere above makes one of these false.
     is_sound = (drop_slope <= 0.5) & (voltage_slope + most * link.per_capacity < 1e30)
-    out.stress[k] = if is_sound { gross.mul_add(z, @stress[k]) } else { F64.infinity() }
+    out.stress[k] = if is_sound { gross.mul_add(z, here.stress[k]) } else { F64.infinity() }
   }
 
-  Limb { beyond: out, above }
+  out.gross = here.gross
+  @store(out, above)
 }
 
 inline fn squared_size(re: F64, im: F64) -> F64 { re.mul_add(re, im * im) }

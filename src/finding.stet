@@ -84,7 +84,8 @@ const sweeps_for_range = 2
 const sweeps_for_size = 4
 
 // Past these, the search is likely to be quicker.
-const most_tries = 200
+const most_tries_below = 200
+const most_tries_above = 40
 const most_solves = 16
 
 fn Job.judge(self, least: Int, most: Int, edit tool: Probe) -> probe.Verdict {
@@ -135,7 +136,7 @@ fn Job.adds_nothing(self, position: Size, doubtful: Lanes) -> Bool {
 // Looks for the least size that fails at one node. It's likely to be from `from` to `likely`.
 fn Job.pin(edit self, position: Size, from: Int, likely: Int, edit tool: Probe) {
   var at = from, doubted = likely, reach = 1, solves = 0
-  for _ in 0..most_tries {
+  for _ in 0..most_tries_below {
     if at > @found.top() { return }
     if at > doubted {
       (doubted, reach) = (min(at + reach, @found.top()), min(4 * reach, @found.top()))
@@ -198,7 +199,7 @@ fn Job.lasts(self, lane: Size, edit tool: Probe) -> Bool {
   position = @found.turn.1
   var at = @found.size + 1, stride = 4, solves = 0
   if at <= @found.ceiling { tool.aim(@study.circuit, @drawn, [@nodes[position]]) }
-  for _ in 0..most_tries {
+  for _ in 0..most_tries_above {
     if at > @found.ceiling { return true }
     end = min(at + stride - 1, @found.ceiling)
     verdict = @judge(at, end, edit tool)

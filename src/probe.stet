@@ -24,15 +24,25 @@ data Stop {
   parent: Size,
   onward: Size,
   is_shared: Bool,
-  aside: Beyond,
-  sketched: Row,
+  aside: Limb,
   voltage: Row,
   drop: Row,
 }
 
-// The stops are depth first from the substation. The other lists are scratch space.
+const blank_stop = Stop {
+  node: substation,
+  parent: 0,
+  onward: 0,
+  is_shared: false,
+  aside: beyond.no_limb,
+  voltage: zeros,
+  drop: zeros,
+}
+
+// The first `stop_count` stops are depth first from the substation. The rest is scratch space.
 pub type Probe {
   stops: List<Stop> = [],
+  stop_count: Size = 0,
   limbs: List<Limb> = [],
   waiting: List<(NodeId, Size)> = [],
   paths_through: List<u32>,
@@ -52,7 +62,8 @@ pub simd fn Probe.aim(edit self, network: Circuit, drawn: Sketch, nodes: [NodeId
     }
   }
 
-  @stops.clear()
+  @limbs.grow_to(nodes.size, beyond.no_limb)
+  @stop_count = 0
   @waiting.push((substation, 0))
   while @waiting.pop() is some((node, parent)) {
     voltage = drawn.entries[node].voltage
@@ -60,24 +71,20 @@ pub simd fn Probe.aim(edit self, network: Circuit, drawn: Sketch, nodes: [NodeId
     (first, end) = network.children(node)
     for child in first..end {
       if @paths_through[child] == 0 {
-        aside = aside.with_limb(drawn.entries[child].limb, voltage)
+        aside.add(drawn.entries[child].limb.at(voltage))
       } else {
-        @waiting.push((child, @stops.size))
+        @waiting.push((child, @stop_count))
         onward += 1
       }
     }
 
-    is_shared = replace(edit @paths_through[node], 0) == nodes.size
-    @stops.push(Stop {
-      node,
-      parent,
-      onward,
-      is_shared,
-      aside,
-      sketched: voltage,
-      voltage,
-      drop: zeros,
-    })
+    if @stop_count == @stops.size { @stops.push(blank_stop) }
+    edit stop = @stops[@stop_count]
+    (stop.node, stop.parent, stop.onward) = (node, parent, onward)
+    stop.is_shared = replace(edit @paths_through[node], 0) == nodes.size
+    stop.aside.store(aside, Blurred { value: voltage, error: zeros })
+    stop.voltage = voltage
+    @stop_count += 1
   }
 }
 
@@ -108,20 +115,21 @@ simd fn Probe.sweep(edit self, network: Circuit, sun: Row, least: F64, most: F64
   shared = trial_of(network, sun, least, most)
   unshared = trial_of(network, sun, 0.0, most)
 
-  var doom = zeros
-  for i in reverse 1..@stops.size {
-    here = @gather(i)
+  var doom = zeros, height: Size = 0
+  for i in reverse 1..@stop_count {
     edit stop = @stops[i]
+    here = gather(stop, @limbs, edit height)
     link = network.links[stop.node]
     trial = if stop.is_shared { shared } else { unshared }
-    limb = here.limb(network, link, stop.voltage, trial)
+    edit limb = @limbs[height]
+    limb.carry(here, network, link, stop.voltage, trial)
     for k in 0..lanes { stop.drop[k] = limb.above.value[k] - stop.voltage[k] }
     doom = with_doom(doom, here, network, link, stop.voltage, trial)
-    @limbs.push(limb)
+    height += 1
   }
 
-  verdict = verdict_of(network, @gather(0), @stops[0].voltage, doom)
-  for i in 1..@stops.size {
+  verdict = verdict_of(network, gather(@stops[0], @limbs, edit height), @stops[0].voltage, doom)
+  for i in 1..@stop_count {
     link = network.links[@stops[i].node]
     @stops[i].voltage = beyond.guess(link, @stops[@stops[i].parent].voltage, @stops[i].drop)
   }
@@ -139,13 +147,15 @@ inline fn trial_of(network: Circuit, sun: Row, least: F64, most: F64) -> Blurred
   Blurred { value, error }
 }
 
-// All that's beyond a stop. Going backward through the stops leaves its onward limbs on top.
-inline fn Probe.gather(edit self, i: Size) -> Beyond {
-  stop = @stops[i]
-  var here = stop.aside.moved(Blurred { value: stop.sketched, error: zeros }, stop.voltage)
-  rest = @limbs.size - stop.onward
-  for limb in @limbs[rest..] { here = here.with_limb(limb, stop.voltage) }
-  @limbs.truncate(rest)
+// All that's beyond a stop. Going backward through the stops leaves its onward limbs on top of the
+// stack, which has `height` limbs.
+inline fn gather(stop: Stop, stack: [Limb], edit height: Size) -> Beyond {
+  var here = stop.aside.at(stop.voltage)
+  for _ in 0..stop.onward {
+    height -= 1
+    here.add(stack[height].at(stop.voltage))
+  }
+
   here
 }
 

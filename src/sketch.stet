@@ -25,7 +25,7 @@ pub fn Sketch.new(study: Study, hours: Group, take solar: List<Int>) -> Sketch {
   var voltage = zeros
   for k in 0..lanes { voltage[k] = block.source[k] * block.source[k] }
 
-  start = Entry { limb: Limb { beyond: beyond.nothing, above: no_trial }, voltage }
+  start = Entry { limb: beyond.no_limb, voltage }
   var sketch = Sketch { hours, block, entries: List.filled(solar.size, start), solar }
   sketch.settle(study.circuit, all_nodes(study.circuit), 4)
   sketch
@@ -69,8 +69,8 @@ simd fn Sketch.settle(edit self, network: Circuit, nodes: [NodeId], sweeps: Int)
       voltage = @entries[node].voltage
       var here = beyond.own(network, @block, node, F64(@solar[node]))
       (first, end) = network.children(node)
-      for child in first..end { here = here.with_limb(@entries[child].limb, voltage) }
-      @entries[node].limb = here.limb(network, network.links[node], voltage, no_trial)
+      for child in first..end { here.add(@entries[child].limb.at(voltage)) }
+      @entries[node].limb.carry(here, network, network.links[node], voltage, no_trial)
     }
   }
 }
