@@ -32,7 +32,11 @@ pub fn estimates(
   require tolerance > 0.0
 
   if network.rounding >= 1.0 { return hours.map(hour => Estimate { hour, gauges: none }) }
-  installed = walk.nodes.map(node => F32(solar[node]))
+  installed = List.filled_by(walk.steps.size, i => {
+    (step, kw) = (walk.steps[i], F32(solar[walk.nodes[i]]))
+    Solar { kw: step.sun_kw - kw, gross: step.sun_gross + kw }
+  })
+
   found = wide.map_hours(
     modeled,
     hours,
@@ -43,6 +47,9 @@ pub fn estimates(
   List.filled_by(hours.size, i => Estimate { hour: hours[i], gauges: found[i] })
 }
 
+// What all the solar at a node draws, old and new, for each unit of sun.
+data Solar { kw: F32, gross: F32 }
+
 data Phasors { re: Wide, im: Wide }
 
 const no_phasors = Phasors { re: zeros, im: zeros }
@@ -52,14 +59,14 @@ data Beyond { demand: Demand, stress: Wide }
 
 const nothing_beyond = Beyond { demand: no_demand, stress: zeros }
 
-// `currents` has an entry for each step, and the others have one for each depth.
+// `currents` has an entry for each step, and the others have one for each slot.
 type Scratch { currents: List<Phasors>, path: List<Phasors>, beyond: List<Beyond> }
 
 fn Scratch.new(walk: Walk) -> Scratch {
   Scratch {
     currents: List.filled(walk.steps.size, no_phasors),
-    path: List.filled(walk.depths, no_phasors),
-    beyond: List.filled(walk.depths, nothing_beyond),
+    path: List.filled(walk.slots, no_phasors),
+    beyond: List.filled(walk.slots, nothing_beyond),
   }
 }
 
@@ -67,7 +74,7 @@ fn Scratch.solve(
   edit self,
   network: Circuit,
   walk: Walk,
-  solar: [F32],
+  solar: [Solar],
   block: Block,
   tolerance: F32,
 ) -> [Gauges?; width] {
@@ -114,10 +121,13 @@ fn Scratch.solve(
 
 fn around(value: F32, error: F32) -> Bounds { Bounds { least: value - error, most: value + error } }
 
-inline fn with_solar(demand: Demand, kw: F32, sun: Wide) -> Demand {
+inline fn with_solar(demand: Demand, solar: Solar, sun: Wide) -> Demand {
   var total = demand
-  for k in 0..width { total.kw[k] = sun[k].mul_add(-kw, demand.kw[k]) }
-  for k in 0..width { total.gross[k] = sun[k].mul_add(kw, demand.gross[k]) }
+  for k in 0..width { total.kw[k] = sun[k].mul_add(solar.kw, demand.kw[k]) }
+  for k in 0..width {
+    total.gross[k] = sun[k].mul_add(solar.gross, demand.gross[k])
+  }
+
   total
 }
 
@@ -127,7 +137,7 @@ inline fn squared_size(re: F32, im: F32) -> F32 { re.mul_add(re, im * im) }
 // the heaviest loading that the gross load and solar would make at nominal voltage.
 simd fn first_currents(
   walk: Walk,
-  solar: [F32],
+  solar: [Solar],
   block: Block,
   edit currents: [Phasors],
   edit beyond: [Beyond],
@@ -138,32 +148,33 @@ simd fn first_currents(
   var per_volt = zeros, gross_loading = zeros
   for k in 0..width { per_volt[k] = 1.0 / block.source[k] }
   for i, step in reverse walk.steps {
-    below = replace(edit beyond[step.depth], nothing_beyond)
+    below = beyond[step.children]
     total = with_solar(walk.with_loads(below.demand, step, block.shapes), solar[i], sun)
-    var current = no_phasors, above = beyond[step.depth - 1]
+    beside = beyond[step.siblings]
+    var current = no_phasors, sum = no_demand, stress = zeros
     for k in 0..width {
       (current.re[k], current.im[k]) = (total.kw[k] * per_volt[k], total.kvar[k] * -per_volt[k])
-      above.demand.kw[k] += total.kw[k]
-      above.demand.kvar[k] += total.kvar[k]
-      above.demand.gross[k] += total.gross[k]
-      stress = total.gross[k].mul_add(step.impedance, below.stress[k])
-      above.stress[k] = larger(above.stress[k], stress)
+      sum.kw[k] = beside.demand.kw[k] + total.kw[k]
+      sum.kvar[k] = beside.demand.kvar[k] + total.kvar[k]
+      sum.gross[k] = beside.demand.gross[k] + total.gross[k]
+      stress[k] = larger(beside.stress[k], total.gross[k].mul_add(step.impedance, below.stress[k]))
       gross_loading[k] = larger(gross_loading[k], total.gross[k] * step.per_rating)
     }
 
     currents[i] = current
-    beyond[step.depth - 1] = above
+    beyond[step.parent].demand = sum
+    beyond[step.parent].stress = stress
   }
 
-  (replace(edit beyond[0], nothing_beyond), gross_loading)
+  (beyond[wide.substation_slot], gross_loading)
 }
 
 inline fn after_drop(above: Phasors, step: Step, current: Phasors) -> Phasors {
   var voltage = no_phasors
   for k in 0..width {
     (re, im) = (current.re[k], current.im[k])
-    voltage.re[k] = above.re[k] - re.mul_add(step.resistance, im * -step.reactance)
-    voltage.im[k] = above.im[k] - im.mul_add(step.resistance, re * step.reactance)
+    voltage.re[k] = im.mul_add(step.reactance, re.mul_add(-step.resistance, above.re[k]))
+    voltage.im[k] = im.mul_add(-step.resistance, re.mul_add(-step.reactance, above.im[k]))
   }
 
   voltage
@@ -173,7 +184,7 @@ inline fn after_drop(above: Phasors, step: Step, current: Phasors) -> Phasors {
 // the greatest distance from the no-load voltage.
 simd fn pass_drops(
   walk: Walk,
-  solar: [F32],
+  solar: [Solar],
   block: Block,
   edit currents: [Phasors],
   edit path: [Phasors],
@@ -182,10 +193,10 @@ simd fn pass_drops(
 
   (source, sun) = (block.source, block.shapes[0])
   var furthest = zeros
-  path[0] = Phasors { re: source, im: zeros }
+  path[wide.substation_slot] = Phasors { re: source, im: zeros }
   for i, step in walk.steps {
-    voltage = after_drop(path[step.depth - 1], step, currents[i])
-    path[step.depth] = voltage
+    voltage = after_drop(path[step.parent], step, currents[i])
+    path[step.own] = voltage
     power = with_solar(walk.with_loads(no_demand, step, block.shapes), solar[i], sun)
     var drawn = no_phasors
     for k in 0..width {
@@ -202,21 +213,24 @@ simd fn pass_drops(
   furthest
 }
 
+inline fn plus(a: Phasors, b: Phasors) -> Phasors {
+  var sum = no_phasors
+  for k in 0..width {
+    (sum.re[k], sum.im[k]) = (a.re[k] + b.re[k], a.im[k] + b.im[k])
+  }
+
+  sum
+}
+
 // The backward sweep. Returns the square of the heaviest loading.
 simd fn sum_currents(steps: [Step], edit currents: [Phasors], edit beyond: [Phasors]) -> Wide {
   require currents.size == steps.size
 
   var heaviest = zeros
-  beyond.fill(no_phasors)
   for i, step in reverse steps {
-    var total = replace(edit beyond[step.depth], no_phasors)
-    for k in 0..width { total.re[k] += currents[i].re[k] }
-    for k in 0..width { total.im[k] += currents[i].im[k] }
+    total = plus(beyond[step.children], currents[i])
     currents[i] = total
-
-    edit above = beyond[step.depth - 1]
-    for k in 0..width { above.re[k] += total.re[k] }
-    for k in 0..width { above.im[k] += total.im[k] }
+    beyond[step.parent] = plus(beyond[step.siblings], total)
     per_square = step.per_rating * step.per_rating
     for k in 0..width {
       heaviest[k] = larger(heaviest[k], squared_size(total.re[k], total.im[k]) * per_square)
@@ -236,10 +250,10 @@ simd fn voltage_range(
   require currents.size == steps.size
 
   var lowest = [F32.infinity(); width], highest = zeros
-  path[0] = Phasors { re: block.source, im: zeros }
+  path[wide.substation_slot] = Phasors { re: block.source, im: zeros }
   for i, step in steps {
-    voltage = after_drop(path[step.depth - 1], step, currents[i])
-    path[step.depth] = voltage
+    voltage = after_drop(path[step.parent], step, currents[i])
+    path[step.own] = voltage
     for k in 0..width {
       square = squared_size(voltage.re[k], voltage.im[k]) * step.scale_squared
       (lowest[k], highest[k]) = (smaller(lowest[k], square), larger(highest[k], square))

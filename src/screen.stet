@@ -22,13 +22,13 @@ pub fn suspects(
 ) -> List<HourId> {
   if hours.is_empty() or network.rounding >= 1.0 { return hours }
   shares = shares_of(network, walk, range)
-  prepare = List.filled(walk.depths, nothing_beyond)
+  prepare = List.filled(walk.slots, nothing_beyond)
   excesses = wide.map_hours(
     modeled,
     hours,
     () => copy prepare,
-    (edit beyond, block) => {
-      whole = sweep(walk, shares, F32(blur(network)), block, edit beyond)
+    (edit slots, block) => {
+      whole = sweep(walk, shares, F32(blur(network)), block, edit slots)
       excesses_of(network, whole, block.source)
     },
   )
@@ -64,23 +64,53 @@ fn blur(network: Circuit) -> F64 {
   4.0 * network.rounding + 2.0 * (network.stray + network.current_stray)
 }
 
-// A step's range of solar, and its branch's coefficients. Losses only lower the voltage, unless a
-// reactance here or further out is negative. Then `backlash` is how much they could raise it.
-data Share { least: F32, most: F32, backlash: F32, loss_rate: F32, per_capacity: F32 }
+// What the sweep needs for a step, ready to use. The first three are times the sun, and cover all
+// the solar at or beyond the node, old and new. Losses only lower the voltage, unless a reactance
+// here or further out is negative. Then `backlash` is how much they could raise it.
+data Share {
+  least_kw: F32,
+  most_kw: F32,
+  gross: F32,
+  two_r: F32,
+  two_x: F32,
+  backlash: F32,
+  loss_rate: F32,
+  top: F32,
+  floor: F32,
+  per_capacity: F32,
+}
+
+data Branches { sun_kw: F64, sun_gross: F64, is_mixed: Bool }
 
 fn shares_of(network: Circuit, walk: Walk, range: Range) -> List<Share> {
-  var is_mixed = network.links.map(link => link.reactance < 0.0)
-  for node in reverse 1..is_mixed.size {
-    if is_mixed[node] { is_mixed[network.links[node].parent] = true }
+  var totals =
+    List.filled(network.links.size, Branches { sun_kw: 0.0, sun_gross: 0.0, is_mixed: false })
+  for i, node in reverse walk.nodes {
+    link = network.links[node]
+    edit total = totals[node]
+    total.sun_kw += walk.steps[i].sun_kw
+    total.sun_gross += walk.steps[i].sun_gross
+    total.is_mixed = total.is_mixed or link.reactance < 0.0
+    (here, above) = (totals[node], totals[link.parent])
+    totals[link.parent] = Branches {
+      sun_kw: above.sun_kw + here.sun_kw,
+      sun_gross: above.sun_gross + here.sun_gross,
+      is_mixed: above.is_mixed or here.is_mixed,
+    }
   }
 
   walk.nodes.map(node => {
-    link = network.links[node]
+    (link, total) = (network.links[node], totals[node])
     Share {
-      least: F32(range.least[node]),
-      most: F32(range.most[node]),
-      backlash: if is_mixed[node] { F32(2.0 * link.reactance.abs()) } else { 0.0 },
+      least_kw: F32(total.sun_kw - F64(range.most[node])),
+      most_kw: F32(total.sun_kw - F64(range.least[node])),
+      gross: F32(total.sun_gross + F64(range.most[node])),
+      two_r: F32(2.0 * link.resistance),
+      two_x: F32(2.0 * link.reactance),
+      backlash: if total.is_mixed { F32(2.0 * link.reactance.abs()) } else { 0.0 },
       loss_rate: F32(link.impedance * link.per_floor),
+      top: F32(-link.ceiling),
+      floor: F32(link.floor),
       per_capacity: F32(link.per_capacity),
     }
   })
@@ -105,47 +135,49 @@ simd fn sweep(
   shares: [Share],
   blur: F32,
   block: Block,
-  edit beyond: [Beyond],
+  edit slots: [Beyond],
 ) -> Beyond {
   require shares.size == walk.steps.size
 
   sun = block.shapes[0]
   for i, step in reverse walk.steps {
     share = shares[i]
-    below = replace(edit beyond[step.depth], nothing_beyond)
+    below = slots[step.children]
     demand = walk.with_loads(below.demand, step, block.shapes)
-    (two_r, two_x, two_z) = (2.0 * step.resistance, 2.0 * step.reactance, 2.0 * step.impedance)
-
-    var above = beyond[step.depth - 1]
+    beside = slots[step.siblings]
+    var total = no_demand, lost = zeros, highest = zeros, worst = zeros, stress = zeros
     for k in 0..width {
       (kw, kvar, loss) = (demand.kw[k], demand.kvar[k], below.loss[k])
-      most_in = sun[k].mul_add(-share.least, kw)
-      most_out = sun[k].mul_add(share.most, -kw)
-      gross = sun[k].mul_add(share.most, demand.gross[k])
-      real = gross.mul_add(blur, larger(most_in + loss, most_out))
+      most_in = sun[k].mul_add(share.most_kw, kw)
+      least_in = sun[k].mul_add(share.least_kw, kw)
+      gross = sun[k].mul_add(share.gross, demand.gross[k])
+      real = gross.mul_add(blur, larger(most_in + loss, -least_in))
       reactive = gross.mul_add(blur, kvar.abs() + loss)
       square = real.mul_add(real, reactive * reactive)
-      own_loss = square * share.loss_rate
+      loss_above = square.mul_add(share.loss_rate, loss)
+      reactive_drop = kvar * share.two_x
 
-      top = most_out.mul_add(two_r, larger(below.top[k], -step.ceiling))
-      above.top[k] = larger(above.top[k], loss.mul_add(share.backlash, kvar.mul_add(-two_x, top)))
+      least_drop = least_in.mul_add(share.two_r, reactive_drop)
+      top = loss.mul_add(share.backlash, larger(below.top[k], share.top) - least_drop)
+      most_drop =
+        (loss + loss_above).mul_add(step.impedance, most_in.mul_add(share.two_r, reactive_drop))
+      bottom = larger(larger(below.bottom[k], share.floor), square * share.per_capacity) + most_drop
 
-      needed = larger(larger(below.bottom[k], step.floor), square * share.per_capacity)
-      lossless = kvar.mul_add(two_x, most_in.mul_add(two_r, needed))
-      bottom = own_loss.mul_add(step.impedance, loss.mul_add(two_z, lossless))
-      above.bottom[k] = larger(above.bottom[k], bottom)
-
-      above.stress[k] = larger(above.stress[k], gross.mul_add(step.impedance, below.stress[k]))
-      above.loss[k] += loss + own_loss
-      above.demand.kw[k] += kw
-      above.demand.kvar[k] += kvar
-      above.demand.gross[k] += demand.gross[k]
+      highest[k] = larger(beside.top[k], top)
+      worst[k] = larger(beside.bottom[k], bottom)
+      stress[k] = larger(beside.stress[k], gross.mul_add(step.impedance, below.stress[k]))
+      lost[k] = beside.loss[k] + loss_above
+      total.kw[k] = beside.demand.kw[k] + kw
+      total.kvar[k] = beside.demand.kvar[k] + kvar
+      total.gross[k] = beside.demand.gross[k] + demand.gross[k]
     }
 
-    beyond[step.depth - 1] = above
+    edit sum = slots[step.parent]
+    sum.demand = total
+    (sum.loss, sum.top, sum.bottom, sum.stress) = (lost, highest, worst, stress)
   }
 
-  replace(edit beyond[0], nothing_beyond)
+  slots[wide.substation_slot]
 }
 
 // How far an hour may be beyond the highest voltage, and beyond any other limit. Below 0 is clear.

@@ -1,4 +1,5 @@
 // The network and the hours in single precision, for passes that take sixteen hours at a time.
+import hint
 import parallel
 import ./circuit { Circuit }
 import ./grid { NodeId, substation }
@@ -22,61 +23,112 @@ pub inline fn smaller<T: Ordered + Plain>(a: T, b: T) -> T {
 
 pub data Draw { kw: F32, kvar: F32, kva: F32, shape: u32 }
 
-// A node and its link. Most nodes have one load, which is `draw`. Any others are in `Walk.extra`.
+// A node and its link. Most nodes have one load, which is `draw`, and some have solar as well,
+// which draws `sun_kw` times the sun. Any other loads are in `Walk.extra`.
+//
+// A node that has children has a *slot* for as long as a pass needs it, to hold its voltage on the
+// way out, or the sum of its limbs so far on the way back. `own` is `spare_slot` for a leaf. A
+// backward pass reads the sums at `children` and `siblings`, which are `empty_slot` if there are
+// none yet. Branching on that, or clearing a slot, would cost more than the arithmetic does.
 pub data Step {
-  depth: u32,
+  own: u32,
+  parent: u32,
+  children: u32,
+  siblings: u32,
   resistance: F32,
   reactance: F32,
   impedance: F32,
   scale_squared: F32,
-  floor: F32,
-  ceiling: F32,
   per_rating: F32,
   draw: Draw,
+  sun_kw: F32,
+  sun_gross: F32,
   extra_from: u32,
   extra_to: u32,
 }
 
-// Every node but the substation, depth first, and each before those beyond it. In this order a pass
-// needs to remember only one value for each depth, so it stays in the cache.
+const empty_slot: u32 = 0
+const spare_slot: u32 = 1
+pub const substation_slot: u32 = 2
+
+// Every node but the substation, each before those beyond it. The order is nearly depth first, so
+// that the slots are few and stay in the cache. But it follows a few paths at once, so that a step
+// seldom waits for the one before.
 pub type Walk {
   pub readonly nodes: List<NodeId>,
   pub readonly steps: List<Step>,
-  pub readonly depths: Size,
+  pub readonly slots: Size,
   extra: List<Draw>,
 }
 
-pub fn Walk.new(network: Circuit) -> Walk {
-  var nodes = List<NodeId>(), steps = List<Step>(), extra = List<Draw>()
-  var waiting: List<NodeId> = [substation]
-  steps.reserve(network.links.size)
-  while waiting.pop() is some(node) {
-    (first, end) = network.children(node)
-    for child in first..end { waiting.push(child) }
-    if node == substation { continue }
+const paths_at_once = 4
 
-    link = network.links[node]
-    draws = network.draws_at(node)
-    extra_from = u32(extra.size)
-    for i in 1..draws.size { extra.push(narrowed(draws[i])) }
-    nodes.push(node)
-    steps.push(Step {
-      depth: u32(link.depth),
-      resistance: F32(link.resistance),
-      reactance: F32(link.reactance),
-      impedance: F32(link.impedance),
-      scale_squared: F32(link.scale * link.scale),
-      floor: F32(link.floor),
-      ceiling: F32(link.ceiling),
-      per_rating: F32(1.0 / link.rating),
-      draw: if draws.first() is some(draw) { narrowed(draw) } else { no_draw },
-      extra_from,
-      extra_to: u32(extra.size),
-    })
+// A node whose parent has had its step. `is_last` says that its siblings all come before it.
+data Waiting { node: NodeId, parent: u32, is_last: Bool }
+
+pub fn Walk.new(network: Circuit) -> Walk {
+  var walk = Walk { nodes: [], steps: [], slots: substation_slot + 1, extra: [] }
+  walk.steps.reserve(network.links.size)
+  var waiting = List<Waiting>(), taken = List<Waiting>(), free = List<u32>()
+  add_children(network, substation, substation_slot, edit waiting)
+  while not waiting.is_empty() {
+    taken.clear()
+    for _ in 0..paths_at_once { taken.push(waiting.pop() else break) }
+    for next in taken {
+      if next.is_last { free.push(next.parent) }
+      (first, end) = network.children(next.node)
+      own = if first == end { spare_slot } else { free.pop() else walk.new_slot() }
+      add_children(network, next.node, own, edit waiting)
+      walk.add_step(network, next, own)
+    }
   }
 
-  // The last node is the deepest, since they're numbered breadth first.
-  Walk { nodes, steps, depths: network.links[network.links.size - 1].depth + 1, extra }
+  walk
+}
+
+fn add_children(network: Circuit, node: NodeId, slot: u32, edit waiting: List<Waiting>) {
+  (first, end) = network.children(node)
+  for child in first..end {
+    waiting.push(Waiting { node: child, parent: slot, is_last: child == first })
+  }
+}
+
+fn Walk.new_slot(edit self) -> u32 {
+  @slots += 1
+  u32(@slots - 1)
+}
+
+fn Walk.add_step(edit self, network: Circuit, next: Waiting, own: u32) {
+  extra_from = u32(@extra.size)
+  var draw: Draw? = none, sun_kw = 0.0, sun_gross = 0.0
+  for load in network.draws_at(next.node) {
+    if load.shape == 0 and load.kvar == 0.0 {
+      (sun_kw, sun_gross) = (sun_kw + load.kw, sun_gross + load.kva)
+    } else if draw is none {
+      draw = narrowed(load)
+    } else {
+      @extra.push(narrowed(load))
+    }
+  }
+
+  link = network.links[next.node]
+  @nodes.push(next.node)
+  @steps.push(Step {
+    own,
+    parent: next.parent,
+    children: if own == spare_slot { empty_slot } else { own },
+    siblings: if next.is_last { empty_slot } else { next.parent },
+    resistance: F32(link.resistance),
+    reactance: F32(link.reactance),
+    impedance: F32(link.impedance),
+    scale_squared: F32(link.scale * link.scale),
+    per_rating: F32(1.0 / link.rating),
+    draw: draw else no_draw,
+    sun_kw: F32(sun_kw),
+    sun_gross: F32(sun_gross),
+    extra_from,
+    extra_to: u32(@extra.size),
+  })
 }
 
 const no_draw = Draw { kw: 0.0, kvar: 0.0, kva: 0.0, shape: 0 }
@@ -90,10 +142,14 @@ pub data Demand { kw: Wide, kvar: Wide, gross: Wide }
 
 pub const no_demand = Demand { kw: zeros, kvar: zeros, gross: zeros }
 
-// Returns `demand` plus the loads at a step's node.
+// Returns `demand` plus the loads at a step's node, apart from `sun_kw`.
 pub inline fn Walk.with_loads(self, demand: Demand, step: Step, shapes: [Wide]) -> Demand {
   var total = with_draw(demand, step.draw, shapes)
-  for i in step.extra_from..step.extra_to { total = with_draw(total, @extra[i], shapes) }
+  if step.extra_from != step.extra_to {
+    hint.cold_path()
+    for i in step.extra_from..step.extra_to { total = with_draw(total, @extra[i], shapes) }
+  }
+
   total
 }
 
