@@ -54,10 +54,19 @@ data TransformerRow {
 
 TransformerRow is csv.Csv
 
-// A node as it's being wired up. Its `children` and its feed's parent are positions in nodes.csv.
-data Site { place: Place, row: NodeRow, feed: Feed? = none, children: List<Size> = [] }
-data Feed { equipment: Text, branch: Branch }
-type Wiring { sites: List<Site> = [], positions: Map<Text, Size> = Map() }
+// A node as it's being wired up. Its branch's parent is a position in nodes.csv.
+data Site { line: Int, row: NodeRow, equipment: Text = "", branch: Branch? = none }
+
+// `links` has the parent and the child of each line and transformer.
+type Wiring {
+  sites: List<Site> = [],
+  positions: Map<Text, Size> = Map(),
+  links: List<(Size, Size)> = [],
+}
+
+fn Site.mistake(self, message: Str) -> Mistake {
+  Mistake { file: "nodes.csv", line: @line, message }
+}
 
 // Reads the contents of nodes.csv, lines.csv and transformers.csv.
 pub fn Grid.read(nodes: Str, lines: Str, transformers: Str) -> Grid {
@@ -65,7 +74,8 @@ pub fn Grid.read(nodes: Str, lines: Str, transformers: Str) -> Grid {
   wiring.add_nodes(nodes)
   wiring.add_lines(lines)
   wiring.add_transformers(transformers)
-  wiring.grid(wiring.breadth_first(wiring.root()))
+  order = wiring.breadth_first()
+  wiring.into_grid(order)
 }
 
 // Returns the node at which a load or an application connects.
@@ -83,17 +93,23 @@ pub fn Grid.connection(self, name: Str, place: Place) -> NodeId {
 fn unknown_node(name: Str, place: Place) -> Mistake { place.mistake("{name} isn't in nodes.csv") }
 
 fn Wiring.add_nodes(edit self, text: Str) {
-  var names = Set<Text>()
-  for (place, row) in tables.records<NodeRow>("nodes.csv", text) {
-    tables.add_new_name(edit names, row.node, place)
-    @positions[row.node] = @sites.size
-    @sites.push(Site { place, row })
+  rows = tables.records<NodeRow>("nodes.csv", text)
+  @sites.reserve(rows.size)
+  @positions.reserve(rows.size)
+  for (place, row) in take rows {
+    if @positions.get_or_insert(row.node, @sites.size) != @sites.size {
+      fail tables.listed_twice(row.node, place)
+    }
+
+    @sites.push(Site { line: place.line, row })
   }
 }
 
 fn Wiring.add_lines(edit self, text: Str) {
+  rows = tables.records<LineRow>("lines.csv", text)
   var names = Set<Text>()
-  for (place, row) in tables.records<LineRow>("lines.csv", text) {
+  names.reserve(rows.size)
+  for (place, row) in rows {
     tables.add_new_name(edit names, row.line, place)
     parent = @position(row.from, place)
     child = @position(row.to, place)
@@ -111,7 +127,7 @@ fn Wiring.add_lines(edit self, text: Str) {
       rating: F64(3).sqrt() * kv * row.amps,
     }
 
-    @connect(child, Feed { equipment: "line {row.line}", branch }, place)
+    @connect(child, "line {row.line}", branch, place)
   }
 }
 
@@ -127,8 +143,7 @@ fn Wiring.add_transformers(edit self, text: Str) {
       rating: row.kva,
     }
 
-    feed = Feed { equipment: "transformer {row.transformer}", branch }
-    @connect(@position(row.to, place), feed, place)
+    @connect(@position(row.to, place), "transformer {row.transformer}", branch, place)
   }
 }
 
@@ -136,61 +151,76 @@ fn Wiring.position(self, name: Str, place: Place) -> Size {
   @positions.get(name) else fail unknown_node(name, place)
 }
 
-fn Wiring.connect(edit self, child: Size, feed: Feed, place: Place) {
-  if @sites[child].feed is some(earlier) {
-    fail place.mistake("{@sites[child].row.node} is already fed by {earlier.equipment}")
+fn Wiring.connect(edit self, child: Size, take equipment: Text, branch: Branch, place: Place) {
+  edit site = @sites[child]
+  if site.branch is not none {
+    fail place.mistake("{site.row.node} is already fed by {site.equipment}")
   }
 
-  @sites[child].feed = feed
-  @sites[feed.branch.parent].children.push(child)
+  (site.equipment, site.branch) = (equipment, branch)
+  @links.push((branch.parent, child))
 }
 
-// The substation is the one node that nothing feeds.
-fn Wiring.root(self) -> Size {
-  root = @sites.find_where(site => site.feed is none and not site.children.is_empty())
-    else fail Mistake {
-      file: "nodes.csv",
-      line: none,
-      message: "there is no substation: a node that feeds others, and that nothing feeds",
+// Returns the position of every site, starting at the substation.
+fn Wiring.breadth_first(self) -> List<Size> {
+  // Each site's children form a chain, in the order that they were connected.
+  var first_child = List<Size?>.filled(@sites.size, none), next_sibling = copy first_child
+  for (parent, child) in reverse @links {
+    next_sibling[child] = replace(edit first_child[parent], child)
+  }
+
+  root = @root(first_child)
+  var order: List<Size> = [root], next = 0, is_reached = List.filled(@sites.size, false)
+  while next < order.size {
+    is_reached[order[next]] = true
+    var following = first_child[order[next]]
+    while following is some(child) {
+      order.push(child)
+      following = next_sibling[child]
     }
 
-  site = @sites[root]
-  if not site.row.street.is_empty() {
-    fail site.place.mistake("nothing feeds {site.row.node}, but a substation can't be on a street")
-  }
-
-  root
-}
-
-// Returns the position of every site, starting at the root.
-fn Wiring.breadth_first(self, root: Size) -> List<Size> {
-  var order: List<Size> = [root], next = 0
-  while next < order.size {
-    order.extend(@sites[order[next]].children)
     next += 1
   }
 
   // No site has two feeds, so a loop can't be reached from the root, and is reported here.
-  reached = Set.of(order)
-  for position, site in @sites {
-    if not reached.has(position) {
-      fail site.place.mistake("{site.row.node} has no path from {@sites[root].row.node}")
-    }
+  if is_reached.find(false) is some(position) {
+    fail @sites[position].mistake(
+      "{@sites[position].row.node} has no path from {@sites[root].row.node}"
+    )
   }
 
   order
 }
 
-fn Wiring.grid(self, order: [Size]) -> Grid {
-  var ids = Map<Text, NodeId>(), id_at = List<NodeId>.filled(@sites.size, substation)
+// The substation is the one node that nothing feeds.
+fn Wiring.root(self, first_child: [Size?]) -> Size {
+  for position, site in @sites {
+    if site.branch is not none or first_child[position] is none { continue }
+    if not site.row.street.is_empty() {
+      fail site.mistake("nothing feeds {site.row.node}, but a substation can't be on a street")
+    }
+
+    return position
+  }
+
+  fail Mistake {
+    file: "nodes.csv",
+    line: none,
+    message: "there is no substation: a node that feeds others, and that nothing feeds",
+  }
+}
+
+fn Wiring.into_grid(take self, order: [Size]) -> Grid {
+  var id_at = List<NodeId>.filled(order.size, substation)
   var nodes = List<Node>(), branches = List<Branch>()
+  nodes.reserve(order.size)
+  branches.reserve(order.size)
   for id, position in order {
-    site = @sites[position]
-    ids[site.row.node] = id
+    edit site = @sites[position]
     id_at[position] = id
-    nodes.push(Node { name: site.row.node, equipment: site.feed?.equipment else "" })
-    if site.feed is some(feed) {
-      branches.push(Branch { ..feed.branch, parent: id_at[feed.branch.parent] })
+    nodes.push(Node { name: site.row.node, equipment: replace(edit site.equipment, "") })
+    if site.branch is some(branch) {
+      branches.push(Branch { ..branch, parent: id_at[branch.parent] })
     }
   }
 
@@ -198,8 +228,10 @@ fn Wiring.grid(self, order: [Size]) -> Grid {
   for position, site in @sites {
     name = site.row.street
     if name.is_empty() { continue }
-    streets.get_or_insert(name, Street { name, nodes: [] }).nodes.push(id_at[position])
+    streets.get_or_insert_by(name, () => Street { name, nodes: [] }).nodes.push(id_at[position])
   }
 
+  var ids = take @positions
+  for _, edit position in ids { position = id_at[position] }
   Grid { nodes, branches, streets: streets.values(), ids }
 }

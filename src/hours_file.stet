@@ -9,19 +9,31 @@ const buffer_bytes = 128 << 10
 const most_parts = 64
 
 // Returns none if there's anything unusual about the file, such as a mistake or a failed read.
-// `shapes` names the columns of the levels.
-pub fn read(path: Path, shapes: [Text]) -> List<Hour>? {
+// `shapes` names the columns of the levels. One core runs `meanwhile`, whose result is returned
+// too.
+pub fn read<T: Copy + Owned>(
+  path: Path,
+  shapes: [Text],
+  meanwhile: pure fn() -> T,
+) -> (List<Hour>, T)? {
   {
     // A named pipe can only be read once, so it isn't even opened.
     if not io.stat(path)?.kind is some(:file) { return none }
     file = io.open(path)
-    file.fail_if_changed(() => read_parts(file, shapes, buffer_bytes))
+    file.fail_if_changed(() => read_parts(file, shapes, buffer_bytes, meanwhile))
   } catch _ {
     none
   }
 }
 
-fn read_parts(file: io.File, shapes: [Text], least_bytes: Size) -> List<Hour>? {
+type Piece<T> = lines(List<Hour>?) | other(T)
+
+fn read_parts<T: Copy + Owned>(
+  file: io.File,
+  shapes: [Text],
+  least_bytes: Size,
+  meanwhile: pure fn() -> T,
+) -> (List<Hour>, T)? {
   var header = List<u8>(), end: Size = 0
   while end == header.size {
     if not file.read_more(header.size, edit header) { return none }
@@ -31,14 +43,23 @@ fn read_parts(file: io.File, shapes: [Text], least_bytes: Size) -> List<Hour>? {
   layout = try Layout.read(try header[..end + 1].utf8(), shapes)
   size = file.size()
   part_bytes = max(least_bytes, size.ceil_div(most_parts))
-  starts = List.filled_by((size - end).ceil_div(part_bytes), i => end + 1 + i * part_bytes)
-  parts =
-    cores.map(starts, start => read_part(file, layout, start, start + part_bytes, least_bytes))
+  jobs = List.filled_by(1 + (size - end).ceil_div(part_bytes), job => job)
+  pieces = cores.map(jobs, job => {
+    if job == 0 { return Piece<T>.other(meanwhile()) }
+    start = end + 1 + (job - 1) * part_bytes
+    :lines(read_part(file, layout, start, start + part_bytes, least_bytes))
+  })
 
-  var hours = List<Hour>()
-  hours.reserve(parts.sum(part => part?.size else 0))
-  for part in take parts { hours.append(try part) }
-  hours
+  var hours = List<Hour>(), other: T? = none
+  hours.reserve(pieces.sum(piece => if piece is :lines(some(part)) { part.size } else { 0 }))
+  for piece in take pieces {
+    match take piece {
+      :lines(part) => hours.append(try part)
+      :other(result) => other = result
+    }
+  }
+
+  (hours, try other)
 }
 
 // Reads the lines that start from offset `from` up to `to`.

@@ -11,7 +11,9 @@ fn facts(hours: [Hour]) -> List<(Text, F64, F64, List<F64>)> {
 
 fn read_in_parts(text: Str, shapes: [Text], part_bytes: Size) -> List<Hour>? {
   io.save("hours.csv", text)
-  read_parts(io.open("hours.csv"), shapes, part_bytes)
+  (hours, other) = try read_parts(io.open("hours.csv"), shapes, part_bytes, () => 7)
+  expect other == 7
+  hours
 }
 
 test "the usual ways to write the file are read, wherever its parts end" {
@@ -26,7 +28,9 @@ test "the usual ways to write the file are read, wherever its parts end" {
   expect facts(hours) == [("noon", 1.0, 1.02, [0.25, -3.0]), ("night", 0.0, 1.0, [7.0, 0.5])]
 }
 
-test "a file that's missing is left to the plain reader" { expect read("nowhere.csv", []) is none }
+test "a file that's missing is left to the plain reader" {
+  expect read("nowhere.csv", [], () => 7) is none
+}
 
 const odd_cells = [
   "", " ", "x", "-", "1e10", "-1", " 1", "\"1\"", "\"1\n\"", "1\r", "1,1", "é", "\n",

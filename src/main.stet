@@ -11,7 +11,7 @@ import ./plan
 import ./report
 import ./study { Study }
 import ./tables { Mistake, PerUnit }
-import ./year { HourId, Year }
+import ./year { HourId, Load, LoadTable, Year }
 
 // Finds how much more rooftop solar a power line can take. FOLDER has nodes.csv, lines.csv,
 // transformers.csv, loads.csv, hours.csv and applications.csv.
@@ -30,23 +30,42 @@ const exit_output_lost: u8 = 3
 
 data Output { text: Text, exit_code: u8 }
 
-fn read_study(folder: Path, limits: Limits) -> Study {
-  network = Grid.read(
-    io.read_text("{folder}/nodes.csv"),
-    io.read_text("{folder}/lines.csv"),
-    io.read_text("{folder}/transformers.csv"),
-  )
+// The contents of the files that come before hours.csv.
+data Texts { nodes: Text, lines: Text, transformers: Text, loads: Text }
 
-  loads = io.read_text("{folder}/loads.csv")
+fn read_study(folder: Path, limits: Limits) -> Study {
+  nodes = io.read_text("{folder}/nodes.csv")
+  lines = io.read_text("{folder}/lines.csv")
+  transformers = io.read_text("{folder}/transformers.csv")
+  loads = io.read_text("{folder}/loads.csv") catch e {
+    _ = Grid.read(nodes, lines, transformers)  // A mistake in an earlier file is reported first.
+    fail e
+  }
+
+  texts = Texts { nodes, lines, transformers, loads }
   hours: Path = "{folder}/hours.csv"
-  modeled = read_quickly(network, loads, hours) else Year.read(network, loads, io.read_text(hours))
+  (network, modeled) = read_quickly(texts, hours) else read_plainly(texts, hours)
   Study(network, modeled, limits)
 }
 
-// Returns none for any mistake, which `Year.read` then finds and explains.
-fn read_quickly(network: Grid, loads_text: Str, hours: Path) -> Year? {
-  (loads, shapes) = year.read_loads(network, loads_text) catch _ { return none }
-  Year.of(loads, try hours_file.read(hours, shapes))
+fn read_plainly(texts: Texts, hours: Path) -> (Grid, Year) {
+  network = Grid.read(texts.nodes, texts.lines, texts.transformers)
+  modeled = Year.read(network, texts.loads, io.read_text(hours))
+  (network, modeled)
+}
+
+// Returns none for any mistake, which `read_plainly` then finds and explains.
+fn read_quickly(texts: Texts, path: Path) -> (Grid, Year)? {
+  listed = LoadTable.read(texts.loads) catch _ { return none }
+  (hours, wired) = try hours_file.read(path, listed.shapes(), () => wire(texts, listed))
+  (network, loads) = try wired
+  (network, try Year.of(loads, hours))
+}
+
+fn wire(texts: Texts, listed: LoadTable) -> (Grid, List<Load>)? {
+  network = Grid.read(texts.nodes, texts.lines, texts.transformers) catch _ { return none }
+  loads = listed.connect(network) catch _ { return none }
+  (network, loads)
 }
 
 fn find_hour(modeled: Year, label: Str) -> HourId {

@@ -103,3 +103,15 @@ test "bad input is refused, with no report" with scenarios {
     expect run_command("s") == refusal("loads.csv:2: ash isn't in nodes.csv")
   })
 }
+
+test "a mistake in hours.csv is explained, wherever it is" with scenarios {
+  with_study(() => {
+    good = "hour,sun,source_pu,homes\nnoon,1,1,0\n"
+    write_file("s/hours.csv", "{good}dusk,0,1,many\n")
+    expect run_command("s") == refusal("hours.csv:3: homes: must be a number from -1e9 to 1e9")
+    write_file("s/hours.csv", "{good}noon,0,1,1\n")
+    expect run_command("s") == refusal("hours.csv:3: noon is listed twice")
+    write_file("s/hours.csv", "{good}\"two\nlines\",0,1,1\n")
+    expect run_command("s").exit_code == 0
+  })
+}

@@ -21,7 +21,7 @@ pub type PerUnit = F64 where 0.5 <= it <= 1.5, "must be a ratio from 0.5 to 1.5"
 
 pub type Name = Text where not it.is_blank(), "can't be blank"
 
-pub data Place { file: Text, line: Int }
+pub data Place { file: Str, line: Int }
 
 pub fn Place.mistake(self, message: Str) -> Mistake {
   Mistake { file: @file, line: @line, message }
@@ -59,7 +59,7 @@ pub fn decode_row<T: csv.Csv + Owned>(place: Place, row: csv.Reader) -> T {
 pub fn records<T: csv.Csv + Owned>(file: Str, text: Str) -> List<(Place, T)> {
   var found = List<(Place, T)>()
   each_row(file, text, csv.column_names<T>(), (place, row) => {
-    found.push((place, decode_row<T>(place, row)))
+    found.push((Place { file, line: place.line }, decode_row<T>(place, row)))
   })
 
   found
@@ -67,6 +67,9 @@ pub fn records<T: csv.Csv + Owned>(file: Str, text: Str) -> List<(Place, T)> {
 
 // Adds a name to those that have been seen, and fails if it's there already.
 pub fn add_new_name(edit seen: Set<Text>, name: Str, place: Place) {
-  if seen.has(name) { fail place.mistake("{name} is listed twice") }
+  size = seen.size
   seen.add(name)
+  if seen.size == size { fail listed_twice(name, place) }
 }
+
+pub fn listed_twice(name: Str, place: Place) -> Mistake { place.mistake("{name} is listed twice") }

@@ -36,8 +36,9 @@ HourRow is csv.Csv
 
 // Reads the contents of loads.csv and hours.csv.
 pub fn Year.read(network: Grid, loads_text: Str, hours_text: Str) -> Year {
-  (loads, shapes) = read_loads(network, loads_text)
-  Year { loads, hours: read_hours(hours_text, shapes) }
+  listed = LoadTable.read(loads_text)
+  loads = listed.connect(network)
+  Year { loads, hours: read_hours(hours_text, listed.shapes()) }
 }
 
 // Returns none unless the hours pass the checks that `read_hours` makes across rows.
@@ -47,18 +48,34 @@ pub fn Year.of(take loads: List<Load>, take hours: List<Hour>) -> Year? {
   if are_distinct and hours.any(hour => hour.sun > 0.0) { Year { loads, hours } } else { none }
 }
 
-// Returns the loads, and the column of hours.csv for each level.
-pub fn read_loads(network: Grid, text: Str) -> (List<Load>, List<Text>) {
-  var loads = List<Load>(), shapes = Map<Text, Size>()
+// The rows of loads.csv, which say what to read from hours.csv even before there's a network.
+pub type LoadTable { rows: List<(Place, LoadRow)>, shape_of: List<Size>, names: List<Text> }
+
+pub fn LoadTable.read(text: Str) -> LoadTable {
+  rows = tables.records<LoadRow>("loads.csv", text)
+  var shapes = Map<Text, Size>(), shape_of = List<Size>()
   shapes["sun"] = 0
-  for (place, row) in tables.records<LoadRow>("loads.csv", text) {
-    node = network.connection(row.node, place)
+  for (_, row) in rows {
     next_shape = shapes.size
-    shape = shapes.get_or_insert(row.shape, next_shape)
-    loads.push(Load { node, kw: row.kw, kvar: row.kvar, shape })
+    shape_of.push(shapes.get_or_insert(row.shape, next_shape))
   }
 
-  (loads, shapes.keys()[1..])
+  LoadTable { rows, shape_of, names: shapes.keys() }
+}
+
+// The column of hours.csv for each level.
+pub fn LoadTable.shapes(self) -> [Text] { @names[1..] }
+
+pub fn LoadTable.connect(self, network: Grid) -> List<Load> {
+  List.filled_by(@rows.size, i => {
+    (place, row) = @rows[i]
+    Load {
+      node: network.connection(row.node, place),
+      kw: row.kw,
+      kvar: row.kvar,
+      shape: @shape_of[i],
+    }
+  })
 }
 
 pub fn read_hours(text: Str, shapes: [Text]) -> List<Hour> {
