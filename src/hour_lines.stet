@@ -61,26 +61,53 @@ pub fn Reader.new(layout: Layout) -> Reader {
 // Reads the line at `buffer[start..end]`, which is without its ending. Returns false to give up.
 pub fn Reader.add_line(edit self, buffer: [u8], start: Size, end: Size) -> Bool {
   if start == end { return true }
-  hour =
-    (@plain_hour(buffer, start, end) else @layout.any_hour(buffer[start..end])) else return false
+  found = @alike_hour(buffer, start, end) else @plain_hour(buffer, start, end)
+  hour = (found else @layout.any_hour(buffer[start..end])) else return false
   @hours.push(hour)
   true
 }
 
-// For the usual line, which is ASCII with no quotes, and has only short decimals for levels.
-fn Reader.plain_hour(edit self, buffer: [u8], start: Size, end: Size) -> Hour? {
-  if find_tails(buffer, start, end, edit @tails) != @layout.width { return none }
+// For a line whose levels come last, and all look alike.
+fn Reader.alike_hour(edit self, buffer: [u8], start: Size, end: Size) -> Hour? {
+  first = try @layout.levels.first()
+  if not @layout.is_run
+      or first <= @layout.last_named()
+      or first + @layout.levels.size != @layout.width {
+    return none
+  }
 
-  // Only the cells up to the last of the three named ones are found one at a time.
   line = buffer[start..end]
+  @find_starts(line, first)
+  comma = @starts[first] - 1
+  found = try levels.read_alike(buffer, start + comma, end, @layout.levels.size)
+  if line[..comma].any(is_odd) { return none }
+  @layout.hour(column => line[@starts[column]..@starts[column + 1] - 1], found)
+}
+
+fn Layout.last_named(self) -> Size { max(@label, max(@sun, @source)) }
+
+// Finds where a line's first cells start, and where the next would. Any that the line lacks start
+// just past its end.
+fn Reader.find_starts(edit self, line: [u8], cells: Size) {
   var at: Size = 0
   @starts.clear()
-  for _ in 0..=max(@layout.label, max(@layout.sun, @layout.source)) {
+  for _ in 0..cells {
     @starts.push(at)
-    at += line[at..].find_or_end(',') + 1
+    if at <= line.size { at += line[at..].find_or_end(',') + 1 }
   }
 
   @starts.push(at)
+}
+
+// Whether a byte needs the CSV reader.
+inline fn is_odd(byte: u8) -> Bool { (byte == '"') | (byte == '\r') | (byte >= 128) }
+
+// For a line that is ASCII with no quotes, and has only short decimals for levels.
+fn Reader.plain_hour(edit self, buffer: [u8], start: Size, end: Size) -> Hour? {
+  if find_tails(buffer, start, end, edit @tails) != @layout.width { return none }
+
+  line = buffer[start..end]
+  @find_starts(line, @layout.last_named() + 1)
   if @starts[1] <= 8 { @tails[0] = after_comma(@tails[0], @starts[1] - 1) }
 
   found = if @layout.is_run {
@@ -110,11 +137,7 @@ simd fn find_tails(buffer: [u8], start: Size, end: Size, edit tails: [Tail]) -> 
     // A tail starts 8 bytes before its comma, and a step with no comma left looks at byte 64.
     window = buffer[at - 8..at + 64]
     inside = if end - at < 64 { (u64(1) << (end - at)) - 1 } else { u64.max_value() }
-    odd = masks.bitmask_x64(k => {
-      byte = window[k + 8]
-      (byte == '"') | (byte == '\r') | (byte >= 128)
-    })
-
+    odd = masks.bitmask_x64(k => is_odd(window[k + 8]))
     if (odd & inside) != 0 or count + 64 >= tails.size { return none }
     var commas = masks.bitmask_x64(k => window[k + 8] == ',') & inside
     found = commas.count_ones()

@@ -42,6 +42,7 @@ test "whatever is read is what the plain reader finds" (seed: u64) {
   var names: List<Text> = shapes + ["hour", "sun", "source_pu", "other"]
   if rng.chance(0.5) { rng.shuffle(edit names) }
 
+  is_even = rng.chance(0.5)
   ending = if rng.chance(0.5) { "\n" } else { "\r\n" }
   var text = names.join(","), is_odd = false
   for row in 0..rng.between(1, 6) {
@@ -54,6 +55,8 @@ test "whatever is read is what the plain reader finds" (seed: u64) {
         cells.push("h{row}")
       } else if name == "sun" or name == "source_pu" {
         cells.push((0.6 + 0.8 * rng.float()).to_fixed(rng.below(5)))
+      } else if is_even {
+        cells.push((9.0 * rng.float()).to_fixed(2))
       } else {
         cells.push((40.0 * rng.float() - 5.0).to_fixed(rng.below(4)))
       }

@@ -119,6 +119,55 @@ inline fn four_digits(singles: u32) -> u32 {
   (pairs >> 16) *% 100 +% (pairs & 0xffff)
 }
 
+// Reads cells that all look alike, as they do when a program prints a fixed number of places. Each
+// has a comma and up to five digits, with the point in the same place. They end at `buffer[end]`,
+// and at least eight bytes come before them. Returns none for any other cells.
+pub simd fn read_alike(buffer: [u8], start: Size, end: Size, cells: Size) -> Levels? {
+  require 8 <= start <= end <= buffer.size
+
+  if cells < width or (end - start) % cells != 0 { return none }
+  stride = (end - start) / cells
+  if not 3 <= stride <= 7 { return none }
+  places = stride - 1 - (try buffer[start..start + stride].find('.'))
+  if places == stride - 1 { return none }
+
+  // What's left after an exclusive or with the pattern has to be 0 to 9 for a digit, and else 0.
+  (comma, point) = (u64(1) << (8 * stride - 8), u64(1) << (8 * places))
+  used = (comma << 8) - 1
+  digit_bytes = (each_byte & used) - comma - point
+  pattern = digit_bytes * '0' + comma * ',' + point * '.'
+  headroom = digit_bytes * 6 + (comma + point) * 15
+
+  var counts = List<i16>.filled(cells, 0), faults: Words = [0; width], largest: Halves = [0; width]
+  for next in 0..cells by width {
+    // The last cells may overlap the ones before, so that no lane is spare.
+    first = min(next, cells - width)
+    at = start + (first + 1) * stride - 8
+    window = buffer[at..at + (width - 1) * stride + 8]
+    var singles: Words = [0; width]
+    for k in 0..width { singles[k] = window.load_be64(k * stride) }
+    for k in 0..width {
+      word = (singles[k] & used) ^ pattern
+      faults[k] |= word | (word +% headroom)
+      singles[k] = (word & (point - 1)) | ((word >> 8) & ~(point - 1))
+    }
+
+    edit out = counts[first..first + width]
+    for k in 0..width {
+      count = u32.wrap(singles[k] >> 32) *% 10_000 +% four_digits(u32.wrap(singles[k]))
+      largest[k] = max(largest[k], count)
+      out[k] = i16.wrap(count)
+    }
+  }
+
+  var fault: u64 = 0
+  for k in 0..width {
+    fault |= (faults[k] & (each_byte * 0xf0)) | u64(largest[k] >> 15)
+  }
+
+  if fault == 0 { :short(counts, F64(powers_of_ten[places])) } else { none }
+}
+
 const powers_of_ten: [F32; 8] = [1.0, 1e1, 1e2, 1e3, 1e4, 1e5, 1e6, 1e7]
 
 // Gives every number as many places as the one with the most, or returns none if one doesn't then

@@ -49,3 +49,30 @@ test "whatever is read is what the text says" (seed: u64) {
     }
   }
 }
+
+fn read_line(cells: [Text]) -> Levels? {
+  line = "12345678,{cells.join(",")}".bytes
+  read_alike(line, 8, line.size, cells.size)
+}
+
+test "cells that look alike are read in one go, unless any byte is out of place" (seed: u64) {
+  var rng = random.new(seed)
+  places = rng.between(1, 4)
+  cells = List.filled_by(rng.between(16, 40), _ => (3.2 * rng.float()).to_fixed(places))
+  expect read_line(cells)?.list() == cells.map(cell => cell.to_float() else panic("it's a number"))
+
+  var bytes = copy "12345678,{cells.join(",")}".bytes
+  bytes[rng.between(8, bytes.size - 1)] =
+    u8(if rng.chance(0.5) { rng.between(43, 58) } else { rng.below(256) })
+  if read_alike(bytes, 8, bytes.size, cells.size) is some(found) {
+    expect bytes[8] == ','
+    expect bytes[9..].split(',').map(cell => cell.to_float() else panic("it was read"))
+      == found.list()
+  }
+}
+
+test "cells that look alike still have to be numbers that fit" {
+  expect read_line(List<Text>.filled(16, "32.767")) == :short(List.filled(16, 32767), 1e3)
+  expect read_line(List<Text>.filled(16, each("32.768", "98.304", ".", "", "1e.", "123.456")))
+    is none
+}
