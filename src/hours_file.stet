@@ -8,6 +8,9 @@ import ./year { Hour }
 const buffer_bytes = 128 << 10
 const most_parts = 64
 
+// From this size, huge pages save more time than they cost memory.
+const huge_page_bytes = 32 << 20
+
 // Returns none if there's anything unusual about the file, such as a mistake or a failed read.
 // `shapes` names the columns of the levels. One core runs `meanwhile`, whose result is returned
 // too.
@@ -42,6 +45,7 @@ fn read_parts<T: Copy + Owned>(
 
   layout = try Layout.read(try header[..end + 1].utf8(), shapes)
   size = file.size()
+  if size >= huge_page_bytes { cores.use_huge_pages() }
   part_bytes = max(least_bytes, size.ceil_div(most_parts))
   jobs = List.filled_by(1 + (size - end).ceil_div(part_bytes), job => job)
   pieces = cores.map(jobs, job => {
