@@ -46,7 +46,7 @@ pub fn any_study(seed: u64) -> Study {
   // Some hours come twice, so that there are ties.
   var hours = "hour,sun,source_pu,a,b\n", values = ""
   swing = among(edit rng, [0.0, 0.01, 0.04])
-  for h in 0..rng.between(1, 50) {
+  for h in 0..rng.between(1, 80) {
     if h == 0 or rng.chance(0.9) {
       sun = if h == 0 or rng.chance(0.8) { 1.0 - rng.float() * rng.float() } else { 0.0 }
       values = "{sun},{0.995 + swing * rng.float()},{rng.float()},{rng.float() - 0.1}"

@@ -21,6 +21,36 @@ pub fn Levels.list(self) -> List<F64> {
   }
 }
 
+// Widens the range of each level, so that it covers `other`'s.
+pub simd fn widen(edit least: Levels, edit most: Levels, other: Levels) {
+  if other is :short(counts, scale)
+      and edit least is :short(lows, low_scale)
+      and edit most is :short(highs, high_scale)
+      and scale == low_scale
+      and scale == high_scale {
+    widen_items(edit lows, edit highs, counts)
+  } else {
+    if least is :short(..) { least = :full(least.list()) }
+    if most is :short(..) { most = :full(most.list()) }
+    if edit least is :full(lows) and edit most is :full(highs) {
+      if other is :full(values) {
+        widen_items(edit lows, edit highs, values)
+      } else {
+        widen_items(edit lows, edit highs, other.list())
+      }
+    }
+  }
+}
+
+inline fn widen_items<T: Ordered + Plain>(edit lows: [T], edit highs: [T], values: [T]) {
+  require lows.size == values.size, highs.size == values.size
+
+  for i, value in values {
+    lows[i] = if value < lows[i] { value } else { lows[i] }
+    highs[i] = if value > highs[i] { value } else { highs[i] }
+  }
+}
+
 // The eight bytes that end where a cell does, with the cell's last byte lowest.
 pub type Tail = u64
 

@@ -37,11 +37,13 @@ pub fn estimates(
     Solar { kw: step.sun_kw - kw, gross: step.sun_gross + kw }
   })
 
-  found = wide.map_hours(
-    modeled,
+  found = wide.map(
     hours,
-    () => Scratch(walk),
-    (edit scratch, block) => { scratch.solve(network, walk, installed, block, tolerance) },
+    () => (Scratch(walk), Block(modeled)),
+    (edit space, some_hours) => {
+      space.1.fill(modeled.hours, some_hours)
+      space.0.solve(network, walk, installed, space.1, tolerance)
+    },
   )
 
   List.filled_by(hours.size, i => Estimate { hour: hours[i], gauges: found[i] })

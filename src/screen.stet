@@ -5,9 +5,12 @@
 // branch loses (r + jx) l. Taking u at its floor gives the most that can be lost. So if the
 // voltages and currents are within their limits for any losses up to that, there is a solution
 // within them. The hour's stress then shows that flow.stet converges to it (see rough.stet).
+//
+// Most hours are far from any limit. So each lane first takes a *bundle* of hours with much the
+// same sun, whose every value is a middle and a spread. Only the bundles that fail are taken apart.
 import ./circuit { Circuit }
 import ./wide { Block, Demand, Walk, Wide, larger, no_demand, smaller, width, zeros }
-import ./year { HourId, Year }
+import ./year { Hour, HourId, Year }
 
 // For each node, the least and the most kilowatts of new solar at or beyond it.
 pub data Range { least: List<Int>, most: List<Int> }
@@ -17,19 +20,18 @@ pub fn suspects(
   network: Circuit,
   walk: Walk,
   modeled: Year,
-  hours: [HourId],
+  candidates: [HourId],
   range: Range,
 ) -> List<HourId> {
-  if hours.is_empty() or network.rounding >= 1.0 { return hours }
-  shares = shares_of(network, walk, range)
-  prepare = List.filled(walk.slots, nothing_beyond)
-  excesses = wide.map_hours(
-    modeled,
+  if candidates.is_empty() or network.rounding >= 1.0 { return candidates }
+  job = Job { network, walk, modeled, shares: shares_of(network, walk, range) }
+  hours = job.unbundled(candidates)
+  excesses = wide.map(
     hours,
-    () => copy prepare,
-    (edit slots, block) => {
-      whole = sweep(walk, shares, F32(blur(network)), block, edit slots)
-      excesses_of(network, whole, block.source)
+    () => Scratch(job),
+    (edit scratch, some_hours) => {
+      scratch.middle.fill(modeled.hours, some_hours)
+      scratch.excesses(job)
     },
   )
 
@@ -44,6 +46,75 @@ pub fn suspects(
 
   ranked.sort_by_int(entry => entry.0)
   ranked.map(entry => entry.1)
+}
+
+type Job { network: read Circuit, walk: read Walk, modeled: read Year, shares: List<Share> }
+
+// `spread` stays 0 unless the lanes are bundles.
+type Scratch { middle: Block, spread: Block, slots: List<Beyond> }
+
+fn Scratch.new(job: Job) -> Scratch {
+  Scratch {
+    middle: Block(job.modeled),
+    spread: Block(job.modeled),
+    slots: List.filled(job.walk.slots, nothing_beyond),
+  }
+}
+
+const bundle_hours = 16
+
+// Returns the hours of the bundles that can't be cleared.
+fn Job.unbundled(self, candidates: [HourId]) -> List<HourId> {
+  var hours = copy candidates
+  hours.sort_by_int(hour => -Int(F32(@modeled.hours[hour].sun).ordered_bits()))
+  if hours.size <= 2 * width { return hours }
+
+  starts = List<Size>.filled_by(hours.size.ceil_div(bundle_hours), i => i * bundle_hours)
+  excesses = wide.map(
+    starts,
+    () => Scratch(self),
+    (edit scratch, some_starts) => {
+      scratch.fill(@modeled, some_starts.map(start => hours[start..].first_items(bundle_hours)))
+      scratch.excesses(self)
+    },
+  )
+
+  var left = List<HourId>()
+  for i, excess in excesses {
+    if not (excess.high < 0.0 and excess.other < 0.0) {
+      left.extend(hours[starts[i]..].first_items(bundle_hours))
+    }
+  }
+
+  left
+}
+
+fn Scratch.fill(edit self, modeled: Year, bundles: [[HourId]]) {
+  var lows = List<Hour>(), highs = List<Hour>()
+  for bundle in bundles {
+    (least, most) = modeled.span(bundle)
+    lows.push(least)
+    highs.push(most)
+  }
+
+  in_order = List<HourId>.filled_by(bundles.size, i => i)
+  @middle.fill(lows, in_order)
+  @spread.fill(highs, in_order)
+  center(edit @middle, edit @spread)
+}
+
+// Turns the least and the most of each value into its middle and its spread.
+simd fn center(edit least: Block, edit most: Block) {
+  center_row(edit least.source, edit most.source)
+  for shape in 0..least.shapes.size {
+    center_row(edit least.shapes[shape], edit most.shapes[shape])
+  }
+}
+
+inline fn center_row(edit least: Wide, edit most: Wide) {
+  (low, high) = (least, most)
+  for k in 0..width { least[k] = 0.5 * (low[k] + high[k]) }
+  for k in 0..width { most[k] = 0.5 * (high[k] - low[k]) }
 }
 
 fn rank_by(edit ranks: [Int?], excesses: [F32], turn: Int) {
@@ -117,13 +188,15 @@ fn shares_of(network: Circuit, walk: Walk, range: Range) -> List<Share> {
 }
 
 // What's beyond a node, whose squared voltage is u. No voltage there is too high if u + top < 0,
-// and none is too low and nothing is overloaded if u > bottom. `loss` is the most that is lost.
-data Beyond { demand: Demand, loss: Wide, top: Wide, bottom: Wide, stress: Wide }
+// and none is too low and nothing is overloaded if u > bottom. `loss` is the most that is lost,
+// and `spread` is how far the loads of any hour in a bundle may be from `demand`.
+data Beyond { demand: Demand, spread: Wide, loss: Wide, top: Wide, bottom: Wide, stress: Wide }
 
 const lowest: Wide = [-F32.infinity(); width]
 
 const nothing_beyond = Beyond {
   demand: no_demand,
+  spread: zeros,
   loss: zeros,
   top: lowest,
   bottom: lowest,
@@ -134,38 +207,51 @@ simd fn sweep(
   walk: Walk,
   shares: [Share],
   blur: F32,
-  block: Block,
+  middle: Block,
+  spreads: Block,
   edit slots: [Beyond],
 ) -> Beyond {
   require shares.size == walk.steps.size
 
-  sun = block.shapes[0]
+  (sun, sun_spread) = (middle.shapes[0], spreads.shapes[0])
   for i, step in reverse walk.steps {
     share = shares[i]
     below = slots[step.children]
-    demand = walk.with_loads(below.demand, step, block.shapes)
+    demand = walk.with_loads(below.demand, step, middle.shapes)
+    apart = walk.with_loads(Demand { ..no_demand, gross: below.spread }, step, spreads.shapes).gross
     beside = slots[step.siblings]
-    var total = no_demand, lost = zeros, highest = zeros, worst = zeros, stress = zeros
+    var total = no_demand
+    var all_apart = zeros
+    var lost = zeros
+    var highest = zeros
+    var worst = zeros
+    var stress = zeros
     for k in 0..width {
       (kw, kvar, loss) = (demand.kw[k], demand.kvar[k], below.loss[k])
       most_in = sun[k].mul_add(share.most_kw, kw)
       least_in = sun[k].mul_add(share.least_kw, kw)
-      gross = sun[k].mul_add(share.gross, demand.gross[k])
-      real = gross.mul_add(blur, larger(most_in + loss, -least_in))
-      reactive = gross.mul_add(blur, kvar.abs() + loss)
+      spread = sun_spread[k].mul_add(share.gross, apart[k])
+      gross = sun[k].mul_add(share.gross, demand.gross[k]) + spread
+      doubt = gross.mul_add(blur, spread)
+      real = larger(most_in + loss, -least_in) + doubt
+      reactive = kvar.abs() + loss + doubt
       square = real.mul_add(real, reactive * reactive)
       loss_above = square.mul_add(share.loss_rate, loss)
       reactive_drop = kvar * share.two_x
 
-      least_drop = least_in.mul_add(share.two_r, reactive_drop)
+      swing = spread + spread
+      least_drop = swing.mul_add(-step.impedance, least_in.mul_add(share.two_r, reactive_drop))
       top = loss.mul_add(share.backlash, larger(below.top[k], share.top) - least_drop)
-      most_drop =
-        (loss + loss_above).mul_add(step.impedance, most_in.mul_add(share.two_r, reactive_drop))
+      most_drop = (loss + loss_above + swing).mul_add(
+        step.impedance,
+        most_in.mul_add(share.two_r, reactive_drop),
+      )
       bottom = larger(larger(below.bottom[k], share.floor), square * share.per_capacity) + most_drop
 
       highest[k] = larger(beside.top[k], top)
       worst[k] = larger(beside.bottom[k], bottom)
       stress[k] = larger(beside.stress[k], gross.mul_add(step.impedance, below.stress[k]))
+      all_apart[k] = beside.spread[k] + apart[k]
       lost[k] = beside.loss[k] + loss_above
       total.kw[k] = beside.demand.kw[k] + kw
       total.kvar[k] = beside.demand.kvar[k] + kvar
@@ -174,6 +260,7 @@ simd fn sweep(
 
     edit sum = slots[step.parent]
     sum.demand = total
+    sum.spread = all_apart
     (sum.loss, sum.top, sum.bottom, sum.stress) = (lost, highest, worst, stress)
   }
 
@@ -183,20 +270,23 @@ simd fn sweep(
 // How far an hour may be beyond the highest voltage, and beyond any other limit. Below 0 is clear.
 data Excess { high: F32, other: F32 }
 
-fn excesses_of(network: Circuit, whole: Beyond, source: Wide) -> [Excess; width] {
+fn Scratch.excesses(edit self, job: Job) -> [Excess; width] {
+  network = job.network
+  whole = sweep(job.walk, job.shares, F32(blur(network)), @middle, @spread, edit @slots)
   slack = F32(2.0 * blur(network) * max(network.highest_ceiling, 1.0))
   var found = [Excess { high: F32.infinity(), other: F32.infinity() }; width]
   for k in 0..width {
-    square = source[k] * source[k]
+    (least, most) = (@middle.source[k] - @spread.source[k], @middle.source[k] + @spread.source[k])
 
     // These also rule out an overflow, and so a NaN that `larger` may have dropped.
-    is_sure = whole.stress[k] < circuit.max_stress * smaller(F32(network.lowest_floor), square)
-      and whole.demand.gross[k] < 1e12
+    is_sure = whole.stress[k]
+        < circuit.max_stress * smaller(F32(network.lowest_floor), least * least)
+      and whole.demand.gross[k] + whole.spread[k] < 1e12
       and whole.loss[k] < 1e12
     if is_sure {
       found[k] = Excess {
-        high: square + whole.top[k] + slack,
-        other: whole.bottom[k] - square + slack,
+        high: most * most + whole.top[k] + slack,
+        other: whole.bottom[k] - least * least + slack,
       }
     }
   }

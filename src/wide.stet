@@ -3,7 +3,7 @@ import hint
 import parallel
 import ./circuit { Circuit }
 import ./grid { NodeId, substation }
-import ./year { HourId, Year }
+import ./year { Hour, HourId, Year }
 
 pub const width = 16
 
@@ -168,25 +168,26 @@ inline fn with_draw(demand: Demand, draw: Draw, shapes: [Wide]) -> Demand {
 // Up to sixteen hours. The last is repeated in any spare lanes, and shape 0 is the sun.
 pub data Block { source: Wide, shapes: List<Wide> }
 
+pub fn Block.new(modeled: Year) -> Block {
+  Block { source: zeros, shapes: List.filled(modeled.hours[0].levels.size() + 1, zeros) }
+}
+
 // Enough jobs to keep the cores evenly busy, and few enough that their scratch space costs little.
 const jobs = 24
 
-// Returns a result for each hour. `f` gives one for each lane of a block, and may use the scratch
-// space that `prepare` makes.
-pub fn map_hours<S, T: Plain>(
-  modeled: Year,
-  hours: [HourId],
+// Returns a result for each item, on all cores. `f` takes up to sixteen and gives a result in each
+// lane, and may use the scratch space that `prepare` makes.
+pub fn map<I: Plain, S, T: Plain>(
+  items: [I],
   prepare: pure fn() -> S,
-  f: pure fn(edit S, Block) -> [T; width],
+  f: pure fn(edit S, [I]) -> [T; width],
 ) -> List<T> {
-  if hours.is_empty() { return [] }
-  shapes = modeled.hours[0].levels.size() + 1
-  parts = parallel.map(hours.chunks(width * hours.size.ceil_div(width * jobs)).list(), part => {
-    var scratch = prepare(), block = Block { source: zeros, shapes: List.filled(shapes, zeros) }
-    var results = List<T>()
-    for some_hours in part.chunks(width) {
-      block.fill(modeled, some_hours)
-      results.extend(f(edit scratch, block)[..some_hours.size])
+  if items.is_empty() { return [] }
+  parts = parallel.map(items.chunks(width * items.size.ceil_div(width * jobs)).list(), part => {
+    var scratch = prepare(), results = List<T>()
+    results.reserve(part.size)
+    for some_items in part.chunks(width) {
+      results.extend(f(edit scratch, some_items)[..some_items.size])
     }
 
     results
@@ -195,11 +196,12 @@ pub fn map_hours<S, T: Plain>(
   parts.flatten()
 }
 
-fn Block.fill(edit self, modeled: Year, hours: [HourId]) {
+// Gives a lane to each of `hours`, which are positions in `all`.
+pub fn Block.fill(edit self, all: [Hour], hours: [HourId]) {
   in_lanes = List.filled_by(width, lane => hours[min(lane, hours.size - 1)])
   var rows = List<[i16]>(), units = zeros
   for lane, id in in_lanes {
-    hour = modeled.hours[id]
+    hour = all[id]
     (@shapes[0][lane], @source[lane]) = (F32(hour.sun), F32(hour.source))
     if hour.levels is :short(counts, scale) {
       rows.push(counts)
@@ -219,7 +221,7 @@ fn Block.fill(edit self, modeled: Year, hours: [HourId]) {
   }
 
   for lane, id in in_lanes {
-    if modeled.hours[id].levels is :full(values) {
+    if all[id].levels is :full(values) {
       for i, value in values { @shapes[i + 1][lane] = F32(value) }
     }
   }

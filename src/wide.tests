@@ -1,6 +1,5 @@
 import random
 import ./levels { Levels }
-import ./year { Hour }
 
 test "each hour gets a lane with its own values, however its levels are kept" (seed: u64) {
   var rng = random.new(seed)
@@ -20,11 +19,11 @@ test "each hour gets a lane with its own values, however its levels are kept" (s
   var ids = List<HourId>.filled_by(hours.size, id => id)
   rng.shuffle(edit ids)
   shape = rng.below(shapes + 1)
-  seen = map_hours(
-    Year { loads: [], hours },
+  seen = map(
     ids,
-    () => 0,
-    (edit _, block) => {
+    () => Block(Year { loads: [], hours }),
+    (edit block, some_hours) => {
+      block.fill(hours, some_hours)
       var values = [(0.0, 0.0); width]
       for lane in 0..width {
         values[lane] = (block.source[lane], block.shapes[shape][lane])

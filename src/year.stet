@@ -115,6 +115,19 @@ pub fn Year.dark_hours(self) -> List<HourId> { @hour_ids().filter(id => not @hou
 
 fn Year.hour_ids(self) -> List<HourId> { List<HourId>.filled_by(@hours.size, id => id) }
 
+// Two made-up hours, with the least and the most of each value in some real ones.
+pub fn Year.span(self, hours: [HourId]) -> (Hour, Hour) {
+  var least = copy @hours[hours[0]], most = copy least
+  for id in hours[1..] {
+    hour = @hours[id]
+    (least.sun, most.sun) = (min(least.sun, hour.sun), max(most.sun, hour.sun))
+    (least.source, most.source) = (min(least.source, hour.source), max(most.source, hour.source))
+    levels.widen(edit least.levels, edit most.levels, hour.levels)
+  }
+
+  (least, most)
+}
+
 pub fn groups(hours: [HourId]) -> List<Group> { hours.chunks(lanes).map(ids => group(ids)) }
 
 // If there are fewer hours than lanes, the last one is repeated in the spare lanes.

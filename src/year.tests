@@ -67,3 +67,12 @@ test "hours that were read elsewhere get the same checks across rows" {
   expect Year.of([], [hour, hour]) is none
   expect Year.of([], [Hour { ..hour, sun: 0.0 }]) is none
 }
+
+test "a span covers its hours, however their levels are kept" {
+  first = Hour { label: "", sun: 0.5, source: 1.0, levels: :short([10, 30], 10.0) }
+  other: Levels = each(:short([20, -5], 10.0), :short([200, -50], 100.0), :full([2.0, -0.5]))
+  second = Hour { label: "", sun: 0.25, source: 1.25, levels: other }
+  (least, most) = Year { loads: [], hours: [first, second] }.span(each([0, 1], [1, 0]))
+  expect (least.sun, least.source, least.levels.list()) == (0.25, 1.0, [1.0, -0.5])
+  expect (most.sun, most.source, most.levels.list()) == (0.5, 1.25, [2.0, 3.0])
+}
