@@ -1,16 +1,14 @@
 // Answers the applications, first come first served, and then finds the room on each street.
 import csv
+import parallel
 import ./grid { Grid, NodeId, Street }
 import ./queue
 import ./reasons { Approval, Question }
 import ./rooms
-import ./rough { Estimate }
-import ./screen
 import ./search { Kilowatts, passes_in_sun, with_added }
 import ./study { Breach, Solved, Study }
 import ./survey
 import ./tables { Name, Positive }
-import ./year { HourId }
 
 // `kw` is the whole part of `asked_kw`, since a fraction of a kilowatt can't be approved.
 pub data Application { name: Text, node: NodeId, asked_kw: F64, kw: Kilowatts }
@@ -62,12 +60,16 @@ pub fn assess(study: Study, applications: [Application]) -> Assessment {
     is_room(study, result.solar, study.network.streets[i], result.rooms[i])
   }
 
-  // New solar makes no difference in the dark, so those hours are solved only once.
-  dark = survey.estimates(study, study.dark_hours, study.no_solar())
+  // New solar makes no difference in the dark, so those hours are solved only once. The queue needs
+  // only one core for most of its time, so it's answered meanwhile.
   requests =
     applications.map(application => queue.Request { node: application.node, kw: application.kw })
-  suspected = queue.suspects(study, requests)
-  if may_fail_already(study, dark, suspected) {
+  (early, dark) = parallel.both_complete(
+    () => queue.sizings_if_clear(study, requests),
+    () => survey.estimates(study, study.dark_hours, study.no_solar()),
+  )
+
+  if early is none or not dark.all(estimate => survey.is_clear(study, estimate)) {
     sunny = survey.estimates(study, study.sunny_hours, study.no_solar())
     before = survey.extreme_hours(study, dark + sunny, study.no_solar())
     if study.worst_breach(before) is some(breach) {
@@ -75,7 +77,7 @@ pub fn assess(study: Study, applications: [Application]) -> Assessment {
     }
   }
 
-  sizes = queue.sizings(study, requests, suspected)
+  sizes = early else queue.sizings(study, requests, queue.suspects(study, requests))
   approvals =
     List.filled_by(sizes.size, i => Approval { node: requests[i].node, kw: sizes[i].fit.kw })
   var solar = study.no_solar()
@@ -108,12 +110,6 @@ pub fn assess(study: Study, applications: [Application]) -> Assessment {
   })
 
   Assessment { existing: none, decisions, rooms: streets, solar, hours }
-}
-
-fn may_fail_already(study: Study, dark: [Estimate], suspected: [HourId]) -> Bool {
-  nothing = screen.Range { least: study.no_solar(), most: study.no_solar() }
-  not dark.all(estimate => survey.is_clear(study, estimate))
-    or not study.suspects(suspected, nothing).is_empty()
 }
 
 fn refuse_all(

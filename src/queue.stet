@@ -29,7 +29,18 @@ pub fn suspects(study: Study, requests: [Request]) -> List<HourId> {
   })
 }
 
-// The study has to pass without any new solar. `suspected` is what `suspects` returned.
+// Returns none unless the screen shows that the sunny hours pass without any new solar.
+pub fn sizings_if_clear(study: Study, requests: [Request]) -> List<Sizing>? {
+  suspected = suspects(study, requests)
+  nothing = screen.Range { least: study.no_solar(), most: study.no_solar() }
+  if study.suspects(suspected, nothing).is_empty() {
+    sizings(study, requests, suspected)
+  } else {
+    none
+  }
+}
+
+// The sunny hours have to pass without any new solar. `suspected` is what `suspects` returned.
 pub fn sizings(study: Study, requests: [Request], suspected: [HourId]) -> List<Sizing> {
   var watched = groups(suspected.first_items(lanes))
   var rest = copy suspected[min(lanes, suspected.size)..]
