@@ -2,10 +2,10 @@
 // time. They let sketch.stet and probe.stet look at a path, in place of the whole network.
 //
 // The equations are those of screen.stet, in squared voltages. Where they divide by a voltage, it's
-// first clamped to its limits. That changes nothing in an hour that passes, and it keeps the bounds
-// true at every voltage. All that's beyond a node depends only on that node's voltage, and only
-// weakly, through the losses. So the bounds are for one voltage, with slopes that widen them for
-// any other.
+// first clamped to a little outside its limits. That changes nothing in an hour that passes, and it
+// keeps the bounds true at every voltage. All that's beyond a node depends only on that node's
+// voltage, and only weakly, through the losses. So the bounds are for one voltage, with slopes that
+// widen them for any other.
 import ./circuit { Circuit, Link }
 import ./grid { NodeId }
 import ./wide { larger, smaller }
@@ -39,7 +39,7 @@ pub data Beyond {
 // A branch and all beyond it, when the squared voltage at its near end is `above`.
 pub data Limb { beyond: Beyond, above: Blurred }
 
-const exactly_zero = Blurred { value: zeros, error: zeros }
+pub const exactly_zero = Blurred { value: zeros, error: zeros }
 const lowest = Span { least: [-F64.infinity(); lanes], most: [-F64.infinity(); lanes] }
 
 pub const nothing = Beyond {
@@ -157,7 +157,8 @@ pub inline fn Limb.carry(
   trial: Blurred,
 ) {
   (r, x, z) = (link.resistance, link.reactance, link.impedance)
-  span = network.highest_ceiling - network.lowest_floor
+  (floor, ceiling) = (circuit.under * link.floor, circuit.over * link.ceiling)
+  span = circuit.over * network.highest_ceiling - circuit.under * network.lowest_floor
   var out = nothing, above = exactly_zero
   for k in 0..lanes {
     gross = here.gross[k] + trial.value[k] + trial.error[k]
@@ -171,7 +172,7 @@ pub inline fn Limb.carry(
       squared_size(larger(kw.abs() - real_error, 0.0), larger(kvar.abs() - reactive_error, 0.0))
 
     // The squared current, what it loses, and the drop in squared voltage.
-    half_per_volt = 0.5 / smaller(larger(voltage[k], link.floor), link.ceiling)
+    half_per_volt = 0.5 / smaller(larger(voltage[k], floor), ceiling)
     (current, current_error) = ((most + least) * half_per_volt, (most - least) * half_per_volt)
     out.kw.value[k] = current.mul_add(r, here.kw.value[k])
     out.kw.error[k] = current_error.mul_add(r, here.kw.error[k])

@@ -13,6 +13,11 @@ import ./year { Load }
 // enough.
 pub const max_stress = 0.49
 
+// The bounds hold for squared voltages from `under` times a node's floor to `over` times its
+// ceiling, so that they also cover an hour that only just fails.
+pub const under = 0.98
+pub const over = 1.02
+
 // The branch that feeds a node. `impedance` is the size of the other two. An hour passes if the
 // node's squared voltage is from `floor` to `ceiling`, and the squared current is up to its
 // capacity.
@@ -26,7 +31,7 @@ pub data Link {
   rating: F64,
   floor: F64,
   ceiling: F64,
-  per_floor: F64,
+  per_floor: F64,  // This allows for `under`.
   per_capacity: F64,
 }
 
@@ -44,8 +49,8 @@ pub type Circuit {
   // A bound on the relative error that single precision adds to a sum along the tree.
   pub readonly rounding: F64,
 
-  // Where flow.stet stops and passes, it has exactly solved a network whose loads and solar are
-  // each off by at most this share, since its last sweep moved no voltage by more.
+  // Where flow.stet stops near the limits, it has exactly solved a network whose loads and solar
+  // are each off by at most this share, since its last sweep moved no voltage by more.
   pub readonly stray: F64,
 
   // It then works out the currents once more, which moves a flow by this share of its gross load.
@@ -78,7 +83,7 @@ pub fn Circuit.new(network: Grid, loads: [Load], allowed: Limits) -> Circuit {
   }
 
   highest_ceiling = link_of(no_branch, 0, least_scale, allowed).ceiling
-  stray = 1.01 * flow.tolerance / allowed.min_voltage
+  stray = 1.02 * flow.tolerance / allowed.min_voltage
   single = rounding(links, first_child, first_draw)
   Circuit {
     least_scale,
@@ -87,7 +92,8 @@ pub fn Circuit.new(network: Grid, loads: [Load], allowed: Limits) -> Circuit {
     highest_ceiling,
     rounding: single,
     stray,
-    current_stray: stray * (allowed.max_voltage / allowed.min_voltage) * (most_scale / least_scale),
+    current_stray: over * stray * (allowed.max_voltage / allowed.min_voltage)
+      * (most_scale / least_scale),
     slack: 1e-7 * single * max(highest_ceiling, 1.0),
     links,
     first_child,
@@ -159,7 +165,7 @@ fn link_of(branch: grid.Branch, depth: Size, scale: F64, allowed: Limits) -> Lin
     rating,
     floor,
     ceiling: squared((allowed.max_voltage - limits.margin) / scale),
-    per_floor: 1.0 / floor,
+    per_floor: 1.0 / (under * floor),
     per_capacity: 1.0 / squared(rating * (1.0 - limits.margin)),
   }
 }

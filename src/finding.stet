@@ -4,6 +4,7 @@
 // can be several such sizes, and which it finds depends on its route. So this shows more: that
 // every smaller size passes, and that the first group and node to fail go on failing all the way to
 // the ceiling. Then any route ends there. Where it can't show that, the caller uses the search.
+import ./glimpse { Failure }
 import ./grid { NodeId }
 import ./probe { Lanes, Probe, all_lanes }
 import ./search { Fit, Kilowatts }
@@ -17,12 +18,13 @@ pub type Doubt = worn | hopeless
 // A position in `Study.sunny`, and one in the list of nodes. The search tries them in this order.
 type Turn = (Size, Size)
 
-// `size` is the least that has been found to fail, or the ceiling + 1. `hours` has every hour so
-// far that may fail at that size, and `turn` is the first that does.
+// `size` is the least that has been found to fail, or the ceiling + 1. `failures` has every hour so
+// far that fails at that size, and `turn` is the first. Any glimpse is of the trial at that turn's
+// node.
 pub type Finding {
   pub readonly ceiling: Kilowatts,
   pub readonly size: Int,
-  pub readonly hours: List<HourId> = [],
+  pub readonly failures: List<Failure> = [],
   turn: Turn = (0, 0),
   is_lasting: Bool = true,
 }
@@ -36,9 +38,9 @@ pub fn Finding.fit(self, nodes: [NodeId]) -> Fit? {
   Fit { kw: @size - 1, weakest: if @size <= @ceiling { nodes[@turn.1] } else { none } }
 }
 
-// A size, and the hours that may fail with one more kilowatt at its weakest node. `hours` is none
-// if the size came from the search, so that any sunny hour may.
-pub data Sizing { fit: Fit, hours: List<HourId>? }
+// A size, and the hours that may fail with one more kilowatt at its weakest node. `failures` is
+// none if the size came from the search, so that any sunny hour may.
+pub data Sizing { fit: Fit, failures: List<Failure>? }
 
 // Takes the size from a finished finding if it can, and otherwise from the search.
 pub fn sizing(
@@ -49,11 +51,13 @@ pub fn sizing(
   finished: Finding?,
 ) -> Sizing {
   if finished is some(found) and found.fit(nodes) is some(fit) {
-    return Sizing { fit, hours: found.hours }
+    return Sizing { fit, failures: found.failures }
   }
 
-  Sizing { fit: search.largest_fit(study, solar, nodes, ceiling), hours: none }
+  Sizing { fit: search.largest_fit(study, solar, nodes, ceiling), failures: none }
 }
+
+fn Finding.has(self, hour: HourId) -> Bool { @failures.any(failure => failure.hour == hour) }
 
 // The largest size that still has to be tried.
 pub fn Finding.top(self) -> Int { min(@size, @ceiling) }
@@ -129,7 +133,7 @@ fn Job.visit(edit self, first: Size, end: Size, from: Int, edit tool: Probe) fai
 fn Job.adds_nothing(self, position: Size, doubtful: Lanes) -> Bool {
   every lane in 0..lanes {
     not probe.has(doubtful, lane)
-      or (@found.hours.has(@drawn.hours[lane]) and @turn(lane, position) >= @found.turn)
+      or (@found.has(@drawn.hours[lane]) and @turn(lane, position) >= @found.turn)
   }
 }
 
@@ -155,7 +159,7 @@ fn Job.pin(edit self, position: Size, from: Int, likely: Int, edit tool: Probe) 
         @solved(position, at, verdict, edit solves)
       }
 
-      if failing != 0 { return @record(position, at, failing) }
+      if failing != 0 { return @record(position, at, failing, tool) }
       at += 1
     }
   }
@@ -178,19 +182,31 @@ fn Job.solved(self, position: Size, kw: Int, verdict: probe.Verdict, edit solves
   failing
 }
 
-fn Job.record(edit self, position: Size, size: Int, failing: Lanes) {
+// The probe has to be aimed at that node.
+fn Job.record(edit self, position: Size, size: Int, failing: Lanes, tool: Probe) {
   if size < @found.size {
     @found.size = size
-    @found.hours.clear()
+    @found.failures.clear()
   }
 
+  earlier = @found.turn.1
   for lane, hour in @drawn.hours {
     if not probe.has(failing, lane) { continue }
-    if @found.hours.is_empty() or @turn(lane, position) < @found.turn {
+    if @found.failures.is_empty() or @turn(lane, position) < @found.turn {
       (@found.turn, @lane) = (@turn(lane, position), lane)
     }
 
-    _ = @found.hours.push_unique(hour)
+    if not @found.has(hour) { @found.failures.push(Failure { hour, glimpse: none }) }
+  }
+
+  if @found.turn.1 != position { return }
+  traced = tool.trace(@study.circuit, @drawn, size)
+  for edit failure in @found.failures {
+    if @drawn.hours.find(failure.hour) is some(lane) and probe.has(failing, lane) {
+      failure.glimpse = glimpse.of(@study, @drawn, traced, lane)
+    } else if earlier != position {
+      failure.glimpse = none
+    }
   }
 }
 

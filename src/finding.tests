@@ -22,7 +22,7 @@ test "a finding's fit is the search's, and it has every hour that fails" (seed: 
     for solved in study.survey_sunny(
       search.with_added(solar, fit.weakest else continue, found.size)
     ) {
-      expect found.hours.has(solved.hour) or study.limits.allow(solved.outcome)
+      expect found.has(solved.hour) or study.limits.allow(solved.outcome)
     }
   }
 }

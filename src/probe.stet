@@ -2,7 +2,7 @@
 import ./beyond { Beyond, Blurred, Limb, zeros }
 import ./circuit { Circuit, Link }
 import ./grid { NodeId, substation }
-import ./sketch { Sketch }
+import ./sketch { Entry, Sketch }
 import ./wide { larger, smaller }
 import ./year { Row, lanes }
 
@@ -135,6 +135,26 @@ simd fn Probe.sweep(edit self, network: Circuit, sun: Row, least: F64, most: F64
   }
 
   verdict
+}
+
+// The path to a node, by depth, and its entries with a trial there. The trial is in their voltages,
+// but not in their powers.
+pub data Trace { nodes: List<NodeId>, entries: List<Entry>, trial: Blurred }
+
+// The probe has to be aimed at one node. The bounds are tightest if `kw` has just been judged.
+pub simd fn Probe.trace(self, network: Circuit, drawn: Sketch, kw: Int) -> Trace {
+  stops = @stops[..@stop_count]
+  trial = trial_of(network, drawn.block.sun, F64(kw), F64(kw))
+  var entries = List.filled(stops.size, Entry { limb: beyond.no_limb, voltage: zeros })
+  for i in reverse 1..stops.size {
+    voltage = stops[i].voltage
+    var here = stops[i].aside.at(voltage)
+    if i + 1 < stops.size { here.add(entries[i + 1].limb.at(voltage)) }
+    entries[i].limb.carry(here, network, network.links[stops[i].node], voltage, trial)
+    entries[i].voltage = voltage
+  }
+
+  Trace { nodes: stops.map(stop => stop.node), entries, trial }
 }
 
 inline fn trial_of(network: Circuit, sun: Row, least: F64, most: F64) -> Blurred {

@@ -6,6 +6,7 @@
 // the same answers. If one would have cut an application, it's watched too, and all starts again.
 import parallel
 import ./finding { Finding, Sizing }
+import ./glimpse { Failure }
 import ./grid { NodeId }
 import ./probe { Probe }
 import ./screen
@@ -76,7 +77,7 @@ fn answer_all(study: Study, requests: [Request], watched: [Group]) -> List<Answe
       for edit drawn in sketches { drawn.add(study.circuit, request.node, sized.fit.kw) }
     }
 
-    answers.push(Answer { found: if sized.hours is none { none } else { found }, sized })
+    answers.push(Answer { found: if sized.failures is none { none } else { found }, sized })
   }
 
   answers
@@ -113,7 +114,7 @@ fn range_of(study: Study, requests: [Request], answers: [Answer]) -> screen.Rang
 }
 
 // A group either objects to an application, or has the hours that may add to each one's limit.
-type Review = objects(Size) | agrees(List<(Size, HourId)>)
+type Review = objects(Size) | agrees(List<(Size, Failure)>)
 
 // Returns the groups that object in the first wave that has any, with the earliest objection first.
 fn review_all(
@@ -128,8 +129,8 @@ fn review_all(
     for i, result in parallel.map(reviewed, group => review(study, requests, answers, group)) {
       match result {
         :objects(position) => objections.push((position, reviewed[i]))
-        :agrees(more) => for (position, hour) in more {
-          if edit answers[position].sized.hours is some(limiting) { limiting.push(hour) }
+        :agrees(more) => for (position, failure) in more {
+          if edit answers[position].sized.failures is some(limiting) { limiting.push(failure) }
         }
       }
     }
@@ -146,7 +147,7 @@ fn review(study: Study, requests: [Request], answers: [Answer], hours: Group) ->
   if answers.all(answer => answer.found is none) { return :agrees([]) }
 
   var drawn = Sketch(study, hours, study.no_solar()), tool = Probe(study.circuit)
-  var more = List<(Size, HourId)>()
+  var more = List<(Size, Failure)>()
   for i, answer in answers {
     node = requests[i].node
     if answer.found is some(earlier) {
@@ -155,7 +156,7 @@ fn review(study: Study, requests: [Request], answers: [Answer], hours: Group) ->
         return :objects(i)
       }
 
-      for hour in found.hours[earlier.hours.size..] { more.push((i, hour)) }
+      for failure in found.failures[earlier.failures.size..] { more.push((i, failure)) }
     }
 
     if answer.sized.fit.kw > 0 { drawn.add(study.circuit, node, answer.sized.fit.kw) }

@@ -21,5 +21,6 @@ test "an hour that isn't watched at first still cuts, and is named" {
   requests = [Request { node: 1, kw: 30 }, Request { node: 1, kw: 30 }, Request { node: 1, kw: 1 }]
   found = sizings(study, requests, study.sunny_hours)
   expect found.map(sized => sized.fit.kw) == [30, 12, 0]
-  expect found.map(sized => sized.hours) == [some([]), some([49]), some([49])]
+  expect found.map(sized => sized.failures.map(all => all.map(failure => failure.hour)))
+    == [some([]), some([49]), some([49])]
 }

@@ -1,10 +1,12 @@
 // Finds the worst hour with one more kilowatt, for many sizes at once.
 //
-// Most sizes have only an hour or two that can fail, so each lane takes an hour and a solar of its
-// own. A lane's answer doesn't depend on its neighbors.
+// Most sizes have only an hour or two that can fail, and their glimpses usually settle it. The rest
+// are solved with an hour and a solar of its own in each lane, which doesn't depend on its
+// neighbors.
 import parallel
 import ./finding { Sizing }
 import ./flow { Outcome }
+import ./glimpse
 import ./grid { NodeId }
 import ./search
 import ./study { Breach, Solved, Study }
@@ -19,29 +21,34 @@ data Trial { earlier: Size, more: Approval, hour: HourId }
 
 // Returns what one more kilowatt would break for each question, or none if its size is its ceiling.
 pub fn breaches(study: Study, approvals: [Approval], questions: [Question]) -> List<Breach?> {
+  glimpsed = questions.map(question => glimpse.worst_breach(try question.sized.failures))
   var trials = List<Trial>()
-  for question in questions {
-    if one_more(question) is some(more) and question.sized.hours is some(hours) {
-      for hour in hours.sorted() { trials.push(Trial { earlier: question.earlier, more, hour }) }
+  for i, question in questions {
+    if glimpsed[i] is none
+        and one_more(question) is some(more)
+        and question.sized.failures is some(failures) {
+      for hour in failures.map(failure => failure.hour).sorted() {
+        trials.push(Trial { earlier: question.earlier, more, hour })
+      }
     }
   }
 
   outcomes =
     parallel.map(trials.chunks(lanes).list(), some_trials => solve(study, approvals, some_trials))
   var found = List<Breach?>(), next: Size = 0
-  for question in questions {
-    more = one_more(question) else {
-      found.push(none)
+  for position, question in questions {
+    (some(more), none) = (one_more(question), glimpsed[position]) else {
+      found.push(glimpsed[position])
       continue
     }
 
     var solved = List<Solved>()
-    if question.sized.hours is some(hours) {
-      for i in next..next + hours.size {
+    if question.sized.failures is some(failures) {
+      for i in next..next + failures.size {
         solved.push(Solved { hour: trials[i].hour, outcome: outcomes[i / lanes][i % lanes] })
       }
 
-      next += hours.size
+      next += failures.size
     } else {
       var solar = search.with_added(study.no_solar(), more.node, more.kw)
       for approval in approvals[..question.earlier] { solar[approval.node] += approval.kw }

@@ -5,12 +5,13 @@ test "each question has its own earlier approvals and its own hours" {
   study = samples.one_line("1,0,100", "dim,0.9,1,0\nnoon,1,1,0\ntwin,1,1,0")
   approvals = [Approval { node: 1, kw: 30 }, Approval { node: 1, kw: 22 }]
   hours: List<HourId>? = each(none, some([2, 1]), some([0, 1, 2]))
+  failures = hours.map(ids => ids.map(hour => glimpse.Failure { hour, glimpse: none }))
   var questions: List<Question> = [
-    Question { earlier: 0, sized: Sizing { fit: Fit { kw: 30, weakest: none }, hours } },
+    Question { earlier: 0, sized: Sizing { fit: Fit { kw: 30, weakest: none }, failures } },
   ]
   for _ in 0..3 {
     for (earlier, kw) in [(0, 52), (1, 22), (2, 0)] {
-      questions.push(Question { earlier, sized: Sizing { fit: Fit { kw, weakest: 1 }, hours } })
+      questions.push(Question { earlier, sized: Sizing { fit: Fit { kw, weakest: 1 }, failures } })
     }
   }
 

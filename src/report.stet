@@ -1,5 +1,6 @@
 // Words the results for an engineer.
 import unicode
+import ./figures { per_unit, percent }
 import ./flow { Extreme, Extremes }
 import ./grid { Grid, NodeId }
 import ./limits { Cause }
@@ -65,7 +66,7 @@ fn breach_cells(study: Study, breach: Breach) -> List<Text> {
   [study.year.hours[breach.hour].label, cause_text(study.network, breach.cause)]
 }
 
-fn cause_text(network: Grid, cause: Cause) -> Text {
+pub fn cause_text(network: Grid, cause: Cause) -> Text {
   match cause {
     :unconverged => "the voltages don't converge"
     :high_voltage(high) => "high voltage, {per_unit(high.value)}, at {place(network, high.node)}"
@@ -73,9 +74,6 @@ fn cause_text(network: Grid, cause: Cause) -> Text {
     :overload(load) => "overload, {percent(load.value)}, on {network.nodes[load.node].equipment}"
   }
 }
-
-fn per_unit(voltage: F64) -> Text { "{voltage.to_fixed(5)} pu" }
-fn percent(loading: F64) -> Text { "{(100.0 * loading).to_fixed(2)}%" }
 
 fn place(network: Grid, node: NodeId) -> Text {
   "{network.nodes[node].name} ({network.nodes[node].equipment})"

@@ -1,5 +1,5 @@
 // Bounds on every limb of the network in a group of hours, which are kept as solar is added.
-import ./beyond { Blurred, Limb, zeros }
+import ./beyond { Limb, zeros }
 import ./circuit { Circuit }
 import ./grid { NodeId, substation }
 import ./study { Study }
@@ -17,8 +17,6 @@ pub type Sketch {
   pub readonly entries: List<Entry>,
   pub readonly is_worn: Bool = false,
 }
-
-const no_trial = Blurred { value: zeros, error: zeros }
 
 pub fn Sketch.new(study: Study, hours: Group, take solar: List<Int>) -> Sketch {
   block = study.year.block(hours)
@@ -70,7 +68,7 @@ simd fn Sketch.settle(edit self, network: Circuit, nodes: [NodeId], sweeps: Int)
       var here = beyond.own(network, @block, node, F64(@solar[node]))
       (first, end) = network.children(node)
       for child in first..end { here.add(@entries[child].limb.at(voltage)) }
-      @entries[node].limb.carry(here, network, network.links[node], voltage, no_trial)
+      @entries[node].limb.carry(here, network, network.links[node], voltage, beyond.exactly_zero)
     }
   }
 }
