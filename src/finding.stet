@@ -2,8 +2,9 @@
 //
 // That search ends at a size that passes while the next one fails. On a very reactive line there
 // can be several such sizes, and which it finds depends on its route. So this shows more: that
-// every smaller size passes, and that the first group and node to fail go on failing all the way to
-// the ceiling. Then any route ends there. Where it can't show that, the caller uses the search.
+// every smaller size passes, and that the first group and node to fail go on failing at every
+// larger size that it could try there. Then any route ends at the same place. Where it can't show
+// that, the caller uses the search.
 import ./glimpse { Failure }
 import ./grid { NodeId }
 import ./probe { Lanes, Probe, all_lanes }
@@ -26,15 +27,22 @@ pub type Finding {
   pub readonly size: Int,
   pub readonly failures: List<Failure> = [],
   turn: Turn = (0, 0),
-  is_lasting: Bool = true,
+  lasts_to: Int,  // That turn also fails at every larger size up to this.
 }
 
-pub fn Finding.new(ceiling: Kilowatts) -> Finding { Finding { ceiling, size: ceiling + 1 } }
+pub fn Finding.new(ceiling: Kilowatts) -> Finding {
+  Finding { ceiling, size: ceiling + 1, lasts_to: ceiling }
+}
 
 // Returns none if the search might end somewhere else. It's only right once every sunny hour has
 // been either narrowed on or cleared.
-pub fn Finding.fit(self, nodes: [NodeId]) -> Fit? {
-  if not @is_lasting { return none }
+fn Finding.fit(self, study: Study, solar: [Int], nodes: [NodeId]) -> Fit? {
+  // The bounds are lost at very large sizes, unless a rating rules those out.
+  if @lasts_to < @ceiling
+      and search.after_first_turn(study, solar, nodes[0], @ceiling) > @lasts_to {
+    return none
+  }
+
   Fit { kw: @size - 1, weakest: if @size <= @ceiling { nodes[@turn.1] } else { none } }
 }
 
@@ -50,7 +58,7 @@ pub fn sizing(
   ceiling: Kilowatts,
   finished: Finding?,
 ) -> Sizing {
-  if finished is some(found) and found.fit(nodes) is some(fit) {
+  if finished is some(found) and found.fit(study, solar, nodes) is some(fit) {
     return Sizing { fit, failures: found.failures }
   }
 
@@ -70,7 +78,7 @@ pub fn Finding.narrow(edit self, study: Study, drawn: Sketch, nodes: [NodeId], e
   rest = if @size > @ceiling { 1 } else { 0 }
   job.visit(0, rest, 1, edit tool)
   job.visit(rest, nodes.size, 1, edit tool)
-  if job.lane is some(lane) { job.found.is_lasting = job.lasts(lane, edit tool) }
+  if job.lane is some(lane) { job.found.lasts_to = job.lasts_to(lane, edit tool) }
   self = take job.found
 }
 
@@ -210,13 +218,13 @@ fn Job.record(edit self, position: Size, size: Int, failing: Lanes, tool: Probe)
   }
 }
 
-// Whether a lane that fails at the finding's size fails at every larger one too.
-fn Job.lasts(self, lane: Size, edit tool: Probe) -> Bool {
+// Returns how far a lane that fails at the finding's size can be shown to go on failing.
+fn Job.lasts_to(self, lane: Size, edit tool: Probe) -> Int {
   position = @found.turn.1
   var at = @found.size + 1, stride = 4, solves = 0
   if at <= @found.ceiling { tool.aim(@study.circuit, @drawn, [@nodes[position]]) }
   for _ in 0..most_tries_above {
-    if at > @found.ceiling { return true }
+    if at > @found.ceiling { break }
     end = min(at + stride - 1, @found.ceiling)
     verdict = @judge(at, end, edit tool)
     if probe.has(verdict.failing, lane) {
@@ -225,10 +233,10 @@ fn Job.lasts(self, lane: Size, edit tool: Probe) -> Bool {
       stride = max((end - at + 1) / 4, 1)
     } else {
       failing = @solved(position, at, verdict, edit solves) catch :hopeless { 0 }
-      if not probe.has(failing, lane) { return false }
+      if not probe.has(failing, lane) { break }
       at += 1
     }
   }
 
-  false
+  at - 1
 }

@@ -17,7 +17,7 @@ test "a finding's fit is the search's, and it has every hour that fails" (seed: 
   ceiling: Kilowatts = if kw % 2 == 0 { search.max_kilowatts } else { kw }
   for street in study.network.streets {
     found = find(study, solar, street.nodes, ceiling) else continue
-    fit = found.fit(street.nodes) else continue
+    fit = found.fit(study, solar, street.nodes) else continue
     expect fit == search.largest_fit(study, solar, street.nodes, ceiling)
     for solved in study.survey_sunny(
       search.with_added(solar, fit.weakest else continue, found.size)
@@ -29,7 +29,7 @@ test "a finding's fit is the search's, and it has every hour that fails" (seed: 
 
 fn room(line: Str, hours: Str, ceiling: Kilowatts) -> Int? {
   study = samples.one_line(line, hours)
-  fit = try (try find(study, [0, 0], [1], ceiling)).fit([1])
+  fit = try (try find(study, [0, 0], [1], ceiling)).fit(study, [0, 0], [1])
   fit.kw
 }
 
@@ -37,6 +37,7 @@ fn room(line: Str, hours: Str, ceiling: Kilowatts) -> Int? {
 test room {
   "1,0,100", "noon,1,1,0", search.max_kilowatts      => 52
   "1,0,100", "noon,1,1.00047513,0", 60               => 52
+  "1,0,1e6", "noon,1,1,0", search.max_kilowatts      => 52
   "1,0,10", "noon,1,1,0", 1000                       => 17
   "1,0,100", "noon,1,1,0", 0                         => 0
   "1,0,100", "faint,1e-12,1,0", search.max_kilowatts => search.max_kilowatts

@@ -42,7 +42,7 @@ pub fn sizings(study: Study, solar: [Int], likely: [HourId]) -> List<Sizing> {
     wave = replace(edit rest, later)
   }
 
-  List.filled_by(streets.size, i => {
+  parallel.filled_by(streets.size, i => {
     finding.sizing(study, solar, streets[i], search.max_kilowatts, findings[i])
   })
 }

@@ -62,6 +62,13 @@ pub fn largest_fit(study: Study, solar: [Int], nodes: [NodeId], ceiling: Kilowat
   fit
 }
 
+// Returns a size that `largest_fit` never goes above, once it has tried its first group and node.
+pub fn after_first_turn(study: Study, solar: [Int], node: NodeId, ceiling: Kilowatts) -> Kilowatts {
+  group = study.sunny[0]
+  if ceiling == 0 or fits(study, group, solar, node, ceiling) { return ceiling }
+  largest_below(study, group, solar, node, ceiling)
+}
+
 spec fn is_explained(study: Study, solar: [Int], nodes: [NodeId], ceiling: Int, fit: Fit) -> Bool {
   node = fit.weakest else return fit.kw == ceiling
   fit.kw < ceiling
