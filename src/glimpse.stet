@@ -2,7 +2,6 @@
 // the same limit, node and printed figure. That saves solving the whole network for each refusal.
 import ./beyond { Blurred }
 import ./circuit { Circuit }
-import ./figures { per_unit, percent }
 import ./flow { Extreme }
 import ./grid { NodeId, substation }
 import ./limits { Cause, Limits }
@@ -18,7 +17,7 @@ pub data Glimpse { least: F64, most: F64, cause: Cause? }
 // An hour that may fail, and how, if that's known.
 pub data Failure { hour: HourId, glimpse: Glimpse? }
 
-// Returns what `Study.worst_breach` would, apart from digits that aren't shown, if that's clear.
+// Returns what `Study.worst_breach` would, with its cause rounded, if that's clear.
 // One of the hours has to fail.
 pub fn worst_breach(failures: [Failure]) -> Breach? {
   var glimpses = List<Glimpse>()
@@ -141,20 +140,11 @@ fn summed_up(allowed: Limits, candidates: [Candidate]) -> Glimpse? {
   all = candidates.map(candidate => Glimpse {
     least: allowed.excess(candidate.least),
     most: allowed.excess(candidate.most),
-    cause: candidate.least,
+    cause: candidate.least.rounded(),
   })
 
-  is_clear =
-    furthest(all) is some(best) and figure(candidates[best].least) == figure(candidates[best].most)
+  is_clear = furthest(all) is some(best) and all[best].cause == candidates[best].most.rounded()
   greatest = try all.max_by(glimpse => glimpse.least)
   most = try all.map(glimpse => glimpse.most).max()
   Glimpse { least: greatest.least, most, cause: if is_clear { greatest.cause } else { none } }
-}
-
-fn figure(cause: Cause) -> Text {
-  match cause {
-    :unconverged => ""
-    :high_voltage(voltage) | :low_voltage(voltage) => per_unit(voltage.value)
-    :overload(loading) => percent(loading.value)
-  }
 }

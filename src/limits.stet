@@ -1,4 +1,5 @@
 // Decides whether a solved hour passes.
+import ./figures
 import ./flow { Extreme, Outcome }
 import ./tables { PerUnit }
 
@@ -10,6 +11,16 @@ pub data Limits { min_voltage: PerUnit, max_voltage: PerUnit }
 
 // Why an hour fails.
 pub type Cause = unconverged | high_voltage(Extreme) | low_voltage(Extreme) | overload(Extreme)
+
+// Keeps only the digits that the report shows, so that it doesn't matter how a value was found.
+pub fn Cause.rounded(self) -> Cause {
+  match self {
+    :unconverged => :unconverged
+    :high_voltage(at) => :high_voltage(Extreme { ..at, value: figures.rounded_voltage(at.value) })
+    :low_voltage(at) => :low_voltage(Extreme { ..at, value: figures.rounded_voltage(at.value) })
+    :overload(at) => :overload(Extreme { ..at, value: figures.rounded_loading(at.value) })
+  }
+}
 
 pub fn Limits.allow(self, outcome: Outcome) -> Bool {
   // No hour passes that didn't converge, or that is beyond a limit or has a NaN in its place.

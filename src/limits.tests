@@ -34,3 +34,11 @@ test "neither a NaN nor an hour that didn't converge passes" {
   expect verdict(1.0, 1.0, nan) != "passes"
   expect usual.cause(:unconverged) == :unconverged
 }
+
+test "rounding a cause doesn't change how it's shown" (value: F64) {
+  at = Extreme { value, node: 1 }
+  expect Cause.low_voltage(at).rounded() is :low_voltage(low)
+    and figures.per_unit(low.value) == figures.per_unit(value)
+  expect Cause.overload(at).rounded() is :overload(load)
+    and figures.percent(load.value) == figures.percent(value)
+}

@@ -41,5 +41,6 @@ pub fn assess(study: Study, applications: [Application]) -> Assessment {
 }
 
 fn limit_of(study: Study, solar: [Int], fit: Fit) -> Breach? {
-  study.worst_breach(study.survey_sunny(with_added(solar, try fit.weakest, fit.kw + 1)))
+  worst = try study.worst_breach(study.survey_sunny(with_added(solar, try fit.weakest, fit.kw + 1)))
+  Breach { ..worst, cause: worst.cause.rounded() }
 }

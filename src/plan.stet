@@ -55,7 +55,7 @@ pub fn assess(study: Study, applications: [Application]) -> Assessment {
     is_fair(study, result.decisions[..i], result.decisions[i])
   }
 
-  tested claim result.rooms.size == study.network.streets.size
+  claim result.rooms.size == study.network.streets.size
   tested claim result.existing is not none or every i in 0..result.rooms.size {
     is_room(study, result.solar, study.network.streets[i], result.rooms[i])
   }

@@ -134,22 +134,22 @@ test "nothing is approved if a dark hour is out of range or doesn't converge" {
   expect approvals("noon,1,1,0\nnight,0,1,{each(60, 300)}", [1]) == [0]
 }
 
-// All that the report shows, apart from the heading. A limit's value may differ in further digits.
-fn shown(study: Study, found: Assessment) -> List<Text> {
-  [
-    report.decisions(study, found.decisions),
-    report.rooms(study, found.rooms),
-    report.extremes(study, found.hours),
-  ]
-}
-
 fn check_against_plain(study: Study, applications: [Application]) {
   (quick, slow) = (assess(study, applications), plain.assess(study, applications))
-  expect quick.existing == slow.existing and quick.solar == slow.solar
-  expect shown(study, quick) == shown(study, slow)
+  expect Assessment { ..quick, hours: [] } == Assessment { ..slow, hours: [] }
+  expect report.extremes(study, quick.hours) == report.extremes(study, slow.hours)
 }
 
 test "every answer is the plain search's" (seed: u64, requests: Requests) {
   study = feeders.any_study(seed)
   check_against_plain(study, applications_of(study, requests))
+}
+
+// The hours that are watched depend on the whole queue, and these once changed a limit's last
+// digits.
+test "a later application doesn't change even the value of an earlier limit" {
+  study = samples.study_of(model.any_sample(157))
+  first = [Request { site: 0, kw: 80 }, Request { site: 247, kw: 145 }]
+  all = applications_of(study, first + [Request { site: 39, kw: 119 }])
+  expect assess(study, all).decisions[..2] == assess(study, all[..2]).decisions
 }

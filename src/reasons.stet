@@ -20,6 +20,7 @@ pub data Question { earlier: Size, sized: Sizing }
 data Trial { earlier: Size, more: Approval, hour: HourId }
 
 // Returns what one more kilowatt would break for each question, or none if its size is its ceiling.
+// The causes are rounded.
 pub fn breaches(study: Study, approvals: [Approval], questions: [Question]) -> List<Breach?> {
   glimpsed = questions.map(question => glimpse.worst_breach(try question.sized.failures))
   var trials = List<Trial>()
@@ -55,7 +56,8 @@ pub fn breaches(study: Study, approvals: [Approval], questions: [Question]) -> L
       solved = study.survey_sunny(solar)
     }
 
-    found.push(study.worst_breach(solved) else panic("this size was found to fail"))
+    worst = study.worst_breach(solved) else panic("this size was found to fail")
+    found.push(Breach { ..worst, cause: worst.cause.rounded() })
   }
 
   found

@@ -17,6 +17,7 @@ test "each question has its own earlier approvals and its own hours" {
 
   found = breaches(study, approvals, questions)
   expected = study.worst_breach(study.survey([0, 53]))
+    .map(worst => Breach { ..worst, cause: worst.cause.rounded() })
   expect expected?.hour == 1
   expect found[0] is none and found[1..] == List.filled(9, expected)
 }

@@ -20,6 +20,11 @@ pub type Study {
   pub readonly sunny: List<Group>,
   pub readonly group_of: List<Size>,  // For each sunny hour, its position in `sunny`.
 }
+  // The quick ways look at the same network and hours as the plain ones.
+  claim identical(@circuit, Circuit(@network, @year.loads, @limits))
+  claim identical(@walk, Walk(@circuit))
+  claim @sunny_hours == @year.sunny_hours() and @dark_hours == @year.dark_hours()
+  claim @sunny == groups(@sunny_hours)
 
 pub data Solved { hour: HourId, outcome: Outcome }
 pub data Breach { hour: HourId, cause: Cause }
