@@ -161,9 +161,11 @@ pub inline fn Limb.carry(
   span = circuit.over * network.highest_ceiling - circuit.under * network.lowest_floor
   var out = nothing, above = exactly_zero
   for k in 0..lanes {
-    gross = here.gross[k] + trial.value[k] + trial.error[k]
+    // Where flow.stet stops, the trial strays like any other solar, in reactive power too.
+    most_trial = trial.value[k] + trial.error[k]
+    gross = here.gross[k] + most_trial
     (kw, kw_error) = (here.kw.value[k] - trial.value[k], here.kw.error[k] + trial.error[k])
-    (kvar, kvar_error) = (here.kvar.value[k], here.kvar.error[k])
+    (kvar, kvar_error) = (here.kvar.value[k], most_trial.mul_add(network.stray, here.kvar.error[k]))
     real_error = gross.mul_add(network.current_stray, kw_error)
     reactive_error = gross.mul_add(network.current_stray, kvar_error)
     (real, reactive) = (kw.abs() + real_error, kvar.abs() + reactive_error)
@@ -177,7 +179,7 @@ pub inline fn Limb.carry(
     out.kw.value[k] = current.mul_add(r, here.kw.value[k])
     out.kw.error[k] = current_error.mul_add(r, here.kw.error[k])
     out.kvar.value[k] = current.mul_add(x, kvar)
-    out.kvar.error[k] = current_error.mul_add(x.abs(), kvar_error)
+    out.kvar.error[k] = current_error.mul_add(x.abs(), here.kvar.error[k])
     drop = current.mul_add(z * z, kw.mul_add(2.0 * r, kvar * (2.0 * x)))
     error = current_error.mul_add(z * z, kw_error.mul_add(2.0 * r, kvar_error * (2.0 * x.abs())))
     (above.value[k], above.error[k]) = (voltage[k] + drop, error)

@@ -110,7 +110,7 @@ fn add_voltage(
 fn power(network: Circuit, entry: Entry, trial: Blurred, lane: Size, distance: F64) -> (F64, F64) {
   bounds = entry.limb.beyond
   gross = bounds.gross[lane] + trial.value[lane] + trial.error[lane]
-  shared = bounds.power_slope[lane] * distance + gross * network.current_stray
+  shared = bounds.power_slope[lane] * distance + gross * (network.stray + network.current_stray)
   (kw, kvar) = ((bounds.kw.value[lane] - trial.value[lane]).abs(), bounds.kvar.value[lane].abs())
   (kw_error, kvar_error) =
     (bounds.kw.error[lane] + trial.error[lane] + shared, bounds.kvar.error[lane] + shared)

@@ -1,5 +1,6 @@
 import random
 import ./feeders
+import ./limits { Limits }
 import ./samples
 import ./study { Study }
 import ./year { group }
@@ -72,4 +73,38 @@ test verdict_on_line {
   "1", 900, 1_000_000_000 => "fails"
   "1.0004750", 52, 52     => "passes"
   "1.0004753", 52, 52     => "fails"
+}
+
+// Only the allowance for the solver's own error keeps a verdict right this near a limit.
+fn check_at_limit(seed: u64, is_high: Bool, nudge: F64) {
+  study = feeders.any_study(seed)
+  solar = feeders.any_solar(study, seed).map(kw => kw % 32)
+  node = solar.size - 1
+  var more = copy solar
+  more[node] += 5
+  :converged(found) = study.solve(group([0]), more)[0] else return
+  (low, high) =
+    (found.lowest_voltage.value - limits.margin, found.highest_voltage.value + limits.margin)
+  if low < 0.6 or high > 1.4 { return }
+  allowed = if is_high {
+    Limits { min_voltage: low - 0.02, max_voltage: high + nudge }
+  } else {
+    Limits { min_voltage: low + nudge, max_voltage: high + 0.02 }
+  }
+
+  tight = Study(study.network, study.year, allowed)
+  drawn = Sketch(tight, group([0]), solar)
+  var tool = Probe(tight.circuit)
+  tool.aim(tight.circuit, drawn, [node])
+  verdict = tool.judge(tight.circuit, drawn, 5, 5, 8)
+  passing = passing_lanes(tight, drawn, node, 5)
+  expect (verdict.passing & ~passing) == 0 and (verdict.failing & passing) == 0
+}
+
+test "a verdict is the solver's even with a limit right at its answer" (seed: u64, is_high: Bool) {
+  check_at_limit(seed, is_high, each(-1e-13, 1e-13))
+}
+
+test "the solver's error in a trial's reactive power is allowed for" {
+  check_at_limit(618282184602499220, false, -1e-13)
 }

@@ -10,10 +10,8 @@ import subprocess
 import sys
 import tempfile
 import time
-from pathlib import Path
 
 sys.dont_write_bytecode = True
-sys.path.append(str(Path(__file__).parent / "../test"))
 import feeder
 
 for name, queue, is_metered, expected in [
