@@ -10,6 +10,9 @@
 - **May an application get part of what it asked for?** Yes, and that part is then held for it.
 - **Must there be a whole year of hours?** No. The hours that are given are the ones modeled, and
   the report warns if they are fewer than 8,760.
+- **Must every trial be solved for every hour?** No. Every hour is solved with the final approvals,
+  most of them to about three places. A trial size is solved only where bounds can't show what the
+  solver would say.
 
 ## Rules that must always hold
 1. With all the approved solar built, nobody's voltage is out of range and no line or transformer
@@ -21,6 +24,7 @@
    equipment that the report names.
 6. The room that is reported for a street can really be had, at any node of that street.
 7. A mistake in the input is refused with its place, and never guessed around.
+8. No bound or estimate changes the report from what the plain search and solver would print.
 
 ## Other rules
 - An hour has to be 1e-6 inside each limit, so a value that is exactly on a limit fails. That goes

@@ -58,31 +58,60 @@ The model is balanced three-phase, with constant-power loads, fixed taps and new
 factor. Powers are totals for the three phases.
 
 ## How it works
-Each of eight SIMD lanes solves one hour (src/flow.stet). It sums currents toward the substation and
-passes voltage drops back outward, until no voltage moves by more than 1e-7 pu. An hour that hasn't
-converged after 50 sweeps fails. The search (src/search.stet) narrows a size down on the hours that
-fail, and then confirms it on every sunny hour, on all cores.
+Each SIMD lane solves one hour. It sums currents toward the substation and passes voltage drops back
+outward, until they agree. src/flow.stet does that for eight hours in double precision, until no
+voltage moves by more than 1e-7 pu, and an hour that hasn't converged after 50 sweeps fails.
+src/search.stet finds a size by solving every sunny hour that way. Those two define every answer.
 
-The time grows with the number of nodes, times the number of applications and nodes on streets. On
-four cores with AVX-512, a year of 250 nodes takes about a second. A year of 2,100 nodes, with 500
-applications and 1,900 nodes on streets, takes a minute (`PROGRAM=tmp/solar-room slow/large-town.sh`).
+Nearly all of that work is skipped, wherever bounds show what it would find. A call that's too close
+for the bounds goes to the solver.
+
+| Job | How |
+|-|-|
+| Solve the year with the approvals | Every hour is swept in single precision, sixteen at a time, with a bound on the error (rough.stet). Only those that may hold an extreme are solved in full (survey.stet). |
+| Rule hours out of a search | One sweep clears the hours that pass with any solar in a range (screen.stet). |
+| Try a size in the few hours left | A *sketch* has tight bounds on every limb of the tree (sketch.stet, beyond.stet), so a trial looks only at the path to its node (probe.stet). |
+| Find the sizes | finding.stet narrows one down, for the applications (queue.stet) and the streets (rooms.stet). |
+| Name each limit | It's read off the bounds if they fix every printed digit (glimpse.stet), and else solved (reasons.stet). |
+| Read hours.csv | In parts on all cores, with short decimals kept in two bytes each (hours_file.stet). |
+
+These are for a year of the suburban feeder that test/feeder.py writes, on four cores with AVX-512.
+With only AVX2 they take about 1.7 times as long.
+
+| Nodes | Applications | Loads | Time | Memory |
+|-|-|-|-|-|
+| 2,201 | 150 | 12 shapes | 18 ms | 11 MB |
+| 2,201 | 500, half of them cut | 12 shapes | 21 ms | 11 MB |
+| 2,201 | 150 | 2,000 meters, in 105 MB | 38 ms | 54 MB |
+| 22,001 | 5,000, most of them cut | 12 shapes | 0.26 s | 52 MB |
+
+The bounds need a network that's well clear of voltage collapse, even at its lowest allowed voltage.
+Without that, as with `--min-voltage 0.5`, sizes come from the plain search, and the first row takes
+about a minute. An hour takes four times the memory if its line has quotes, or its values don't all
+fit a range such as -32.767 to 32.767.
 
 ## What's proved, and what's tested
 **Proved,** taking the solver's answers as given:
-- Each application gets one answer, in order: whole kilowatts, and no more than it asked for.
-- If anything is approved, the sunny hours are within the limits with all the approvals together.
-- An hour that the solver reports as unconverged never passes.
-- Considering an application leaves every earlier decision as it was.
-- The search cuts an application only if one more kilowatt would fail in some hour.
-- A room above 0 passes the sunny hours at each node of its street. One more kilowatt fails at the
-  weakest node, unless the search reached its ceiling.
+- An hour that the solver reports as unconverged never passes, and nor does one beyond a limit. That
+  the hours which the bounds skip would converge is only tested.
+- The plain search gives a size within its ceiling that passes the sunny hours at each node, unless
+  it's 0. One more kilowatt fails at the node that it names, unless it reached the ceiling. **Most
+  sizes come from the bounds instead, which are only tested.**
+- As many rooms are found as there are streets.
 
-**Checked on every run:** all the hours, including the dark ones, are solved before the first
-application and again with all the approvals.
+**Checked on every run:** all the hours, including the dark ones, are solved with all the approvals,
+and the program stops if one breaks a limit. That doesn't rely on the bounds that found the sizes,
+but it does on the single-precision solver's bound on its own error.
 
 **Only tested:**
+- Each application gets one answer, in order: whole kilowatts, and no more than it asked for.
+- If anything is approved, the sunny hours are within the limits with all the approvals together.
+- An application is cut only if one more kilowatt would fail, and a later one doesn't change that.
+- A room can be had at each node of its street, and one more kilowatt fails at the weakest.
+- That the bounds give the plain search's answers. Each kind is compared with the solver on random
+  networks, and the whole assessment with a plain one (src/plain.tests).
 - The solver's voltages and currents, and its test for convergence. They are compared with closed
   forms, with the published 33-bus feeder of Baran and Wu, and with two separate plain solvers.
 - That every hour gets a lane, and that the hour and the equipment in the report are the right ones.
 - That a network which already fails gets no approvals and no room.
-- Reading the files, and writing the report.
+- Reading the files, the quick way and the plain, and writing the report.

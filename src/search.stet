@@ -1,5 +1,7 @@
 // Finds how many more whole kilowatts a node can take.
 //
+// This is the plain way, which finding.stet has to agree with and falls back on.
+//
 // Solving a year is costly, and solving one group is cheap. So the search goes through the year
 // until a group fails, shrinks the size until that group passes, and goes on from there. It ends
 // after a whole lap at one size. Nothing assumes that a smaller size is safer: an hour that passed
