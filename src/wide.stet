@@ -1,5 +1,4 @@
 // The network and the hours in single precision, for passes that take sixteen hours at a time.
-import hint
 import parallel
 import ./circuit { Circuit }
 import ./grid { NodeId, substation }
@@ -145,8 +144,9 @@ pub const no_demand = Demand { kw: zeros, kvar: zeros, gross: zeros }
 // Returns `demand` plus the loads at a step's node, apart from `sun_kw`.
 pub inline fn Walk.with_loads(self, demand: Demand, step: Step, shapes: [Wide]) -> Demand {
   var total = with_draw(demand, step.draw, shapes)
+
+  // Setting up even an empty loop would cost more than this test does.
   if step.extra_from != step.extra_to {
-    hint.cold_path()
     for i in step.extra_from..step.extra_to { total = with_draw(total, @extra[i], shapes) }
   }
 
