@@ -80,10 +80,10 @@ With only AVX2 they take about 1.7 times as long.
 
 | Nodes | Applications | Loads | Time | Memory |
 |-|-|-|-|-|
-| 2,201 | 150 | 12 shapes | 18 ms | 11 MB |
-| 2,201 | 500, half of them cut | 12 shapes | 21 ms | 11 MB |
+| 2,201 | 150 | 12 shapes | 20 ms | 11 MB |
+| 2,201 | 500, half of them cut | 12 shapes | 24 ms | 11 MB |
 | 2,201 | 150 | 2,000 meters, in 105 MB | 38 ms | 54 MB |
-| 22,001 | 5,000, most of them cut | 12 shapes | 0.26 s | 52 MB |
+| 22,001 | 5,000, most of them cut | 12 shapes | 0.27 s | 52 MB |
 
 The bounds need a network that's well clear of voltage collapse, even at its lowest allowed voltage.
 Without that, as with `--min-voltage 0.5`, sizes come from the plain search, and the first row takes
