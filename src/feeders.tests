@@ -70,3 +70,55 @@ pub fn any_solar(study: Study, seed: u64) -> List<Int> {
 
   solar
 }
+
+// The most nodes and hours that a study may have. It has at least half as many.
+pub data Extent { nodes: Int, hours: Int }
+
+// A tree that is nearly a chain, with short side branches. Its impedances shrink as it grows, so
+// that it usually passes without new solar.
+fn deep_network(edit rng: random.Rng, size: Int) -> Grid {
+  var nodes = "node,kv,street\nn0,1,\n", lines = "line,from,to,r_ohms,x_ohms,amps\n"
+  var transformers = "transformer,from,to,kva,r_percent,x_percent,tap\n"
+  ohms = among(edit rng, [1.0, 2.0, 4.0]) / F64(size)
+  reactive = among(edit rng, [0.0, 0.5, 1.0, 3.0])
+  amps = among(edit rng, [60.0, 150.0, 1e6])
+  (reach, street_size) = (rng.between(1, 4), rng.between(3, 24))
+  for n in 1..size {
+    parent = rng.between(max(0, n - reach), n - 1)
+    nodes.add("n{n},1,s{n / street_size}\n")
+    if rng.chance(2.0 / F64(size)) {
+      tap = among(edit rng, [1.0, 0.995, 1.005])
+      transformers.add("T{n},n{parent},n{n},{150 + rng.below(300)},1,4,{tap}\n")
+    } else {
+      x = ohms * reactive * (rng.float() - 0.1)
+      lines.add("L{n},n{parent},n{n},{ohms * rng.float()},{x},{amps * (0.5 + rng.float())}\n")
+    }
+  }
+
+  Grid.read(nodes, lines, transformers)
+}
+
+// Every hour that has sun is bright, and each shape is light in different hours. So many hours are
+// near a limit, and the one that cuts depends on the node.
+pub fn crowded_study(seed: u64, most: Extent) -> Study {
+  var rng = random.new(seed)
+  size = rng.between(most.nodes / 2, most.nodes)
+  network = deep_network(edit rng, size)
+
+  var loads = "node,kw,kvar,shape\n"
+  kw = among(edit rng, [2.0, 15.0, 40.0]) / F64(size)
+  for node in 1..size {
+    shape = ["a", "b", "c"][rng.below(3)]
+    loads.add("n{node},{kw * (2.0 * rng.float() - 0.3)},{kw * (rng.float() - 0.5)},{shape}\n")
+  }
+
+  var hours = "hour,sun,source_pu,a,b,c\n"
+  (haze, swing) = (among(edit rng, [0.0, 0.02, 0.2]), among(edit rng, [0.0, 0.0005, 0.01]))
+  for h in 0..rng.between(most.hours / 2, most.hours) {
+    sun = if h == 0 or rng.chance(0.9) { 1.0 - haze * rng.float() } else { 0.0 }
+    levels = "{rng.float()},{rng.float()},{rng.float()}"
+    hours.add("h{h},{sun},{1.01 + swing * rng.float()},{levels}\n")
+  }
+
+  Study(network, Year.read(network, loads, hours), Limits { min_voltage: 0.95, max_voltage: 1.05 })
+}

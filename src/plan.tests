@@ -1,4 +1,5 @@
-import ./feeders
+import random
+import ./feeders { Extent }
 import ./model { Sample }
 import ./plain
 import ./report
@@ -143,6 +144,56 @@ fn check_against_plain(study: Study, applications: [Application]) {
 test "every answer is the plain search's" (seed: u64, requests: Requests) {
   study = feeders.any_study(seed)
   check_against_plain(study, applications_of(study, requests))
+}
+
+// Asks for about 400 kW in all, which is more than most of the crowded studies can take.
+fn crowded_case(seed: u64, most: Extent, queue_size: Int) -> (Study, List<Application>) {
+  study = feeders.crowded_study(seed, most)
+  var rng = random.new(~seed)
+  applications = List.filled_by(queue_size, i => {
+    kw: Kilowatts = rng.between(0, if rng.chance(0.03) { 100 } else { 800 / queue_size })
+    node = rng.between(1, study.network.nodes.size - 1)
+    Application { name: "a{i}", node, asked_kw: F64(kw) + 0.5, kw }
+  })
+
+  (study, applications)
+}
+
+fn check_crowded(seed: u64, most: Extent, queue_size: Int) {
+  (study, applications) = crowded_case(seed, most, queue_size)
+  check_against_plain(study, applications)
+}
+
+test "a long queue gets the plain search's answers" (seed: u64) {
+  set_time_limit(120s)
+  check_crowded(seed, Extent { nodes: 24, hours: 40 }, 200)
+}
+
+test "a deep tree gets the plain search's answers" (seed: u64) {
+  set_time_limit(120s)
+  check_crowded(seed, Extent { nodes: 160, hours: 16 }, 16)
+}
+
+test "a year that needs several waves of review gets the plain search's answers" (seed: u64) {
+  set_time_limit(120s)
+  check_crowded(seed, Extent { nodes: 8, hours: 400 }, 10)
+}
+
+// The comparisons above would show little if their studies failed from the start, or cut nobody.
+test "crowded studies have approvals and cuts, and more suspects than three waves hold" {
+  var telling = 0
+  for seed in 0..10 {
+    (study, applications) = crowded_case(u64(seed), Extent { nodes: 8, hours: 400 }, 10)
+    decisions = assess(study, applications).decisions
+    requests = applications.map(asked => queue.Request { node: asked.node, kw: asked.kw })
+    if decisions.any(decision => decision.kw > 0)
+        and decisions.any(decision => decision.limit is not none)
+        and queue.suspects(study, requests).size > 100 {
+      telling += 1
+    }
+  }
+
+  expect telling >= 7
 }
 
 // The hours that are watched depend on the whole queue, and these once changed a limit's last

@@ -1,5 +1,8 @@
 import ./feeders
+import ./grid { Grid }
+import ./limits { Limits }
 import ./samples
+import ./year { Year }
 
 fn sizes(study: Study, requests: [Request], suspected: [HourId]) -> List<Int> {
   sizings(study, requests, suspected).map(sized => Int(sized.fit.kw))
@@ -23,4 +26,27 @@ test "an hour that isn't watched at first still cuts, and is named" {
   expect found.map(sized => sized.fit.kw) == [30, 12, 0]
   expect found.map(sized => sized.failures.map(all => all.map(failure => failure.hour)))
     == [some([]), some([49]), some([49])]
+}
+
+// Each line takes 52.5 kW of export, less what its one odd hour already sends.
+test "hours in different waves of review each cut their own application" {
+  network = Grid.read(
+    "node,kv,street\nsub,1,\na,1,\nb,1,\nc,1,",
+    "line,from,to,r_ohms,x_ohms,amps\nA,sub,a,1,0,100\nB,sub,b,1,0,100\nC,sub,c,1,0,100",
+    "transformer,from,to,kva,r_percent,x_percent,tap",
+  )
+
+  odd = each([20, 70, 140], [140, 70, 20], [8, 39, 40], [149, 148, 147])
+  var hours = "hour,sun,source_pu,a,b,c\n"
+  for h in 0..150 {
+    hours.add("h{h},1,1,{odd.map(at => "{Int(at == h)}").join(",")}\n")
+  }
+
+  modeled = Year.read(network, "node,kw,kvar,shape\na,-1,0,a\nb,-2,0,b\nc,-3,0,c", hours)
+  study = Study(network, modeled, Limits { min_voltage: 0.95, max_voltage: 1.05 })
+  requests = List.filled_by(3, i => Request { node: i + 1, kw: 60 })
+  found = sizings(study, requests, study.sunny_hours)
+  expect found.map(sized => sized.fit.kw) == [51, 50, 49]
+  expect found.map(sized => sized.failures.map(all => all.map(failure => Int(failure.hour))))
+    == odd.map(hour => some(List.filled(1, hour)))
 }
