@@ -14,7 +14,17 @@ pub fn Levels.size(self) -> Size {
   }
 }
 
+// A level that the hour doesn't have counts as 0.
+pub spec fn Levels.at(self, i: Int) -> F64 {
+  match self {
+    :short(counts, scale) => if 0 <= i < counts.size { F64(counts[i]) / scale } else { 0.0 }
+    :full(values) => values.get(i) else 0.0
+  }
+}
+
 pub fn Levels.list(self) -> List<F64> {
+  claim result.size == @size() and every i, level in result { identical(level, @at(i)) }
+
   match self {
     :short(counts, scale) => counts.map(count => F64(count) / scale)
     :full(values) => values

@@ -107,11 +107,21 @@ fn shape_value(cell: Str, shape: Str, place: Place) -> F64 {
 
 // The hours that have sun, brightest first, since those are the likeliest to break a limit.
 pub fn Year.sunny_hours(self) -> List<HourId> {
+  claim every id in result { @is_sunny(id) }
+  claim every id in 0..@hours.size { not @is_sunny(id) or result.has(id) }
+
   @hour_ids().filter(id => @hours[id].sun > 0.0).sorted_by(id => -@hours[id].sun)
 }
 
 // The other hours, in which new solar makes no difference.
-pub fn Year.dark_hours(self) -> List<HourId> { @hour_ids().filter(id => not @hours[id].sun > 0.0) }
+pub fn Year.dark_hours(self) -> List<HourId> {
+  claim every id in result { id < @hours.size and not @is_sunny(id) }
+  claim every id in 0..@hours.size { @is_sunny(id) or result.has(id) }
+
+  @hour_ids().filter(id => not @hours[id].sun > 0.0)
+}
+
+pub spec fn Year.is_sunny(self, id: Int) -> Bool { 0 <= id < @hours.size and @hours[id].sun > 0.0 }
 
 fn Year.hour_ids(self) -> List<HourId> { List<HourId>.filled_by(@hours.size, id => id) }
 
@@ -128,24 +138,78 @@ pub fn Year.span(self, hours: [HourId]) -> (Hour, Hour) {
   (least, most)
 }
 
-pub fn groups(hours: [HourId]) -> List<Group> { hours.chunks(lanes).map(ids => group(ids)) }
+pub fn groups(hours: [HourId]) -> List<Group> {
+  claim are_grouped(hours, result)
+
+  List.filled_by(hours.size.ceil_div(lanes), i => group(hours[i * lanes..].first_items(lanes)))
+}
+
+// Each of the hours has a lane, and no other hour does.
+pub spec fn are_grouped(hours: [HourId], all: [Group]) -> Bool {
+  (every id in hours { all.any(ids => ids.has(id)) }) and every ids in all {
+    every id in ids { hours.has(id) }
+  }
+}
 
 // If there are fewer hours than lanes, the last one is repeated in the spare lanes.
 pub fn group(hours: [HourId]) -> Group {
   require 1 <= hours.size <= lanes
+  claim every lane, id in result { id == hours[min(lane, hours.size - 1)] }
 
   var filled: Group = [hours[hours.size - 1]; lanes]
   for lane, id in hours { filled[lane] = id }
   filled
 }
 
+pub spec fn Hour.shape(self, shape: Size) -> F64 {
+  if shape == 0 { @sun } else { @levels.at(shape - 1) }
+}
+
+// A lane has this hour's values, and no other's.
+pub spec fn Block.holds(self, lane: Size, hour: Hour) -> Bool {
+  lane < lanes
+    and identical(@sun[lane], hour.sun)
+    and identical(@source[lane], hour.source)
+    and hour.levels.size() < @shapes.size
+    and every shape, row in @shapes { identical(row[lane], hour.shape(shape)) }
+}
+
 pub fn Year.block(self, hours: Group) -> Block {
+  claim every lane, id in hours { id < @hours.size and result.holds(lane, @hours[id]) }
+
   var sun: Row = [0.0; lanes], source: Row = [0.0; lanes]
   var shapes = List<Row>.filled(@hours[hours[0]].levels.size() + 1, sun)
   for lane, id in hours {
+    invariant shapes.size > 0
+    invariant every k in 0..lane {
+      hours[k] < @hours.size
+        and identical(sun[k], @hours[hours[k]].sun)
+        and identical(source[k], @hours[hours[k]].source)
+        and @hours[hours[k]].levels.size() < shapes.size
+    }
+
+    invariant every shape in 1..shapes.size {
+      every k in 0..lanes {
+        identical(shapes[shape][k], if k < lane { @hours[hours[k]].shape(shape) } else { 0.0 })
+      }
+    }
+
     hour = @hours[id]
     (sun[lane], source[lane]) = (hour.sun, hour.source)
-    for i, level in hour.levels.list() { shapes[i + 1][lane] = level }
+    spec before = shapes
+    for i, level in hour.levels.list() {
+      invariant i < shapes.size and shapes.size == before.size
+      invariant every shape in 1..shapes.size {
+        every k in 0..lanes {
+          identical(
+            shapes[shape][k],
+            if k == lane and shape <= i { hour.shape(shape) } else { before[shape][k] },
+          )
+        }
+      }
+
+      shapes[i + 1][lane] = level
+    }
   }
 
   shapes[0] = sun
