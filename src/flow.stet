@@ -2,13 +2,16 @@
 //
 // Loads and solar are constant power. Every solution starts from the no-load voltages, and a lane
 // stops changing as soon as it converges. So an hour's answer depends neither on the hours beside
-// it nor on what was solved before.
+// it nor on what was solved before. The claims say so by tying each lane to scalar.stet.
+part proofs/flow
+
 import ./grid { Branch, Grid, NodeId, substation }
-import ./year { Block, Load, Row, lanes }
+import ./scalar { Inputs, Phasor }
+import ./year { Block, Lane, Load, Row, lanes }
 
 // An hour has converged once a sweep moves no voltage by more than this, per unit.
 pub const tolerance = 1e-7
-const max_sweeps = 50
+pub const max_sweeps = 50
 
 pub data Extreme { value: F64, node: NodeId }
 
@@ -32,20 +35,40 @@ data NodeState { voltage: Phasors, current: Phasors, power: Phasors }
 // Stands for a Bool in each lane. It's as wide as an F64, so that a row of them is one vector.
 type Flags = [u64; lanes]
 
+// All that one lane's answer depends on, besides the network and the loads.
+pub spec fn inputs(loads: [Load], block: Block, solar: [Row], k: Lane) -> Inputs {
+  Inputs {
+    source: block.source[k],
+    levels: loads.map(load => if block.shapes.get(load.shape) is some(row) { row[k] } else { 0.0 }),
+    output: solar.map(kw => scalar.output(kw[k], block.sun[k])),
+  }
+}
+
 // `solar` has the kilowatts of new solar at each node.
 pub fn solve(network: Grid, loads: [Load], block: Block, solar: [Int]) -> [Outcome; lanes] {
   solve_each(network, loads, block, in_every_lane(solar))
 }
 
-fn in_every_lane(solar: [Int]) -> List<Row> { solar.map(kw => [F64(kw); lanes]) }
+pub fn in_every_lane(solar: [Int]) -> List<Row> { solar.map(kw => [F64(kw); lanes]) }
 
 // The same, with a solar of its own in each lane.
 pub fn solve_each(network: Grid, loads: [Load], block: Block, solar: [Row]) -> [Outcome; lanes] {
+  claim every k, outcome in result {
+    identical(outcome, scalar.outcome(network, loads, inputs(loads, block, solar, k)))
+  }
+
   (nodes, unsettled) = final_state(network, loads, block, solar)
   found = leaders(network.branches, nodes)
 
   var outcomes = [Outcome.unconverged; lanes]
   for lane in 0..lanes {
+    invariant every k in 0..lanes {
+      identical(
+        outcomes[k],
+        if k < lane and unsettled[k] == 0 { :converged(found.extremes(k)) } else { :unconverged },
+      )
+    }
+
     if unsettled[lane] == 0 { outcomes[lane] = :converged(found.extremes(lane)) }
   }
 
@@ -72,26 +95,51 @@ fn final_state(
   block: Block,
   solar: [Row],
 ) -> (List<NodeState>, Flags) {
+  claim every k in 0..lanes {
+    given = inputs(loads, block, solar, k)
+    drawn = scalar.powers(network.branches.size + 1, loads, given, loads.size)
+    start = scalar.unloaded(network.branches, given.source, network.branches.size)
+    identical(powers(result.0, k), drawn)
+      and has_currents(network.branches, result.0, k)
+      and identical(
+        scalar.settled(network.branches, drawn, start, max_sweeps),
+        if result.1[k] == 0 { some(voltages(result.0, k)) } else { none },
+      )
+  }
+
   var nodes = no_load_state(network.branches, block, solar)
-  add_loads(edit nodes, loads, block)
+  add_loads(edit nodes, loads, block, proof_only(solar))
   unsettled = sweep_until_settled(network.branches, edit nodes)
   (nodes, unsettled)
 }
 
 simd fn no_load_state(branches: [Branch], block: Block, solar: [Row]) -> List<NodeState> {
   require solar.size == branches.size + 1
+  claim result.size == solar.size
+  claim every k in 0..lanes {
+    identical(voltages(result, k), scalar.unloaded(branches, block.source[k], branches.size))
+  }
+
+  claim every n, node in result { has_only_solar(node, n, block, solar[n]) }
 
   var nodes = List<NodeState>()
   nodes.reserve(solar.size)
   source = Phasors { re: block.source, im: zeros }
   nodes.push(NodeState { voltage: source, current: no_phasors, power: no_phasors })
   for i, branch in branches {
+    invariant nodes.size == i + 1
+    invariant every k in 0..lanes {
+      identical(voltages(nodes, k), scalar.unloaded(branches, block.source[k], i))
+    }
+
+    invariant every n, node in nodes { has_only_solar(node, n, block, solar[n]) }
+
     above = nodes[branch.parent].voltage.re
     installed = solar[i + 1]
     var voltage = no_phasors, power = no_phasors
     for k in 0..lanes {
       voltage.re[k] = branch.ratio * above[k]
-      power.re[k] = -installed[k] * block.sun[k]
+      power.re[k] = -(if block.sun[k] > 0.0 { installed[k] * block.sun[k] } else { 0.0 })
     }
 
     nodes.push(NodeState { voltage, current: no_phasors, power })
@@ -100,24 +148,75 @@ simd fn no_load_state(branches: [Branch], block: Block, solar: [Row]) -> List<No
   nodes
 }
 
-simd fn add_loads(edit nodes: [NodeState], loads: [Load], block: Block) {
-  for load in loads {
+simd fn add_loads(
+  edit nodes: [NodeState],
+  loads: [Load],
+  block: Block,
+  solar: ProofOnly<List<Row>>,
+) {
+  proved require nodes.size == solar.size
+    and every n, node in nodes { has_only_solar(node, n, block, solar[n]) }
+  claim every k in 0..lanes {
+    identical(voltages(nodes, k), voltages(old nodes, k))
+      and identical(
+        powers(nodes, k),
+        scalar.powers(nodes.size, loads, inputs(loads, block, solar, k), loads.size),
+      )
+  }
+
+  for i, load in loads {
+    invariant every n, node in nodes { identical(node.voltage, (old nodes)[n].voltage) }
+    invariant every k in 0..lanes {
+      identical(
+        powers(nodes, k),
+        scalar.powers(nodes.size, loads, inputs(loads, block, solar, k), i),
+      )
+    }
+
+    spec before = nodes
     shape = block.shapes[load.shape]
     edit power = nodes[load.node].power
     for k in 0..lanes { power.re[k] += load.kw * shape[k] }
     for k in 0..lanes { power.im[k] += load.kvar * shape[k] }
+    prove every k in 0..lanes {
+      was = before[load.node].power.lane(k)
+      now = Phasor { re: was.re + load.kw * shape[k], im: was.im + load.kvar * shape[k] }
+      identical(powers(nodes, k), powers(before, k).with_item_at(load.node, now))
+    }
+
+    prove every k in 0..lanes {
+      identical(inputs(loads, block, solar, k).levels.get(i), some(shape[k]))
+    }
   }
 }
 
 // Leaves the currents that the final voltages give, and flags the lanes that didn't converge.
 simd fn sweep_until_settled(branches: [Branch], edit nodes: [NodeState]) -> Flags {
   require nodes.size == branches.size + 1
+  claim every k in 0..lanes {
+    identical(powers(nodes, k), powers(old nodes, k))
+      and has_currents(branches, nodes, k)
+      and identical(
+        destination(branches, nodes, result, 0, k),
+        scalar.settled(branches, powers(old nodes, k), voltages(old nodes, k), max_sweeps),
+      )
+  }
 
   for edit node in nodes { node.current = drawn_current(node.power, node.voltage) }
+  nodes[substation].current = no_phasors
   sum_currents(branches, edit nodes)
 
   var unsettled: Flags = [1; lanes]
-  for _ in 0..max_sweeps {
+  for sweep in 0..max_sweeps {
+    invariant every k in 0..lanes {
+      identical(powers(nodes, k), powers(old nodes, k))
+        and has_currents(branches, nodes, k)
+        and identical(
+          destination(branches, nodes, unsettled, max_sweeps - sweep, k),
+          scalar.settled(branches, powers(old nodes, k), voltages(old nodes, k), max_sweeps),
+        )
+    }
+
     unsettled = pass_drops(branches, edit nodes, unsettled)
     sum_currents(branches, edit nodes)
     if unsettled.all(flag => flag == 0) { break }
@@ -128,6 +227,10 @@ simd fn sweep_until_settled(branches: [Branch], edit nodes: [NodeState]) -> Flag
 
 // The conjugate of power / voltage.
 inline fn drawn_current(power: Phasors, voltage: Phasors) -> Phasors {
+  claim every k in 0..lanes {
+    identical(result.lane(k), scalar.current(power.lane(k), voltage.lane(k)))
+  }
+
   var current = no_phasors
   for k in 0..lanes {
     scale = 1.0 / squared_size(voltage.re[k], voltage.im[k])
@@ -143,12 +246,32 @@ inline fn squared_size(re: F64, im: F64) -> F64 { re.mul_add(re, im * im) }
 // The backward sweep, toward the substation.
 inline fn sum_currents(branches: [Branch], edit nodes: [NodeState]) {
   require nodes.size == branches.size + 1
+  claim every k in 0..lanes {
+    identical(voltages(nodes, k), voltages(old nodes, k))
+      and identical(powers(nodes, k), powers(old nodes, k))
+      and identical(currents(nodes, k), scalar.summed(branches, currents(old nodes, k), 0))
+  }
 
   for i, branch in reverse branches {
+    invariant every n, node in nodes {
+      identical(node.voltage, (old nodes)[n].voltage)
+        and identical(node.power, (old nodes)[n].power)
+    }
+
+    invariant every k in 0..lanes {
+      identical(currents(nodes, k), scalar.summed(branches, currents(old nodes, k), i))
+    }
+
+    spec before = nodes
     below = nodes[i + 1].current
     edit total = nodes[branch.parent].current
     for k in 0..lanes { total.re[k] = below.re[k].mul_add(branch.ratio, total.re[k]) }
     for k in 0..lanes { total.im[k] = below.im[k].mul_add(branch.ratio, total.im[k]) }
+    prove every k in 0..lanes {
+      was = currents(before, k)
+      now = scalar.joined(was[branch.parent], branch, scalar.at(was, i + 1))
+      identical(currents(nodes, k), was.with_item_at(branch.parent, now))
+    }
   }
 }
 
@@ -156,10 +279,31 @@ inline fn sum_currents(branches: [Branch], edit nodes: [NodeState]) {
 // It also works out each node's next current, to save a pass over memory.
 inline fn pass_drops(branches: [Branch], edit nodes: [NodeState], unsettled: Flags) -> Flags {
   require nodes.size == branches.size + 1
+  claim every k in 0..lanes {
+    identical(powers(nodes, k), powers(old nodes, k))
+      and identical(currents(nodes, k), scalar.own_currents(powers(nodes, k), voltages(nodes, k)))
+      and has_dropped(branches, old nodes, nodes, unsettled, result, branches.size, k)
+  }
 
   var moving: Flags = [0; lanes]
   nodes[substation].current = no_phasors
   for i, branch in branches {
+    invariant every n, node in nodes { identical(node.power, (old nodes)[n].power) }
+    invariant every n in i + 1..nodes.size { identical(nodes[n].current, (old nodes)[n].current) }
+    invariant identical(nodes[substation].current, no_phasors)
+    invariant every n in 1..i + 1 {
+      every k in 0..lanes {
+        identical(
+          nodes[n].current.lane(k),
+          scalar.current(nodes[n].power.lane(k), nodes[n].voltage.lane(k)),
+        )
+      }
+    }
+
+    invariant every k in 0..lanes {
+      has_dropped(branches, old nodes, nodes, unsettled, moving, i, k)
+    }
+
     above = nodes[branch.parent].voltage
     node = nodes[i + 1]
     var voltage = no_phasors
@@ -192,6 +336,10 @@ data Leaders {
 }
 
 inline fn Leaders.add(edit self, scores: Row, node: NodeId) {
+  claim every k in 0..lanes {
+    identical(@lane(k), (old self).lane(k).against(scores[k], node))
+  }
+
   for k in 0..lanes {
     @nodes[k] = if scores[k] > @scores[k] { node } else { @nodes[k] }
     @scores[k] = if scores[k] > @scores[k] { scores[k] } else { @scores[k] }
@@ -212,9 +360,12 @@ fn AllLeaders.extremes(self, lane: Size) -> Extremes {
 // The substation's own voltage is an input, and isn't counted.
 simd fn leaders(branches: [Branch], nodes: [NodeState]) -> AllLeaders {
   require nodes.size == branches.size + 1
+  claim are_leaders(result.high, result.low, result.heavy, branches, nodes, branches.size)
 
   var high = Leaders {}, low = Leaders {}, heavy = Leaders {}
   for i, branch in branches {
+    invariant are_leaders(high, low, heavy, branches, nodes, i)
+
     node = nodes[i + 1]
     per_rating = 1.0 / (branch.rating * branch.rating)
     var squares = zeros, negated = zeros, loadings = zeros
@@ -222,6 +373,13 @@ simd fn leaders(branches: [Branch], nodes: [NodeState]) -> AllLeaders {
       squares[k] = squared_size(node.voltage.re[k], node.voltage.im[k])
       negated[k] = -squares[k]
       loadings[k] = squared_size(node.current.re[k], node.current.im[k]) * per_rating
+    }
+
+    prove every k in 0..lanes {
+      square = scalar.at(voltages(nodes, k), i + 1).squared_size()
+      identical(squares[k], square)
+        and identical(negated[k], -square)
+        and identical(loadings[k], scalar.at(currents(nodes, k), i + 1).squared_size() * per_rating)
     }
 
     high.add(squares, i + 1)

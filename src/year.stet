@@ -7,6 +7,8 @@ import ./tables { Mistake, Name, NotNegative, PerUnit, Place, Signed }
 // How many hours are solved side by side. Eight F64s fill an AVX-512 register, or two of AVX2's.
 pub const lanes = 8
 
+pub type Lane = Int where 0 <= it < lanes
+
 // One number for each lane.
 pub type Row = [F64; lanes]
 
@@ -166,9 +168,8 @@ pub spec fn Hour.shape(self, shape: Size) -> F64 {
 }
 
 // A lane has this hour's values, and no other's.
-pub spec fn Block.holds(self, lane: Size, hour: Hour) -> Bool {
-  lane < lanes
-    and identical(@sun[lane], hour.sun)
+pub spec fn Block.holds(self, lane: Lane, hour: Hour) -> Bool {
+  identical(@sun[lane], hour.sun)
     and identical(@source[lane], hour.source)
     and hour.levels.size() < @shapes.size
     and every shape, row in @shapes { identical(row[lane], hour.shape(shape)) }
