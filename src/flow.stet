@@ -35,26 +35,37 @@ data NodeState { voltage: Phasors, current: Phasors, power: Phasors }
 // Stands for a Bool in each lane. It's as wide as an F64, so that a row of them is one vector.
 type Flags = [u64; lanes]
 
+pub spec fn column(solar: [Row], k: Lane) -> [F64] { solar.map(kw => kw[k]) }
+
 // All that one lane's answer depends on, besides the network and the loads.
-pub spec fn inputs(loads: [Load], block: Block, solar: [Row], k: Lane) -> Inputs {
+pub spec fn inputs(loads: [Load], block: Block, solar: [F64], k: Lane) -> Inputs {
   Inputs {
     source: block.source[k],
     levels: loads.map(load => if block.shapes.get(load.shape) is some(row) { row[k] } else { 0.0 }),
-    output: solar.map(kw => scalar.output(kw[k], block.sun[k])),
+    output: solar.map(kw => scalar.output(kw, block.sun[k])),
   }
 }
 
 // `solar` has the kilowatts of new solar at each node.
 pub fn solve(network: Grid, loads: [Load], block: Block, solar: [Int]) -> [Outcome; lanes] {
-  solve_each(network, loads, block, in_every_lane(solar))
+  claim every k, outcome in result {
+    identical(
+      outcome,
+      scalar.outcome(network, loads, inputs(loads, block, solar.map(kw => F64(kw)), k)),
+    )
+  }
+
+  rows = in_every_lane(solar)
+  prove every k in 0..lanes { identical(column(rows, k), solar.map(kw => F64(kw))) }
+  solve_each(network, loads, block, rows)
 }
 
-pub fn in_every_lane(solar: [Int]) -> List<Row> { solar.map(kw => [F64(kw); lanes]) }
+fn in_every_lane(solar: [Int]) -> List<Row> { solar.map(kw => [F64(kw); lanes]) }
 
 // The same, with a solar of its own in each lane.
 pub fn solve_each(network: Grid, loads: [Load], block: Block, solar: [Row]) -> [Outcome; lanes] {
   claim every k, outcome in result {
-    identical(outcome, scalar.outcome(network, loads, inputs(loads, block, solar, k)))
+    identical(outcome, scalar.outcome(network, loads, inputs(loads, block, column(solar, k), k)))
   }
 
   (nodes, unsettled) = final_state(network, loads, block, solar)
@@ -96,7 +107,7 @@ fn final_state(
   solar: [Row],
 ) -> (List<NodeState>, Flags) {
   claim every k in 0..lanes {
-    given = inputs(loads, block, solar, k)
+    given = inputs(loads, block, column(solar, k), k)
     drawn = scalar.powers(network.branches.size + 1, loads, given, loads.size)
     start = scalar.unloaded(network.branches, given.source, network.branches.size)
     identical(powers(result.0, k), drawn)
@@ -160,7 +171,7 @@ simd fn add_loads(
     identical(voltages(nodes, k), voltages(old nodes, k))
       and identical(
         powers(nodes, k),
-        scalar.powers(nodes.size, loads, inputs(loads, block, solar, k), loads.size),
+        scalar.powers(nodes.size, loads, inputs(loads, block, column(solar, k), k), loads.size),
       )
   }
 
@@ -169,7 +180,7 @@ simd fn add_loads(
     invariant every k in 0..lanes {
       identical(
         powers(nodes, k),
-        scalar.powers(nodes.size, loads, inputs(loads, block, solar, k), i),
+        scalar.powers(nodes.size, loads, inputs(loads, block, column(solar, k), k), i),
       )
     }
 
@@ -185,7 +196,7 @@ simd fn add_loads(
     }
 
     prove every k in 0..lanes {
-      identical(inputs(loads, block, solar, k).levels.get(i), some(shape[k]))
+      identical(inputs(loads, block, column(solar, k), k).levels.get(i), some(shape[k]))
     }
   }
 }

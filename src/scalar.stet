@@ -174,13 +174,24 @@ pub spec fn leaders(
     0 <= leader.node <= max(count, 0)
   }
 
+  // No node is overlooked.
+  claim count > branches.size or every node in 1..count + 1 {
+    not at(voltages, node).squared_size() > result.high.score
+      and not -at(voltages, node).squared_size() > result.low.score
+      and not squared_loading(branches[node - 1], at(flows, node)) > result.heavy.score
+  }
+
   nobody = Leader { score: -F64.infinity(), node: substation }
   if not 0 < count <= branches.size { return Leaders { high: nobody, low: nobody, heavy: nobody } }
   before = leaders(branches, voltages, flows, count - 1)
-  (square, rating) = (at(voltages, count).squared_size(), branches[count - 1].rating)
+  square = at(voltages, count).squared_size()
   Leaders {
     high: before.high.against(square, count),
     low: before.low.against(-square, count),
-    heavy: before.heavy.against(at(flows, count).squared_size() * (1.0 / (rating * rating)), count),
+    heavy: before.heavy.against(squared_loading(branches[count - 1], at(flows, count)), count),
   }
+}
+
+spec fn squared_loading(branch: Branch, through: Phasor) -> F64 {
+  through.squared_size() * (1.0 / (branch.rating * branch.rating))
 }

@@ -26,13 +26,13 @@ pub fn with_added(solar: [Int], node: NodeId, kw: Int) -> List<Int> {
   more
 }
 
-spec fn plus(solar: [Int], node: NodeId, kw: Int) -> [Int] {
+pub spec fn plus(solar: [Int], node: NodeId, kw: Int) -> [Int] {
   if node < solar.size { solar.with_item_at(node, solar[node] + kw) } else { solar }
 }
 
 // Every hour that has sun converges and is within the limits.
 pub spec fn passes_in_sun(study: Study, solar: [Int]) -> Bool {
-  every group in study.sunny { study.passes(group, solar) }
+  study.passes_in(study.sunny_hours, solar)
 }
 
 // Returns a size, up to `ceiling`, that could be added at any one of `nodes`. The study has to pass
@@ -41,11 +41,11 @@ pub fn largest_fit(study: Study, solar: [Int], nodes: [NodeId], ceiling: Kilowat
   claim result.kw <= ceiling
   claim (result.weakest is none) == (result.kw == ceiling)
   claim if result.kw > 0 {
-    every node in nodes { passes_in_sun(study, with_added(solar, node, result.kw)) }
+    every node in nodes { passes_in_sun(study, plus(solar, node, result.kw)) }
   }
 
   claim if result.weakest is some(node) {
-    nodes.has(node) and not passes_in_sun(study, with_added(solar, node, result.kw + 1))
+    nodes.has(node) and not passes_in_sun(study, plus(solar, node, result.kw + 1))
   }
 
   var fit = Fit { kw: ceiling, weakest: none }, start: Size = 0
@@ -75,10 +75,16 @@ spec fn is_explained(study: Study, solar: [Int], nodes: [NodeId], ceiling: Int, 
   node = fit.weakest else return fit.kw == ceiling
   fit.kw < ceiling
     and nodes.has(node)
-    and any group in study.sunny { not fits(study, group, solar, node, fit.kw + 1) }
+    and any group in study.sunny { not can_fit(study, group, solar, node, fit.kw + 1) }
+}
+
+spec fn can_fit(study: Study, group: Group, solar: [Int], node: NodeId, kw: Int) -> Bool {
+  study.passes_in(group, plus(solar, node, kw))
 }
 
 fn fits(study: Study, group: Group, solar: [Int], node: NodeId, kw: Int) -> Bool {
+  claim result == can_fit(study, group, solar, node, kw)
+
   study.passes(group, with_added(solar, node, kw))
 }
 
@@ -86,7 +92,7 @@ fn fits(study: Study, group: Group, solar: [Int], node: NodeId, kw: Int) -> Bool
 fn failing_group(study: Study, solar: [Int], nodes: [NodeId], kw: Int, start: Size) -> Size? {
   claim if result is none {
     every group in study.sunny {
-      every node in nodes { fits(study, group, solar, node, kw) }
+      every node in nodes { can_fit(study, group, solar, node, kw) }
     }
   }
 
@@ -97,7 +103,7 @@ fn failing_group(study: Study, solar: [Int], nodes: [NodeId], kw: Int, start: Si
 fn first_failure(study: Study, groups: [Group], solar: [Int], nodes: [NodeId], kw: Int) -> Size? {
   claim if result is none {
     every group in groups {
-      every node in nodes { fits(study, group, solar, node, kw) }
+      every node in nodes { can_fit(study, group, solar, node, kw) }
     }
   }
 
@@ -106,7 +112,7 @@ fn first_failure(study: Study, groups: [Group], solar: [Int], nodes: [NodeId], k
 
 fn fits_at_each(study: Study, group: Group, solar: [Int], nodes: [NodeId], kw: Int) -> Bool {
   claim if result {
-    every node in nodes { fits(study, group, solar, node, kw) }
+    every node in nodes { can_fit(study, group, solar, node, kw) }
   }
 
   for node in nodes {
@@ -125,12 +131,12 @@ fn largest_below(
   node: NodeId,
   too_large: Kilowatts,
 ) -> Kilowatts {
-  proved require too_large > 0 and not fits(study, group, solar, node, too_large)
-  claim result < too_large and not fits(study, group, solar, node, result + 1)
+  proved require too_large > 0 and not can_fit(study, group, solar, node, too_large)
+  claim result < too_large and not can_fit(study, group, solar, node, result + 1)
 
   var low: Kilowatts = 0, high = too_large
   while high - low > 1 {
-    invariant low < high <= too_large and not fits(study, group, solar, node, high)
+    invariant low < high <= too_large and not can_fit(study, group, solar, node, high)
 
     kw = min(2 * low + 1, (low + high) / 2)
     if fits(study, group, solar, node, kw) { low = kw } else { high = kw }

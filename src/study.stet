@@ -5,9 +5,10 @@ import ./circuit { Circuit }
 import ./flow { Outcome, Reading }
 import ./grid { Grid }
 import ./limits { Cause, Limits }
+import ./scalar
 import ./screen
 import ./wide { Walk }
-import ./year { Group, HourId, Year, group, groups, lanes }
+import ./year { Block, Group, HourId, Lane, Year, group, groups, lanes }
 
 pub type Study {
   pub readonly network: Grid,
@@ -25,6 +26,14 @@ pub type Study {
   claim identical(@walk, Walk(@circuit))
   claim @sunny_hours == @year.sunny_hours() and @dark_hours == @year.dark_hours()
   claim @sunny == groups(@sunny_hours)
+
+  // Every hour of the year is in one of the two lists, and each sunny one has a lane.
+  claim every hour in 0..@year.hours.size {
+    if @year.is_sunny(hour) { @sunny_hours.has(hour) } else { @dark_hours.has(hour) }
+  }
+  claim every hour in @sunny_hours { @year.is_sunny(hour) }
+  claim every hour in @dark_hours { hour < @year.hours.size and not @year.is_sunny(hour) }
+  claim year.are_grouped(@sunny_hours, @sunny)
 
 pub data Solved { hour: HourId, outcome: Outcome }
 pub data Breach { hour: HourId, cause: Cause }
@@ -49,16 +58,112 @@ pub fn Study.new(take network: Grid, take year: Year, limits: Limits) -> Study {
 
 pub fn Study.no_solar(self) -> List<Int> { List.filled(@network.nodes.size, 0) }
 
+// What the solver finds in one hour.
+pub spec fn Study.outcome(self, id: Int, solar: [Int]) -> Outcome {
+  opaque
+
+  hour = @year.hours.get(id) else return :unconverged
+  scalar.outcome(@network, @year.loads, @inputs(hour, solar))
+}
+
+spec fn Study.inputs(self, hour: year.Hour, solar: [Int]) -> scalar.Inputs {
+  scalar.Inputs {
+    source: hour.source,
+    levels: @year.loads.map(load => hour.shape(load.shape)),
+    output: solar.map(kw => scalar.output(F64(kw), hour.sun)),
+  }
+}
+
+// This hour doesn't converge, or isn't within the limits.
+pub spec fn Study.fails_in(self, hour: Int, solar: [Int]) -> Bool {
+  0 <= hour < @year.hours.size and not @limits.allow(@outcome(hour, solar))
+}
+
+pub spec fn Study.passes_in(self, hours: [HourId], solar: [Int]) -> Bool {
+  every hour in hours { not @fails_in(hour, solar) }
+}
+
+pub spec fn Study.passes_all_year(self, solar: [Int]) -> Bool {
+  every hour in 0..@year.hours.size { not @fails_in(hour, solar) }
+}
+
+// The solver finds that cause in that hour.
+pub spec fn Study.has_breach(self, breach: Breach, solar: [Int]) -> Bool {
+  @fails_in(breach.hour, solar)
+    and identical(@limits.cause(@outcome(breach.hour, solar)), some(breach.cause))
+}
+
+pub spec fn Study.are_solved(self, hours: [Solved], solar: [Int]) -> Bool {
+  every solved in hours {
+    solved.hour < @year.hours.size and identical(solved.outcome, @outcome(solved.hour, solar))
+  }
+}
+
+// A year that passes has no hour that didn't converge, and none beyond a limit.
+pub proof fn passing_is_safe(study: Study, solar: [Int], hour: HourId) {
+  require study.passes_all_year(solar), hour < study.year.hours.size
+  claim study.outcome(hour, solar) is :converged(found)
+    and found.highest_voltage.value <= study.limits.max_voltage
+    and found.lowest_voltage.value >= study.limits.min_voltage
+    and found.heaviest_loading.value <= 1.0
+
+  prove not study.fails_in(hour, solar)
+}
+
+// New solar makes no difference in the dark.
+pub proof fn dark_ignores_solar(study: Study, solar: [Int], other: [Int]) {
+  require solar.size == other.size
+  claim every hour in study.dark_hours {
+    identical(study.outcome(hour, solar), study.outcome(hour, other))
+  }
+
+  prove every hour in study.dark_hours {
+    identical(study.outcome(hour, solar), study.outcome(hour, other))
+  } by {
+    prove identical(
+      study.inputs(study.year.hours[hour], solar),
+      study.inputs(study.year.hours[hour], other),
+    )
+  }
+}
+
+// A lane that holds an hour is solved as that hour.
+pub proof fn lane_is_hour(study: Study, block: Block, k: Lane, hour: HourId, solar: [Int]) {
+  require hour < study.year.hours.size, block.holds(k, study.year.hours[hour])
+
+  spec given = flow.inputs(study.year.loads, block, solar.map(kw => F64(kw)), k)
+  claim identical(
+    scalar.outcome(study.network, study.year.loads, given),
+    study.outcome(hour, solar),
+  )
+
+  prove identical(given.levels, study.inputs(study.year.hours[hour], solar).levels)
+  prove identical(given.output, study.inputs(study.year.hours[hour], solar).output)
+}
+
 // Whether every hour of a group converges, and is within the limits.
 pub fn Study.passes(self, hours: Group, solar: [Int]) -> Bool {
   spec outcomes = @solve(hours, solar)
   claim result == every outcome in outcomes { outcome is :converged(_) and @limits.allow(outcome) }
+  claim result == @passes_in(hours, solar)
 
   @solve(hours, solar).all(outcome => @limits.allow(outcome))
 }
 
 pub fn Study.solve(self, hours: Group, solar: [Int]) -> [Outcome; lanes] {
-  flow.solve(@network, @year.loads, @year.block(hours), solar)
+  claim every lane, hour in hours {
+    hour < @year.hours.size and identical(result[lane], @outcome(hour, solar))
+  }
+
+  block = @year.block(hours)
+  prove every lane in 0..lanes {
+    given = flow.inputs(@year.loads, block, solar.map(kw => F64(kw)), lane)
+    identical(scalar.outcome(@network, @year.loads, given), @outcome(hours[lane], solar))
+  } by {
+    lane_is_hour(self, block, lane, hours[lane], solar)
+  }
+
+  flow.solve(@network, @year.loads, block, solar)
 }
 
 // Returns those of `hours` that may fail with some solar in the range, with the likeliest first.
@@ -72,7 +177,11 @@ pub fn Study.survey(self, solar: [Int]) -> List<Solved> {
 }
 
 // Solves the hours that new solar can change, and returns them in order.
-pub fn Study.survey_sunny(self, solar: [Int]) -> List<Solved> { @solve_all(@sunny, solar) }
+pub fn Study.survey_sunny(self, solar: [Int]) -> List<Solved> {
+  claim @are_solved(result, solar)
+
+  @solve_all(@sunny, solar)
+}
 
 // Solves one hour in detail. Returns none if it doesn't converge.
 pub fn Study.readings(self, hour: HourId, solar: [Int]) -> List<Reading>? {
@@ -81,13 +190,30 @@ pub fn Study.readings(self, hour: HourId, solar: [Int]) -> List<Reading>? {
 
 // Solves some hours, and returns them in order.
 pub fn Study.solve_all(self, all: [Group], solar: [Int]) -> List<Solved> {
+  claim @are_solved(result, solar)
+  claim every hours in all {
+    every hour in hours { result.any(solved => solved.hour == hour) }
+  }
+
   outcomes = parallel.map(all, hours => @solve(hours, solar))
-  var solved = List<Solved>()
-  for i, hours in all {
-    for lane, hour in hours { solved.push(Solved { hour, outcome: outcomes[i][lane] }) }
+  var solved = List.filled_by(all.size * lanes, i => Solved {
+    hour: all[i / lanes][i % lanes],
+    outcome: outcomes[i / lanes][i % lanes],
+  })
+
+  prove @are_solved(solved, solar)
+  prove every i, hours in all {
+    every lane, hour in hours { solved[i * lanes + lane].hour == hour }
   }
 
   // This also drops the repeats that filled a group's spare lanes.
+  in_order(solved)
+}
+
+fn in_order(take solved: List<Solved>) -> List<Solved> {
+  claim every entry in result { (old solved).any(other => identical(other, entry)) }
+  claim every entry in old solved { result.any(other => other.hour == entry.hour) }
+
   solved.sort_by_int(entry => entry.hour)
   solved.dedup_by(entry => entry.hour)
   solved
@@ -95,6 +221,14 @@ pub fn Study.solve_all(self, all: [Group], solar: [Int]) -> List<Solved> {
 
 // Returns the hour that is furthest beyond a limit, or the first of them if there's a tie.
 pub fn Study.worst_breach(self, hours: [Solved]) -> Breach? {
+  // No hour is overlooked that fails, whether or not it converged.
+  claim (result is none) == every solved in hours { @limits.allow(solved.outcome) }
+  claim if result is some(worst) {
+    any solved in hours {
+      solved.hour == worst.hour and identical(@limits.cause(solved.outcome), some(worst.cause))
+    }
+  }
+
   breaches = hours.filter_map(solved => {
     Breach { hour: solved.hour, cause: try @limits.cause(solved.outcome) }
   })
