@@ -51,12 +51,15 @@ pub fn solve(network: Grid, loads: [Load], block: Block, solar: [Int]) -> [Outco
   claim every k, outcome in result {
     identical(
       outcome,
-      scalar.outcome(network, loads, inputs(loads, block, solar.map(kw => F64(kw)), k)),
+      scalar.outcome(network, loads, inputs(loads, block, solar.map(kw => scalar.float(kw)), k)),
     )
   }
 
   rows = in_every_lane(solar)
-  prove every k in 0..lanes { identical(column(rows, k), solar.map(kw => F64(kw))) }
+  prove every k in 0..lanes {
+    identical(column(rows, k), solar.map(kw => scalar.float(kw)))
+  }
+
   solve_each(network, loads, block, rows)
 }
 

@@ -1,12 +1,14 @@
 // Answers the applications, first come first served, and then finds the room on each street.
 import csv
 import parallel
+import ./bounds { Trust, are_estimates }
 import ./grid { Grid, NodeId, Street }
 import ./queue
 import ./reasons { Approval, Question }
 import ./rooms
+import ./rough { Estimate }
 import ./search { Kilowatts, passes_in_sun, with_added }
-import ./study { Breach, Solved, Study }
+import ./study { Breach, Solved, Study, dark_ignores_solar }
 import ./survey
 import ./tables { Name, Positive }
 
@@ -22,13 +24,14 @@ pub data Room { street: Text, kw: Kilowatts, weakest: NodeId?, limit: Breach? }
 
 // `existing` is the worst hour of a network that fails without any new solar. `solar` has the
 // kilowatts that are approved at each node, and `hours` has the year's most extreme hours,
-// solved with them all.
+// solved with them all. `check_trust` covers the bounds that the last check of the year used.
 pub data Assessment {
   existing: Breach?,
   decisions: List<Decision>,
   rooms: List<Room>,
   solar: List<Int>,
   hours: List<Solved>,
+  check_trust: Trust = Trust(),
 }
 
 data ApplicationRow { application: Name, node: Name, kw: Positive }
@@ -50,7 +53,7 @@ pub fn read_applications(network: Grid, text: Str) -> List<Application> {
 pub fn assess(study: Study, applications: [Application]) -> Assessment {
   tested claim answers(result.decisions, applications)
   tested claim adds_up(result.decisions, result.solar)
-  tested claim is_safe(study, result.decisions, result.solar)
+  claim if result.check_trust.holds { is_safe(study, result.decisions, result.solar) }
   tested claim result.existing is not none or every i in 0..result.decisions.size {
     is_fair(study, result.decisions[..i], result.decisions[i])
   }
@@ -64,14 +67,14 @@ pub fn assess(study: Study, applications: [Application]) -> Assessment {
   // only one core for most of its time, so it's answered meanwhile.
   requests =
     applications.map(application => queue.Request { node: application.node, kw: application.kw })
-  (early, dark) = parallel.both_complete(
+  (early, (dark, dark_trust)) = parallel.both_complete(
     () => queue.sizings_if_clear(study, requests),
-    () => survey.estimates(study, study.dark_hours, study.no_solar()),
+    () => dark_estimates(study),
   )
 
+  var trust = copy dark_trust
   if early is none or not dark.all(estimate => survey.is_clear(study, estimate)) {
-    sunny = survey.estimates(study, study.sunny_hours, study.no_solar())
-    before = survey.extreme_hours(study, dark + sunny, study.no_solar())
+    (_, before) = survey_year(study, dark, study.no_solar(), edit trust)
     if study.worst_breach(before) is some(breach) {
       return refuse_all(study, applications, breach, before)
     }
@@ -84,8 +87,8 @@ pub fn assess(study: Study, applications: [Application]) -> Assessment {
   for approval in approvals { solar[approval.node] += approval.kw }
 
   // This check of every hour doesn't rely on the bounds that found the sizes.
-  built = survey.estimates(study, study.sunny_hours, solar)
-  hours = survey.extreme_hours(study, dark + built, solar)
+  var check_trust = copy dark_trust
+  (built, hours) = survey_year(study, dark, solar, edit check_trust)
   if study.worst_breach(hours) is not none { panic("the approvals break a limit") }
 
   left = rooms.sizings(study, solar, survey.likely_hours(built))
@@ -109,7 +112,50 @@ pub fn assess(study: Study, applications: [Application]) -> Assessment {
     limit: limiting[sizes.size + i],
   })
 
-  Assessment { existing: none, decisions, rooms: streets, solar, hours }
+  Assessment { existing: none, decisions, rooms: streets, solar, hours, check_trust }
+}
+
+fn dark_estimates(study: Study) -> (List<Estimate>, Trust) {
+  claim if result.1.holds { are_dark(study, result.0) }
+
+  var trust = Trust()
+  estimated = survey.estimates(study, study.dark_hours, study.no_solar(), edit trust)
+  (estimated, trust)
+}
+
+// There's a true estimate of each dark hour.
+spec fn are_dark(study: Study, dark: [Estimate]) -> Bool {
+  dark.size == study.dark_hours.size
+    and (every i, estimate in dark { estimate.hour == study.dark_hours[i] })
+    and are_estimates(study, dark, study.unbuilt())
+}
+
+// Returns an estimate of each sunny hour, and the year's most extreme hours.
+fn survey_year(
+  study: Study,
+  dark: [Estimate],
+  solar: [Int],
+  edit trust: Trust,
+) -> (List<Estimate>, List<Solved>) {
+  proved require solar.size == study.network.nodes.size
+  claim study.are_solved(result.1, solar)
+  claim if trust.holds { old trust.holds }
+  claim if trust.holds
+      and are_dark(study, dark)
+      and every solved in result.1 { study.limits.allow(solved.outcome) } {
+    study.passes_all_year(solar)
+  }
+
+  sunny = survey.estimates(study, study.sunny_hours, solar, edit trust)
+  all = dark + sunny
+  proof dark_ignores_solar(study, solar, study.unbuilt())
+  prove if trust.holds and are_dark(study, dark) { are_estimates(study, all, solar) }
+  prove if are_dark(study, dark) {
+    every hour in 0..study.year.hours.size { all.any(estimate => estimate.hour == hour) }
+  }
+
+  hours = survey.extreme_hours(study, all, solar, edit trust)
+  (sunny, hours)
 }
 
 fn refuse_all(
@@ -148,9 +194,9 @@ spec fn adds_up(decisions: [Decision], solar: [Int]) -> Bool {
     }
 }
 
-// If anything is approved, every sunny hour passes with all of it built.
+// If anything is approved, every hour of the year passes with all of it built.
 spec fn is_safe(study: Study, decisions: [Decision], solar: [Int]) -> Bool {
-  (every decision in decisions { decision.kw == 0 }) or passes_in_sun(study, solar)
+  (every decision in decisions { decision.kw == 0 }) or study.passes_all_year(solar)
 }
 
 // An application is cut only if one more kilowatt would fail, and then it's given a reason.

@@ -137,7 +137,9 @@ test "nothing is approved if a dark hour is out of range or doesn't converge" {
 
 fn check_against_plain(study: Study, applications: [Application]) {
   (quick, slow) = (assess(study, applications), plain.assess(study, applications))
-  expect Assessment { ..quick, hours: [] } == Assessment { ..slow, hours: [] }
+  expect quick.existing == slow.existing and quick.solar == slow.solar
+  expect quick.decisions == slow.decisions
+  expect quick.rooms == slow.rooms
   expect report.extremes(study, quick.hours) == report.extremes(study, slow.hours)
 }
 

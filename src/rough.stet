@@ -19,6 +19,16 @@ pub data Gauges { highest_voltage: Bounds, lowest_voltage: Bounds, heaviest_load
 // `gauges` is none if the hour is too stressed to be sure of, or even to be sure that it converges.
 pub data Estimate { hour: HourId, gauges: Gauges? }
 
+pub spec fn Estimate.allows(self, outcome: flow.Outcome) -> Bool {
+  bounds = @gauges else return true
+  outcome is :converged(found)
+    and bounds.highest_voltage.contain(found.highest_voltage.value)
+    and bounds.lowest_voltage.contain(found.lowest_voltage.value)
+    and bounds.heaviest_loading.contain(found.heaviest_loading.value)
+}
+
+spec fn Bounds.contain(self, value: F64) -> Bool { F64(@least) <= value <= F64(@most) }
+
 // `solar` has the kilowatts of new solar at each node. The sweeps go on until no voltage can be off
 // by more than `tolerance`, apart from rounding.
 pub fn estimates(
@@ -30,6 +40,7 @@ pub fn estimates(
   tolerance: F32,
 ) -> List<Estimate> {
   require tolerance > 0.0
+  claim result.size == hours.size and every i, estimate in result { estimate.hour == hours[i] }
 
   if network.rounding >= 1.0 { return hours.map(hour => Estimate { hour, gauges: none }) }
   installed = List.filled_by(walk.steps.size, i => {

@@ -21,6 +21,11 @@ pub spec fn outcome(network: Grid, loads: [Load], given: Inputs) -> Outcome {
   :converged(extremes(network, voltages, currents(branches, drawn, voltages)))
 }
 
+// A proof's numbers have no limit, but the program's do.
+pub spec fn float(kw: Int) -> F64 {
+  if -(1 << 63) <= kw < 1 << 63 { F64(kw) } else { 0.0 }
+}
+
 // The kilowatts that some solar produces.
 pub spec fn output(kw: F64, sun: F64) -> F64 {
   if sun > 0.0 { kw * sun } else { 0.0 }

@@ -56,11 +56,19 @@ pub fn Study.new(take network: Grid, take year: Year, limits: Limits) -> Study {
   }
 }
 
-pub fn Study.no_solar(self) -> List<Int> { List.filled(@network.nodes.size, 0) }
+pub spec fn Study.unbuilt(self) -> [Int] { range_list(0, @network.nodes.size).map(_ => 0) }
+
+pub fn Study.no_solar(self) -> List<Int> {
+  claim result == @unbuilt()
+
+  List.filled(@network.nodes.size, 0)
+}
 
 // What the solver finds in one hour.
 pub spec fn Study.outcome(self, id: Int, solar: [Int]) -> Outcome {
   opaque
+
+  claim result is :unconverged or 0 <= id < @year.hours.size
 
   hour = @year.hours.get(id) else return :unconverged
   scalar.outcome(@network, @year.loads, @inputs(hour, solar))
@@ -70,7 +78,7 @@ spec fn Study.inputs(self, hour: year.Hour, solar: [Int]) -> scalar.Inputs {
   scalar.Inputs {
     source: hour.source,
     levels: @year.loads.map(load => hour.shape(load.shape)),
-    output: solar.map(kw => scalar.output(F64(kw), hour.sun)),
+    output: solar.map(kw => scalar.output(scalar.float(kw), hour.sun)),
   }
 }
 
@@ -131,7 +139,7 @@ pub proof fn dark_ignores_solar(study: Study, solar: [Int], other: [Int]) {
 pub proof fn lane_is_hour(study: Study, block: Block, k: Lane, hour: HourId, solar: [Int]) {
   require hour < study.year.hours.size, block.holds(k, study.year.hours[hour])
 
-  spec given = flow.inputs(study.year.loads, block, solar.map(kw => F64(kw)), k)
+  spec given = flow.inputs(study.year.loads, block, solar.map(kw => scalar.float(kw)), k)
   claim identical(
     scalar.outcome(study.network, study.year.loads, given),
     study.outcome(hour, solar),
@@ -157,7 +165,7 @@ pub fn Study.solve(self, hours: Group, solar: [Int]) -> [Outcome; lanes] {
 
   block = @year.block(hours)
   prove every lane in 0..lanes {
-    given = flow.inputs(@year.loads, block, solar.map(kw => F64(kw)), lane)
+    given = flow.inputs(@year.loads, block, solar.map(kw => scalar.float(kw)), lane)
     identical(scalar.outcome(@network, @year.loads, given), @outcome(hours[lane], solar))
   } by {
     lane_is_hour(self, block, lane, hours[lane], solar)

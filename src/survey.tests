@@ -7,8 +7,9 @@ test "the contenders give the same extremes and the same worst hour as every hou
   study = feeders.any_study(seed)
   solar = feeders.any_solar(study, seed)
   all = study.survey(solar)
-  estimated = estimates(study, all.map(solved => solved.hour), solar)
-  few = extreme_hours(study, estimated, solar)
+  var trust = Trust()
+  estimated = estimates(study, all.map(solved => solved.hour), solar, edit trust)
+  few = extreme_hours(study, estimated, solar, edit trust)
   expect report.extremes(study, few) == report.extremes(study, all)
   expect study.worst_breach(few) == study.worst_breach(all)
   for estimate in estimated {
