@@ -4,7 +4,8 @@ import parallel
 import ./bounds { Trust, are_estimates }
 import ./grid { Grid, NodeId, Street }
 import ./queue
-import ./reasons { Approval, Question }
+import ./reasons { Question }
+import ./roofs { Roof, built }
 import ./rooms
 import ./rough { Estimate }
 import ./search { Kilowatts, passes_in_sun, with_added }
@@ -52,7 +53,7 @@ pub fn read_applications(network: Grid, text: Str) -> List<Application> {
 
 pub fn assess(study: Study, applications: [Application]) -> Assessment {
   tested claim answers(result.decisions, applications)
-  tested claim adds_up(result.decisions, result.solar)
+  claim adds_up(result.decisions, result.solar)
   claim if result.check_trust.holds { is_safe(study, result.decisions, result.solar) }
   tested claim result.existing is not none or every i in 0..result.decisions.size {
     is_fair(study, result.decisions[..i], result.decisions[i])
@@ -65,8 +66,7 @@ pub fn assess(study: Study, applications: [Application]) -> Assessment {
 
   // New solar makes no difference in the dark, so those hours are solved only once. The queue needs
   // only one core for most of its time, so it's answered meanwhile.
-  requests =
-    applications.map(application => queue.Request { node: application.node, kw: application.kw })
+  requests = applications.map(application => Roof { node: application.node, kw: application.kw })
   (early, (dark, dark_trust)) = parallel.both_complete(
     () => queue.sizings_if_clear(study, requests),
     () => dark_estimates(study),
@@ -81,17 +81,15 @@ pub fn assess(study: Study, applications: [Application]) -> Assessment {
   }
 
   sizes = early else queue.sizings(study, requests, queue.suspects(study, requests))
-  approvals =
-    List.filled_by(sizes.size, i => Approval { node: requests[i].node, kw: sizes[i].fit.kw })
-  var solar = study.no_solar()
-  for approval in approvals { solar[approval.node] += approval.kw }
+  approvals = List.filled_by(sizes.size, i => Roof { node: requests[i].node, kw: sizes[i].fit.kw })
+  solar = roofs.total(study, approvals)
 
   // This check of every hour doesn't rely on the bounds that found the sizes.
   var check_trust = copy dark_trust
-  (built, hours) = survey_year(study, dark, solar, edit check_trust)
+  (sunny, hours) = survey_year(study, dark, solar, edit check_trust)
   if study.worst_breach(hours) is not none { panic("the approvals break a limit") }
 
-  left = rooms.sizings(study, solar, survey.likely_hours(built))
+  left = rooms.sizings(study, solar, survey.likely_hours(sunny))
   limiting = reasons.breaches(
     study,
     approvals,
@@ -112,6 +110,7 @@ pub fn assess(study: Study, applications: [Application]) -> Assessment {
     limit: limiting[sizes.size + i],
   })
 
+  proof totals_agree(study, decisions, approvals)
   Assessment { existing: none, decisions, rooms: streets, solar, hours, check_trust }
 }
 
@@ -210,10 +209,19 @@ spec fn is_fair(study: Study, earlier: [Decision], decision: Decision) -> Bool {
       ))
 }
 
-spec fn solar_of(study: Study, decisions: [Decision]) -> List<Int> {
-  List.filled_by(study.network.nodes.size, node => {
+spec fn solar_of(study: Study, decisions: [Decision]) -> [Int] {
+  range_list(0, study.network.nodes.size).map(node => {
     decisions.sum(decision => if decision.application.node == node { Int(decision.kw) } else { 0 })
   })
+}
+
+proof fn totals_agree(study: Study, decisions: [Decision], approvals: [Roof]) {
+  require decisions.size == approvals.size
+  require every i, roof in approvals {
+    roof.node == decisions[i].application.node and roof.kw == decisions[i].kw
+  }
+
+  claim solar_of(study, decisions) == built(study, approvals)
 }
 
 // The room can be had at each node of its street, and one more kilowatt fails at the weakest.

@@ -187,7 +187,7 @@ test "crowded studies have approvals and cuts, and more suspects than three wave
   for seed in 0..10 {
     (study, applications) = crowded_case(u64(seed), Extent { nodes: 8, hours: 400 }, 10)
     decisions = assess(study, applications).decisions
-    requests = applications.map(asked => queue.Request { node: asked.node, kw: asked.kw })
+    requests = applications.map(asked => Roof { node: asked.node, kw: asked.kw })
     if decisions.any(decision => decision.kw > 0)
         and decisions.any(decision => decision.limit is not none)
         and queue.suspects(study, requests).size > 100 {

@@ -9,21 +9,18 @@ import ./finding { Finding, Sizing }
 import ./glimpse { Failure }
 import ./grid { NodeId }
 import ./probe { Probe }
+import ./roofs { Roof }
 import ./screen
-import ./search { Kilowatts }
 import ./sketch { Sketch }
 import ./study { Study }
 import ./year { Group, HourId, groups, lanes }
-
-pub data Request { node: NodeId, kw: Kilowatts }
 
 // How many hours are reviewed at once.
 const wave_hours = 4 * lanes
 
 // Returns the sunny hours that may fail with any part of what's requested, or with none of it.
-pub fn suspects(study: Study, requests: [Request]) -> List<HourId> {
-  var solar = study.no_solar()
-  for request in requests { solar[request.node] += request.kw }
+pub fn suspects(study: Study, requests: [Roof]) -> List<HourId> {
+  solar = roofs.total(study, requests)
   study.suspects(study.sunny_hours, screen.Range {
     least: study.no_solar(),
     most: study.circuit.totals(solar),
@@ -31,7 +28,7 @@ pub fn suspects(study: Study, requests: [Request]) -> List<HourId> {
 }
 
 // Returns none unless the screen shows that the sunny hours pass without any new solar.
-pub fn sizings_if_clear(study: Study, requests: [Request]) -> List<Sizing>? {
+pub fn sizings_if_clear(study: Study, requests: [Roof]) -> List<Sizing>? {
   suspected = suspects(study, requests)
   nothing = screen.Range { least: study.no_solar(), most: study.no_solar() }
   if study.suspects(suspected, nothing).is_empty() {
@@ -42,7 +39,7 @@ pub fn sizings_if_clear(study: Study, requests: [Request]) -> List<Sizing>? {
 }
 
 // The sunny hours have to pass without any new solar. `suspected` is what `suspects` returned.
-pub fn sizings(study: Study, requests: [Request], suspected: [HourId]) -> List<Sizing> {
+pub fn sizings(study: Study, requests: [Roof], suspected: [HourId]) -> List<Sizing> {
   var watched = groups(suspected.first_items(lanes))
   var rest = copy suspected[min(lanes, suspected.size)..]
   loop {
@@ -61,7 +58,7 @@ pub fn sizings(study: Study, requests: [Request], suspected: [HourId]) -> List<S
 // `found` is none if the size came from the search, which needs no review.
 data Answer { sized: Sizing, found: Finding? }
 
-fn answer_all(study: Study, requests: [Request], watched: [Group]) -> List<Answer> {
+fn answer_all(study: Study, requests: [Roof], watched: [Group]) -> List<Answer> {
   var solar = study.no_solar(), tool = Probe(study.circuit), answers = List<Answer>()
   var sketches = parallel.map(watched, hours => Sketch(study, hours, solar))
   for request in requests {
@@ -103,7 +100,7 @@ fn narrow(
 }
 
 // Covers the solar before and after each answer, and with the one more kilowatt that's refused.
-fn range_of(study: Study, requests: [Request], answers: [Answer]) -> screen.Range {
+fn range_of(study: Study, requests: [Roof], answers: [Answer]) -> screen.Range {
   var solar = study.no_solar(), refused = study.no_solar()
   for i, answer in answers {
     solar[requests[i].node] += answer.sized.fit.kw
@@ -119,7 +116,7 @@ type Review = objects(Size) | agrees(List<(Size, Failure)>)
 // Returns the groups that object in the first wave that has any, with the earliest objection first.
 fn review_all(
   study: Study,
-  requests: [Request],
+  requests: [Roof],
   edit answers: [Answer],
   hours: [HourId],
 ) -> List<Group> {
@@ -143,7 +140,7 @@ fn review_all(
   []
 }
 
-fn review(study: Study, requests: [Request], answers: [Answer], hours: Group) -> Review {
+fn review(study: Study, requests: [Roof], answers: [Answer], hours: Group) -> Review {
   if answers.all(answer => answer.found is none) { return :agrees([]) }
 
   var drawn = Sketch(study, hours, study.no_solar()), tool = Probe(study.circuit)

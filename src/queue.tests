@@ -4,7 +4,7 @@ import ./limits { Limits }
 import ./samples
 import ./year { Year }
 
-fn sizes(study: Study, requests: [Request], suspected: [HourId]) -> List<Int> {
+fn sizes(study: Study, requests: [Roof], suspected: [HourId]) -> List<Int> {
   sizings(study, requests, suspected).map(sized => Int(sized.fit.kw))
 }
 
@@ -12,7 +12,7 @@ test "the order of the suspects makes no difference" (seed: u64, asked: [(u8, u8
   study = feeders.any_study(seed)
   if study.worst_breach(study.survey(study.no_solar())) is not none { return }
   nodes = study.network.nodes.size
-  requests = asked.map(((at, kw)) => Request { node: 1 + Int(at) % (nodes - 1), kw })
+  requests = asked.map(((at, kw)) => Roof { node: 1 + Int(at) % (nodes - 1), kw })
   suspected = suspects(study, requests)
   expect sizes(study, requests, suspected.reversed()) == sizes(study, requests, suspected)
 }
@@ -21,7 +21,7 @@ test "an hour that isn't watched at first still cuts, and is named" {
   var hours = ""
   for h in 0..50 { hours.add("h{h},1,1,{if h == 49 { -10 } else { 0 }}\n") }
   study = samples.one_line("1,0,100", hours)
-  requests = [Request { node: 1, kw: 30 }, Request { node: 1, kw: 30 }, Request { node: 1, kw: 1 }]
+  requests = [Roof { node: 1, kw: 30 }, Roof { node: 1, kw: 30 }, Roof { node: 1, kw: 1 }]
   found = sizings(study, requests, study.sunny_hours)
   expect found.map(sized => sized.fit.kw) == [30, 12, 0]
   expect found.map(sized => sized.failures.map(all => all.map(failure => failure.hour)))
@@ -44,7 +44,7 @@ test "hours in different waves of review each cut their own application" {
 
   modeled = Year.read(network, "node,kw,kvar,shape\na,-1,0,a\nb,-2,0,b\nc,-3,0,c", hours)
   study = Study(network, modeled, Limits { min_voltage: 0.95, max_voltage: 1.05 })
-  requests = List.filled_by(3, i => Request { node: i + 1, kw: 60 })
+  requests = List.filled_by(3, i => Roof { node: i + 1, kw: 60 })
   found = sizings(study, requests, study.sunny_hours)
   expect found.map(sized => sized.fit.kw) == [51, 50, 49]
   expect found.map(sized => sized.failures.map(all => all.map(failure => Int(failure.hour))))

@@ -7,21 +7,19 @@ import parallel
 import ./finding { Sizing }
 import ./flow { Outcome }
 import ./glimpse
-import ./grid { NodeId }
+import ./roofs { Roof }
 import ./search
 import ./study { Breach, Solved, Study }
 import ./year { HourId, Row, group, lanes }
 
-pub data Approval { node: NodeId, kw: Int }
-
 // A size that was found with the first `earlier` approvals built.
 pub data Question { earlier: Size, sized: Sizing }
 
-data Trial { earlier: Size, more: Approval, hour: HourId }
+data Trial { earlier: Size, more: Roof, hour: HourId }
 
 // Returns what one more kilowatt would break for each question, or none if its size is its ceiling.
 // The causes are rounded.
-pub fn breaches(study: Study, approvals: [Approval], questions: [Question]) -> List<Breach?> {
+pub fn breaches(study: Study, approvals: [Roof], questions: [Question]) -> List<Breach?> {
   glimpsed = questions.map(question => glimpse.worst_breach(try question.sized.failures))
   var trials = List<Trial>()
   for i, question in questions {
@@ -51,9 +49,8 @@ pub fn breaches(study: Study, approvals: [Approval], questions: [Question]) -> L
 
       next += failures.size
     } else {
-      var solar = search.with_added(study.no_solar(), more.node, more.kw)
-      for approval in approvals[..question.earlier] { solar[approval.node] += approval.kw }
-      solved = study.survey_sunny(solar)
+      solar = roofs.total(study, approvals[..question.earlier])
+      solved = study.survey_sunny(search.with_added(solar, more.node, more.kw))
     }
 
     worst = study.worst_breach(solved) else panic("this size was found to fail")
@@ -63,12 +60,12 @@ pub fn breaches(study: Study, approvals: [Approval], questions: [Question]) -> L
   found
 }
 
-fn one_more(question: Question) -> Approval? {
-  Approval { node: try question.sized.fit.weakest, kw: question.sized.fit.kw + 1 }
+fn one_more(question: Question) -> Roof? {
+  Roof { node: try question.sized.fit.weakest, kw: question.sized.fit.kw + 1 }
 }
 
 // Whole kilowatts add up exactly in an F64, as far as 9e15.
-fn solve(study: Study, approvals: [Approval], trials: [Trial]) -> [Outcome; lanes] {
+fn solve(study: Study, approvals: [Roof], trials: [Trial]) -> [Outcome; lanes] {
   var solar = List<Row>.filled(study.network.nodes.size, [0.0; lanes])
   in_lanes = List.filled_by(lanes, lane => trials[min(lane, trials.size - 1)])
   shared = in_lanes.map(trial => trial.earlier).min() else panic("there are lanes")

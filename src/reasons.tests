@@ -3,7 +3,7 @@ import ./search { Fit }
 
 test "each question has its own earlier approvals and its own hours" {
   study = samples.one_line("1,0,100", "dim,0.9,1,0\nnoon,1,1,0\ntwin,1,1,0")
-  approvals = [Approval { node: 1, kw: 30 }, Approval { node: 1, kw: 22 }]
+  approvals = [Roof { node: 1, kw: 30 }, Roof { node: 1, kw: 22 }]
   hours: List<HourId>? = each(none, some([2, 1]), some([0, 1, 2]))
   failures = hours.map(ids => ids.map(hour => glimpse.Failure { hour, glimpse: none }))
   var questions: List<Question> = [
