@@ -1,5 +1,6 @@
 // The plain way to assess a study, which the quick way has to agree with. It searches for every
 // size by solving every sunny hour, and uses no estimate, screen or sketch.
+import ./bounds { Trust }
 import ./grid { NodeId }
 import ./plan { Application, Assessment, Decision, Room }
 import ./search { Fit, with_added }
@@ -16,7 +17,15 @@ pub fn assess(study: Study, applications: [Application]) -> Assessment {
       limit: breach,
     })
 
-    return Assessment { existing: breach, decisions, rooms, solar: study.no_solar(), hours: before }
+    return Assessment {
+      existing: breach,
+      decisions,
+      rooms,
+      solar: study.no_solar(),
+      hours: before,
+      trust: Trust(),
+      check_trust: Trust(),
+    }
   }
 
   var solar = study.no_solar(), decisions = List<Decision>()
@@ -37,7 +46,15 @@ pub fn assess(study: Study, applications: [Application]) -> Assessment {
     }
   })
 
-  Assessment { existing: none, decisions, rooms, hours: study.survey(solar), solar }
+  Assessment {
+    existing: none,
+    decisions,
+    rooms,
+    hours: study.survey(solar),
+    solar,
+    trust: Trust(),
+    check_trust: Trust(),
+  }
 }
 
 fn limit_of(study: Study, solar: [Int], fit: Fit) -> Breach? {

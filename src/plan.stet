@@ -25,14 +25,16 @@ pub data Room { street: Text, kw: Kilowatts, weakest: NodeId?, limit: Breach? }
 
 // `existing` is the worst hour of a network that fails without any new solar. `solar` has the
 // kilowatts that are approved at each node, and `hours` has the year's most extreme hours,
-// solved with them all. `check_trust` covers the bounds that the last check of the year used.
+// solved with them all. `trust` covers all the bounds that were used, and `check_trust` just those
+// of the last check of the year.
 pub data Assessment {
   existing: Breach?,
   decisions: List<Decision>,
   rooms: List<Room>,
   solar: List<Int>,
   hours: List<Solved>,
-  check_trust: Trust = Trust(),
+  trust: Trust,
+  check_trust: Trust,
 }
 
 data ApplicationRow { application: Name, node: Name, kw: Positive }
@@ -59,6 +61,16 @@ pub fn assess(study: Study, applications: [Application]) -> Assessment {
     is_fair(study, result.decisions[..i], result.decisions[i])
   }
 
+  // A network that already fails gets nothing, and no other is refused outright.
+  claim if result.trust.holds and result.existing is none { study.passes_all_year(study.unbuilt()) }
+  claim if result.existing is some(breach) {
+    study.has_breach(breach, study.unbuilt())
+      and (every decision in result.decisions {
+        decision.kw == 0 and identical(decision.limit, some(breach))
+      })
+      and every room in result.rooms { room.kw == 0 and identical(room.limit, some(breach)) }
+  }
+
   claim result.rooms.size == study.network.streets.size
   tested claim result.existing is not none or every i in 0..result.rooms.size {
     is_room(study, result.solar, study.network.streets[i], result.rooms[i])
@@ -67,20 +79,26 @@ pub fn assess(study: Study, applications: [Application]) -> Assessment {
   // New solar makes no difference in the dark, so those hours are solved only once. The queue needs
   // only one core for most of its time, so it's answered meanwhile.
   requests = applications.map(application => Roof { node: application.node, kw: application.kw })
-  (early, (dark, dark_trust)) = parallel.both_complete(
+  ((early, early_trust), (dark, dark_trust)) = parallel.both_complete(
     () => queue.sizings_if_clear(study, requests),
     () => dark_estimates(study),
   )
 
   var trust = copy dark_trust
+  trust.add(early_trust)
   if early is none or not dark.all(estimate => survey.is_clear(study, estimate)) {
     (_, before) = survey_year(study, dark, study.no_solar(), edit trust)
     if study.worst_breach(before) is some(breach) {
-      return refuse_all(study, applications, breach, before)
+      return refuse_all(study, applications, breach, before, trust)
     }
   }
 
-  sizes = early else queue.sizings(study, requests, queue.suspects(study, requests))
+  prove if trust.holds { study.passes_all_year(study.unbuilt()) }
+  sizes = early else {
+    suspected = queue.suspects(study, requests, edit trust)
+    queue.sizings(study, requests, suspected, edit trust)
+  }
+
   approvals = List.filled_by(sizes.size, i => Roof { node: requests[i].node, kw: sizes[i].fit.kw })
   solar = roofs.total(study, approvals)
 
@@ -89,7 +107,7 @@ pub fn assess(study: Study, applications: [Application]) -> Assessment {
   (sunny, hours) = survey_year(study, dark, solar, edit check_trust)
   if study.worst_breach(hours) is not none { panic("the approvals break a limit") }
 
-  left = rooms.sizings(study, solar, survey.likely_hours(sunny))
+  left = rooms.sizings(study, solar, survey.likely_hours(sunny), edit trust)
   limiting = reasons.breaches(
     study,
     approvals,
@@ -110,8 +128,9 @@ pub fn assess(study: Study, applications: [Application]) -> Assessment {
     limit: limiting[sizes.size + i],
   })
 
+  trust.add(check_trust)
   proof totals_agree(study, decisions, approvals)
-  Assessment { existing: none, decisions, rooms: streets, solar, hours, check_trust }
+  Assessment { existing: none, decisions, rooms: streets, solar, hours, trust, check_trust }
 }
 
 fn dark_estimates(study: Study) -> (List<Estimate>, Trust) {
@@ -162,6 +181,7 @@ fn refuse_all(
   applications: [Application],
   breach: Breach,
   take hours: List<Solved>,
+  trust: Trust,
 ) -> Assessment {
   decisions = applications.map(application => Decision { application, kw: 0, limit: breach })
   closed = study.network.streets.map(street => Room {
@@ -171,7 +191,15 @@ fn refuse_all(
     limit: breach,
   })
 
-  Assessment { existing: breach, decisions, rooms: closed, solar: study.no_solar(), hours }
+  Assessment {
+    existing: breach,
+    decisions,
+    rooms: closed,
+    solar: study.no_solar(),
+    hours,
+    trust,
+    check_trust: trust,
+  }
 }
 
 // Each application has one decision, in order, and gets no more than it asked for.

@@ -188,9 +188,10 @@ test "crowded studies have approvals and cuts, and more suspects than three wave
     (study, applications) = crowded_case(u64(seed), Extent { nodes: 8, hours: 400 }, 10)
     decisions = assess(study, applications).decisions
     requests = applications.map(asked => Roof { node: asked.node, kw: asked.kw })
+    var trust = Trust()
     if decisions.any(decision => decision.kw > 0)
         and decisions.any(decision => decision.limit is not none)
-        and queue.suspects(study, requests).size > 100 {
+        and queue.suspects(study, requests, edit trust).size > 100 {
       telling += 1
     }
   }

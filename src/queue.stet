@@ -5,12 +5,14 @@
 // at every point on the way, and the others are reviewed: each goes through the same queue with
 // the same answers. If one would have cut an application, it's watched too, and all starts again.
 import parallel
+import ./bounds { Trust }
 import ./finding { Finding, Sizing }
 import ./glimpse { Failure }
 import ./grid { NodeId }
 import ./probe { Probe }
-import ./roofs { Roof }
-import ./screen
+import ./roofs { Roof, built }
+import ./screen { Range }
+import ./search { passes_in_sun }
 import ./sketch { Sketch }
 import ./study { Study }
 import ./year { Group, HourId, groups, lanes }
@@ -19,32 +21,77 @@ import ./year { Group, HourId, groups, lanes }
 const wave_hours = 4 * lanes
 
 // Returns the sunny hours that may fail with any part of what's requested, or with none of it.
-pub fn suspects(study: Study, requests: [Roof]) -> List<HourId> {
-  solar = roofs.total(study, requests)
-  study.suspects(study.sunny_hours, screen.Range {
-    least: study.no_solar(),
-    most: study.circuit.totals(solar),
-  })
+pub fn suspects(study: Study, requests: [Roof], edit trust: Trust) -> List<HourId> {
+  claim if trust.holds { old trust.holds and are_suspects(study, requests, result) }
+
+  range = up_to(study, requests, study.no_solar())
+  bounds.suspects(study, study.sunny_hours, range, edit trust)
 }
 
-// Returns none unless the screen shows that the sunny hours pass without any new solar.
-pub fn sizings_if_clear(study: Study, requests: [Roof]) -> List<Sizing>? {
-  suspected = suspects(study, requests)
-  nothing = screen.Range { least: study.no_solar(), most: study.no_solar() }
-  if study.suspects(suspected, nothing).is_empty() {
-    sizings(study, requests, suspected)
-  } else {
-    none
+spec fn are_suspects(study: Study, requests: [Roof], suspected: [HourId]) -> Bool {
+  any range: Range {
+    is_up_to(study, requests, range)
+      and bounds.are_suspects(study, study.sunny_hours, range, suspected)
   }
 }
 
+fn up_to(study: Study, all: [Roof], take extra: List<Int>) -> Range {
+  proved require extra.size == study.network.nodes.size and every kw in extra { kw >= 0 }
+  claim is_up_to(study, all, result)
+
+  Range { least: study.no_solar(), most: roofs.total(study, all), extra }
+}
+
+// The range covers any part of these roofs.
+spec fn is_up_to(study: Study, all: [Roof], range: Range) -> Bool {
+  range.least == study.unbuilt()
+    and range.most == built(study, all)
+    and range.extra.size == study.network.nodes.size
+    and every kw in range.extra { kw >= 0 }
+}
+
+// Returns none unless the screen shows that the sunny hours pass without any new solar.
+pub fn sizings_if_clear(study: Study, requests: [Roof]) -> (List<Sizing>?, Trust) {
+  claim if result.1.holds and result.0 is not none { passes_in_sun(study, study.unbuilt()) }
+
+  var trust = Trust()
+  suspected = suspects(study, requests, edit trust)
+  nothing = up_to(study, [], study.no_solar())
+  left = bounds.suspects(study, suspected, nothing, edit trust)
+  if not left.is_empty() { return (none, trust) }
+  prove if trust.holds { passes_in_sun(study, study.unbuilt()) } by {
+    prove every range: Range {
+      if is_up_to(study, requests, range)
+          and bounds.are_suspects(study, study.sunny_hours, range, suspected) {
+        every hour in study.sunny_hours {
+          suspected.has(hour) or not study.fails_in(hour, study.unbuilt())
+        }
+      }
+    } by {
+      bounds.others_pass(study, study.sunny_hours, range, suspected, study.unbuilt())
+    }
+
+    bounds.others_pass(study, suspected, nothing, left, study.unbuilt())
+  }
+
+  sizes = sizings(study, requests, suspected, edit trust)
+  (sizes, trust)
+}
+
 // The sunny hours have to pass without any new solar. `suspected` is what `suspects` returned.
-pub fn sizings(study: Study, requests: [Roof], suspected: [HourId]) -> List<Sizing> {
+pub fn sizings(
+  study: Study,
+  requests: [Roof],
+  suspected: [HourId],
+  edit trust: Trust,
+) -> List<Sizing> {
+  claim if trust.holds { old trust.holds }
+
   var watched = groups(suspected.first_items(lanes))
   var rest = copy suspected[min(lanes, suspected.size)..]
   loop {
     var answers = answer_all(study, requests, watched)
-    doubtful = study.suspects(rest, range_of(study, requests, answers))
+    doubtful = bounds.suspects(study, rest, range_of(study, requests, answers), edit trust)
     objecting = review_all(study, requests, edit answers, doubtful)
     if objecting.is_empty() { return answers.map(answer => answer.sized) }
 
@@ -100,14 +147,14 @@ fn narrow(
 }
 
 // Covers the solar before and after each answer, and with the one more kilowatt that's refused.
-fn range_of(study: Study, requests: [Roof], answers: [Answer]) -> screen.Range {
+fn range_of(study: Study, requests: [Roof], answers: [Answer]) -> Range {
   var solar = study.no_solar(), refused = study.no_solar()
   for i, answer in answers {
     solar[requests[i].node] += answer.sized.fit.kw
     if answer.sized.fit.weakest is some(node) { refused[node] = 1 }
   }
 
-  screen.Range { least: study.no_solar(), most: study.circuit.totals_with_one(solar, refused) }
+  Range { least: study.no_solar(), most: solar, extra: refused }
 }
 
 // A group either objects to an application, or has the hours that may add to each one's limit.

@@ -4,8 +4,13 @@ import ./limits { Limits }
 import ./samples
 import ./year { Year }
 
+fn answered(study: Study, requests: [Roof], suspected: [HourId]) -> List<Sizing> {
+  var trust = Trust()
+  sizings(study, requests, suspected, edit trust)
+}
+
 fn sizes(study: Study, requests: [Roof], suspected: [HourId]) -> List<Int> {
-  sizings(study, requests, suspected).map(sized => Int(sized.fit.kw))
+  answered(study, requests, suspected).map(sized => Int(sized.fit.kw))
 }
 
 test "the order of the suspects makes no difference" (seed: u64, asked: [(u8, u8); 6]) {
@@ -13,7 +18,8 @@ test "the order of the suspects makes no difference" (seed: u64, asked: [(u8, u8
   if study.worst_breach(study.survey(study.no_solar())) is not none { return }
   nodes = study.network.nodes.size
   requests = asked.map(((at, kw)) => Roof { node: 1 + Int(at) % (nodes - 1), kw })
-  suspected = suspects(study, requests)
+  var trust = Trust()
+  suspected = suspects(study, requests, edit trust)
   expect sizes(study, requests, suspected.reversed()) == sizes(study, requests, suspected)
 }
 
@@ -22,7 +28,7 @@ test "an hour that isn't watched at first still cuts, and is named" {
   for h in 0..50 { hours.add("h{h},1,1,{if h == 49 { -10 } else { 0 }}\n") }
   study = samples.one_line("1,0,100", hours)
   requests = [Roof { node: 1, kw: 30 }, Roof { node: 1, kw: 30 }, Roof { node: 1, kw: 1 }]
-  found = sizings(study, requests, study.sunny_hours)
+  found = answered(study, requests, study.sunny_hours)
   expect found.map(sized => sized.fit.kw) == [30, 12, 0]
   expect found.map(sized => sized.failures.map(all => all.map(failure => failure.hour)))
     == [some([]), some([49]), some([49])]
@@ -45,7 +51,7 @@ test "hours in different waves of review each cut their own application" {
   modeled = Year.read(network, "node,kw,kvar,shape\na,-1,0,a\nb,-2,0,b\nc,-3,0,c", hours)
   study = Study(network, modeled, Limits { min_voltage: 0.95, max_voltage: 1.05 })
   requests = List.filled_by(3, i => Roof { node: i + 1, kw: 60 })
-  found = sizings(study, requests, study.sunny_hours)
+  found = answered(study, requests, study.sunny_hours)
   expect found.map(sized => sized.fit.kw) == [51, 50, 49]
   expect found.map(sized => sized.failures.map(all => all.map(failure => Int(failure.hour))))
     == odd.map(hour => some(List.filled(1, hour)))

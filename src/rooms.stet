@@ -3,6 +3,7 @@
 // Some likely hours give each street a first size. The screen then clears the hours that pass at
 // all of those sizes, and the worst of the others narrow them further, until none are left.
 import parallel
+import ./bounds { Trust }
 import ./finding { Finding, Sizing }
 import ./grid { NodeId, Street }
 import ./probe { Probe }
@@ -21,7 +22,9 @@ pub fn outermost_first(street: Street) -> List<NodeId> { street.nodes.sorted_by(
 
 // The study has to pass with `solar`. `likely` are sunny hours to start with, and affect only the
 // time that this takes.
-pub fn sizings(study: Study, solar: [Int], likely: [HourId]) -> List<Sizing> {
+pub fn sizings(study: Study, solar: [Int], likely: [HourId], edit trust: Trust) -> List<Sizing> {
+  claim if trust.holds { old trust.holds }
+
   streets = study.network.streets.map(outermost_first)
   if streets.is_empty() { return [] }
 
@@ -33,7 +36,7 @@ pub fn sizings(study: Study, solar: [Int], likely: [HourId]) -> List<Sizing> {
     narrow_all(study, solar, wave, streets, edit findings)
     tops = findings.map(found => found?.top() else 0)
     if tops != screened {
-      rest = study.suspects(rest, range_of(study, solar, streets, tops))
+      rest = bounds.suspects(study, rest, range_of(study, solar, streets, tops), edit trust)
       screened = tops
     }
 
@@ -80,8 +83,5 @@ fn range_of(study: Study, solar: [Int], streets: [List<NodeId>], sizes: [Int]) -
     for node in nodes { added[node] = sizes[i] }
   }
 
-  screen.Range {
-    least: study.circuit.totals(solar),
-    most: study.circuit.totals_with_one(solar, added),
-  }
+  screen.Range { least: solar, most: solar, extra: added }
 }

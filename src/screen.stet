@@ -12,8 +12,16 @@ import ./circuit { Circuit }
 import ./wide { Block, Demand, Walk, Wide, larger, no_demand, smaller, width, zeros }
 import ./year { Hour, HourId, Year }
 
-// For each node, the least and the most kilowatts of new solar at or beyond it.
-pub data Range { least: List<Int>, most: List<Int> }
+// The least and the most kilowatts of new solar at each node. Any one node may also have up to its
+// `extra`.
+pub data Range { least: List<Int>, most: List<Int>, extra: List<Int> }
+
+pub spec fn Range.covers(self, solar: [Int]) -> Bool {
+  solar.size == @least.size == @most.size == @extra.size and every node, kw in solar {
+    @least[node] <= kw <= @most[node] + @extra[node]
+      and every other in 0..node { kw <= @most[node] or solar[other] <= @most[other] }
+  }
+}
 
 // Returns the hours that can't be cleared, with the likeliest to fail first.
 pub fn suspects(
@@ -170,12 +178,13 @@ fn shares_of(network: Circuit, walk: Walk, range: Range) -> List<Share> {
     }
   }
 
+  (least, most) = (network.totals(range.least), network.totals_with_one(range.most, range.extra))
   walk.nodes.map(node => {
     (link, total) = (network.links[node], totals[node])
     Share {
-      least_kw: F32(total.sun_kw - F64(range.most[node])),
-      most_kw: F32(total.sun_kw - F64(range.least[node])),
-      gross: F32(total.sun_gross + F64(range.most[node])),
+      least_kw: F32(total.sun_kw - F64(most[node])),
+      most_kw: F32(total.sun_kw - F64(least[node])),
+      gross: F32(total.sun_gross + F64(most[node])),
       two_r: F32(2.0 * link.resistance),
       two_x: F32(2.0 * link.reactance),
       backlash: if total.is_mixed { F32(2.0 * link.reactance.abs()) } else { 0.0 },

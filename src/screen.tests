@@ -1,10 +1,11 @@
 import random
 import ./feeders
 import ./samples
+import ./search
 import ./study { Study }
 
 fn suspects_between(study: Study, least: [Int], most: [Int]) -> List<HourId> {
-  range = Range { least: study.circuit.totals(least), most: study.circuit.totals(most) }
+  range = Range { least, most, extra: study.no_solar() }
   suspects(study.circuit, study.walk, study.year, study.sunny_hours, range)
 }
 
@@ -17,6 +18,29 @@ test "an hour that's cleared passes with any solar in the range" (seed: u64) {
   between = List.filled_by(most.size, node => rng.between(least[node], most[node]))
   for solar in [least, between, most] {
     for solved in study.survey_sunny(solar) {
+      expect doubtful.has(solved.hour) or study.limits.allow(solved.outcome)
+    }
+  }
+}
+
+test "an hour that's cleared passes with the extra solar at any one node" (
+  seed: u64,
+  is_deep: Bool,
+) {
+  study = if is_deep {
+    feeders.crowded_study(seed, feeders.Extent { nodes: 30, hours: 60 })
+  } else {
+    feeders.any_study(seed)
+  }
+
+  var rng = random.new(seed)
+  solar = feeders.any_solar(study, seed).map(kw => kw % 16)
+  most = 1 << rng.below(8)
+  range = Range { least: solar, most: solar, extra: solar.map(_ => rng.between(0, most)) }
+  doubtful = suspects(study.circuit, study.walk, study.year, study.sunny_hours, range)
+  for node, extra in range.extra {
+    kw = if rng.chance(0.7) { extra } else { rng.between(0, extra) }
+    for solved in study.survey_sunny(search.with_added(solar, node, kw)) {
       expect doubtful.has(solved.hour) or study.limits.allow(solved.outcome)
     }
   }

@@ -6,7 +6,6 @@ import ./flow { Outcome, Reading }
 import ./grid { Grid }
 import ./limits { Cause, Limits }
 import ./scalar
-import ./screen
 import ./wide { Walk }
 import ./year { Block, Group, HourId, Lane, Year, group, groups, lanes }
 
@@ -172,11 +171,6 @@ pub fn Study.solve(self, hours: Group, solar: [Int]) -> [Outcome; lanes] {
   }
 
   flow.solve(@network, @year.loads, block, solar)
-}
-
-// Returns those of `hours` that may fail with some solar in the range, with the likeliest first.
-pub fn Study.suspects(self, hours: [HourId], range: screen.Range) -> List<HourId> {
-  screen.suspects(@circuit, @walk, @year, hours, range)
 }
 
 // Solves every hour, and returns them in order.
