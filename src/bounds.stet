@@ -2,11 +2,14 @@
 //
 // Why the bounds hold is numerical analysis, which is argued in their modules' comments and only
 // tested. Other modules get them from here, where a `Trust` notes whether each one was right.
+import ./grid { NodeId }
+import ./probe { Probe, Verdict }
 import ./rough { Estimate }
 import ./screen { Range }
-import ./search { with_added }
+import ./search { plus, with_added }
+import ./sketch { Sketch }
 import ./study { Study }
-import ./year { HourId }
+import ./year { HourId, lanes }
 
 // `holds` is true if every bound that was noted here was right. Only proofs can read it.
 pub type Trust { pub readonly holds: ProofOnly<Bool> }
@@ -94,4 +97,62 @@ fn passes_at_corners(study: Study, hours: [HourId], range: Range) -> Bool {
   }
 
   year.groups(hours).all(group => corners.all(solar => study.passes(group, solar)))
+}
+
+// The solver agrees with a verdict, in each hour that it decides.
+pub spec fn agrees(study: Study, drawn: Sketch, judged: Verdict, node: NodeId, kw: Int) -> Bool {
+  every lane in 0..lanes {
+    is_failing = study.fails_in(drawn.hours[lane], plus(drawn.solar, node, kw))
+    not probe.has(if is_failing { judged.passing } else { judged.failing }, lane)
+  }
+}
+
+pub spec fn is_verdict(
+  study: Study,
+  drawn: Sketch,
+  judged: Verdict,
+  nodes: [NodeId],
+  least: Int,
+  most: Int,
+) -> Bool {
+  every node in nodes {
+    every kw in least..most + 1 { agrees(study, drawn, judged, node, kw) }
+  }
+}
+
+// Tries every size from `least` to `most` kilowatts, at any one of the probe's targets.
+pub fn verdict(
+  study: Study,
+  drawn: Sketch,
+  least: Int,
+  most: Int,
+  sweeps: Int,
+  edit tool: Probe,
+  edit trust: Trust,
+) -> Verdict {
+  claim tool.targets == old tool.targets
+  claim trust.holds
+    == (old trust.holds and is_verdict(study, drawn, result, tool.targets, least, most))
+  tested claim every node in tool.targets {
+    solver_agrees(study, drawn, result, node, least)
+      and solver_agrees(study, drawn, result, node, most)
+  }
+
+  found = tool.judge(study.circuit, drawn, least, most, sweeps)
+  trust.holds =
+    proof_only(trust.holds and is_verdict(study, drawn, found, tool.targets, least, most))
+  found
+}
+
+// This is only for the tested claim.
+fn solver_agrees(study: Study, drawn: Sketch, judged: Verdict, node: NodeId, kw: Int) -> Bool {
+  claim result == agrees(study, drawn, judged, node, kw)
+
+  outcomes = study.solve(drawn.hours, with_added(drawn.solar, node, kw))
+  every lane in 0..lanes {
+    not probe.has(
+      if study.limits.allow(outcomes[lane]) { judged.failing } else { judged.passing },
+      lane,
+    )
+  }
 }

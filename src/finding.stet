@@ -5,13 +5,16 @@
 // every smaller size passes, and that the first group and node to fail go on failing at every
 // larger size that it could try there. Then any route ends at the same place. Where it can't show
 // that, the caller uses the search.
+part proofs/finding
+
+import ./bounds { Trust }
 import ./glimpse { Failure }
 import ./grid { NodeId }
 import ./probe { Lanes, Probe, all_lanes }
-import ./search { Fit, Kilowatts }
+import ./search { Fit, Kilowatts, plus }
 import ./sketch { Sketch }
 import ./study { Study }
-import ./year { HourId, lanes }
+import ./year { HourId, Lane, lanes }
 
 // Why a sketch gave no answer. One that's worn may give one once it's refreshed.
 pub type Doubt = worn | hopeless
@@ -26,12 +29,46 @@ pub type Finding {
   pub readonly ceiling: Kilowatts,
   pub readonly size: Int,
   pub readonly failures: List<Failure> = [],
+  pub readonly trust: Trust,
   turn: Turn = (0, 0),
   lasts_to: Int,  // That turn also fails at every larger size up to this.
 }
 
 pub fn Finding.new(ceiling: Kilowatts) -> Finding {
-  Finding { ceiling, size: ceiling + 1, lasts_to: ceiling }
+  claim result.ceiling == ceiling and result.is_blank()
+
+  Finding { ceiling, size: ceiling + 1, trust: Trust(), lasts_to: ceiling }
+}
+
+pub spec fn Finding.is_blank(self) -> Bool { @size == @ceiling + 1 and @failures.is_empty() }
+
+// The size really fails, and so does each up to `lasts_to`.
+pub spec fn Finding.is_sound(self, study: Study, solar: [Int], nodes: [NodeId]) -> Bool {
+  @is_formed(nodes)
+    and (@is_blank()
+      or not @trust.holds
+      or all_fail(study, solar, nodes[@turn.1], @size, max(@size, @lasts_to) + 1))
+}
+
+// These hours pass at each of the nodes, with every size from `from` up to but not including `end`.
+pub spec fn all_pass(
+  study: Study,
+  hours: [HourId],
+  solar: [Int],
+  nodes: [NodeId],
+  from: Int,
+  end: Int,
+) -> Bool {
+  every node in nodes {
+    every kw in from..end { study.passes_in(hours, plus(solar, node, kw)) }
+  }
+}
+
+// It has only been narrowed since it was `earlier`.
+pub spec fn Finding.follows(self, earlier: Finding) -> Bool {
+  @ceiling == earlier.ceiling
+    and @size <= earlier.size
+    and (earlier.trust.holds or not @trust.holds)
 }
 
 // Returns none if the search might end somewhere else. It's only right once every sunny hour has
@@ -50,6 +87,18 @@ fn Finding.fit(self, study: Study, solar: [Int], nodes: [NodeId]) -> Fit? {
 // none if the size came from the search, so that any sunny hour may.
 pub data Sizing { fit: Fit, failures: List<Failure>? }
 
+// The fit is right, provided that no sunny hour fails on the way up to it.
+pub spec fn is_right_if_cleared(
+  study: Study,
+  solar: [Int],
+  nodes: [NodeId],
+  ceiling: Kilowatts,
+  fit: Fit,
+) -> Bool {
+  not all_pass(study, study.sunny_hours, solar, nodes, 1, fit.kw + 1)
+    or fit.is_right(study, solar, nodes, ceiling)
+}
+
 // Takes the size from a finished finding if it can, and otherwise from the search.
 pub fn sizing(
   study: Study,
@@ -58,6 +107,19 @@ pub fn sizing(
   ceiling: Kilowatts,
   finished: Finding?,
 ) -> Sizing {
+  proved require if finished is some(found) {
+    found.ceiling == ceiling and found.is_sound(study, solar, nodes)
+  }
+
+  claim result.fit.is_bounded(nodes, ceiling)
+  claim if result.failures is not none {
+    finished is some(found)
+      and found.size == result.fit.kw + 1
+      and (not found.trust.holds or is_right_if_cleared(study, solar, nodes, ceiling, result.fit))
+  } else {
+    result.fit.is_right(study, solar, nodes, ceiling)
+  }
+
   if finished is some(found) and found.fit(study, solar, nodes) is some(fit) {
     return Sizing { fit, failures: found.failures }
   }
@@ -72,13 +134,23 @@ pub fn Finding.top(self) -> Int { min(@size, @ceiling) }
 
 // Takes a sketch's hours into account. It's left as it was if this fails.
 pub fn Finding.narrow(edit self, study: Study, drawn: Sketch, nodes: [NodeId], edit tool: Probe) {
+  require nodes.size > 0
+  proved require @is_sound(study, drawn.solar, nodes)
+  claim if fails { identical(self, old self) }
+  claim @follows(old self) and @is_sound(study, drawn.solar, nodes)
+  claim if succeeds and @trust.holds { all_pass(study, drawn.hours, drawn.solar, nodes, 1, @size) }
+
   var job = Job { study, drawn, nodes, found: self }
 
   // With nothing known, the range is too wide to clear several nodes at once.
   rest = if @size > @ceiling { 1 } else { 0 }
   job.visit(0, rest, 1, edit tool)
   job.visit(rest, nodes.size, 1, edit tool)
-  if job.lane is some(lane) { job.found.lasts_to = job.lasts_to(lane, edit tool) }
+  if job.lane is some(lane) {
+    lasts_to = job.lasts_to(lane, edit tool)
+    job.found.lasts_to = lasts_to
+  }
+
   self = take job.found
 }
 
@@ -88,7 +160,7 @@ type Job {
   drawn: read Sketch,
   nodes: [NodeId],
   found: Finding,
-  lane: Size? = none,
+  lane: Lane? = none,
 }
 
 // A good guess at the voltages matters only for a close call, which a range seldom is.
@@ -100,12 +172,24 @@ const most_tries_below = 200
 const most_tries_above = 40
 const most_solves = 16
 
-fn Job.judge(self, least: Int, most: Int, edit tool: Probe) -> probe.Verdict {
+fn Job.judge(edit self, least: Int, most: Int, edit tool: Probe) -> probe.Verdict {
+  claim @has_only_judged(old self) and tool.targets == old tool.targets
+  claim if @found.trust.holds {
+    bounds.is_verdict(@study, @drawn, result, tool.targets, least, most)
+  }
+
+  claim if @found.trust.holds and result.passing == all_lanes {
+    @clears(tool.targets, least, most + 1)
+  }
+
   sweeps = if least == most { sweeps_for_size } else { sweeps_for_range }
-  tool.judge(@study.circuit, @drawn, least, most, sweeps)
+  bounds.verdict(@study, @drawn, least, most, sweeps, edit tool, edit @found.trust)
 }
 
-fn Job.passes(self, least: Int, most: Int, edit tool: Probe) -> Bool {
+fn Job.passes(edit self, least: Int, most: Int, edit tool: Probe) -> Bool {
+  claim @has_only_judged(old self) and tool.targets == old tool.targets
+  claim if @found.trust.holds and result { @clears(tool.targets, least, most + 1) }
+
   least > most or @judge(least, most, edit tool).passing == all_lanes
 }
 
@@ -115,6 +199,10 @@ fn Job.turn(self, lane: Size, position: Size) -> Turn {
 
 // Narrows on `nodes[first..end]`, at which every size below `from` is known to pass.
 fn Job.visit(edit self, first: Size, end: Size, from: Int, edit tool: Probe) fails Doubt {
+  proved require first <= end <= @nodes.size and from >= 1 and @is_sound()
+  claim @follows(old self) and @is_sound()
+  claim if succeeds and @found.trust.holds { @clears(@nodes[first..end], from, @found.size) }
+
   top = @found.top()
   if first == end or from > top { return }
   tool.aim(@study.circuit, @drawn, @nodes[first..end])
@@ -127,7 +215,8 @@ fn Job.visit(edit self, first: Size, end: Size, from: Int, edit tool: Probe) fai
   var untried = from
   if @passes(from, top - 1, edit tool) {
     untried = top
-    if @adds_nothing(first, ~@judge(top, top, edit tool).passing) { return }
+    at_top = @judge(top, top, edit tool)
+    if @adds_nothing(first, ~at_top.passing) { return }
   } else if top - top / 8 < top - 1 and @passes(from, top - top / 8, edit tool) {
     untried = max(from, top - top / 8 + 1)
   }
@@ -139,6 +228,8 @@ fn Job.visit(edit self, first: Size, end: Size, from: Int, edit tool: Probe) fai
 
 // Whether it would change nothing if these lanes failed at the finding's size, from `position` on.
 fn Job.adds_nothing(self, position: Size, doubtful: Lanes) -> Bool {
+  claim if result and @found.failures.is_empty() { doubtful == 0 }
+
   every lane in 0..lanes {
     not probe.has(doubtful, lane)
       or (@found.has(@drawn.hours[lane]) and @turn(lane, position) >= @found.turn)
@@ -147,8 +238,22 @@ fn Job.adds_nothing(self, position: Size, doubtful: Lanes) -> Bool {
 
 // Looks for the least size that fails at one node. It's likely to be from `from` to `likely`.
 fn Job.pin(edit self, position: Size, from: Int, likely: Int, edit tool: Probe) {
+  proved require position < @nodes.size
+    and tool.targets == [@nodes[position]]
+    and from >= 1
+    and @is_sound()
+  claim @follows(old self) and @is_sound()
+  claim if succeeds and @found.trust.holds { @clears(tool.targets, from, @found.size) }
+  claim tool.targets == old tool.targets
+
   var at = from, doubted = likely, reach = 1, solves = 0
   for _ in 0..most_tries_below {
+    invariant @has_only_judged(old self)
+      and tool.targets == old tool.targets
+      and at >= 1
+      and reach >= 0
+    invariant if @found.trust.holds { @clears(tool.targets, from, at) }
+
     if at > @found.top() { return }
     if at > doubted {
       (doubted, reach) = (min(at + reach, @found.top()), min(4 * reach, @found.top()))
@@ -167,6 +272,7 @@ fn Job.pin(edit self, position: Size, from: Int, likely: Int, edit tool: Probe) 
         @solved(position, at, verdict, edit solves)
       }
 
+      prove if @found.trust.holds { @are_failing(position, at, failing) }
       if failing != 0 { return @record(position, at, failing, tool) }
       at += 1
     }
@@ -177,6 +283,10 @@ fn Job.pin(edit self, position: Size, from: Int, likely: Int, edit tool: Probe) 
 
 // Returns the lanes that fail at a size that's too close for the bounds to call.
 fn Job.solved(self, position: Size, kw: Int, verdict: probe.Verdict, edit solves: Int) -> Lanes {
+  claim if succeeds {
+    position < @nodes.size and @are_failing(position, kw, result)
+  }
+
   if (verdict.strained & ~verdict.failing) != 0 or solves == most_solves { fail Doubt.hopeless }
   if @drawn.is_worn { fail Doubt.worn }
   solves += 1
@@ -184,6 +294,10 @@ fn Job.solved(self, position: Size, kw: Int, verdict: probe.Verdict, edit solves
   var failing: Lanes = 0
   solar = search.with_added(@drawn.solar, @nodes[position], kw)
   for lane, outcome in @study.solve(@drawn.hours, solar) {
+    invariant every k in 0..lanes {
+      probe.has(failing, k) == (k < lane and @study.fails_in(@drawn.hours[k], solar))
+    }
+
     if not @study.limits.allow(outcome) { failing |= u8(1) << lane }
   }
 
@@ -192,6 +306,13 @@ fn Job.solved(self, position: Size, kw: Int, verdict: probe.Verdict, edit solves
 
 // The probe has to be aimed at that node.
 fn Job.record(edit self, position: Size, size: Int, failing: Lanes, tool: Probe) {
+  proved require position < @nodes.size
+    and 1 <= size <= @found.top()
+    and failing != 0
+    and @is_sound()
+  proved require if @found.trust.holds { @are_failing(position, size, failing) }
+  claim @follows(old self) and @is_sound() and @found.size == size
+
   if size < @found.size {
     @found.size = size
     @found.failures.clear()
@@ -199,6 +320,13 @@ fn Job.record(edit self, position: Size, size: Int, failing: Lanes, tool: Probe)
 
   earlier = @found.turn.1
   for lane, hour in @drawn.hours {
+    invariant @follows(old self) and @found.size == size
+    invariant if @found.failures.is_empty() {
+      every k in 0..lane { not probe.has(failing, k) }
+    } else {
+      @is_sound()
+    }
+
     if not probe.has(failing, lane) { continue }
     if @found.failures.is_empty() or @turn(lane, position) < @found.turn {
       (@found.turn, @lane) = (@turn(lane, position), lane)
@@ -219,11 +347,23 @@ fn Job.record(edit self, position: Size, size: Int, failing: Lanes, tool: Probe)
 }
 
 // Returns how far a lane that fails at the finding's size can be shown to go on failing.
-fn Job.lasts_to(self, lane: Size, edit tool: Probe) -> Int {
+fn Job.lasts_to(edit self, lane: Lane, edit tool: Probe) -> Int {
+  proved require @found.turn.1 < @nodes.size and @found.size >= 1
+  claim @has_only_judged(old self)
+  claim if succeeds and @found.trust.holds {
+    all_fail(@study, @drawn.solar, @nodes[@found.turn.1], @found.size + 1, result + 1)
+  }
+
   position = @found.turn.1
   var at = @found.size + 1, stride = 4, solves = 0
   if at <= @found.ceiling { tool.aim(@study.circuit, @drawn, [@nodes[position]]) }
   for _ in 0..most_tries_above {
+    invariant @has_only_judged(old self) and stride >= 1 and at >= 1
+    invariant at > @found.ceiling or tool.targets == [@nodes[position]]
+    invariant if @found.trust.holds {
+      all_fail(@study, @drawn.solar, @nodes[position], @found.size + 1, at)
+    }
+
     if at > @found.ceiling { break }
     end = min(at + stride - 1, @found.ceiling)
     verdict = @judge(at, end, edit tool)

@@ -4,14 +4,14 @@ import ./circuit { Circuit, Link }
 import ./grid { NodeId, substation }
 import ./sketch { Entry, Sketch }
 import ./wide { larger, smaller }
-import ./year { Row, lanes }
+import ./year { Lane, Row, lanes }
 
 // A set of lanes, with a bit for each.
 pub type Lanes = u8
 
 pub const all_lanes: Lanes = 0xff
 
-pub fn has(set: Lanes, lane: Size) -> Bool { ((set >> lane) & 1) == 1 }
+pub fn has(set: Lanes, lane: Lane) -> Bool { ((set >> lane) & 1) == 1 }
 
 // The hours in which flow.stet is sure to pass every size at every node, and sure to fail them all.
 // A `strained` hour has too much stress to be found passing, however far it is from the limits.
@@ -41,6 +41,7 @@ const blank_stop = Stop {
 
 // The first `stop_count` stops are depth first from the substation. The rest is scratch space.
 pub type Probe {
+  pub readonly targets: List<NodeId> = [],
   stops: List<Stop> = [],
   stop_count: Size = 0,
   limbs: List<Limb> = [],
@@ -54,6 +55,10 @@ pub fn Probe.new(network: Circuit) -> Probe {
 
 // Chooses the nodes for `judge`. It has to be called again if the sketch changes.
 pub simd fn Probe.aim(edit self, network: Circuit, drawn: Sketch, nodes: [NodeId]) {
+  claim @targets == nodes
+
+  @targets.clear()
+  @targets.extend(nodes)
   for target in nodes {
     var node = target
     while node != substation {
@@ -98,6 +103,8 @@ pub fn Probe.judge(
   most: Int,
   sweeps: Int,
 ) -> Verdict {
+  claim @targets == old @targets
+
   var verdict = Verdict { passing: 0, failing: 0, strained: 0 }
   for _ in 0..sweeps {
     found = @sweep(network, drawn.block.sun, F64(least), F64(most))

@@ -18,6 +18,29 @@ pub type Kilowatts = Int where 0 <= it <= max_kilowatts, "must be from 0 to 1,00
 // `weakest` is a node that can't take one more kilowatt. It's none if `kw` is the ceiling.
 pub data Fit { kw: Kilowatts, weakest: NodeId? }
 
+pub spec fn Fit.is_bounded(self, nodes: [NodeId], ceiling: Kilowatts) -> Bool {
+  if @weakest is some(node) { @kw < ceiling and nodes.has(node) } else { @kw == ceiling }
+}
+
+// The size passes the sunny hours at each node, and one more kilowatt fails at the weakest.
+pub spec fn Fit.is_right(
+  self,
+  study: Study,
+  solar: [Int],
+  nodes: [NodeId],
+  ceiling: Kilowatts,
+) -> Bool {
+  opaque
+
+  @is_bounded(nodes, ceiling)
+    and (@kw == 0 or every node in nodes { passes_in_sun(study, plus(solar, node, @kw)) })
+    and (if @weakest is some(node) {
+      not study.passes_all_year(plus(solar, node, @kw + 1))
+    } else {
+      true
+    })
+}
+
 pub fn with_added(solar: [Int], node: NodeId, kw: Int) -> List<Int> {
   claim node < solar.size and result == plus(solar, node, kw)
 

@@ -2,6 +2,7 @@
 import ./beyond { Limb, zeros }
 import ./circuit { Circuit }
 import ./grid { NodeId, substation }
+import ./search { plus }
 import ./study { Study }
 import ./year { Block, Group, Row, lanes }
 
@@ -19,6 +20,8 @@ pub type Sketch {
 }
 
 pub fn Sketch.new(study: Study, hours: Group, take solar: List<Int>) -> Sketch {
+  claim result.hours == hours and result.solar == old solar
+
   block = study.year.block(hours)
   var voltage = zeros
   for k in 0..lanes { voltage[k] = block.source[k] * block.source[k] }
@@ -31,6 +34,8 @@ pub fn Sketch.new(study: Study, hours: Group, take solar: List<Int>) -> Sketch {
 
 // Works out again only the limbs that have the node in them.
 pub fn Sketch.add(edit self, network: Circuit, node: NodeId, kw: Int) {
+  claim @hours == old @hours and @solar == plus(old @solar, node, kw)
+
   var path = List<NodeId>.filled(network.links[node].depth, node)
   for i in reverse 1..path.size { path[i - 1] = network.links[path[i]].parent }
   @solar[node] += kw
@@ -39,6 +44,8 @@ pub fn Sketch.add(edit self, network: Circuit, node: NodeId, kw: Int) {
 }
 
 pub fn Sketch.refresh(edit self, network: Circuit) {
+  claim @hours == old @hours and @solar == old @solar
+
   @settle(network, all_nodes(network), 3)
   @is_worn = false
 }
