@@ -2,13 +2,15 @@
 //
 // Some likely hours give each street a first size. The screen then clears the hours that pass at
 // all of those sizes, and the worst of the others narrow them further, until none are left.
+part proofs/rooms
+
 import parallel
 import ./bounds { Trust }
 import ./finding { Finding, Sizing }
 import ./grid { NodeId, Street }
 import ./probe { Probe }
-import ./screen
-import ./search
+import ./screen { Range }
+import ./search { max_kilowatts, plus }
 import ./sketch { Sketch }
 import ./study { Study }
 import ./year { HourId, groups, lanes }
@@ -18,26 +20,94 @@ const wave_hours = 4 * lanes
 const jobs = 32
 
 // The weakest node is usually far out, and trying it first saves narrowing down the others.
-pub fn outermost_first(street: Street) -> List<NodeId> { street.nodes.sorted_by(node => -node) }
+pub fn outermost_first(street: Street) -> List<NodeId> {
+  claim are_alike(result, street.nodes)
+
+  street.nodes.sorted_by(node => -node)
+}
+
+pub spec fn are_alike(nodes: [NodeId], others: [NodeId]) -> Bool {
+  (every node in nodes { others.has(node) }) and every node in others { nodes.has(node) }
+}
+
+// The room can be had at each node of its street, and one more kilowatt fails at the weakest.
+pub spec fn is_room(study: Study, solar: [Int], street: Street, fit: search.Fit) -> Bool {
+  (fit.kw == 0
+      or every node in street.nodes { search.passes_in_sun(study, plus(solar, node, fit.kw)) })
+    and if fit.weakest is some(node) {
+      street.nodes.has(node) and not study.passes_all_year(plus(solar, node, fit.kw + 1))
+    } else {
+      fit.kw == max_kilowatts
+    }
+}
 
 // The study has to pass with `solar`. `likely` are sunny hours to start with, and affect only the
 // time that this takes.
 pub fn sizings(study: Study, solar: [Int], likely: [HourId], edit trust: Trust) -> List<Sizing> {
-  claim if trust.holds { old trust.holds }
+  proved require solar.size == study.network.nodes.size
+  claim result.size == study.network.streets.size
+  claim if trust.holds {
+    old trust.holds
+      and every i, sized in result { is_room(study, solar, study.network.streets[i], sized.fit) }
+  }
 
   streets = study.network.streets.map(outermost_first)
   if streets.is_empty() { return [] }
 
-  // A finding is none once the bounds have given up on its street.
-  var findings = List<Finding?>.filled(streets.size, Finding(search.max_kilowatts))
+  findings = find_all(study, solar, likely, streets, edit trust)
+  found = parallel.filled_by(
+    streets.size,
+    i => finding.sizing(study, solar, streets[i], max_kilowatts, findings[i]),
+  )
+  prove if trust.holds {
+    every i, sized in found { sized.fit.is_right(study, solar, streets[i], max_kilowatts) }
+  }
+
+  found
+}
+
+// Takes every sunny hour into account. A finding is none once the bounds have given up on its
+// street.
+fn find_all(
+  study: Study,
+  solar: [Int],
+  likely: [HourId],
+  streets: [List<NodeId>],
+  edit trust: Trust,
+) -> List<Finding?> {
+  proved require solar.size == study.network.nodes.size
+  claim are_sound(study, solar, streets, result)
+  claim if trust.holds {
+    old trust.holds and every i, entry in result {
+      if entry is some(found) {
+        found.trust.holds
+          and finding.all_pass(study, study.sunny_hours, solar, streets[i], 1, found.size)
+      }
+    }
+  }
+
+  var findings = List<Finding?>.filled(streets.size, Finding(max_kilowatts))
   var wave = copy likely, rest = study.sunny_hours.filter(hour => not likely.has(hour))
   var screened: List<Int> = []
   loop {
+    invariant are_sound(study, solar, streets, findings)
+    invariant if trust.holds {
+      old trust.holds and every hour in study.sunny_hours {
+        wave.has(hour) or rest.has(hour) or all_clear(study, solar, streets, findings, hour)
+      }
+    }
+
     narrow_all(study, solar, wave, streets, edit findings)
-    tops = findings.map(found => found?.top() else 0)
+    tops = findings.map(top_of)
     if tops != screened {
-      rest = bounds.suspects(study, rest, range_of(study, solar, streets, tops), edit trust)
+      rest = uncleared(study, solar, rest, streets, findings, edit trust)
       screened = tops
+    }
+
+    prove if trust.holds {
+      every hour in study.sunny_hours {
+        rest.has(hour) or all_clear(study, solar, streets, findings, hour)
+      }
     }
 
     if rest.is_empty() { break }
@@ -45,9 +115,18 @@ pub fn sizings(study: Study, solar: [Int], likely: [HourId], edit trust: Trust) 
     wave = replace(edit rest, later)
   }
 
-  parallel.filled_by(streets.size, i => {
-    finding.sizing(study, solar, streets[i], search.max_kilowatts, findings[i])
-  })
+  spec before = trust
+  for i, entry in findings {
+    invariant if trust.holds {
+      before.holds and every earlier in findings[..i] {
+        if earlier is some(found) { found.trust.holds }
+      }
+    }
+
+    if entry is some(found) { trust.add(found.trust) }
+  }
+
+  findings
 }
 
 fn narrow_all(
@@ -57,31 +136,110 @@ fn narrow_all(
   streets: [List<NodeId>],
   edit findings: [Finding?],
 ) {
+  proved require are_sound(study, solar, streets, findings)
+  claim are_sound(study, solar, streets, findings)
+  claim every hour: HourId {
+    if hours.has(hour) or all_clear(study, solar, streets, old findings, hour) {
+      all_clear(study, solar, streets, findings, hour)
+    }
+  }
+
   sketches = parallel.map(groups(hours), group => Sketch(study, group, solar))
+  prove every hour in hours { sketches.any(drawn => drawn.hours.has(hour)) }
+  prove every drawn in sketches { drawn.solar == solar }
+  earlier = copy findings
   findings.parallel_chunks(findings.size.ceil_div(jobs), (first, edit part) => {
+    invariant every i in 0..min(first, streets.size) {
+      is_narrowed(study, solar, streets[i], sketches, earlier[i], findings[i])
+    }
+
     var tool = Probe(study.circuit)
     for i, edit entry in part {
-      for drawn in sketches {
-        edit found = entry else break
-        is_sure = {
-          found.narrow(study, drawn, streets[first + i], edit tool)
-          true
-        } catch _ {
-          false
-        }
-
-        if not is_sure { entry = none }
-      }
+      entry = narrowed(study, solar, sketches, streets[first + i], earlier[first + i], edit tool)
     }
   })
 }
 
-// Covers `solar` with any one street's size added at any one of its nodes.
-fn range_of(study: Study, solar: [Int], streets: [List<NodeId>], sizes: [Int]) -> screen.Range {
-  var added = study.no_solar()
-  for i, nodes in streets {
-    for node in nodes { added[node] = sizes[i] }
+// `solar` is only for the claims.
+fn narrowed(
+  study: Study,
+  _solar: [Int],
+  sketches: [Sketch],
+  nodes: [NodeId],
+  entry: Finding?,
+  edit tool: Probe,
+) -> Finding? {
+  proved require is_sound(study, _solar, nodes, entry)
+    and every drawn in sketches { drawn.solar == _solar }
+  claim is_narrowed(study, _solar, nodes, sketches, entry, result)
+
+  var found = try entry
+  for i, drawn in sketches {
+    invariant is_narrowed(study, _solar, nodes, sketches[..i], entry, found)
+
+    found.narrow(study, drawn, nodes, edit tool) catch _ { return none }
   }
 
-  screen.Range { least: solar, most: solar, extra: added }
+  found
 }
+
+// Returns those of `hours` that may fail with a street's size, or less, at one of its nodes.
+fn uncleared(
+  study: Study,
+  solar: [Int],
+  hours: [HourId],
+  streets: [List<NodeId>],
+  findings: [Finding?],
+  edit trust: Trust,
+) -> List<HourId> {
+  proved require solar.size == study.network.nodes.size
+    and are_sound(study, solar, streets, findings)
+  claim if trust.holds {
+    old trust.holds and every hour in hours {
+      result.has(hour) or all_clear(study, solar, streets, findings, hour)
+    }
+  }
+
+  range = Range { least: solar, most: solar, extra: tops_by_node(study, streets, findings) }
+  left = bounds.suspects(study, hours, range, edit trust)
+  prove every node, extra in range.extra {
+    every kw in 1..extra + 1 {
+      not trust.holds or every hour in hours {
+        left.has(hour) or not study.fails_in(hour, plus(solar, node, kw))
+      }
+    }
+  } by {
+    bounds.others_pass(study, hours, range, left, plus(solar, node, kw))
+  }
+
+  left
+}
+
+// The largest size that still has to be tried at each node.
+fn tops_by_node(study: Study, streets: [List<NodeId>], findings: [Finding?]) -> List<Int> {
+  claim result.size == study.network.nodes.size and every kw in result { kw >= 0 }
+  claim every i, nodes in streets {
+    i < findings.size and reach(result, nodes, top_of(findings[i]))
+  }
+
+  var tops = study.no_solar()
+  for i, nodes in streets {
+    invariant tops.size == study.network.nodes.size and every kw in tops { kw >= 0 }
+    invariant every j in 0..i {
+      j < findings.size and reach(tops, streets[j], top_of(findings[j]))
+    }
+
+    top = top_of(findings[i])
+    spec before = tops
+    for at, node in nodes {
+      invariant tops.size == before.size and every other, kw in tops { kw >= before[other] }
+      invariant reach(tops, nodes[..at], top)
+
+      tops[node] = max(tops[node], top)
+    }
+  }
+
+  tops
+}
+
+fn top_of(entry: Finding?) -> Int { entry?.top() else 0 }
