@@ -54,7 +54,7 @@ pub fn read_applications(network: Grid, text: Str) -> List<Application> {
 }
 
 pub fn assess(study: Study, applications: [Application]) -> Assessment {
-  tested claim answers(result.decisions, applications)
+  claim answers(result.decisions, applications)
   claim adds_up(result.decisions, result.solar)
   claim if result.check_trust.holds { is_safe(study, result.decisions, result.solar) }
   tested claim result.existing is not none or every i in 0..result.decisions.size {
@@ -94,12 +94,12 @@ pub fn assess(study: Study, applications: [Application]) -> Assessment {
   }
 
   prove if trust.holds { study.passes_all_year(study.unbuilt()) }
-  sizes = early else {
+  answered = early else {
     suspected = queue.suspects(study, requests, edit trust)
     queue.sizings(study, requests, suspected, edit trust)
   }
 
-  approvals = List.filled_by(sizes.size, i => Roof { node: requests[i].node, kw: sizes[i].fit.kw })
+  (approvals, sizes) = (answered.approvals, answered.sizes)
   solar = roofs.total(study, approvals)
 
   // This check of every hour doesn't rely on the bounds that found the sizes.

@@ -4,15 +4,17 @@
 // It answers the whole queue from some *watched* hours. The screen then clears the hours that pass
 // at every point on the way, and the others are reviewed: each goes through the same queue with
 // the same answers. If one would have cut an application, it's watched too, and all starts again.
+part proofs/queue
+
 import parallel
 import ./bounds { Trust }
 import ./finding { Finding, Sizing }
 import ./glimpse { Failure }
 import ./grid { NodeId }
 import ./probe { Probe }
-import ./roofs { Roof, built }
+import ./roofs { Roof, built, is_part_of }
 import ./screen { Range }
-import ./search { passes_in_sun }
+import ./search { passes_in_sun, plus }
 import ./sketch { Sketch }
 import ./study { Study }
 import ./year { Group, HourId, groups, lanes }
@@ -20,111 +22,205 @@ import ./year { Group, HourId, groups, lanes }
 // How many hours are reviewed at once.
 const wave_hours = 4 * lanes
 
-// Returns the sunny hours that may fail with any part of what's requested, or with none of it.
-pub fn suspects(study: Study, requests: [Roof], edit trust: Trust) -> List<HourId> {
-  claim if trust.holds { old trust.holds and are_suspects(study, requests, result) }
+// There's an approval and a sizing for each request.
+pub data Answers { approvals: List<Roof>, sizes: List<Sizing> }
 
-  range = up_to(study, requests, study.no_solar())
-  bounds.suspects(study, study.sunny_hours, range, edit trust)
-}
-
-spec fn are_suspects(study: Study, requests: [Roof], suspected: [HourId]) -> Bool {
-  any range: Range {
-    is_up_to(study, requests, range)
-      and bounds.are_suspects(study, study.sunny_hours, range, suspected)
+// Nobody gets more than they asked for, or gets it at another node.
+pub spec fn Answers.are_bounded(self, requests: [Roof]) -> Bool {
+  is_part_of(@approvals, requests) and @sizes.size == requests.size and every i, sized in @sizes {
+    sized.fit.kw == @approvals[i].kw and sized.fit.is_bounded([requests[i].node], requests[i].kw)
   }
 }
 
-fn up_to(study: Study, all: [Roof], take extra: List<Int>) -> Range {
-  proved require extra.size == study.network.nodes.size and every kw in extra { kw >= 0 }
-  claim is_up_to(study, all, result)
-
-  Range { least: study.no_solar(), most: roofs.total(study, all), extra }
+// Each size is right with the earlier approvals built.
+pub spec fn Answers.are_right(self, study: Study, requests: [Roof]) -> Bool {
+  @are_bounded(requests) and every i, sized in @sizes {
+    sized.fit.is_right(study, built(study, @approvals[..i]), [requests[i].node], requests[i].kw)
+  }
 }
 
-// The range covers any part of these roofs.
-spec fn is_up_to(study: Study, all: [Roof], range: Range) -> Bool {
-  range.least == study.unbuilt()
-    and range.most == built(study, all)
-    and range.extra.size == study.network.nodes.size
-    and every kw in range.extra { kw >= 0 }
+// The screen has cleared each of `hours` but those that are `left`, for any part of these roofs.
+pub spec fn is_screened(study: Study, all: [Roof], hours: [HourId], left: [HourId]) -> Bool {
+  opaque
+
+  any range: Range {
+    is_up_to(study, all, range) and bounds.are_suspects(study, hours, range, left)
+  }
+}
+
+// Returns the sunny hours that may fail with any part of what's requested, or with none of it.
+pub fn suspects(study: Study, requests: [Roof], edit trust: Trust) -> List<HourId> {
+  claim if trust.holds {
+    old trust.holds and is_screened(study, requests, study.sunny_hours, result)
+  }
+
+  screened(study, requests, study.no_solar(), study.sunny_hours, edit trust)
+}
+
+// Returns the hours that may fail with any part of these roofs, and any one node's `extra`.
+fn screened(
+  study: Study,
+  all: [Roof],
+  take extra: List<Int>,
+  hours: [HourId],
+  edit trust: Trust,
+) -> List<HourId> {
+  proved require extra.size == study.network.nodes.size and every kw in extra { kw >= 0 }
+  claim if trust.holds { old trust.holds and is_screened(study, all, hours, result) }
+
+  range = Range { least: study.no_solar(), most: roofs.total(study, all), extra }
+  prove is_up_to(study, all, range)
+  bounds.suspects(study, hours, range, edit trust)
 }
 
 // Returns none unless the screen shows that the sunny hours pass without any new solar.
-pub fn sizings_if_clear(study: Study, requests: [Roof]) -> (List<Sizing>?, Trust) {
-  claim if result.1.holds and result.0 is not none { passes_in_sun(study, study.unbuilt()) }
+pub fn sizings_if_clear(study: Study, requests: [Roof]) -> (Answers?, Trust) {
+  claim if result.0 is some(answers) {
+    answers.are_bounded(requests)
+      and (not result.1.holds
+        or (passes_in_sun(study, study.unbuilt()) and answers.are_right(study, requests)))
+  }
 
   var trust = Trust()
   suspected = suspects(study, requests, edit trust)
-  nothing = up_to(study, [], study.no_solar())
-  left = bounds.suspects(study, suspected, nothing, edit trust)
+  left = screened(study, [], study.no_solar(), suspected, edit trust)
   if not left.is_empty() { return (none, trust) }
-  prove if trust.holds { passes_in_sun(study, study.unbuilt()) } by {
-    prove every range: Range {
-      if is_up_to(study, requests, range)
-          and bounds.are_suspects(study, study.sunny_hours, range, suspected) {
-        every hour in study.sunny_hours {
-          suspected.has(hour) or not study.fails_in(hour, study.unbuilt())
-        }
-      }
-    } by {
-      bounds.others_pass(study, study.sunny_hours, range, suspected, study.unbuilt())
-    }
+  proof screened_hours_pass(study, requests, study.sunny_hours, suspected, study.unbuilt())
+  proof screened_hours_pass(study, [], suspected, left, study.unbuilt())
 
-    bounds.others_pass(study, suspected, nothing, left, study.unbuilt())
-  }
-
-  sizes = sizings(study, requests, suspected, edit trust)
-  (sizes, trust)
+  answers = sizings(study, requests, suspected, edit trust)
+  (answers, trust)
 }
 
 // The sunny hours have to pass without any new solar. `suspected` is what `suspects` returned.
-pub fn sizings(
-  study: Study,
-  requests: [Roof],
-  suspected: [HourId],
-  edit trust: Trust,
-) -> List<Sizing> {
+pub fn sizings(study: Study, requests: [Roof], suspected: [HourId], edit trust: Trust) -> Answers {
+  claim result.are_bounded(requests)
   claim if trust.holds { old trust.holds }
+  claim if trust.holds and is_screened(study, requests, study.sunny_hours, suspected) {
+    result.are_right(study, requests)
+  }
 
   var watched = groups(suspected.first_items(lanes))
   var rest = copy suspected[min(lanes, suspected.size)..]
+  prove every hour in suspected { suspected.first_items(lanes).has(hour) or rest.has(hour) }
   loop {
-    var answers = answer_all(study, requests, watched)
-    doubtful = bounds.suspects(study, rest, range_of(study, requests, answers), edit trust)
-    objecting = review_all(study, requests, edit answers, doubtful)
-    if objecting.is_empty() { return answers.map(answer => answer.sized) }
+    invariant if trust.holds { old trust.holds }
+    invariant every hour in suspected { watched.any(group => group.has(hour)) or rest.has(hour) }
 
-    // The groups that object tend to do so for the same reason, so the first is often enough.
-    added = objecting.first_items(watched.size)
-    rest.retain(hour => not added.any(group => group.has(hour)))
-    watched.extend(added)
+    draft = answer_all(study, requests, watched, edit trust)
+    doubtful = screened(study, draft.approvals, draft.refused(study), rest, edit trust)
+    match review_all(study, requests, draft, doubtful, edit trust) {
+      :agreeing(more) => {
+        proof screened_hours_allow(study, draft, requests, study.sunny_hours, suspected)
+        proof screened_hours_allow(study, draft, draft.approvals, rest, doubtful)
+        prove if trust.holds and is_screened(study, requests, study.sunny_hours, suspected) {
+          every hour in study.sunny_hours { draft.is_allowed_by(study, hour) }
+        }
+
+        return draft.finished(study, requests, more)
+      }
+      :objecting(objecting) => {
+        // The groups that object tend to do so for the same reason, so the first is often enough.
+        added = objecting.first_items(watched.size)
+        rest.retain(hour => not added.any(group => group.has(hour)))
+        watched.extend(added)
+      }
+    }
   }
 }
 
 // `found` is none if the size came from the search, which needs no review.
 data Answer { sized: Sizing, found: Finding? }
 
-fn answer_all(study: Study, requests: [Roof], watched: [Group]) -> List<Answer> {
-  var solar = study.no_solar(), tool = Probe(study.circuit), answers = List<Answer>()
-  var sketches = parallel.map(watched, hours => Sketch(study, hours, solar))
-  for request in requests {
-    var found = Finding(request.kw), is_sure = true
-    for edit drawn in sketches {
-      is_sure = is_sure and narrow(study, edit drawn, request.node, edit found, edit tool)
-    }
+// The answers as far as the watched hours go.
+data Draft { approvals: List<Roof>, answers: List<Answer> }
 
-    sized =
-      finding.sizing(study, solar, [request.node], request.kw, if is_sure { found } else { none })
-    if sized.fit.kw > 0 {
-      solar[request.node] += sized.fit.kw
-      for edit drawn in sketches { drawn.add(study.circuit, request.node, sized.fit.kw) }
+fn answer_all(study: Study, requests: [Roof], watched: [Group], edit trust: Trust) -> Draft {
+  claim result.is_sound(study, requests)
+  claim if trust.holds {
+    old trust.holds and result.is_right_so_far(study, requests) and every group in watched {
+      every hour in group { result.is_allowed_by(study, hour) }
     }
-
-    answers.push(Answer { found: if sized.failures is none { none } else { found }, sized })
   }
 
-  answers
+  var solar = study.no_solar(), tool = Probe(study.circuit)
+  var draft = Draft { approvals: [], answers: [] }
+  var sketches = parallel.map(watched, hours => Sketch(study, hours, solar))
+  for i, request in requests {
+    invariant solar == built(study, draft.approvals) and are_drawn(sketches, watched, solar)
+    invariant draft.is_sound(study, requests[..i])
+    invariant if trust.holds {
+      old trust.holds and draft.is_right_so_far(study, requests[..i]) and every group in watched {
+        every hour in group { draft.is_allowed_by(study, hour) }
+      }
+    }
+
+    answer = answer_one(study, solar, request, edit sketches, edit tool, edit trust)
+    approval = Roof { node: request.node, kw: answer.sized.fit.kw }
+    if approval.kw > 0 { build(study, approval, edit solar, edit sketches) }
+
+    spec before = draft
+    draft.approvals.push(approval)
+    draft.answers.push(answer)
+    proof roofs.one_more(study, draft.approvals, i)
+    prove draft.approvals[..i] == before.approvals and draft.approvals[..i + 1] == draft.approvals
+    prove every j in 0..i { draft.approvals[..j] == before.approvals[..j] }
+  }
+
+  draft
+}
+
+fn build(study: Study, approval: Roof, edit solar: [Int], edit sketches: [Sketch]) {
+  proved require every drawn in sketches { drawn.solar == solar }
+  claim solar == plus(old solar, approval.node, approval.kw)
+  claim every i, drawn in sketches {
+    drawn.hours == (old sketches)[i].hours and drawn.solar == solar
+  }
+
+  solar[approval.node] += approval.kw
+  for edit drawn in sketches { drawn.add(study.circuit, approval.node, approval.kw) }
+}
+
+fn answer_one(
+  study: Study,
+  solar: [Int],
+  request: Roof,
+  edit sketches: [Sketch],
+  edit tool: Probe,
+  edit trust: Trust,
+) -> Answer {
+  proved require every drawn in sketches { drawn.solar == solar }
+  claim every i, drawn in sketches {
+    drawn.hours == (old sketches)[i].hours and drawn.solar == solar
+  }
+
+  claim result.is_sound(study, solar, request)
+  claim if trust.holds {
+    old trust.holds and result.is_right_so_far(study, solar, request) and every drawn in sketches {
+      every hour in drawn.hours { result.is_allowed_by(study, solar, request.node, hour) }
+    }
+  }
+
+  var found = Finding(request.kw), is_sure = true
+  for i, edit drawn in sketches {
+    invariant every j, other in sketches {
+      other.hours == (old sketches)[j].hours and other.solar == solar
+    }
+
+    invariant found.ceiling == request.kw and found.is_sound(study, solar, [request.node])
+    invariant if is_sure and found.trust.holds {
+      every j in 0..i {
+        finding.all_pass(study, (old sketches)[j].hours, solar, [request.node], 1, found.size)
+      }
+    }
+
+    is_sure = is_sure and narrow(study, edit drawn, request.node, edit found, edit tool)
+  }
+
+  trust.add(found.trust)
+  sized =
+    finding.sizing(study, solar, [request.node], request.kw, if is_sure { found } else { none })
+  Answer { found: if sized.failures is none { none } else { found }, sized }
 }
 
 // Returns false if the bounds give up.
@@ -135,7 +231,18 @@ fn narrow(
   edit found: Finding,
   edit tool: Probe,
 ) -> Bool {
+  proved require found.is_sound(study, drawn.solar, [node])
+  claim drawn.hours == old drawn.hours and drawn.solar == old drawn.solar
+  claim found.follows(old found) and found.is_sound(study, drawn.solar, [node])
+  claim if result and found.trust.holds {
+    finding.all_pass(study, drawn.hours, drawn.solar, [node], 1, found.size)
+  }
+
   loop {
+    invariant drawn.hours == old drawn.hours
+      and drawn.solar == old drawn.solar
+      and identical(found, old found)
+
     found.narrow(study, drawn, [node], edit tool) catch doubt {
       if doubt is :hopeless { return false }
       drawn.refresh(study.circuit)
@@ -146,53 +253,138 @@ fn narrow(
   }
 }
 
-// Covers the solar before and after each answer, and with the one more kilowatt that's refused.
-fn range_of(study: Study, requests: [Roof], answers: [Answer]) -> Range {
-  var solar = study.no_solar(), refused = study.no_solar()
-  for i, answer in answers {
-    solar[requests[i].node] += answer.sized.fit.kw
+// The one more kilowatt that's refused at each node.
+fn Draft.refused(self, study: Study) -> List<Int> {
+  claim result.size == study.network.nodes.size and every kw in result { kw >= 0 }
+
+  var refused = study.no_solar()
+  for answer in @answers {
     if answer.sized.fit.weakest is some(node) { refused[node] = 1 }
   }
 
-  Range { least: study.no_solar(), most: solar, extra: refused }
+  refused
 }
 
-// A group either objects to an application, or has the hours that may add to each one's limit.
-type Review = objects(Size) | agrees(List<(Size, Failure)>)
+// An hour that may add to the limit of the application at a position.
+data Remark { position: Size, failure: Failure }
 
-// Returns the groups that object in the first wave that has any, with the earliest objection first.
+// `study` and `requests` are only for the claims.
+fn Draft.finished(self, _study: Study, _requests: [Roof], more: [Remark]) -> Answers {
+  proved require @is_sound(_study, _requests)
+  claim result.are_bounded(_requests)
+  claim if @is_right_so_far(_study, _requests)
+      and every hour in _study.sunny_hours { @is_allowed_by(_study, hour) } {
+    result.are_right(_study, _requests)
+  }
+
+  var sizes = @answers.map(answer => answer.sized)
+  for remark in more {
+    invariant sizes.size == @answers.size
+      and every i, sized in sizes { sized.fit == @answers[i].sized.fit }
+
+    if edit sizes[remark.position].failures is some(limiting) { limiting.push(remark.failure) }
+  }
+
+  Answers { approvals: @approvals, sizes }
+}
+
+type Reviews = objecting(List<Group>) | agreeing(List<Remark>)
+
+// Finds the groups that object in the first wave that has any, with the earliest objection first.
 fn review_all(
   study: Study,
   requests: [Roof],
-  edit answers: [Answer],
+  draft: Draft,
   hours: [HourId],
-) -> List<Group> {
-  for wave in hours.chunks(wave_hours) {
-    reviewed = groups(wave)
-    var objections = List<(Size, Group)>()
-    for i, result in parallel.map(reviewed, group => review(study, requests, answers, group)) {
-      match result {
-        :objects(position) => objections.push((position, reviewed[i]))
-        :agrees(more) => for (position, failure) in more {
-          if edit answers[position].sized.failures is some(limiting) { limiting.push(failure) }
-        }
-      }
+  edit trust: Trust,
+) -> Reviews {
+  proved require draft.is_sound(study, requests)
+  claim if trust.holds { old trust.holds }
+  claim if trust.holds and result is :agreeing(_) {
+    every hour in hours { draft.is_allowed_by(study, hour) }
+  }
+
+  var more = List<Remark>(), done: Size = 0
+  while done < hours.size {
+    invariant done <= hours.size
+    invariant if trust.holds {
+      old trust.holds and every i in 0..done { draft.is_allowed_by(study, hours[i]) }
     }
 
-    if not objections.is_empty() {
-      return objections.sorted_by(objection => objection.0).map(objection => objection.1)
+    wave = hours[done..].first_items(wave_hours)
+    match review_wave(study, requests, draft, groups(wave), edit trust) {
+      :agreeing(remarks) => more.append(remarks)
+      :objecting(objecting) => return :objecting(objecting)
+    }
+
+    prove if trust.holds {
+      every hour in wave { draft.is_allowed_by(study, hour) }
+    }
+
+    done += wave.size
+  }
+
+  :agreeing(more)
+}
+
+fn review_wave(
+  study: Study,
+  requests: [Roof],
+  draft: Draft,
+  wave: [Group],
+  edit trust: Trust,
+) -> Reviews {
+  proved require draft.is_sound(study, requests)
+  claim if trust.holds { old trust.holds }
+  claim if trust.holds and result is :agreeing(_) {
+    every group in wave {
+      every hour in group { draft.is_allowed_by(study, hour) }
     }
   }
 
-  []
+  var more = List<Remark>(), objections = List<(Size, Group)>()
+  for i, reviewed in parallel.map(wave, group => review(study, requests, draft, group)) {
+    invariant if trust.holds { old trust.holds }
+    invariant if trust.holds and objections.is_empty() {
+      every j in 0..i {
+        every hour in wave[j] { draft.is_allowed_by(study, hour) }
+      }
+    }
+
+    match reviewed {
+      :objects(position) => objections.push((position, wave[i]))
+      :agrees(remarks, trusted) => {
+        more.extend(remarks)
+        trust.add(trusted)
+      }
+    }
+  }
+
+  if objections.is_empty() { return :agreeing(more) }
+  :objecting(objections.sorted_by(objection => objection.0).map(objection => objection.1))
 }
 
-fn review(study: Study, requests: [Roof], answers: [Answer], hours: Group) -> Review {
-  if answers.all(answer => answer.found is none) { return :agrees([]) }
+// A group either objects to the application at a position, or agrees with them all.
+type Review = objects(Size) | agrees(List<Remark>, Trust)
+
+fn review(study: Study, requests: [Roof], draft: Draft, hours: Group) -> Review {
+  proved require draft.is_sound(study, requests)
+  claim if result is :agrees(_, trust) and trust.holds {
+    every hour in hours { draft.is_allowed_by(study, hour) }
+  }
+
+  if draft.answers.all(answer => answer.found is none) { return :agrees([], Trust()) }
 
   var drawn = Sketch(study, hours, study.no_solar()), tool = Probe(study.circuit)
-  var more = List<(Size, Failure)>()
-  for i, answer in answers {
+  var more = List<Remark>(), trust = Trust()
+  for i, answer in draft.answers {
+    invariant drawn.hours == hours and drawn.solar == built(study, draft.approvals[..i])
+    invariant if trust.holds {
+      every j in 0..i {
+        every hour in hours { draft.allows(study, j, hour) }
+      }
+    }
+
     node = requests[i].node
     if answer.found is some(earlier) {
       var found = copy earlier
@@ -200,11 +392,15 @@ fn review(study: Study, requests: [Roof], answers: [Answer], hours: Group) -> Re
         return :objects(i)
       }
 
-      for failure in found.failures[earlier.failures.size..] { more.push((i, failure)) }
+      trust.add(found.trust)
+      for failure in found.failures[earlier.failures.size..] {
+        more.push(Remark { position: i, failure })
+      }
     }
 
+    proof roofs.one_more(study, draft.approvals, i)
     if answer.sized.fit.kw > 0 { drawn.add(study.circuit, node, answer.sized.fit.kw) }
   }
 
-  :agrees(more)
+  :agrees(more, trust)
 }

@@ -6,7 +6,7 @@ import ./year { Year }
 
 fn answered(study: Study, requests: [Roof], suspected: [HourId]) -> List<Sizing> {
   var trust = Trust()
-  sizings(study, requests, suspected, edit trust)
+  sizings(study, requests, suspected, edit trust).sizes
 }
 
 fn sizes(study: Study, requests: [Roof], suspected: [HourId]) -> List<Int> {

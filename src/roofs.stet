@@ -36,3 +36,28 @@ pub proof fn one_more(study: Study, roofs: [Roof], i: Int) {
   require 0 <= i < roofs.size
   claim built(study, roofs[..i + 1]) == plus(built(study, roofs[..i]), roofs[i].node, roofs[i].kw)
 }
+
+// Each of `some_roofs` is at the same node as the one in `all`, and is no larger.
+pub spec fn is_part_of(some_roofs: [Roof], all: [Roof]) -> Bool {
+  some_roofs.size == all.size
+    and every i, roof in some_roofs { roof.node == all[i].node and roof.kw <= all[i].kw }
+}
+
+// No node has less than nothing, or more than it has in `most`.
+pub spec fn is_within(solar: [Int], most: [Int]) -> Bool {
+  solar.size == most.size and every node, kw in solar { 0 <= kw <= most[node] }
+}
+
+// While approvals are built one by one, the solar never goes above the total of the requests.
+pub proof fn stays_within(study: Study, approvals: [Roof], requests: [Roof], i: Int, kw: Int) {
+  require is_part_of(approvals, requests), 0 <= i < approvals.size, 0 <= kw <= approvals[i].kw
+  claim is_within(plus(built(study, approvals[..i]), approvals[i].node, kw), built(study, requests))
+
+  one_more(study, approvals, i)
+  prove every node in 0..study.network.nodes.size {
+    kw_at(approvals[..i + 1], node) <= kw_at(requests, node)
+  } by {
+    prove kw_at(approvals[..i + 1], node) <= kw_at(approvals, node)
+    prove kw_at(approvals, node) <= kw_at(requests, node)
+  }
+}
