@@ -2,8 +2,9 @@
 //
 // Why the bounds hold is numerical analysis, which is argued in their modules' comments and only
 // tested. Other modules get them from here, where a `Trust` notes whether each one was right.
+import ./glimpse { Failure, Glimpse }
 import ./grid { NodeId }
-import ./probe { Probe, Verdict }
+import ./probe { Lanes, Probe, Verdict }
 import ./rough { Estimate }
 import ./screen { Range }
 import ./search { plus, with_added }
@@ -155,4 +156,46 @@ fn solver_agrees(study: Study, drawn: Sketch, judged: Verdict, node: NodeId, kw:
       lane,
     )
   }
+}
+
+pub spec fn are_glimpses(study: Study, drawn: Sketch, seen: [Glimpse?], solar: [Int]) -> Bool {
+  seen.size == lanes and every lane, hour in drawn.hours {
+    glimpse.is_true(study, Failure { hour, glimpse: seen[lane] }, solar)
+  }
+}
+
+// Looks at what `kw` breaks at the probe's one target, in each of the lanes that fail with it. An
+// hour that's in several lanes is looked at in the first.
+pub fn glimpses(
+  study: Study,
+  drawn: Sketch,
+  kw: Int,
+  failing: Lanes,
+  tool: Probe,
+  edit trust: Trust,
+) -> List<Glimpse?> {
+  require tool.targets.size == 1
+  claim result.size == lanes
+  claim trust.holds
+    == (old trust.holds
+      and are_glimpses(study, drawn, result, plus(drawn.solar, tool.targets[0], kw)))
+  tested claim every lane, outcome in study.solve(
+    drawn.hours,
+    with_added(drawn.solar, tool.targets[0], kw),
+  ) {
+    if result[lane]?.cause is some(cause) {
+      identical(study.limits.cause(outcome)?.rounded(), some(cause))
+    }
+  }
+
+  traced = tool.trace(study.circuit, drawn, kw)
+  seen = List.filled_by(lanes, lane => {
+    is_wanted = probe.has(failing, lane) and drawn.hours.find(drawn.hours[lane]) == lane
+    if is_wanted { glimpse.of(study, drawn, traced, lane) } else { none }
+  })
+
+  trust.holds = proof_only(
+    trust.holds and are_glimpses(study, drawn, seen, plus(drawn.solar, tool.targets[0], kw))
+  )
+  seen
 }

@@ -42,12 +42,13 @@ pub fn Finding.new(ceiling: Kilowatts) -> Finding {
 
 pub spec fn Finding.is_blank(self) -> Bool { @size == @ceiling + 1 and @failures.is_empty() }
 
-// The size really fails, and so does each up to `lasts_to`.
+// The size really fails, and so does each up to `lasts_to`. Any glimpse is true.
 pub spec fn Finding.is_sound(self, study: Study, solar: [Int], nodes: [NodeId]) -> Bool {
-  @is_formed(nodes)
-    and (@is_blank()
-      or not @trust.holds
-      or all_fail(study, solar, nodes[@turn.1], @size, max(@size, @lasts_to) + 1))
+  if not @is_formed(nodes) { return false }
+  if @is_blank() or not @trust.holds { return true }
+  node = nodes[@turn.1]
+  all_fail(study, solar, node, @size, max(@size, @lasts_to) + 1)
+    and glimpse.are_true(study, @failures, plus(solar, node, @size))
 }
 
 // These hours pass at each of the nodes, with every size from `from` up to but not including `end`.
@@ -87,6 +88,11 @@ fn Finding.fit(self, study: Study, solar: [Int], nodes: [NodeId]) -> Fit? {
 // none if the size came from the search, so that any sunny hour may.
 pub data Sizing { fit: Fit, failures: List<Failure>? }
 
+pub spec fn Sizing.has_true_glimpses(self, study: Study, solar: [Int]) -> Bool {
+  (some(node), some(failures)) = (@fit.weakest, @failures) else return true
+  glimpse.are_true(study, failures, plus(solar, node, @fit.kw + 1))
+}
+
 // The fit is right, provided that no sunny hour fails on the way up to it.
 pub spec fn is_right_if_cleared(
   study: Study,
@@ -112,6 +118,8 @@ pub fn sizing(
   }
 
   claim result.fit.is_bounded(nodes, ceiling)
+  claim result.has_true_glimpses(study, solar)
+    or (finished is some(found) and not found.trust.holds)
   claim if result.failures is not none {
     finished is some(found)
       and found.size == result.fit.kw + 1
@@ -306,10 +314,8 @@ fn Job.solved(self, position: Size, kw: Int, verdict: probe.Verdict, edit solves
 
 // The probe has to be aimed at that node.
 fn Job.record(edit self, position: Size, size: Int, failing: Lanes, tool: Probe) {
-  proved require position < @nodes.size
-    and 1 <= size <= @found.top()
-    and failing != 0
-    and @is_sound()
+  proved require position < @nodes.size and tool.targets == [@nodes[position]]
+  proved require 1 <= size <= @found.top() and failing != 0 and @is_sound()
   proved require if @found.trust.holds { @are_failing(position, size, failing) }
   claim @follows(old self) and @is_sound() and @found.size == size
 
@@ -324,7 +330,11 @@ fn Job.record(edit self, position: Size, size: Int, failing: Lanes, tool: Probe)
     invariant if @found.failures.is_empty() {
       every k in 0..lane { not probe.has(failing, k) }
     } else {
-      @is_sound()
+      @has_true_size() and (@found.turn.1 == position or @found.turn.1 == earlier)
+    }
+
+    invariant every failure in @found.failures {
+      failure.glimpse is none or @is_glimpsed_at(earlier, failure)
     }
 
     if not probe.has(failing, lane) { continue }
@@ -336,14 +346,16 @@ fn Job.record(edit self, position: Size, size: Int, failing: Lanes, tool: Probe)
   }
 
   if @found.turn.1 != position { return }
-  traced = tool.trace(@study.circuit, @drawn, size)
-  for edit failure in @found.failures {
+  seen = bounds.glimpses(@study, @drawn, size, failing, tool, edit @found.trust)
+  @found.failures = @found.failures.map(failure => {
     if @drawn.hours.find(failure.hour) is some(lane) and probe.has(failing, lane) {
-      failure.glimpse = glimpse.of(@study, @drawn, traced, lane)
+      Failure { ..failure, glimpse: seen[lane] }
     } else if earlier != position {
-      failure.glimpse = none
+      Failure { ..failure, glimpse: none }
+    } else {
+      failure
     }
-  }
+  })
 }
 
 // Returns how far a lane that fails at the finding's size can be shown to go on failing.

@@ -17,11 +17,33 @@ pub data Glimpse { least: F64, most: F64, cause: Cause? }
 // An hour that may fail, and how, if that's known.
 pub data Failure { hour: HourId, glimpse: Glimpse? }
 
+// Any cause that's given is what the solver finds in that hour.
+pub spec fn is_true(study: Study, failure: Failure, solar: [Int]) -> Bool {
+  cause = failure.glimpse?.cause else return true
+  study.has_rounded_breach(Breach { hour: failure.hour, cause }, solar)
+}
+
+pub spec fn are_true(study: Study, failures: [Failure], solar: [Int]) -> Bool {
+  every failure in failures { is_true(study, failure, solar) }
+}
+
 // Returns what `Study.worst_breach` would, with its cause rounded, if that's clear.
 // One of the hours has to fail.
 pub fn worst_breach(failures: [Failure]) -> Breach? {
+  claim if result is some(worst) {
+    any failure in failures {
+      failure.hour == worst.hour and identical(failure.glimpse?.cause, some(worst.cause))
+    }
+  }
+
   var glimpses = List<Glimpse>()
-  for failure in failures { glimpses.push(try failure.glimpse) }
+  for i, failure in failures {
+    invariant glimpses.size == i
+      and every j, seen in glimpses { identical(failures[j].glimpse, some(seen)) }
+
+    glimpses.push(try failure.glimpse)
+  }
+
   position = try furthest(glimpses)
   Breach { hour: failures[position].hour, cause: try glimpses[position].cause }
 }

@@ -100,6 +100,13 @@ pub spec fn Study.has_breach(self, breach: Breach, solar: [Int]) -> Bool {
     and identical(@limits.cause(@outcome(breach.hour, solar)), some(breach.cause))
 }
 
+// The same, of a cause that has only the digits that the report shows.
+pub spec fn Study.has_rounded_breach(self, breach: Breach, solar: [Int]) -> Bool {
+  @fails_in(breach.hour, solar)
+    and @limits.cause(@outcome(breach.hour, solar)) is some(cause)
+    and identical(cause.rounded(), breach.cause)
+}
+
 pub spec fn Study.are_solved(self, hours: [Solved], solar: [Int]) -> Bool {
   every solved in hours {
     solved.hour < @year.hours.size and identical(solved.outcome, @outcome(solved.hour, solar))

@@ -10,13 +10,22 @@ spec fn all_fail(study: Study, solar: [Int], node: NodeId, from: Int, end: Int) 
   every kw in from..end { not study.passes_all_year(plus(solar, node, kw)) }
 }
 
-// Once this sketch has the turn, `lasts_to` is out of date until the job ends.
 spec fn Job.is_sound(self) -> Bool {
-  if @lane is none { return @found.is_sound(@study, @drawn.solar, @nodes) }
-  @found.is_formed(@nodes)
-    and not @found.is_blank()
-    and (not @found.trust.holds
-      or not @study.passes_all_year(plus(@drawn.solar, @nodes[@found.turn.1], @found.size)))
+  @has_true_size() and every failure in @found.failures { @is_glimpsed_at(@found.turn.1, failure) }
+}
+
+// Once this sketch has the turn, `lasts_to` is out of date until the job ends.
+spec fn Job.has_true_size(self) -> Bool {
+  if not @found.is_formed(@nodes) { return false }
+  if @found.is_blank() { return @lane is none }
+  last = if @lane is none { max(@found.size, @found.lasts_to) } else { @found.size }
+  not @found.trust.holds
+    or all_fail(@study, @drawn.solar, @nodes[@found.turn.1], @found.size, last + 1)
+}
+
+spec fn Job.is_glimpsed_at(self, position: Size, failure: Failure) -> Bool {
+  node = @nodes.get(position) else return false
+  not @found.trust.holds or glimpse.is_true(@study, failure, plus(@drawn.solar, node, @found.size))
 }
 
 spec fn Job.follows(self, earlier: Job) -> Bool {
