@@ -35,7 +35,9 @@ pub spec fn Answers.are_bounded(self, requests: [Roof]) -> Bool {
 // Each size is right with the earlier approvals built.
 pub spec fn Answers.are_right(self, study: Study, requests: [Roof]) -> Bool {
   @are_bounded(requests) and every i, sized in @sizes {
-    sized.fit.is_right(study, built(study, @approvals[..i]), [requests[i].node], requests[i].kw)
+    solar = built(study, @approvals[..i])
+    sized.fit.is_right(study, solar, [requests[i].node], requests[i].kw)
+      and sized.has_true_glimpses(study, solar)
   }
 }
 
@@ -273,6 +275,7 @@ fn Draft.finished(self, _study: Study, _requests: [Roof], more: [Remark]) -> Ans
   proved require @is_sound(_study, _requests)
   claim result.are_bounded(_requests)
   claim if @is_right_so_far(_study, _requests)
+      and @are_true(_study, more)
       and every hour in _study.sunny_hours { @is_allowed_by(_study, hour) } {
     result.are_right(_study, _requests)
   }
@@ -281,6 +284,12 @@ fn Draft.finished(self, _study: Study, _requests: [Roof], more: [Remark]) -> Ans
   for remark in more {
     invariant sizes.size == @answers.size
       and every i, sized in sizes { sized.fit == @answers[i].sized.fit }
+
+    invariant if @is_right_so_far(_study, _requests) and @are_true(_study, more) {
+      every i, sized in sizes {
+        sized.has_true_glimpses(_study, built(_study, @approvals[..i]))
+      }
+    }
 
     if edit sizes[remark.position].failures is some(limiting) { limiting.push(remark.failure) }
   }
@@ -300,13 +309,14 @@ fn review_all(
 ) -> Reviews {
   proved require draft.is_sound(study, requests)
   claim if trust.holds { old trust.holds }
-  claim if trust.holds and result is :agreeing(_) {
-    every hour in hours { draft.is_allowed_by(study, hour) }
+  claim if trust.holds and result is :agreeing(remarks) {
+    draft.are_true(study, remarks) and every hour in hours { draft.is_allowed_by(study, hour) }
   }
 
   var more = List<Remark>(), done: Size = 0
   while done < hours.size {
     invariant done <= hours.size
+    invariant if trust.holds { draft.are_true(study, more) }
     invariant if trust.holds {
       old trust.holds and every i in 0..done { draft.is_allowed_by(study, hours[i]) }
     }
@@ -336,15 +346,15 @@ fn review_wave(
 ) -> Reviews {
   proved require draft.is_sound(study, requests)
   claim if trust.holds { old trust.holds }
-  claim if trust.holds and result is :agreeing(_) {
-    every group in wave {
+  claim if trust.holds and result is :agreeing(remarks) {
+    draft.are_true(study, remarks) and every group in wave {
       every hour in group { draft.is_allowed_by(study, hour) }
     }
   }
 
   var more = List<Remark>(), objections = List<(Size, Group)>()
   for i, reviewed in parallel.map(wave, group => review(study, requests, draft, group)) {
-    invariant if trust.holds { old trust.holds }
+    invariant if trust.holds { old trust.holds and draft.are_true(study, more) }
     invariant if trust.holds and objections.is_empty() {
       every j in 0..i {
         every hour in wave[j] { draft.is_allowed_by(study, hour) }
@@ -369,8 +379,8 @@ type Review = objects(Size) | agrees(List<Remark>, Trust)
 
 fn review(study: Study, requests: [Roof], draft: Draft, hours: Group) -> Review {
   proved require draft.is_sound(study, requests)
-  claim if result is :agrees(_, trust) and trust.holds {
-    every hour in hours { draft.is_allowed_by(study, hour) }
+  claim if result is :agrees(remarks, trust) and trust.holds {
+    draft.are_true(study, remarks) and every hour in hours { draft.is_allowed_by(study, hour) }
   }
 
   if draft.answers.all(answer => answer.found is none) { return :agrees([], Trust()) }
@@ -379,6 +389,7 @@ fn review(study: Study, requests: [Roof], draft: Draft, hours: Group) -> Review 
   var more = List<Remark>(), trust = Trust()
   for i, answer in draft.answers {
     invariant drawn.hours == hours and drawn.solar == built(study, draft.approvals[..i])
+    invariant if trust.holds { draft.are_true(study, more) }
     invariant if trust.holds {
       every j in 0..i {
         every hour in hours { draft.allows(study, j, hour) }
@@ -393,9 +404,10 @@ fn review(study: Study, requests: [Roof], draft: Draft, hours: Group) -> Review 
       }
 
       trust.add(found.trust)
-      for failure in found.failures[earlier.failures.size..] {
-        more.push(Remark { position: i, failure })
-      }
+      more.append(found.failures[earlier.failures.size..].map(failure => Remark {
+        position: i,
+        failure,
+      }))
     }
 
     proof roofs.one_more(study, draft.approvals, i)

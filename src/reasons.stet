@@ -5,82 +5,131 @@
 // neighbors.
 import parallel
 import ./finding { Sizing }
-import ./flow { Outcome }
 import ./glimpse
-import ./roofs { Roof }
-import ./search
+import ./grid { NodeId }
+import ./roofs { Roof, built }
+import ./search { plus }
 import ./study { Breach, Solved, Study }
-import ./year { HourId, Row, group, lanes }
+import ./year { HourId, group, lanes }
 
 // A size that was found with the first `earlier` approvals built.
 pub data Question { earlier: Size, sized: Sizing }
 
-data Trial { earlier: Size, more: Roof, hour: HourId }
+// The solar with the earlier approvals, and one more kilowatt than the size at its weakest node.
+pub spec fn Question.overfilled(self, study: Study, approvals: [Roof], weakest: NodeId) -> [Int] {
+  plus(@solar(study, approvals), weakest, @sized.fit.kw + 1)
+}
+
+pub spec fn Question.solar(self, study: Study, approvals: [Roof]) -> [Int] {
+  built(study, approvals[..min(@earlier, approvals.size)])
+}
+
+// There's a limit just if the size was cut, and one more kilowatt really breaks it.
+pub spec fn Question.has_limit(self, study: Study, approvals: [Roof], limit: Breach?) -> Bool {
+  weakest = @sized.fit.weakest else return limit is none
+  limit is some(breach)
+    and (not @sized.has_true_glimpses(study, @solar(study, approvals))
+      or study.has_rounded_breach(breach, @overfilled(study, approvals, weakest)))
+}
 
 // Returns what one more kilowatt would break for each question, or none if its size is its ceiling.
 // The causes are rounded.
 pub fn breaches(study: Study, approvals: [Roof], questions: [Question]) -> List<Breach?> {
+  claim result.size == questions.size
+  claim every i, question in questions { question.has_limit(study, approvals, result[i]) }
+
   glimpsed = questions.map(question => glimpse.worst_breach(try question.sized.failures))
   var trials = List<Trial>()
-  for i, question in questions {
-    if glimpsed[i] is none
-        and one_more(question) is some(more)
+  for position, question in questions {
+    if glimpsed[position] is none
+        and question.sized.fit.weakest is not none
         and question.sized.failures is some(failures) {
       for hour in failures.map(failure => failure.hour).sorted() {
-        trials.push(Trial { earlier: question.earlier, more, hour })
+        trials.push(Trial { position, hour })
       }
     }
   }
 
-  outcomes =
-    parallel.map(trials.chunks(lanes).list(), some_trials => solve(study, approvals, some_trials))
-  var found = List<Breach?>(), next: Size = 0
-  for position, question in questions {
-    (some(more), none) = (one_more(question), glimpsed[position]) else {
-      found.push(glimpsed[position])
-      continue
-    }
-
-    var solved = List<Solved>()
-    if question.sized.failures is some(failures) {
-      for i in next..next + failures.size {
-        solved.push(Solved { hour: trials[i].hour, outcome: outcomes[i / lanes][i % lanes] })
-      }
-
-      next += failures.size
-    } else {
-      solar = roofs.total(study, approvals[..question.earlier])
-      solved = study.survey_sunny(search.with_added(solar, more.node, more.kw))
-    }
-
-    worst = study.worst_breach(solved) else panic("this size was found to fail")
-    found.push(Breach { ..worst, cause: worst.cause.rounded() })
-  }
-
-  found
+  solved = solve_all(study, approvals, questions, trials)
+  List.filled_by(
+    questions.size,
+    i => breach(study, approvals, questions[i], glimpsed[i], solved[i]),
+  )
 }
 
-fn one_more(question: Question) -> Roof? {
-  Roof { node: try question.sized.fit.weakest, kw: question.sized.fit.kw + 1 }
+// `solved` has the question's hours that may fail, unless it was glimpsed or any sunny hour may.
+fn breach(
+  study: Study,
+  approvals: [Roof],
+  question: Question,
+  glimpsed: Breach?,
+  solved: [Solved],
+) -> Breach? {
+  proved require question.is_solved(study, approvals, solved)
+  proved require if glimpsed is some(seen) {
+    question.sized.failures is some(failures) and any failure in failures {
+      failure.hour == seen.hour and identical(failure.glimpse?.cause, some(seen.cause))
+    }
+  }
+
+  claim question.has_limit(study, approvals, result)
+
+  if question.sized.fit.weakest is none { return none }
+  if glimpsed is not none { return glimpsed }
+  found = if question.sized.failures is none {
+    study.worst_breach(study.survey_sunny(question.with_one_more(study, approvals)))
+  } else {
+    study.worst_breach(solved)
+  }
+
+  worst = found else panic("this size was found to fail")
+  Breach { ..worst, cause: worst.cause.rounded() }
 }
 
-// Whole kilowatts add up exactly in an F64, as far as 9e15.
-fn solve(study: Study, approvals: [Roof], trials: [Trial]) -> [Outcome; lanes] {
-  var solar = List<Row>.filled(study.network.nodes.size, [0.0; lanes])
-  in_lanes = List.filled_by(lanes, lane => trials[min(lane, trials.size - 1)])
-  shared = in_lanes.map(trial => trial.earlier).min() else panic("there are lanes")
-  for approval in approvals[..shared] {
-    for edit kw in solar[approval.node] { kw += F64(approval.kw) }
+fn Question.with_one_more(self, study: Study, approvals: [Roof]) -> List<Int> {
+  claim @sized.fit.weakest is some(node) and result == @overfilled(study, approvals, node)
+
+  weakest = @sized.fit.weakest else panic("only a size that was cut is tried")
+  search.with_added(roofs.total(study, approvals[..@earlier]), weakest, @sized.fit.kw + 1)
+}
+
+spec fn Question.is_solved(self, study: Study, approvals: [Roof], hours: [Solved]) -> Bool {
+  weakest = @sized.fit.weakest else return true
+  study.are_solved(hours, @overfilled(study, approvals, weakest))
+}
+
+// An hour to solve with one more kilowatt, for the question at a position.
+data Trial { position: Size, hour: HourId }
+
+// Returns the hours that were solved for each question.
+fn solve_all(
+  study: Study,
+  approvals: [Roof],
+  questions: [Question],
+  trials: [Trial],
+) -> List<List<Solved>> {
+  claim result.size == questions.size
+  claim every i, question in questions { question.is_solved(study, approvals, result[i]) }
+
+  outcomes = parallel.filled_by(trials.size.ceil_div(lanes), first => {
+    in_lanes = List.filled_by(lanes, lane => trials[min(first * lanes + lane, trials.size - 1)])
+    hours = group(in_lanes.map(trial => trial.hour))
+    study.solve_each(
+      hours,
+      in_lanes.map(trial => questions[trial.position].with_one_more(study, approvals)),
+    )
+  })
+
+  var solved = List<List<Solved>>.filled(questions.size, [])
+  for i, trial in trials {
+    invariant solved.size == questions.size
+    invariant every at, question in questions { question.is_solved(study, approvals, solved[at]) }
+
+    solved[trial.position].push(Solved {
+      hour: trial.hour,
+      outcome: outcomes[i / lanes][i % lanes],
+    })
   }
 
-  for lane, trial in in_lanes {
-    for approval in approvals[shared..trial.earlier] {
-      solar[approval.node][lane] += F64(approval.kw)
-    }
-
-    solar[trial.more.node][lane] += F64(trial.more.kw)
-  }
-
-  block = study.year.block(group(in_lanes.map(trial => trial.hour)))
-  flow.solve_each(study.network, study.year.loads, block, solar)
+  solved
 }

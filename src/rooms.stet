@@ -47,8 +47,10 @@ pub fn sizings(study: Study, solar: [Int], likely: [HourId], edit trust: Trust) 
   proved require solar.size == study.network.nodes.size
   claim result.size == study.network.streets.size
   claim if trust.holds {
-    old trust.holds
-      and every i, sized in result { is_room(study, solar, study.network.streets[i], sized.fit) }
+    old trust.holds and every i, sized in result {
+      is_room(study, solar, study.network.streets[i], sized.fit)
+        and sized.has_true_glimpses(study, solar)
+    }
   }
 
   streets = study.network.streets.map(outermost_first)

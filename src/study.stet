@@ -180,6 +180,32 @@ pub fn Study.solve(self, hours: Group, solar: [Int]) -> [Outcome; lanes] {
   flow.solve(@network, @year.loads, block, solar)
 }
 
+// The same, with a solar of its own in each lane.
+pub fn Study.solve_each(self, hours: Group, solar: [List<Int>]) -> [Outcome; lanes] {
+  require solar.size == lanes and every own in solar { own.size == @network.nodes.size }
+  claim every lane, hour in hours {
+    hour < @year.hours.size and identical(result[lane], @outcome(hour, solar[lane]))
+  }
+
+  block = @year.block(hours)
+  rows = List.filled_by(@network.nodes.size, node => row_at(solar, node))
+  prove every lane in 0..lanes {
+    given = flow.inputs(@year.loads, block, flow.column(rows, lane), lane)
+    identical(scalar.outcome(@network, @year.loads, given), @outcome(hours[lane], solar[lane]))
+  } by {
+    prove identical(flow.column(rows, lane), solar[lane].map(kw => scalar.float(kw)))
+    lane_is_hour(self, block, lane, hours[lane], solar[lane])
+  }
+
+  flow.solve_each(@network, @year.loads, block, rows)
+}
+
+inline fn row_at(solar: [List<Int>], node: Size) -> year.Row {
+  var row = [0.0; lanes]
+  for lane in 0..lanes { row[lane] = F64(solar[lane][node]) }
+  row
+}
+
 // Solves every hour, and returns them in order.
 pub fn Study.survey(self, solar: [Int]) -> List<Solved> {
   @solve_all(@sunny + groups(@dark_hours), solar)

@@ -13,6 +13,7 @@ spec fn Answer.is_sound(self, study: Study, solar: [Int], request: Roof) -> Bool
 }
 
 spec fn Answer.is_right_so_far(self, study: Study, solar: [Int], request: Roof) -> Bool {
+  if not @sized.has_true_glimpses(study, solar) { return false }
   if @found is none {
     return @sized.fit.is_right(study, solar, [request.node], request.kw)
   }
@@ -49,6 +50,19 @@ spec fn Draft.allows(self, study: Study, i: Int, hour: HourId) -> Bool {
 
 spec fn Draft.is_allowed_by(self, study: Study, hour: HourId) -> Bool {
   every i in 0..@answers.size { @allows(study, i, hour) }
+}
+
+spec fn Draft.is_true(self, study: Study, remark: Remark) -> Bool {
+  roof = @approvals.get(remark.position) else return false
+  glimpse.is_true(
+    study,
+    remark.failure,
+    plus(built(study, @approvals[..remark.position]), roof.node, roof.kw + 1),
+  )
+}
+
+spec fn Draft.are_true(self, study: Study, remarks: [Remark]) -> Bool {
+  every remark in remarks { @is_true(study, remark) }
 }
 
 spec fn are_drawn(sketches: [Sketch], watched: [Group], solar: [Int]) -> Bool {
