@@ -1,15 +1,18 @@
 // Answers the applications, first come first served, and then finds the room on each street.
+part proofs/plan
+
 import csv
 import parallel
 import ./bounds { Trust, are_estimates }
+import ./finding { Sizing }
 import ./grid { Grid, NodeId, Street }
 import ./queue
-import ./reasons { Question }
+import ./reasons { Question, has_limit }
 import ./roofs { Roof, built }
 import ./rooms
 import ./rough { Estimate }
-import ./search { Kilowatts, passes_in_sun, with_added }
-import ./study { Breach, Solved, Study, dark_ignores_solar }
+import ./search { Kilowatts, plus }
+import ./study { Breach, Solved, Study, dark_ignores_solar, sun_decides }
 import ./survey
 import ./tables { Name, Positive }
 
@@ -57,8 +60,12 @@ pub fn assess(study: Study, applications: [Application]) -> Assessment {
   claim answers(result.decisions, applications)
   claim adds_up(result.decisions, result.solar)
   claim if result.check_trust.holds { is_safe(study, result.decisions, result.solar) }
-  tested claim result.existing is not none or every i in 0..result.decisions.size {
-    is_fair(study, result.decisions[..i], result.decisions[i])
+
+  // Nobody is cut without cause.
+  claim if result.trust.holds and result.existing is none {
+    every i, decision in result.decisions {
+      is_fair(study, solar_of(study, result.decisions[..i]), decision)
+    }
   }
 
   // A network that already fails gets nothing, and no other is refused outright.
@@ -72,8 +79,8 @@ pub fn assess(study: Study, applications: [Application]) -> Assessment {
   }
 
   claim result.rooms.size == study.network.streets.size
-  tested claim result.existing is not none or every i in 0..result.rooms.size {
-    is_room(study, result.solar, study.network.streets[i], result.rooms[i])
+  claim if result.trust.holds and result.existing is none {
+    every i, room in result.rooms { is_room(study, result.solar, study.network.streets[i], room) }
   }
 
   // New solar makes no difference in the dark, so those hours are solved only once. The queue needs
@@ -99,38 +106,71 @@ pub fn assess(study: Study, applications: [Application]) -> Assessment {
     queue.sizings(study, requests, suspected, edit trust)
   }
 
-  (approvals, sizes) = (answered.approvals, answered.sizes)
-  solar = roofs.total(study, approvals)
+  solar = roofs.total(study, answered.approvals)
 
   // This check of every hour doesn't rely on the bounds that found the sizes.
   var check_trust = copy dark_trust
   (sunny, hours) = survey_year(study, dark, solar, edit check_trust)
   if study.worst_breach(hours) is not none { panic("the approvals break a limit") }
+  trust.add(check_trust)
 
   left = rooms.sizings(study, solar, survey.likely_hours(sunny), edit trust)
-  limiting = reasons.breaches(
-    study,
-    approvals,
-    List.filled_by(sizes.size, i => Question { earlier: i, sized: sizes[i] })
-      + left.map(sized => Question { earlier: sizes.size, sized }),
-  )
-
-  decisions = List.filled_by(sizes.size, i => Decision {
+  (cuts, bounding) = limits_of(study, answered, left)
+  decisions = List.filled_by(applications.size, i => Decision {
     application: applications[i],
-    kw: sizes[i].fit.kw,
-    limit: limiting[i],
+    kw: answered.sizes[i].fit.kw,
+    limit: cuts[i],
   })
 
   streets = List.filled_by(left.size, i => Room {
     street: study.network.streets[i].name,
     kw: left[i].fit.kw,
     weakest: left[i].fit.weakest,
-    limit: limiting[sizes.size + i],
+    limit: bounding[i],
   })
 
-  trust.add(check_trust)
-  proof totals_agree(study, decisions, approvals)
+  proof totals_agree(study, decisions, answered.approvals)
+  prove every i, decision in decisions {
+    not trust.holds or is_fair(study, solar_of(study, decisions[..i]), decision)
+  } by {
+    totals_agree(study, decisions[..i], answered.approvals[..i])
+    fit_is_fair(study, built(study, answered.approvals[..i]), answered.sizes[i], decision)
+  }
+
+  prove every i, room in streets {
+    not trust.holds or is_room(study, solar, study.network.streets[i], room)
+  } by {
+    fit_is_room(study, solar, study.network.streets[i], left[i], room)
+  }
+
   Assessment { existing: none, decisions, rooms: streets, solar, hours, trust, check_trust }
+}
+
+// Returns the limit of each application, and that of each street.
+fn limits_of(
+  study: Study,
+  answered: queue.Answers,
+  left: [Sizing],
+) -> (List<Breach?>, List<Breach?>) {
+  proved require answered.sizes.size == answered.approvals.size
+  claim result.0.size == answered.sizes.size and result.1.size == left.size
+  claim every i, sized in answered.sizes {
+    has_limit(study, built(study, answered.approvals[..i]), sized, result.0[i])
+  }
+
+  claim every i, sized in left {
+    has_limit(study, built(study, answered.approvals), sized, result.1[i])
+  }
+
+  count = answered.sizes.size
+  questions = List.filled_by(count, i => Question { earlier: i, sized: answered.sizes[i] })
+    + left.map(sized => Question { earlier: count, sized })
+  found = reasons.breaches(study, answered.approvals, questions)
+  prove every i, sized in left {
+    identical(questions[count + i], Question { earlier: count, sized })
+  }
+
+  (found[..count], found[count..])
 }
 
 fn dark_estimates(study: Study) -> (List<Estimate>, Trust) {
@@ -226,15 +266,19 @@ spec fn is_safe(study: Study, decisions: [Decision], solar: [Int]) -> Bool {
   (every decision in decisions { decision.kw == 0 }) or study.passes_all_year(solar)
 }
 
-// An application is cut only if one more kilowatt would fail, and then it's given a reason.
-spec fn is_fair(study: Study, earlier: [Decision], decision: Decision) -> Bool {
+// What's approved passes all year on top of the `earlier` solar. An application is cut only if one
+// more kilowatt would break a limit, in the hour and at the equipment that it's given as a reason.
+spec fn is_fair(study: Study, earlier: [Int], decision: Decision) -> Bool {
+  opaque
+
   asked = decision.application
-  (decision.limit is none) == (decision.kw == asked.kw)
-    and (decision.kw == asked.kw
-      or not passes_in_sun(
-        study,
-        with_added(solar_of(study, earlier), asked.node, decision.kw + 1),
-      ))
+  (decision.kw == 0 or study.passes_all_year(plus(earlier, asked.node, decision.kw)))
+    and if decision.limit is some(breach) {
+      decision.kw < asked.kw
+        and study.has_rounded_breach(breach, plus(earlier, asked.node, decision.kw + 1))
+    } else {
+      decision.kw == asked.kw
+    }
 }
 
 spec fn solar_of(study: Study, decisions: [Decision]) -> [Int] {
@@ -243,21 +287,16 @@ spec fn solar_of(study: Study, decisions: [Decision]) -> [Int] {
   })
 }
 
-proof fn totals_agree(study: Study, decisions: [Decision], approvals: [Roof]) {
-  require decisions.size == approvals.size
-  require every i, roof in approvals {
-    roof.node == decisions[i].application.node and roof.kw == decisions[i].kw
-  }
-
-  claim solar_of(study, decisions) == built(study, approvals)
-}
-
-// The room can be had at each node of its street, and one more kilowatt fails at the weakest.
+// The room passes all year at each node of its street. One more kilowatt at the weakest breaks the
+// limit that's given, unless the search reached its ceiling.
 spec fn is_room(study: Study, solar: [Int], street: Street, room: Room) -> Bool {
-  (room.kw == 0
-      or every node in street.nodes { passes_in_sun(study, with_added(solar, node, room.kw)) })
-    and (room.kw == search.max_kilowatts
-      or (room.weakest is some(node)
-        and street.nodes.has(node)
-        and not passes_in_sun(study, with_added(solar, node, room.kw + 1))))
+  opaque
+
+  room.street == street.name
+    and (every node in street.nodes { study.passes_all_year(plus(solar, node, room.kw)) })
+    and if (room.weakest, room.limit) is (some(node), some(breach)) {
+      street.nodes.has(node) and study.has_rounded_breach(breach, plus(solar, node, room.kw + 1))
+    } else {
+      room.kw == search.max_kilowatts and room.weakest is none and room.limit is none
+    }
 }

@@ -4,6 +4,7 @@ import ./model { Sample }
 import ./plain
 import ./report
 import ./samples
+import ./search { with_added }
 
 data Request { site: u8, kw: u8 }
 type Requests = List<Request> where it.size <= 6

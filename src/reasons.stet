@@ -15,28 +15,30 @@ import ./year { HourId, group, lanes }
 // A size that was found with the first `earlier` approvals built.
 pub data Question { earlier: Size, sized: Sizing }
 
-// The solar with the earlier approvals, and one more kilowatt than the size at its weakest node.
-pub spec fn Question.overfilled(self, study: Study, approvals: [Roof], weakest: NodeId) -> [Int] {
-  plus(@solar(study, approvals), weakest, @sized.fit.kw + 1)
-}
-
 pub spec fn Question.solar(self, study: Study, approvals: [Roof]) -> [Int] {
   built(study, approvals[..min(@earlier, approvals.size)])
 }
 
+// The solar with the earlier approvals, and one more kilowatt than the size at its weakest node.
+spec fn Question.overfilled(self, study: Study, approvals: [Roof], weakest: NodeId) -> [Int] {
+  plus(@solar(study, approvals), weakest, @sized.fit.kw + 1)
+}
+
 // There's a limit just if the size was cut, and one more kilowatt really breaks it.
-pub spec fn Question.has_limit(self, study: Study, approvals: [Roof], limit: Breach?) -> Bool {
-  weakest = @sized.fit.weakest else return limit is none
+pub spec fn has_limit(study: Study, solar: [Int], sized: Sizing, limit: Breach?) -> Bool {
+  weakest = sized.fit.weakest else return limit is none
   limit is some(breach)
-    and (not @sized.has_true_glimpses(study, @solar(study, approvals))
-      or study.has_rounded_breach(breach, @overfilled(study, approvals, weakest)))
+    and (not sized.has_true_glimpses(study, solar)
+      or study.has_rounded_breach(breach, plus(solar, weakest, sized.fit.kw + 1)))
 }
 
 // Returns what one more kilowatt would break for each question, or none if its size is its ceiling.
 // The causes are rounded.
 pub fn breaches(study: Study, approvals: [Roof], questions: [Question]) -> List<Breach?> {
   claim result.size == questions.size
-  claim every i, question in questions { question.has_limit(study, approvals, result[i]) }
+  claim every i, question in questions {
+    has_limit(study, question.solar(study, approvals), question.sized, result[i])
+  }
 
   glimpsed = questions.map(question => glimpse.worst_breach(try question.sized.failures))
   var trials = List<Trial>()
@@ -72,7 +74,7 @@ fn breach(
     }
   }
 
-  claim question.has_limit(study, approvals, result)
+  claim has_limit(study, question.solar(study, approvals), question.sized, result)
 
   if question.sized.fit.weakest is none { return none }
   if glimpsed is not none { return glimpsed }

@@ -141,6 +141,16 @@ pub proof fn dark_ignores_solar(study: Study, solar: [Int], other: [Int]) {
   }
 }
 
+// So if the year passes without new solar, only the sunny hours can fail with it.
+pub proof fn sun_decides(study: Study, solar: [Int]) {
+  require solar.size == study.network.nodes.size
+  claim if study.passes_all_year(study.unbuilt()) and study.passes_in(study.sunny_hours, solar) {
+    study.passes_all_year(solar)
+  }
+
+  dark_ignores_solar(study, solar, study.unbuilt())
+}
+
 // A lane that holds an hour is solved as that hour.
 pub proof fn lane_is_hour(study: Study, block: Block, k: Lane, hour: HourId, solar: [Int]) {
   require hour < study.year.hours.size, block.holds(k, study.year.hours[hour])
