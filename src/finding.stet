@@ -13,7 +13,7 @@ import ./grid { NodeId }
 import ./probe { Lanes, Probe, all_lanes }
 import ./search { Fit, Kilowatts, plus }
 import ./sketch { Sketch }
-import ./study { Study }
+import ./study { Study, sun_decides }
 import ./year { HourId, Lane, lanes }
 
 // Why a sketch gave no answer. One that's worn may give one once it's refreshed.
@@ -75,12 +75,24 @@ pub spec fn Finding.follows(self, earlier: Finding) -> Bool {
 // Returns none if the search might end somewhere else. It's only right once every sunny hour has
 // been either narrowed on or cleared.
 fn Finding.fit(self, study: Study, solar: [Int], nodes: [NodeId]) -> Fit? {
+  proved require @is_sound(study, solar, nodes)
+  claim if result is some(fit) {
+    fit.kw == @size - 1
+      and fit.weakest == (if @is_blank() { none } else { some(nodes[@turn.1]) })
+      and (not @trust.holds or is_right_if_cleared(study, solar, nodes, @ceiling, fit))
+  }
+
   // The bounds are lost at very large sizes, unless a rating rules those out.
   if @lasts_to < @ceiling
       and search.after_first_turn(study, solar, nodes[0], @ceiling) > @lasts_to {
     return none
   }
 
+  prove if search.largest_fit(study, solar, nodes, @ceiling) returns plain {
+    plain.kw <= @lasts_to or @lasts_to >= @ceiling
+  }
+
+  proof any_route_ends_here(self, study, solar, nodes)
   Fit { kw: @size - 1, weakest: if @size <= @ceiling { nodes[@turn.1] } else { none } }
 }
 
@@ -132,7 +144,12 @@ pub fn sizing(
     return Sizing { fit, failures: found.failures }
   }
 
-  Sizing { fit: search.largest_fit(study, solar, nodes, ceiling), failures: none }
+  fit = search.largest_fit(study, solar, nodes, ceiling)
+  spec given = search.Arguments { solar, nodes }
+  prove given.lead_to(study, ceiling, fit.kw)
+  prove search.search_gives(study, solar, nodes, ceiling, fit.kw)
+  prove search.is_answer(study, solar, nodes, ceiling, fit.kw)
+  Sizing { fit, failures: none }
 }
 
 fn Finding.has(self, hour: HourId) -> Bool { @failures.any(failure => failure.hour == hour) }

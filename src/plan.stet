@@ -68,6 +68,9 @@ pub fn assess(study: Study, applications: [Application]) -> Assessment {
     }
   }
 
+  // Each size is the plain search's, which knows nothing of the later applications.
+  claim if result.trust.holds and result.existing is none { are_searched(study, result.decisions) }
+
   // A network that already fails gets nothing, and no other is refused outright.
   claim if result.trust.holds and result.existing is none { study.passes_all_year(study.unbuilt()) }
   claim if result.existing is some(breach) {
@@ -143,7 +146,38 @@ pub fn assess(study: Study, applications: [Application]) -> Assessment {
     fit_is_room(study, solar, study.network.streets[i], left[i], room)
   }
 
+  prove every i, decision in decisions {
+    not trust.holds or is_searched(study, solar_of(study, decisions[..i]), decision)
+  } by {
+    totals_agree(study, decisions[..i], answered.approvals[..i])
+    unfold answered.sizes[i].fit.is_right(
+      study,
+      built(study, answered.approvals[..i]),
+      [decision.application.node],
+      decision.application.kw,
+    )
+  }
+
   Assessment { existing: none, decisions, rooms: streets, solar, hours, trust, check_trust }
+}
+
+// A later application never changes an earlier approval.
+pub proof fn earlier_approvals_stand(study: Study, first: [Application], all: [Application]) {
+  require first.size <= all.size, identical(first, all[..first.size])
+
+  claim if assess(study, first) returns alone
+      and assess(study, all) returns together
+      and alone.trust.holds
+      and together.trust.holds {
+    every i in 0..first.size { together.decisions[i].kw == alone.decisions[i].kw }
+  }
+
+  if assess(study, first) returns alone
+      and assess(study, all) returns together
+      and alone.trust.holds
+      and together.trust.holds {
+    same_start_same_sizes(study, first, all, alone, together)
+  }
 }
 
 // Returns the limit of each application, and that of each street.
@@ -279,6 +313,22 @@ spec fn is_fair(study: Study, earlier: [Int], decision: Decision) -> Bool {
     } else {
       decision.kw == asked.kw
     }
+}
+
+spec fn are_searched(study: Study, decisions: [Decision]) -> Bool {
+  every i, decision in decisions {
+    is_searched(study, solar_of(study, decisions[..i]), decision)
+  }
+}
+
+spec fn is_searched(study: Study, earlier: [Int], decision: Decision) -> Bool {
+  search.is_answer(
+    study,
+    earlier,
+    [decision.application.node],
+    decision.application.kw,
+    decision.kw,
+  )
 }
 
 spec fn solar_of(study: Study, decisions: [Decision]) -> [Int] {

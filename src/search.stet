@@ -22,7 +22,8 @@ pub spec fn Fit.is_bounded(self, nodes: [NodeId], ceiling: Kilowatts) -> Bool {
   if @weakest is some(node) { @kw < ceiling and nodes.has(node) } else { @kw == ceiling }
 }
 
-// The size passes the sunny hours at each node, and one more kilowatt fails at the weakest.
+// The size passes the sunny hours at each node, and one more kilowatt fails at the weakest. If the
+// study passes without new solar, it's also the size that `largest_fit` gives.
 pub spec fn Fit.is_right(
   self,
   study: Study,
@@ -39,6 +40,78 @@ pub spec fn Fit.is_right(
     } else {
       true
     })
+    and (not is_open(study, solar) or is_answer(study, solar, nodes, ceiling, @kw))
+}
+
+pub spec fn is_open(study: Study, solar: [Int]) -> Bool {
+  solar.size == study.network.nodes.size and study.passes_all_year(study.unbuilt())
+}
+
+// It's the size that `largest_fit` gives. Nothing proves that the search returns, so in case it
+// doesn't, this is the last size before the first that fails.
+pub spec fn is_answer(
+  study: Study,
+  solar: [Int],
+  nodes: [NodeId],
+  ceiling: Kilowatts,
+  kw: Kilowatts,
+) -> Bool {
+  opaque
+
+  (every other: Kilowatts {
+    other == kw or not search_gives(study, solar, nodes, ceiling, other)
+  })
+    and (search_gives(study, solar, nodes, ceiling, kw)
+      or is_last_before_failing(study, solar, nodes, ceiling, kw))
+}
+
+pub spec fn search_gives(
+  study: Study,
+  solar: [Int],
+  nodes: [NodeId],
+  ceiling: Kilowatts,
+  kw: Kilowatts,
+) -> Bool {
+  opaque
+
+  any given: Arguments {
+    given.solar == solar and given.nodes == nodes and given.lead_to(study, ceiling, kw)
+  }
+}
+
+// A proof's lists have no limits. These are lists that the program could pass.
+pub data Arguments { solar: List<Int>, nodes: List<NodeId> }
+
+pub spec fn Arguments.lead_to(self, study: Study, ceiling: Kilowatts, kw: Kilowatts) -> Bool {
+  largest_fit(study, @solar, @nodes, ceiling) returns _
+    and largest_fit(study, @solar, @nodes, ceiling).kw == kw
+}
+
+pub spec fn is_last_before_failing(
+  study: Study,
+  solar: [Int],
+  nodes: [NodeId],
+  ceiling: Kilowatts,
+  kw: Kilowatts,
+) -> Bool {
+  kw <= ceiling
+    and (every node in nodes {
+      every size in 1..kw + 1 { passes_in_sun(study, plus(solar, node, size)) }
+    })
+    and (kw == ceiling or any node in nodes { not passes_in_sun(study, plus(solar, node, kw + 1)) })
+}
+
+pub proof fn has_one_answer(
+  study: Study,
+  solar: [Int],
+  nodes: [NodeId],
+  ceiling: Kilowatts,
+  kw: Kilowatts,
+  other: Kilowatts,
+) {
+  require is_answer(study, solar, nodes, ceiling, kw),
+    is_answer(study, solar, nodes, ceiling, other)
+  claim kw == other
 }
 
 pub fn with_added(solar: [Int], node: NodeId, kw: Int) -> List<Int> {
@@ -71,13 +144,26 @@ pub fn largest_fit(study: Study, solar: [Int], nodes: [NodeId], ceiling: Kilowat
     nodes.has(node) and not passes_in_sun(study, plus(solar, node, result.kw + 1))
   }
 
+  claim if nodes.size > 0 and after_first_turn(study, solar, nodes[0], ceiling) returns top {
+    result.kw <= top
+  }
+
   var fit = Fit { kw: ceiling, weakest: none }, start: Size = 0
   while fit.kw > 0 {
     invariant is_explained(study, solar, nodes, ceiling, fit)
+    invariant if nodes.size > 0 and after_first_turn(study, solar, nodes[0], ceiling) returns top {
+      fit.kw <= top or (fit.kw == ceiling and start == 0)
+    }
 
     start = failing_group(study, solar, nodes, fit.kw, start) else break
     group = study.sunny[start]
-    for node in nodes {
+    for i, node in nodes {
+      invariant is_explained(study, solar, nodes, ceiling, fit)
+      invariant if nodes.size > 0
+          and after_first_turn(study, solar, nodes[0], ceiling) returns top {
+        fit.kw <= top or (fit.kw == ceiling and start == 0 and i == 0)
+      }
+
       if fit.kw > 0 and not fits(study, group, solar, node, fit.kw) {
         fit = Fit { kw: largest_below(study, group, solar, node, fit.kw), weakest: node }
       }
@@ -113,6 +199,11 @@ fn fits(study: Study, group: Group, solar: [Int], node: NodeId, kw: Int) -> Bool
 
 // Goes once around the sunny groups from `start`, to the first that fails at any of the nodes.
 fn failing_group(study: Study, solar: [Int], nodes: [NodeId], kw: Int, start: Size) -> Size? {
+  claim if start < study.sunny.size
+      and any node in nodes { not can_fit(study, study.sunny[start], solar, node, kw) } {
+    result == start
+  }
+
   claim if result is none {
     every group in study.sunny {
       every node in nodes { can_fit(study, group, solar, node, kw) }
@@ -124,6 +215,11 @@ fn failing_group(study: Study, solar: [Int], nodes: [NodeId], kw: Int, start: Si
 }
 
 fn first_failure(study: Study, groups: [Group], solar: [Int], nodes: [NodeId], kw: Int) -> Size? {
+  claim if groups.size > 0
+      and any node in nodes { not can_fit(study, groups[0], solar, node, kw) } {
+    result == 0
+  }
+
   claim if result is none {
     every group in groups {
       every node in nodes { can_fit(study, group, solar, node, kw) }
@@ -134,9 +230,7 @@ fn first_failure(study: Study, groups: [Group], solar: [Int], nodes: [NodeId], k
 }
 
 fn fits_at_each(study: Study, group: Group, solar: [Int], nodes: [NodeId], kw: Int) -> Bool {
-  claim if result {
-    every node in nodes { can_fit(study, group, solar, node, kw) }
-  }
+  claim result == every node in nodes { can_fit(study, group, solar, node, kw) }
 
   for node in nodes {
     if not fits(study, group, solar, node, kw) { return false }

@@ -56,3 +56,39 @@ spec fn Job.are_failing(self, position: Size, kw: Int, failing: Lanes) -> Bool {
       == @study.fails_in(@drawn.hours[lane], plus(@drawn.solar, @nodes[position], kw))
   }
 }
+
+// The search ends at a size that passes while the next one fails. It can't be below the finding's,
+// where all pass, or from there up to `lasts_to`, where all fail.
+proof fn any_route_ends_here(found: Finding, study: Study, solar: [Int], nodes: [NodeId]) {
+  require found.is_sound(study, solar, nodes)
+  require if search.largest_fit(study, solar, nodes, found.ceiling) returns plain {
+    plain.kw <= found.lasts_to or found.lasts_to >= found.ceiling
+  }
+
+  claim if found.trust.holds
+      and search.is_open(study, solar)
+      and all_pass(study, study.sunny_hours, solar, nodes, 1, found.size) {
+    search.is_answer(study, solar, nodes, found.ceiling, found.size - 1)
+  }
+
+  if not (found.trust.holds
+      and search.is_open(study, solar)
+      and all_pass(study, study.sunny_hours, solar, nodes, 1, found.size)) {
+    return
+  }
+
+  if not found.is_blank() {
+    prove every kw in found.size..max(found.size, found.lasts_to) + 1 {
+      not search.passes_in_sun(study, plus(solar, nodes[found.turn.1], kw))
+    } by {
+      sun_decides(study, plus(solar, nodes[found.turn.1], kw))
+    }
+  }
+
+  prove search.is_last_before_failing(study, solar, nodes, found.ceiling, found.size - 1)
+  prove if search.largest_fit(study, solar, nodes, found.ceiling) returns plain {
+    plain.kw == found.size - 1
+  }
+
+  unfold search.is_answer(study, solar, nodes, found.ceiling, found.size - 1)
+}

@@ -43,3 +43,52 @@ proof fn fit_is_room(study: Study, solar: [Int], street: Street, sized: Sizing, 
     sun_decides(study, plus(solar, node, room.kw))
   }
 }
+
+proof fn same_queue_same_sizes(study: Study, one: [Decision], other: [Decision], count: Int) {
+  require 0 <= count <= one.size,
+    count <= other.size,
+    are_searched(study, one),
+    are_searched(study, other)
+  require every i in 0..count { identical(one[i].application, other[i].application) }
+  claim every i in 0..count { one[i].kw == other[i].kw }
+
+  if count == 0 { return }
+  last = count - 1
+  same_queue_same_sizes(study, one, other, last)
+  prove solar_of(study, one[..last]) == solar_of(study, other[..last])
+  asked = one[last].application
+  search.has_one_answer(
+    study,
+    solar_of(study, one[..last]),
+    [asked.node],
+    asked.kw,
+    one[last].kw,
+    other[last].kw,
+  )
+}
+
+spec fn is_decided(study: Study, applications: [Application], found: Assessment) -> Bool {
+  answers(found.decisions, applications)
+    and if found.existing is some(breach) {
+      study.fails_in(breach.hour, study.unbuilt())
+        and every decision in found.decisions { decision.kw == 0 }
+    } else {
+      study.passes_all_year(study.unbuilt()) and are_searched(study, found.decisions)
+    }
+}
+
+proof fn same_start_same_sizes(
+  study: Study,
+  first: [Application],
+  all: [Application],
+  alone: Assessment,
+  together: Assessment,
+) {
+  require first.size <= all.size, identical(first, all[..first.size])
+  require is_decided(study, first, alone), is_decided(study, all, together)
+  claim every i in 0..first.size { together.decisions[i].kw == alone.decisions[i].kw }
+
+  if alone.existing is none and together.existing is none {
+    same_queue_same_sizes(study, alone.decisions, together.decisions, first.size)
+  }
+}
