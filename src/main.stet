@@ -74,6 +74,23 @@ fn find_hour(modeled: Year, label: Str) -> HourId {
 }
 
 fn run(options: Options) -> Output {
+  // The tables are those of the assessment, which plan.stet's claims are about.
+  claim before report.decisions(_, decided) {
+    last plan.assess returned found and identical(decided, found.decisions)
+  }
+
+  claim before report.rooms(_, streets) {
+    last plan.assess returned found and identical(streets, found.rooms)
+  }
+
+  claim before plan.assess(_, asked) {
+    last plan.read_applications returned listed and identical(asked, listed)
+  }
+
+  claim if succeeds {
+    last plan.assess returned found and (result.exit_code == 0) == (found.existing is none)
+  }
+
   limits = Limits { min_voltage: options.min_voltage, max_voltage: options.max_voltage }
   folder = options.folder.path()
   study = read_study(folder, limits)

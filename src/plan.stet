@@ -45,6 +45,11 @@ ApplicationRow is csv.Csv
 
 // Reads the contents of applications.csv.
 pub fn read_applications(network: Grid, text: Str) -> List<Application> {
+  // The whole kilowatts are never more than was asked for, and less than one is lost.
+  claim if succeeds {
+    every application in result { is_rounded_down(application) }
+  }
+
   var applications = List<Application>(), names = Set<Text>()
   for (place, row) in tables.records<ApplicationRow>("applications.csv", text) {
     tables.add_new_name(edit names, row.application, place)
@@ -54,6 +59,10 @@ pub fn read_applications(network: Grid, text: Str) -> List<Application> {
   }
 
   applications
+}
+
+spec fn is_rounded_down(application: Application) -> Bool {
+  F64(application.kw) <= application.asked_kw < F64(application.kw) + 1.0
 }
 
 pub fn assess(study: Study, applications: [Application]) -> Assessment {
