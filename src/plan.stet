@@ -3,6 +3,7 @@ part proofs/plan
 
 import csv
 import parallel
+import ./audit
 import ./bounds { Trust, are_estimates }
 import ./finding { Sizing }
 import ./grid { Grid, NodeId, Street }
@@ -90,6 +91,7 @@ pub fn assess(study: Study, applications: [Application]) -> Assessment {
       and every room in result.rooms { room.kw == 0 and identical(room.limit, some(breach)) }
   }
 
+  claim result.existing is not none or audit.confirms returned true
   claim result.rooms.size == study.network.streets.size
   claim if result.trust.holds and result.existing is none {
     every i, room in result.rooms { is_room(study, result.solar, study.network.streets[i], room) }
@@ -209,6 +211,10 @@ fn limits_of(
   questions = List.filled_by(count, i => Question { earlier: i, sized: answered.sizes[i] })
     + left.map(sized => Question { earlier: count, sized })
   found = reasons.breaches(study, answered.approvals, questions)
+  if not audit.confirms(study, answered.approvals, questions, found) {
+    panic("the solver disagrees with a size or its limit")
+  }
+
   prove every i, sized in left {
     identical(questions[count + i], Question { earlier: count, sized })
   }
