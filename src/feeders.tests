@@ -122,3 +122,86 @@ pub fn crowded_study(seed: u64, most: Extent) -> Study {
 
   Study(network, Year.read(network, loads, hours), Limits { min_voltage: 0.95, max_voltage: 1.05 })
 }
+
+// Any of these powers of ten.
+fn magnitude(edit rng: random.Rng, exponents: [Int]) -> F64 {
+  F64(10).powi(exponents[rng.below(exponents.size)])
+}
+
+// The same kind of network at a very different scale, with taps that undo each other, reactances
+// that cancel, and ratings from tight to none. `size` is how many kilowatts strain it.
+fn odd_network(edit rng: random.Rng, nodes_count: Int, size: F64) -> Grid {
+  var nodes = "node,kv,street\nn0,1,\n", lines = "line,from,to,r_ohms,x_ohms,amps\n"
+  var transformers = "transformer,from,to,kva,r_percent,x_percent,tap\n"
+  var scales: List<F64> = [1.0], reactances: List<F64> = [0.0]
+  (tap_range, reactive) = (among(edit rng, [0.0, 0.03, 0.25]), among(edit rng, [0.0, 1.0, 8.0]))
+  is_star = rng.chance(0.2)
+  for n in 1..nodes_count {
+    parent = if is_star { min(1, n - 1) } else { rng.between(max(0, n - 2), n - 1) }
+    nodes.add("n{n},1,s{n % 2}\n")
+    rating = min(size * among(edit rng, [0.5, 2.0, 10.0, 1e6]) * (0.5 + rng.float()), 1e9)
+    if rng.chance(0.3) {
+      scales.push(max(1.0 + tap_range * (2.0 * rng.float() - 1.0), 0.85))
+      reactances.push(0.0)
+      transformers.add(
+        "T{n},n{parent},n{n},{rating},{rng.below(2)},{rng.below(9)},{scales[n] / scales[parent]}\n"
+      )
+    } else {
+      ohms = among(edit rng, [0.0, 1e-6, 10.0, 30.0, 60.0]) / size
+      scales.push(scales[parent])
+      reactances.push(
+        if rng.chance(0.3) { -reactances[parent] } else { reactive * ohms * rng.float() }
+      )
+      lines.add("L{n},n{parent},n{n},{ohms * rng.float()},{reactances[n]},{rating}\n")
+    }
+  }
+
+  Grid.read(nodes, lines, transformers)
+}
+
+// Valid studies that no engineer would write, to strain the bounds' allowances for rounding. The
+// sun may be faint or fierce, large loads may cancel, and the substation may be right at a limit.
+pub fn odd_study(seed: u64) -> Study {
+  var rng = random.new(seed)
+  (count, size) = (rng.between(2, 9), magnitude(edit rng, [-4, 0, 1, 2, 2, 4, 7]))
+  network = odd_network(edit rng, count, size)
+
+  var loads = "node,kw,kvar,shape\n"
+  for _ in 0..rng.below(count + 1) {
+    (node, shape) = (rng.between(1, count - 1), ["a", "b", "sun"][rng.below(3)])
+    power = size * among(edit rng, [0.0, 0.01, 0.1, 0.3])
+    loads.add(
+      "n{node},{power * (rng.float() - 0.5)},{power * among(edit rng, [0.0, 0.0, 0.5, -0.5])},{shape}\n"
+    )
+    if rng.chance(0.15) {
+      huge = min(size * magnitude(edit rng, [0, 1, 3, 6]), 1e9)
+      loads.add("n{node},{huge},0,{shape}\nn{node},{-huge},0,{shape}\n")
+    }
+  }
+
+  (below, above) =
+    (among(edit rng, [0.05, 0.2, 0.2, 0.5]), among(edit rng, [0.002, 0.05, 0.3, 0.5]))
+  source = if rng.chance(0.15) { 1.0 + above - among(edit rng, [1e-6, 2e-6, 1e-4]) } else { 1.0 }
+  brightness = if rng.chance(0.5) { 1.0 } else { size * magnitude(edit rng, [-9, -6, -3, -2, 0]) }
+  (haze, swing) = (among(edit rng, [0.0, 1e-7, 1e-3, 1.0]), among(edit rng, [0.0, 1e-7, 0.02]))
+  var hours = "hour,sun,source_pu,a,b\n"
+  for h in 0..rng.between(1, 70) {
+    sun = if h == 0 or rng.chance(0.85) { brightness * (1.0 - haze * rng.float()) } else { 0.0 }
+    hours.add(
+      "h{h},{sun},{source - swing * rng.float()},{1.0 - haze * rng.float()},{rng.below(3) - 1}\n"
+    )
+  }
+
+  allowed = Limits { min_voltage: 1.0 - below, max_voltage: 1.0 + above }
+  Study(network, Year.read(network, loads, hours), allowed)
+}
+
+pub type Kind = ordinary | deep | odd
+
+pub fn Kind.study(self, seed: u64) -> Study {
+  match self {
+    :ordinary => any_study(seed)
+    :deep => crowded_study(seed, Extent { nodes: 60, hours: 40 })
+    :odd => odd_study(seed)
+  }
+}

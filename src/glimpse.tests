@@ -14,7 +14,7 @@ fn glimpse_at(study: Study, drawn: Sketch, node: NodeId, kw: Int, lane: Size) ->
 }
 
 test "a glimpse has the solver's excess, and any cause is worded as the solver's is" (seed: u64) {
-  study = feeders.any_study(seed)
+  study = each(feeders.Kind.all).study(seed)
   var rng = random.new(seed)
   hours = group(List<HourId>.filled_by(lanes, _ => rng.below(study.year.hours.size)))
   drawn = Sketch(study, hours, feeders.any_solar(study, seed).map(kw => kw % 16))

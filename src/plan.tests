@@ -149,6 +149,19 @@ test "every answer is the plain search's" (seed: u64, requests: Requests) {
   check_against_plain(study, applications_of(study, requests))
 }
 
+test "an odd study gets the plain search's answers" (seed: u64) {
+  set_time_limit(120s)
+  study = feeders.odd_study(seed)
+  var rng = random.new(~seed)
+  applications = List.filled_by(rng.below(7), i => {
+    kw: Kilowatts = rng.below(1 << [1, 4, 4, 7, 7, 14, 29][rng.below(7)])
+    node = rng.between(1, study.network.nodes.size - 1)
+    Application { name: "a{i}", node, asked_kw: F64(kw) + 0.5, kw }
+  })
+
+  check_against_plain(study, applications)
+}
+
 // Asks for about 400 kW in all, which is more than most of the crowded studies can take.
 fn crowded_case(seed: u64, most: Extent, queue_size: Int) -> (Study, List<Application>) {
   study = feeders.crowded_study(seed, most)

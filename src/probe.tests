@@ -16,7 +16,7 @@ fn passing_lanes(study: Study, drawn: Sketch, node: NodeId, kw: Int) -> Lanes {
 }
 
 test "a verdict is the solver's, at each node and size that it covers" (seed: u64) {
-  study = feeders.any_study(seed)
+  study = each(feeders.Kind.all).study(seed)
   var rng = random.new(seed)
   nodes = study.network.nodes.size
   hours = List<Size>.filled_by(lanes, _ => rng.below(study.year.hours.size))

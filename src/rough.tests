@@ -4,7 +4,7 @@ import ./samples
 fn Bounds.hold(self, value: F64) -> Bool { @least <= value <= @most }
 
 test "an hour that has bounds converges to values within them" (seed: u64, is_close: Bool) {
-  study = feeders.any_study(seed)
+  study = each(feeders.Kind.all).study(seed)
   solar = feeders.any_solar(study, seed)
   hours = study.survey(solar)
   tolerance: F32 = if is_close { 1e-6 } else { 2e-3 }

@@ -10,7 +10,7 @@ fn suspects_between(study: Study, least: [Int], most: [Int]) -> List<HourId> {
 }
 
 test "an hour that's cleared passes with any solar in the range" (seed: u64) {
-  study = feeders.any_study(seed)
+  study = each(feeders.Kind.all).study(seed)
   var rng = random.new(seed)
   most = feeders.any_solar(study, seed)
   least = most.map(kw => if rng.chance(0.5) { 0 } else { rng.between(0, kw) })
@@ -23,16 +23,8 @@ test "an hour that's cleared passes with any solar in the range" (seed: u64) {
   }
 }
 
-test "an hour that's cleared passes with the extra solar at any one node" (
-  seed: u64,
-  is_deep: Bool,
-) {
-  study = if is_deep {
-    feeders.crowded_study(seed, feeders.Extent { nodes: 30, hours: 60 })
-  } else {
-    feeders.any_study(seed)
-  }
-
+test "an hour that's cleared passes with the extra solar at any one node" (seed: u64) {
+  study = each(feeders.Kind.all).study(seed)
   var rng = random.new(seed)
   solar = feeders.any_solar(study, seed).map(kw => kw % 16)
   most = 1 << rng.below(8)

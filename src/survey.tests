@@ -4,7 +4,7 @@ import ./report
 test "the contenders give the same extremes and the same worst hour as every hour does" (
   seed: u64,
 ) {
-  study = feeders.any_study(seed)
+  study = each(feeders.Kind.all).study(seed)
   solar = feeders.any_solar(study, seed)
   all = study.survey(solar)
   var trust = Trust()
