@@ -1,5 +1,8 @@
 import ./feeders
+import ./grid { Grid }
+import ./limits { Limits }
 import ./samples
+import ./study { Study }
 
 fn Bounds.hold(self, value: F64) -> Bool { @least <= value <= @most }
 
@@ -28,4 +31,23 @@ test "an ordinary hour has close bounds, and one that's overloaded or extreme ha
     and 0.8999 < found.least < found.most < 0.9001
   expect lowest_voltage("1,0,100", each("240", "1000", "1e9", "-1e9")) is none
   expect lowest_voltage("1,0,1e-9", "0") is none
+}
+
+test "a tap that raises a voltage widens its bounds too" {
+  network = Grid.read(
+    "node,kv,street\nsub,1,\nbus,1,\nend,1,",
+    "line,from,to,r_ohms,x_ohms,amps",
+    "transformer,from,to,kva,r_percent,x_percent,tap\nA,sub,bus,100,0,0,1.5\nB,bus,end,100,10,0,1.5",
+  )
+
+  modeled = Year.read(
+    network,
+    "node,kw,kvar,shape\nend,{each(10, 30, 90)},0,sun",
+    "hour,sun,source_pu\nnoon,1,0.5",
+  )
+  study = Study(network, modeled, Limits { min_voltage: 0.5, max_voltage: 1.5 })
+  estimate = estimates(study.circuit, study.walk, modeled, [0], [0, 0, 0], 2e-3)[0]
+  :converged(found) = study.survey([0, 0, 0])[0].outcome else panic("the load is light")
+  expect estimate.gauges is some(bounds)
+    and bounds.highest_voltage.hold(found.highest_voltage.value)
 }

@@ -1,5 +1,7 @@
 import random
 import ./feeders
+import ./grid { Grid }
+import ./limits { Limits }
 import ./samples
 import ./search
 import ./study { Study }
@@ -45,4 +47,43 @@ test "only the hours near a limit are left, with the worst first" {
   expect suspects_between(study, [0, 51], [0, 51]) == []
   expect suspects_between(study, [0, 0], [0, 58]) == [2, 4, 1]
   expect suspects_between(study, [0, 0], [0, 1_000_000_000]).size == 5
+}
+
+// Only the allowance for rounding keeps such an hour from being cleared.
+test "an hour that fails by a hair isn't cleared" (seed: u64, is_high: Bool) {
+  study = feeders.odd_study(seed)
+  :converged(found) = study.solve(year.group([0]), study.no_solar())[0] else return
+  (low, high) =
+    (found.lowest_voltage.value - limits.margin, found.highest_voltage.value + limits.margin)
+  if low < 0.6 or high > 1.4 { return }
+  allowed = if is_high {
+    Limits { min_voltage: low - 0.1, max_voltage: high - 1e-13 }
+  } else {
+    Limits { min_voltage: low + 1e-13, max_voltage: high + 0.1 }
+  }
+
+  tight = Study(study.network, study.year, allowed)
+  expect suspects_between(tight, tight.no_solar(), tight.no_solar()).has(0)
+}
+
+// The line can carry 247.5 kW at 0.55 pu, but the solver's sweeps don't get there in time.
+test "an hour that has a solution within the limits isn't cleared unless the solver finds it" {
+  line = samples.one_line("1,0,1e6", "heavy,1,1,247.5")
+  study = Study(line.network, line.year, Limits { min_voltage: 0.5, max_voltage: 1.5 })
+  expect study.survey([0, 0])[0].outcome is :unconverged
+  expect suspects_between(study, [0, 0], [0, 0]) == [0]
+}
+
+// What the second line loses in kvar flows through the first, and raises the voltage between them.
+test "an hour isn't cleared if losses raise its voltage through a series capacitor" {
+  network = Grid.read(
+    "node,kv,street\nsub,1,\nmiddle,1,\nend,1,",
+    "line,from,to,r_ohms,x_ohms,amps\nC,sub,middle,0,-2,100\nL,middle,end,0,2,100",
+    "transformer,from,to,kva,r_percent,x_percent,tap",
+  )
+
+  modeled = Year.read(network, "node,kw,kvar,shape", "hour,sun,source_pu\nnoon,1,1")
+  study = Study(network, modeled, Limits { min_voltage: 0.95, max_voltage: 1.005 })
+  expect study.worst_breach(study.survey([0, 0, 60]))?.cause is some(:high_voltage(_))
+  expect suspects_between(study, [0, 0, 60], [0, 0, 60]) == [0]
 }
