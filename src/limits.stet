@@ -14,6 +14,8 @@ pub type Cause = unconverged | high_voltage(Extreme) | low_voltage(Extreme) | ov
 
 // Keeps only the digits that the report shows, so that it doesn't matter how a value was found.
 pub fn Cause.rounded(self) -> Cause {
+  claim result.is_like(self)
+
   match self {
     :unconverged => :unconverged
     :high_voltage(at) => :high_voltage(Extreme { ..at, value: figures.rounded_voltage(at.value) })
@@ -49,6 +51,14 @@ pub fn Limits.allow(self, outcome: Outcome) -> Bool {
 pub fn Limits.cause(self, outcome: Outcome) -> Cause? {
   claim (result is none) == @allow(outcome)
 
+  // The value and the node are those of the extreme that it names, and no other is further out.
+  claim if result is some(cause) {
+    match outcome {
+      :unconverged => cause is :unconverged
+      :converged(found) => cause.is_of(found) and not @is_outdone(cause, found)
+    }
+  }
+
   if @allow(outcome) { return none }
   :converged(found) = outcome else return :unconverged
   causes: [Cause; 3] = [
@@ -67,5 +77,31 @@ pub fn Limits.excess(self, cause: Cause) -> F64 {
     :high_voltage(voltage) => voltage.value - @max_voltage
     :low_voltage(voltage) => @min_voltage - voltage.value
     :overload(loading) => loading.value - 1.0
+  }
+}
+
+spec fn Cause.is_of(self, found: flow.Extremes) -> Bool {
+  match self {
+    :unconverged => false
+    :high_voltage(at) => identical(at, found.highest_voltage)
+    :low_voltage(at) => identical(at, found.lowest_voltage)
+    :overload(at) => identical(at, found.heaviest_loading)
+  }
+}
+
+spec fn Limits.is_outdone(self, cause: Cause, found: flow.Extremes) -> Bool {
+  found.highest_voltage.value - @max_voltage > @excess(cause)
+    or @min_voltage - found.lowest_voltage.value > @excess(cause)
+    or found.heaviest_loading.value - 1.0 > @excess(cause)
+}
+
+// They name the same limit and the same equipment.
+spec fn Cause.is_like(self, other: Cause) -> Bool {
+  match (self, other) {
+    (:unconverged, :unconverged) => true
+    (:high_voltage(a), :high_voltage(b))
+      | (:low_voltage(a), :low_voltage(b))
+      | (:overload(a), :overload(b)) => a.node == b.node
+    else => false
   }
 }
