@@ -74,10 +74,6 @@ pub proof fn others_pass(
   claim if are_suspects(study, hours, range, suspected) and range.covers(solar) {
     every hour in hours { suspected.has(hour) or not study.fails_in(hour, solar) }
   }
-
-  spec chosen = AnySolar { kw: solar }
-  prove range.covers(chosen.kw) == range.covers(solar)
-  unfold are_suspects(study, hours, range, suspected)
 }
 
 // Returns those of `hours` that may fail with some solar in the range, with the likeliest first.

@@ -88,10 +88,6 @@ fn Finding.fit(self, study: Study, solar: [Int], nodes: [NodeId]) -> Fit? {
     return none
   }
 
-  prove if search.largest_fit(study, solar, nodes, @ceiling) returns plain {
-    plain.kw <= @lasts_to or @lasts_to >= @ceiling
-  }
-
   proof any_route_ends_here(self, study, solar, nodes)
   Fit { kw: @size - 1, weakest: if @size <= @ceiling { nodes[@turn.1] } else { none } }
 }
@@ -343,7 +339,6 @@ fn Job.record(edit self, position: Size, size: Int, failing: Lanes, tool: Probe)
 
   earlier = @found.turn.1
   for lane, hour in @drawn.hours {
-    invariant @follows(old self) and @found.size == size
     invariant if @found.failures.is_empty() {
       every k in 0..lane { not probe.has(failing, k) }
     } else {
@@ -388,7 +383,6 @@ fn Job.lasts_to(edit self, lane: Lane, edit tool: Probe) -> Int {
   if at <= @found.ceiling { tool.aim(@study.circuit, @drawn, [@nodes[position]]) }
   for _ in 0..most_tries_above {
     invariant @has_only_judged(old self) and stride >= 1 and at >= 1
-    invariant at > @found.ceiling or tool.targets == [@nodes[position]]
     invariant if @found.trust.holds {
       all_fail(@study, @drawn.solar, @nodes[position], @found.size + 1, at)
     }

@@ -55,12 +55,7 @@ pub fn solve(network: Grid, loads: [Load], block: Block, solar: [Int]) -> [Outco
     )
   }
 
-  rows = in_every_lane(solar)
-  prove every k in 0..lanes {
-    identical(column(rows, k), solar.map(kw => scalar.float(kw)))
-  }
-
-  solve_each(network, loads, block, rows)
+  solve_each(network, loads, block, in_every_lane(solar))
 }
 
 fn in_every_lane(solar: [Int]) -> List<Row> { solar.map(kw => [F64(kw); lanes]) }
@@ -142,11 +137,6 @@ simd fn no_load_state(branches: [Branch], block: Block, solar: [Row]) -> List<No
   nodes.push(NodeState { voltage: source, current: no_phasors, power: no_phasors })
   for i, branch in branches {
     invariant nodes.size == i + 1
-    invariant every k in 0..lanes {
-      identical(voltages(nodes, k), scalar.unloaded(branches, block.source[k], i))
-    }
-
-    invariant every n, node in nodes { has_only_solar(node, n, block, solar[n]) }
 
     above = nodes[branch.parent].voltage.re
     installed = solar[i + 1]
@@ -179,7 +169,6 @@ simd fn add_loads(
   }
 
   for i, load in loads {
-    invariant every n, node in nodes { identical(node.voltage, (old nodes)[n].voltage) }
     invariant every k in 0..lanes {
       identical(
         powers(nodes, k),
@@ -196,10 +185,6 @@ simd fn add_loads(
       was = before[load.node].power.lane(k)
       now = Phasor { re: was.re + load.kw * shape[k], im: was.im + load.kvar * shape[k] }
       identical(powers(nodes, k), powers(before, k).with_item_at(load.node, now))
-    }
-
-    prove every k in 0..lanes {
-      identical(inputs(loads, block, column(solar, k), k).levels.get(i), some(shape[k]))
     }
   }
 }
@@ -267,25 +252,14 @@ inline fn sum_currents(branches: [Branch], edit nodes: [NodeState]) {
   }
 
   for i, branch in reverse branches {
-    invariant every n, node in nodes {
-      identical(node.voltage, (old nodes)[n].voltage)
-        and identical(node.power, (old nodes)[n].power)
-    }
-
     invariant every k in 0..lanes {
       identical(currents(nodes, k), scalar.summed(branches, currents(old nodes, k), i))
     }
 
-    spec before = nodes
     below = nodes[i + 1].current
     edit total = nodes[branch.parent].current
     for k in 0..lanes { total.re[k] = below.re[k].mul_add(branch.ratio, total.re[k]) }
     for k in 0..lanes { total.im[k] = below.im[k].mul_add(branch.ratio, total.im[k]) }
-    prove every k in 0..lanes {
-      was = currents(before, k)
-      now = scalar.joined(was[branch.parent], branch, scalar.at(was, i + 1))
-      identical(currents(nodes, k), was.with_item_at(branch.parent, now))
-    }
   }
 }
 
@@ -378,8 +352,6 @@ simd fn leaders(branches: [Branch], nodes: [NodeState]) -> AllLeaders {
 
   var high = Leaders {}, low = Leaders {}, heavy = Leaders {}
   for i, branch in branches {
-    invariant are_leaders(high, low, heavy, branches, nodes, i)
-
     node = nodes[i + 1]
     per_rating = 1.0 / (branch.rating * branch.rating)
     var squares = zeros, negated = zeros, loadings = zeros

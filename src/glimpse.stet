@@ -37,12 +37,7 @@ pub fn worst_breach(failures: [Failure]) -> Breach? {
   }
 
   var glimpses = List<Glimpse>()
-  for i, failure in failures {
-    invariant glimpses.size == i
-      and every j, seen in glimpses { identical(failures[j].glimpse, some(seen)) }
-
-    glimpses.push(try failure.glimpse)
-  }
+  for failure in failures { glimpses.push(try failure.glimpse) }
 
   position = try furthest(glimpses)
   Breach { hour: failures[position].hour, cause: try glimpses[position].cause }

@@ -154,6 +154,7 @@ pub fn assess(study: Study, applications: [Application]) -> Assessment {
   prove every i, room in streets {
     not trust.holds or is_room(study, solar, study.network.streets[i], room)
   } by {
+    // The rooms' own claims are only about the sunny hours.
     fit_is_room(study, solar, study.network.streets[i], left[i], room)
   }
 
@@ -215,10 +216,6 @@ fn limits_of(
     panic("the solver disagrees with a size or its limit")
   }
 
-  prove every i, sized in left {
-    identical(questions[count + i], Question { earlier: count, sized })
-  }
-
   (found[..count], found[count..])
 }
 
@@ -256,7 +253,6 @@ fn survey_year(
   sunny = survey.estimates(study, study.sunny_hours, solar, edit trust)
   all = dark + sunny
   proof dark_ignores_solar(study, solar, study.unbuilt())
-  prove if trust.holds and are_dark(study, dark) { are_estimates(study, all, solar) }
   prove if are_dark(study, dark) {
     every hour in 0..study.year.hours.size { all.any(estimate => estimate.hour == hour) }
   }

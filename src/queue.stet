@@ -71,7 +71,6 @@ fn screened(
   claim if trust.holds { old trust.holds and is_screened(study, all, hours, result) }
 
   range = Range { least: study.no_solar(), most: roofs.total(study, all), extra }
-  prove is_up_to(study, all, range)
   bounds.suspects(study, hours, range, edit trust)
 }
 
@@ -104,9 +103,7 @@ pub fn sizings(study: Study, requests: [Roof], suspected: [HourId], edit trust: 
 
   var watched = groups(suspected.first_items(lanes))
   var rest = copy suspected[min(lanes, suspected.size)..]
-  prove every hour in suspected { suspected.first_items(lanes).has(hour) or rest.has(hour) }
   loop {
-    invariant if trust.holds { old trust.holds }
     invariant every hour in suspected { watched.any(group => group.has(hour)) or rest.has(hour) }
 
     draft = answer_all(study, requests, watched, edit trust)
@@ -150,7 +147,6 @@ fn answer_all(study: Study, requests: [Roof], watched: [Group], edit trust: Trus
   var sketches = parallel.map(watched, hours => Sketch(study, hours, solar))
   for i, request in requests {
     invariant solar == built(study, draft.approvals) and are_drawn(sketches, watched, solar)
-    invariant draft.is_sound(study, requests[..i])
     invariant if trust.holds {
       old trust.holds and draft.is_right_so_far(study, requests[..i]) and every group in watched {
         every hour in group { draft.is_allowed_by(study, hour) }
@@ -164,9 +160,7 @@ fn answer_all(study: Study, requests: [Roof], watched: [Group], edit trust: Trus
     spec before = draft
     draft.approvals.push(approval)
     draft.answers.push(answer)
-    proof roofs.one_more(study, draft.approvals, i)
     prove draft.approvals[..i] == before.approvals and draft.approvals[..i + 1] == draft.approvals
-    prove every j in 0..i { draft.approvals[..j] == before.approvals[..j] }
   }
 
   draft
@@ -205,10 +199,6 @@ fn answer_one(
 
   var found = Finding(request.kw), is_sure = true
   for i, edit drawn in sketches {
-    invariant every j, other in sketches {
-      other.hours == (old sketches)[j].hours and other.solar == solar
-    }
-
     invariant found.ceiling == request.kw and found.is_sound(study, solar, [request.node])
     invariant if is_sure and found.trust.holds {
       every j in 0..i {
@@ -241,10 +231,6 @@ fn narrow(
   }
 
   loop {
-    invariant drawn.hours == old drawn.hours
-      and drawn.solar == old drawn.solar
-      and identical(found, old found)
-
     found.narrow(study, drawn, [node], edit tool) catch doubt {
       if doubt is :hopeless { return false }
       drawn.refresh(study.circuit)
@@ -270,7 +256,7 @@ fn Draft.refused(self, study: Study) -> List<Int> {
 // An hour that may add to the limit of the application at a position.
 data Remark { position: Size, failure: Failure }
 
-// `study` and `requests` are only for the claims.
+// `_study` and `_requests` are only for the claims.
 fn Draft.finished(self, _study: Study, _requests: [Roof], more: [Remark]) -> Answers {
   proved require @is_sound(_study, _requests)
   claim result.are_bounded(_requests)
@@ -315,8 +301,6 @@ fn review_all(
 
   var more = List<Remark>(), done: Size = 0
   while done < hours.size {
-    invariant done <= hours.size
-    invariant if trust.holds { draft.are_true(study, more) }
     invariant if trust.holds {
       old trust.holds and every i in 0..done { draft.is_allowed_by(study, hours[i]) }
     }
@@ -325,10 +309,6 @@ fn review_all(
     match review_wave(study, requests, draft, groups(wave), edit trust) {
       :agreeing(remarks) => more.append(remarks)
       :objecting(objecting) => return :objecting(objecting)
-    }
-
-    prove if trust.holds {
-      every hour in wave { draft.is_allowed_by(study, hour) }
     }
 
     done += wave.size
@@ -354,7 +334,6 @@ fn review_wave(
 
   var more = List<Remark>(), objections = List<(Size, Group)>()
   for i, reviewed in parallel.map(wave, group => review(study, requests, draft, group)) {
-    invariant if trust.holds { old trust.holds and draft.are_true(study, more) }
     invariant if trust.holds and objections.is_empty() {
       every j in 0..i {
         every hour in wave[j] { draft.is_allowed_by(study, hour) }
@@ -389,7 +368,6 @@ fn review(study: Study, requests: [Roof], draft: Draft, hours: Group) -> Review 
   var more = List<Remark>(), trust = Trust()
   for i, answer in draft.answers {
     invariant drawn.hours == hours and drawn.solar == built(study, draft.approvals[..i])
-    invariant if trust.holds { draft.are_true(study, more) }
     invariant if trust.holds {
       every j in 0..i {
         every hour in hours { draft.allows(study, j, hour) }
@@ -410,7 +388,6 @@ fn review(study: Study, requests: [Roof], draft: Draft, hours: Group) -> Review 
       }))
     }
 
-    proof roofs.one_more(study, draft.approvals, i)
     if answer.sized.fit.kw > 0 { drawn.add(study.circuit, node, answer.sized.fit.kw) }
   }
 

@@ -124,7 +124,6 @@ fn solve_all(
 
   var solved = List<List<Solved>>.filled(questions.size, [])
   for i, trial in trials {
-    invariant solved.size == questions.size
     invariant every at, question in questions { question.is_solved(study, approvals, solved[at]) }
 
     solved[trial.position].push(Solved {

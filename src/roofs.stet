@@ -22,19 +22,9 @@ pub fn total(study: Study, roofs: [Roof]) -> List<Int> {
   claim every roof in roofs { roof.node < result.size }
 
   var solar = study.no_solar()
-  for i, roof in roofs {
-    invariant solar == built(study, roofs[..i])
-
-    proof one_more(study, roofs, i)
-    solar[roof.node] += roof.kw
-  }
+  for roof in roofs { solar[roof.node] += roof.kw }
 
   solar
-}
-
-pub proof fn one_more(study: Study, roofs: [Roof], i: Int) {
-  require 0 <= i < roofs.size
-  claim built(study, roofs[..i + 1]) == plus(built(study, roofs[..i]), roofs[i].node, roofs[i].kw)
 }
 
 // Each of `some_roofs` is at the same node as the one in `all`, and is no larger.
@@ -53,11 +43,9 @@ pub proof fn stays_within(study: Study, approvals: [Roof], requests: [Roof], i: 
   require is_part_of(approvals, requests), 0 <= i < approvals.size, 0 <= kw <= approvals[i].kw
   claim is_within(plus(built(study, approvals[..i]), approvals[i].node, kw), built(study, requests))
 
-  one_more(study, approvals, i)
   prove every node in 0..study.network.nodes.size {
     kw_at(approvals[..i + 1], node) <= kw_at(requests, node)
   } by {
     prove kw_at(approvals[..i + 1], node) <= kw_at(approvals, node)
-    prove kw_at(approvals, node) <= kw_at(requests, node)
   }
 }

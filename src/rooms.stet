@@ -57,15 +57,10 @@ pub fn sizings(study: Study, solar: [Int], likely: [HourId], edit trust: Trust) 
   if streets.is_empty() { return [] }
 
   findings = find_all(study, solar, likely, streets, edit trust)
-  found = parallel.filled_by(
+  parallel.filled_by(
     streets.size,
     i => finding.sizing(study, solar, streets[i], max_kilowatts, findings[i]),
   )
-  prove if trust.holds {
-    every i, sized in found { sized.fit.is_right(study, solar, streets[i], max_kilowatts) }
-  }
-
-  found
 }
 
 // Takes every sunny hour into account. A finding is none once the bounds have given up on its
@@ -148,7 +143,6 @@ fn narrow_all(
 
   sketches = parallel.map(groups(hours), group => Sketch(study, group, solar))
   prove every hour in hours { sketches.any(drawn => drawn.hours.has(hour)) }
-  prove every drawn in sketches { drawn.solar == solar }
   earlier = copy findings
   findings.parallel_chunks(findings.size.ceil_div(jobs), (first, edit part) => {
     invariant every i in 0..min(first, streets.size) {
@@ -162,7 +156,7 @@ fn narrow_all(
   })
 }
 
-// `solar` is only for the claims.
+// `_solar` is only for the claims.
 fn narrowed(
   study: Study,
   _solar: [Int],
@@ -176,9 +170,7 @@ fn narrowed(
   claim is_narrowed(study, _solar, nodes, sketches, entry, result)
 
   var found = try entry
-  for i, drawn in sketches {
-    invariant is_narrowed(study, _solar, nodes, sketches[..i], entry, found)
-
+  for drawn in sketches {
     found.narrow(study, drawn, nodes, edit tool) catch _ { return none }
   }
 
@@ -204,6 +196,8 @@ fn uncleared(
 
   range = Range { least: solar, most: solar, extra: tops_by_node(study, streets, findings) }
   left = bounds.suspects(study, hours, range, edit trust)
+
+  // The range covers each size up to a street's top, at any one of its nodes.
   prove every node, extra in range.extra {
     every kw in 1..extra + 1 {
       not trust.holds or every hour in hours {
@@ -226,15 +220,8 @@ fn tops_by_node(study: Study, streets: [List<NodeId>], findings: [Finding?]) -> 
 
   var tops = study.no_solar()
   for i, nodes in streets {
-    invariant tops.size == study.network.nodes.size and every kw in tops { kw >= 0 }
-    invariant every j in 0..i {
-      j < findings.size and reach(tops, streets[j], top_of(findings[j]))
-    }
-
     top = top_of(findings[i])
-    spec before = tops
     for at, node in nodes {
-      invariant tops.size == before.size and every other, kw in tops { kw >= before[other] }
       invariant reach(tops, nodes[..at], top)
 
       tops[node] = max(tops[node], top)

@@ -111,7 +111,6 @@ pub fn largest_fit(study: Study, solar: [Int], nodes: [NodeId], ceiling: Kilowat
     start = failing_group(study, solar, nodes, fit.kw, start) else break
     group = study.sunny[start]
     for i, node in nodes {
-      invariant is_explained(study, solar, nodes, ceiling, fit)
       invariant if nodes.size > 0
           and after_first_turn(study, solar, nodes[0], ceiling) returns top {
         fit.kw <= top or (fit.kw == ceiling and start == 0 and i == 0)

@@ -62,7 +62,7 @@ pub fn extreme_hours(
   solved
 }
 
-// `study` and `solar` are only for the claims.
+// `_study` and `_solar` are only for the claims.
 fn contenders(_study: Study, estimated: [Estimate], _solar: [Int]) -> List<HourId> {
   claim every estimate in estimated { estimate.gauges is not none or result.has(estimate.hour) }
   claim if are_estimates(_study, estimated, _solar) and _study.passes_in(result, _solar) {
@@ -71,7 +71,6 @@ fn contenders(_study: Study, estimated: [Estimate], _solar: [Int]) -> List<HourI
 
   mark = Records.of(estimated)
   kept = estimated.filter_map(estimate => if mark.outdo(estimate) { none } else { estimate.hour })
-  prove every estimate in estimated { mark.outdo(estimate) or kept.has(estimate.hour) }
   prove if are_estimates(_study, estimated, _solar) and _study.passes_in(kept, _solar) {
     every estimate in estimated { not _study.fails_in(estimate.hour, _solar) }
   } by {
@@ -88,9 +87,7 @@ fn Records.of(estimated: [Estimate]) -> Records {
   claim result.are_reached(estimated)
 
   var records = Records { highest: 0.0, lowest: F64.infinity(), heaviest: 0.0 }
-  for i, estimate in estimated {
-    invariant records.are_reached(estimated[..i])
-
+  for estimate in estimated {
     found = estimate.gauges else continue
     records.highest = larger(F64(found.highest_voltage.least), records.highest)
     records.lowest = smaller(F64(found.lowest_voltage.most), records.lowest)

@@ -181,14 +181,6 @@ pub fn Year.block(self, hours: Group) -> Block {
   var sun: Row = [0.0; lanes], source: Row = [0.0; lanes]
   var shapes = List<Row>.filled(@hours[hours[0]].levels.size() + 1, sun)
   for lane, id in hours {
-    invariant shapes.size > 0
-    invariant every k in 0..lane {
-      hours[k] < @hours.size
-        and identical(sun[k], @hours[hours[k]].sun)
-        and identical(source[k], @hours[hours[k]].source)
-        and @hours[hours[k]].levels.size() < shapes.size
-    }
-
     invariant every shape in 1..shapes.size {
       every k in 0..lanes {
         identical(shapes[shape][k], if k < lane { @hours[hours[k]].shape(shape) } else { 0.0 })
@@ -200,14 +192,6 @@ pub fn Year.block(self, hours: Group) -> Block {
     spec before = shapes
     for i, level in hour.levels.list() {
       invariant i < shapes.size and shapes.size == before.size
-      invariant every shape in 1..shapes.size {
-        every k in 0..lanes {
-          identical(
-            shapes[shape][k],
-            if k == lane and shape <= i { hour.shape(shape) } else { before[shape][k] },
-          )
-        }
-      }
 
       shapes[i + 1][lane] = level
     }

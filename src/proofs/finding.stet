@@ -84,11 +84,4 @@ proof fn any_route_ends_here(found: Finding, study: Study, solar: [Int], nodes: 
       sun_decides(study, plus(solar, nodes[found.turn.1], kw))
     }
   }
-
-  prove search.is_last_before_failing(study, solar, nodes, found.ceiling, found.size - 1)
-  prove if search.largest_fit(study, solar, nodes, found.ceiling) returns plain {
-    plain.kw == found.size - 1
-  }
-
-  unfold search.is_answer(study, solar, nodes, found.ceiling, found.size - 1)
 }

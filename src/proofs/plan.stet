@@ -22,6 +22,7 @@ proof fn fit_is_fair(study: Study, earlier: [Int], sized: Sizing, decision: Deci
   sun_decides(study, plus(earlier, decision.application.node, decision.kw))
 }
 
+// The dark hours pass too, since they do without new solar.
 proof fn fit_is_room(study: Study, solar: [Int], street: Street, sized: Sizing, room: Room) {
   require solar.size == study.network.nodes.size, has_limit(study, solar, sized, room.limit)
   require room.street == street.name, room.kw == sized.fit.kw, room.weakest == sized.fit.weakest
@@ -55,6 +56,8 @@ proof fn same_queue_same_sizes(study: Study, one: [Decision], other: [Decision],
   if count == 0 { return }
   last = count - 1
   same_queue_same_sizes(study, one, other, last)
+
+  // The earlier sizes agree, so both are answers to the same question.
   prove solar_of(study, one[..last]) == solar_of(study, other[..last])
   asked = one[last].application
   search.has_one_answer(

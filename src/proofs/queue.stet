@@ -89,15 +89,6 @@ proof fn screened_hours_pass(
   claim if is_screened(study, all, hours, left) {
     every hour in hours { left.has(hour) or not study.fails_in(hour, solar) }
   }
-
-  unfold is_screened(study, all, hours, left)
-  prove every range: Range {
-    if is_up_to(study, all, range) and bounds.are_suspects(study, hours, range, left) {
-      every hour in hours { left.has(hour) or not study.fails_in(hour, solar) }
-    }
-  } by {
-    bounds.others_pass(study, hours, range, left, solar)
-  }
 }
 
 proof fn screened_hours_allow(

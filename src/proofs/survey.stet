@@ -15,10 +15,6 @@ proof fn records_cover_the_rest(study: Study, estimated: [Estimate], solar: [Int
       holder_is_inside(study.limits, mark, estimate, study.outcome(estimate.hour, solar))
     }
   }
-
-  prove every estimate in estimated { not study.fails_in(estimate.hour, solar) } by {
-    outdone_is_inside(study.limits, mark, estimate, study.outcome(estimate.hour, solar))
-  }
 }
 
 spec fn Records.are_inside(self, allowed: Limits) -> Bool {
@@ -40,11 +36,5 @@ spec fn Records.are_inside_if_held_by(self, allowed: Limits, estimate: Estimate)
 proof fn holder_is_inside(allowed: Limits, mark: Records, estimate: Estimate, outcome: Outcome) {
   claim if estimate.allows(outcome) and (mark.outdo(estimate) or allowed.allow(outcome)) {
     mark.are_inside_if_held_by(allowed, estimate)
-  }
-}
-
-proof fn outdone_is_inside(allowed: Limits, mark: Records, estimate: Estimate, outcome: Outcome) {
-  claim if estimate.allows(outcome) and mark.outdo(estimate) and mark.are_inside(allowed) {
-    allowed.allow(outcome)
   }
 }
