@@ -12,7 +12,8 @@
   the report warns if they are fewer than 8,760.
 - **Must every trial be solved for every hour?** No. Every hour is solved with the final approvals,
   most of them to about three places. A trial size is solved only where bounds can't show what the
-  solver would say.
+  solver would say, or as part of a sample. Solving them all would take about a minute in place of
+  20 ms on the usual feeder, and would leave nothing resting on the bounds.
 
 ## Rules that must always hold
 1. With all the approved solar built, nobody's voltage is out of range and no line or transformer

@@ -40,7 +40,8 @@ street's room is what one more application could have at any node of that street
 | `--hour "2027-06-10 12:00"` | Also show every node's voltage and loading in that hour |
 
 It exits with 0 after a report, 1 if the network fails without any new solar (then nothing is
-approved), 2 for bad input, and 3 if the report couldn't be written.
+approved), 2 for bad input, and 3 if the report couldn't be written. If its own last check fails,
+which would be a bug, it prints no report and exits with 101.
 
 ## The input
 A study is a folder of six CSV files with header rows. Other columns are ignored.
@@ -73,6 +74,7 @@ for the bounds goes to the solver.
 | Try a size in the few hours left | A *sketch* has tight bounds on every limb of the tree (sketch.stet, beyond.stet), so a trial looks only at the path to its node (probe.stet). |
 | Find the sizes | finding.stet narrows one down, for the applications (queue.stet) and the streets (rooms.stet). |
 | Name each limit | It's read off the bounds if they fix every printed digit (glimpse.stet), and else solved (reasons.stet). |
+| Check some of them | The solver confirms up to 32 of the cuts and rooms (audit.stet). |
 | Read hours.csv | In parts on all cores, with short decimals kept in two bytes each (hours_file.stet). |
 
 These are for a year of the suburban feeder that test/feeder.py writes, on four cores with AVX-512.
@@ -80,10 +82,10 @@ With only AVX2 they take about 1.7 times as long.
 
 | Nodes | Applications | Loads | Time | Memory |
 |-|-|-|-|-|
-| 2,201 | 150 | 12 shapes | 20 ms | 11 MB |
-| 2,201 | 500, half of them cut | 12 shapes | 24 ms | 11 MB |
-| 2,201 | 150 | 2,000 meters, in 105 MB | 38 ms | 54 MB |
-| 22,001 | 5,000, most of them cut | 12 shapes | 0.27 s | 52 MB |
+| 2,201 | 150 | 12 shapes | 22 ms | 13 MB |
+| 2,201 | 500, half of them cut | 12 shapes | 23 ms | 13 MB |
+| 2,201 | 150 | 2,000 meters, in 105 MB | 39 ms | 58 MB |
+| 22,001 | 5,000, most of them cut | 12 shapes | 0.24 s | 65 MB |
 
 The bounds need a network that's well clear of voltage collapse, even at its lowest allowed voltage.
 Without that, as with `--min-voltage 0.5`, sizes come from the plain search, and the first row takes
@@ -91,27 +93,48 @@ about a minute. An hour takes four times the memory if its line has quotes, or i
 fit a range such as -32.767 to 32.767.
 
 ## What's proved, and what's tested
-**Proved,** taking the solver's answers as given:
-- An hour that the solver reports as unconverged never passes, and nor does one beyond a limit. That
-  the hours which the bounds skip would converge is only tested.
-- The plain search gives a size within its ceiling that passes the sunny hours at each node, unless
-  it's 0. One more kilowatt fails at the node that it names, unless it reached the ceiling. **Most
-  sizes come from the bounds instead, which are only tested.**
-- As many rooms are found as there are streets.
+The proofs are about `plan.assess`, whose answers main prints, in the runs that end without a panic.
+An hour *passes* if the solver converges in it, with every value inside its limit. That the solver
+matches the physics is only tested.
 
-**Checked on every run:** all the hours, including the dark ones, are solved with all the approvals,
-and the program stops if one breaks a limit. That doesn't rely on the bounds that found the sizes,
-but it does on the single-precision solver's bound on its own error.
+**Proved:**
+- Each application gets one answer, in order: whole kilowatts, and no more than it asked for.
+- The solar that's modeled at each node is exactly what was approved there.
+- Every hour is listed as sunny or dark, and new solar makes no difference in a dark one. The
+  double-precision solver gives an hour the same answer in any lane, beside any other hours.
+- An hour that doesn't converge never passes. One that was solved and fails is never overlooked.
+- If the report says that the network already fails, then it does, in that hour and at that
+  equipment, and nobody gets an approval or any room.
+
+**Proved if the bounds that the run used were right.** The bounds themselves aren't proved.
+src/bounds.stet says what is assumed of each of the four kinds: the rough solver's *estimates*, the
+*screen*, a probe's *verdicts* and the *glimpses* of a limit.
+- If anything is approved, every hour of the year, sunny or dark, passes with all the approvals
+  built. This needs only the estimates. It holds because the program checks it on every run, and
+  that check is proved to keep every hour that doesn't converge, and one that fails if any does.
+- A network that already fails, in any hour, is reported as failing, and so gets nothing.
+- Each approval above 0 passes all year, on top of the earlier ones.
+- An application is cut only if one more kilowatt would break a limit, in the hour and at the
+  equipment that are named, with the value that's shown.
+- Each approval is the size that the plain search gives after the earlier approvals. So adding
+  applications to the end of the queue changes no earlier approval.
+- A street's room passes all year at each of its nodes. One more kilowatt at the weakest breaks the
+  limit that's named, unless the room is the search's ceiling.
+
+**Checked on every run:** besides the whole year, up to 32 of the cuts and rooms go to the
+double-precision solver, with no bounds involved. Each has to pass at its weakest node in the hour
+that's named, and one more kilowatt has to break just the limit that's named. That doesn't cover
+their other hours or nodes, or the rest of a longer report.
 
 **Only tested:**
-- Each application gets one answer, in order: whole kilowatts, and no more than it asked for.
-- If anything is approved, the sunny hours are within the limits with all the approvals together.
-- An application is cut only if one more kilowatt would fail, and a later one doesn't change that.
-- A room can be had at each node of its street, and one more kilowatt fails at the weakest.
-- That the bounds give the plain search's answers. Each kind is compared with the solver on random
-  networks, and the whole assessment with a plain one (src/plain.tests).
+- **The bounds.** Each kind is compared with the solver on ordinary networks, deep trees and studies
+  with extreme values, and on most of the calls that other tests make. That includes giving each hour
+  one of the sixteen single-precision lanes.
+- That a limit names the *worst* of the hours that fail, and that a later application doesn't change
+  which. That a room and its weakest node are the plain search's, and the table of extremes is right.
+  The whole assessment is compared with a plain one (src/plain.tests), on random studies of up to 160
+  nodes, 400 hours or 200 applications, and with three saved reports at full size.
+- That the program finishes, and that its own checks never stop it.
 - The solver's voltages and currents, and its test for convergence. They are compared with closed
   forms, with the published 33-bus feeder of Baran and Wu, and with two separate plain solvers.
-- That every hour gets a lane, and that the hour and the equipment in the report are the right ones.
-- That a network which already fails gets no approvals and no room.
-- Reading the files, the quick way and the plain, and writing the report.
+- Reading the files, the quick way and the plain, and wording the report.
