@@ -256,10 +256,18 @@ inline fn sum_currents(branches: [Branch], edit nodes: [NodeState]) {
       identical(currents(nodes, k), scalar.summed(branches, currents(old nodes, k), i))
     }
 
+    spec before = nodes
     below = nodes[i + 1].current
     edit total = nodes[branch.parent].current
     for k in 0..lanes { total.re[k] = below.re[k].mul_add(branch.ratio, total.re[k]) }
     for k in 0..lanes { total.im[k] = below.im[k].mul_add(branch.ratio, total.im[k]) }
+
+    // In each lane, only the parent's current has changed. Saying so saves a long search.
+    prove every k in 0..lanes {
+      was = currents(before, k)
+      now = scalar.joined(was[branch.parent], branch, scalar.at(was, i + 1))
+      identical(currents(nodes, k), was.with_item_at(branch.parent, now))
+    }
   }
 }
 
