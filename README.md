@@ -112,7 +112,8 @@ src/bounds.stet says what is assumed of each of the four kinds: the rough solver
 - If anything is approved, every hour of the year, sunny or dark, passes with all the approvals
   built. This needs only the estimates. It holds because the program checks it on every run, and
   that check is proved to keep every hour that doesn't converge, and one that fails if any does.
-- A network that already fails, in any hour, is reported as failing, and so gets nothing.
+- A network that already fails, in any hour, is reported as failing, and so gets nothing. The rest
+  of this list is about the other networks.
 - Each approval above 0 passes all year, on top of the earlier ones.
 - An application is cut only if one more kilowatt would break a limit, in the hour and at the
   equipment that are named, with the value that's shown.
@@ -128,12 +129,12 @@ their other hours or nodes, or the rest of a longer report.
 
 **Only tested:**
 - **The bounds.** Each kind is compared with the solver on ordinary networks, deep trees and studies
-  with extreme values, and on most of the calls that other tests make. That includes giving each hour
-  one of the sixteen single-precision lanes.
+  with extreme values, and on many of the calls that other tests make. That includes giving each
+  hour one of the sixteen single-precision lanes.
 - That a limit names the *worst* of the hours that fail, and that a later application doesn't change
-  which. That a room and its weakest node are the plain search's, and the table of extremes is right.
-  The whole assessment is compared with a plain one (src/plain.tests), on random studies of up to 160
-  nodes, 400 hours or 200 applications, and with three saved reports at full size.
+  which. That a room and its weakest node are the plain search's, and that the table of extremes is
+  right. The whole assessment is compared with a plain one (src/plain.tests), on random studies of
+  up to 160 nodes, 400 hours or 200 applications, and with three saved reports at full size.
 - That the program finishes, and that its own checks never stop it.
 - The solver's voltages and currents, and its test for convergence. They are compared with closed
   forms, with the published 33-bus feeder of Baran and Wu, and with two separate plain solvers.
