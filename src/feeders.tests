@@ -5,7 +5,7 @@ import random
 import ./grid { Grid }
 import ./limits { Limits }
 import ./study { Study }
-import ./year { Year }
+import ./year { Hour, Year }
 
 fn among(edit rng: random.Rng, choices: [F64]) -> F64 { choices[rng.below(choices.size)] }
 
@@ -194,6 +194,16 @@ pub fn odd_study(seed: u64) -> Study {
 
   allowed = Limits { min_voltage: 1.0 - below, max_voltage: 1.0 + above }
   Study(network, Year.read(network, loads, hours), allowed)
+}
+
+// The same study, with some of its hours listed again after the others.
+pub fn with_repeats(study: Study, seed: u64) -> Study {
+  var rng = random.new(seed), longer = copy study.year
+  for i in 0..rng.between(1, 60) {
+    longer.hours.push(Hour { ..longer.hours[rng.below(longer.hours.size)], label: "again{i}" })
+  }
+
+  Study(study.network, longer, study.limits)
 }
 
 pub type Kind = ordinary | deep | odd

@@ -149,6 +149,30 @@ test "every answer is the plain search's" (seed: u64, requests: Requests) {
   check_against_plain(study, applications_of(study, requests))
 }
 
+test "a study that repeats hours gets the plain search's answers" (seed: u64, requests: Requests) {
+  study = feeders.with_repeats(feeders.any_study(seed), seed)
+  check_against_plain(study, applications_of(study, requests))
+}
+
+// Each hour that's kept for a size costs a sketch, and perhaps a solution of the whole network.
+test "no size is tried in an hour that repeats an earlier one" (seed: u64, requests: Requests) {
+  once = each(feeders.Kind.all).study(seed)
+  study = feeders.with_repeats(once, seed)
+  if study.worst_breach(study.survey(study.no_solar())) is not none { return }
+
+  var trust = Trust()
+  asked = applications_of(study, requests).map(one => Roof { node: one.node, kw: one.kw })
+  suspected = queue.suspects(study, asked, edit trust)
+  expect suspected.all(hour => hour < once.year.hours.size)
+
+  answered = queue.sizings(study, asked, suspected, edit trust)
+  solar = roofs.total(study, answered.approvals)
+  likely = survey.likely_hours(survey.estimates(study, study.sunny_hours, solar, edit trust))
+  for sized in answered.sizes + rooms.sizings(study, solar, likely, edit trust) {
+    expect (sized.failures else continue).all(failure => failure.hour < once.year.hours.size)
+  }
+}
+
 test "an odd study gets the plain search's answers" (seed: u64) {
   set_time_limit(120s)
   study = feeders.odd_study(seed)
