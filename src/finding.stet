@@ -13,7 +13,7 @@ import ./grid { NodeId }
 import ./probe { Lanes, Probe, all_lanes }
 import ./search { Fit, Kilowatts, plus }
 import ./sketch { Sketch }
-import ./study { Study, sun_decides }
+import ./study { Study, repeats_pass, sun_decides }
 import ./year { HourId, Lane, lanes }
 
 // Why a sketch gave no answer. One that's worn may give one once it's refreshed.
@@ -72,7 +72,7 @@ pub spec fn Finding.follows(self, earlier: Finding) -> Bool {
     and (earlier.trust.holds or not @trust.holds)
 }
 
-// Returns none if the search might end somewhere else. It's only right once every sunny hour has
+// Returns none if the search might end somewhere else. It's only right once every distinct hour has
 // been either narrowed on or cleared.
 fn Finding.fit(self, study: Study, solar: [Int], nodes: [NodeId]) -> Fit? {
   proved require @is_sound(study, solar, nodes)
@@ -88,6 +88,7 @@ fn Finding.fit(self, study: Study, solar: [Int], nodes: [NodeId]) -> Fit? {
     return none
   }
 
+  proof repeats_pass_throughout(study, solar, nodes, @size)
   proof any_route_ends_here(self, study, solar, nodes)
   Fit { kw: @size - 1, weakest: if @size <= @ceiling { nodes[@turn.1] } else { none } }
 }
@@ -109,7 +110,7 @@ pub spec fn is_right_if_cleared(
   ceiling: Kilowatts,
   fit: Fit,
 ) -> Bool {
-  not all_pass(study, study.sunny_hours, solar, nodes, 1, fit.kw + 1)
+  not all_pass(study, study.distinct_hours, solar, nodes, 1, fit.kw + 1)
     or fit.is_right(study, solar, nodes, ceiling)
 }
 

@@ -31,6 +31,34 @@ pub fn Levels.list(self) -> List<F64> {
   }
 }
 
+// Whether they have the same values to the last bit, and keep them in the same way.
+pub fn Levels.is_copy_of(self, other: Levels) -> Bool {
+  claim if result {
+    every i: Int { identical(@at(i), other.at(i)) }
+  }
+
+  match (self, other) {
+    (:short(counts, scale), :short(others, other_scale)) => {
+      counts == others and scale.bits() == other_scale.bits()
+    }
+    (:full(values), :full(others)) => {
+      values.size == others.size and every i, value in values { value.bits() == others[i].bits() }
+    }
+    else => false
+  }
+}
+
+// An order that brings copies together, and has no other meaning.
+pub fn Levels.is_before(self, other: Levels) -> Bool {
+  match (self, other) {
+    (:short(counts, scale), :short(others, other_scale)) => {
+      if scale == other_scale { counts < others } else { scale < other_scale }
+    }
+    (:full(values), :full(others)) => values < others
+    else => self is :short(..)
+  }
+}
+
 // Widens the range of each level, so that it covers `other`'s.
 pub simd fn widen(edit least: Levels, edit most: Levels, other: Levels) {
   if other is :short(counts, scale)

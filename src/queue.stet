@@ -16,7 +16,7 @@ import ./roofs { Roof, built, is_part_of }
 import ./screen { Range }
 import ./search { passes_in_sun, plus }
 import ./sketch { Sketch }
-import ./study { Study }
+import ./study { Study, repeats_pass }
 import ./year { Group, HourId, groups, lanes }
 
 // How many hours are reviewed at once.
@@ -50,13 +50,13 @@ pub spec fn is_screened(study: Study, all: [Roof], hours: [HourId], left: [HourI
   }
 }
 
-// Returns the sunny hours that may fail with any part of what's requested, or with none of it.
+// Returns the distinct hours that may fail with any part of what's requested, or with none of it.
 pub fn suspects(study: Study, requests: [Roof], edit trust: Trust) -> List<HourId> {
   claim if trust.holds {
-    old trust.holds and is_screened(study, requests, study.sunny_hours, result)
+    old trust.holds and is_screened(study, requests, study.distinct_hours, result)
   }
 
-  screened(study, requests, study.no_solar(), study.sunny_hours, edit trust)
+  screened(study, requests, study.no_solar(), study.distinct_hours, edit trust)
 }
 
 // Returns the hours that may fail with any part of these roofs, and any one node's `extra`.
@@ -86,8 +86,9 @@ pub fn sizings_if_clear(study: Study, requests: [Roof]) -> (Answers?, Trust) {
   suspected = suspects(study, requests, edit trust)
   left = screened(study, [], study.no_solar(), suspected, edit trust)
   if not left.is_empty() { return (none, trust) }
-  proof screened_hours_pass(study, requests, study.sunny_hours, suspected, study.unbuilt())
+  proof screened_hours_pass(study, requests, study.distinct_hours, suspected, study.unbuilt())
   proof screened_hours_pass(study, [], suspected, left, study.unbuilt())
+  proof repeats_pass(study, study.unbuilt())
 
   answers = sizings(study, requests, suspected, edit trust)
   (answers, trust)
@@ -97,7 +98,7 @@ pub fn sizings_if_clear(study: Study, requests: [Roof]) -> (Answers?, Trust) {
 pub fn sizings(study: Study, requests: [Roof], suspected: [HourId], edit trust: Trust) -> Answers {
   claim result.are_bounded(requests)
   claim if trust.holds { old trust.holds }
-  claim if trust.holds and is_screened(study, requests, study.sunny_hours, suspected) {
+  claim if trust.holds and is_screened(study, requests, study.distinct_hours, suspected) {
     result.are_right(study, requests)
   }
 
@@ -110,10 +111,10 @@ pub fn sizings(study: Study, requests: [Roof], suspected: [HourId], edit trust: 
     doubtful = screened(study, draft.approvals, draft.refused(study), rest, edit trust)
     match review_all(study, requests, draft, doubtful, edit trust) {
       :agreeing(more) => {
-        proof screened_hours_allow(study, draft, requests, study.sunny_hours, suspected)
+        proof screened_hours_allow(study, draft, requests, study.distinct_hours, suspected)
         proof screened_hours_allow(study, draft, draft.approvals, rest, doubtful)
-        prove if trust.holds and is_screened(study, requests, study.sunny_hours, suspected) {
-          every hour in study.sunny_hours { draft.is_allowed_by(study, hour) }
+        prove if trust.holds and is_screened(study, requests, study.distinct_hours, suspected) {
+          every hour in study.distinct_hours { draft.is_allowed_by(study, hour) }
         }
 
         return draft.finished(study, requests, more)
@@ -262,7 +263,7 @@ fn Draft.finished(self, _study: Study, _requests: [Roof], more: [Remark]) -> Ans
   claim result.are_bounded(_requests)
   claim if @is_right_so_far(_study, _requests)
       and @are_true(_study, more)
-      and every hour in _study.sunny_hours { @is_allowed_by(_study, hour) } {
+      and every hour in _study.distinct_hours { @is_allowed_by(_study, hour) } {
     result.are_right(_study, _requests)
   }
 

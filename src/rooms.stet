@@ -63,7 +63,7 @@ pub fn sizings(study: Study, solar: [Int], likely: [HourId], edit trust: Trust) 
   )
 }
 
-// Takes every sunny hour into account. A finding is none once the bounds have given up on its
+// Takes every distinct hour into account. A finding is none once the bounds have given up on its
 // street.
 fn find_all(
   study: Study,
@@ -78,18 +78,19 @@ fn find_all(
     old trust.holds and every i, entry in result {
       if entry is some(found) {
         found.trust.holds
-          and finding.all_pass(study, study.sunny_hours, solar, streets[i], 1, found.size)
+          and finding.all_pass(study, study.distinct_hours, solar, streets[i], 1, found.size)
       }
     }
   }
 
   var findings = List<Finding?>.filled(streets.size, Finding(max_kilowatts))
-  var wave = copy likely, rest = study.sunny_hours.filter(hour => not likely.has(hour))
+  var wave = likely.filter(hour => study.distinct_hours.has(hour))
+  var rest = study.distinct_hours.filter(hour => not wave.has(hour))
   var screened: List<Int> = []
   loop {
     invariant are_sound(study, solar, streets, findings)
     invariant if trust.holds {
-      old trust.holds and every hour in study.sunny_hours {
+      old trust.holds and every hour in study.distinct_hours {
         wave.has(hour) or rest.has(hour) or all_clear(study, solar, streets, findings, hour)
       }
     }
@@ -102,7 +103,7 @@ fn find_all(
     }
 
     prove if trust.holds {
-      every hour in study.sunny_hours {
+      every hour in study.distinct_hours {
         rest.has(hour) or all_clear(study, solar, streets, findings, hour)
       }
     }

@@ -16,6 +16,7 @@ pub type Study {
   pub readonly circuit: Circuit,
   pub readonly walk: Walk,
   pub readonly sunny_hours: List<HourId>,
+  pub readonly distinct_hours: List<HourId>,  // The sunny hours that don't repeat an earlier one.
   pub readonly dark_hours: List<HourId>,
   pub readonly sunny: List<Group>,
   pub readonly group_of: List<Size>,  // For each sunny hour, its position in `sunny`.
@@ -33,6 +34,7 @@ pub type Study {
   claim every hour in @sunny_hours { @year.is_sunny(hour) }
   claim every hour in @dark_hours { hour < @year.hours.size and not @year.is_sunny(hour) }
   claim year.are_grouped(@sunny_hours, @sunny)
+  claim every hour in @sunny_hours { @distinct_hours.any(kept => @year.are_alike(kept, hour)) }
 
 pub data Solved { hour: HourId, outcome: Outcome }
 pub data Breach { hour: HourId, cause: Cause }
@@ -45,6 +47,7 @@ pub fn Study.new(take network: Grid, take year: Year, limits: Limits) -> Study {
   Study {
     group_of,
     walk: Walk(folded),
+    distinct_hours: year.without_repeats(sunny_hours),
     dark_hours: year.dark_hours(),
     sunny: groups(sunny_hours),
     sunny_hours,
@@ -147,6 +150,26 @@ pub proof fn sun_decides(study: Study, solar: [Int]) {
   }
 
   dark_ignores_solar(study, solar, study.unbuilt())
+}
+
+// An hour passes if the one that it repeats does.
+pub proof fn repeats_pass(study: Study, solar: [Int]) {
+  claim if study.passes_in(study.distinct_hours, solar) {
+    study.passes_in(study.sunny_hours, solar)
+  }
+
+  prove every hour in study.sunny_hours {
+    every kept in study.distinct_hours {
+      if study.year.are_alike(kept, hour) {
+        identical(study.outcome(kept, solar), study.outcome(hour, solar))
+      }
+    }
+  } by {
+    prove identical(
+      study.inputs(study.year.hours[kept], solar),
+      study.inputs(study.year.hours[hour], solar),
+    )
+  }
 }
 
 // A lane that holds an hour is solved as that hour.

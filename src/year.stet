@@ -125,6 +125,41 @@ pub fn Year.dark_hours(self) -> List<HourId> {
 
 pub spec fn Year.is_sunny(self, id: Int) -> Bool { 0 <= id < @hours.size and @hours[id].sun > 0.0 }
 
+// Leaves out the hours that repeat an earlier one's values, as in a year made of typical days.
+// Returns the others brightest first.
+pub fn Year.without_repeats(self, ids: [HourId]) -> List<HourId> {
+  claim every id in ids { result.any(kept => @are_alike(kept, id)) }
+
+  var in_order = copy ids, kept = List<HourId>()
+  in_order.sort_with((id, other) => @hours[id].is_before(@hours[other]))
+  for id in in_order {
+    hour = @hours[id]
+    if not (kept.last() is some(last) and hour.repeats(@hours[last])) { kept.push(id) }
+  }
+
+  kept
+}
+
+fn Hour.is_before(self, other: Hour) -> Bool {
+  if @sun != other.sun { return @sun > other.sun }
+  if @source != other.source { return @source < other.source }
+  @levels.is_before(other.levels)
+}
+
+fn Hour.repeats(self, other: Hour) -> Bool {
+  @sun.bits() == other.sun.bits()
+    and @source.bits() == other.source.bits()
+    and @levels.is_copy_of(other.levels)
+}
+
+// The two hours differ in nothing that the solver is given.
+pub spec fn Year.are_alike(self, id: Int, other_id: Int) -> Bool {
+  (some(hour), some(other)) = (@hours.get(id), @hours.get(other_id)) else return false
+  identical(hour.sun, other.sun)
+    and identical(hour.source, other.source)
+    and every i: Int { identical(hour.levels.at(i), other.levels.at(i)) }
+}
+
 fn Year.hour_ids(self) -> List<HourId> { List<HourId>.filled_by(@hours.size, id => id) }
 
 // Two made-up hours, with the least and the most of each value in some real ones.

@@ -76,3 +76,22 @@ test "a span covers its hours, however their levels are kept" {
   expect (least.sun, least.source, least.levels.list()) == (0.25, 1.0, [1.0, -0.5])
   expect (most.sun, most.source, most.levels.list()) == (0.5, 1.25, [2.0, 3.0])
 }
+
+test "an hour is left out just if it repeats an earlier one" (picks: List<[Bool; 6]>) {
+  hours = picks.map(pick => {
+    (a, b) = (i16(Int(pick[0])), i16(Int(pick[1])))
+    scale = if pick[5] { 10.0 } else { 100.0 }
+    kept: Levels = if pick[2] { :short([a, b], scale) } else { :full([F64(a), F64(b) + scale]) }
+    Hour { label: "", sun: F64(Int(pick[3])), source: F64(Int(pick[4])), levels: kept }
+  })
+
+  ids = List<HourId>.filled_by(hours.size, id => id)
+  expect Year { loads: [], hours }.without_repeats(ids).sorted()
+    == ids.filter(id => picks.find(picks[id]) == id)
+}
+
+test "a repeat is found past an hour that keeps the same values another way" {
+  short = Hour { label: "", sun: 0.0, source: 1.0, levels: :short([0, 0], 10.0) }
+  full = Hour { ..short, levels: :full([0.0, 0.0]) }
+  expect Year { loads: [], hours: [short, full, full] }.without_repeats([0, 1, 2]) == [0, 1]
+}

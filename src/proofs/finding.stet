@@ -57,6 +57,19 @@ spec fn Job.are_failing(self, position: Size, kw: Int, failing: Lanes) -> Bool {
   }
 }
 
+proof fn repeats_pass_throughout(study: Study, solar: [Int], nodes: [NodeId], end: Int) {
+  claim if all_pass(study, study.distinct_hours, solar, nodes, 1, end) {
+    all_pass(study, study.sunny_hours, solar, nodes, 1, end)
+  }
+
+  if not all_pass(study, study.distinct_hours, solar, nodes, 1, end) { return }
+  prove every node in nodes {
+    every kw in 1..end { study.passes_in(study.sunny_hours, plus(solar, node, kw)) }
+  } by {
+    repeats_pass(study, plus(solar, node, kw))
+  }
+}
+
 // The search ends at a size that passes while the next one fails. It can't be below the finding's,
 // where all pass, or from there up to `lasts_to`, where all fail.
 proof fn any_route_ends_here(found: Finding, study: Study, solar: [Int], nodes: [NodeId]) {
