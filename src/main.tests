@@ -115,3 +115,14 @@ test "a mistake in hours.csv is explained, wherever it is" with scenarios {
     expect run_command("s").exit_code == 0
   })
 }
+
+test "a no-break space can't split a street, or get an application in twice" with scenarios {
+  with_study(() => {
+    write_file("s/applications.csv", "application,node,kw\nAnn,elm,4\nAnn\u{a0},elm,4\n")
+    expect run_command("s")
+      == refusal("applications.csv:3: application: starts or ends with an invisible character")
+    write_file("s/nodes.csv", "node,kv,street\nsub,11,\nbus,1,Elm\nelm,1,Elm\u{a0}\noak,1,\n")
+    expect run_command("s")
+      == refusal("nodes.csv:4: street: starts or ends with an invisible character")
+  })
+}
