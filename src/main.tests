@@ -1,4 +1,5 @@
 // These tests run the real main on a simulated machine.
+import random
 import server/scenarios { CommandResult, run_command, write_file }
 
 // Each line is 1 ohm at 1 kV, so P kW of export raises the end of one to V * (V - 1) = P / 1000.
@@ -124,5 +125,44 @@ test "a no-break space can't split a street, or get an application in twice" wit
     write_file("s/nodes.csv", "node,kv,street\nsub,11,\nbus,1,Elm\nelm,1,Elm\u{a0}\noak,1,\n")
     expect run_command("s")
       == refusal("nodes.csv:4: street: starts or ends with an invisible character")
+  })
+}
+
+// Puts some bytes at the start or the end of any one cell below a header. Returns how a refusal of
+// that line would begin.
+fn spoil_cell(seed: u64, bytes: [u8]) -> Text {
+  var rng = random.new(seed)
+  (path, text) = small_study[rng.below(small_study.size)]
+  var rows = text.lines().map(line => line.split(',').map(cell => copy cell.bytes))
+  row = rng.between(1, rows.size - 1)
+  edit cell = rows[row][rng.below(rows[0].size)]
+  cell = if rng.chance(0.5) { concat([bytes, cell]) } else { concat([cell, bytes]) }
+  write_file(path, rows.map(cells => cells.join(",")).join("\n"))
+  "solar-room: {path.trim_prefix("s/")}:{row + 1}: "
+}
+
+const invisible = [
+  " ",
+  "\t",
+  "\u{b}",
+  "\u{c}",
+  "\u{85}",
+  "\u{a0}",
+  "\u{2003}",
+  "\u{200b}",
+  "\u{200d}",
+  "\u{202f}",
+  "\u{2060}",
+  "\u{3000}",
+  "\u{feff}",
+]
+
+test "what can't be seen around a cell changes nothing, or is refused at its line" (seed: u64)
+    with scenarios {
+  with_study(() => {
+    clean = run_command("s")
+    place = spoil_cell(seed, invisible[Int(seed % u64(invisible.size))])
+    result = run_command("s")
+    expect result == clean or (result.exit_code == 2 and result.stderr.starts_with(place))
   })
 }
