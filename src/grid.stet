@@ -3,7 +3,7 @@
 // Electrical values are per unit, on a base of 1 kVA and each node's nominal voltage. So 1 is the
 // nominal voltage everywhere, powers are in kW and kvar, and a current of 1 carries 1 kVA.
 import csv
-import ./tables { Mistake, Name, NotNegative, PerUnit, Place, Positive, Signed }
+import ./tables { Mistake, Name, NameOrEmpty, NotNegative, PerUnit, Place, Positive, Signed }
 
 // A position in `Grid.nodes`.
 pub type NodeId = Size
@@ -28,7 +28,7 @@ pub type Grid {
   ids: Map<Text, NodeId>,
 }
 
-data NodeRow { node: Name, kv: Positive, street: Text }
+data NodeRow { node: Name, kv: Positive, street: NameOrEmpty }
 NodeRow is csv.Csv
 
 data LineRow {

@@ -19,7 +19,20 @@ pub type Positive = F64 where 1e-9 <= it <= 1e9, "must be from 1e-9 to 1e9"
 // The range catches volts or a percentage that was given in place of a ratio.
 pub type PerUnit = F64 where 0.5 <= it <= 1.5, "must be a ratio from 0.5 to 1.5"
 
-pub type Name = Text where not it.is_blank(), "can't be blank"
+// Names are compared by their bytes, so a no-break space at the end of one would make it another.
+pub type NameOrEmpty = Text
+  where not has_invisible_end(it), "starts or ends with an invisible character"
+
+pub type Name = NameOrEmpty where not it.is_empty(), "can't be blank"
+
+fn has_invisible_end(text: Str) -> Bool {
+  (some(first), some(last)) = (text.chars.first(), text.chars.last()) else return false
+  is_invisible(first) or is_invisible(last)
+}
+
+fn is_invisible(c: Char) -> Bool {
+  c.is_space() or c is '\u{200b}'..='\u{200d}' | '\u{2060}' | '\u{feff}'
+}
 
 pub data Place { file: Str, line: Int }
 
