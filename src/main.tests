@@ -166,3 +166,11 @@ test "what can't be seen around a cell changes nothing, or is refused at its lin
     expect result == clean or (result.exit_code == 2 and result.stderr.starts_with(place))
   })
 }
+
+test "a file in Windows-1252 is refused at the first line that shows it" with scenarios {
+  with_study(() => {
+    nodes = "node,kv,street\nsub,11,\nbus,1,\nelm,1,Ulmenstra"
+    write_file("s/nodes.csv", concat([nodes, [u8(0xdf)], "e\noak,1,Eichenweg\n"]))
+    expect run_command("s") == refusal("nodes.csv:4: this isn't UTF-8 text")
+  })
+}
