@@ -174,3 +174,12 @@ test "a file in Windows-1252 is refused at the first line that shows it" with sc
     expect run_command("s") == refusal("nodes.csv:4: this isn't UTF-8 text")
   })
 }
+
+test "bytes that aren't UTF-8 are refused at their line, in any file" (seed: u64) with scenarios {
+  broken: [List<u8>] = [[0xe9], [0x80], [0xff, 0xfe], [0xe2, 0x82], [0xed, 0xa0, 0x80]]
+  with_study(() => {
+    place = spoil_cell(seed, broken[Int(seed % u64(broken.size))])
+    expect run_command("s")
+      == CommandResult { exit_code: 2, stderr: "{place}this isn't UTF-8 text\n" }
+  })
+}
