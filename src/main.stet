@@ -33,24 +33,25 @@ data Output { text: Text, exit_code: u8 }
 // The contents of the files that come before hours.csv.
 data Texts { nodes: Text, lines: Text, transformers: Text, loads: Text }
 
+fn read_text(folder: Path, file: Str) -> Text { tables.text_of(file, io.read("{folder}/{file}")) }
+
 fn read_study(folder: Path, limits: Limits) -> Study {
-  nodes = io.read_text("{folder}/nodes.csv")
-  lines = io.read_text("{folder}/lines.csv")
-  transformers = io.read_text("{folder}/transformers.csv")
-  loads = io.read_text("{folder}/loads.csv") catch e {
+  nodes = read_text(folder, "nodes.csv")
+  lines = read_text(folder, "lines.csv")
+  transformers = read_text(folder, "transformers.csv")
+  loads = read_text(folder, "loads.csv") catch e {
     _ = Grid.read(nodes, lines, transformers)  // A mistake in an earlier file is reported first.
     fail e
   }
 
   texts = Texts { nodes, lines, transformers, loads }
-  hours: Path = "{folder}/hours.csv"
-  (network, modeled) = read_quickly(texts, hours) else read_plainly(texts, hours)
+  (network, modeled) = read_quickly(texts, "{folder}/hours.csv") else read_plainly(texts, folder)
   Study(network, modeled, limits)
 }
 
-fn read_plainly(texts: Texts, hours: Path) -> (Grid, Year) {
+fn read_plainly(texts: Texts, folder: Path) -> (Grid, Year) {
   network = Grid.read(texts.nodes, texts.lines, texts.transformers)
-  modeled = Year.read(network, texts.loads, io.read_text(hours))
+  modeled = Year.read(network, texts.loads, read_text(folder, "hours.csv"))
   (network, modeled)
 }
 
@@ -94,7 +95,7 @@ fn run(options: Options) -> Output {
   limits = Limits { min_voltage: options.min_voltage, max_voltage: options.max_voltage }
   folder = options.folder.path()
   study = read_study(folder, limits)
-  applications = plan.read_applications(study.network, io.read_text("{folder}/applications.csv"))
+  applications = plan.read_applications(study.network, read_text(folder, "applications.csv"))
   detailed = options.hour.map(label => find_hour(study.year, label))
   found = plan.assess(study, applications)
   var sections: List<Text> = [

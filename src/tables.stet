@@ -40,6 +40,16 @@ pub fn Place.mistake(self, message: Str) -> Mistake {
   Mistake { file: @file, line: @line, message }
 }
 
+pub fn text_of(file: Str, take contents: List<u8>) -> Text {
+  if contents.utf8() is none {
+    broken = contents.split('\n').list().find_where(line => line.utf8() is none)
+      else panic("no character has a line feed inside it")
+    fail Mistake { file, line: broken + 1, message: "this isn't UTF-8 text" }
+  }
+
+  contents.into_text() else panic("it was checked")
+}
+
 // Calls `handle` on each row below the header, which has to have all of `columns`.
 pub fn each_row(
   file: Str,
