@@ -196,6 +196,26 @@ pub fn odd_study(seed: u64) -> Study {
   Study(network, Year.read(network, loads, hours), allowed)
 }
 
+// A long reactive line, with capacitors that hold every node near its nominal voltage. So its one
+// hour has a solution within the limits, but too much stress to be sure that the solver reaches it.
+// From about 785 kW, it doesn't.
+pub fn compensated_study(seed: u64) -> Study {
+  var rng = random.new(seed)
+  var nodes = "node,kv,street\nn0,1,\n", lines = "line,from,to,r_ohms,x_ohms,amps\n"
+  (stretches, kw) = (rng.between(20, 60), 500.0 + 400.0 * rng.float())
+  ohms = 1.0 / F64(stretches)
+  var loads = "node,kw,kvar,shape\nn{stretches},{kw},0,sun\n"
+  for n in 1..=stretches {
+    nodes.add("n{n},1,\n")
+    lines.add("L{n},n{n - 1},n{n},0,{ohms},1e6\n")
+    loads.add("n{n},0,{-kw * kw * ohms / (if n == stretches { 2000.0 } else { 1000.0 })},sun\n")
+  }
+
+  network = Grid.read(nodes, lines, "transformer,from,to,kva,r_percent,x_percent,tap")
+  modeled = Year.read(network, loads, "hour,sun,source_pu\nnoon,1,1")
+  Study(network, modeled, Limits { min_voltage: 0.99, max_voltage: 1.01 })
+}
+
 // The same study, with some of its hours listed again after the others.
 pub fn with_repeats(study: Study, seed: u64) -> Study {
   var rng = random.new(seed), longer = copy study.year

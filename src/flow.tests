@@ -36,6 +36,12 @@ test "an hour with no solution doesn't converge, and doesn't disturb its neighbo
   expect outcomes[2] == solve_hours(one_line(), "end,1,0,use", "c,1,1,1")[0]
 }
 
+// Each sweep leaves 0.71 of the error here. The bounds count on convergence up to two thirds.
+test "an hour that converges slowly is given enough sweeps" {
+  :converged(found) = solve_hours(one_line(), "end,1,0,use", "a,1,1,243")[0] else panic("it can")
+  expect (found.lowest_voltage.value - 0.583666).abs() < 1e-6
+}
+
 // Baran and Wu's 33-bus feeder (1989). For buses 2 to 33: the parent, ohms R and X, kW and kvar.
 const baran_wu = """
   1 .0922 .047 100 60;2 .493 .2511 90 40;3 .366 .1864 120 80;4 .3811 .1941 60 30

@@ -54,3 +54,10 @@ test "an hour is the worst only if the bounds part it from the others" {
   expect worst_breach([second, second]) is none
   expect worst_breach([second, Failure { hour: 1, glimpse: none }]) is none
 }
+
+test "an hour that may not converge is never given another cause" (seed: u64) {
+  line = feeders.compensated_study(seed)
+  study = Study(line.network, line.year, Limits { min_voltage: 0.99, max_voltage: 0.9999 })
+  drawn = Sketch(study, group([0]), study.no_solar())
+  expect glimpse_at(study, drawn, drawn.solar.size - 1, 1, 0) is none
+}

@@ -108,3 +108,12 @@ test "a verdict is the solver's even with a limit right at its answer" (seed: u6
 test "the solver's error in a trial's reactive power is allowed for" {
   check_at_limit(618282184602499220, false, -1e-13)
 }
+
+test "an hour that may not converge is never found passing" (seed: u64) {
+  study = feeders.compensated_study(seed)
+  drawn = Sketch(study, group([0]), study.no_solar())
+  var tool = Probe(study.circuit)
+  tool.aim(study.circuit, drawn, [drawn.solar.size - 1])
+  verdict = tool.judge(study.circuit, drawn, 1, 1, 4)
+  expect verdict.passing == 0 and verdict.strained == all_lanes
+}
