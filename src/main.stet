@@ -10,7 +10,7 @@ import ./limits { Limits }
 import ./plan
 import ./report
 import ./study { Study }
-import ./tables { Mistake, PerUnit }
+import ./tables { Mistake, PerUnit, text_of }
 import ./year { HourId, Load, LoadTable, Year }
 
 // Finds how much more rooftop solar a power line can take. FOLDER has nodes.csv, lines.csv,
@@ -33,25 +33,24 @@ data Output { text: Text, exit_code: u8 }
 // The contents of the files that come before hours.csv.
 data Texts { nodes: Text, lines: Text, transformers: Text, loads: Text }
 
-fn read_text(folder: Path, file: Str) -> Text { tables.text_of(file, io.read("{folder}/{file}")) }
-
 fn read_study(folder: Path, limits: Limits) -> Study {
-  nodes = read_text(folder, "nodes.csv")
-  lines = read_text(folder, "lines.csv")
-  transformers = read_text(folder, "transformers.csv")
-  loads = read_text(folder, "loads.csv") catch e {
+  nodes = text_of("nodes.csv", io.read("{folder}/nodes.csv"))
+  lines = text_of("lines.csv", io.read("{folder}/lines.csv"))
+  transformers = text_of("transformers.csv", io.read("{folder}/transformers.csv"))
+  loads = text_of("loads.csv", io.read("{folder}/loads.csv")) catch e {
     _ = Grid.read(nodes, lines, transformers)  // A mistake in an earlier file is reported first.
     fail e
   }
 
   texts = Texts { nodes, lines, transformers, loads }
-  (network, modeled) = read_quickly(texts, "{folder}/hours.csv") else read_plainly(texts, folder)
+  hours: Path = "{folder}/hours.csv"
+  (network, modeled) = read_quickly(texts, hours) else read_plainly(texts, hours)
   Study(network, modeled, limits)
 }
 
-fn read_plainly(texts: Texts, folder: Path) -> (Grid, Year) {
+fn read_plainly(texts: Texts, hours: Path) -> (Grid, Year) {
   network = Grid.read(texts.nodes, texts.lines, texts.transformers)
-  modeled = Year.read(network, texts.loads, read_text(folder, "hours.csv"))
+  modeled = Year.read(network, texts.loads, text_of("hours.csv", io.read(hours)))
   (network, modeled)
 }
 
@@ -95,7 +94,8 @@ fn run(options: Options) -> Output {
   limits = Limits { min_voltage: options.min_voltage, max_voltage: options.max_voltage }
   folder = options.folder.path()
   study = read_study(folder, limits)
-  applications = plan.read_applications(study.network, read_text(folder, "applications.csv"))
+  waiting = text_of("applications.csv", io.read("{folder}/applications.csv"))
+  applications = plan.read_applications(study.network, waiting)
   detailed = options.hour.map(label => find_hour(study.year, label))
   found = plan.assess(study, applications)
   var sections: List<Text> = [
