@@ -34,6 +34,8 @@ data Output { text: Text, exit_code: u8 }
 data Texts { nodes: Text, lines: Text, transformers: Text, loads: Text }
 
 fn read_study(folder: Path, limits: Limits) -> Study {
+  claim if succeeds { identical(result.limits, limits) }
+
   nodes = text_of("nodes.csv", io.read("{folder}/nodes.csv"))
   lines = text_of("lines.csv", io.read("{folder}/lines.csv"))
   transformers = text_of("transformers.csv", io.read("{folder}/transformers.csv"))
@@ -83,8 +85,22 @@ fn run(options: Options) -> Output {
     last plan.assess returned found and identical(streets, found.rooms)
   }
 
+  claim before report.heading(_, existing) {
+    last plan.assess returned found and identical(existing, found.existing)
+  }
+
+  claim before report.extremes(_, hours) {
+    last plan.assess returned found and identical(hours, found.hours)
+  }
+
   claim before plan.assess(_, asked) {
     last plan.read_applications returned listed and identical(asked, listed)
+  }
+
+  // The voltage limits are those that were asked for.
+  claim before plan.assess(given, _) {
+    given.limits.min_voltage == options.min_voltage
+      and given.limits.max_voltage == options.max_voltage
   }
 
   claim if succeeds {

@@ -61,6 +61,25 @@ test "one hour can be shown in detail" with scenarios {
   })
 }
 
+// A line reaches 1.02 pu at 20.4 kW.
+test "a lower --max-voltage cuts sooner" with scenarios {
+  with_study(() => {
+    printed = run_command("s --max-voltage 1.02").stdout
+    expect printed.contains("with voltage limits of 0.95 and 1.02 pu.\n")
+    expect printed.contains("Bo           elm         60           10  noon           high voltage")
+  })
+}
+
+test "a year that's one hour short gets the warning" with scenarios {
+  count = each(8759, 8760)
+  rows = List.filled_by(count, hour => "h{hour},{Int(hour == 0)},1,0\n")
+  with_study(() => {
+    write_file("s/hours.csv", "hour,sun,source_pu,homes\n{rows.join("")}")
+    result = run_command("s")
+    expect result.exit_code == 0 and result.stdout.contains("Warning:") == (count == 8759)
+  })
+}
+
 test "a network that fails in the dark has no room" with scenarios {
   with_study(() => {
     result = run_command("s --min-voltage 0.98")

@@ -40,6 +40,8 @@ pub data Solved { hour: HourId, outcome: Outcome }
 pub data Breach { hour: HourId, cause: Cause }
 
 pub fn Study.new(take network: Grid, take year: Year, limits: Limits) -> Study {
+  claim identical(result.limits, limits)
+
   folded = Circuit(network, year.loads, limits)
   sunny_hours = year.sunny_hours()
   var group_of = List<Size>.filled(year.hours.size, 0)
