@@ -40,11 +40,12 @@ street's room is what one more application could have at any node of that street
 | `--hour "2027-06-10 12:00"` | Also show every node's voltage and loading in that hour |
 
 It exits with 0 after a report, 1 if the network fails without any new solar (then nothing is
-approved), 2 for bad input, and 3 if the report couldn't be written. If its own last check fails,
-which would be a bug, it prints no report and exits with 101.
+approved), 2 for bad input, and 3 if the report couldn't be written, or 141 if that's because a
+pipe was closed. If its own last check fails, which would be a bug, it prints no report and exits
+with 101.
 
 ## The input
-A study is a folder of six CSV files with header rows. Other columns are ignored.
+A study is a folder of six CSV files in UTF-8, with header rows. Other columns are ignored.
 
 | File | Columns | |
 |-|-|-|
@@ -70,7 +71,7 @@ for the bounds goes to the solver.
 | Job | How |
 |-|-|
 | Solve the year with the approvals | Every hour is swept in single precision, sixteen at a time, with a bound on the error (rough.stet). Only those that may hold an extreme are solved in full (survey.stet). |
-| Rule hours out of a search | One sweep clears the hours that pass with any solar in a range (screen.stet). |
+| Rule hours out of a search | An hour that repeats an earlier one is left out (year.stet). One sweep clears the hours that pass with any solar in a range (screen.stet). |
 | Try a size in the few hours left | A *sketch* has tight bounds on every limb of the tree (sketch.stet, beyond.stet), so a trial looks only at the path to its node (probe.stet). |
 | Find the sizes | finding.stet narrows one down, for the applications (queue.stet) and the streets (rooms.stet). |
 | Name each limit | It's read off the bounds if they fix every printed digit (glimpse.stet), and else solved (reasons.stet). |
@@ -89,19 +90,31 @@ With only AVX2 they take about 1.7 times as long.
 
 The bounds need a network that's well clear of voltage collapse, even at its lowest allowed voltage.
 Without that, as with `--min-voltage 0.5`, sizes come from the plain search, and the first row takes
-about a minute. An hour takes four times the memory if its line has quotes, or its values don't all
-fit a range such as -32.767 to 32.767.
+about a minute. Lines with four times as much reactance as resistance, at limits of 0.9 and 1.1,
+take the second row to 13 s. Time also grows much faster than the input in these cases:
+
+| Study | Time |
+|-|-|
+| The second row, with hundreds of hours that differ by only 1e-7 | 1 s |
+| One chain of 4,000 nodes, with 1,000 applications | 8 s |
+| One node that feeds 8,000 others, with 2,000 applications | 5 s |
+
+An hour takes four times the memory if its line has quotes, or its values don't all fit a range such
+as -32.767 to 32.767.
 
 ## What's proved, and what's tested
 The proofs are about `plan.assess`, whose answers main prints, in the runs that end without a panic.
-An hour *passes* if the solver converges in it, with every value inside its limit. That the solver
-matches the physics is only tested.
+An hour *passes* only if the solver converges in it, with every value inside its limit, and it does
+pass if they're all 2e-6 inside. So a value that *fails* or *breaks a limit* may be on the limit, or
+a hair inside it. That the solver matches the physics is only tested.
 
 **Proved:**
 - Each application gets one answer, in order: whole kilowatts, and no more than it asked for.
+- The voltage limits are those of the options.
 - The solar that's modeled at each node is exactly what was approved there.
 - Every hour is listed as sunny or dark, and new solar makes no difference in a dark one. The
   double-precision solver gives an hour the same answer in any lane, beside any other hours.
+- An hour that's left out as a repeat passes if the one that it repeats does.
 - An hour that doesn't converge never passes. One that was solved and fails is never overlooked.
 - If the report says that the network already fails, then it does, in that hour and at that
   equipment, and nobody gets an approval or any room.
@@ -121,6 +134,9 @@ src/bounds.stet says what is assumed of each of the four kinds: the rough solver
   applications to the end of the queue changes no earlier approval.
 - A street's room passes all year at each of its nodes. One more kilowatt at the weakest breaks the
   limit that's named, unless the room is the search's ceiling.
+
+That's about the sizes in the report. Nothing says that a smaller size passes too, and on a very
+reactive line it may not (see NOTES.md).
 
 **Checked on every run:** besides the whole year, up to 32 of the cuts and rooms go to the
 double-precision solver, with no bounds involved. Each has to pass at its weakest node in the hour
