@@ -1,34 +1,7 @@
 # Notes
 
 ## Open questions about the spec
-- **What if the network breaks a limit before any application?** Nothing is approved, even on a
-  street far from the trouble, and even if new solar would cure it.
-- **Should the input name the substation?** It's taken to be the one node that nothing feeds, and the
-  report doesn't say which that was. So swapping `from` and `to` on the first line gives another
-  valid network, and too much is approved: Market Row's room in the example goes from 26 to 98 kW.
-  A column or an option that names it would let that be refused.
-- **Is a value that's exactly on a limit within it?** Not here: an hour has to be 1e-6 inside each
-  limit. So a substation at exactly the highest voltage, with a switch of no impedance or an
-  unloaded node next to it, fails the whole network. The alternative is to allow 1e-6 beyond.
-- **Must a size also be safe at less output than the hours show?** Only the given hours are checked.
-  On a very reactive line the voltage can rise with output and then fall. So with only a noon hour,
-  a request for 200 kW can be approved where one for 100 kW is cut to 69. The dimmer hours of a
-  whole year should catch that. The alternative is to stop at the first size that fails.
-- **Should one street be able to close the whole line?** Once a node is at its voltage limit, solar
-  anywhere that would raise it at all is refused. The alternative is to hold some margin back.
-- **Are "Elm Street" and "Elm street" one street?** Here they are two, each with its own room, since
-  names are compared exactly. They could be merged, or refused.
-- **Are the phases balanced?** The model assumes so. Single-phase roofs that crowd onto one phase
-  raise its voltage by more than this program reports.
-- **What is a street's room?** Here it is the most that one more application could have at *any*
-  node of the street, so the weakest node sets it. Streets share equipment, so rooms don't add up.
-- **May an application get part of what it asked for?** Yes, and that part is then held for it.
-- **Must there be a whole year of hours?** No. The hours that are given are the ones modeled, and
-  the report warns if they are fewer than 8,760.
-- **Must every trial be solved for every hour?** No. Every hour is solved with the final approvals,
-  most of them to about three places. A trial size is solved only where bounds can't show what the
-  solver would say, or as part of a sample. Solving them all would take about a minute in place of
-  20 ms on the usual feeder, and would leave nothing resting on the bounds.
+None.
 
 ## Rules that must always hold
 1. With all the approved solar built, nobody's voltage is out of range and no line or transformer
@@ -43,6 +16,18 @@
 8. No bound or estimate changes the report from what the plain search and solver would print.
 
 ## Other rules
+- An hour has to be 1e-6 inside each limit, so a value that's exactly on one fails.
+- Only the given hours are checked, and so only the outputs that they show. With fewer than 8,760,
+  the report has a warning.
+- A network that breaks a limit before any application gets nothing, even on a street far from the
+  trouble, and even if new solar would cure it.
+- No margin is held back, so one street can close the line. Once a node is at its voltage limit,
+  solar anywhere that would raise it at all is refused.
+- The phases are taken to be balanced.
+- A street's room is its weakest node's.
+- An application may get part of what it asked for, and that part is then held for it.
+- Bounds may decide a trial in place of the solver, so long as rule 8 holds. The owner doesn't want
+  them proved, or the slow studies that README.md lists made faster.
 - A request for 7.6 kW can get 7 at most. Its limit is left blank if it gets all 7.
 - Each approval assumes that the earlier ones are built in full.
 - A size passes and the next one fails, but on a very reactive line a much larger size could pass

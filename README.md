@@ -59,6 +59,15 @@ A study is a folder of six CSV files in UTF-8, with header rows. Other columns a
 The model is balanced three-phase, with constant-power loads, fixed taps and new solar at unity power
 factor. Powers are totals for the three phases.
 
+## Limits of the answers
+- **An hour has to be 1e-6 inside each limit.** So a substation that's held at exactly the highest
+  voltage can fail the network, as it does beside an unloaded node or a switch with no impedance. A
+  limit such as `--max-voltage 1.05001` gets past that.
+- **Only the given hours are checked.** On a very reactive line, the voltage can rise with output
+  and then fall. So with less than a year, a size or a room there can be unsafe at lower output.
+- **The phases are taken to be balanced.** Roofs that are crowded onto one phase raise its voltage
+  by more than is reported.
+
 ## How it works
 Each SIMD lane solves one hour. It sums currents toward the substation and passes voltage drops back
 outward, until they agree. src/flow.stet does that for eight hours in double precision, until no
@@ -136,7 +145,7 @@ src/bounds.stet says what is assumed of each of the four kinds: the rough solver
   limit that's named, unless the room is the search's ceiling.
 
 That's about the sizes in the report. Nothing says that a smaller size passes too, and on a very
-reactive line it may not (see NOTES.md).
+reactive line it may not.
 
 **Checked on every run:** besides the whole year, up to 32 of the cuts and rooms go to the
 double-precision solver, with no bounds involved. Each has to pass at its weakest node in the hour

@@ -70,6 +70,16 @@ test "a lower --max-voltage cuts sooner" with scenarios {
   })
 }
 
+test "a substation at exactly the highest voltage needs a slightly higher limit" with scenarios {
+  with_study(() => {
+    write_file("s/hours.csv", "hour,sun,source_pu,homes\nnoon,1,1,0\nnight,0,1.05,1\n")
+    result = run_command("s")
+    expect result.exit_code == 1
+    expect result.stdout.contains("approved:\nnight  high voltage, 1.05000 pu, at ")
+    expect run_command("s --max-voltage 1.05001").exit_code == 0
+  })
+}
+
 test "a year that's one hour short gets the warning" with scenarios {
   count = each(8759, 8760)
   rows = List.filled_by(count, hour => "h{hour},{Int(hour == 0)},1,0\n")

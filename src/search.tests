@@ -39,6 +39,11 @@ test "an hour that passed at a larger size is checked again at a smaller one" {
   expect room("1,2.7,1000", hours, 700) == 231
 }
 
+test "only the given hours are checked, so a size may fail at a lower output" {
+  expect room("1,2.7,1000", "noon,1,1,0", 200) == 200
+  expect room("1,2.7,1000", "noon,1,1,0\nhazy,0.5,1,0", 200) == 69
+}
+
 test "a size that doesn't converge isn't approved, even with no limit in the way" {
   study = samples.one_line("1,2,1e6", "noon,1,1,0")
   wide = Study(study.network, study.year, Limits { min_voltage: 0.5, max_voltage: 1.5 })
