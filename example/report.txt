@@ -1,4 +1,4 @@
-Modeled 8,760 hours at 13 nodes, with voltage limits of 0.95 and 1.05 pu.
+Modeled 8,760 hours at 13 nodes fed from substation, with voltage limits of 0.95 and 1.05 pu.
 
 Application  Node      Asked kW  Approved kW  Limiting hour     Limit
 A-101        elm-1           12           12

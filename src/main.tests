@@ -20,7 +20,7 @@ fn with_study(scene: fn()) {
 
 test "the whole report" with scenarios {
   expected = """
-    Modeled 3 hours at 4 nodes, with voltage limits of 0.95 and 1.05 pu.
+    Modeled 3 hours at 4 nodes fed from sub, with voltage limits of 0.95 and 1.05 pu.
     Warning: that is less than a year, and other hours may leave less room.
 
     Application  Node  Asked kW  Approved kW  Limiting hour  Limit
@@ -42,6 +42,14 @@ test "the whole report" with scenarios {
 
   with_study(() => {
     expect run_command("s") == CommandResult { stdout: expected }
+  })
+}
+
+test "the substation's name can't break the report's first line" with scenarios {
+  with_study(() => {
+    clean = run_command("s").stdout
+    for (path, text) in small_study { write_file(path, text.replace("sub,", "\"a\nb\u{1b}c\",")) }
+    expect run_command("s").stdout == clean.replace("from sub,", "from a\u{fffd}b\u{fffd}c,")
   })
 }
 
@@ -94,6 +102,7 @@ test "a network that fails in the dark has no room" with scenarios {
   with_study(() => {
     result = run_command("s --min-voltage 0.98")
     expect result.exit_code == 1
+    expect result.stdout.starts_with("Modeled 3 hours at 4 nodes fed from sub, with voltage ")
     expect result.stdout.contains("approved:\nnight  low voltage, 0.97958 pu, at elm (line E)\n")
     expect result.stdout.contains("Cy           oak        5.8            0  night ")
     expect result.stdout.contains("Oak Road                        0  night ")

@@ -2,7 +2,7 @@
 import unicode
 import ./figures { per_unit, percent }
 import ./flow { Extreme, Extremes }
-import ./grid { Grid, NodeId }
+import ./grid { Grid, NodeId, substation }
 import ./limits { Cause }
 import ./plan { Decision, Room }
 import ./study { Breach, Solved, Study }
@@ -13,9 +13,13 @@ const hours_in_a_year = 8760
 // Says what was modeled, and whether the network is within its limits before any application.
 pub fn heading(study: Study, existing: Breach?) -> Text {
   hours = study.year.hours.size
-  var text = "Modeled {hours.with_noun("hour", "hours")} at "
-  text.add("{study.network.nodes.size.with_noun("node", "nodes")}, with voltage limits of ")
-  text.add("{study.limits.min_voltage} and {study.limits.max_voltage} pu.\n")
+  nodes = study.network.nodes
+  var text = safe_line(
+    "Modeled {hours.with_noun("hour", "hours")} at {nodes.size.with_noun("node", "nodes")} "
+      + "fed from {nodes[substation].name}, "
+      + "with voltage limits of {study.limits.min_voltage} and {study.limits.max_voltage} pu."
+  )
+
   if hours < hours_in_a_year {
     text.add("Warning: that is less than a year, and other hours may leave less room.\n")
   }
@@ -27,6 +31,9 @@ pub fn heading(study: Study, existing: Breach?) -> Text {
 
   text
 }
+
+// A name may hold a line break or an escape. This shows it as the tables do, and ends the line.
+fn safe_line(text: Str) -> Text { unicode.format_table([[text]], []) }
 
 pub fn decisions(study: Study, decided: [Decision]) -> Text {
   var rows: List<List<Text>> = [
@@ -136,6 +143,6 @@ pub fn one_hour(study: Study, hour: HourId, solar: [Int]) -> Text {
     ])
   }
 
-  unicode.format_table([["With the approvals, in hour {study.year.hours[hour].label}:"]], [])
+  safe_line("With the approvals, in hour {study.year.hours[hour].label}:")
     + unicode.format_table(rows, [:left, :right, :right, :right])
 }

@@ -2,7 +2,7 @@
 """Times $PROGRAM on the three studies of a suburban feeder that it's tuned on.
 
 Each report has to be the one that was printed before tuning, when every size was solved for every
-sunny hour.
+sunny hour. The first line didn't name the substation then.
 """
 import hashlib
 import os
@@ -24,4 +24,6 @@ for name, queue, is_metered, expected in [
         started = time.time()
         report = subprocess.check_output([os.environ["PROGRAM"], folder])
         print(f"{name}: {time.time() - started:.3f} s")
-        assert hashlib.sha256(report).hexdigest().startswith(expected), report.decode()
+        before, named, after = report.partition(b" fed from sub")
+        assert named and before == b"Modeled 8,760 hours at 2,201 nodes"
+        assert hashlib.sha256(before + after).hexdigest().startswith(expected), report.decode()
