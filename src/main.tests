@@ -1,6 +1,6 @@
 // These tests run the real main on a simulated machine.
 import random
-import server/scenarios { CommandResult, run_command, write_file }
+import server/scenarios { CommandResult, read_file, run_command, write_file }
 
 // Each line is 1 ohm at 1 kV, so P kW of export raises the end of one to V * (V - 1) = P / 1000.
 // That is 1.05 pu at 52.5 kW. The transformer has no impedance, and carries 70 kW.
@@ -219,5 +219,66 @@ test "bytes that aren't UTF-8 are refused at their line, in any file" (seed: u64
     place = spoil_cell(seed, broken[Int(seed % u64(broken.size))])
     expect run_command("s")
       == CommandResult { exit_code: 2, stderr: "{place}this isn't UTF-8 text\n" }
+  })
+}
+
+// A trunk feeds a transformer, and then the two nodes of Elm Street.
+const hamlet: [(Str, Str)] = [
+  (
+    "s/nodes.csv",
+    "node,kv,street\nsub,11,\ncross,11,\ngreen,0.4,\nelm-1,0.4,Elm Street\nelm-2,0.4,Elm Street\n",
+  ),
+  (
+    "s/lines.csv",
+    """
+      line,from,to,r_ohms,x_ohms,amps
+      trunk,sub,cross,6,4,200
+      E1,green,elm-1,0.032,0.008,200
+      E2,elm-1,elm-2,0.048,0.012,200
+
+      """,
+  ),
+  (
+    "s/transformers.csv",
+    "transformer,from,to,kva,r_percent,x_percent,tap\nT1,cross,green,250,1.3,3.8,1\n",
+  ),
+  ("s/loads.csv", "node,kw,kvar,shape\nelm-1,12,3,homes\nelm-2,9,2,homes\n"),
+  ("s/hours.csv", "hour,sun,source_pu,homes\nnoon,0.9,1.02,0.2\nevening,0,1.02,1\n"),
+  ("s/applications.csv", "application,node,kw\nA-1,elm-1,12\nA-2,elm-2,80\n"),
+]
+
+fn with_hamlet(scene: fn()) {
+  with_study(() => {
+    for (path, text) in hamlet { write_file(path, text) }
+    scene()
+  })
+}
+
+fn replace_in(path: Str, before: Str, after: Str) {
+  text = read_file(path) else panic("the study has this file")
+  expect text.contains(before)
+  write_file(path, text.replace(before, after))
+}
+
+fn backward_refusal(place: Str, equipment: Str, node: Str) -> CommandResult {
+  refusal(
+    "{place}: {equipment} can't feed {node}, which is the substation; "
+      + "--substation can name another node"
+  )
+}
+
+test "a first line that's written backward is refused" with scenarios {
+  with_hamlet(() => {
+    replace_in("s/lines.csv", "trunk,sub,cross", "trunk,cross,sub")
+    expect run_command("s") == backward_refusal("lines.csv:2", "line trunk", "sub")
+  })
+}
+
+test "a first transformer that's written backward is refused" with scenarios {
+  with_hamlet(() => {
+    replace_in("s/nodes.csv", "sub,11", "sub,33")
+    replace_in("s/lines.csv", "trunk,sub,cross,6,4,200\n", "")
+    replace_in("s/transformers.csv", "3.8,1\n", "3.8,1\nT0,cross,sub,1000,1,7,1\n")
+    expect run_command("s") == backward_refusal("transformers.csv:3", "transformer T0", "sub")
   })
 }
