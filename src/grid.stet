@@ -70,12 +70,21 @@ fn Site.mistake(self, message: Str) -> Mistake {
 
 // Reads the contents of nodes.csv, lines.csv and transformers.csv.
 pub fn Grid.read(nodes: Str, lines: Str, transformers: Str) -> Grid {
+  claim if succeeds { result.is_fed_as_given(nodes) }
+
   var wiring = Wiring {}
   wiring.add_nodes(nodes)
   wiring.add_lines(lines)
   wiring.add_transformers(transformers)
   order = wiring.breadth_first()
   wiring.into_grid(order)
+}
+
+// The node that holds the source's voltage is the first in the text of nodes.csv.
+pub spec fn Grid.is_fed_as_given(self, nodes: Str) -> Bool {
+  source = @nodes.get(substation) else return false
+  rows = tables.records<NodeRow>("nodes.csv", nodes) catch _ { return false }
+  rows.first() is some((_, row)) and source.name == row.node
 }
 
 // Returns the node at which a load or an application connects.

@@ -282,3 +282,76 @@ test "a first transformer that's written backward is refused" with scenarios {
     expect run_command("s") == backward_refusal("transformers.csv:3", "transformer T0", "sub")
   })
 }
+
+// A line or a transformer from node n{from} to node n{to}.
+data Link { from: Int, to: Int, is_line: Bool }
+
+// A tree that's fed from n0, with its links in any order.
+fn any_tree(edit rng: random.Rng) -> List<Link> {
+  var links = List<Link>()
+  for to in 1..rng.between(2, 7) {
+    links.push(Link { from: rng.below(to), to, is_line: rng.chance(0.6) })
+  }
+
+  rng.shuffle(edit links)
+  links
+}
+
+// Writes a study that lists node n{first} first, and the others in any order.
+fn write_tree(edit rng: random.Rng, links: [Link], first: Int) {
+  var order = List.filled_by(links.size + 1, n => n)
+  rng.shuffle(edit order)
+  order.sort_by(n => n != first)
+  var lines = "line,from,to,r_ohms,x_ohms,amps\n"
+  var transformers = "transformer,from,to,kva,r_percent,x_percent,tap\n"
+  for i, link in links {
+    ends = "E{i},n{link.from},n{link.to}"
+    if link.is_line { lines.add("{ends},1,0,100\n") } else { transformers.add("{ends},70,1,4,1\n") }
+  }
+
+  write_file("s/nodes.csv", "node,kv,street\n{order.map(n => "n{n},1,\n").join("")}")
+  write_file("s/lines.csv", lines)
+  write_file("s/transformers.csv", transformers)
+  write_file("s/loads.csv", "node,kw,kvar,shape\n")
+  write_file("s/applications.csv", "application,node,kw\n")
+}
+
+// What a run on a tree from `any_tree` has to do, if it was told that n{given} is the substation.
+fn expect_fed_from(given: Int, links: [Link], result: CommandResult) {
+  if links.find_where(link => link.to == given) is some(i) {
+    (file, kind) = if links[i].is_line {
+      ("lines", "line")
+    } else {
+      ("transformers", "transformer")
+    }
+
+    line = 2 + links[..i].count(link => link.is_line == links[i].is_line)
+    expect result == backward_refusal("{file}.csv:{line}", "{kind} E{i}", "n{given}")
+  } else {
+    expect result.exit_code == 0 and result.stdout.contains(" fed from n{given}, ")
+  }
+}
+
+test "a tree gets a report only if it's fed from its first node" (seed: u64) with scenarios {
+  with_study(() => {
+    var rng = random.new(seed)
+    links = any_tree(edit rng)
+    first = rng.between(0, links.size)
+    write_tree(edit rng, links, first)
+    expect_fed_from(first, links, run_command("s"))
+  })
+}
+
+test "whichever links are written backward, there's no report" (seed: u64) with scenarios {
+  with_study(() => {
+    var rng = random.new(seed), links = any_tree(edit rng)
+    surely = rng.below(links.size)
+    for i, edit link in links {
+      if i == surely or rng.chance(0.3) { swap(edit link.from, edit link.to) }
+    }
+
+    write_tree(edit rng, links, 0)
+    result = run_command("s")
+    expect result.exit_code == 2 and result.stdout == ""
+  })
+}
