@@ -14,6 +14,7 @@ None.
 6. The room that is reported for a street can really be had, at any node of that street.
 7. A mistake in the input is refused with its place, and never guessed around.
 8. No bound or estimate changes the report from what the plain search and solver would print.
+9. No report is printed for a network that is fed from any node but the substation that was given.
 
 ## Other rules
 - An hour has to be 1e-6 inside each limit, so a value that's exactly on one fails.
@@ -34,6 +35,7 @@ None.
   again. The search doesn't look for that, though it does try the full request first.
 - If several hours are equally far beyond a limit, the first in hours.csv is reported. An hour that
   doesn't converge counts as the furthest.
+- The substation has to feed something, and a line or transformer is never turned around.
 - Loads, applications and streets can't be at the substation, whose own capacity isn't modeled.
 - A study with no sunny hour is refused, and so is a name or an hour that's listed twice in a file,
   and a column's name that's repeated, even if that column is ignored.

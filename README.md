@@ -36,6 +36,7 @@ street's room is what one more application could have at any node of that street
 
 | Option | |
 |-|-|
+| `--substation NODE` | The node that feeds the rest, by its exact name, if it isn't first in nodes.csv |
 | `--min-voltage 0.95`, `--max-voltage 1.05` | The range allowed at every node but the substation, per unit |
 | `--hour "2027-06-10 12:00"` | Also show every node's voltage and loading in that hour |
 
@@ -49,12 +50,14 @@ A study is a folder of six CSV files in UTF-8, with header rows. Other columns a
 
 | File | Columns | |
 |-|-|-|
-| nodes.csv | `node,kv,street` | `kv` is the nominal line-to-line voltage. `street` may be blank. The one node that nothing feeds is the substation. |
+| nodes.csv | `node,kv,street` | `kv` is the nominal line-to-line voltage. `street` may be blank. The first node is the substation, unless `--substation` names another. |
 | lines.csv | `line,from,to,r_ohms,x_ohms,amps` | `from` is the substation's side. Ohms and rated amps are for one phase. |
 | transformers.csv | `transformer,from,to,kva,r_percent,x_percent,tap` | A `tap` of 1.025 raises the `to` side by 2.5%. The impedance and the rating apply on that side. |
 | loads.csv | `node,kw,kvar,shape` | A load draws its kW and kvar times the column of hours.csv that `shape` names. For metered data, give each load its own column. **Existing solar is a negative `kw`** with the shape `sun`. |
 | hours.csv | `hour,sun,source_pu`, and the shapes | `hour` is any label. `sun` is the kW that each approved kW produces. `source_pu` is the substation's voltage. |
 | applications.csv | `application,node,kw` | In the order of the queue. |
+
+A line or transformer whose `to` is the substation is refused.
 
 The model is balanced three-phase, with constant-power loads, fixed taps and new solar at unity power
 factor. Powers are totals for the three phases.
@@ -112,7 +115,9 @@ An hour takes four times the memory if its line has quotes, or its values don't 
 as -32.767 to 32.767.
 
 ## What's proved, and what's tested
-The proofs are about `plan.assess`, whose answers main prints, in the runs that end without a panic.
+The proofs are about `Grid.read`, which reads the network, and `plan.assess`, whose answers main
+prints, in the runs that end without a panic.
+
 An hour *passes* only if the solver converges in it, with every value inside its limit, and it does
 pass if they're all 2e-6 inside. So a value that *fails* or *breaks a limit* may be on the limit, or
 a hair inside it. That the solver matches the physics is only tested.
@@ -120,6 +125,8 @@ a hair inside it. That the solver matches the physics is only tested.
 **Proved:**
 - Each application gets one answer, in order: whole kilowatts, and no more than it asked for.
 - The voltage limits are those of the options.
+- A network that's read has its source at the node that `--substation` names, or else at the first
+  in nodes.csv. Refusing a line that's written backward is only tested.
 - The solar that's modeled at each node is exactly what was approved there.
 - Every hour is listed as sunny or dark, and new solar makes no difference in a dark one. The
   double-precision solver gives an hour the same answer in any lane, beside any other hours.

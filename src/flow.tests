@@ -73,7 +73,7 @@ test "the 33-bus feeder has its published 0.91309 pu at bus 18, and 210.4 A at i
 
 test "every lane agrees with the plain solver" (seed: u64, kw: [u8; 9]) {
   sample = model.any_sample(seed)
-  network = Grid.read(sample.nodes_csv(), sample.lines_csv(), sample.transformers_csv())
+  network = Grid.read(sample.nodes_csv(), sample.lines_csv(), sample.transformers_csv(), "n0")
   given = Year.read(network, sample.loads_csv(), sample.hours_csv())
   site_of = network.nodes.map(node => model.site_number(node.name))
   solar_by_site = kw.map(size => Int(size % 32))

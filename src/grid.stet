@@ -10,6 +10,8 @@ pub type NodeId = Size
 
 pub const substation: NodeId = 0
 
+const other_substation = "--substation can name another node"
+
 // `equipment` is what feeds the node, such as "line L7". It's empty for the substation.
 pub data Node { name: Text, equipment: Text }
 
@@ -57,9 +59,11 @@ TransformerRow is csv.Csv
 // A node as it's being wired up. Its branch's parent is a position in nodes.csv.
 data Site { line: Int, row: NodeRow, equipment: Text = "", branch: Branch? = none }
 
-// `links` has the parent and the child of each line and transformer.
+// `root` is the substation's position, and `links` has the parent and the child of each line and
+// transformer.
 type Wiring {
   sites: List<Site> = [],
+  root: Size = 0,
   positions: Map<Text, Size> = Map(),
   links: List<(Size, Size)> = [],
 }
@@ -68,21 +72,26 @@ fn Site.mistake(self, message: Str) -> Mistake {
   Mistake { file: "nodes.csv", line: @line, message }
 }
 
-// Reads the contents of nodes.csv, lines.csv and transformers.csv.
-pub fn Grid.read(nodes: Str, lines: Str, transformers: Str) -> Grid {
-  claim if succeeds { result.is_fed_as_given(nodes) }
+// Reads the contents of nodes.csv, lines.csv and transformers.csv. The substation is the node
+// that's `named`, or else the first.
+pub fn Grid.read(nodes: Str, lines: Str, transformers: Str, named: Str? = none) -> Grid {
+  claim if succeeds { result.is_fed_as_given(nodes, named) }
 
   var wiring = Wiring {}
   wiring.add_nodes(nodes)
+  if named is some(name) { wiring.set_root(name) }
   wiring.add_lines(lines)
   wiring.add_transformers(transformers)
+  wiring.check_root()
   order = wiring.breadth_first()
   wiring.into_grid(order)
 }
 
-// The node that holds the source's voltage is the first in the text of nodes.csv.
-pub spec fn Grid.is_fed_as_given(self, nodes: Str) -> Bool {
+// The node that holds the source's voltage is the one that's `named`, or else the first in the
+// text of nodes.csv.
+pub spec fn Grid.is_fed_as_given(self, nodes: Str, named: Str?) -> Bool {
   source = @nodes.get(substation) else return false
+  if named is some(name) { return source.name == name }
   rows = tables.records<NodeRow>("nodes.csv", nodes) catch _ { return false }
   rows.first() is some((_, row)) and source.name == row.node
 }
@@ -102,6 +111,19 @@ pub fn Grid.connection(self, name: Str, place: Place) -> NodeId {
 fn unknown_node(name: Str, place: Place) -> Mistake { place.mistake("{name} isn't in nodes.csv") }
 
 fn Wiring.add_nodes(edit self, text: Str) {
+  proved require @sites.is_empty() and @positions.is_empty()
+  claim if succeeds {
+    listed = tables.records<NodeRow>("nodes.csv", text)
+    @sites.size == listed.size
+      and every position, site in @sites { site.row.node == listed[position].1.node }
+  }
+
+  claim if succeeds {
+    every name, position in @positions {
+      position < @sites.size and @sites[position].row.node == name
+    }
+  }
+
   rows = tables.records<NodeRow>("nodes.csv", text)
   @sites.reserve(rows.size)
   @positions.reserve(rows.size)
@@ -114,14 +136,20 @@ fn Wiring.add_nodes(edit self, text: Str) {
   }
 }
 
+fn Wiring.set_root(edit self, name: Str) {
+  @root = @positions.get(name)
+    else fail Mistake { file: "nodes.csv", line: none, message: "there is no node called {name}" }
+}
+
 fn Wiring.add_lines(edit self, text: Str) {
   rows = tables.records<LineRow>("lines.csv", text)
   var names = Set<Text>()
   names.reserve(rows.size)
   for (place, row) in rows {
     tables.add_new_name(edit names, row.line, place)
+    equipment = "line {row.line}"
     parent = @position(row.from, place)
-    child = @position(row.to, place)
+    child = @fed_position(row.to, equipment, place)
     kv = @sites[child].row.kv
     if kv != @sites[parent].row.kv {
       fail place.mistake("{row.from} and {row.to} differ in kv, so they need a transformer")
@@ -136,7 +164,7 @@ fn Wiring.add_lines(edit self, text: Str) {
       rating: F64(3).sqrt() * kv * row.amps,
     }
 
-    @connect(child, "line {row.line}", branch, place)
+    @connect(child, equipment, branch, place)
   }
 }
 
@@ -152,12 +180,23 @@ fn Wiring.add_transformers(edit self, text: Str) {
       rating: row.kva,
     }
 
-    @connect(@position(row.to, place), "transformer {row.transformer}", branch, place)
+    equipment = "transformer {row.transformer}"
+    @connect(@fed_position(row.to, equipment, place), equipment, branch, place)
   }
 }
 
 fn Wiring.position(self, name: Str, place: Place) -> Size {
   @positions.get(name) else fail unknown_node(name, place)
+}
+
+// The same, for the node that `equipment` feeds.
+fn Wiring.fed_position(self, name: Str, equipment: Str, place: Place) -> Size {
+  position = @position(name, place)
+  if position == @root {
+    fail place.mistake("{equipment} can't feed {name}, which is the substation; {other_substation}")
+  }
+
+  position
 }
 
 fn Wiring.connect(edit self, child: Size, take equipment: Text, branch: Branch, place: Place) {
@@ -178,8 +217,7 @@ fn Wiring.breadth_first(self) -> List<Size> {
     next_sibling[child] = replace(edit first_child[parent], child)
   }
 
-  root = @root(first_child)
-  var order: List<Size> = [root], next = 0, is_reached = List.filled(@sites.size, false)
+  var order: List<Size> = [@root], next = 0, is_reached = List.filled(@sites.size, false)
   while next < order.size {
     is_reached[order[next]] = true
     var following = first_child[order[next]]
@@ -191,35 +229,39 @@ fn Wiring.breadth_first(self) -> List<Size> {
     next += 1
   }
 
-  // No site has two feeds, so a loop can't be reached from the root, and is reported here.
+  // The root has no feed and no site has two, so a loop can't be reached, and is reported here.
   if is_reached.find(false) is some(position) {
     fail @sites[position].mistake(
-      "{@sites[position].row.node} has no path from {@sites[root].row.node}"
+      "{@sites[position].row.node} has no path from {@sites[@root].row.node}"
     )
   }
 
   order
 }
 
-// The substation is the one node that nothing feeds.
-fn Wiring.root(self, first_child: [Size?]) -> Size {
-  for position, site in @sites {
-    if site.branch is not none or first_child[position] is none { continue }
-    if not site.row.street.is_empty() {
-      fail site.mistake("nothing feeds {site.row.node}, but a substation can't be on a street")
+fn Wiring.check_root(self) {
+  if @links.is_empty() {
+    fail Mistake {
+      file: "nodes.csv",
+      line: none,
+      message: "there is no substation: a node that feeds others, and that nothing feeds",
     }
-
-    return position
   }
 
-  fail Mistake {
-    file: "nodes.csv",
-    line: none,
-    message: "there is no substation: a node that feeds others, and that nothing feeds",
+  site = @sites[@root]
+  if not @links.any(((parent, _)) => parent == @root) {
+    fail site.mistake("{site.row.node} is the substation, but feeds nothing; {other_substation}")
+  }
+
+  if not site.row.street.is_empty() {
+    fail site.mistake("nothing feeds {site.row.node}, but a substation can't be on a street")
   }
 }
 
 fn Wiring.into_grid(take self, order: [Size]) -> Grid {
+  claim result.nodes.size == order.size
+  claim every id, position in order { result.nodes[id].name == (old @sites)[position].row.node }
+
   var id_at = List<NodeId>.filled(order.size, substation)
   var nodes = List<Node>(), branches = List<Branch>()
   nodes.reserve(order.size)

@@ -2,11 +2,12 @@ const four_nodes = "far,0.4,Elm\nsub,11,\nnear,0.4,Elm\nshop,0.4,Oak"
 const two_lines = "L1,near,far,0.16,0.08,100\nL2,near,shop,0,0,100"
 const one_transformer = "T1,sub,near,200,1,4,1.025"
 
-fn grid_of(nodes: Str, lines: Str, transformers: Str) -> Grid {
+fn grid_of(nodes: Str, lines: Str, transformers: Str, named: Str? = "sub") -> Grid {
   Grid.read(
     "node,kv,street\n{nodes}",
     "line,from,to,r_ohms,x_ohms,amps\n{lines}",
     "transformer,from,to,kva,r_percent,x_percent,tap\n{transformers}",
+    named,
   )
 }
 
@@ -49,12 +50,23 @@ test mistake_with {
   "a,1,", "L3,far,a,1,1,1"                   => "lines.csv:4: far and a differ in kv, so they need a transformer"
   "", "L3,far,a,1,1,1"                       => "lines.csv:4: a isn't in nodes.csv"
   "", "L3,far,shop,1,1,1"                    => "lines.csv:4: shop is already fed by line L2"
+  "", "L3,far,sub,1,1,1"                     => "lines.csv:4: line L3 can't feed sub, which is the substation; --substation can name another node"
+  "a,11,", "L3,a,sub,1,1,1"                  => "lines.csv:4: line L3 can't feed sub, which is the substation; --substation can name another node"
+  "a,1,\nb,1,", "L3,a,b,1,1,1"               => "nodes.csv:6: a has no path from sub"
   "", "L3,far,near,1,1,1"                    => "transformers.csv:2: near is already fed by line L3"
 }
 
 test "there has to be a substation, on no street" {
-  expect grid_of(each("", "a,1,"), "", "") fails Mistake { file: "nodes.csv", line: none, .. }
-  expect grid_of("a,1,Elm\nb,1,", "L1,a,b,1,1,1", "") fails Mistake { line: some(2), .. }
+  expect grid_of(each("", "a,1,"), "", "", none) fails Mistake { file: "nodes.csv", line: none, .. }
+  expect grid_of("a,1,Elm\nb,1,", "L1,a,b,1,1,1", "", none) fails Mistake { line: some(2), .. }
+}
+
+test "a first node that feeds nothing is refused at its own line" {
+  expect grid_of("spare,1,\n{four_nodes}", two_lines, one_transformer, none) fails Mistake {
+    file: "nodes.csv",
+    line: some(2),
+    message: "spare is the substation, but feeds nothing; --substation can name another node",
+  }
 }
 
 test "anything but the substation can be connected to" {

@@ -17,12 +17,15 @@ import ./year { HourId, Load, LoadTable, Year }
 // transformers.csv, loads.csv, hours.csv and applications.csv.
 data Options {
   folder: cli.File,
+  substation: Text?,            // the substation, if it isn't first in nodes.csv
   min_voltage: PerUnit = 0.95,  // the lowest voltage allowed, per unit
   max_voltage: PerUnit = 1.05,  // the highest voltage allowed, per unit
   hour: Text?,                  // also show every node in this hour of hours.csv
 } where min_voltage < max_voltage, "--min-voltage has to be below --max-voltage"
 
-Options is cli.Cli { folder as "FOLDER", hour as "--hour HOUR" }
+Options is cli.Cli {
+  folder as "FOLDER", substation as "--substation NODE", hour as "--hour HOUR"
+}
 
 const exit_network_fails: u8 = 1
 const exit_bad_input: u8 = 2
@@ -30,28 +33,29 @@ const exit_output_lost: u8 = 3
 
 data Output { text: Text, exit_code: u8 }
 
-// The contents of the files that come before hours.csv.
-data Texts { nodes: Text, lines: Text, transformers: Text, loads: Text }
+// The contents of the files that come before hours.csv, and the value of --substation.
+data Texts { nodes: Text, lines: Text, transformers: Text, loads: Text, substation: Text? }
 
-fn read_study(folder: Path, limits: Limits) -> Study {
+fn read_study(folder: Path, substation: Str?, limits: Limits) -> Study {
   claim if succeeds { identical(result.limits, limits) }
 
   nodes = text_of("nodes.csv", io.read("{folder}/nodes.csv"))
   lines = text_of("lines.csv", io.read("{folder}/lines.csv"))
   transformers = text_of("transformers.csv", io.read("{folder}/transformers.csv"))
   loads = text_of("loads.csv", io.read("{folder}/loads.csv")) catch e {
-    _ = Grid.read(nodes, lines, transformers)  // A mistake in an earlier file is reported first.
+    // A mistake in an earlier file is reported first.
+    _ = Grid.read(nodes, lines, transformers, substation)
     fail e
   }
 
-  texts = Texts { nodes, lines, transformers, loads }
+  texts = Texts { nodes, lines, transformers, loads, substation }
   hours: Path = "{folder}/hours.csv"
   (network, modeled) = read_quickly(texts, hours) else read_plainly(texts, hours)
   Study(network, modeled, limits)
 }
 
 fn read_plainly(texts: Texts, hours: Path) -> (Grid, Year) {
-  network = Grid.read(texts.nodes, texts.lines, texts.transformers)
+  network = Grid.read(texts.nodes, texts.lines, texts.transformers, texts.substation)
   modeled = Year.read(network, texts.loads, text_of("hours.csv", io.read(hours)))
   (network, modeled)
 }
@@ -65,7 +69,10 @@ fn read_quickly(texts: Texts, path: Path) -> (Grid, Year)? {
 }
 
 fn wire(texts: Texts, listed: LoadTable) -> (Grid, List<Load>)? {
-  network = Grid.read(texts.nodes, texts.lines, texts.transformers) catch _ { return none }
+  network = Grid.read(texts.nodes, texts.lines, texts.transformers, texts.substation) catch _ {
+    return none
+  }
+
   loads = listed.connect(network) catch _ { return none }
   (network, loads)
 }
@@ -103,13 +110,16 @@ fn run(options: Options) -> Output {
       and given.limits.max_voltage == options.max_voltage
   }
 
+  // So is the substation, whichever way the files are read.
+  claim before Grid.read(_, _, _, named) { named == options.substation }
+
   claim if succeeds {
     last plan.assess returned found and (result.exit_code == 0) == (found.existing is none)
   }
 
   limits = Limits { min_voltage: options.min_voltage, max_voltage: options.max_voltage }
   folder = options.folder.path()
-  study = read_study(folder, limits)
+  study = read_study(folder, options.substation, limits)
   waiting = text_of("applications.csv", io.read("{folder}/applications.csv"))
   applications = plan.read_applications(study.network, waiting)
   detailed = options.hour.map(label => find_hour(study.year, label))

@@ -283,6 +283,42 @@ test "a first transformer that's written backward is refused" with scenarios {
   })
 }
 
+test "a study that lists another node first needs --substation" with scenarios {
+  expected = """
+    Modeled 2 hours at 5 nodes fed from sub, with voltage limits of 0.95 and 1.05 pu.
+    Warning: that is less than a year, and other hours may leave less room.
+
+    Application  Node   Asked kW  Approved kW  Limiting hour  Limit
+    A-1          elm-1        12           12
+    A-2          elm-2        80           56  noon           high voltage, 1.05041 pu, at elm-2 (line E2)
+
+    Street      Weakest node  Room kW  Limiting hour  Limit
+    Elm Street  elm-2               0  noon           high voltage, 1.05041 pu, at elm-2 (line E2)
+    Streets share equipment, so their rooms don't add up.
+
+    With the approvals       Value  Hour     Where
+    Highest voltage     1.04991 pu  noon     elm-2 (line E2)
+    Lowest voltage      1.00975 pu  evening  elm-2 (line E2)
+    Heaviest loading        39.27%  noon     line E1
+
+    """
+
+  with_hamlet(() => {
+    rows = "cross,11,\nelm-1,0.4,Elm Street\nelm-2,0.4,Elm Street\ngreen,0.4,\nsub,11,\n"
+    write_file("s/nodes.csv", "node,kv,street\n{rows}")
+    expect run_command("s") == backward_refusal("lines.csv:2", "line trunk", "cross")
+    expect run_command("s --substation sub") == CommandResult { stdout: expected }
+    replace_in("s/lines.csv", "trunk,sub,cross", "trunk,cross,sub")
+    expect run_command("s --substation sub") == backward_refusal("lines.csv:2", "line trunk", "sub")
+  })
+}
+
+test "--substation has to match a node exactly" with scenarios {
+  with_hamlet(() => {
+    expect run_command("s --substation Sub") == refusal("nodes.csv: there is no node called Sub")
+  })
+}
+
 // A line or a transformer from node n{from} to node n{to}.
 data Link { from: Int, to: Int, is_line: Bool }
 
@@ -339,6 +375,20 @@ test "a tree gets a report only if it's fed from its first node" (seed: u64) wit
     first = rng.between(0, links.size)
     write_tree(edit rng, links, first)
     expect_fed_from(first, links, run_command("s"))
+  })
+}
+
+test "--substation takes the first node's place, however the files are read" (seed: u64)
+    with scenarios {
+  with_study(() => {
+    var rng = random.new(seed)
+    links = any_tree(edit rng)
+    (first, named) = (rng.between(0, links.size), rng.between(0, links.size))
+    write_tree(edit rng, links, first)
+
+    // A label of two lines sends the study to the plain reader.
+    if rng.chance(0.5) { replace_in("s/hours.csv", "dawn", "\"at\ndawn\"") }
+    expect_fed_from(named, links, run_command("s --substation n{named}"))
   })
 }
 

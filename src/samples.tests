@@ -8,7 +8,7 @@ import ./year { Year }
 const usual = Limits { min_voltage: 0.95, max_voltage: 1.05 }
 
 pub fn study_of(sample: Sample) -> Study {
-  network = Grid.read(sample.nodes_csv(), sample.lines_csv(), sample.transformers_csv())
+  network = Grid.read(sample.nodes_csv(), sample.lines_csv(), sample.transformers_csv(), "n0")
   Study(network, Year.read(network, sample.loads_csv(), sample.hours_csv()), usual)
 }
 
