@@ -405,3 +405,14 @@ test "whichever links are written backward, there's no report" (seed: u64) with 
     expect result.exit_code == 2 and result.stdout == ""
   })
 }
+
+fn spelling_refusal(line: Int, street: Str, earlier: Str) -> CommandResult {
+  refusal("nodes.csv:{line}: the street \"{street}\" is spelled \"{earlier}\" on an earlier line")
+}
+
+test "a street that's spelled two ways is refused" with scenarios {
+  with_hamlet(() => {
+    replace_in("s/nodes.csv", "elm-2,0.4,Elm Street", "elm-2,0.4,Elm street")
+    expect run_command("s") == spelling_refusal(6, "Elm street", "Elm Street")
+  })
+}
