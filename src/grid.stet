@@ -29,6 +29,10 @@ pub type Grid {
   pub readonly streets: List<Street>,
   ids: Map<Text, NodeId>,
 }
+  // No two streets differ only in the case of A to Z.
+  claim every i, street in @streets {
+    every j in 0..i { @streets[j].name.lower_ascii() != street.name.lower_ascii() }
+  }
 
 data NodeRow { node: Name, kv: Positive, street: NameOrEmpty }
 NodeRow is csv.Csv

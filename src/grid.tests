@@ -1,3 +1,5 @@
+import random
+
 const four_nodes = "far,0.4,Elm\nsub,11,\nnear,0.4,Elm\nshop,0.4,Oak"
 const two_lines = "L1,near,far,0.16,0.08,100\nL2,near,shop,0,0,100"
 const one_transformer = "T1,sub,near,200,1,4,1.025"
@@ -74,4 +76,33 @@ test "anything but the substation can be connected to" {
   place = Place { file: "loads.csv", line: 2 }
   expect grid.connection("far", place) == 2
   expect grid.connection(each("sub", "nowhere"), place) fails Mistake { file: "loads.csv", .. }
+}
+
+// Pairs that differ in the case of A to Z, and pairs that only look as if they might.
+const letters = ["a", "A", "z", "Z", "é", "É", "@", "`", "[", "\{"]
+
+test "streets are told apart by anything but the case of A to Z" (seed: u64) {
+  var rng = random.new(seed), names = List<Text>(), nodes = "sub,1,\n", lines = ""
+  for n in 0..rng.between(1, 8) {
+    letter = letters[rng.below(letters.size)]
+    name = if rng.chance(0.2) { "" } else { letter + ["", " St", " st"][rng.below(3)] }
+    nodes.add("n{n},1,{name}\n")
+    lines = "L{n},sub,n{n},1,1,1\n{lines}"  // The tree's order is the reverse of the file's.
+    names.push(name)
+  }
+
+  var streets = List<Text>()
+  for n, name in names {
+    if name.is_empty() or streets.has(name) { continue }
+    if streets.first_where(other => other.equals_no_case_ascii(name)) is some(earlier) {
+      message = "the street \"{name}\" is spelled \"{earlier}\" on an earlier line"
+      expect grid_of(nodes, lines, "") fails Mistake(mistake)
+        and mistake == Mistake { file: "nodes.csv", line: n + 3, message }
+      return
+    }
+
+    streets.push(name)
+  }
+
+  expect grid_of(nodes, lines, "").streets.map(street => street.name) == streets
 }

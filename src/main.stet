@@ -92,6 +92,13 @@ fn run(options: Options) -> Output {
     last plan.assess returned found and identical(streets, found.rooms)
   }
 
+  // No report lists two streets that differ only in the case of A to Z.
+  claim before report.rooms(_, streets) {
+    every i, room in streets {
+      every j in 0..i { streets[j].street.lower_ascii() != room.street.lower_ascii() }
+    }
+  }
+
   claim before report.heading(_, existing) {
     last plan.assess returned found and identical(existing, found.existing)
   }

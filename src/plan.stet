@@ -93,6 +93,7 @@ pub fn assess(study: Study, applications: [Application]) -> Assessment {
 
   claim result.existing is not none or audit.confirms returned true
   claim result.rooms.size == study.network.streets.size
+  claim every i, room in result.rooms { room.street == study.network.streets[i].name }
   claim if result.trust.holds and result.existing is none {
     every i, room in result.rooms { is_room(study, result.solar, study.network.streets[i], room) }
   }
