@@ -15,6 +15,7 @@ None.
 7. A mistake in the input is refused with its place, and never guessed around.
 8. No bound or estimate changes the report from what the plain search and solver would print.
 9. No report is printed for a network that is fed from any node but the substation that was given.
+10. No report lists two streets that differ only in the case of A to Z.
 
 ## Other rules
 - An hour has to be 1e-6 inside each limit, so a value that's exactly on one fails.

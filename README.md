@@ -57,7 +57,8 @@ A study is a folder of six CSV files in UTF-8, with header rows. Other columns a
 | hours.csv | `hour,sun,source_pu`, and the shapes | `hour` is any label. `sun` is the kW that each approved kW produces. `source_pu` is the substation's voltage. |
 | applications.csv | `application,node,kw` | In the order of the queue. |
 
-A line or transformer whose `to` is the substation is refused.
+A line or transformer whose `to` is the substation is refused. So is a street that differs from an
+earlier one only in the case of the letters A to Z. Names of other kinds are compared exactly.
 
 The model is balanced three-phase, with constant-power loads, fixed taps and new solar at unity power
 factor. Powers are totals for the three phases.
@@ -70,6 +71,8 @@ factor. Powers are totals for the three phases.
   and then fall. So with less than a year, a size or a room there can be unsafe at lower output.
 - **The phases are taken to be balanced.** Roofs that are crowded onto one phase raise its voltage
   by more than is reported.
+- **Any difference but the case of A to Z makes another street,** with a room of its own. So
+  `Elm St` isn't `Elm Street`, and `École` isn't `école`. Check the report's list of streets.
 
 ## How it works
 Each SIMD lane solves one hour. It sums currents toward the substation and passes voltage drops back
@@ -127,6 +130,8 @@ a hair inside it. That the solver matches the physics is only tested.
 - The voltage limits are those of the options.
 - A network that's read has its source at the node that `--substation` names, or else at the first
   in nodes.csv. Refusing a line that's written backward is only tested.
+- No two streets in the answers differ only in the case of A to Z. That such a study is refused, at
+  the right line, and that no other is refused for its spelling, is only tested.
 - The solar that's modeled at each node is exactly what was approved there.
 - Every hour is listed as sunny or dark, and new solar makes no difference in a dark one. The
   double-precision solver gives an hour the same answer in any lane, beside any other hours.

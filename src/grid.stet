@@ -263,8 +263,10 @@ fn Wiring.check_root(self) {
 }
 
 fn Wiring.into_grid(take self, order: [Size]) -> Grid {
-  claim result.nodes.size == order.size
-  claim every id, position in order { result.nodes[id].name == (old @sites)[position].row.node }
+  claim if succeeds {
+    result.nodes.size == order.size
+      and every id, position in order { result.nodes[id].name == (old @sites)[position].row.node }
+  }
 
   var id_at = List<NodeId>.filled(order.size, substation)
   var nodes = List<Node>(), branches = List<Branch>()
@@ -281,9 +283,16 @@ fn Wiring.into_grid(take self, order: [Size]) -> Grid {
 
   var streets = Map<Text, Street>()
   for position, site in @sites {
+    invariant every key, street in streets { key == street.name.lower_ascii() }
+
     name = site.row.street
     if name.is_empty() { continue }
-    streets.get_or_insert_by(name, () => Street { name, nodes: [] }).nodes.push(id_at[position])
+    edit street = streets.get_or_insert_by(name.lower_ascii(), () => Street { name, nodes: [] })
+    if street.name != name {
+      fail site.mistake("the street \"{name}\" is spelled \"{street.name}\" on an earlier line")
+    }
+
+    street.nodes.push(id_at[position])
   }
 
   var ids = take @positions

@@ -416,3 +416,33 @@ test "a street that's spelled two ways is refused" with scenarios {
     expect run_command("s") == spelling_refusal(6, "Elm street", "Elm Street")
   })
 }
+
+test "any other difference makes another street, and other names keep their case" with scenarios {
+  expected = """
+    Modeled 2 hours at 5 nodes fed from sub, with voltage limits of 0.95 and 1.05 pu.
+    Warning: that is less than a year, and other hours may leave less room.
+
+    Application  Node   Asked kW  Approved kW  Limiting hour  Limit
+    A-1          elm-1        12           12
+    a-1          ELM-1        10           10
+
+    Street      Weakest node  Room kW  Limiting hour  Limit
+    Elm Street  elm-1              92  noon           high voltage, 1.05012 pu, at ELM-1 (line E2)
+    Elm St      ELM-1              46  noon           high voltage, 1.05041 pu, at ELM-1 (line E2)
+    Streets share equipment, so their rooms don't add up.
+
+    With the approvals       Value  Hour     Where
+    Highest voltage     1.02643 pu  noon     ELM-1 (line E2)
+    Lowest voltage      1.00975 pu  evening  ELM-1 (line E2)
+    Heaviest loading        15.40%  evening  line E1
+
+    """
+
+  with_hamlet(() => {
+    replace_in("s/nodes.csv", "elm-2,0.4,Elm Street", "ELM-1,0.4,Elm St")
+    replace_in("s/lines.csv", "elm-2", "ELM-1")
+    replace_in("s/loads.csv", "elm-2", "ELM-1")
+    replace_in("s/applications.csv", "A-2,elm-2,80", "a-1,ELM-1,10")
+    expect run_command("s") == CommandResult { stdout: expected }
+  })
+}
