@@ -16,6 +16,15 @@ None.
 8. No bound or estimate changes the report from what the plain search and solver would print.
 9. No report is printed for a network that is fed from any node but the substation that was given.
 10. No report lists two streets that differ only in the case of A to Z.
+11. Every modeled hour converges and is within every limit, with all the approvals and the flexible
+    offers that are on in it.
+12. An offer is a whole number of kilowatts, and never more than its application was refused.
+13. No offer loses more than is allowed, or is off in an hour that would pass with it, on top of the
+    approvals and the earlier offers that are on.
+14. An offer is all that was refused if that loss is allowed. Otherwise one more kilowatt would lose
+    too much.
+15. A later offer never changes an earlier one.
+16. Offers change no approval and no room.
 
 ## Other rules
 - An hour has to be 1e-6 inside each limit, so a value that's exactly on one fails.
@@ -45,3 +54,9 @@ None.
 - A study's file may be a named pipe, but not a link that leads out of its folder.
 - No number may be beyond 1e9 in size, and a tap or a per-unit voltage has to be from 0.5 to 1.5.
   The search for a street's room stops at 1e9 kW, and the report says so.
+- An application counts as cut, and so gets an offer, only if it was refused a whole kilowatt.
+- An offer's loss may be 1e-9 above the percentage that's allowed, for rounding.
+- On a very reactive line, a larger offer can lose less than a smaller one. As with an approval, the
+  search tries the full size first, and doesn't look for any other such size.
+- A network that already fails gets no offers.
+- The schedule's names are exact, so one that starts with `=` is a formula to a spreadsheet.
