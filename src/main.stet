@@ -7,6 +7,7 @@ import system
 import ./grid { Grid }
 import ./hours_file
 import ./limits { Limits }
+import ./offers { Percent }
 import ./plan
 import ./report
 import ./study { Study }
@@ -21,10 +22,14 @@ data Options {
   min_voltage: PerUnit = 0.95,  // the lowest voltage allowed, per unit
   max_voltage: PerUnit = 1.05,  // the highest voltage allowed, per unit
   hour: Text?,                  // also show every node in this hour of hours.csv
+  flexible: Percent?,           // offer more to those who are cut, losing at most this much energy
 } where min_voltage < max_voltage, "--min-voltage has to be below --max-voltage"
 
 Options is cli.Cli {
-  folder as "FOLDER", substation as "--substation NODE", hour as "--hour HOUR"
+  folder as "FOLDER",
+  substation as "--substation NODE",
+  hour as "--hour HOUR",
+  flexible as "--flexible PERCENT"
 }
 
 const exit_network_fails: u8 = 1
@@ -103,8 +108,11 @@ fn run(options: Options) -> Output {
     last plan.assess returned found and identical(existing, found.existing)
   }
 
-  claim before report.extremes(_, hours) {
-    last plan.assess returned found and identical(hours, found.hours)
+  claim before report.extremes(_, hours, stage) {
+    match stage {
+      :approvals => last plan.assess returned found and identical(hours, found.hours)
+      :offers => last offers.checked_year returned solved and identical(hours, solved)
+    }
   }
 
   claim before plan.assess(_, asked) {
@@ -139,6 +147,16 @@ fn run(options: Options) -> Output {
   ]
 
   if detailed is some(hour) { sections.push(report.one_hour(study, hour, found.solar)) }
+  if options.flexible is some(allowed) and found.existing is none {
+    offered = offers.make(study, found.solar, found.decisions, allowed)
+    hours = offers.checked_year(study, found.solar, offered)
+    sections.push(report.offers(study, offered))
+    sections.push(report.extremes(study, hours, :offers))
+    if detailed is some(hour) {
+      running = offers.running(found.solar, offered, hour)
+      sections.push(report.one_hour(study, hour, running, :offers))
+    }
+  }
 
   exit_code = if found.existing is none { 0 } else { exit_network_fails }
   Output { text: sections.join("\n"), exit_code }

@@ -446,3 +446,266 @@ test "any other difference makes another street, and other names keep their case
     expect run_command("s") == CommandResult { stdout: expected }
   })
 }
+
+// Two streets share a trunk, and elm-2 reaches its limit at noon.
+const two_streets: [(Str, Str)] = [
+  (
+    "s/nodes.csv",
+    """
+      node,kv,street
+      sub,11,
+      cross,11,
+      green,0.4,
+      elm-1,0.4,Elm Street
+      elm-2,0.4,Elm Street
+      farm,0.4,
+      mill-1,0.4,Mill Lane
+
+      """,
+  ),
+  (
+    "s/lines.csv",
+    """
+      line,from,to,r_ohms,x_ohms,amps
+      trunk,sub,cross,6,4,200
+      E1,green,elm-1,0.032,0.008,200
+      E2,elm-1,elm-2,0.048,0.012,200
+      M1,farm,mill-1,0.016,0.004,200
+
+      """,
+  ),
+  (
+    "s/transformers.csv",
+    """
+      transformer,from,to,kva,r_percent,x_percent,tap
+      T1,cross,green,250,1.3,3.8,1
+      T2,cross,farm,50,2.2,3.3,0.99
+
+      """,
+  ),
+  ("s/loads.csv", "node,kw,kvar,shape\nelm-1,12,3,homes\nelm-2,9,2,homes\nmill-1,14,3,homes\n"),
+  (
+    "s/hours.csv",
+    """
+      hour,sun,source_pu,homes
+      08:00,0.3,1.02,0.5
+      10:00,0.7,1.02,0.3
+      12:00,0.9,1.02,0.2
+      14:00,0.8,1.02,0.25
+      16:00,0.6,1.02,0.4
+      17:00,0.3,1.02,0.6
+      20:00,0,1.02,1
+
+      """,
+  ),
+  (
+    "s/applications.csv",
+    "application,node,kw\nA-1,elm-1,12\nA-2,elm-2,70\nA-3,mill-1,20\nA-4,elm-1,7.6\n",
+  ),
+]
+
+fn with_two_streets(scene: fn()) {
+  with_study(() => {
+    for (path, text) in two_streets { write_file(path, text) }
+    scene()
+  })
+}
+
+// The report with `--flexible` has to be the one without it, and then `added`.
+fn expect_offers(command: Str, percent: Str, added: Str) {
+  before = run_command(command)
+  expect before.exit_code == 0
+  expect run_command("{command} --flexible {percent}")
+    == CommandResult { stdout: "{before.stdout}\n{added}" }
+}
+
+test "the whole report, with offers of all that was refused" with scenarios {
+  expected = """
+    Modeled 7 hours at 7 nodes fed from sub, with voltage limits of 0.95 and 1.05 pu.
+    Warning: that is less than a year, and other hours may leave less room.
+
+    Application  Node    Asked kW  Approved kW  Limiting hour  Limit
+    A-1          elm-1         12           12
+    A-2          elm-2         70           56  12:00          high voltage, 1.05026 pu, at elm-2 (line E2)
+    A-3          mill-1        20            5  12:00          high voltage, 1.05001 pu, at elm-2 (line E2)
+    A-4          elm-1        7.6            0  12:00          high voltage, 1.05022 pu, at elm-2 (line E2)
+
+    Street      Weakest node  Room kW  Limiting hour  Limit
+    Elm Street  elm-2               0  12:00          high voltage, 1.05047 pu, at elm-2 (line E2)
+    Mill Lane   mill-1              0  12:00          high voltage, 1.05001 pu, at elm-2 (line E2)
+    Streets share equipment, so their rooms don't add up.
+
+    With the approvals       Value  Hour   Where
+    Highest voltage     1.04997 pu  12:00  elm-2 (line E2)
+    Lowest voltage      0.99817 pu  20:00  mill-1 (line M1)
+    Heaviest loading        39.26%  12:00  line E1
+
+    Flexible offer  Node    Extra kW  Hours off  Lost kWh    Lost  With 1 kW more  Limiting hour  Limit
+    A-2             elm-2         14          2      23.8  47.22%                  12:00          high voltage, 1.05689 pu, at elm-2 (line E2)
+    A-3             mill-1        15          1      13.5  25.00%                  12:00          high voltage, 1.05060 pu, at elm-2 (line E2)
+    A-4             elm-1          7          1       6.3  25.00%                  12:00          high voltage, 1.05173 pu, at elm-2 (line E2)
+    Approvals come first, so a later one can shrink these offers.
+
+    With the offers        Value  Hour   Where
+    Highest voltage   1.04997 pu  12:00  elm-2 (line E2)
+    Lowest voltage    0.99817 pu  20:00  mill-1 (line M1)
+    Heaviest loading      39.26%  12:00  line E1
+
+    """
+
+  with_two_streets(() => {
+    expect run_command("s --flexible 50") == CommandResult { stdout: expected }
+  })
+}
+
+test "an offer may lose exactly what's allowed" with scenarios {
+  expected = """
+    Flexible offer  Node    Extra kW  Hours off  Lost kWh    Lost  With 1 kW more  Limiting hour  Limit
+    A-2             elm-2          9          1       8.1  25.00%          47.22%  12:00          high voltage, 1.05443 pu, at elm-2 (line E2)
+    A-3             mill-1         0          0       0.0   0.00%          47.22%
+    A-4             elm-1          0          0       0.0   0.00%          47.22%
+    Approvals come first, so a later one can shrink these offers.
+
+    With the offers        Value  Hour   Where
+    Highest voltage   1.04998 pu  14:00  elm-2 (line E2)
+    Lowest voltage    0.99817 pu  20:00  mill-1 (line M1)
+    Heaviest loading      39.26%  12:00  line E1
+
+    """
+
+  with_two_streets(() => { expect_offers("s", "25", expected) })
+}
+
+test "an offer is 0 if one kilowatt would lose too much" with scenarios {
+  expected = """
+    Flexible offer  Node    Extra kW  Hours off  Lost kWh   Lost  With 1 kW more  Limiting hour  Limit
+    A-2             elm-2          0          0       0.0  0.00%          25.00%
+    A-3             mill-1         0          0       0.0  0.00%          25.00%
+    Approvals come first, so a later one can shrink these offers.
+
+    With the offers        Value  Hour   Where
+    Highest voltage   1.04997 pu  12:00  elm-2 (line E2)
+    Lowest voltage    0.99817 pu  20:00  mill-1 (line M1)
+    Heaviest loading      39.26%  12:00  line E1
+
+    """
+
+  with_two_streets(() => {
+    write_file(
+      "s/applications.csv",
+      "application,node,kw\nA-1,elm-1,12\nA-2,elm-2,70\nA-3,mill-1,20\n",
+    )
+    expect_offers("s", "24.9", expected)
+  })
+}
+
+test "an hour in detail has the offers that are on in it" with scenarios {
+  expected = """
+    Flexible offer  Node    Extra kW  Hours off  Lost kWh    Lost  With 1 kW more  Limiting hour  Limit
+    A-1             mill-1         6          1       5.4  25.00%                  12:00          overload, 108.56%, on transformer T2
+    A-2             elm-2         18          2      30.6  47.22%                  12:00          high voltage, 1.05879 pu, at elm-2 (line E2)
+    A-3             elm-2          8          2      12.8  44.44%          66.67%  12:00          high voltage, 1.05388 pu, at elm-2 (line E2)
+    A-4             elm-1          3          2       5.1  47.22%                  12:00          high voltage, 1.05066 pu, at elm-2 (line E2)
+    Approvals come first, so a later one can shrink these offers.
+
+    With the offers        Value  Hour   Where
+    Highest voltage   1.04990 pu  12:00  elm-2 (line E2)
+    Lowest voltage    0.99817 pu  20:00  mill-1 (line M1)
+    Heaviest loading      98.48%  12:00  transformer T2
+
+    With the offers, in hour 14:00:
+    Node    Running kW     Voltage  Loading  Fed by
+    cross            0  1.02443 pu    2.42%  line trunk
+    green            0  1.02654 pu   18.12%  transformer T1
+    farm             0  1.03406 pu   94.93%  transformer T2
+    elm-1            1  1.03552 pu   32.68%  line E1
+    mill-1          66  1.03879 pu   34.25%  line M1
+    elm-2           65  1.04970 pu   34.21%  line E2
+
+    """
+
+  with_two_streets(() => {
+    write_file(
+      "s/applications.csv",
+      "application,node,kw\nA-1,mill-1,66\nA-2,elm-2,75\nA-3,elm-2,9\nA-4,elm-1,4\n",
+    )
+    expect_offers("s --hour 14:00", "50", expected)
+  })
+}
+
+test "an offer is off in an hour that doesn't converge with it" with scenarios {
+  expected = """
+    Flexible offer  Node  Extra kW  Hours off  Lost kWh    Lost  With 1 kW more  Limiting hour  Limit
+    A-1             far       3521          1    1760.5  79.37%                  noon           the voltages don't converge
+    Approvals come first, so a later one can shrink these offers.
+
+    With the offers        Value  Hour     Where
+    Highest voltage   1.05000 pu  noon     far (line long)
+    Lowest voltage    1.01108 pu  evening  far (line long)
+    Heaviest loading       0.13%  noon     line long
+
+    """
+
+  with_two_streets(() => {
+    write_file("s/nodes.csv", "node,kv,street\nsub,11,\nfar,11,Moor Road\n")
+    write_file("s/lines.csv", "line,from,to,r_ohms,x_ohms,amps\nlong,sub,far,20,60,9000\n")
+    write_file("s/transformers.csv", "transformer,from,to,kva,r_percent,x_percent,tap\n")
+    write_file("s/loads.csv", "node,kw,kvar,shape\nfar,30,8,homes\n")
+    write_file(
+      "s/hours.csv",
+      """
+        hour,sun,source_pu,homes
+        dawn,0.02,1.02,0.5
+        morning,0.05,1.02,0.4
+        forenoon,0.06,1.02,0.3
+        noon,0.5,1.02,0.2
+        evening,0,1.02,1
+
+        """,
+    )
+    write_file("s/applications.csv", "application,node,kw\nA-1,far,4000\n")
+    expect_offers("s", "80", expected)
+  })
+}
+
+test "if nobody is cut, the offers have just a header" with scenarios {
+  expected = """
+    Flexible offer  Node  Extra kW  Hours off  Lost kWh  Lost  With 1 kW more  Limiting hour  Limit
+    Approvals come first, so a later one can shrink these offers.
+
+    With the offers        Value  Hour   Where
+    Highest voltage   1.00498 pu  noon   oak (line O)
+    Lowest voltage    0.97958 pu  night  elm (line E)
+    Heaviest loading      29.17%  night  transformer T
+
+    """
+
+  with_study(() => {
+    write_file("s/applications.csv", "application,node,kw\nCy,oak,5.8\n")
+    expect_offers("s", "5", expected)
+  })
+}
+
+test "an offer is never off in the dark" with scenarios {
+  with_study(() => {
+    write_file("s/applications.csv", "application,node,kw\nAnn,elm,60\n")
+    expect run_command("s --flexible 95 --hour night").stdout
+      .contains("\nelm           60  0.97958 pu")
+  })
+}
+
+test "a network that already fails gets no offers" with scenarios {
+  command = "s --min-voltage 0.95 --max-voltage 1.01{each("", " --hour 12:00")}"
+  with_two_streets(() => {
+    before = run_command(command)
+    expect before.exit_code == 1 and run_command("{command} --flexible 50") == before
+  })
+}
+
+test "--flexible has to be above 0 and below 100" with scenarios {
+  percent = each("0", "100", "-5", "100.5", "5%", "five", "nan", "inf", "")
+  with_study(() => {
+    result = run_command("s --flexible={percent}")
+    expect result.exit_code == 2 and result.stdout == "" and result.stderr.contains("--flexible")
+  })
+}

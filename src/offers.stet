@@ -2,6 +2,7 @@
 //
 // Which offers are on differs from hour to hour, so each lane of the solver has a solar of its own.
 import parallel
+import ./grid { substation }
 import ./plan { Application, Decision }
 import ./roofs { Roof }
 import ./search { Kilowatts, with_added }
@@ -61,6 +62,14 @@ pub fn make(study: Study, approved: [Int], decisions: [Decision], allowed: Perce
   }
 
   offered
+}
+
+// Solves every hour of the year, in order, with the offers that are on in it.
+pub fn checked_year(study: Study, approved: [Int], offered: [Offer]) -> List<Solved> {
+  all = List<HourId>.filled_by(study.year.hours.size, hour => hour)
+  hours = solve(study, approved, offered, Roof { node: substation, kw: 0 }, all)
+  if study.worst_breach(hours) is not none { panic("the offers break a limit") }
+  hours
 }
 
 // Nothing assumes that a larger size loses more. As in search.stet, the sizes double from 1 before

@@ -4,6 +4,7 @@ import ./figures { per_unit, percent }
 import ./flow { Extreme, Extremes }
 import ./grid { Grid, NodeId, substation }
 import ./limits { Cause }
+import ./offers { Offer }
 import ./plan { Decision, Room }
 import ./study { Breach, Solved, Study }
 import ./year { HourId }
@@ -69,6 +70,31 @@ pub fn rooms(study: Study, streets: [Room]) -> Text {
     + "Streets share equipment, so their rooms don't add up.\n"
 }
 
+pub fn offers(study: Study, offered: [Offer]) -> Text {
+  var rows: List<List<Text>> = [
+    [
+      "Flexible offer", "Node", "Extra kW", "Hours off", "Lost kWh", "Lost", "With 1 kW more",
+      "Limiting hour", "Limit",
+    ],
+  ]
+  for offer in offered {
+    var row: List<Text> = [
+      offer.application.name,
+      study.network.nodes[offer.application.node].name,
+      "{offer.kw}",
+      "{offer.is_off.count(is_off => is_off)}",
+      (F64(offer.kw) * offer.lost_sun(study.year)).to_fixed(1),
+      percent(offer.loss(study.year)),
+      if offer.next_loss is some(loss) { percent(loss) } else { "" },
+    ]
+    if offer.limit is some(breach) { row.append(breach_cells(study, breach)) }
+    rows.push(row)
+  }
+
+  unicode.format_table(rows, [:left, :left, :right, :right, :right, :right, :right])
+    + "Approvals come first, so a later one can shrink these offers.\n"
+}
+
 fn breach_cells(study: Study, breach: Breach) -> List<Text> {
   [study.year.hours[breach.hour].label, cause_text(study.network, breach.cause)]
 }
@@ -86,6 +112,12 @@ fn place(network: Grid, node: NodeId) -> Text {
   "{network.nodes[node].name} ({network.nodes[node].equipment})"
 }
 
+// The new solar that a table is about.
+pub table Stage | title: Str           | kw_title: Str {
+  approvals     | "With the approvals" | "Approved kW"
+  offers        | "With the offers"    | "Running kW"
+}
+
 table Gauge        | title: Str         | sign: F64 {
   highest_voltage  | "Highest voltage"  | 1.0
   lowest_voltage   | "Lowest voltage"   | -1.0
@@ -101,8 +133,8 @@ fn Gauge.read(self, found: Extremes) -> Extreme {
 }
 
 // Shows how near the converged hours come to each limit.
-pub fn extremes(study: Study, hours: [Solved]) -> Text {
-  var rows: List<List<Text>> = [["With the approvals", "Value", "Hour", "Where"]]
+pub fn extremes(study: Study, hours: [Solved], stage: Stage = :approvals) -> Text {
+  var rows: List<List<Text>> = [[stage.title, "Value", "Hour", "Where"]]
   for gauge in Gauge.all {
     readings = hours.filter_map(solved => {
       if solved.outcome is :converged(found) { (solved.hour, gauge.read(found)) } else { none }
@@ -128,21 +160,20 @@ pub fn extremes(study: Study, hours: [Solved]) -> Text {
 }
 
 // Shows every node in one hour.
-pub fn one_hour(study: Study, hour: HourId, solar: [Int]) -> Text {
+pub fn one_hour(study: Study, hour: HourId, solar: [Int], stage: Stage = :approvals) -> Text {
   readings = study.readings(hour, solar) else return "The chosen hour doesn't converge.\n"
-  var rows: List<List<Text>> = [["Node", "Approved kW", "Voltage", "Loading", "Fed by"]]
+  var rows: List<List<Text>> = [["Node", stage.kw_title, "Voltage", "Loading", "Fed by"]]
   for reading in readings {
     node = study.network.nodes[reading.node]
-    approved = "{solar[reading.node]}"
     rows.push([
       node.name,
-      approved,
+      "{solar[reading.node]}",
       per_unit(reading.voltage),
       percent(reading.loading),
       node.equipment,
     ])
   }
 
-  safe_line("With the approvals, in hour {study.year.hours[hour].label}:")
+  safe_line("{stage.title}, in hour {study.year.hours[hour].label}:")
     + unicode.format_table(rows, [:left, :right, :right, :right])
 }
