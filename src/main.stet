@@ -23,7 +23,11 @@ data Options {
   max_voltage: PerUnit = 1.05,  // the highest voltage allowed, per unit
   hour: Text?,                  // also show every node in this hour of hours.csv
   flexible: Percent?,           // offer more to those who are cut, losing at most this much energy
-} where min_voltage < max_voltage, "--min-voltage has to be below --max-voltage"
+  schedule: Bool,               // print the hours that each offer is off, as CSV, and no report
+}
+  where min_voltage < max_voltage, "--min-voltage has to be below --max-voltage",
+    not schedule or flexible is not none, "--schedule needs --flexible",
+    not schedule or hour is none, "--schedule can't be used with --hour"
 
 Options is cli.Cli {
   folder as "FOLDER",
@@ -36,7 +40,8 @@ const exit_network_fails: u8 = 1
 const exit_bad_input: u8 = 2
 const exit_output_lost: u8 = 3
 
-data Output { text: Text, exit_code: u8 }
+// `complaint` is for standard error.
+data Output { text: Text, exit_code: u8, complaint: Text? = none }
 
 // The contents of the files that come before hours.csv, and the value of --substation.
 data Texts { nodes: Text, lines: Text, transformers: Text, loads: Text, substation: Text? }
@@ -111,7 +116,7 @@ fn run(options: Options) -> Output {
   claim before report.extremes(_, hours, stage) {
     match stage {
       :approvals => last plan.assess returned found and identical(hours, found.hours)
-      :offers => last offers.checked_year returned solved and identical(hours, solved)
+      :offers => last offers.assess returned offered and identical(hours, offered.hours)
     }
   }
 
@@ -139,6 +144,19 @@ fn run(options: Options) -> Output {
   applications = plan.read_applications(study.network, waiting)
   detailed = options.hour.map(label => find_hour(study.year, label))
   found = plan.assess(study, applications)
+  exit_code = if found.existing is none { 0 } else { exit_network_fails }
+  flexible = if found.existing is none {
+    options.flexible.map(allowed => offers.assess(study, found.solar, found.decisions, allowed))
+  } else {
+    none
+  }
+
+  if options.schedule {
+    text = report.schedule(study, flexible?.offers else [])
+    complaint = found.existing.map(breach => report.no_offers(study, breach))
+    return Output { text, exit_code, complaint }
+  }
+
   var sections: List<Text> = [
     report.heading(study, found.existing),
     report.decisions(study, found.decisions),
@@ -147,18 +165,15 @@ fn run(options: Options) -> Output {
   ]
 
   if detailed is some(hour) { sections.push(report.one_hour(study, hour, found.solar)) }
-  if options.flexible is some(allowed) and found.existing is none {
-    offered = offers.make(study, found.solar, found.decisions, allowed)
-    hours = offers.checked_year(study, found.solar, offered)
-    sections.push(report.offers(study, offered))
-    sections.push(report.extremes(study, hours, :offers))
+  if flexible is some(offered) {
+    sections.push(report.offers(study, offered.offers))
+    sections.push(report.extremes(study, offered.hours, :offers))
     if detailed is some(hour) {
-      running = offers.running(found.solar, offered, hour)
+      running = offers.running(found.solar, offered.offers, hour)
       sections.push(report.one_hour(study, hour, running, :offers))
     }
   }
 
-  exit_code = if found.existing is none { 0 } else { exit_network_fails }
   Output { text: sections.join("\n"), exit_code }
 }
 
@@ -179,5 +194,6 @@ fn main() -> u8 {
     return complain(exit_output_lost, "the report is incomplete: {e}")
   }
 
+  if output.complaint is some(message) { return complain(output.exit_code, message) }
   output.exit_code
 }

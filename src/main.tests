@@ -709,3 +709,54 @@ test "--flexible has to be above 0 and below 100" with scenarios {
     expect result.exit_code == 2 and result.stdout == "" and result.stderr.contains("--flexible")
   })
 }
+
+test "--schedule lists each offer's hours off" with scenarios {
+  expected = [
+    "application,hour,lost_kwh",
+    `"Hall ""B""","June 10, 12:00",12.600`,
+    `"Hall ""B""",14:00,11.200`,
+    `A-3,"June 10, 12:00",13.500`,
+    `A-4,"June 10, 12:00",6.300`,
+    "",
+  ].join("\n")
+
+  with_two_streets(() => {
+    replace_in("s/hours.csv", "12:00", `"June 10, 12:00"`)
+    replace_in("s/applications.csv", "A-2", `"Hall ""B"""`)
+    expect run_command("s --flexible 50 --schedule") == CommandResult { stdout: expected }
+    expect run_command("s --flexible 24.9 --schedule")
+      == CommandResult { stdout: "application,hour,lost_kwh\n" }
+  })
+}
+
+test "the schedule's names are exact, and its hours are in the order of hours.csv" with scenarios {
+  name = each("=A 1", "a\tb\u{1b}c", "é;'#", "\"a\nb\"", "\"a\rb\"", "\"a\r\nb\"")
+  with_study(() => {
+    write_file("s/hours.csv", "hour,sun,source_pu,homes\n{name},0.9,1,0\n1,0.5,1,0\n0,1,1,0\n")
+    write_file("s/applications.csv", "application,node,kw\n{name},elm,60\n")
+    expect run_command("s --flexible 80 --schedule").stdout
+      == "application,hour,lost_kwh\n{name},{name},7.200\n{name},0,8.000\n"
+  })
+}
+
+test "a network that already fails has a schedule of just the header, and says why" with scenarios {
+  with_study(() => {
+    expect run_command("s --min-voltage 0.98 --flexible 5 --schedule") == CommandResult {
+      exit_code: 1,
+      stdout: "application,hour,lost_kwh\n",
+      stderr: "solar-room: there are no offers, since the network fails without any new solar: "
+        + "night: low voltage, 0.97958 pu, at elm (line E)\n",
+    }
+
+    replace_in("s/hours.csv", "night", "\"at\nnight\"")
+    expect run_command("s --min-voltage 0.98 --flexible 5 --schedule").stderr.lines().size == 1
+  })
+}
+
+test "--schedule needs --flexible, and can't go with --hour" with scenarios {
+  with_study(() => {
+    expect run_command("s --schedule") == refusal("--schedule needs --flexible (see --help)")
+    expect run_command("s --flexible 5 --schedule --hour noon")
+      == refusal("--schedule can't be used with --hour (see --help)")
+  })
+}

@@ -51,9 +51,13 @@ pub fn running(approved: [Int], offered: [Offer], hour: HourId) -> List<Int> {
   solar
 }
 
-// Returns an offer for each application that was cut, in order. `approved` has the kilowatts that
-// were approved at each node, and the study has to pass with them.
-pub fn make(study: Study, approved: [Int], decisions: [Decision], allowed: Percent) -> List<Offer> {
+// There's an offer for each application that was cut, in order. `hours` has every hour of the year,
+// solved with the offers that are on in it.
+pub data Offered { offers: List<Offer>, hours: List<Solved> }
+
+// `approved` has the kilowatts that were approved at each node, and the study has to pass with
+// them.
+pub fn assess(study: Study, approved: [Int], decisions: [Decision], allowed: Percent) -> Offered {
   var offered = List<Offer>()
   for decision in decisions {
     if decision.kw >= decision.application.kw { continue }
@@ -61,15 +65,10 @@ pub fn make(study: Study, approved: [Int], decisions: [Decision], allowed: Perce
     offered.push(offer)
   }
 
-  offered
-}
-
-// Solves every hour of the year, in order, with the offers that are on in it.
-pub fn checked_year(study: Study, approved: [Int], offered: [Offer]) -> List<Solved> {
   all = List<HourId>.filled_by(study.year.hours.size, hour => hour)
   hours = solve(study, approved, offered, Roof { node: substation, kw: 0 }, all)
   if study.worst_breach(hours) is not none { panic("the offers break a limit") }
-  hours
+  Offered { offers: offered, hours }
 }
 
 // Nothing assumes that a larger size loses more. As in search.stet, the sizes double from 1 before

@@ -12,7 +12,7 @@ fn offers_on_line(hours: Str, sizes: [Kilowatts], allowed: Percent) -> Text {
 }
 
 fn offers_of(study: Study, found: Assessment, allowed: Percent) -> List<Offer> {
-  make(study, found.solar, found.decisions, allowed)
+  assess(study, found.solar, found.decisions, allowed).offers
 }
 
 fn hours_off(offer: Offer) -> List<Int> {

@@ -1,4 +1,5 @@
 // Words the results for an engineer.
+import csv
 import unicode
 import ./figures { per_unit, percent }
 import ./flow { Extreme, Extremes }
@@ -93,6 +94,26 @@ pub fn offers(study: Study, offered: [Offer]) -> Text {
 
   unicode.format_table(rows, [:left, :left, :right, :right, :right, :right, :right])
     + "Approvals come first, so a later one can shrink these offers.\n"
+}
+
+// Lists the hours that each offer is off, as CSV.
+pub fn schedule(study: Study, offered: [Offer]) -> Text {
+  var text = "application,hour,lost_kwh\n"
+  for offer in offered {
+    for id, hour in study.year.hours {
+      if not offer.is_off[id] { continue }
+      lost = (F64(offer.kw) * hour.sun).to_fixed(3)
+      csv.add_exact_row(edit text, [offer.application.name, hour.label, lost], ',', :lf)
+    }
+  }
+
+  text
+}
+
+// Says why a network that already fails has no schedule.
+pub fn no_offers(study: Study, existing: Breach) -> Text {
+  "there are no offers, since the network fails without any new solar: "
+    + breach_cells(study, existing).join(": ")
 }
 
 fn breach_cells(study: Study, breach: Breach) -> List<Text> {
