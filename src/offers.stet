@@ -1,10 +1,13 @@
 // Offers more kilowatts to each application that was cut, if it can be switched off in some hours.
 //
 // Which offers are on differs from hour to hour, so each lane of the solver has a solar of its own.
+// The screen clears most hours, and the solver decides all the others.
 import parallel
+import ./bounds { Trust }
 import ./grid { substation }
 import ./plan { Application, Decision }
 import ./roofs { Roof }
+import ./screen { Range }
 import ./search { Kilowatts, with_added }
 import ./study { Breach, Solved, Study }
 import ./year { HourId, Year, groups, lanes }
@@ -53,22 +56,22 @@ pub fn running(approved: [Int], offered: [Offer], hour: HourId) -> List<Int> {
 
 // There's an offer for each application that was cut, in order. `hours` has every hour of the year,
 // solved with the offers that are on in it.
-pub data Offered { offers: List<Offer>, hours: List<Solved> }
+pub data Offered { offers: List<Offer>, hours: List<Solved>, trust: Trust }
 
 // `approved` has the kilowatts that were approved at each node, and the study has to pass with
 // them.
 pub fn assess(study: Study, approved: [Int], decisions: [Decision], allowed: Percent) -> Offered {
-  var offered = List<Offer>()
+  var offered = List<Offer>(), trust = Trust()
   for decision in decisions {
     if decision.kw >= decision.application.kw { continue }
-    offer = offer_to(study, approved, offered, decision, allowed)
+    offer = offer_to(study, approved, offered, decision, allowed, edit trust)
     offered.push(offer)
   }
 
   all = List<HourId>.filled_by(study.year.hours.size, hour => hour)
   hours = solve(study, approved, offered, Roof { node: substation, kw: 0 }, all)
   if study.worst_breach(hours) is not none { panic("the offers break a limit") }
-  Offered { offers: offered, hours }
+  Offered { offers: offered, hours, trust }
 }
 
 // Nothing assumes that a larger size loses more. As in search.stet, the sizes double from 1 before
@@ -79,14 +82,16 @@ fn offer_to(
   earlier: [Offer],
   decision: Decision,
   allowed: Percent,
+  edit trust: Trust,
 ) -> Offer {
   asked = decision.application
-  whole = trial(study, approved, earlier, asked, asked.kw - decision.kw)
+  whole = trial(study, approved, earlier, asked, asked.kw - decision.kw, edit trust)
   if is_allowed(whole.loss(study.year), allowed) { return whole }
 
-  var low = trial(study, approved, earlier, asked, 0), high = whole
+  var low = trial(study, approved, earlier, asked, 0, edit trust), high = whole
   while high.kw - low.kw > 1 {
-    tried = trial(study, approved, earlier, asked, min(2 * low.kw + 1, (low.kw + high.kw) / 2))
+    kw = min(2 * low.kw + 1, (low.kw + high.kw) / 2)
+    tried = trial(study, approved, earlier, asked, kw, edit trust)
     if is_allowed(tried.loss(study.year), allowed) { low = tried } else { high = tried }
   }
 
@@ -100,15 +105,32 @@ fn trial(
   earlier: [Offer],
   application: Application,
   kw: Kilowatts,
+  edit trust: Trust,
 ) -> Offer {
   var is_off = List.filled(study.year.hours.size, false)
   if kw == 0 { return Offer { application, kw, is_off, limit: none } }
 
   added = Roof { node: application.node, kw }
-  hours = solve(study, approved, earlier, added, study.sunny_hours.sorted())
+  suspected = suspects(study, approved, earlier, added, edit trust)
+  hours = solve(study, approved, earlier, added, suspected.sorted())
   for solved in hours { is_off[solved.hour] = not study.limits.allow(solved.outcome) }
 
   Offer { application, kw, is_off, limit: study.worst_breach(hours) }
+}
+
+// Returns the sunny hours that may fail with `added`, whichever of the earlier offers are on.
+fn suspects(
+  study: Study,
+  approved: [Int],
+  earlier: [Offer],
+  added: Roof,
+  edit trust: Trust,
+) -> List<HourId> {
+  var most = with_added(approved, added.node, added.kw)
+  for offer in earlier { most[offer.application.node] += offer.kw }
+
+  range = Range { least: approved, most, extra: study.no_solar() }
+  bounds.suspects(study, study.sunny_hours, range, edit trust)
 }
 
 // Solves each of the hours with what's running in it, and with `added` too.

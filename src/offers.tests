@@ -135,3 +135,11 @@ test "the random studies have offers that are partial, and on while an earlier o
 
   expect partial >= 5 and overtaking >= 3
 }
+
+test "a year that's screened in bundles gets the same offers" (seed: u64) {
+  set_time_limit(120s)
+  study = feeders.crowded_study(seed, feeders.Extent { nodes: 8, hours: 160 })
+  var rng = random.new(~seed)
+  found = plan.assess(study, any_queue(study, edit rng))
+  if found.existing is none { check_offers(study, found, any_percent(edit rng)) }
+}
