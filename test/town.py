@@ -105,3 +105,25 @@ for _, weakest, room, label, _ in rooms[:20]:
     check_limit(solar, weakest, int(room), label)
 for _, _, label, _ in extremes:
     assert excess(label, solar) < 0
+
+# In some of the hours that an offer is off, go down the queue. Each offer has to be on just if the
+# hour passes with it.
+flexible = [os.environ["PROGRAM"], "town", "--flexible", "5"]
+table = subprocess.check_output(flexible, text=True).split("\n\n")[4]
+offers = [line.split() for line in table.splitlines()[1:-1]]
+_, *schedule = csv.reader(subprocess.check_output([*flexible, "--schedule"], text=True).splitlines())
+assert len(offers) == cut
+year_sun = sum(float(hour["sun"]) for hour in hours.values())
+off = {row[0]: [label for name, label, _ in schedule if name == row[0]] for row in offers}
+for name, _, _, count, _, lost, *_ in offers:
+    loss = 100 * sum(float(hours[label]["sun"]) for label in off[name]) / year_sun
+    assert len(off[name]) == int(count) and loss <= 5 and lost == f"{loss:.2f}%"
+for _, label, _ in rng.sample(schedule, 3):
+    running = solar.copy()
+    for name, node, kw, *_ in [row for row in offers if row[2] != "0"][:20]:
+        more = running + Counter({node: int(kw)})
+        if label in off[name]:
+            assert excess(label, more) > -1.1e-6, (name, label)
+        else:
+            assert excess(label, more) < 0, (name, label)
+            running = more
