@@ -78,6 +78,7 @@ pub proof fn others_pass(
 
 // Returns those of `hours` that may fail with some solar in the range, with the likeliest first.
 pub fn suspects(study: Study, hours: [HourId], range: Range, edit trust: Trust) -> List<HourId> {
+  claim every hour in result { hours.has(hour) }
   claim trust.holds == (old trust.holds and are_suspects(study, hours, range, result))
   tested claim passes_at_corners(study, hours.filter(hour => not result.has(hour)), range)
 

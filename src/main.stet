@@ -120,6 +120,24 @@ fn run(options: Options) -> Output {
     }
   }
 
+  // The offers are made on top of the assessment, and change nothing in it.
+  claim before offers.assess(_, approved, decided, allowed) {
+    options.flexible == allowed
+      and last plan.assess returned found
+      and found.existing is none
+      and approved == found.solar
+      and identical(decided, found.decisions)
+  }
+
+  claim before report.offers(_, listed) {
+    last offers.assess returned offered and identical(listed, offered.offers)
+  }
+
+  claim before report.schedule(_, listed) {
+    (last offers.assess returned offered and identical(listed, offered.offers))
+      or (last plan.assess returned found and found.existing is not none and listed.is_empty())
+  }
+
   claim before plan.assess(_, asked) {
     last plan.read_applications returned listed and identical(asked, listed)
   }

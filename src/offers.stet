@@ -2,13 +2,15 @@
 //
 // Which offers are on differs from hour to hour, so each lane of the solver has a solar of its own.
 // The screen clears most hours, and the solver decides all the others.
+part proofs/offers
+
 import parallel
 import ./bounds { Trust }
-import ./grid { substation }
+import ./grid { NodeId, substation }
 import ./plan { Application, Decision }
 import ./roofs { Roof }
 import ./screen { Range }
-import ./search { Kilowatts, with_added }
+import ./search { Kilowatts, plus, with_added }
 import ./study { Breach, Solved, Study }
 import ./year { HourId, Year, groups, lanes }
 
@@ -29,8 +31,12 @@ pub data Offer {
 
 // The kilowatt-hours that each kilowatt loses.
 pub fn Offer.lost_sun(self, modeled: Year) -> F64 {
+  claim identical(result, sun_in(modeled, @is_off, modeled.hours.size))
+
   var lost = 0.0
   for id, hour in modeled.hours {
+    invariant identical(lost, sun_in(modeled, @is_off, id))
+
     if @is_off[id] { lost += hour.sun }
   }
 
@@ -39,6 +45,8 @@ pub fn Offer.lost_sun(self, modeled: Year) -> F64 {
 
 // The fraction of its energy that the offer loses.
 pub fn Offer.loss(self, modeled: Year) -> F64 {
+  claim identical(result, loss_of(modeled, @is_off))
+
   @lost_sun(modeled) / modeled.hours.sum(hour => hour.sun)
 }
 
@@ -46,8 +54,12 @@ fn is_allowed(loss: F64, allowed: Percent) -> Bool { 100.0 * loss <= allowed + l
 
 // The kilowatts at each node in an hour: those that are `approved`, and the offers that are on.
 pub fn running(approved: [Int], offered: [Offer], hour: HourId) -> List<Int> {
+  claim result == solar_in(approved, offered, hour)
+
   var solar = copy approved
-  for offer in offered {
+  for i, offer in offered {
+    invariant solar == solar_in(approved, offered[..i], hour)
+
     if not offer.is_off[hour] { solar[offer.application.node] += offer.kw }
   }
 
@@ -61,9 +73,29 @@ pub data Offered { offers: List<Offer>, hours: List<Solved>, trust: Trust }
 // `approved` has the kilowatts that were approved at each node, and the study has to pass with
 // them.
 pub fn assess(study: Study, approved: [Int], decisions: [Decision], allowed: Percent) -> Offered {
+  // Every hour passes, and none is left out of `hours`. This relies on no bounds.
+  claim result.hours.size == study.year.hours.size and every hour, solved in result.hours {
+    solar = solar_in(approved, result.offers, hour)
+    solved.hour == hour
+      and identical(solved.outcome, study.outcome(hour, solar))
+      and not study.fails_in(hour, solar)
+  }
+
+  spec was_cut = decisions.filter(decision => decision.kw < decision.application.kw)
+  claim result.offers.size == was_cut.size and every i, offer in result.offers {
+    offer.is_sound(study, approved, result.offers[..i], was_cut[i], allowed)
+  }
+
+  claim if result.trust.holds { are_offers(study, approved, was_cut, allowed, result.offers) }
+
+  cut = decisions.filter(decision => decision.kw < decision.application.kw)
   var offered = List<Offer>(), trust = Trust()
-  for decision in decisions {
-    if decision.kw >= decision.application.kw { continue }
+  for done, decision in cut {
+    invariant offered.size == done and every i, offer in offered {
+      offer.is_sound(study, approved, offered[..i], cut[i], allowed)
+        and (not trust.holds or offer.is_fair(study, approved, offered[..i], cut[i], allowed))
+    }
+
     offer = offer_to(study, approved, offered, decision, allowed, edit trust)
     offered.push(offer)
   }
@@ -84,12 +116,33 @@ fn offer_to(
   allowed: Percent,
   edit trust: Trust,
 ) -> Offer {
+  proved require decision.kw < decision.application.kw
+  claim result.is_sound(study, approved, earlier, decision, allowed)
+  claim if trust.holds {
+    old trust.holds and result.is_fair(study, approved, earlier, decision, allowed)
+  }
+
   asked = decision.application
-  whole = trial(study, approved, earlier, asked, asked.kw - decision.kw, edit trust)
+  refused: Kilowatts = asked.kw - decision.kw
+  whole = trial(study, approved, earlier, asked, refused, edit trust)
   if is_allowed(whole.loss(study.year), allowed) { return whole }
 
   var low = trial(study, approved, earlier, asked, 0, edit trust), high = whole
   while high.kw - low.kw > 1 {
+    invariant low.kw < high.kw <= refused and identical(low.application, asked)
+    invariant low.has_cause(study, approved, earlier)
+    invariant is_within(loss_of(study.year, low.is_off), allowed) or low.kw == 0
+    invariant if trust.holds {
+      site = Site { approved, earlier, node: asked.node }
+      old trust.holds
+        and low.is_off == site.hours_off(study, low.kw)
+        and high.is_off == site.hours_off(study, high.kw)
+        and not site.allows(study, allowed, high.kw)
+        and not site.allows(study, allowed, refused)
+        and site.narrowed(study, allowed, low.kw, high.kw)
+          == site.narrowed(study, allowed, 0, refused)
+    }
+
     kw = min(2 * low.kw + 1, (low.kw + high.kw) / 2)
     tried = trial(study, approved, earlier, asked, kw, edit trust)
     if is_allowed(tried.loss(study.year), allowed) { low = tried } else { high = tried }
@@ -107,18 +160,45 @@ fn trial(
   kw: Kilowatts,
   edit trust: Trust,
 ) -> Offer {
+  claim identical(result.application, application) and result.kw == kw and result.next_loss is none
+  claim result.has_cause(study, approved, earlier)
+  claim if trust.holds {
+    old trust.holds
+      and result.is_off == Site { approved, earlier, node: application.node }.hours_off(study, kw)
+  }
+
   var is_off = List.filled(study.year.hours.size, false)
   if kw == 0 { return Offer { application, kw, is_off, limit: none } }
 
   added = Roof { node: application.node, kw }
   suspected = suspects(study, approved, earlier, added, edit trust)
-  hours = solve(study, approved, earlier, added, suspected.sorted())
-  for solved in hours { is_off[solved.hour] = not study.limits.allow(solved.outcome) }
+  hours = solve(study, approved, earlier, added, suspected)
+  for done, solved in hours {
+    invariant is_off.size == study.year.hours.size and every hour, is_marked in is_off {
+      is_marked == any i in 0..done {
+        hours[i].hour == hour and not study.limits.allow(hours[i].outcome)
+      }
+    }
+
+    if not study.limits.allow(solved.outcome) { is_off[solved.hour] = true }
+  }
+
+  spec site = Site { approved, earlier, node: application.node }
+  prove every hour in suspected {
+    any i in 0..hours.size { hours[i].hour == hour }
+  }
+
+  prove every hour, is_marked in is_off { not is_marked or site.is_off(study, hour, kw) }
+  prove every hour in suspected { is_off[hour] or not site.is_off(study, hour, kw) }
+  prove every hour, is_marked in is_off {
+    not trust.holds or is_marked == site.is_off(study, hour, kw)
+  }
 
   Offer { application, kw, is_off, limit: study.worst_breach(hours) }
 }
 
 // Returns the sunny hours that may fail with `added`, whichever of the earlier offers are on.
+// They're in order, so that the first of several equally bad ones is named.
 fn suspects(
   study: Study,
   approved: [Int],
@@ -126,11 +206,42 @@ fn suspects(
   added: Roof,
   edit trust: Trust,
 ) -> List<HourId> {
+  require approved.size == study.network.nodes.size
+  claim every hour in result { study.year.is_sunny(hour) }
+  claim if trust.holds {
+    old trust.holds and every hour in study.sunny_hours {
+      result.has(hour)
+        or not study.fails_in(hour, plus(solar_in(approved, earlier, hour), added.node, added.kw))
+    }
+  }
+
   var most = with_added(approved, added.node, added.kw)
-  for offer in earlier { most[offer.application.node] += offer.kw }
+  for i, offer in earlier {
+    invariant most.size == approved.size and every hour in 0..study.year.hours.size {
+      every node, kw in most {
+        approved[node]
+            + kw_on(earlier[..i], hour, node)
+            + (if node == added.node { Int(added.kw) } else { 0 })
+          <= kw
+      }
+    }
+
+    most[offer.application.node] += offer.kw
+  }
 
   range = Range { least: approved, most, extra: study.no_solar() }
-  bounds.suspects(study, study.sunny_hours, range, edit trust)
+  suspected = bounds.suspects(study, study.sunny_hours, range, edit trust)
+  prove every hour in study.sunny_hours {
+    not trust.holds
+      or suspected.has(hour)
+      or not study.fails_in(hour, plus(solar_in(approved, earlier, hour), added.node, added.kw))
+  } by {
+    solar = plus(solar_in(approved, earlier, hour), added.node, added.kw)
+    prove range.covers(solar)
+    bounds.others_pass(study, study.sunny_hours, range, suspected, solar)
+  }
+
+  suspected.sorted()
 }
 
 // Solves each of the hours with what's running in it, and with `added` too.
@@ -141,6 +252,13 @@ fn solve(
   added: Roof,
   hours: [HourId],
 ) -> List<Solved> {
+  claim result.size == hours.size and every i, solved in result {
+    solar = plus(solar_in(approved, offered, hours[i]), added.node, added.kw)
+    solved.hour == hours[i]
+      and solved.hour < study.year.hours.size
+      and identical(solved.outcome, study.outcome(hours[i], solar))
+  }
+
   outcomes = parallel.map(groups(hours), ids => {
     solar = ids.map(hour => with_added(running(approved, offered, hour), added.node, added.kw))
     study.solve_each(ids, solar)

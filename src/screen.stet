@@ -31,6 +31,8 @@ pub fn suspects(
   candidates: [HourId],
   range: Range,
 ) -> List<HourId> {
+  claim every hour in result { candidates.has(hour) }
+
   if candidates.is_empty() or network.rounding >= 1.0 { return candidates }
   job = Job { network, walk, modeled, shares: shares_of(network, walk, range) }
   hours = job.unbundled(candidates)
@@ -73,6 +75,8 @@ const bundle_hours = 16
 
 // Returns the hours of the bundles that can't be cleared.
 fn Job.unbundled(self, candidates: [HourId]) -> List<HourId> {
+  claim every hour in result { candidates.has(hour) }
+
   var hours = copy candidates
   hours.sort_by_int(hour => -Int(F32(@modeled.hours[hour].sun).ordered_bits()))
   if hours.size <= 2 * width { return hours }
