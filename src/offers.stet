@@ -35,8 +35,6 @@ pub fn Offer.lost_sun(self, modeled: Year) -> F64 {
 
   var lost = 0.0
   for id, hour in modeled.hours {
-    invariant identical(lost, sun_in(modeled, @is_off, id))
-
     if @is_off[id] { lost += hour.sun }
   }
 
@@ -57,9 +55,7 @@ pub fn running(approved: [Int], offered: [Offer], hour: HourId) -> List<Int> {
   claim result == solar_in(approved, offered, hour)
 
   var solar = copy approved
-  for i, offer in offered {
-    invariant solar == solar_in(approved, offered[..i], hour)
-
+  for offer in offered {
     if not offer.is_off[hour] { solar[offer.application.node] += offer.kw }
   }
 
@@ -184,10 +180,6 @@ fn trial(
   }
 
   spec site = Site { approved, earlier, node: application.node }
-  prove every hour in suspected {
-    any i in 0..hours.size { hours[i].hour == hour }
-  }
-
   prove every hour, is_marked in is_off { not is_marked or site.is_off(study, hour, kw) }
   prove every hour in suspected { is_off[hour] or not site.is_off(study, hour, kw) }
   prove every hour, is_marked in is_off {

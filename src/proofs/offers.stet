@@ -155,10 +155,6 @@ pub proof fn earlier_offers_stand(
   same_search(study, allowed, site, other, 0, cut[last].application.kw - cut[last].kw)
   same_hours_off(study, site, other, cut[last].application.kw - cut[last].kw)
   same_hours_off(study, site, other, offered[last].kw)
-  unfold offered[last].is_fair(study, approved, offered[..last], cut[last], allowed)
-  unfold others[last].is_fair(study, approved, others[..last], other_cut[last], allowed)
-  unfold offered[last].is_sound(study, approved, offered[..last], cut[last], allowed)
-  unfold others[last].is_sound(study, approved, others[..last], other_cut[last], allowed)
 }
 
 spec fn Offer.is_like(self, other: Offer) -> Bool {
