@@ -38,7 +38,8 @@ None.
 - A street's room is its weakest node's.
 - An application may get part of what it asked for, and that part is then held for it.
 - Bounds may decide a trial in place of the solver, so long as rule 8 holds. The owner doesn't want
-  them proved, or the slow studies that README.md lists made faster.
+  them proved, or the slow studies that README.md lists made faster. That was said before there were
+  offers, which have to take seconds for a year of the 2,201-node feeder at `--flexible 5`.
 - A request for 7.6 kW can get 7 at most. Its limit is left blank if it gets all 7.
 - Each approval assumes that the earlier ones are built in full.
 - A size passes and the next one fails, but on a very reactive line a much larger size could pass
@@ -54,9 +55,7 @@ None.
 - A study's file may be a named pipe, but not a link that leads out of its folder.
 - No number may be beyond 1e9 in size, and a tap or a per-unit voltage has to be from 0.5 to 1.5.
   The search for a street's room stops at 1e9 kW, and the report says so.
-- An application counts as cut, and so gets an offer, only if it was refused a whole kilowatt.
 - An offer's loss may be 1e-9 above the percentage that's allowed, for rounding.
 - On a very reactive line, a larger offer can lose less than a smaller one. As with an approval, the
   search tries the full size first, and doesn't look for any other such size.
-- A network that already fails gets no offers.
 - The schedule's names are exact, so one that starts with `=` is a formula to a spreadsheet.

@@ -39,11 +39,51 @@ street's room is what one more application could have at any node of that street
 | `--substation NODE` | The node that feeds the rest, by its exact name, if it isn't first in nodes.csv |
 | `--min-voltage 0.95`, `--max-voltage 1.05` | The range allowed at every node but the substation, per unit |
 | `--hour "2027-06-10 12:00"` | Also show every node's voltage and loading in that hour |
+| `--flexible PERCENT` | Also make flexible offers that lose at most this much of their energy. It's above 0 and below 100 |
+| `--schedule` | Print the offers' hours off in place of the report. It needs `--flexible`, and can't go with `--hour` |
 
 It exits with 0 after a report, 1 if the network fails without any new solar (then nothing is
 approved), 2 for bad input, and 3 if the report couldn't be written, or 141 if that's because a
 pipe was closed. If its own last check fails, which would be a bug, it prints no report and exits
 with 101.
+
+## Flexible offers
+An application that was cut may be able to have more, if it's switched off for a few hours a year.
+
+    tmp/solar-room example/village --flexible 5
+
+That prints the same report, and then:
+
+```text
+Flexible offer  Node    Extra kW  Hours off  Lost kWh   Lost  With 1 kW more  Limiting hour     Limit
+A-105           elm-3          7         59     334.3  4.02%                  2027-06-10 12:00  high voltage, 1.05520 pu, at elm-3 (line E3)
+A-106           mill-1         8         37     244.4  2.57%                  2027-06-10 12:00  overload, 111.97%, on transformer T2
+Approvals come first, so a later one can shrink these offers.
+
+With the offers        Value  Hour              Where
+Highest voltage   1.05000 pu  2027-06-15 11:00  elm-3 (line E3)
+Lowest voltage    0.99032 pu  2027-12-17 19:00  mill-2 (line M2)
+Heaviest loading      99.99%  2027-07-07 11:00  transformer T2
+```
+
+Each application that was refused a whole kilowatt gets an offer, in the order of the queue. In each
+sunny hour, an offer is on just if the hour passes with every approval, the earlier offers that are
+on in it, and itself. Its loss is the share of all `sun` that falls in its hours off. It's all that
+was refused if that loss is allowed, and otherwise a size at which one more kilowatt would lose too
+much. The limit is what it would break in its worst hour off. With `--hour`, a last table shows
+every node with the offers that are on in that hour.
+
+    tmp/solar-room example/village --flexible 5 --schedule
+
+```text
+application,hour,lost_kwh
+A-105,2027-04-30 11:00,5.439
+A-105,2027-04-30 12:00,5.586
+...
+```
+
+A network that already fails gets no offers. Its schedule is just the header, with the reason on
+standard error, and the exit code is 1.
 
 ## The input
 A study is a folder of six CSV files in UTF-8, with header rows. Other columns are ignored.
@@ -73,6 +113,10 @@ factor. Powers are totals for the three phases.
   by more than is reported.
 - **Any difference but the case of A to Z makes another street,** with a room of its own. So
   `Elm St` isn't `Elm Street`, and `École` isn't `école`. Check the report's list of streets.
+- **Rooms ignore offers.** A street's room is what's left after the approvals alone, and solar that
+  takes it up can switch the offers off in more hours.
+- **A later application's approval can shrink an earlier offer,** since all the approvals come
+  first. So an offer and its schedule hold only for the queue that they were worked out from.
 
 ## How it works
 Each SIMD lane solves one hour. It sums currents toward the substation and passes voltage drops back
@@ -91,6 +135,7 @@ for the bounds goes to the solver.
 | Find the sizes | finding.stet narrows one down, for the applications (queue.stet) and the streets (rooms.stet). |
 | Name each limit | It's read off the bounds if they fix every printed digit (glimpse.stet), and else solved (reasons.stet). |
 | Check some of them | The solver confirms up to 32 of the cuts and rooms (audit.stet). |
+| Try the size of an offer | The screen clears most hours, and the solver takes the rest, each with the offers that are on in it (offers.stet). |
 | Read hours.csv | In parts on all cores, with short decimals kept in two bytes each (hours_file.stet). |
 
 These are for a year of the suburban feeder that test/feeder.py writes, on four cores with AVX-512.
@@ -114,12 +159,17 @@ take the second row to 13 s. Time also grows much faster than the input in these
 | One chain of 4,000 nodes, with 1,000 applications | 8 s |
 | One node that feeds 8,000 others, with 2,000 applications | 5 s |
 
+Offers take far longer than approvals, since each size that's tried is solved in every hour that's
+near a limit. At `--flexible 5`, the second row takes 1.5 s, or about 20 s if the screen clears
+nothing, and 27 s if every application asks for 1,000 kW. A feeder of 8,801 nodes with 2,000
+applications takes 46 s, and the last row takes more than three minutes.
+
 An hour takes four times the memory if its line has quotes, or its values don't all fit a range such
 as -32.767 to 32.767.
 
 ## What's proved, and what's tested
-The proofs are about `Grid.read`, which reads the network, and `plan.assess`, whose answers main
-prints, in the runs that end without a panic.
+The proofs are about `Grid.read`, which reads the network, and `plan.assess` and `offers.assess`,
+whose answers main prints, in the runs that end without a panic.
 
 An hour *passes* only if the solver converges in it, with every value inside its limit, and it does
 pass if they're all 2e-6 inside. So a value that *fails* or *breaks a limit* may be on the limit, or
@@ -138,7 +188,11 @@ a hair inside it. That the solver matches the physics is only tested.
 - An hour that's left out as a repeat passes if the one that it repeats does.
 - An hour that doesn't converge never passes. One that was solved and fails is never overlooked.
 - If the report says that the network already fails, then it does, in that hour and at that
-  equipment, and nobody gets an approval or any room.
+  equipment, and nobody gets an approval, any room or an offer.
+- Each application that was cut gets one offer, in order, of no more than it was refused. The
+  approvals and rooms in the report are worked out without the offers.
+- No offer loses more than is allowed. It's off only in sunny hours that fail with it, on top of the
+  approvals and the earlier offers that are on. Its limit is what it would break in one of them.
 
 **Proved if the bounds that the run used were right.** The bounds themselves aren't proved.
 src/bounds.stet says what is assumed of each of the four kinds: the rough solver's *estimates*, the
@@ -155,6 +209,10 @@ src/bounds.stet says what is assumed of each of the four kinds: the rough solver
   applications to the end of the queue changes no earlier approval.
 - A street's room passes all year at each of its nodes. One more kilowatt at the weakest breaks the
   limit that's named, unless the room is the search's ceiling.
+- An offer above 0 is off in every sunny hour that would fail with it. It's all that was refused if
+  that loss is allowed, and otherwise one more kilowatt would lose too much. With the same
+  approvals, a later offer changes neither the size nor the hours off of an earlier one. These need
+  only the screen.
 
 That's about the sizes in the report. Nothing says that a smaller size passes too, and on a very
 reactive line it may not.
@@ -162,7 +220,9 @@ reactive line it may not.
 **Checked on every run:** besides the whole year, up to 32 of the cuts and rooms go to the
 double-precision solver, with no bounds involved. Each has to pass at its weakest node in the hour
 that's named, and one more kilowatt has to break just the limit that's named. That doesn't cover
-their other hours or nodes, or the rest of a longer report.
+their other hours or nodes, or the rest of a longer report. With `--flexible`, that solver also
+takes every hour of the year, with the approvals and the offers that are on in it, and each has to
+pass. That check is proved to leave no hour out.
 
 **Only tested:**
 - **The bounds.** Each kind is compared with the solver on ordinary networks, deep trees and studies
@@ -172,6 +232,9 @@ their other hours or nodes, or the rest of a longer report.
   which. That a room and its weakest node are the plain search's, and that the table of extremes is
   right. The whole assessment is compared with a plain one (src/plain.tests), on random studies of
   up to 160 nodes, 400 hours or 200 applications, and with three saved reports at full size.
+- That an offer's limit is that of its *worst* hour off, and that the tables with the offers and the
+  schedule show what was found. The offers are compared with their rules, an hour at a time, on
+  random studies, and with one saved report at full size.
 - That the program finishes, and that its own checks never stop it.
 - The solver's voltages and currents, and its test for convergence. They are compared with closed
   forms, with the published 33-bus feeder of Baran and Wu, and with two separate plain solvers.
