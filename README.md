@@ -68,10 +68,10 @@ Heaviest loading      99.99%  2027-07-07 11:00  transformer T2
 
 Each application that was refused a whole kilowatt gets an offer, in the order of the queue. In each
 sunny hour, an offer is on just if the hour passes with every approval, the earlier offers that are
-on in it, and itself. Its loss is the share of all `sun` that falls in its hours off. It's all that
-was refused if that loss is allowed, and otherwise a size at which one more kilowatt would lose too
-much. The limit is what it would break in its worst hour off. With `--hour`, a last table shows
-every node with the offers that are on in that hour.
+on in it, and itself. Its loss is the share of all `sun` that falls in its hours off. Its size is
+all that was refused if that loss is allowed, and otherwise one at which one more kilowatt would
+lose too much. The limit is what it would break in its worst hour off. With `--hour`, a last table
+shows every node with the offers that are on in that hour.
 
     tmp/solar-room example/village --flexible 5 --schedule
 
