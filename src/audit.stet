@@ -3,7 +3,7 @@
 // Solving the whole network for each of them would make the time quadratic, so this is a sample.
 import parallel
 import ./reasons { Question }
-import ./roofs { Roof }
+import ./roofs
 import ./search { with_added }
 import ./study { Breach, Study }
 import ./year { group, lanes }
@@ -12,11 +12,11 @@ const sample_size = 32
 
 // Whether each sampled size passes at its weakest node in the hour that's named, and one more
 // kilowatt there breaks just the limit that's named. `limits` has an entry for each question.
-pub fn confirms(study: Study, approvals: [Roof], questions: [Question], limits: [Breach?]) -> Bool {
+pub fn confirms(study: Study, questions: [Question], limits: [Breach?]) -> Bool {
   cut = List<Size>.filled_by(questions.size, i => i).filter(i => limits[i] is not none)
   batches = sample(cut).chunks(lanes / 2).map(positions => copy positions)
   parallel
-    .map(batches, positions => confirms_batch(study, approvals, questions, limits, positions))
+    .map(batches, positions => confirms_batch(study, questions, limits, positions))
     .all(is_confirmed => is_confirmed)
 }
 
@@ -32,7 +32,6 @@ fn sample(positions: [Size]) -> List<Size> {
 // Each size has two lanes, the second with one more kilowatt.
 fn confirms_batch(
   study: Study,
-  approvals: [Roof],
   questions: [Question],
   limits: [Breach?],
   positions: [Size],
@@ -42,7 +41,7 @@ fn confirms_batch(
     position = positions[min(pair, positions.size - 1)]
     (question, fit) = (questions[position], questions[position].sized.fit)
     (some(node), some(limit)) = (fit.weakest, limits[position]) else return false
-    earlier = roofs.total(study, approvals[..question.earlier])
+    earlier = roofs.total(study, question.earlier)
     named.push(limit)
     solar.push(with_added(earlier, node, fit.kw))
     solar.push(with_added(earlier, node, fit.kw + 1))

@@ -1,10 +1,13 @@
 import ./finding { Sizing }
 import ./flow { Extreme }
+import ./roofs { Roof }
 import ./samples
 import ./search { Fit }
 
+const approved = [Roof { node: 1, kw: 30 }]
+
 fn room_of(kw: Int) -> Question {
-  Question { earlier: 1, sized: Sizing { fit: Fit { kw, weakest: 1 }, failures: none } }
+  Question { earlier: approved, sized: Sizing { fit: Fit { kw, weakest: 1 }, failures: none } }
 }
 
 fn high(hour: Size, value: F64, node: Size) -> Breach {
@@ -17,7 +20,7 @@ fn confirms_last(count: Int, kw: Int, limit: Breach) -> Bool {
   study = samples.one_line("1,0,100", "dim,0.5,1,0\nnoon,1,1,0")
   questions = List.filled(count - 1, room_of(22)) + [room_of(kw)]
   limits = List<Breach?>.filled(count - 1, high(1, 1.05045, 1)) + [some(limit)]
-  confirms(study, [Roof { node: 1, kw: 30 }], questions, limits)
+  confirms(study, questions, limits)
 }
 
 test "the audit accepts a true limit, and no wrong size, hour, value or node" {

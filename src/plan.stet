@@ -209,11 +209,14 @@ fn limits_of(
     has_limit(study, built(study, answered.approvals), sized, result.1[i])
   }
 
-  count = answered.sizes.size
-  questions = List.filled_by(count, i => Question { earlier: i, sized: answered.sizes[i] })
-    + left.map(sized => Question { earlier: count, sized })
-  found = reasons.breaches(study, answered.approvals, questions)
-  if not audit.confirms(study, answered.approvals, questions, found) {
+  (approvals, count) = (answered.approvals[..], answered.sizes.size)
+  questions = List.filled_by(count, i => Question {
+    earlier: approvals[..i],
+    sized: answered.sizes[i],
+  }) + left.map(sized => Question { earlier: approvals, sized })
+
+  found = reasons.breaches(study, questions)
+  if not audit.confirms(study, questions, found) {
     panic("the solver disagrees with a size or its limit")
   }
 

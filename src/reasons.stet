@@ -12,16 +12,12 @@ import ./search { plus }
 import ./study { Breach, Solved, Study }
 import ./year { HourId, group, lanes }
 
-// A size that was found with the first `earlier` approvals built.
-pub data Question { earlier: Size, sized: Sizing }
-
-pub spec fn Question.solar(self, study: Study, approvals: [Roof]) -> [Int] {
-  built(study, approvals[..min(@earlier, approvals.size)])
-}
+// A size that was found with the `earlier` approvals built.
+pub data Question { earlier: [Roof], sized: Sizing }
 
 // The solar with the earlier approvals, and one more kilowatt than the size at its weakest node.
-spec fn Question.overfilled(self, study: Study, approvals: [Roof], weakest: NodeId) -> [Int] {
-  plus(@solar(study, approvals), weakest, @sized.fit.kw + 1)
+spec fn Question.overfilled(self, study: Study, weakest: NodeId) -> [Int] {
+  plus(built(study, @earlier), weakest, @sized.fit.kw + 1)
 }
 
 // There's a limit just if the size was cut, and one more kilowatt really breaks it.
@@ -34,10 +30,10 @@ pub spec fn has_limit(study: Study, solar: [Int], sized: Sizing, limit: Breach?)
 
 // Returns what one more kilowatt would break for each question, or none if its size is its ceiling.
 // The causes are rounded.
-pub fn breaches(study: Study, approvals: [Roof], questions: [Question]) -> List<Breach?> {
+pub fn breaches(study: Study, questions: [Question]) -> List<Breach?> {
   claim result.size == questions.size
   claim every i, question in questions {
-    has_limit(study, question.solar(study, approvals), question.sized, result[i])
+    has_limit(study, built(study, question.earlier), question.sized, result[i])
   }
 
   glimpsed = questions.map(question => glimpse.worst_breach(try question.sized.failures))
@@ -52,34 +48,25 @@ pub fn breaches(study: Study, approvals: [Roof], questions: [Question]) -> List<
     }
   }
 
-  solved = solve_all(study, approvals, questions, trials)
-  List.filled_by(
-    questions.size,
-    i => breach(study, approvals, questions[i], glimpsed[i], solved[i]),
-  )
+  solved = solve_all(study, questions, trials)
+  List.filled_by(questions.size, i => breach(study, questions[i], glimpsed[i], solved[i]))
 }
 
 // `solved` has the question's hours that may fail, unless it was glimpsed or any sunny hour may.
-fn breach(
-  study: Study,
-  approvals: [Roof],
-  question: Question,
-  glimpsed: Breach?,
-  solved: [Solved],
-) -> Breach? {
-  proved require question.is_solved(study, approvals, solved)
+fn breach(study: Study, question: Question, glimpsed: Breach?, solved: [Solved]) -> Breach? {
+  proved require question.is_solved(study, solved)
   proved require if glimpsed is some(seen) {
     question.sized.failures is some(failures) and any failure in failures {
       failure.hour == seen.hour and identical(failure.glimpse?.cause, some(seen.cause))
     }
   }
 
-  claim has_limit(study, question.solar(study, approvals), question.sized, result)
+  claim has_limit(study, built(study, question.earlier), question.sized, result)
 
   if question.sized.fit.weakest is none { return none }
   if glimpsed is not none { return glimpsed }
   found = if question.sized.failures is none {
-    study.worst_breach(study.survey_sunny(question.with_one_more(study, approvals)))
+    study.worst_breach(study.survey_sunny(question.with_one_more(study)))
   } else {
     study.worst_breach(solved)
   }
@@ -88,43 +75,35 @@ fn breach(
   Breach { ..worst, cause: worst.cause.rounded() }
 }
 
-fn Question.with_one_more(self, study: Study, approvals: [Roof]) -> List<Int> {
-  claim @sized.fit.weakest is some(node) and result == @overfilled(study, approvals, node)
+fn Question.with_one_more(self, study: Study) -> List<Int> {
+  claim @sized.fit.weakest is some(node) and result == @overfilled(study, node)
 
   weakest = @sized.fit.weakest else panic("only a size that was cut is tried")
-  search.with_added(roofs.total(study, approvals[..@earlier]), weakest, @sized.fit.kw + 1)
+  search.with_added(roofs.total(study, @earlier), weakest, @sized.fit.kw + 1)
 }
 
-spec fn Question.is_solved(self, study: Study, approvals: [Roof], hours: [Solved]) -> Bool {
+spec fn Question.is_solved(self, study: Study, hours: [Solved]) -> Bool {
   weakest = @sized.fit.weakest else return true
-  study.are_solved(hours, @overfilled(study, approvals, weakest))
+  study.are_solved(hours, @overfilled(study, weakest))
 }
 
 // An hour to solve with one more kilowatt, for the question at a position.
 data Trial { position: Size, hour: HourId }
 
 // Returns the hours that were solved for each question.
-fn solve_all(
-  study: Study,
-  approvals: [Roof],
-  questions: [Question],
-  trials: [Trial],
-) -> List<List<Solved>> {
+fn solve_all(study: Study, questions: [Question], trials: [Trial]) -> List<List<Solved>> {
   claim result.size == questions.size
-  claim every i, question in questions { question.is_solved(study, approvals, result[i]) }
+  claim every i, question in questions { question.is_solved(study, result[i]) }
 
   outcomes = parallel.filled_by(trials.size.ceil_div(lanes), first => {
     in_lanes = List.filled_by(lanes, lane => trials[min(first * lanes + lane, trials.size - 1)])
     hours = group(in_lanes.map(trial => trial.hour))
-    study.solve_each(
-      hours,
-      in_lanes.map(trial => questions[trial.position].with_one_more(study, approvals)),
-    )
+    study.solve_each(hours, in_lanes.map(trial => questions[trial.position].with_one_more(study)))
   })
 
   var solved = List<List<Solved>>.filled(questions.size, [])
   for i, trial in trials {
-    invariant every at, question in questions { question.is_solved(study, approvals, solved[at]) }
+    invariant every at, question in questions { question.is_solved(study, solved[at]) }
 
     solved[trial.position].push(Solved {
       hour: trial.hour,

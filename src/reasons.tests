@@ -7,15 +7,16 @@ test "each question has its own earlier approvals and its own hours" {
   hours: List<HourId>? = each(none, some([2, 1]), some([0, 1, 2]))
   failures = hours.map(ids => ids.map(hour => glimpse.Failure { hour, glimpse: none }))
   var questions: List<Question> = [
-    Question { earlier: 0, sized: Sizing { fit: Fit { kw: 30, weakest: none }, failures } },
+    Question { earlier: [], sized: Sizing { fit: Fit { kw: 30, weakest: none }, failures } },
   ]
   for _ in 0..3 {
-    for (earlier, kw) in [(0, 52), (1, 22), (2, 0)] {
-      questions.push(Question { earlier, sized: Sizing { fit: Fit { kw, weakest: 1 }, failures } })
+    for (count, kw) in [(0, 52), (1, 22), (2, 0)] {
+      sized = Sizing { fit: Fit { kw, weakest: 1 }, failures }
+      questions.push(Question { earlier: approvals[..count], sized })
     }
   }
 
-  found = breaches(study, approvals, questions)
+  found = breaches(study, questions)
   expected = study.worst_breach(study.survey([0, 53]))
     .map(worst => Breach { ..worst, cause: worst.cause.rounded() })
   expect expected?.hour == 1
