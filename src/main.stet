@@ -8,7 +8,7 @@ import ./grid { Grid }
 import ./hours_file
 import ./limits { Limits }
 import ./offers { Percent }
-import ./plan
+import ./plan { Application }
 import ./report
 import ./study { Study }
 import ./tables { Mistake, PerUnit, text_of }
@@ -24,6 +24,7 @@ data Options {
   hour: Text?,                  // also show every node in this hour of hours.csv
   flexible: Percent?,           // offer more to those who are cut, losing at most this much energy
   schedule: Bool,               // print the hours that each offer is off, as CSV, and no report
+  withdrawn: List<Text>,        // take away this application's approval, once all are answered
 }
   where min_voltage < max_voltage, "--min-voltage has to be below --max-voltage",
     not schedule or flexible is not none, "--schedule needs --flexible",
@@ -33,7 +34,8 @@ Options is cli.Cli {
   folder as "FOLDER",
   substation as "--substation NODE",
   hour as "--hour HOUR",
-  flexible as "--flexible PERCENT"
+  flexible as "--flexible PERCENT",
+  withdrawn as "--withdrawn NAME"
 }
 
 const exit_network_fails: u8 = 1
@@ -92,6 +94,17 @@ fn find_hour(modeled: Year, label: Str) -> HourId {
     else fail Mistake { file: "hours.csv", line: none, message: "there is no hour called {label}" }
 }
 
+fn find_withdrawn(applications: [Application], names: [Text]) -> Set<Text> {
+  var unknown = Set.of(names)
+  for application in applications { _ = unknown.swap_remove(application.name) }
+  if names.first_where(name => unknown.has(name)) is some(name) {
+    message = "there is no application called {name}"
+    fail Mistake { file: "applications.csv", line: none, message }
+  }
+
+  Set.of(names)
+}
+
 fn run(options: Options) -> Output {
   // The tables are those of the assessment, which plan.stet's claims are about.
   claim before report.decisions(_, decided) {
@@ -138,12 +151,12 @@ fn run(options: Options) -> Output {
       or (last plan.assess returned found and found.existing is not none and listed.is_empty())
   }
 
-  claim before plan.assess(_, asked) {
+  claim before plan.assess(_, asked, _) {
     last plan.read_applications returned listed and identical(asked, listed)
   }
 
   // The voltage limits are those that were asked for.
-  claim before plan.assess(given, _) {
+  claim before plan.assess(given, _, _) {
     given.limits.min_voltage == options.min_voltage
       and given.limits.max_voltage == options.max_voltage
   }
@@ -161,7 +174,8 @@ fn run(options: Options) -> Output {
   waiting = text_of("applications.csv", io.read("{folder}/applications.csv"))
   applications = plan.read_applications(study.network, waiting)
   detailed = options.hour.map(label => find_hour(study.year, label))
-  found = plan.assess(study, applications)
+  withdrawn = find_withdrawn(applications, options.withdrawn)
+  found = plan.assess(study, applications, withdrawn)
   exit_code = if found.existing is none { 0 } else { exit_network_fails }
   flexible = if found.existing is none {
     options.flexible.map(allowed => offers.assess(study, found.solar, found.decisions, allowed))

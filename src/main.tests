@@ -760,3 +760,169 @@ test "--schedule needs --flexible, and can't go with --hour" with scenarios {
       == refusal("--schedule can't be used with --hour (see --help)")
   })
 }
+
+test "a withdrawal frees room, and changes nobody else's answer" with scenarios {
+  expected = """
+    Modeled 7 hours at 7 nodes fed from sub, with voltage limits of 0.95 and 1.05 pu.
+    Warning: that is less than a year, and other hours may leave less room.
+
+    Application  Node    Asked kW  Approved kW  Limiting hour  Limit
+    A-1          elm-1         12            0                 withdrawn, gave back 12 kW
+    A-2          elm-2         70           56  12:00          high voltage, 1.05026 pu, at elm-2 (line E2)
+    A-3          mill-1        20            5  12:00          high voltage, 1.05001 pu, at elm-2 (line E2)
+    A-4          elm-1        7.6            0  12:00          high voltage, 1.05022 pu, at elm-2 (line E2)
+
+    Street      Weakest node  Room kW  Limiting hour  Limit
+    Elm Street  elm-2               6  12:00          high voltage, 1.05042 pu, at elm-2 (line E2)
+    Mill Lane   mill-1             55  12:00          overload, 100.17%, on transformer T2
+    Streets share equipment, so their rooms don't add up.
+
+    With the approvals       Value  Hour   Where
+    Highest voltage     1.04693 pu  12:00  elm-2 (line E2)
+    Lowest voltage      0.99817 pu  20:00  mill-1 (line M1)
+    Heaviest loading        33.50%  12:00  line E2
+
+    """
+
+  with_two_streets(() => {
+    expect run_command("s --withdrawn A-1") == CommandResult { stdout: expected }
+  })
+}
+
+test "an application that was cut can withdraw, and an hour in detail leaves it out"
+    with scenarios {
+  expected = """
+    Modeled 7 hours at 7 nodes fed from sub, with voltage limits of 0.95 and 1.05 pu.
+    Warning: that is less than a year, and other hours may leave less room.
+
+    Application  Node    Asked kW  Approved kW  Limiting hour  Limit
+    A-1          elm-1         12           12
+    A-2          elm-2         70            0                 withdrawn, gave back 56 kW
+    A-3          mill-1        20            5  12:00          high voltage, 1.05001 pu, at elm-2 (line E2)
+    A-4          elm-1        7.6            0  12:00          high voltage, 1.05022 pu, at elm-2 (line E2)
+
+    Street      Weakest node  Room kW  Limiting hour  Limit
+    Elm Street  elm-2              56  12:00          high voltage, 1.05047 pu, at elm-2 (line E2)
+    Mill Lane   mill-1             55  12:00          overload, 100.34%, on transformer T2
+    Streets share equipment, so their rooms don't add up.
+
+    With the approvals       Value  Hour   Where
+    Highest voltage     1.02178 pu  12:00  elm-1 (line E1)
+    Lowest voltage      0.99817 pu  20:00  mill-1 (line M1)
+    Heaviest loading        28.69%  20:00  transformer T2
+
+    With the approvals, in hour 12:00:
+    Node    Approved kW     Voltage  Loading  Fed by
+    cross             0  1.02035 pu    0.22%  line trunk
+    green             0  1.02054 pu    2.61%  transformer T1
+    farm              0  1.01049 pu    3.57%  transformer T2
+    elm-1            12  1.02178 pu    4.71%  line E1
+    mill-1            5  1.01065 pu    1.29%  line M1
+    elm-2             0  1.02122 pu    1.30%  line E2
+
+    """
+
+  with_two_streets(() => {
+    expect run_command("s --withdrawn A-2 --hour 12:00") == CommandResult { stdout: expected }
+  })
+}
+
+test "several can withdraw, in any order, and a name that's given twice counts once"
+    with scenarios {
+  expected = """
+    Modeled 7 hours at 7 nodes fed from sub, with voltage limits of 0.95 and 1.05 pu.
+    Warning: that is less than a year, and other hours may leave less room.
+
+    Application  Node    Asked kW  Approved kW  Limiting hour  Limit
+    A-1          elm-1         12            0                 withdrawn, gave back 12 kW
+    A-2          elm-2         70           56  12:00          high voltage, 1.05026 pu, at elm-2 (line E2)
+    A-3          mill-1        20            5  12:00          high voltage, 1.05001 pu, at elm-2 (line E2)
+    A-4          elm-1        7.6            0                 withdrawn, gave back 0 kW
+
+    Street      Weakest node  Room kW  Limiting hour  Limit
+    Elm Street  elm-2               6  12:00          high voltage, 1.05042 pu, at elm-2 (line E2)
+    Mill Lane   mill-1             55  12:00          overload, 100.17%, on transformer T2
+    Streets share equipment, so their rooms don't add up.
+
+    With the approvals       Value  Hour   Where
+    Highest voltage     1.04693 pu  12:00  elm-2 (line E2)
+    Lowest voltage      0.99817 pu  20:00  mill-1 (line M1)
+    Heaviest loading        33.50%  12:00  line E2
+
+    """
+
+  with_two_streets(() => {
+    expect run_command("s --withdrawn A-4 --withdrawn A-1 --withdrawn A-4")
+      == CommandResult { stdout: expected }
+  })
+}
+
+test "the offers are made on top of the approvals that remain" with scenarios {
+  expected = """
+    Flexible offer  Node    Extra kW  Hours off  Lost kWh    Lost  With 1 kW more  Limiting hour  Limit
+    A-2             elm-2         14          1      12.6  25.00%                  12:00          high voltage, 1.05389 pu, at elm-2 (line E2)
+    A-3             mill-1        15          1      12.0  22.22%                  14:00          high voltage, 1.05005 pu, at elm-2 (line E2)
+    A-4             elm-1          7          1       5.6  22.22%                  14:00          high voltage, 1.05107 pu, at elm-2 (line E2)
+    Approvals come first, so a later one can shrink these offers.
+
+    With the offers        Value  Hour   Where
+    Highest voltage   1.04949 pu  14:00  elm-2 (line E2)
+    Lowest voltage    0.99817 pu  20:00  mill-1 (line M1)
+    Heaviest loading      36.96%  14:00  line E2
+
+    """
+
+  with_two_streets(() => { expect_offers("s --withdrawn A-1", "50", expected) })
+}
+
+test "a withdrawn application has no offer, and isn't in the schedule" with scenarios {
+  command = "s --withdrawn A-3 --withdrawn A-1 --flexible 50"
+  with_two_streets(() => {
+    expect run_command("{command} --schedule")
+      == CommandResult { stdout: "application,hour,lost_kwh\nA-2,12:00,12.600\nA-4,14:00,5.600\n" }
+    expect run_command(command).stdout.lines().count(line => line.starts_with("A-3 ")) == 1
+  })
+}
+
+test "a network that already fails prints the same with a withdrawal" with scenarios {
+  expected = """
+    Modeled 7 hours at 7 nodes fed from sub, with voltage limits of 0.95 and 1.01 pu.
+    Warning: that is less than a year, and other hours may leave less room.
+
+    The network fails without any new solar, so nothing can be approved:
+    12:00  high voltage, 1.01961 pu, at cross (line trunk)
+
+    Application  Node    Asked kW  Approved kW  Limiting hour  Limit
+    A-1          elm-1         12            0  12:00          high voltage, 1.01961 pu, at cross (line trunk)
+    A-2          elm-2         70            0  12:00          high voltage, 1.01961 pu, at cross (line trunk)
+    A-3          mill-1        20            0  12:00          high voltage, 1.01961 pu, at cross (line trunk)
+    A-4          elm-1        7.6            0  12:00          high voltage, 1.01961 pu, at cross (line trunk)
+
+    Street      Weakest node  Room kW  Limiting hour  Limit
+    Elm Street                      0  12:00          high voltage, 1.01961 pu, at cross (line trunk)
+    Mill Lane                       0  12:00          high voltage, 1.01961 pu, at cross (line trunk)
+    Streets share equipment, so their rooms don't add up.
+
+    With the approvals       Value  Hour   Where
+    Highest voltage     1.01961 pu  12:00  cross (line trunk)
+    Lowest voltage      0.99817 pu  20:00  mill-1 (line M1)
+    Heaviest loading        28.69%  20:00  transformer T2
+
+    """
+
+  command = "s --min-voltage 0.95 --max-voltage 1.01"
+  with_two_streets(() => {
+    expect run_command("{command} --withdrawn A-2")
+      == CommandResult { exit_code: 1, stdout: expected }
+    expect run_command("{command} --withdrawn A-2 --flexible 50 --schedule")
+      == run_command("{command} --flexible 50 --schedule")
+  })
+}
+
+test "--withdrawn has to match an application exactly, even if the network fails" with scenarios {
+  (name, limit) = (each("a-2", "A-", "A-1,A-2", "elm-1"), each("", " --max-voltage 1.01"))
+  with_two_streets(() => {
+    expect run_command("s --withdrawn A-1 --withdrawn {name}{limit}")
+      == refusal("applications.csv: there is no application called {name}")
+  })
+}

@@ -62,8 +62,8 @@ pub fn running(approved: [Int], offered: [Offer], hour: HourId) -> List<Int> {
   solar
 }
 
-// There's an offer for each application that was cut, in order. `hours` has every hour of the year,
-// solved with the offers that are on in it.
+// There's an offer for each application that was cut and isn't withdrawn, in order. `hours` has
+// every hour of the year, solved with the offers that are on in it.
 pub data Offered { offers: List<Offer>, hours: List<Solved>, trust: Trust }
 
 // `approved` has the kilowatts that were approved at each node, and the study has to pass with
@@ -77,14 +77,18 @@ pub fn assess(study: Study, approved: [Int], decisions: [Decision], allowed: Per
       and not study.fails_in(hour, solar)
   }
 
-  spec was_cut = decisions.filter(decision => decision.kw < decision.application.kw)
+  spec was_cut = decisions.filter(
+    decision => decision.gave_back is none and decision.kw < decision.application.kw
+  )
   claim result.offers.size == was_cut.size and every i, offer in result.offers {
     offer.is_sound(study, approved, result.offers[..i], was_cut[i], allowed)
   }
 
   claim if result.trust.holds { are_offers(study, approved, was_cut, allowed, result.offers) }
 
-  cut = decisions.filter(decision => decision.kw < decision.application.kw)
+  cut = decisions.filter(
+    decision => decision.gave_back is none and decision.kw < decision.application.kw
+  )
   var offered = List<Offer>(), trust = Trust()
   for done, decision in cut {
     invariant offered.size == done and every i, offer in offered {

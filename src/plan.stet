@@ -1,4 +1,5 @@
-// Answers the applications, first come first served, and then finds the room on each street.
+// Answers the applications, first come first served, takes away those that are withdrawn, and then
+// finds the room on each street.
 part proofs/plan
 
 import csv
@@ -21,14 +22,23 @@ import ./tables { Name, Positive }
 pub data Application { name: Text, node: NodeId, asked_kw: F64, kw: Kilowatts }
 
 // `limit` is what one more kilowatt would break. It's none if every whole kilowatt was approved.
-pub data Decision { application: Application, kw: Kilowatts, limit: Breach? }
+// A withdrawn application has no kilowatts and no limit, and `gave_back` is what it was approved.
+pub data Decision {
+  application: Application,
+  kw: Kilowatts,
+  limit: Breach?,
+  gave_back: Kilowatts? = none,
+}
+
+// What it was approved at its turn in the queue.
+spec fn Decision.first_kw(self) -> Kilowatts { @gave_back else @kw }
 
 // The most that one more application could have, at any node of a street. `weakest` is a node that
 // can't take one more kilowatt, and `limit` is what that would break.
 pub data Room { street: Text, kw: Kilowatts, weakest: NodeId?, limit: Breach? }
 
 // `existing` is the worst hour of a network that fails without any new solar. `solar` has the
-// kilowatts that are approved at each node, and `hours` has the year's most extreme hours,
+// kilowatts that remain approved at each node, and `hours` has the year's most extreme hours,
 // solved with them all. `trust` covers all the bounds that were used, and `check_trust` just those
 // of the last check of the year.
 pub data Assessment {
@@ -66,10 +76,24 @@ spec fn is_rounded_down(application: Application) -> Bool {
   F64(application.kw) <= application.asked_kw < F64(application.kw) + 1.0
 }
 
-pub fn assess(study: Study, applications: [Application]) -> Assessment {
+// `withdrawn` has the names of the applications that dropped out after they were answered.
+pub fn assess(
+  study: Study,
+  applications: [Application],
+  withdrawn: Set<Text> = Set(),
+) -> Assessment {
   claim answers(result.decisions, applications)
   claim adds_up(result.decisions, result.solar)
   claim if result.check_trust.holds { is_safe(study, result.decisions, result.solar) }
+
+  // Those who withdrew have nothing, and nobody else gives anything back.
+  claim every decision in result.decisions {
+    if withdrawn.has(decision.application.name) and result.existing is none {
+      decision.gave_back is not none and decision.kw == 0 and decision.limit is none
+    } else {
+      decision.gave_back is none
+    }
+  }
 
   // Nobody is cut without cause.
   claim if result.trust.holds and result.existing is none {
@@ -78,7 +102,7 @@ pub fn assess(study: Study, applications: [Application]) -> Assessment {
     }
   }
 
-  // Each size is the plain search's, which knows nothing of the later applications.
+  // Each size is the plain search's, which knows nothing of later applications or withdrawals.
   claim if result.trust.holds and result.existing is none { are_searched(study, result.decisions) }
 
   // A network that already fails gets nothing, and no other is refused outright.
@@ -121,7 +145,12 @@ pub fn assess(study: Study, applications: [Application]) -> Assessment {
     queue.sizings(study, requests, suspected, edit trust)
   }
 
-  solar = roofs.total(study, answered.approvals)
+  remaining = List.filled_by(applications.size, i => Roof {
+    node: applications[i].node,
+    kw: if withdrawn.has(applications[i].name) { 0 } else { answered.approvals[i].kw },
+  })
+
+  solar = roofs.total(study, remaining)
 
   // This check of every hour doesn't rely on the bounds that found the sizes.
   var check_trust = copy dark_trust
@@ -130,11 +159,14 @@ pub fn assess(study: Study, applications: [Application]) -> Assessment {
   trust.add(check_trust)
 
   left = rooms.sizings(study, solar, survey.likely_hours(sunny), edit trust)
-  (cuts, bounding) = limits_of(study, answered, left)
-  decisions = List.filled_by(applications.size, i => Decision {
-    application: applications[i],
-    kw: answered.sizes[i].fit.kw,
-    limit: cuts[i],
+  (cuts, bounding) = limits_of(study, answered, remaining, left)
+  decisions = List.filled_by(applications.size, i => {
+    (application, kw) = (applications[i], answered.sizes[i].fit.kw)
+    if withdrawn.has(application.name) {
+      Decision { application, kw: 0, limit: none, gave_back: kw }
+    } else {
+      Decision { application, kw, limit: cuts[i] }
+    }
   })
 
   streets = List.filled_by(left.size, i => Room {
@@ -193,10 +225,11 @@ pub proof fn earlier_approvals_stand(study: Study, first: [Application], all: [A
   }
 }
 
-// Returns the limit of each application, and that of each street.
+// Returns the limit of each application at its turn, and of each street with the `remaining` roofs.
 fn limits_of(
   study: Study,
   answered: queue.Answers,
+  remaining: [Roof],
   left: [Sizing],
 ) -> (List<Breach?>, List<Breach?>) {
   proved require answered.sizes.size == answered.approvals.size
@@ -206,14 +239,14 @@ fn limits_of(
   }
 
   claim every i, sized in left {
-    has_limit(study, built(study, answered.approvals), sized, result.1[i])
+    has_limit(study, built(study, remaining), sized, result.1[i])
   }
 
-  (approvals, count) = (answered.approvals[..], answered.sizes.size)
+  count = answered.sizes.size
   questions = List.filled_by(count, i => Question {
-    earlier: approvals[..i],
+    earlier: answered.approvals[..i],
     sized: answered.sizes[i],
-  }) + left.map(sized => Question { earlier: approvals, sized })
+  }) + left.map(sized => Question { earlier: remaining, sized })
 
   found = reasons.breaches(study, questions)
   if not audit.confirms(study, questions, found) {
@@ -294,7 +327,8 @@ fn refuse_all(
 // Each application has one decision, in order, and gets no more than it asked for.
 spec fn answers(decisions: [Decision], applications: [Application]) -> Bool {
   decisions.size == applications.size and every i in 0..decisions.size {
-    identical(decisions[i].application, applications[i]) and decisions[i].kw <= applications[i].kw
+    identical(decisions[i].application, applications[i])
+      and decisions[i].kw <= decisions[i].first_kw() <= applications[i].kw
   }
 }
 
@@ -317,16 +351,18 @@ spec fn is_safe(study: Study, decisions: [Decision], solar: [Int]) -> Bool {
 
 // What's approved passes all year on top of the `earlier` solar. An application is cut only if one
 // more kilowatt would break a limit, in the hour and at the equipment that it's given as a reason.
+// One that's withdrawn is given none.
 spec fn is_fair(study: Study, earlier: [Int], decision: Decision) -> Bool {
   opaque
 
   asked = decision.application
-  (decision.kw == 0 or study.passes_all_year(plus(earlier, asked.node, decision.kw)))
+  kw = decision.first_kw()
+  (kw == 0 or study.passes_all_year(plus(earlier, asked.node, kw)))
     and if decision.limit is some(breach) {
       decision.kw < asked.kw
         and study.has_rounded_breach(breach, plus(earlier, asked.node, decision.kw + 1))
     } else {
-      decision.kw == asked.kw
+      decision.kw == asked.kw or decision.gave_back is not none
     }
 }
 
@@ -342,13 +378,18 @@ spec fn is_searched(study: Study, earlier: [Int], decision: Decision) -> Bool {
     earlier,
     [decision.application.node],
     decision.application.kw,
-    decision.kw,
+    decision.first_kw(),
   )
 }
 
+// The solar that these were approved at their turns, whether or not they have withdrawn since.
 spec fn solar_of(study: Study, decisions: [Decision]) -> [Int] {
   range_list(0, study.network.nodes.size).map(node => {
-    decisions.sum(decision => if decision.application.node == node { Int(decision.kw) } else { 0 })
+    decisions.sum(decision => if decision.application.node == node {
+      Int(decision.first_kw())
+    } else {
+      0
+    })
   })
 }
 

@@ -46,6 +46,7 @@ pub fn decisions(study: Study, decided: [Decision]) -> Text {
     node = study.network.nodes[asked.node].name
     var row: List<Text> = [asked.name, node, "{asked.asked_kw}", "{decision.kw}"]
     if decision.limit is some(breach) { row.append(breach_cells(study, breach)) }
+    if decision.gave_back is some(kw) { row.append(["", "withdrawn, gave back {kw} kW"]) }
     rows.push(row)
   }
 
