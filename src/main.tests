@@ -926,3 +926,20 @@ test "--withdrawn has to match an application exactly, even if the network fails
       == refusal("applications.csv: there is no application called {name}")
   })
 }
+
+// A-1 raises the voltage at T2, which lowers its current. A-2's 61 kW load it to 99.95% with that
+// help, and only 60 kW fit without.
+test "a withdrawal that leaves the other approvals beyond a limit is refused" with scenarios {
+  options = each("", " --hour 20:00", " --flexible 50", " --flexible 50 --schedule")
+  with_two_streets(() => {
+    replace_in("s/transformers.csv", "farm,50,", "farm,50.1,")
+    write_file("s/applications.csv", "application,node,kw\nA-1,elm-1,60\nA-2,mill-1,70\n")
+    expect run_command("s --withdrawn A-1{options}") == refusal(
+      "applications.csv: the approvals that remain break a limit without the withdrawn solar: "
+        + "12:00: overload, 100.19%, on transformer T2"
+    )
+
+    expect run_command("s --withdrawn A-2{options}").exit_code == 0
+    expect run_command("s --withdrawn A-1 --withdrawn A-2{options}").exit_code == 0
+  })
+}

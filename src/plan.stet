@@ -51,6 +51,10 @@ pub data Assessment {
   check_trust: Trust,
 }
 
+// The approvals that remain after a withdrawal break a limit. Solar raises the voltage and so
+// lowers its neighbors' current, and a later approval may have needed that.
+pub data UnsafeWithdrawal { breach: Breach }
+
 data ApplicationRow { application: Name, node: Name, kw: Positive }
 ApplicationRow is csv.Csv
 
@@ -82,32 +86,40 @@ pub fn assess(
   applications: [Application],
   withdrawn: Set<Text> = Set(),
 ) -> Assessment {
-  claim answers(result.decisions, applications)
-  claim adds_up(result.decisions, result.solar)
-  claim if result.check_trust.holds { is_safe(study, result.decisions, result.solar) }
+  claim succeeds or applications.any(application => withdrawn.has(application.name))
+  claim if succeeds { answers(result.decisions, applications) }
+  claim if succeeds { adds_up(result.decisions, result.solar) }
+  claim if succeeds and result.check_trust.holds { is_safe(study, result.decisions, result.solar) }
 
   // Those who withdrew have nothing, and nobody else gives anything back.
-  claim every decision in result.decisions {
-    if withdrawn.has(decision.application.name) and result.existing is none {
-      decision.gave_back is not none and decision.kw == 0 and decision.limit is none
-    } else {
-      decision.gave_back is none
+  claim if succeeds {
+    every decision in result.decisions {
+      if withdrawn.has(decision.application.name) and result.existing is none {
+        decision.gave_back is not none and decision.kw == 0 and decision.limit is none
+      } else {
+        decision.gave_back is none
+      }
     }
   }
 
   // Nobody is cut without cause.
-  claim if result.trust.holds and result.existing is none {
+  claim if succeeds and result.trust.holds and result.existing is none {
     every i, decision in result.decisions {
       is_fair(study, solar_of(study, result.decisions[..i]), decision)
     }
   }
 
   // Each size is the plain search's, which knows nothing of later applications or withdrawals.
-  claim if result.trust.holds and result.existing is none { are_searched(study, result.decisions) }
+  claim if succeeds and result.trust.holds and result.existing is none {
+    are_searched(study, result.decisions)
+  }
 
   // A network that already fails gets nothing, and no other is refused outright.
-  claim if result.trust.holds and result.existing is none { study.passes_all_year(study.unbuilt()) }
-  claim if result.existing is some(breach) {
+  claim if succeeds and result.trust.holds and result.existing is none {
+    study.passes_all_year(study.unbuilt())
+  }
+
+  claim if succeeds and result.existing is some(breach) {
     study.has_breach(breach, study.unbuilt())
       and (every decision in result.decisions {
         decision.kw == 0 and identical(decision.limit, some(breach))
@@ -115,10 +127,13 @@ pub fn assess(
       and every room in result.rooms { room.kw == 0 and identical(room.limit, some(breach)) }
   }
 
-  claim result.existing is not none or audit.confirms returned true
-  claim result.rooms.size == study.network.streets.size
-  claim every i, room in result.rooms { room.street == study.network.streets[i].name }
-  claim if result.trust.holds and result.existing is none {
+  claim if succeeds and result.existing is none { audit.confirms returned true }
+  claim if succeeds {
+    result.rooms.size == study.network.streets.size
+      and every i, room in result.rooms { room.street == study.network.streets[i].name }
+  }
+
+  claim if succeeds and result.trust.holds and result.existing is none {
     every i, room in result.rooms { is_room(study, result.solar, study.network.streets[i], room) }
   }
 
@@ -155,7 +170,11 @@ pub fn assess(
   // This check of every hour doesn't rely on the bounds that found the sizes.
   var check_trust = copy dark_trust
   (sunny, hours) = survey_year(study, dark, solar, edit check_trust)
-  if study.worst_breach(hours) is not none { panic("the approvals break a limit") }
+  if study.worst_breach(hours) is some(breach) {
+    if remaining == answered.approvals { panic("the approvals break a limit") }
+    fail UnsafeWithdrawal { breach }
+  }
+
   trust.add(check_trust)
 
   left = rooms.sizings(study, solar, survey.likely_hours(sunny), edit trust)

@@ -117,6 +117,12 @@ pub fn no_offers(study: Study, existing: Breach) -> Text {
     + breach_cells(study, existing).join(": ")
 }
 
+// Says why there's no report after a withdrawal.
+pub fn unsafe_withdrawal(study: Study, breach: Breach) -> Text {
+  "the approvals that remain break a limit without the withdrawn solar: "
+    + breach_cells(study, breach).join(": ")
+}
+
 fn breach_cells(study: Study, breach: Breach) -> List<Text> {
   [study.year.hours[breach.hour].label, cause_text(study.network, breach.cause)]
 }
