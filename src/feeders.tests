@@ -4,6 +4,7 @@
 import random
 import ./grid { Grid }
 import ./limits { Limits }
+import ./plan { Application }
 import ./study { Study }
 import ./year { Hour, Year }
 
@@ -69,6 +70,16 @@ pub fn any_solar(study: Study, seed: u64) -> List<Int> {
   }
 
   solar
+}
+
+// The names of about a third of the applications.
+pub fn any_withdrawn(applications: [Application], seed: u64) -> Set<Text> {
+  var rng = random.new(seed ^ 0x5555), withdrawn = Set<Text>()
+  for application in applications {
+    if rng.chance(0.35) { withdrawn.add(application.name) }
+  }
+
+  withdrawn
 }
 
 // The most nodes and hours that a study may have. It has at least half as many.
@@ -214,6 +225,23 @@ pub fn compensated_study(seed: u64) -> Study {
   network = Grid.read(nodes, lines, "transformer,from,to,kva,r_percent,x_percent,tap")
   modeled = Year.read(network, loads, "hour,sun,source_pu\nnoon,1,1")
   Study(network, modeled, Limits { min_voltage: 0.99, max_voltage: 1.01 })
+}
+
+// A trunk forks into four short lines, which reach their ratings before any voltage limit. Solar on
+// one raises the voltage of the others, and so lets them export more.
+pub fn forked_study(seed: u64) -> Study {
+  var rng = random.new(seed)
+  var nodes = "node,kv,street\nn0,1,\nn1,1,\n"
+  var lines = "line,from,to,r_ohms,x_ohms,amps\nL1,n0,n1,{0.2 * rng.float()},0.1,1000\n"
+  for n in 2..6 {
+    nodes.add("n{n},1,s{n}\n")
+    lines.add("L{n},n1,n{n},0.01,0,{20.0 + 10.0 * rng.float()}\n")
+  }
+
+  network = Grid.read(nodes, lines, "transformer,from,to,kva,r_percent,x_percent,tap")
+  hours = "hour,sun,source_pu\nhazy,0.99,{0.985 + 0.01 * rng.float()}\nnoon,1,1\nnight,0,1"
+  modeled = Year.read(network, "node,kw,kvar,shape", hours)
+  Study(network, modeled, Limits { min_voltage: 0.95, max_voltage: 1.05 })
 }
 
 // The same study, with some of its hours listed again after the others.

@@ -106,6 +106,18 @@ test "each offer follows the ticket's rules, and every hour passes with them" (s
   if found.existing is none { check_offers(study, found, any_percent(edit rng)) }
 }
 
+test "after a withdrawal, the others' offers follow the same rules" (seed: u64) {
+  set_time_limit(120s)
+  study = feeders.any_study(seed)
+  var rng = random.new(~seed)
+  applications = any_queue(study, edit rng)
+  withdrawn = feeders.any_withdrawn(applications, seed)
+
+  // plan.tests checks the refusals.
+  found = plan.assess(study, applications, withdrawn) catch _ { return }
+  if found.existing is none { check_offers(study, found, any_percent(edit rng)) }
+}
+
 test "a later offer never changes an earlier one" (seed: u64) {
   set_time_limit(120s)
   study = feeders.any_study(seed)

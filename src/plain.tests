@@ -2,11 +2,15 @@
 // size by solving every sunny hour, and uses no estimate, screen or sketch.
 import ./bounds { Trust }
 import ./grid { NodeId }
-import ./plan { Application, Assessment, Decision, Room }
+import ./plan { Application, Assessment, Decision, Room, UnsafeWithdrawal }
 import ./search { Fit, with_added }
 import ./study { Breach, Study }
 
-pub fn assess(study: Study, applications: [Application]) -> Assessment {
+pub fn assess(
+  study: Study,
+  applications: [Application],
+  withdrawn: Set<Text> = Set(),
+) -> Assessment {
   before = study.survey(study.no_solar())
   if study.worst_breach(before) is some(breach) {
     decisions = applications.map(application => Decision { application, kw: 0, limit: breach })
@@ -35,6 +39,15 @@ pub fn assess(study: Study, applications: [Application]) -> Assessment {
     solar[application.node] += fit.kw
   }
 
+  for edit decision in decisions {
+    if not withdrawn.has(decision.application.name) { continue }
+    solar[decision.application.node] -= decision.kw
+    decision = Decision { ..decision, kw: 0, limit: none, gave_back: decision.kw }
+  }
+
+  hours = study.survey(solar)
+  if study.worst_breach(hours) is some(breach) { fail UnsafeWithdrawal { breach } }
+
   rooms = study.network.streets.map(street => {
     nodes: List<NodeId> = street.nodes.sorted_by(node => -node)
     fit = search.largest_fit(study, solar, nodes, search.max_kilowatts)
@@ -50,7 +63,7 @@ pub fn assess(study: Study, applications: [Application]) -> Assessment {
     existing: none,
     decisions,
     rooms,
-    hours: study.survey(solar),
+    hours,
     solar,
     trust: Trust(),
     check_trust: Trust(),

@@ -136,8 +136,13 @@ test "nothing is approved if a dark hour is out of range or doesn't converge" {
   expect approvals("noon,1,1,0\nnight,0,1,{each(60, 300)}", [1]) == [0]
 }
 
-fn check_against_plain(study: Study, applications: [Application]) {
-  (quick, slow) = (assess(study, applications), plain.assess(study, applications))
+fn check_against_plain(study: Study, applications: [Application], withdrawn: Set<Text> = Set()) {
+  slow = plain.assess(study, applications, withdrawn) catch e {
+    expect assess(study, applications, withdrawn) fails refused and refused == e
+    return
+  }
+
+  quick = assess(study, applications, withdrawn)
   expect quick.existing == slow.existing and quick.solar == slow.solar
   expect quick.decisions == slow.decisions
   expect quick.rooms == slow.rooms
@@ -244,4 +249,76 @@ test "a later application doesn't change even the value of an earlier limit" {
   first = [Request { site: 0, kw: 80 }, Request { site: 247, kw: 145 }]
   all = applications_of(study, first + [Request { site: 39, kw: 119 }])
   expect assess(study, all).decisions[..2] == assess(study, all[..2]).decisions
+}
+
+test "withdrawals get the plain way's answers, or its refusal" (seed: u64, requests: Requests) {
+  set_time_limit(120s)
+  study = each(feeders.Kind.all).study(seed)
+  applications = applications_of(study, requests)
+  check_against_plain(study, applications, feeders.any_withdrawn(applications, seed))
+}
+
+test "a withdrawal changes no other answer, and the plain solver finds what remains safe" (
+  seed: u64,
+  requests: Requests,
+) {
+  sample = model.any_sample(seed)
+  study = samples.study_of(sample)
+  applications = applications_of(study, requests)
+  withdrawn = feeders.any_withdrawn(applications, seed)
+  before = assess(study, applications)
+  if before.existing is not none {
+    expect assess(study, applications, withdrawn).decisions == before.decisions
+    return
+  }
+
+  var solar = List.filled(sample.sites.size, 0)
+  for decision in before.decisions {
+    if withdrawn.has(decision.application.name) { continue }
+    solar[site_of(study, decision.application.node)] += decision.kw
+  }
+
+  after = assess(study, applications, withdrawn) catch e {
+    check_limit(sample, study, solar, e.breach)
+    return
+  }
+
+  expect plain_excess(sample, solar) < 0.0
+  for i, earlier in before.decisions {
+    if withdrawn.has(earlier.application.name) {
+      expect after.decisions[i].kw == 0 and after.decisions[i].gave_back == earlier.kw
+    } else {
+      expect after.decisions[i] == earlier
+    }
+  }
+}
+
+// Each roof asks for more than its line can carry.
+fn filled_case(seed: u64) -> (Study, List<Application>, Set<Text>) {
+  study = feeders.forked_study(seed)
+  applications = applications_of(study, List.filled_by(4, i => Request { site: u8(i + 1), kw: 99 }))
+  (study, applications, feeders.any_withdrawn(applications, seed))
+}
+
+test "a withdrawal from lines that are full is refused just if the plain way refuses it" (
+  seed: u64,
+) {
+  (study, applications, withdrawn) = filled_case(seed)
+  check_against_plain(study, applications, withdrawn)
+}
+
+// The other random studies are hardly ever refused.
+test "some withdrawals from full lines are refused, and some aren't" {
+  var refused = 0, accepted = 0
+  for seed in 0..40 {
+    (study, applications, withdrawn) = filled_case(u64(seed))
+    found = assess(study, applications, withdrawn) catch _ {
+      refused += 1
+      continue
+    }
+
+    if found.decisions.any(decision => (decision.gave_back else 0) > 0) { accepted += 1 }
+  }
+
+  expect refused >= 5 and accepted >= 5
 }

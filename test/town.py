@@ -85,9 +85,11 @@ def check_limit(solar, node, kw, label):
     assert excess(label, solar + Counter({node: kw + 1})) > -1.1e-6, (node, kw, label)
 
 
-_, decisions, rooms, extremes = [
-    [re.split(" {2,}", line) for line in section.splitlines()[1:]] for section in report.split("\n\n")
-]
+def tables(text):
+    return [[re.split(" {2,}", line) for line in section.splitlines()[1:]] for section in text.split("\n\n")]
+
+
+_, decisions, rooms, extremes = tables(report)
 assert [row[0] for row in decisions] == [name for name, _, _ in applications]
 rooms.pop()  # The last line is a note.
 assert len(rooms) == STREETS
@@ -105,6 +107,21 @@ for _, weakest, room, label, _ in rooms[:20]:
     check_limit(solar, weakest, int(room), label)
 for _, _, label, _ in extremes:
     assert excess(label, solar) < 0
+
+# Every seventh application withdraws. The others keep their rows, and the rooms are what's left.
+gone = decisions[1::7]
+withdrawn = [os.environ["PROGRAM"], "town", *[f"--withdrawn={row[0]}" for row in gone]]
+_, kept, freed, reached = tables(subprocess.check_output(withdrawn, text=True))
+assert kept == [[*row[:3], "0", f"withdrawn, gave back {row[3]} kW"] if row in gone else row for row in decisions]
+remaining = solar.copy()
+for _, node, _, approved, *_ in gone:
+    remaining[node] -= int(approved)
+freed.pop()
+assert len(freed) == STREETS and freed[:20] != rooms[:20]
+for _, weakest, room, label, _ in freed[:20]:
+    check_limit(remaining, weakest, int(room), label)
+for _, _, label, _ in reached:
+    assert excess(label, remaining) < 0
 
 # In some of the hours that an offer is off, go down the queue. Each offer has to be on just if the
 # hour passes with it.
