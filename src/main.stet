@@ -95,9 +95,10 @@ fn find_hour(modeled: Year, label: Str) -> HourId {
 }
 
 fn find_withdrawn(applications: [Application], names: [Text]) -> Set<Text> {
-  var unknown = Set.of(names)
-  for application in applications { _ = unknown.swap_remove(application.name) }
-  if names.first_where(name => unknown.has(name)) is some(name) {
+  claim succeeds == every name in names { applications.any(one => one.name == name) }
+
+  for name in names {
+    if applications.any(application => application.name == name) { continue }
     message = "there is no application called {name}"
     fail Mistake { file: "applications.csv", line: none, message }
   }
@@ -153,6 +154,25 @@ fn run(options: Options) -> Output {
 
   claim before plan.assess(_, asked, _) {
     last plan.read_applications returned listed and identical(asked, listed)
+  }
+
+  // Just those who were named are withdrawn, and they have no kilowatts, firm or flexible.
+  claim before plan.assess(_, _, gone) {
+    every name: Text { gone.has(name) == options.withdrawn.has(name) }
+  }
+
+  claim before report.decisions(_, decided) {
+    every decision in decided {
+      decision.kw == 0 or not options.withdrawn.has(decision.application.name)
+    }
+  }
+
+  claim before report.offers(_, listed) {
+    every offer in listed { not options.withdrawn.has(offer.application.name) }
+  }
+
+  claim before report.schedule(_, listed) {
+    every offer in listed { not options.withdrawn.has(offer.application.name) }
   }
 
   // The voltage limits are those that were asked for.

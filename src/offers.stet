@@ -84,6 +84,13 @@ pub fn assess(study: Study, approved: [Int], decisions: [Decision], allowed: Per
     offer.is_sound(study, approved, result.offers[..i], was_cut[i], allowed)
   }
 
+  // Each offer is to an application that hasn't withdrawn.
+  claim every offer in result.offers {
+    any decision in decisions {
+      decision.gave_back is none and identical(decision.application, offer.application)
+    }
+  }
+
   claim if result.trust.holds { are_offers(study, approved, was_cut, allowed, result.offers) }
 
   cut = decisions.filter(

@@ -195,7 +195,6 @@ pub fn assess(
     limit: bounding[i],
   })
 
-  proof totals_agree(study, decisions, answered.approvals)
   prove every i, decision in decisions {
     not trust.holds or is_fair(study, solar_of(study, decisions[..i]), decision)
   } by {
@@ -226,21 +225,54 @@ pub fn assess(
 }
 
 // A later application never changes an earlier approval.
-pub proof fn earlier_approvals_stand(study: Study, first: [Application], all: [Application]) {
+pub proof fn earlier_approvals_stand(
+  study: Study,
+  first: [Application],
+  all: [Application],
+  withdrawn: Set<Text>,
+) {
   require first.size <= all.size, identical(first, all[..first.size])
 
-  claim if assess(study, first) returns alone
-      and assess(study, all) returns together
+  claim if assess(study, first, withdrawn) returns alone
+      and assess(study, all, withdrawn) returns together
       and alone.trust.holds
       and together.trust.holds {
     every i in 0..first.size { together.decisions[i].kw == alone.decisions[i].kw }
   }
 
-  if assess(study, first) returns alone
-      and assess(study, all) returns together
+  if assess(study, first, withdrawn) returns alone
+      and assess(study, all, withdrawn) returns together
       and alone.trust.holds
       and together.trust.holds {
     same_start_same_sizes(study, first, all, alone, together)
+  }
+}
+
+// A withdrawal never raises anybody's approval. Each keeps the one that it had, or gives it all
+// back.
+pub proof fn withdrawals_raise_nothing(
+  study: Study,
+  applications: [Application],
+  fewer: Set<Text>,
+  more: Set<Text>,
+) {
+  require more.has_all(fewer)
+
+  claim if assess(study, applications, fewer) returns before
+      and assess(study, applications, more) returns after
+      and before.trust.holds
+      and after.trust.holds {
+    every i, decision in after.decisions {
+      decision.kw <= before.decisions[i].kw
+        and decision.first_kw() == before.decisions[i].first_kw()
+    }
+  }
+
+  if assess(study, applications, fewer) returns before
+      and assess(study, applications, more) returns after
+      and before.trust.holds
+      and after.trust.holds {
+    same_start_same_sizes(study, applications, applications, before, after)
   }
 }
 

@@ -4,22 +4,27 @@ part of plan
 proof fn totals_agree(study: Study, decisions: [Decision], approvals: [Roof]) {
   require decisions.size == approvals.size
   require every i, roof in approvals {
-    roof.node == decisions[i].application.node and roof.kw == decisions[i].kw
+    roof.node == decisions[i].application.node and roof.kw == decisions[i].first_kw()
   }
 
   claim solar_of(study, decisions) == built(study, approvals)
 }
 
 proof fn fit_is_fair(study: Study, earlier: [Int], sized: Sizing, decision: Decision) {
-  require earlier.size == study.network.nodes.size, decision.kw == sized.fit.kw
-  require has_limit(study, earlier, sized, decision.limit)
+  require earlier.size == study.network.nodes.size, decision.first_kw() == sized.fit.kw
+  require if decision.gave_back is none {
+    has_limit(study, earlier, sized, decision.limit)
+  } else {
+    decision.limit is none
+  }
+
   claim if study.passes_all_year(study.unbuilt())
       and sized.fit.is_right(study, earlier, [decision.application.node], decision.application.kw)
       and sized.has_true_glimpses(study, earlier) {
     is_fair(study, earlier, decision)
   }
 
-  sun_decides(study, plus(earlier, decision.application.node, decision.kw))
+  sun_decides(study, plus(earlier, decision.application.node, sized.fit.kw))
 }
 
 // The dark hours pass too, since they do without new solar.
@@ -51,7 +56,7 @@ proof fn same_queue_same_sizes(study: Study, one: [Decision], other: [Decision],
     are_searched(study, one),
     are_searched(study, other)
   require every i in 0..count { identical(one[i].application, other[i].application) }
-  claim every i in 0..count { one[i].kw == other[i].kw }
+  claim every i in 0..count { one[i].first_kw() == other[i].first_kw() }
 
   if count == 0 { return }
   last = count - 1
@@ -65,8 +70,8 @@ proof fn same_queue_same_sizes(study: Study, one: [Decision], other: [Decision],
     solar_of(study, one[..last]),
     [asked.node],
     asked.kw,
-    one[last].kw,
-    other[last].kw,
+    one[last].first_kw(),
+    other[last].first_kw(),
   )
 }
 
@@ -74,7 +79,7 @@ spec fn is_decided(study: Study, applications: [Application], found: Assessment)
   answers(found.decisions, applications)
     and if found.existing is some(breach) {
       study.fails_in(breach.hour, study.unbuilt())
-        and every decision in found.decisions { decision.kw == 0 }
+        and every decision in found.decisions { decision.first_kw() == 0 }
     } else {
       study.passes_all_year(study.unbuilt()) and are_searched(study, found.decisions)
     }
@@ -89,7 +94,9 @@ proof fn same_start_same_sizes(
 ) {
   require first.size <= all.size, identical(first, all[..first.size])
   require is_decided(study, first, alone), is_decided(study, all, together)
-  claim every i in 0..first.size { together.decisions[i].kw == alone.decisions[i].kw }
+  claim every i in 0..first.size {
+    together.decisions[i].first_kw() == alone.decisions[i].first_kw()
+  }
 
   if alone.existing is none and together.existing is none {
     same_queue_same_sizes(study, alone.decisions, together.decisions, first.size)
