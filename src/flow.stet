@@ -252,6 +252,7 @@ inline fn sum_currents(branches: [Branch], edit nodes: [NodeState]) {
   }
 
   for i, branch in reverse branches {
+    // Each lane has the plain solver's sums for the branches that are done.
     invariant every k in 0..lanes {
       identical(currents(nodes, k), scalar.summed(branches, currents(old nodes, k), i))
     }

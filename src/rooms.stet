@@ -206,6 +206,7 @@ fn uncleared(
       }
     }
   } by {
+    // The hours that weren't left pass with any solar in the range.
     bounds.others_pass(study, hours, range, left, plus(solar, node, kw))
   }
 

@@ -45,7 +45,6 @@ proof fn fit_is_room(study: Study, solar: [Int], street: Street, sized: Sizing, 
   }
 
   prove every node in street.nodes { study.passes_all_year(plus(solar, node, room.kw)) } by {
-    prove plus(solar, node, 0) == solar
     sun_decides(study, plus(solar, node, room.kw))
   }
 }
@@ -65,6 +64,8 @@ proof fn same_queue_same_sizes(study: Study, one: [Decision], other: [Decision],
   // The earlier sizes agree, so both are answers to the same question.
   prove solar_of(study, one[..last]) == solar_of(study, other[..last])
   asked = one[last].application
+
+  // The search has only one answer to it.
   search.has_one_answer(
     study,
     solar_of(study, one[..last]),
