@@ -14,8 +14,8 @@
 2. An hour whose voltages don't converge never counts as a pass.
 3. A later application never takes anything from an earlier approval.
 4. An approval is a whole number of kilowatts, and never more than was asked for.
-5. Nobody is cut back without cause: at its turn in the queue, one more kilowatt would break a limit,
-   in the hour and at the equipment that the report names.
+5. Nobody is cut back without cause: at its turn in the queue, one more kilowatt would break a
+   limit, in the hour and at the equipment that the report names.
 6. The room that is reported for a street can really be had, at any node of that street.
 7. A mistake in the input is refused with its place, and never guessed around.
 8. No bound or estimate changes the report from what the plain search and solver would print.

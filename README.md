@@ -41,11 +41,12 @@ street's room is what one more application could have at any node of that street
 | `--hour "2027-06-10 12:00"` | Also show every node's voltage and loading in that hour |
 | `--flexible PERCENT` | Also make flexible offers that lose at most this much of their energy. It's above 0 and below 100 |
 | `--schedule` | Print the offers' hours off in place of the report. It needs `--flexible`, and can't go with `--hour` |
+| `--withdrawn NAME` | Take away the approval of the application with this exact name. It may be given many times |
 
 It exits with 0 after a report, 1 if the network fails without any new solar (then nothing is
-approved), 2 for bad input, and 3 if the report couldn't be written, or 141 if that's because a
-pipe was closed. If its own last check fails, which would be a bug, it prints no report and exits
-with 101.
+approved), 2 for bad input or a withdrawal that breaks a limit, and 3 if the report couldn't be
+written, or 141 if that's because a pipe was closed. If its own last check fails, which would be a
+bug, it prints no report and exits with 101.
 
 ## Flexible offers
 An application that was cut may be able to have more, if it's switched off for a few hours a year.
@@ -85,6 +86,38 @@ A-105,2027-04-30 12:00,5.586
 A network that already fails gets no offers. Its schedule is just the header, with the reason on
 standard error, and the exit code is 1.
 
+## Withdrawals If an applicant drops out after the whole queue has been answered, leave its row in
+applications.csv, since deleting it can change the others' answers.
+
+    tmp/solar-room example/village --withdrawn A-103
+
+```text
+Application  Node      Asked kW  Approved kW  Limiting hour     Limit
+A-101        elm-1           12           12
+A-102        elm-3           15           15
+A-103        mill-2          30            0                    withdrawn, gave back 30 kW
+A-104        market-1        60           60
+A-105        elm-3           25           18  2027-06-10 12:00  high voltage, 1.05016 pu, at elm-3 (line E3)
+A-106        mill-1          40           32  2027-06-10 12:00  overload, 100.37%, on transformer T2
+
+Street      Weakest node  Room kW  Limiting hour     Limit
+Elm Street  elm-3               0  2027-06-10 12:00  high voltage, 1.05018 pu, at elm-3 (line E3)
+Market Row  market-1           54  2027-06-10 12:00  high voltage, 1.05000 pu, at elm-3 (line E3)
+Mill Lane   mill-2             30  2027-06-10 12:00  overload, 100.36%, on transformer T2
+...
+```
+
+The queue is answered as if nobody had withdrawn, so each cut keeps the limit that it met at its
+turn. Then the withdrawn approvals are taken away. The rooms, the extremes, the table of `--hour`
+and the offers are for those that remain, and a withdrawn application gets no offer. A name that
+isn't in applications.csv is refused. A network that already fails prints what it would without the
+option.
+
+**The approvals that remain can break a limit.** One roof's solar raises the voltage at the others,
+which lowers their current, and a later approval may have fitted only with that help. Then there is
+no report or schedule, the exit code is 2, and the message names the hour and the equipment. The
+program doesn't choose whose approval to cut.
+
 ## The input
 A study is a folder of six CSV files in UTF-8, with header rows. Other columns are ignored.
 
@@ -100,8 +133,8 @@ A study is a folder of six CSV files in UTF-8, with header rows. Other columns a
 A line or transformer whose `to` is the substation is refused. So is a street that differs from an
 earlier one only in the case of the letters A to Z. Names of other kinds are compared exactly.
 
-The model is balanced three-phase, with constant-power loads, fixed taps and new solar at unity power
-factor. Powers are totals for the three phases.
+The model is balanced three-phase, with constant-power loads, fixed taps and new solar at unity
+power factor. Powers are totals for the three phases.
 
 ## Limits of the answers
 - **An hour has to be 1e-6 inside each limit.** So a substation that's held at exactly the highest
@@ -117,6 +150,9 @@ factor. Powers are totals for the three phases.
   takes it up can switch the offers off in more hours.
 - **A later application's approval can shrink an earlier offer,** since all the approvals come
   first. So an offer and its schedule hold only for the queue that they were worked out from.
+- **An application that's added to the queue doesn't get the kilowatts that a withdrawal freed,**
+  though the rooms show them. For that, start a new queue, with the remaining approvals as existing
+  solar.
 
 ## How it works
 Each SIMD lane solves one hour. It sums currents toward the substation and passes voltage drops back
@@ -158,6 +194,7 @@ take the second row to 13 s. Time also grows much faster than the input in these
 | The second row, with hundreds of hours that differ by only 1e-7 | 1 s |
 | One chain of 4,000 nodes, with 1,000 applications | 8 s |
 | One node that feeds 8,000 others, with 2,000 applications | 5 s |
+| The last row, with one approval withdrawn, so that most streets have a little room | 5 to 20 s |
 
 Offers take far longer than approvals, since each size that's tried is solved in every hour that's
 near a limit. At `--flexible 5`, the second row takes 1.5 s, or about 20 s if the screen clears
@@ -182,15 +219,17 @@ a hair inside it. That the solver matches the physics is only tested.
   in nodes.csv. Refusing a line that's written backward is only tested.
 - No two streets in the answers differ only in the case of A to Z. That such a study is refused, at
   the right line, and that no other is refused for its spelling, is only tested.
-- The solar that's modeled at each node is exactly what was approved there.
+- The solar that's modeled at each node is exactly what remains approved there.
+- A withdrawn application has 0 kW among the answers, and no offer. Just those that are named are
+  withdrawn, and a name is refused just if no application has it.
 - Every hour is listed as sunny or dark, and new solar makes no difference in a dark one. The
   double-precision solver gives an hour the same answer in any lane, beside any other hours.
 - An hour that's left out as a repeat passes if the one that it repeats does.
 - An hour that doesn't converge never passes. One that was solved and fails is never overlooked.
 - If the report says that the network already fails, then it does, in that hour and at that
   equipment, and nobody gets an approval, any room or an offer.
-- Each application that was cut gets one offer, in order, of no more than it was refused. The
-  approvals and rooms in the report are worked out without the offers.
+- Each application that was cut and isn't withdrawn gets one offer, in order, of no more than it was
+  refused. The approvals and rooms in the report are worked out without the offers.
 - No offer loses more than is allowed. It's off only in sunny hours that fail with it, on top of the
   approvals and the earlier offers that are on. Its limit is what it would break in one of them.
 
@@ -198,15 +237,17 @@ a hair inside it. That the solver matches the physics is only tested.
 src/bounds.stet says what is assumed of each of the four kinds: the rough solver's *estimates*, the
 *screen*, a probe's *verdicts* and the *glimpses* of a limit.
 - If anything is approved, every hour of the year, sunny or dark, passes with all the approvals
-  built. This needs only the estimates. It holds because the program checks it on every run, and
-  that check is proved to keep every hour that doesn't converge, and one that fails if any does.
+  that remain. This needs only the estimates. It holds because the program checks it on every run,
+  and that check is proved to keep every hour that doesn't converge, and one that fails if any does.
 - A network that already fails, in any hour, is reported as failing, and so gets nothing. The rest
   of this list is about the other networks.
-- Each approval above 0 passes all year, on top of the earlier ones.
-- An application is cut only if one more kilowatt would break a limit, in the hour and at the
-  equipment that are named, with the value that's shown.
+- Each approval above 0 passes all year, on top of the earlier ones, withdrawn or not.
+- An application is cut only if one more kilowatt would break a limit at its turn, in the hour and
+  at the equipment that are named, with the value that's shown.
 - Each approval is the size that the plain search gives after the earlier approvals. So adding
   applications to the end of the queue changes no earlier approval.
+- A withdrawal never raises anybody's approval. The others keep their sizes, and what's given back
+  is what had been approved.
 - A street's room passes all year at each of its nodes. One more kilowatt at the weakest breaks the
   limit that's named, unless the room is the search's ceiling.
 - An offer above 0 is off in every sunny hour that would fail with it. It's all that was refused if
@@ -235,6 +276,9 @@ pass. That check is proved to leave no hour out.
 - That an offer's limit is that of its *worst* hour off, and that the tables with the offers and the
   schedule show what was found. The offers are compared with their rules, an hour at a time, on
   random studies, and with one saved report at full size.
+- That a withdrawal is refused for a limit only if the remaining approvals break it, and that it
+  changes no other application's limiting hour or limit. Withdrawals are compared with the plain
+  assessment, and checked with the two separate solvers.
 - That the program finishes, and that its own checks never stop it.
 - The solver's voltages and currents, and its test for convergence. They are compared with closed
   forms, with the published 33-bus feeder of Baran and Wu, and with two separate plain solvers.
