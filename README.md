@@ -86,7 +86,8 @@ A-105,2027-04-30 12:00,5.586
 A network that already fails gets no offers. Its schedule is just the header, with the reason on
 standard error, and the exit code is 1.
 
-## Withdrawals If an applicant drops out after the whole queue has been answered, leave its row in
+## Withdrawals
+If an applicant drops out after the whole queue has been answered, leave its row in
 applications.csv, since deleting it can change the others' answers.
 
     tmp/solar-room example/village --withdrawn A-103
