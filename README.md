@@ -206,8 +206,11 @@ An hour takes four times the memory if its line has quotes, or its values don't 
 as -32.767 to 32.767.
 
 ## What's proved, and what's tested
-The proofs are about `Grid.read`, which reads the network, and `plan.assess` and `offers.assess`,
-whose answers main prints, in the runs that end without a panic.
+The proofs are about the answers behind a report or a schedule, which come from `plan.assess` and
+`offers.assess`. They don't promise that a run prints one: it may be refused, or be very slow.
+
+They also take the study as it was read. That it matches the files, down to which nodes are on each
+street, is only tested, apart from the rules below on the substation and on street names.
 
 An hour *passes* only if the solver converges in it, with every value inside its limit, and it does
 pass if they're all 2e-6 inside. So a value that *fails* or *breaks a limit* may be on the limit, or
@@ -226,27 +229,29 @@ a hair inside it. That the solver matches the physics is only tested.
 - Every hour is listed as sunny or dark, and new solar makes no difference in a dark one. The
   double-precision solver gives an hour the same answer in any lane, beside any other hours.
 - An hour that's left out as a repeat passes if the one that it repeats does.
-- An hour that doesn't converge never passes. One that was solved and fails is never overlooked.
+- An hour that the solver is given never passes if it doesn't converge, and is never overlooked if
+  it fails. Most hours are cleared by bounds instead, and for those, see the next list.
 - If the report says that the network already fails, then it does, in that hour and at that
   equipment, and nobody gets an approval, any room or an offer.
-- Each application that was cut and isn't withdrawn gets one offer, in order, of no more than it was
-  refused. The approvals and rooms in the report are worked out without the offers.
+- With `--flexible`, each application that was cut and isn't withdrawn gets one offer, in order, of
+  no more than it was refused. The approvals and rooms are worked out without the offers.
 - No offer loses more than is allowed. It's off only in sunny hours that fail with it, on top of the
   approvals and the earlier offers that are on. Its limit is what it would break in one of them.
 
-**Proved if the bounds that the run used were right.** The bounds themselves aren't proved.
-src/bounds.stet says what is assumed of each of the four kinds: the rough solver's *estimates*, the
-*screen*, a probe's *verdicts* and the *glimpses* of a limit.
+**Proved if the bounds that the run used were right.** Bounds are the shortcuts that spare the
+solver most of its work, and they aren't proved. src/bounds.stet says what is assumed of each of the
+four kinds: the rough solver's *estimates*, the *screen*, a probe's *verdicts* and the *glimpses* of
+a limit.
 - If anything is approved, every hour of the year, sunny or dark, passes with all the approvals
   that remain. This needs only the estimates. It holds because the program checks it on every run,
   and that check is proved to keep every hour that doesn't converge, and one that fails if any does.
-- A network that already fails, in any hour, is reported as failing, and so gets nothing. The rest
-  of this list is about the other networks.
+- If a network already fails, in any hour, its report says so, and it gets nothing. The rest of this
+  list is about the other networks.
 - Each approval above 0 passes all year, on top of the earlier ones, withdrawn or not.
 - An application is cut only if one more kilowatt would break a limit at its turn, in the hour and
   at the equipment that are named, with the value that's shown.
-- Each approval is the size that the plain search gives after the earlier approvals. So adding
-  applications to the end of the queue changes no earlier approval.
+- Each approval is the size that the plain search, which uses no bounds, gives after the earlier
+  approvals. So adding applications to the end of the queue changes no earlier approval.
 - A withdrawal never raises anybody's approval. The others keep their sizes, and what's given back
   is what had been approved.
 - A street's room passes all year at each of its nodes. One more kilowatt at the weakest breaks the
@@ -256,8 +261,8 @@ src/bounds.stet says what is assumed of each of the four kinds: the rough solver
   approvals, a later offer changes neither the size nor the hours off of an earlier one. These need
   only the screen.
 
-That's about the sizes in the report. Nothing says that a smaller size passes too, and on a very
-reactive line it may not.
+That's about the sizes in the report, and one kilowatt more. Nothing says that every smaller size
+passes, or that every larger one fails, and on a very reactive line that may not be so.
 
 **Checked on every run:** besides the whole year, up to 32 of the cuts and rooms go to the
 double-precision solver, with no bounds involved. Each has to pass at its weakest node in the hour
@@ -277,10 +282,11 @@ pass. That check is proved to leave no hour out.
 - That an offer's limit is that of its *worst* hour off, and that the tables with the offers and the
   schedule show what was found. The offers are compared with their rules, an hour at a time, on
   random studies, and with one saved report at full size.
-- That a withdrawal is refused for a limit only if the remaining approvals break it, and that it
-  changes no other application's limiting hour or limit. Withdrawals are compared with the plain
-  assessment, and checked with the two separate solvers.
+- That a withdrawal gets a report unless its name is unknown or the remaining approvals break a
+  limit. That it changes no other application's limiting hour or limit, and nothing in the report of
+  a network that already fails. Withdrawals are compared with the plain assessment, and checked with
+  the two separate solvers.
 - That the program finishes, and that its own checks never stop it.
 - The solver's voltages and currents, and its test for convergence. They are compared with closed
   forms, with the published 33-bus feeder of Baran and Wu, and with two separate plain solvers.
-- Reading the files, the quick way and the plain, and wording the report.
+- Reading the files, the quick way and the plain, wording the report, and the tables of `--hour`.
