@@ -73,3 +73,93 @@ None of these is counted as a bug, but each could hurt a user.
    Nothing in the report says why.
 8. **An application called `=1+1` goes into the schedule as it is,** as NOTES.md says. That matters
    if applicants choose their own names, since a spreadsheet would run it.
+
+## 2027-01-09, second review, at 6d498ef
+I found one more bug about time, and no size, room, offer or schedule that breaks a rule in NOTES.md.
+The first review compared answers only on small, short studies, so this one took whole years, and
+substations with several feeders and solar farms.
+
+**Tried:**
+- About 350 random whole years against a separate solver that works in volts and amps. They had
+  regulators, capacitors, switches, farms, clipped sun, a moving source voltage, leap years and
+  quarter hours. Most had up to 25 streets, with withdrawals and offers, and 34 had 100 streets. I
+  checked every partial approval, the extremes, a sample of the other answers and the rooms, and the
+  first eight offers with their schedules. All agreed.
+- About 6,000 studies of up to 22,001 nodes, for time and for panics. Nothing panicked.
+- Different requests at one node, to compare the answers with each other and with the room.
+- Odd options and paths, a full or closed output, six named pipes, output sent over an input, lone
+  CRs, blank rows, wrong units, and one, three and four cores.
+
+### Bug: rooms take minutes after a solar farm is cut
+**Input:** 4,802 nodes on two feeders, one application and no options. No line has more reactance
+than resistance. Unlike in the first review's bug, no node of the trunk has a street name.
+
+```sh
+mkdir -p tmp/farm && awk -f example/year.awk > tmp/farm/hours.csv && cd tmp/farm && awk 'BEGIN {
+  N = "nodes.csv"; L = "lines.csv"; T = "transformers.csv"; D = "loads.csv"
+  print "node,kv,street\nsub,110,\np0,20," > N
+  print "line,from,to,r_ohms,x_ohms,amps" > L
+  print "transformer,from,to,kva,r_percent,x_percent,tap\nMain,sub,p0,20000,0.5,10,1" > T
+  print "node,kw,kvar,shape" > D
+  print "application,node,kw\nFarm,p397,10000" > "applications.csv"
+  for (s = 1; s <= 400; s++) {
+    print "p" s ",20,\nh" s "-0,0.4,St " s > N
+    print "P" s ",p" (s > 2 ? s - 2 : 0) ",p" s ",0.01,0.01,400" > L
+    print "T" s ",p" s ",h" s "-0,250,1.2,3.5,1" > T
+    for (h = 1; h <= 10; h++) {
+      print "h" s "-" h ",0.4,St " s > N
+      print "L" s "-" h ",h" s "-" (h - 1) ",h" s "-" h ",0.005,0.002,275" > L
+      print "h" s "-" h ",1.5,0.5,homes" > D
+    }
+  }
+}'; cd ../..
+time tmp/main tmp/farm
+```
+
+**Right:** the report in seconds. The farm is cut to 7,983 kW. If it asks for 7,973 kW, the report
+takes 0.4 s, and for 7,000 kW, 0.05 s. It isn't among the slow studies that README.md lists.
+
+**Seen:** the report after 153 s, on four cores with AVX-512. It depends on the exact figures: with
+loads of 1.2 kW and 0.4 kvar I stopped it at 100 s, and with 1 kW and 0.3 kvar it takes 0.8 s. Of
+5,575 random studies like it, with 2,402 nodes, 13 took over 12 s. In some, an overload had cut the
+farm.
+
+The queue can be slow too. A random study with 2,307 nodes, 405 applications and five farms among
+them took 30 s at limits of 0.94 and 1.1, and still over 20 s with no streets at all.
+
+### For the owner to decide
+Neither is counted as a bug, but each could hurt a user.
+
+1. **On ordinary lines, asking for more can get less, and a request within the room can be cut.**
+   README.md and NOTES.md warn of this only "on a very reactive line". But everyday transformers are
+   enough, with a whole year, once a farm on the next feeder has been cut for voltage:
+
+   ```sh
+   mkdir -p tmp/gap && awk -f example/year.awk > tmp/gap/hours.csv && cd tmp/gap
+   printf '%s\n' node,kv,street sub,110, bus,20, field,20, pole,20, elm,0.4,Elm > nodes.csv
+   printf '%s\n' line,from,to,r_ohms,x_ohms,amps L1,bus,field,3,3,400 L2,bus,pole,3,3,400 > lines.csv
+   printf '%s\n' transformer,from,to,kva,r_percent,x_percent,tap \
+     Main,sub,bus,10000,0.5,10,1 T1,pole,elm,315,1.2,3.5,1 > transformers.csv
+   echo node,kw,kvar,shape > loads.csv
+   printf '%s\n' application,node,kw Farm,field,10000 > applications.csv; cd ../..
+   ```
+
+   Each request below is the only one at `elm`, after the farm's:
+
+   | `x_percent` of Main | Elm's room before it | Asks for 50 kW | For 300 kW | For 400 kW |
+   |-|-|-|-|-|
+   | 10, as above | 367 | gets 35 | gets 300 | gets 367 |
+   | 8 | 12 | gets 12 | gets 300 | gets 12 |
+
+   In the first row, just the sizes from 36 to 61 fail, by less than the report can show. So rules 5
+   and 6 hold, but an applicant who was told of 367 kW is refused 50. Of 3,237 small random studies
+   of this kind, 472 cut one request and gave more to a larger one, and 4 cut one that was within
+   the room. Should sizes and rooms stop at the first size that fails, or be the largest that passes?
+2. **Three likely slips in the files give larger approvals, with no warning.** In the village, A-105
+   should get 18 kW, and Market Row has 26. Should any of these be refused, or warned of?
+
+   | Slip | A-105 | Market Row |
+   |-|-|-|
+   | `kv` in volts, as 400 in place of 0.4 | 25 | 198 |
+   | Existing solar without its minus, as `elm-2,6,0,sun` | 25 | 33 |
+   | The rows of loads.csv for Elm Street and Market Row pasted twice | 19 | 39 |
