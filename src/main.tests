@@ -943,3 +943,88 @@ test "a withdrawal that leaves the other approvals beyond a limit is refused" wi
     expect run_command("s --withdrawn A-1 --withdrawn A-2{options}").exit_code == 0
   })
 }
+
+// A trunk feeds a large transformer at the field, and a small one at the depot.
+const field_and_depot: [(Str, Str)] = [
+  (
+    "s/nodes.csv",
+    "node,kv,street\nsub,11,\ncross,11,\nfield,0.4,Field Road\ndepot,0.4,Depot Road\n",
+  ),
+  ("s/lines.csv", "line,from,to,r_ohms,x_ohms,amps\ntrunk,sub,cross,4,2,200\n"),
+  (
+    "s/transformers.csv",
+    """
+      transformer,from,to,kva,r_percent,x_percent,tap
+      T1,cross,field,1000,1,5,1
+      T2,cross,depot,250,1.3,3.8,1
+
+      """,
+  ),
+  ("s/loads.csv", "node,kw,kvar,shape\ndepot,18,5,works\nfield,10,2,works\n"),
+  (
+    "s/hours.csv",
+    """
+      hour,sun,source_pu,works
+      09:00,0.5,1,0.6
+      12:00,0.9,1,0.3
+      15:00,0.6,1,0.5
+      20:00,0,0.995,1
+
+      """,
+  ),
+  ("s/applications.csv", "application,node,kw\nA-1,field,800\nA-2,depot,400\n"),
+]
+
+fn with_field_and_depot(scene: fn()) {
+  with_study(() => {
+    for (path, text) in field_and_depot { write_file(path, text) }
+    scene()
+  })
+}
+
+test "volts in the kv column are refused" with scenarios {
+  with_field_and_depot(() => {
+    replace_in("s/nodes.csv", "depot,0.4", "depot,400")
+    expect run_command("s") == refusal(
+      "nodes.csv:5: kv: this column is in kilovolts, and only the substation can be above 200"
+    )
+  })
+}
+
+test "a substation may be above 200 kV, and a quoted cell may hold commas and quotes"
+    with scenarios {
+  expected = """
+    Modeled 4 hours at 5 nodes fed from sub, with voltage limits of 0.95 and 1.05 pu.
+    Warning: that is less than a year, and other hours may leave less room.
+
+    Application  Node   Asked kW  Approved kW  Limiting hour  Limit
+    A-1          field       800          800
+    A-2          depot       400          287  12:00          overload, 100.23%, on transformer T2
+
+    Street      Weakest node  Room kW  Limiting hour  Limit
+    Field Road  field             324  12:00          overload, 100.01%, on transformer T1
+    Depot Road  depot               0  12:00          overload, 100.23%, on transformer T2
+    Streets share equipment, so their rooms don't add up.
+
+    With the approvals       Value  Hour   Where
+    Highest voltage     1.01283 pu  12:00  depot (transformer T2)
+    Lowest voltage      0.99309 pu  20:00  depot (transformer T2)
+    Heaviest loading        99.88%  12:00  transformer T2
+
+    """
+
+  with_field_and_depot(() => {
+    replace_in("s/nodes.csv", "sub,11,", "sub,400,\ngrid,200,")
+    replace_in("s/lines.csv", "trunk,sub,cross,4,2,200\n", "")
+    replace_in(
+      "s/transformers.csv",
+      "T1,",
+      "Grid,sub,grid,20000,0.5,10,1\nMain,grid,cross,5000,0.8,8,1\nT1,",
+    )
+    write_file(
+      "s/applications.csv",
+      "application,node,kw,note\nA-1,field,800,\"barn, 6\"\" rails\"\nA-2,depot,400,\"\"\"\"\n",
+    )
+    expect run_command("s") == CommandResult { stdout: expected }
+  })
+}
