@@ -982,12 +982,16 @@ fn with_field_and_depot(scene: fn()) {
   })
 }
 
+fn volts_refusal(line: Int) -> CommandResult {
+  refusal(
+    "nodes.csv:{line}: kv: this column is in kilovolts, and only the substation can be above 200"
+  )
+}
+
 test "volts in the kv column are refused" with scenarios {
   with_field_and_depot(() => {
     replace_in("s/nodes.csv", "depot,0.4", "depot,400")
-    expect run_command("s") == refusal(
-      "nodes.csv:5: kv: this column is in kilovolts, and only the substation can be above 200"
-    )
+    expect run_command("s") == volts_refusal(5)
   })
 }
 
@@ -1026,5 +1030,40 @@ test "a substation may be above 200 kV, and a quoted cell may hold commas and qu
       "application,node,kw,note\nA-1,field,800,\"barn, 6\"\" rails\"\nA-2,depot,400,\"\"\"\"\n",
     )
     expect run_command("s") == CommandResult { stdout: expected }
+  })
+}
+
+const right_kv = ["0.4", "11", "132", "199.9", "200"]
+const wrong_kv = ["200.001", "230", "4e2", "11000", "1e9"]
+
+test "any tree is refused at the first node above 200 kV, apart from its substation" (seed: u64)
+    with scenarios {
+  with_study(() => {
+    var rng = random.new(seed)
+    links = any_tree(edit rng)
+    write_tree(edit rng, links, 0)
+
+    var order = List.filled_by(links.size + 1, n => n)
+    rng.shuffle(edit order)
+    is_named = order[0] != 0 or rng.chance(0.5)
+    levels = order.map(_ => (if rng.chance(0.3) { wrong_kv } else { right_kv })[rng.below(5)])
+    rows = List.filled_by(order.size, i => "n{order[i]},{levels[i]},\n")
+    write_file("s/nodes.csv", "node,kv,street\n{rows.join("")}")
+
+    result = run_command(if is_named { "s --substation n0" } else { "s" })
+    for i, kv in levels {
+      if order[i] != 0 and wrong_kv.has(kv) {
+        expect result == volts_refusal(i + 2)
+        return
+      }
+    }
+
+    // A line between two voltages is the only mistake that's left.
+    kv_at = List.filled_by(order.size, n => levels[order.find(n) else panic("it's listed")])
+    if links.any(link => link.is_line and kv_at[link.from] != kv_at[link.to]) {
+      expect result.exit_code == 2 and result.stderr.ends_with("so they need a transformer\n")
+    } else {
+      expect result.exit_code == 0
+    }
   })
 }
