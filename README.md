@@ -124,7 +124,7 @@ A study is a folder of six CSV files in UTF-8, with header rows. Other columns a
 
 | File | Columns | |
 |-|-|-|
-| nodes.csv | `node,kv,street` | `kv` is the nominal line-to-line voltage. `street` may be blank. The first node is the substation, unless `--substation` names another. |
+| nodes.csv | `node,kv,street` | `kv` is the nominal line-to-line voltage, in kilovolts. `street` may be blank. The first node is the substation, unless `--substation` names another. |
 | lines.csv | `line,from,to,r_ohms,x_ohms,amps` | `from` is the substation's side. Ohms and rated amps are for one phase. |
 | transformers.csv | `transformer,from,to,kva,r_percent,x_percent,tap` | A `tap` of 1.025 raises the `to` side by 2.5%. The impedance and the rating apply on that side. |
 | loads.csv | `node,kw,kvar,shape` | A load draws its kW and kvar times the column of hours.csv that `shape` names. For metered data, give each load its own column. **Existing solar is a negative `kw`** with the shape `sun`. |
@@ -133,6 +133,9 @@ A study is a folder of six CSV files in UTF-8, with header rows. Other columns a
 
 A line or transformer whose `to` is the substation is refused. So is a street that differs from an
 earlier one only in the case of the letters A to Z. Names of other kinds are compared exactly.
+
+A `kv` above 200 is refused at any node but the substation, since it's likely to be in volts. The
+message gives the first such line.
 
 The model is balanced three-phase, with constant-power loads, fixed taps and new solar at unity
 power factor. Powers are totals for the three phases.

@@ -10,6 +10,9 @@ pub type NodeId = Size
 
 pub const substation: NodeId = 0
 
+// Anywhere but at the substation, a larger `kv` is likely to be in volts.
+const max_kv = 200.0
+
 const other_substation = "--substation can name another node"
 
 // `equipment` is what feeds the node, such as "line L7". It's empty for the substation.
@@ -84,6 +87,7 @@ pub fn Grid.read(nodes: Str, lines: Str, transformers: Str, named: Str? = none) 
   var wiring = Wiring {}
   wiring.add_nodes(nodes)
   if named is some(name) { wiring.set_root(name) }
+  wiring.check_kv()
   wiring.add_lines(lines)
   wiring.add_transformers(transformers)
   wiring.check_root()
@@ -143,6 +147,16 @@ fn Wiring.add_nodes(edit self, text: Str) {
 fn Wiring.set_root(edit self, name: Str) {
   @root = @positions.get(name)
     else fail Mistake { file: "nodes.csv", line: none, message: "there is no node called {name}" }
+}
+
+fn Wiring.check_kv(self) {
+  for position, site in @sites {
+    if site.row.kv > max_kv and position != @root {
+      fail site.mistake(
+        "kv: this column is in kilovolts, and only the substation can be above {max_kv}"
+      )
+    }
+  }
 }
 
 fn Wiring.add_lines(edit self, text: Str) {
