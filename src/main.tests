@@ -1067,3 +1067,41 @@ test "any tree is refused at the first node above 200 kV, apart from its substat
     }
   })
 }
+
+fn quote_refusal(file: Str, line: Int) -> CommandResult {
+  refusal("{file}:{line}: a quoted cell starts here, and runs past the end of the line")
+}
+
+test "ditto marks can't hide applications" with scenarios {
+  applications = """
+    application,node,kw,note
+    A-1,field,100,barn
+    A-2,field,100,"
+    A-3,depot,200,shed
+    A-4,depot,50,"
+    A-5,depot,200,yard
+
+    """
+
+  with_field_and_depot(() => {
+    write_file("s/applications.csv", applications)
+    expect run_command("s") == quote_refusal("applications.csv", 3)
+  })
+}
+
+test "ditto marks can't hide hours" with scenarios {
+  hours = """
+    hour,sky,sun,source_pu,works
+    08:00,clear,0.3,1,0.6
+    09:00,clear,0.5,1,0.6
+    12:00,",0.9,1,0.3
+    15:00,",0.6,1,0.5
+    20:00,dark,0,0.995,1
+
+    """
+
+  with_field_and_depot(() => {
+    write_file("s/hours.csv", hours)
+    expect run_command("s") == quote_refusal("hours.csv", 4)
+  })
+}
