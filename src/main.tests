@@ -1105,3 +1105,31 @@ test "ditto marks can't hide hours" with scenarios {
     expect run_command("s") == quote_refusal("hours.csv", 4)
   })
 }
+
+const whole_notes = ["", "barn", `""`, `""""`, `"barn, 6"" rails"`, "\"a\rb\""]
+const open_notes = [`"`, `"barn`, `"""`, `"6"" rails`, "\"two\nlines\"", "\"two\r\n\r\nlines\""]
+
+test "in any file, quotes within a line change nothing, and others are refused where they start" (
+  seed: u64,
+) with scenarios {
+  with_field_and_depot(() => {
+    var rng = random.new(seed), expected = run_command("s")
+    (path, plain) = field_and_depot[rng.below(field_and_depot.size)]
+    column = rng.between(0, plain.lines()[0].count(",") + 1)
+    ending = if rng.chance(0.5) { "\n" } else { "\r\n" }
+    var text = if rng.chance(0.2) { "\u{feff}" } else { "" }
+    for row in plain.lines() {
+      is_open = rng.chance(0.25)
+      if is_open and expected.exit_code == 0 {
+        expected = quote_refusal(path.trim_prefix("s/"), text.count("\n") + 1)
+      }
+
+      var cells: List<Text> = row.split(',').map(cell => "{cell}")
+      cells.insert(column, (if is_open { open_notes } else { whole_notes })[rng.below(6)])
+      text.add(cells.join(",") + ending.repeat(rng.between(1, 2)))
+    }
+
+    write_file(path, text)
+    expect run_command("s") == expected
+  })
+}
