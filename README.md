@@ -137,6 +137,9 @@ earlier one only in the case of the letters A to Z. Names of other kinds are com
 A `kv` above 200 is refused at any node but the substation, since it's likely to be in volts. The
 message gives the first such line.
 
+A quoted cell has to end on the line where it starts, even in a column that's ignored, and is refused
+at that line if it doesn't. Otherwise two ditto marks would hide the rows between them.
+
 The model is balanced three-phase, with constant-power loads, fixed taps and new solar at unity
 power factor. Powers are totals for the three phases.
 

@@ -1,7 +1,7 @@
 // Reads any run of the lines of hours.csv, so that a large file can be read in parts on all cores.
 //
 // It takes only lines that it's sure of, and explains nothing. If it gives up, the file goes to
-// `Year.read`, which reads every kind of CSV and says what's wrong.
+// `Year.read`, which is plainer and says what's wrong.
 import csv
 import masks
 import ./levels { Levels, Tail }

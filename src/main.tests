@@ -48,7 +48,7 @@ test "the whole report" with scenarios {
 test "the substation's name can't break the report's first line" with scenarios {
   with_study(() => {
     clean = run_command("s").stdout
-    for (path, text) in small_study { write_file(path, text.replace("sub,", "\"a\nb\u{1b}c\",")) }
+    for (path, text) in small_study { write_file(path, text.replace("sub,", "\"a\rb\u{1b}c\",")) }
     expect run_command("s").stdout == clean.replace("from sub,", "from a\u{fffd}b\u{fffd}c,")
   })
 }
@@ -151,7 +151,7 @@ test "a mistake in hours.csv is explained, wherever it is" with scenarios {
     write_file("s/hours.csv", "{good}noon,0,1,1\n")
     expect run_command("s") == refusal("hours.csv:3: noon is listed twice")
     write_file("s/hours.csv", "{good}\"two\nlines\",0,1,1\n")
-    expect run_command("s").exit_code == 0
+    expect run_command("s") == quote_refusal("hours.csv", 3)
   })
 }
 
@@ -386,8 +386,8 @@ test "--substation takes the first node's place, however the files are read" (se
     (first, named) = (rng.between(0, links.size), rng.between(0, links.size))
     write_tree(edit rng, links, first)
 
-    // A label of two lines sends the study to the plain reader.
-    if rng.chance(0.5) { replace_in("s/hours.csv", "dawn", "\"at\ndawn\"") }
+    // A blank line above the header sends the study to the plain reader.
+    if rng.chance(0.5) { replace_in("s/hours.csv", "hour,", "\nhour,") }
     expect_fed_from(named, links, run_command("s --substation n{named}"))
   })
 }
@@ -730,7 +730,7 @@ test "--schedule lists each offer's hours off" with scenarios {
 }
 
 test "the schedule's names are exact, and its hours are in the order of hours.csv" with scenarios {
-  name = each("=A 1", "a\tb\u{1b}c", "é;'#", "\"a\nb\"", "\"a\rb\"", "\"a\r\nb\"")
+  name = each("=A 1", "a\tb\u{1b}c", "é;'#", "\"a,b\"", "\"a\rb\"", "\"a\"\"b\"")
   with_study(() => {
     write_file("s/hours.csv", "hour,sun,source_pu,homes\n{name},0.9,1,0\n1,0.5,1,0\n0,1,1,0\n")
     write_file("s/applications.csv", "application,node,kw\n{name},elm,60\n")
@@ -748,8 +748,9 @@ test "a network that already fails has a schedule of just the header, and says w
         + "night: low voltage, 0.97958 pu, at elm (line E)\n",
     }
 
-    replace_in("s/hours.csv", "night", "\"at\nnight\"")
-    expect run_command("s --min-voltage 0.98 --flexible 5 --schedule").stderr.lines().size == 1
+    replace_in("s/hours.csv", "night", "\"at\rnight\"")
+    complaint = run_command("s --min-voltage 0.98 --flexible 5 --schedule").stderr
+    expect complaint.lines().size == 1 and not complaint.has('\r')
   })
 }
 

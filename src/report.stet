@@ -34,7 +34,8 @@ pub fn heading(study: Study, existing: Breach?) -> Text {
   text
 }
 
-// A name may hold a line break or an escape. This shows it as the tables do, and ends the line.
+// A name may hold a carriage return or an escape. This shows it as the tables do, and ends the
+// line.
 fn safe_line(text: Str) -> Text { unicode.format_table([[text]], []) }
 
 pub fn decisions(study: Study, decided: [Decision]) -> Text {

@@ -57,6 +57,7 @@ pub fn each_row(
   columns: [Text],
   handle: fn(Place, csv.Reader) fails Mistake,
 ) {
+  check_quotes(file, text)
   var reader = csv.named_reader(text, ',') catch e { fail syntax_mistake(file, e) }
   reader.rename_columns(name => name.trim()) catch e { fail syntax_mistake(file, e) }
   if columns.first_where(column => not reader.names.has(column)) is some(missing) {
@@ -66,6 +67,24 @@ pub fn each_row(
   while (reader.next() catch e { fail syntax_mistake(file, e) }) {
     handle(Place { file, line: reader.line }, reader)
   }
+}
+
+// CSV lets a quoted cell take in later lines, so two ditto marks would hide the rows between them.
+fn check_quotes(file: Str, text: Str) {
+  if not text.has('"') { return }
+  for i, line in text.lines() {
+    if leaves_quote_open(line) {
+      message = "a quoted cell starts here, and runs past the end of the line"
+      fail Mistake { file, line: i + 1, message }
+    }
+  }
+}
+
+// Any other stray quote is left for the reader of the whole file to explain.
+fn leaves_quote_open(line: Str) -> Bool {
+  if line.count("\"") % 2 == 0 { return false }
+  _ = csv.rows(line, ',') catch e { return e.kind is :unclosed_quote }
+  false
 }
 
 fn syntax_mistake(file: Str, error: csv.ParseError) -> Mistake {

@@ -17,6 +17,7 @@ test mistake_in {
   "name\n"                => "cables.csv: there is no column called amps"
   "name,amps\na,1\nb,0\n" => "cables.csv:3: amps: must be from 1e-9 to 1e9"
   "name,amps\n ,1\n"      => "cables.csv:2: name: can't be blank"
+  "name,amps\n6\",1\n"    => "cables.csv:2: an unquoted cell contains a quote"
   "name,amps\na\n"        => "cables.csv:2: a row has a different number of cells than the header"
 }
 
