@@ -1134,3 +1134,141 @@ test "in any file, quotes within a line change nothing, and others are refused w
     expect run_command("s") == expected
   })
 }
+
+test "an approval that needed the withdrawn solar is cut" with scenarios {
+  expected = """
+    Modeled 4 hours at 4 nodes fed from sub, with voltage limits of 0.95 and 1.05 pu.
+    Warning: that is less than a year, and other hours may leave less room.
+
+    Application  Node   Asked kW  Approved kW  Limiting hour  Limit
+    A-1          field       800            0                 withdrawn, gave back 800 kW
+    A-2          depot       400          289  12:00          overload, 100.23%, on transformer T2, cut from 295 kW
+
+    Street      Weakest node  Room kW  Limiting hour  Limit
+    Field Road  field            1108  12:00          high voltage, 1.05002 pu, at depot (transformer T2)
+    Depot Road  depot               0  12:00          overload, 100.23%, on transformer T2
+    Streets share equipment, so their rooms don't add up.
+
+    With the approvals       Value  Hour   Where
+    Highest voltage     1.01999 pu  12:00  depot (transformer T2)
+    Lowest voltage      0.99224 pu  20:00  depot (transformer T2)
+    Heaviest loading        99.88%  12:00  transformer T2
+
+    """
+
+  with_field_and_depot(() => {
+    expect run_command("s --withdrawn A-1") == CommandResult { stdout: expected }
+  })
+}
+
+test "it's cut even if later solar would make up for the loss" with scenarios {
+  expected = """
+    Modeled 4 hours at 4 nodes fed from sub, with voltage limits of 0.9 and 1.1 pu.
+    Warning: that is less than a year, and other hours may leave less room.
+
+    Application  Node   Asked kW  Approved kW  Limiting hour  Limit
+    A-1          field       800            0                 withdrawn, gave back 800 kW
+    A-2          depot       293          289  12:00          overload, 100.23%, on transformer T2, cut from 293 kW
+    A-3          cross       900          900
+
+    Street      Weakest node  Room kW  Limiting hour  Limit
+    Field Road  field            1195  12:00          overload, 100.01%, on transformer T1
+    Depot Road  depot               7  12:00          overload, 100.17%, on transformer T2
+    Streets share equipment, so their rooms don't add up.
+
+    With the approvals       Value  Hour   Where
+    Highest voltage     1.04532 pu  12:00  depot (transformer T2)
+    Lowest voltage      0.99224 pu  20:00  depot (transformer T2)
+    Heaviest loading        97.46%  12:00  transformer T2
+
+    """
+
+  with_field_and_depot(() => {
+    replace_in("s/applications.csv", "depot,400", "depot,293\nA-3,cross,900")
+    expect run_command("s --min-voltage 0.9 --max-voltage 1.1 --withdrawn A-1")
+      == CommandResult { stdout: expected }
+  })
+}
+
+test "what a withdrawal cuts counts as refused, for an offer" with scenarios {
+  expected = """
+    Modeled 4 hours at 4 nodes fed from sub, with voltage limits of 0.95 and 1.05 pu.
+    Warning: that is less than a year, and other hours may leave less room.
+
+    Application  Node   Asked kW  Approved kW  Limiting hour  Limit
+    A-1          field       800            0                 withdrawn, gave back 800 kW
+    A-2          depot       293          289  12:00          overload, 100.23%, on transformer T2, cut from 293 kW
+
+    Street      Weakest node  Room kW  Limiting hour  Limit
+    Field Road  field            1108  12:00          high voltage, 1.05002 pu, at depot (transformer T2)
+    Depot Road  depot               0  12:00          overload, 100.23%, on transformer T2
+    Streets share equipment, so their rooms don't add up.
+
+    With the approvals       Value  Hour   Where
+    Highest voltage     1.01999 pu  12:00  depot (transformer T2)
+    Lowest voltage      0.99224 pu  20:00  depot (transformer T2)
+    Heaviest loading        99.88%  12:00  transformer T2
+
+    Flexible offer  Node   Extra kW  Hours off  Lost kWh    Lost  With 1 kW more  Limiting hour  Limit
+    A-2             depot         4          1       3.6  45.00%                  12:00          overload, 101.27%, on transformer T2
+    Approvals come first, so a later one can shrink these offers.
+
+    With the offers        Value  Hour   Where
+    Highest voltage   1.01999 pu  12:00  depot (transformer T2)
+    Lowest voltage    0.99224 pu  20:00  depot (transformer T2)
+    Heaviest loading      99.88%  12:00  transformer T2
+
+    """
+
+  with_field_and_depot(() => {
+    replace_in("s/applications.csv", "depot,400", "depot,293")
+    expect run_command("s --withdrawn A-1 --flexible 50") == CommandResult { stdout: expected }
+  })
+}
+
+// The farm's export draws reactive power through Main, which lowers the voltage on the other
+// feeder.
+test "a withdrawal can cut an approval for high voltage" with scenarios {
+  expected = """
+    Modeled 2 hours at 5 nodes fed from sub, with voltage limits of 0.95 and 1.05 pu.
+    Warning: that is less than a year, and other hours may leave less room.
+
+    Application  Node   Asked kW  Approved kW  Limiting hour  Limit
+    A-1          field      5000            0                 withdrawn, gave back 5000 kW
+    A-2          elm        1000          779  12:00          high voltage, 1.05001 pu, at elm (transformer T1), cut from 823 kW
+
+    Street      Weakest node  Room kW  Limiting hour  Limit
+    Elm Street  elm                 0  12:00          high voltage, 1.05001 pu, at elm (transformer T1)
+    Streets share equipment, so their rooms don't add up.
+
+    With the approvals       Value  Hour   Where
+    Highest voltage     1.04999 pu  12:00  elm (transformer T1)
+    Lowest voltage      1.01919 pu  20:00  elm (transformer T1)
+    Heaviest loading        66.20%  12:00  transformer T1
+
+    """
+
+  with_study(() => {
+    write_file(
+      "s/nodes.csv",
+      "node,kv,street\nsub,110,\nbus,20,\nfield,20,\npole,20,\nelm,0.4,Elm Street\n",
+    )
+    write_file(
+      "s/lines.csv",
+      "line,from,to,r_ohms,x_ohms,amps\nL1,bus,field,1,1,400\nL2,bus,pole,3,3,400\n",
+    )
+    write_file(
+      "s/transformers.csv",
+      """
+        transformer,from,to,kva,r_percent,x_percent,tap
+        Main,sub,bus,10000,0.5,14,1
+        T1,pole,elm,1000,1.6,4,1
+
+        """,
+    )
+    write_file("s/loads.csv", "node,kw,kvar,shape\nelm,20,5,works\nfield,10,2,works\n")
+    write_file("s/hours.csv", "hour,sun,source_pu,works\n12:00,0.9,1.035,0.3\n20:00,0,1.02,1\n")
+    write_file("s/applications.csv", "application,node,kw\nA-1,field,5000\nA-2,elm,1000\n")
+    expect run_command("s --withdrawn A-1") == CommandResult { stdout: expected }
+  })
+}
