@@ -322,3 +322,22 @@ test "some withdrawals from full lines are refused, and some aren't" {
 
   expect refused >= 5 and accepted >= 5
 }
+
+test "whoever withdraws, each approval is safe without the later ones, and no earlier one changes" (
+  seed: u64,
+) {
+  (study, applications, withdrawn) = filled_case(seed)
+  before = assess(study, applications).decisions
+  after = assess(study, applications, withdrawn).decisions
+  var solar = study.no_solar()
+  for i, decision in after {
+    solar[decision.application.node] += decision.kw
+    expect study.worst_breach(study.survey(solar)) is none
+    expect decision.kw <= before[i].kw
+
+    so_far = applications[..i + 1]
+    gone = Set.of(so_far.map(one => one.name).filter(name => withdrawn.has(name)))
+    expect assess(study, so_far, gone).decisions == after[..i + 1]
+    expect assess(study, applications, gone).decisions[..i + 1] == after[..i + 1]
+  }
+}
