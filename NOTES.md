@@ -1,20 +1,19 @@
 # Notes
 
 ## Open questions about the spec
-- **What should happen if the approvals that remain after a withdrawal break a limit?** One roof's
-  solar raises the voltage at the others, which lowers their current. So a transformer that a later
-  approval filled to 99.95% can be at 100.19% once an earlier one is gone. The ticket would print
-  that report, and rule 1 forbids it. For now the run is refused with exit code 2, and the message
-  names the hour and the equipment. The other way is to cut back an approval that has gone out, and
-  whose to cut is for the owner to say.
+- **Should a second withdrawal be able to undo a cut that the first one caused?** Each run starts
+  from the approvals with nobody withdrawn, as the ticket says. So A-3 can have 195 kW, then 189 once
+  A-1 withdraws, and then 195 again once its neighbor A-2 does too. "A withdrawal raises nobody's
+  approval" is taken to mean above the first answer, as in rule 17. To keep the 189, a run would
+  need to be told the order of the withdrawals.
 
 ## Rules that must always hold
 1. With all the approved solar built, nobody's voltage is out of range and no line or transformer
    is overloaded, in any modeled hour.
 2. An hour whose voltages don't converge never counts as a pass.
-3. A later application never takes anything from an earlier approval.
+3. Neither an application nor its withdrawal changes an earlier one's approval.
 4. An approval is a whole number of kilowatts, and never more than was asked for.
-5. Nobody is cut back without cause: at its turn in the queue, one more kilowatt would break a
+5. Nobody is cut back without cause: at the turn that cut it, one more kilowatt would break a
    limit, in the hour and at the equipment that the report names.
 6. The room that is reported for a street can really be had, at any node of that street.
 7. A mistake in the input is refused with its place, and never guessed around.
@@ -30,7 +29,7 @@
     too much.
 15. A later offer never changes an earlier one.
 16. Offers change no approval and no room.
-17. A withdrawal never raises anybody's approval. The queue is answered as if nobody had withdrawn.
+17. Whoever withdraws, there is a report, and nobody has more than if nobody had withdrawn.
 18. A withdrawn application has no kilowatts, firm or flexible, in any table or in the schedule.
 
 ## Other rules
@@ -48,8 +47,8 @@
   them proved, or the slow studies that README.md lists made faster. That was said before there were
   offers, which have to take seconds for a year of the 2,201-node feeder at `--flexible 5`.
 - A request for 7.6 kW can get 7 at most. Its limit is left blank if it gets all 7.
-- Each approval assumes that the earlier ones are built in full, even those that are withdrawn.
-- The rooms, the extremes, the table of `--hour` and the offers are for the approvals that remain.
+- Each approval assumes that the earlier ones are built in full: all of them at its first turn, and
+  those that remain at its second.
 - A size passes and the next one fails, but on a very reactive line a much larger size could pass
   again. The search doesn't look for that, though it does try the full request first.
 - If several hours are equally far beyond a limit, the first in hours.csv is reported. An hour that

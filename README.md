@@ -44,9 +44,9 @@ street's room is what one more application could have at any node of that street
 | `--withdrawn NAME` | Take away the approval of the application with this exact name. It may be given many times |
 
 It exits with 0 after a report, 1 if the network fails without any new solar (then nothing is
-approved), 2 for bad input or a withdrawal that breaks a limit, and 3 if the report couldn't be
-written, or 141 if that's because a pipe was closed. If its own last check fails, which would be a
-bug, it prints no report and exits with 101.
+approved), 2 for bad input, and 3 if the report couldn't be written, or 141 if that's because a pipe
+was closed. If its own last check fails, which would be a bug, it prints no report and exits with
+101.
 
 ## Flexible offers
 An application that was cut may be able to have more, if it's switched off for a few hours a year.
@@ -108,16 +108,26 @@ Mill Lane   mill-2             30  2027-06-10 12:00  overload, 100.36%, on trans
 ...
 ```
 
-The queue is answered as if nobody had withdrawn, so each cut keeps the limit that it met at its
-turn. Then the withdrawn approvals are taken away. The rooms, the extremes, the table of `--hour`
-and the offers are for those that remain, and a withdrawn application gets no offer. A name that
-isn't in applications.csv is refused. A network that already fails prints what it would without the
-option.
+The queue is first answered as if nobody had withdrawn. Then those who remain have a second turn, in
+order, each asking for what it was approved, on top of the earlier ones that remain. One that keeps
+its size keeps its row, with the limit that it met at its first turn.
 
-**The approvals that remain can break a limit.** One roof's solar raises the voltage at the others,
-which lowers their current, and a later approval may have fitted only with that help. Then there is
-no report or schedule, the exit code is 2, and the message names the hour and the equipment. The
-program doesn't choose whose approval to cut.
+**A withdrawal can cut a later approval.** One roof's solar can raise the voltage at the others, which
+lowers their current, and a later approval may have fitted only with that help. It's cut even if
+still later solar would make up for the loss. Its row has the limit that it met at its second turn:
+
+```text
+A-1          field       800            0                 withdrawn, gave back 800 kW
+A-2          depot       400          289  12:00          overload, 100.23%, on transformer T2, cut from 295 kW
+```
+
+The rooms, the extremes, the table of `--hour` and the offers are for the sizes after the second
+turn. What was cut counts as refused, for an offer, and a withdrawn application gets no offer. A
+name that isn't in applications.csv is refused. A network that already fails prints what it would
+without the option.
+
+Each run starts from the first answers. So withdrawing another application can undo a cut, though
+nobody ever has more than with no withdrawals.
 
 ## The input
 A study is a folder of six CSV files in UTF-8, with header rows. Other columns are ignored.

@@ -195,11 +195,7 @@ fn run(options: Options) -> Output {
   applications = plan.read_applications(study.network, waiting)
   detailed = options.hour.map(label => find_hour(study.year, label))
   withdrawn = find_withdrawn(applications, options.withdrawn)
-  found = plan.assess(study, applications, withdrawn) catch e {
-    message = report.unsafe_withdrawal(study, e.breach)
-    fail Mistake { file: "applications.csv", line: none, message }
-  }
-
+  found = plan.assess(study, applications, withdrawn)
   exit_code = if found.existing is none { 0 } else { exit_network_fails }
   flexible = if found.existing is none {
     options.flexible.map(allowed => offers.assess(study, found.solar, found.decisions, allowed))

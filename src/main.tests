@@ -930,18 +930,18 @@ test "--withdrawn has to match an application exactly, even if the network fails
 
 // A-1 raises the voltage at T2, which lowers its current. A-2's 61 kW load it to 99.95% with that
 // help, and only 60 kW fit without.
-test "a withdrawal that leaves the other approvals beyond a limit is refused" with scenarios {
+test "a withdrawal that would leave an approval beyond a limit gets a report, with any option"
+    with scenarios {
   options = each("", " --hour 20:00", " --flexible 50", " --flexible 50 --schedule")
   with_two_streets(() => {
     replace_in("s/transformers.csv", "farm,50,", "farm,50.1,")
     write_file("s/applications.csv", "application,node,kw\nA-1,elm-1,60\nA-2,mill-1,70\n")
-    expect run_command("s --withdrawn A-1{options}") == refusal(
-      "applications.csv: the approvals that remain break a limit without the withdrawn solar: "
-        + "12:00: overload, 100.19%, on transformer T2"
-    )
+    for names in ["A-1", "A-2", "A-1 --withdrawn A-2"] {
+      expect run_command("s --withdrawn {names}{options}").exit_code == 0
+    }
 
-    expect run_command("s --withdrawn A-2{options}").exit_code == 0
-    expect run_command("s --withdrawn A-1 --withdrawn A-2{options}").exit_code == 0
+    expect run_command("s --withdrawn A-1").stdout
+      .contains(" 60  12:00          overload, 100.19%, on transformer T2, cut from 61 kW\n")
   })
 }
 
@@ -1271,4 +1271,20 @@ test "a withdrawal can cut an approval for high voltage" with scenarios {
     write_file("s/applications.csv", "application,node,kw\nA-1,field,5000\nA-2,elm,1000\n")
     expect run_command("s --withdrawn A-1") == CommandResult { stdout: expected }
   })
+}
+
+// NOTES.md asks the owner about this.
+test "a second withdrawal can undo the cut that the first one caused" with scenarios {
+  with_field_and_depot(() => {
+    replace_in("s/applications.csv", "A-2,depot,400", "A-2,depot,100\nA-3,depot,400")
+    expect approved_for("A-3", "s") == "195"
+    expect approved_for("A-3", "s --withdrawn A-1") == "189"
+    expect approved_for("A-3", "s --withdrawn A-1 --withdrawn A-2") == "195"
+  })
+}
+
+fn approved_for(name: Str, command: Str) -> Text {
+  report = run_command(command).stdout
+  row = report.lines().first_where(line => line.starts_with(name)) else panic("it has a row")
+  row.words().list()[3]
 }

@@ -112,9 +112,7 @@ test "after a withdrawal, the others' offers follow the same rules" (seed: u64) 
   var rng = random.new(~seed)
   applications = any_queue(study, edit rng)
   withdrawn = feeders.any_withdrawn(applications, seed)
-
-  // plan.tests checks the refusals.
-  found = plan.assess(study, applications, withdrawn) catch _ { return }
+  found = plan.assess(study, applications, withdrawn)
   if found.existing is none { check_offers(study, found, any_percent(edit rng)) }
 }
 

@@ -2,7 +2,7 @@
 // size by solving every sunny hour, and uses no estimate, screen or sketch.
 import ./bounds { Trust }
 import ./grid { NodeId }
-import ./plan { Application, Assessment, Decision, Room, UnsafeWithdrawal }
+import ./plan { Application, Assessment, Decision, Room }
 import ./search { Fit, with_added }
 import ./study { Breach, Study }
 
@@ -39,15 +39,25 @@ pub fn assess(
     solar[application.node] += fit.kw
   }
 
+  // Those who remain are answered again, in order, each asking for what it was approved.
+  solar = study.no_solar()
   for edit decision in decisions {
-    if not withdrawn.has(decision.application.name) { continue }
-    solar[decision.application.node] -= decision.kw
-    decision = Decision { ..decision, kw: 0, limit: none, gave_back: decision.kw }
+    (application, approved) = (decision.application, decision.kw)
+    if withdrawn.has(application.name) {
+      decision = Decision { application, kw: 0, limit: none, gave_back: approved }
+      continue
+    }
+
+    fit = search.largest_fit(study, solar, [application.node], approved)
+    if fit.kw < approved {
+      limit = limit_of(study, solar, fit)
+      decision = Decision { application, kw: fit.kw, limit, cut_from: approved }
+    }
+
+    solar[application.node] += fit.kw
   }
 
   hours = study.survey(solar)
-  if study.worst_breach(hours) is some(breach) { fail UnsafeWithdrawal { breach } }
-
   rooms = study.network.streets.map(street => {
     nodes: List<NodeId> = street.nodes.sorted_by(node => -node)
     fit = search.largest_fit(study, solar, nodes, search.max_kilowatts)

@@ -1,5 +1,5 @@
-// Answers the applications, first come first served, takes away those that are withdrawn, and then
-// finds the room on each street.
+// Answers the applications, first come first served. Those that aren't withdrawn then have a second
+// turn, at which each asks for what it was approved. Last, it finds the room on each street.
 part proofs/plan
 
 import csv
@@ -8,12 +8,12 @@ import ./audit
 import ./bounds { Trust, are_estimates }
 import ./finding { Sizing }
 import ./grid { Grid, NodeId, Street }
-import ./queue
+import ./queue { Answers }
 import ./reasons { Question, has_limit }
 import ./roofs { Roof, built }
 import ./rooms
 import ./rough { Estimate }
-import ./search { Kilowatts, plus }
+import ./search { Fit, Kilowatts, plus }
 import ./study { Breach, Solved, Study, dark_ignores_solar, sun_decides }
 import ./survey
 import ./tables { Name, Positive }
@@ -23,15 +23,22 @@ pub data Application { name: Text, node: NodeId, asked_kw: F64, kw: Kilowatts }
 
 // `limit` is what one more kilowatt would break. It's none if every whole kilowatt was approved.
 // A withdrawn application has no kilowatts and no limit, and `gave_back` is what it was approved.
+// One that's cut at its second turn has that turn's limit, and `cut_from` is what it was approved.
 pub data Decision {
   application: Application,
   kw: Kilowatts,
   limit: Breach?,
   gave_back: Kilowatts? = none,
+  cut_from: Kilowatts? = none,
 }
 
-// What it was approved at its turn in the queue.
-spec fn Decision.first_kw(self) -> Kilowatts { @gave_back else @kw }
+// What it was approved at its first turn.
+spec fn Decision.first_kw(self) -> Kilowatts { @gave_back else (@cut_from else @kw) }
+
+// What it asks for at its second turn.
+spec fn Decision.second_request(self) -> Kilowatts {
+  if @gave_back is none { @first_kw() } else { 0 }
+}
 
 // The most that one more application could have, at any node of a street. `weakest` is a node that
 // can't take one more kilowatt, and `limit` is what that would break.
@@ -50,10 +57,6 @@ pub data Assessment {
   trust: Trust,
   check_trust: Trust,
 }
-
-// The approvals that remain after a withdrawal break a limit. Solar raises the voltage and so
-// lowers its neighbors' current, and a later approval may have needed that.
-pub data UnsafeWithdrawal { breach: Breach }
 
 data ApplicationRow { application: Name, node: Name, kw: Positive }
 ApplicationRow is csv.Csv
@@ -86,40 +89,38 @@ pub fn assess(
   applications: [Application],
   withdrawn: Set<Text> = Set(),
 ) -> Assessment {
-  claim succeeds or applications.any(application => withdrawn.has(application.name))
-  claim if succeeds { answers(result.decisions, applications) }
-  claim if succeeds { adds_up(result.decisions, result.solar) }
-  claim if succeeds and result.check_trust.holds { is_safe(study, result.decisions, result.solar) }
+  claim answers(result.decisions, applications)
+  claim adds_up(result.decisions, result.solar)
+  claim if result.check_trust.holds { is_safe(study, result.decisions, result.solar) }
 
   // Those who withdrew have nothing, and nobody else gives anything back.
-  claim if succeeds {
-    every decision in result.decisions {
-      if withdrawn.has(decision.application.name) and result.existing is none {
-        decision.gave_back is not none and decision.kw == 0 and decision.limit is none
-      } else {
-        decision.gave_back is none
-      }
+  claim every decision in result.decisions {
+    if withdrawn.has(decision.application.name) and result.existing is none {
+      decision.gave_back is not none and decision.kw == 0 and decision.limit is none
+    } else {
+      decision.gave_back is none
     }
   }
 
-  // Nobody is cut without cause.
-  claim if succeeds and result.trust.holds and result.existing is none {
+  // Nobody has a second cut unless somebody withdrew.
+  claim applications.any(application => withdrawn.has(application.name))
+    or every decision in result.decisions { decision.cut_from is none }
+
+  // Nobody is cut without cause, and no approval needs a later one.
+  claim if result.trust.holds and result.existing is none {
     every i, decision in result.decisions {
       is_fair(study, solar_of(study, result.decisions[..i]), decision)
+        and is_fair_again(study, remaining_of(study, result.decisions[..i]), decision)
     }
   }
 
   // Each size is the plain search's, which knows nothing of later applications or withdrawals.
-  claim if succeeds and result.trust.holds and result.existing is none {
-    are_searched(study, result.decisions)
-  }
+  claim if result.trust.holds and result.existing is none { are_searched(study, result.decisions) }
 
   // A network that already fails gets nothing, and no other is refused outright.
-  claim if succeeds and result.trust.holds and result.existing is none {
-    study.passes_all_year(study.unbuilt())
-  }
+  claim if result.trust.holds and result.existing is none { study.passes_all_year(study.unbuilt()) }
 
-  claim if succeeds and result.existing is some(breach) {
+  claim if result.existing is some(breach) {
     study.has_breach(breach, study.unbuilt())
       and (every decision in result.decisions {
         decision.kw == 0 and identical(decision.limit, some(breach))
@@ -127,13 +128,11 @@ pub fn assess(
       and every room in result.rooms { room.kw == 0 and identical(room.limit, some(breach)) }
   }
 
-  claim if succeeds and result.existing is none { audit.confirms returned true }
-  claim if succeeds {
-    result.rooms.size == study.network.streets.size
-      and every i, room in result.rooms { room.street == study.network.streets[i].name }
-  }
+  claim if result.existing is none { audit.confirms returned true }
+  claim result.rooms.size == study.network.streets.size
+    and every i, room in result.rooms { room.street == study.network.streets[i].name }
 
-  claim if succeeds and result.trust.holds and result.existing is none {
+  claim if result.trust.holds and result.existing is none {
     every i, room in result.rooms { is_room(study, result.solar, study.network.streets[i], room) }
   }
 
@@ -160,29 +159,29 @@ pub fn assess(
     queue.sizings(study, requests, suspected, edit trust)
   }
 
-  remaining = List.filled_by(applications.size, i => Roof {
+  kept = List.filled_by(applications.size, i => Roof {
     node: applications[i].node,
     kw: if withdrawn.has(applications[i].name) { 0 } else { answered.approvals[i].kw },
   })
 
-  solar = roofs.total(study, remaining)
+  again = second_turn(study, answered, kept, edit trust)
+  solar = roofs.total(study, again.approvals)
 
   // This check of every hour doesn't rely on the bounds that found the sizes.
   var check_trust = copy dark_trust
   (sunny, hours) = survey_year(study, dark, solar, edit check_trust)
-  if study.worst_breach(hours) is some(breach) {
-    if remaining == answered.approvals { panic("the approvals break a limit") }
-    fail UnsafeWithdrawal { breach }
-  }
-
+  if study.worst_breach(hours) is not none { panic("the approvals break a limit") }
   trust.add(check_trust)
 
   left = rooms.sizings(study, solar, survey.likely_hours(sunny), edit trust)
-  (cuts, bounding) = limits_of(study, answered, remaining, left)
+  (cuts, second_cuts, bounding) = limits_of(study, answered, again, left)
   decisions = List.filled_by(applications.size, i => {
-    (application, kw) = (applications[i], answered.sizes[i].fit.kw)
+    (application, first_kw) = (applications[i], answered.approvals[i].kw)
+    kw = again.approvals[i].kw
     if withdrawn.has(application.name) {
-      Decision { application, kw: 0, limit: none, gave_back: kw }
+      Decision { application, kw, limit: none, gave_back: first_kw }
+    } else if kw < first_kw {
+      Decision { application, kw, limit: second_cuts[i], cut_from: first_kw }
     } else {
       Decision { application, kw, limit: cuts[i] }
     }
@@ -224,87 +223,113 @@ pub fn assess(
   Assessment { existing: none, decisions, rooms: streets, solar, hours, trust, check_trust }
 }
 
-// A later application never changes an earlier approval.
+// Neither a later application nor its withdrawal changes an earlier approval.
 pub proof fn earlier_approvals_stand(
   study: Study,
   first: [Application],
   all: [Application],
-  withdrawn: Set<Text>,
+  gone_first: Set<Text>,
+  gone: Set<Text>,
 ) {
   require first.size <= all.size, identical(first, all[..first.size])
+  require every application in first {
+    gone_first.has(application.name) == gone.has(application.name)
+  }
 
-  claim if assess(study, first, withdrawn) returns alone
-      and assess(study, all, withdrawn) returns together
+  claim if assess(study, first, gone_first) returns alone
+      and assess(study, all, gone) returns together
       and alone.trust.holds
       and together.trust.holds {
     every i in 0..first.size { together.decisions[i].kw == alone.decisions[i].kw }
   }
 
-  if assess(study, first, withdrawn) returns alone
-      and assess(study, all, withdrawn) returns together
+  if assess(study, first, gone_first) returns alone
+      and assess(study, all, gone) returns together
       and alone.trust.holds
       and together.trust.holds {
     same_start_same_sizes(study, first, all, alone, together)
   }
 }
 
-// A withdrawal never raises anybody's approval. Each keeps the one that it had, or gives it all
-// back.
+// Whoever withdraws, nobody has more than if nobody had. That's also the size that a row says was
+// given back, or cut from.
 pub proof fn withdrawals_raise_nothing(
   study: Study,
   applications: [Application],
-  fewer: Set<Text>,
-  more: Set<Text>,
+  nobody: Set<Text>,
+  withdrawn: Set<Text>,
 ) {
-  require more.has_all(fewer)
+  require every application in applications { not nobody.has(application.name) }
 
-  claim if assess(study, applications, fewer) returns before
-      and assess(study, applications, more) returns after
+  claim if assess(study, applications, nobody) returns before
+      and assess(study, applications, withdrawn) returns after
       and before.trust.holds
       and after.trust.holds {
     every i, decision in after.decisions {
-      decision.kw <= before.decisions[i].kw
-        and decision.first_kw() == before.decisions[i].first_kw()
+      decision.kw <= before.decisions[i].kw and decision.first_kw() == before.decisions[i].kw
     }
   }
 
-  if assess(study, applications, fewer) returns before
-      and assess(study, applications, more) returns after
+  if assess(study, applications, nobody) returns before
+      and assess(study, applications, withdrawn) returns after
       and before.trust.holds
       and after.trust.holds {
     same_start_same_sizes(study, applications, applications, before, after)
   }
 }
 
-// Returns the limit of each application at its turn, and of each street with the `remaining` roofs.
+// Answers those who remain, each of whom asks for what it has `kept`. One roof's solar can help
+// another's to fit, so without the withdrawn ones they may get less.
+fn second_turn(study: Study, first: Answers, kept: [Roof], edit trust: Trust) -> Answers {
+  if kept == first.approvals {
+    sizes = kept.map(roof => Sizing { fit: Fit { kw: roof.kw, weakest: none }, failures: [] })
+    return Answers { approvals: kept, sizes }
+  }
+
+  suspected = queue.suspects(study, kept, edit trust)
+  queue.sizings(study, kept, suspected, edit trust)
+}
+
+// Returns the limit of each application at its first turn and at its second, and of each street.
 fn limits_of(
   study: Study,
-  answered: queue.Answers,
-  remaining: [Roof],
+  first: Answers,
+  second: Answers,
   left: [Sizing],
-) -> (List<Breach?>, List<Breach?>) {
-  proved require answered.sizes.size == answered.approvals.size
-  claim result.0.size == answered.sizes.size and result.1.size == left.size
-  claim every i, sized in answered.sizes {
-    has_limit(study, built(study, answered.approvals[..i]), sized, result.0[i])
+) -> (List<Breach?>, List<Breach?>, List<Breach?>) {
+  proved require first.sizes.size
+    == first.approvals.size
+    == second.approvals.size
+    == second.sizes.size
+  claim have_limits(study, first, result.0) and have_limits(study, second, result.1)
+  claim result.2.size == left.size and every i, sized in left {
+    has_limit(study, built(study, second.approvals), sized, result.2[i])
   }
 
-  claim every i, sized in left {
-    has_limit(study, built(study, remaining), sized, result.1[i])
-  }
-
-  count = answered.sizes.size
-  questions = List.filled_by(count, i => Question {
-    earlier: answered.approvals[..i],
-    sized: answered.sizes[i],
-  }) + left.map(sized => Question { earlier: remaining, sized })
+  questions = questions_of(first)
+    + questions_of(second)
+    + left.map(sized => Question { earlier: second.approvals, sized })
 
   found = reasons.breaches(study, questions)
   if not audit.confirms(study, questions, found) {
     panic("the solver disagrees with a size or its limit")
   }
 
-  (found[..count], found[count..])
+  count = first.sizes.size
+  (found[..count], found[count..2 * count], found[2 * count..])
+}
+
+fn questions_of(turn: Answers) -> List<Question> {
+  List.filled_by(turn.sizes.size, i => Question {
+    earlier: turn.approvals[..i],
+    sized: turn.sizes[i],
+  })
+}
+
+spec fn have_limits(study: Study, turn: Answers, limits: [Breach?]) -> Bool {
+  limits.size == turn.sizes.size == turn.approvals.size and every i, sized in turn.sizes {
+    has_limit(study, built(study, turn.approvals[..i]), sized, limits[i])
+  }
 }
 
 fn dark_estimates(study: Study) -> (List<Estimate>, Trust) {
@@ -380,6 +405,7 @@ spec fn answers(decisions: [Decision], applications: [Application]) -> Bool {
   decisions.size == applications.size and every i in 0..decisions.size {
     identical(decisions[i].application, applications[i])
       and decisions[i].kw <= decisions[i].first_kw() <= applications[i].kw
+      and (decisions[i].cut_from is none) == (decisions[i].kw == decisions[i].second_request())
   }
 }
 
@@ -402,24 +428,37 @@ spec fn is_safe(study: Study, decisions: [Decision], solar: [Int]) -> Bool {
 
 // What's approved passes all year on top of the `earlier` solar. An application is cut only if one
 // more kilowatt would break a limit, in the hour and at the equipment that it's given as a reason.
-// One that's withdrawn is given none.
+// One that's withdrawn is given none, and one that's cut again is given that cut's.
 spec fn is_fair(study: Study, earlier: [Int], decision: Decision) -> Bool {
   opaque
 
   asked = decision.application
   kw = decision.first_kw()
   (kw == 0 or study.passes_all_year(plus(earlier, asked.node, kw)))
-    and if decision.limit is some(breach) {
-      decision.kw < asked.kw
-        and study.has_rounded_breach(breach, plus(earlier, asked.node, decision.kw + 1))
+    and if decision.gave_back is not none or decision.cut_from is not none {
+      kw == asked.kw or not study.passes_all_year(plus(earlier, asked.node, kw + 1))
+    } else if decision.limit is some(breach) {
+      kw < asked.kw and study.has_rounded_breach(breach, plus(earlier, asked.node, kw + 1))
     } else {
-      decision.kw == asked.kw or decision.gave_back is not none
+      kw == asked.kw
     }
+}
+
+// The same, at its second turn, on top of the earlier solar that's `remaining`.
+spec fn is_fair_again(study: Study, remaining: [Int], decision: Decision) -> Bool {
+  opaque
+
+  node = decision.application.node
+  (decision.kw == 0 or study.passes_all_year(plus(remaining, node, decision.kw)))
+    and (decision.cut_from is none
+      or (decision.limit is some(breach)
+        and study.has_rounded_breach(breach, plus(remaining, node, decision.kw + 1))))
 }
 
 spec fn are_searched(study: Study, decisions: [Decision]) -> Bool {
   every i, decision in decisions {
     is_searched(study, solar_of(study, decisions[..i]), decision)
+      and is_searched_again(study, remaining_of(study, decisions[..i]), decision)
   }
 }
 
@@ -433,7 +472,25 @@ spec fn is_searched(study: Study, earlier: [Int], decision: Decision) -> Bool {
   )
 }
 
-// The solar that these were approved at their turns, whether or not they have withdrawn since.
+spec fn is_searched_again(study: Study, remaining: [Int], decision: Decision) -> Bool {
+  search.is_answer(
+    study,
+    remaining,
+    [decision.application.node],
+    decision.second_request(),
+    decision.kw,
+  )
+}
+
+// The solar that these have after their second turns.
+spec fn remaining_of(study: Study, decisions: [Decision]) -> [Int] {
+  range_list(0, study.network.nodes.size).map(node => {
+    decisions.sum(decision => if decision.application.node == node { Int(decision.kw) } else { 0 })
+  })
+}
+
+// The solar that these were approved at their first turns, whether or not they have withdrawn
+// since.
 spec fn solar_of(study: Study, decisions: [Decision]) -> [Int] {
   range_list(0, study.network.nodes.size).map(node => {
     decisions.sum(decision => if decision.application.node == node {

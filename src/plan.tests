@@ -137,11 +137,7 @@ test "nothing is approved if a dark hour is out of range or doesn't converge" {
 }
 
 fn check_against_plain(study: Study, applications: [Application], withdrawn: Set<Text> = Set()) {
-  slow = plain.assess(study, applications, withdrawn) catch e {
-    expect assess(study, applications, withdrawn) fails refused and refused == e
-    return
-  }
-
+  slow = plain.assess(study, applications, withdrawn)
   quick = assess(study, applications, withdrawn)
   expect quick.existing == slow.existing and quick.solar == slow.solar
   expect quick.decisions == slow.decisions
@@ -251,14 +247,14 @@ test "a later application doesn't change even the value of an earlier limit" {
   expect assess(study, all).decisions[..2] == assess(study, all[..2]).decisions
 }
 
-test "withdrawals get the plain way's answers, or its refusal" (seed: u64, requests: Requests) {
+test "withdrawals get the plain way's answers" (seed: u64, requests: Requests) {
   set_time_limit(120s)
   study = each(feeders.Kind.all).study(seed)
   applications = applications_of(study, requests)
   check_against_plain(study, applications, feeders.any_withdrawn(applications, seed))
 }
 
-test "a withdrawal changes no other answer, and the plain solver finds what remains safe" (
+test "a withdrawal changes a row only to cut it, and the plain solver finds each cut right" (
   seed: u64,
   requests: Requests,
 ) {
@@ -266,29 +262,25 @@ test "a withdrawal changes no other answer, and the plain solver finds what rema
   study = samples.study_of(sample)
   applications = applications_of(study, requests)
   withdrawn = feeders.any_withdrawn(applications, seed)
-  before = assess(study, applications)
+  (before, after) = (assess(study, applications), assess(study, applications, withdrawn))
   if before.existing is not none {
-    expect assess(study, applications, withdrawn).decisions == before.decisions
+    expect after.decisions == before.decisions
     return
   }
 
   var solar = List.filled(sample.sites.size, 0)
-  for decision in before.decisions {
-    if withdrawn.has(decision.application.name) { continue }
-    solar[site_of(study, decision.application.node)] += decision.kw
-  }
-
-  after = assess(study, applications, withdrawn) catch e {
-    check_limit(sample, study, solar, e.breach)
-    return
-  }
-
-  expect plain_excess(sample, solar) < 0.0
   for i, earlier in before.decisions {
+    (decision, site) = (after.decisions[i], site_of(study, earlier.application.node))
+    solar[site] += decision.kw
+    expect plain_excess(sample, solar) < 0.0
     if withdrawn.has(earlier.application.name) {
-      expect after.decisions[i].kw == 0 and after.decisions[i].gave_back == earlier.kw
+      expect decision.kw == 0 and decision.gave_back == earlier.kw
+    } else if decision.kw < earlier.kw {
+      expect decision.cut_from == earlier.kw
+      breach = decision.limit else panic("a cut has a limit")
+      check_limit(sample, study, with_added(solar, site, 1), breach)
     } else {
-      expect after.decisions[i] == earlier
+      expect decision == earlier
     }
   }
 }
@@ -300,27 +292,25 @@ fn filled_case(seed: u64) -> (Study, List<Application>, Set<Text>) {
   (study, applications, feeders.any_withdrawn(applications, seed))
 }
 
-test "a withdrawal from lines that are full is refused just if the plain way refuses it" (
-  seed: u64,
-) {
+test "a withdrawal from lines that are full gets the plain way's answers" (seed: u64) {
   (study, applications, withdrawn) = filled_case(seed)
   check_against_plain(study, applications, withdrawn)
 }
 
-// The other random studies are hardly ever refused.
-test "some withdrawals from full lines are refused, and some aren't" {
-  var refused = 0, accepted = 0
+// The other random studies hardly ever have a second cut.
+test "some withdrawals from full lines cut another approval, and some don't" {
+  var cutting = 0, harmless = 0
   for seed in 0..40 {
     (study, applications, withdrawn) = filled_case(u64(seed))
-    found = assess(study, applications, withdrawn) catch _ {
-      refused += 1
-      continue
+    decisions = assess(study, applications, withdrawn).decisions
+    if decisions.any(decision => decision.cut_from is not none) {
+      cutting += 1
+    } else if decisions.any(decision => (decision.gave_back else 0) > 0) {
+      harmless += 1
     }
-
-    if found.decisions.any(decision => (decision.gave_back else 0) > 0) { accepted += 1 }
   }
 
-  expect refused >= 5 and accepted >= 5
+  expect cutting >= 5 and harmless >= 5
 }
 
 test "whoever withdraws, each approval is safe without the later ones, and no earlier one changes" (

@@ -47,6 +47,7 @@ pub fn decisions(study: Study, decided: [Decision]) -> Text {
     node = study.network.nodes[asked.node].name
     var row: List<Text> = [asked.name, node, "{asked.asked_kw}", "{decision.kw}"]
     if decision.limit is some(breach) { row.append(breach_cells(study, breach)) }
+    if decision.cut_from is some(kw) { row[row.size - 1].add(", cut from {kw} kW") }
     if decision.gave_back is some(kw) { row.append(["", "withdrawn, gave back {kw} kW"]) }
     rows.push(row)
   }
@@ -116,12 +117,6 @@ pub fn schedule(study: Study, offered: [Offer]) -> Text {
 pub fn no_offers(study: Study, existing: Breach) -> Text {
   "there are no offers, since the network fails without any new solar: "
     + breach_cells(study, existing).join(": ")
-}
-
-// Says why there's no report after a withdrawal.
-pub fn unsafe_withdrawal(study: Study, breach: Breach) -> Text {
-  "the approvals that remain break a limit without the withdrawn solar: "
-    + breach_cells(study, breach).join(": ")
 }
 
 fn breach_cells(study: Study, breach: Breach) -> List<Text> {
