@@ -1,0 +1,43 @@
+#!/usr/bin/env python3
+"""Times $PROGRAM on studies whose sizes are too close to a limit for the bounds to call.
+
+Each report has to be the one that was printed when such a size was solved for every sunny hour.
+"""
+import hashlib
+import os
+import subprocess
+import sys
+import time
+
+sys.dont_write_bytecode = True
+import radial
+
+
+def check(name, expected):
+    started = time.time()
+
+    # Each takes a few seconds alone, or minutes if the whole year is solved for each street.
+    report = subprocess.check_output([os.environ["PROGRAM"], name], timeout=60)
+    print(f"{name}: {time.time() - started:.1f} s")
+    assert hashlib.sha256(report).hexdigest().startswith(expected), report.decode()
+
+
+radial.write("farm", ["Farm,p397,10000"])
+check("farm", "b42d4ab1e061d5a0")
+
+radial.write(
+    "roads",
+    [f"A{s},h{s}-0,70" for s in range(4, 801, 4)],
+    feeders=5,
+    streets=800,
+    houses=8,
+    kv=(66, 33),
+    main="40000,0.5,12",
+    trunk="0.005,0.0075,1200",
+    transformer="50,1.5,3.5",
+    service="0.01,0.003,200",
+    load="1.32,0.45",
+    is_chain=False,
+    road_poles=10,
+)
+check("roads", "b3eb514fda857f1a")
