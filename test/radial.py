@@ -2,6 +2,7 @@
 
 Each pole of a feeder has a transformer and a street. The defaults are the second review's study.
 """
+import random
 import subprocess
 from pathlib import Path
 
@@ -45,3 +46,40 @@ def write(
         ("applications", "application,node,kw", applications),
     ]:
         Path(folder, f"{name}.csv").write_text("\n".join([header, *rows]) + "\n")
+
+
+def write_any(folder, seed, streets):
+    """Writes a study in which farms or full transformers use up a limit, and returns its options."""
+    rng = random.Random(seed)
+    kva, ohms = rng.choice([50, 100, 250]), rng.choice([2, 4, 8]) / streets
+    farms = [(f"p{rng.randint(2 * streets // 3, streets)}", 20000) for _ in range(rng.randint(1, 5))]
+    roofs = [
+        (f"h{rng.randint(1, streets)}-{rng.randint(0, 10)}", rng.randint(4, rng.choice([30, 30, 400])))
+        for _ in range(2 * streets)
+    ]
+    full = [(f"h{s}-0", 2 * kva) for s in range(4, streets + 1, 4)]
+    queue = rng.choice([farms[:1], farms + roofs, rng.sample(farms + roofs, len(roofs)), full])
+    write(
+        folder,
+        [f"A{a},{node},{kw}" for a, (node, kw) in enumerate(queue)],
+        feeders=rng.choice([1, 2, 2, 3, 5]),
+        streets=streets,
+        kv=(110, rng.choice([20, 20, 33])),
+        main=f"{rng.choice([10000, 20000, 40000])},0.5,{rng.randint(8, 14)}",
+        trunk=f"{ohms:.5f},{ohms * rng.choice([1, 1.5]):.5f},{rng.choice([400, 1200])}",
+        transformer=f"{kva},1.2,3.5",
+        load=f"{rng.uniform(0.8, 1.6):.2f},0.4",
+        is_chain=rng.random() < 0.5,
+        road_poles=rng.choice([None, 1, 10, 40]),
+    )
+
+    # The inverters may clip, so that hundreds of hours tie, or each month may repeat one day.
+    hours = Path(folder, "hours.csv")
+    header, *rows = [line.split(",") for line in hours.read_text().splitlines()]
+    kind = rng.choice(["plain", "plain", "clipped", "typical"])
+    if kind == "clipped":
+        rows = [[label, min(sun, "0.700"), *rest] for label, sun, *rest in rows]
+    if kind == "typical":
+        rows = [[row[0], *rows[n // 720 * 720 + n % 24][1:]] for n, row in enumerate(rows)]
+    hours.write_text("".join(",".join(row) + "\n" for row in [header, *rows]))
+    return rng.choice([[], [], ["--min-voltage", "0.9", "--max-voltage", "1.1"]])
