@@ -5,6 +5,7 @@ import random
 import ./grid { Grid }
 import ./limits { Limits }
 import ./plan { Application }
+import ./search
 import ./study { Study }
 import ./year { Hour, Year }
 
@@ -262,4 +263,42 @@ pub fn Kind.study(self, seed: u64) -> Study {
     :deep => crowded_study(seed, Extent { nodes: 60, hours: 40 })
     :odd => odd_study(seed)
   }
+}
+
+// Two feeders share a reactive transformer, and a farm fills the first to its voltage limit. Solar
+// on the second then barely moves that voltage, and first raises it and then lowers it. So sizes
+// are close calls, and a larger one may pass where a smaller one fails.
+pub fn farm_study(seed: u64) -> (Study, List<Int>) {
+  var rng = random.new(seed)
+  var nodes = "node,kv,street\nn0,110,\nn1,20,\nn2,20,\n", loads = "node,kw,kvar,shape\n"
+  var lines = "line,from,to,r_ohms,x_ohms,amps\nL2,n1,n2,3,3,400\n"
+  var transformers = "transformer,from,to,kva,r_percent,x_percent,tap\n"
+  transformers.add("Main,n0,n1,10000,0.5,{7.0 + 4.0 * rng.float()},1\n")
+  for s in 0..rng.between(1, 5) {
+    (pole, house) = (3 + 2 * s, 4 + 2 * s)
+    nodes.add("n{pole},20,{if rng.chance(0.5) { "s{s}" } else { "" }}\nn{house},0.4,s{s}\n")
+    lines.add("L{pole},n{max(pole - 2, 1)},n{pole},{3.0 * rng.float()},{3.0 * rng.float()},400\n")
+    transformers.add("T{s},n{pole},n{house},{rng.between(300, 500)},1.2,3.5,1\n")
+    loads.add("n{house},{5.0 * rng.float()},1,a\n")
+  }
+
+  var hours = "hour,sun,source_pu,a\n"
+  (haze, swing) = (among(edit rng, [0.0, 1e-4, 0.1]), among(edit rng, [0.0, 1e-3, 1.0]))
+  for h in 0..rng.between(1, 60) {
+    hours.add("h{h},{0.885 - haze * rng.float()},1.02,{1.0 - swing * rng.float()}\n")
+  }
+
+  network = Grid.read(nodes, lines, transformers)
+  allowed = Limits { min_voltage: 0.95, max_voltage: 1.05 }
+  study = Study(network, Year.read(network, loads, hours), allowed)
+  farm = network.nodes.find_where(node => node.name == "n2") else panic("it's listed")
+  kw = search.largest_fit(study, study.no_solar(), [farm], 10_000).kw
+  (study, search.with_added(study.no_solar(), farm, kw))
+}
+
+// A study of any kind, and some solar that it passes with.
+pub fn passing_case(seed: u64, kind: Kind?) -> (Study, List<Int>)? {
+  study = (kind else return farm_study(seed)).study(seed)
+  solar = any_solar(study, seed).map(kw => kw % 8)
+  if study.worst_breach(study.survey(solar)) is none { (study, solar) } else { none }
 }

@@ -114,39 +114,9 @@ pub spec fn is_right_if_cleared(
     or fit.is_right(study, solar, nodes, ceiling)
 }
 
-// Takes the size from a finished finding if it can, and otherwise from the search.
-pub fn sizing(
-  study: Study,
-  solar: [Int],
-  nodes: [NodeId],
-  ceiling: Kilowatts,
-  finished: Finding?,
-) -> Sizing {
-  proved require if finished is some(found) {
-    found.ceiling == ceiling and found.is_sound(study, solar, nodes)
-  }
-
-  claim result.fit.is_bounded(nodes, ceiling)
-  claim result.has_true_glimpses(study, solar)
-    or (finished is some(found) and not found.trust.holds)
-  claim if result.failures is not none {
-    finished is some(found)
-      and found.size == result.fit.kw + 1
-      and (not found.trust.holds or is_right_if_cleared(study, solar, nodes, ceiling, result.fit))
-  } else {
-    result.fit.is_right(study, solar, nodes, ceiling)
-  }
-
-  if finished is some(found) and found.fit(study, solar, nodes) is some(fit) {
-    return Sizing { fit, failures: found.failures }
-  }
-
-  fit = search.largest_fit(study, solar, nodes, ceiling)
-  spec given = search.Arguments { solar, nodes }
-  prove given.lead_to(study, ceiling, fit.kw)
-  prove search.search_gives(study, solar, nodes, ceiling, fit.kw)
-  prove search.is_answer(study, solar, nodes, ceiling, fit.kw)
-  Sizing { fit, failures: none }
+// Returns none if the search might end somewhere else.
+pub fn Finding.sizing(self, study: Study, solar: [Int], nodes: [NodeId]) -> Sizing? {
+  Sizing { fit: try @fit(study, solar, nodes), failures: @failures }
 }
 
 fn Finding.has(self, hour: HourId) -> Bool { @failures.any(failure => failure.hour == hour) }

@@ -331,3 +331,14 @@ test "whoever withdraws, each approval is safe without the later ones, and no ea
     expect assess(study, applications, gone).decisions[..i + 1] == after[..i + 1]
   }
 }
+
+test "beside a farm that's cut for voltage, every answer is the plain search's" (
+  seed: u64,
+  requests: Requests,
+) {
+  set_time_limit(120s)
+  (study, _) = feeders.farm_study(seed)
+  applications = read_applications(study.network, "application,node,kw\nfarm,n2,10000")
+    + applications_of(study, requests)
+  check_against_plain(study, applications, feeders.any_withdrawn(applications, seed))
+}

@@ -12,6 +12,7 @@ import ./finding { Finding, Sizing }
 import ./glimpse { Failure }
 import ./grid { NodeId }
 import ./probe { Probe }
+import ./retrace
 import ./roofs { Roof, built, is_part_of }
 import ./screen { Range }
 import ./search { passes_in_sun, plus }
@@ -211,9 +212,12 @@ fn answer_one(
   }
 
   trust.add(found.trust)
-  sized =
-    finding.sizing(study, solar, [request.node], request.kw, if is_sure { found } else { none })
-  Answer { found: if sized.failures is none { none } else { found }, sized }
+  if is_sure and found.sizing(study, solar, [request.node]) is some(sized) {
+    return Answer { sized, found }
+  }
+
+  fit = retrace.largest_fit(study, solar, [request.node], request.kw, edit trust)
+  Answer { sized: Sizing { fit, failures: none }, found: none }
 }
 
 // Returns false if the bounds give up.

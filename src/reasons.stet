@@ -4,13 +4,15 @@
 // are solved with an hour and a solar of its own in each lane, which doesn't depend on its
 // neighbors.
 import parallel
+import ./bounds { Trust }
 import ./finding { Sizing }
 import ./glimpse
 import ./grid { NodeId }
 import ./roofs { Roof, built }
+import ./screen { Range }
 import ./search { plus }
 import ./study { Breach, Solved, Study }
-import ./year { HourId, group, lanes }
+import ./year { HourId, group, groups, lanes }
 
 // A size that was found with the `earlier` approvals built.
 pub data Question { earlier: [Roof], sized: Sizing }
@@ -66,13 +68,22 @@ fn breach(study: Study, question: Question, glimpsed: Breach?, solved: [Solved])
   if question.sized.fit.weakest is none { return none }
   if glimpsed is not none { return glimpsed }
   found = if question.sized.failures is none {
-    study.worst_breach(study.survey_sunny(question.with_one_more(study)))
+    study.worst_breach(solve_suspects(study, question.with_one_more(study)))
   } else {
     study.worst_breach(solved)
   }
 
   worst = found else panic("this size was found to fail")
   Breach { ..worst, cause: worst.cause.rounded() }
+}
+
+// Solves the hours that the screen doesn't clear. What they break is true even if it's wrong.
+fn solve_suspects(study: Study, solar: [Int]) -> List<Solved> {
+  claim study.are_solved(result, solar)
+
+  var trust = Trust()
+  range = Range { least: solar, most: solar, extra: study.no_solar() }
+  study.solve_all(groups(bounds.suspects(study, study.distinct_hours, range, edit trust)), solar)
 }
 
 fn Question.with_one_more(self, study: Study) -> List<Int> {

@@ -8,7 +8,9 @@ import parallel
 import ./bounds { Trust }
 import ./finding { Finding, Sizing }
 import ./grid { NodeId, Street }
+import ./laps
 import ./probe { Probe }
+import ./retrace
 import ./screen { Range }
 import ./search { max_kilowatts, plus }
 import ./sketch { Sketch }
@@ -18,6 +20,9 @@ import ./year { HourId, groups, lanes }
 // How many hours are sketched at once, and how many jobs the streets are shared among.
 const wave_hours = 4 * lanes
 const jobs = 32
+
+// Fewer streets than this wouldn't keep the cores busy, or repay their sketches.
+const least_for_laps = 4
 
 // The weakest node is usually far out, and trying it first saves narrowing down the others.
 pub fn outermost_first(street: Street) -> List<NodeId> {
@@ -57,10 +62,31 @@ pub fn sizings(study: Study, solar: [Int], likely: [HourId], edit trust: Trust) 
   if streets.is_empty() { return [] }
 
   findings = find_all(study, solar, likely, streets, edit trust)
-  parallel.filled_by(
-    streets.size,
-    i => finding.sizing(study, solar, streets[i], max_kilowatts, findings[i]),
-  )
+  var sizes =
+    parallel.filled_by(streets.size, i => (try findings[i]).sizing(study, solar, streets[i]))
+  unsettled = List<Size>.filled_by(streets.size, i => i).filter(i => sizes[i] is none)
+  for at, sized in searched(study, solar, unsettled.map(i => streets[i]), edit trust) {
+    sizes[unsettled[at]] = sized
+  }
+
+  sizes.map(sized => sized else panic("each was found or searched"))
+}
+
+fn searched(
+  study: Study,
+  solar: [Int],
+  streets: [List<NodeId>],
+  edit trust: Trust,
+) -> List<Sizing> {
+  if streets.size >= least_for_laps { return laps.sizings(study, solar, streets, edit trust) }
+
+  var sizes = List<Sizing>()
+  for nodes in streets {
+    fit = retrace.largest_fit(study, solar, nodes, max_kilowatts, edit trust)
+    sizes.push(Sizing { fit, failures: none })
+  }
+
+  sizes
 }
 
 // Takes every distinct hour into account. A finding is none once the bounds have given up on its

@@ -109,16 +109,18 @@ pub fn largest_fit(study: Study, solar: [Int], nodes: [NodeId], ceiling: Kilowat
     }
 
     start = failing_group(study, solar, nodes, fit.kw, start) else break
-    group = study.sunny[start]
-    for i, node in nodes {
-      invariant if nodes.size > 0
-          and after_first_turn(study, solar, nodes[0], ceiling) returns top {
-        fit.kw <= top or (fit.kw == ceiling and start == 0 and i == 0)
-      }
+    fit = after_turn(study, study.sunny[start], solar, nodes, fit)
+  }
 
-      if fit.kw > 0 and not fits(study, group, solar, node, fit.kw) {
-        fit = Fit { kw: largest_below(study, group, solar, node, fit.kw), weakest: node }
-      }
+  fit
+}
+
+// Shrinks the size at each node in turn where the group fails with it.
+pub fn after_turn(study: Study, group: Group, solar: [Int], nodes: [NodeId], before: Fit) -> Fit {
+  var fit = before
+  for node in nodes {
+    if fit.kw > 0 and not fits(study, group, solar, node, fit.kw) {
+      fit = Fit { kw: largest_below(study, group, solar, node, fit.kw), weakest: node }
     }
   }
 
@@ -181,7 +183,7 @@ fn first_failure(study: Study, groups: [Group], solar: [Int], nodes: [NodeId], k
   parallel.find_where(groups, group => not fits_at_each(study, group, solar, nodes, kw))
 }
 
-fn fits_at_each(study: Study, group: Group, solar: [Int], nodes: [NodeId], kw: Int) -> Bool {
+pub fn fits_at_each(study: Study, group: Group, solar: [Int], nodes: [NodeId], kw: Int) -> Bool {
   claim result == every node in nodes { can_fit(study, group, solar, node, kw) }
 
   for node in nodes {
