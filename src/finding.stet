@@ -4,7 +4,7 @@
 // can be several such sizes, and which it finds depends on its route. So this shows more: that
 // every smaller size passes, and that the first group and node to fail go on failing at every
 // larger size that it could try there. Then any route ends at the same place. Where it can't show
-// that, the caller uses the search.
+// that, the caller takes the search's own route, with retrace.stet or laps.stet.
 part proofs/finding
 
 import ./bounds { Trust }
@@ -31,7 +31,7 @@ pub type Finding {
   pub readonly failures: List<Failure> = [],
   pub readonly trust: Trust,
   turn: Turn = (0, 0),
-  lasts_to: Int,  // That turn also fails at every larger size up to this.
+  pub readonly lasts_to: Int,  // That turn also fails at every larger size up to this.
 }
 
 pub fn Finding.new(ceiling: Kilowatts) -> Finding {
@@ -84,7 +84,7 @@ fn Finding.fit(self, study: Study, solar: [Int], nodes: [NodeId]) -> Fit? {
 
   // The bounds are lost at very large sizes, unless a rating rules those out.
   if @lasts_to < @ceiling
-      and search.after_first_turn(study, solar, nodes[0], @ceiling) > @lasts_to {
+      and search.after_first_turn(study, solar, nodes, @ceiling).kw > @lasts_to {
     return none
   }
 
@@ -159,10 +159,10 @@ type Job {
 const sweeps_for_range = 2
 const sweeps_for_size = 4
 
-// Past these, the search is likely to be quicker.
+// Past these, the search's own route is likely to be quicker.
 const most_tries_below = 200
 const most_tries_above = 40
-const most_solves = 16
+const most_solves = 3
 
 fn Job.judge(edit self, least: Int, most: Int, edit tool: Probe) -> probe.Verdict {
   claim @has_only_judged(old self) and tool.targets == old tool.targets

@@ -5,7 +5,8 @@ fn check_against_plain(study: Study, solar: [Int]) {
   streets = study.network.streets.first_items(5).map(street => street.nodes)
   for i, sized in sizings(study, solar, streets, edit trust) {
     expect sized.fit == search.largest_fit(study, solar, streets[i], max_kilowatts)
-    listed = (sized.failures else panic("the laps list them")).map(failure => failure.hour)
+    listed =
+      (sized.failures else panic("there are few enough to list")).map(failure => failure.hour)
     expect listed.all(hour => study.distinct_hours.has(hour))
     more = with_added(solar, sized.fit.weakest else continue, sized.fit.kw + 1)
     for solved in study.solve_all(year.groups(study.distinct_hours), more) {

@@ -18,8 +18,7 @@ pub fn largest_fit(
   edit trust: Trust,
 ) -> Fit {
   // The screen would clear little at the ceiling, and the brightest group gets near the answer.
-  var fit =
-    search.after_turn(study, study.sunny[0], solar, nodes, Fit { kw: ceiling, weakest: none })
+  var fit = search.after_first_turn(study, solar, nodes, ceiling)
   var extra = study.no_solar(), start: Size = 0
   for node in nodes { extra[node] = fit.kw }
 

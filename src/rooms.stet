@@ -1,7 +1,8 @@
 // Finds the size that search.stet would for each street, but only looks closely at a few hours.
 //
 // Some likely hours give each street a first size. The screen then clears the hours that pass at
-// all of those sizes, and the worst of the others narrow them further, until none are left.
+// all of those sizes, and the worst of the others narrow them further, until none are left. The
+// streets that this leaves unsettled take the search's own route.
 part proofs/rooms
 
 import parallel
@@ -62,14 +63,21 @@ pub fn sizings(study: Study, solar: [Int], likely: [HourId], edit trust: Trust) 
   if streets.is_empty() { return [] }
 
   findings = find_all(study, solar, likely, streets, edit trust)
-  var sizes =
-    parallel.filled_by(streets.size, i => (try findings[i]).sizing(study, solar, streets[i]))
+  var sizes = parallel.filled_by(streets.size, i => settled(study, solar, streets[i], findings[i]))
   unsettled = List<Size>.filled_by(streets.size, i => i).filter(i => sizes[i] is none)
   for at, sized in searched(study, solar, unsettled.map(i => streets[i]), edit trust) {
     sizes[unsettled[at]] = sized
   }
 
   sizes.map(sized => sized else panic("each was found or searched"))
+}
+
+fn settled(study: Study, solar: [Int], nodes: [NodeId], entry: Finding?) -> Sizing? {
+  found = try entry
+
+  // The laps find a whole room sooner than the solver would show that this one is enough.
+  if found.lasts_to < max_kilowatts { return none }
+  found.sizing(study, solar, nodes)
 }
 
 fn searched(

@@ -97,15 +97,15 @@ pub fn largest_fit(study: Study, solar: [Int], nodes: [NodeId], ceiling: Kilowat
     nodes.has(node) and not passes_in_sun(study, plus(solar, node, result.kw + 1))
   }
 
-  claim if nodes.size > 0 and after_first_turn(study, solar, nodes[0], ceiling) returns top {
-    result.kw <= top
+  claim if nodes.size > 0 and after_first_turn(study, solar, nodes, ceiling) returns top {
+    result.kw <= top.kw
   }
 
   var fit = Fit { kw: ceiling, weakest: none }, start: Size = 0
   while fit.kw > 0 {
     invariant is_explained(study, solar, nodes, ceiling, fit)
-    invariant if nodes.size > 0 and after_first_turn(study, solar, nodes[0], ceiling) returns top {
-      fit.kw <= top or (fit.kw == ceiling and start == 0)
+    invariant if nodes.size > 0 and after_first_turn(study, solar, nodes, ceiling) returns top {
+      fit.kw <= top.kw or (fit.kw == ceiling and start == 0)
     }
 
     start = failing_group(study, solar, nodes, fit.kw, start) else break
@@ -127,11 +127,9 @@ pub fn after_turn(study: Study, group: Group, solar: [Int], nodes: [NodeId], bef
   fit
 }
 
-// Returns a size that `largest_fit` never goes above, once it has tried its first group and node.
-pub fn after_first_turn(study: Study, solar: [Int], node: NodeId, ceiling: Kilowatts) -> Kilowatts {
-  group = study.sunny[0]
-  if ceiling == 0 or fits(study, group, solar, node, ceiling) { return ceiling }
-  largest_below(study, group, solar, node, ceiling)
+// Where `largest_fit` stands once the brightest group has had its turn. It never goes higher again.
+pub fn after_first_turn(study: Study, solar: [Int], nodes: [NodeId], ceiling: Kilowatts) -> Fit {
+  after_turn(study, study.sunny[0], solar, nodes, Fit { kw: ceiling, weakest: none })
 }
 
 spec fn is_explained(study: Study, solar: [Int], nodes: [NodeId], ceiling: Int, fit: Fit) -> Bool {
@@ -209,9 +207,13 @@ fn largest_below(
   while high - low > 1 {
     invariant low < high <= too_large and not can_fit(study, group, solar, node, high)
 
-    kw = min(2 * low + 1, (low + high) / 2)
+    kw = next_size(low, high)
     if fits(study, group, solar, node, kw) { low = kw } else { high = kw }
   }
 
   low
+}
+
+pub fn next_size(low: Kilowatts, high: Kilowatts) -> Kilowatts {
+  min(2 * low + 1, (low + high) / 2)
 }
