@@ -102,6 +102,18 @@ pub spec fn Sizing.has_true_glimpses(self, study: Study, solar: [Int]) -> Bool {
   glimpse.are_true(study, failures, plus(solar, node, @fit.kw + 1))
 }
 
+// It can be had at each of the nodes, and one more kilowatt fails at the weakest, as any glimpse
+// says.
+pub spec fn Sizing.is_room(self, study: Study, solar: [Int], nodes: [NodeId]) -> Bool {
+  (@fit.kw == 0 or every node in nodes { search.passes_in_sun(study, plus(solar, node, @fit.kw)) })
+    and @has_true_glimpses(study, solar)
+    and if @fit.weakest is some(node) {
+      nodes.has(node) and not study.passes_all_year(plus(solar, node, @fit.kw + 1))
+    } else {
+      @fit.kw == search.max_kilowatts
+    }
+}
+
 // The fit is right, provided that no sunny hour fails on the way up to it.
 pub spec fn is_right_if_cleared(
   study: Study,
@@ -116,6 +128,15 @@ pub spec fn is_right_if_cleared(
 
 // Returns none if the search might end somewhere else.
 pub fn Finding.sizing(self, study: Study, solar: [Int], nodes: [NodeId]) -> Sizing? {
+  proved require @is_sound(study, solar, nodes)
+  claim if result is some(sized) {
+    sized.fit.is_bounded(nodes, @ceiling)
+      and @size == sized.fit.kw + 1
+      and (not @trust.holds
+        or (sized.has_true_glimpses(study, solar)
+          and is_right_if_cleared(study, solar, nodes, @ceiling, sized.fit)))
+  }
+
   Sizing { fit: try @fit(study, solar, nodes), failures: @failures }
 }
 

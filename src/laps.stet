@@ -2,18 +2,20 @@
 //
 // They go around the sunny groups together, so that one sketch of a group serves them all. A probe
 // then decides most of the sizes that the search tries, and only the close calls are solved.
+part proofs/laps
+
 import parallel
 import ./bounds { Trust }
 import ./finding { Sizing }
 import ./glimpse { Failure }
 import ./grid { NodeId }
 import ./probe { Probe, all_lanes }
+import ./retrace
 import ./roofs { Roof }
-import ./screen { Range }
-import ./search { Fit, Kilowatts, max_kilowatts, with_added }
+import ./search { Fit, Kilowatts, max_kilowatts, plus, with_added }
 import ./sketch { Sketch }
 import ./study { Study }
-import ./year { HourId, group, lanes }
+import ./year { Group, HourId, Lane, group, lanes }
 
 // How many groups are sketched at once, and how many jobs the streets are shared among.
 const wave_groups = 4
@@ -44,22 +46,47 @@ pub fn sizings(
   streets: [List<NodeId>],
   edit trust: Trust,
 ) -> List<Sizing> {
+  proved require solar.size == study.network.nodes.size
+  claim result.size == streets.size
+  claim if trust.holds {
+    old trust.holds and every i, sized in result { sized.is_room(study, solar, streets[i]) }
+  }
+
   var runners = streets.map(nodes => Runner { nodes, trust: Trust() })
 
   // The screen would clear little at the ceiling, and the brightest group gets near the answers.
   run_wave(study, solar, [0], edit runners)
   doubtful = doubtful_groups(study, solar, runners, edit trust)
+  spec screened = runners
   while not have_passed(runners, doubtful) {
+    invariant all_follow(study, solar, runners, screened)
+
     for wave in doubtful.chunks(wave_groups) {
+      invariant all_follow(study, solar, runners, screened)
+
       if not have_passed(runners, wave) { run_wave(study, solar, wave, edit runners) }
     }
   }
 
-  for runner in runners { trust.add(runner.trust) }
+  spec before = trust
+  for done, runner in runners {
+    invariant if trust.holds {
+      before.holds and every earlier in runners[..done] { earlier.trust.holds }
+    }
+
+    trust.add(runner.trust)
+  }
+
+  prove every runner in runners {
+    not trust.holds or every hours in study.sunny { runner.passes(study, solar, hours) }
+  }
+
   runners.map(runner => runner.sizing(study))
 }
 
 fn Runner.sizing(self, study: Study) -> Sizing {
+  claim result.fit == @fit and every failure in result.failures else [] { failure.glimpse is none }
+
   hours = @doubtful.filter(hour => study.distinct_hours.has(hour))
   if hours.size > most_listed { return Sizing { fit: @fit, failures: none } }
   Sizing { fit: @fit, failures: hours.map(hour => Failure { hour, glimpse: none }) }
@@ -71,32 +98,97 @@ fn have_passed(runners: [Runner], positions: [Size]) -> Bool {
 
 // Returns the groups that may fail with up to one more kilowatt than a street has now.
 fn doubtful_groups(study: Study, solar: [Int], runners: [Runner], edit trust: Trust) -> List<Size> {
-  var extra = study.no_solar()
-  for runner in runners {
-    for node in runner.nodes { extra[node] = max(extra[node], runner.fit.kw + 1) }
+  proved require solar.size == study.network.nodes.size
+  claim if trust.holds {
+    old trust.holds and every runner in runners { runner.is_screened(study, solar, result) }
   }
 
-  range = Range { least: solar, most: solar, extra }
-  suspected = Set.of(bounds.suspects(study, study.sunny_hours, range, edit trust))
-  List<Size>
-    .filled_by(study.sunny.size, i => i)
-    .filter(i => study.sunny[i].any(hour => suspected.has(hour)))
+  suspected = retrace.suspects(study, solar, next_sizes(study, runners), edit trust)
+  prove every runner in runners {
+    every node in runner.nodes {
+      every kw in 1..runner.fit.kw + 1 {
+        not trust.holds or retrace.others_pass(study, plus(solar, node, kw), suspected)
+      }
+    }
+  }
+
+  groups_with(study, suspected)
+}
+
+// One more kilowatt than its street has now, at each node.
+fn next_sizes(study: Study, runners: [Runner]) -> List<Int> {
+  claim result.size == study.network.nodes.size and every kw in result { kw >= 0 }
+  claim every runner in runners { runner.is_below(result, runner.nodes) }
+
+  var sizes = study.no_solar()
+  for done, runner in runners {
+    invariant every earlier in runners[..done] { earlier.is_below(sizes, earlier.nodes) }
+
+    for at, node in runner.nodes {
+      invariant every earlier in runners[..done] { earlier.is_below(sizes, earlier.nodes) }
+      invariant runner.is_below(sizes, runner.nodes[..at])
+
+      sizes[node] = max(sizes[node], runner.fit.kw + 1)
+    }
+  }
+
+  sizes
+}
+
+// Returns the positions of the sunny groups that have any of these hours.
+fn groups_with(study: Study, hours: Set<HourId>) -> List<Size> {
+  claim every position, members in study.sunny {
+    result.has(position) or every hour in members { not hours.has(hour) }
+  }
+
+  all = List<Size>.filled_by(study.sunny.size, position => position)
+  all.filter(position => study.sunny[position].any(hour => hours.has(hour)))
 }
 
 fn run_wave(study: Study, solar: [Int], wave: [Size], edit runners: [Runner]) {
+  proved require every runner in runners { runner.is_sound(study, solar) }
+  claim all_follow(study, solar, runners, old runners)
+
   sketches = parallel.map(wave, position => Sketch(study, study.sunny[position], solar))
-  runners.parallel_chunks(runners.size.ceil_div(jobs), (_, edit part) => {
+  earlier = copy runners
+  runners.parallel_chunks(runners.size.ceil_div(jobs), (first, edit part) => {
+    invariant every i in 0..min(first, earlier.size) {
+      runners[i].follows(earlier[i]) and runners[i].is_sound(study, solar)
+    }
+
     var tool = Probe(study.circuit)
-    for edit runner in part {
-      for i, position in wave {
-        if not runner.passed.has(position) { runner.pass(study, sketches[i], position, edit tool) }
-      }
+    for i, edit runner in part {
+      runner = earlier[first + i].after_wave(study, solar, wave, sketches, edit tool)
     }
   })
 }
 
+// There's a sketch of each group in the wave. `_solar` is only for the claims.
+fn Runner.after_wave(
+  self,
+  study: Study,
+  _solar: [Int],
+  wave: [Size],
+  sketches: [Sketch],
+  edit tool: Probe,
+) -> Runner {
+  proved require @is_sound(study, _solar) and are_drawn(study, _solar, wave, sketches)
+  claim result.follows(self) and result.is_sound(study, _solar)
+
+  var runner = copy self
+  for i, position in wave {
+    if not runner.passed.has(position) { runner.pass(study, sketches[i], position, edit tool) }
+  }
+
+  runner
+}
+
 // Shrinks the size until the sketch's group passes with it.
 fn Runner.pass(edit self, study: Study, drawn: Sketch, position: Size, edit tool: Probe) {
+  proved require @is_sound(study, drawn.solar)
+  proved require position < study.sunny.size and drawn.hours == study.sunny[position]
+  claim @follows(old self) and @is_sound(study, drawn.solar)
+
   while @shrink(study, drawn, edit tool) {
     @passed.clear()
     @doubtful.clear()
@@ -114,6 +206,14 @@ fn Runner.pass(edit self, study: Study, drawn: Sketch, position: Size, edit tool
 
 // Gives each node its turn, as `search.after_turn` does. Returns whether the size changed.
 fn Runner.shrink(edit self, study: Study, drawn: Sketch, edit tool: Probe) -> Bool {
+  claim @follows(old self) and identical(@passed, old @passed)
+  claim if @trust.holds and (old self).is_explained(study, drawn.solar) {
+    @is_explained(study, drawn.solar)
+  }
+
+  claim result
+    or (@fit.kw == old @fit.kw and (not @trust.holds or @passes(study, drawn.solar, drawn.hours)))
+
   before = @fit.kw
   if before == 0 { return false }
   tool.aim(study.circuit, drawn, @nodes)
@@ -122,6 +222,11 @@ fn Runner.shrink(edit self, study: Study, drawn: Sketch, edit tool: Probe) -> Bo
 
   var next: Size = 0
   while @fit.kw > 0 {
+    invariant @follows(old self) and (next == 0 or @fit.kw < before)
+    invariant if @trust.holds and (old self).is_explained(study, drawn.solar) {
+      @is_explained(study, drawn.solar)
+    }
+
     trials = @nodes[next..].map(node => Roof { node, kw: @fit.kw })
     at = first_failure(study, drawn, trials, edit tool, edit @trust) else break
     @fit = Fit {
@@ -143,11 +248,29 @@ fn largest_below(
   edit tool: Probe,
   edit trust: Trust,
 ) -> Kilowatts {
+  proved require too_large.kw > 0
+  claim result < too_large.kw
+  claim if trust.holds { old trust.holds }
+  claim if trust.holds and not passes_trial(study, drawn, too_large) {
+    not search.can_fit(study, drawn.hours, drawn.solar, too_large.node, result + 1)
+  }
+
   var low: Kilowatts = 0, high = too_large.kw
   while high - low > 1 {
+    invariant low < high <= too_large.kw and (old trust.holds or not trust.holds)
+    invariant if trust.holds and not passes_trial(study, drawn, too_large) {
+      not search.can_fit(study, drawn.hours, drawn.solar, too_large.node, high)
+    }
+
     // These are the sizes that it goes on to try, for as long as they pass.
     var trials = List<Roof>(), kw = low
     while high - kw > 1 {
+      invariant low <= kw < high and every i, trial in trials {
+        trial.node == too_large.node
+          and low < trial.kw <= kw
+          and (i == 0 or trials[i - 1].kw < trial.kw)
+      }
+
       kw = search.next_size(kw, high)
       trials.push(Roof { ..too_large, kw })
     }
@@ -172,8 +295,29 @@ fn first_failure(
   edit tool: Probe,
   edit trust: Trust,
 ) -> Size? {
+  claim if result is some(at) { at < trials.size }
+  claim if trust.holds {
+    old trust.holds
+      and if result is some(at) {
+        not passes_trial(study, drawn, trials[at])
+      } else {
+        every trial in trials { passes_trial(study, drawn, trial) }
+      }
+  }
+
   var calls = List<CloseCall>()
   for position, trial in trials {
+    invariant position == 0 or tool.targets == [trials[position - 1].node]
+    invariant every call in calls { call.position < position and drawn.hours.has(call.hour) }
+    invariant if trust.holds {
+      old trust.holds and every at in 0..position {
+        every hour in drawn.hours {
+          call = CloseCall { position: at, hour }
+          calls.has(call) or not call.is_failing(study, drawn.solar, trials)
+        }
+      }
+    }
+
     if position == 0 or trial.node != trials[position - 1].node {
       tool.aim(study.circuit, drawn, [trial.node])
     }
@@ -184,20 +328,31 @@ fn first_failure(
       return first_solved_failure(study, drawn.solar, trials, calls) else position
     }
 
-    if calls.size + (~verdict.passing).count_ones() > lanes {
+    close = List<Lane>
+      .filled_by(lanes, lane => lane)
+      .filter(lane => not probe.has(verdict.passing, lane))
+      .map(lane => CloseCall { position, hour: drawn.hours[lane] })
+    if calls.size + close.size > lanes {
       if first_solved_failure(study, drawn.solar, trials, calls) is some(at) { return at }
       calls.clear()
     }
 
-    for lane, hour in drawn.hours {
-      if not probe.has(verdict.passing, lane) { calls.push(CloseCall { position, hour }) }
-    }
+    calls.append(close)
   }
 
   first_solved_failure(study, drawn.solar, trials, calls)
 }
 
 fn first_solved_failure(study: Study, solar: [Int], trials: [Roof], calls: [CloseCall]) -> Size? {
+  require calls.size <= lanes
+  claim if result is some(at) {
+    any call in calls {
+      call.position == at and call.is_failing(study, solar, trials)
+    }
+  } else {
+    every call in calls { not call.is_failing(study, solar, trials) }
+  }
+
   if calls.is_empty() { return none }
   in_lanes = List.filled_by(lanes, lane => calls[min(lane, calls.size - 1)])
   outcomes = study.solve_each(

@@ -164,7 +164,7 @@ pub fn assess(
     kw: if withdrawn.has(applications[i].name) { 0 } else { answered.approvals[i].kw },
   })
 
-  again = second_turn(study, answered, kept, edit trust)
+  again = second_turn(study, requests, answered, kept, edit trust)
   solar = roofs.total(study, again.approvals)
 
   // This check of every hour doesn't rely on the bounds that found the sizes.
@@ -195,10 +195,21 @@ pub fn assess(
   })
 
   prove every i, decision in decisions {
-    not trust.holds or is_fair(study, solar_of(study, decisions[..i]), decision)
+    earlier = solar_of(study, decisions[..i])
+    not trust.holds or (is_fair(study, earlier, decision) and is_searched(study, earlier, decision))
   } by {
     totals_agree(study, decisions[..i], answered.approvals[..i])
     fit_is_fair(study, built(study, answered.approvals[..i]), answered.sizes[i], decision)
+  }
+
+  prove every i, decision in decisions {
+    remaining = remaining_of(study, decisions[..i])
+    not trust.holds
+      or (is_fair_again(study, remaining, decision)
+        and is_searched_again(study, remaining, decision))
+  } by {
+    remaining_agree(study, decisions[..i], again.approvals[..i])
+    fit_is_fair_again(study, built(study, again.approvals[..i]), again.sizes[i], decision)
   }
 
   prove every i, room in streets {
@@ -206,18 +217,6 @@ pub fn assess(
   } by {
     // The rooms' own claims are only about the sunny hours.
     fit_is_room(study, solar, study.network.streets[i], left[i], room)
-  }
-
-  prove every i, decision in decisions {
-    not trust.holds or is_searched(study, solar_of(study, decisions[..i]), decision)
-  } by {
-    totals_agree(study, decisions[..i], answered.approvals[..i])
-    unfold answered.sizes[i].fit.is_right(
-      study,
-      built(study, answered.approvals[..i]),
-      [decision.application.node],
-      decision.application.kw,
-    )
   }
 
   Assessment { existing: none, decisions, rooms: streets, solar, hours, trust, check_trust }
@@ -248,6 +247,9 @@ pub proof fn earlier_approvals_stand(
       and alone.trust.holds
       and together.trust.holds {
     same_start_same_sizes(study, first, all, alone, together)
+    if alone.existing is none and together.existing is none {
+      same_requests_same_sizes(study, alone.decisions, together.decisions, first.size)
+    }
   }
 }
 
@@ -279,10 +281,37 @@ pub proof fn withdrawals_raise_nothing(
 }
 
 // Answers those who remain, each of whom asks for what it has `kept`. One roof's solar can help
-// another's to fit, so without the withdrawn ones they may get less.
-fn second_turn(study: Study, first: Answers, kept: [Roof], edit trust: Trust) -> Answers {
+// another's to fit, so without the withdrawn ones they may get less. `_requests` is only for the
+// claims.
+fn second_turn(
+  study: Study,
+  _requests: [Roof],
+  first: Answers,
+  kept: [Roof],
+  edit trust: Trust,
+) -> Answers {
+  claim result.are_bounded(kept)
+  claim kept != first.approvals or result.approvals == kept
+  claim if trust.holds { old trust.holds }
+  claim if trust.holds and first.are_right(study, _requests) { result.are_right(study, kept) }
+
   if kept == first.approvals {
     sizes = kept.map(roof => Sizing { fit: Fit { kw: roof.kw, weakest: none }, failures: [] })
+    prove every i, roof in kept {
+      not first.are_right(study, _requests)
+        or sizes[i].fit.is_right(study, built(study, kept[..i]), [roof.node], roof.kw)
+    } by {
+      search.passing_size_stands(study, built(study, kept[..i]), roof.node, roof.kw)
+      if first.are_right(study, _requests) {
+        unfold first.sizes[i].fit.is_right(
+          study,
+          built(study, kept[..i]),
+          [roof.node],
+          _requests[i].kw,
+        )
+      }
+    }
+
     return Answers { approvals: kept, sizes }
   }
 
@@ -320,6 +349,11 @@ fn limits_of(
 }
 
 fn questions_of(turn: Answers) -> List<Question> {
+  proved require turn.sizes.size == turn.approvals.size
+  claim result.size == turn.sizes.size and every i, question in result {
+    question.earlier == turn.approvals[..i] and identical(question.sized, turn.sizes[i])
+  }
+
   List.filled_by(turn.sizes.size, i => Question {
     earlier: turn.approvals[..i],
     sized: turn.sizes[i],

@@ -6,8 +6,9 @@ import parallel
 import ./bounds { Trust }
 import ./grid { NodeId }
 import ./screen { Range }
-import ./search { Fit, Kilowatts }
+import ./search { Fit, Kilowatts, plus }
 import ./study { Study }
+import ./year { Group, HourId }
 
 // Returns what `search.largest_fit` would.
 pub fn largest_fit(
@@ -17,26 +18,96 @@ pub fn largest_fit(
   ceiling: Kilowatts,
   edit trust: Trust,
 ) -> Fit {
-  // The screen would clear little at the ceiling, and the brightest group gets near the answer.
-  var fit = search.after_first_turn(study, solar, nodes, ceiling)
-  var extra = study.no_solar(), start: Size = 0
-  for node in nodes { extra[node] = fit.kw }
+  claim result.is_bounded(nodes, ceiling)
+  claim if trust.holds {
+    old trust.holds and result.is_right(study, solar, nodes, ceiling)
+  }
 
-  range = Range { least: solar, most: solar, extra }
-  suspected = Set.of(bounds.suspects(study, study.sunny_hours, range, edit trust))
-  doubtful = List<Size>
-    .filled_by(study.sunny.size, i => i)
-    .filter(i => study.sunny[i].any(hour => suspected.has(hour)))
+  // The screen would clear little at the ceiling, and the brightest group gets near the answer.
+  var fit = search.after_first_turn(study, solar, nodes, ceiling), start: Size = 0
+  spec top = fit.kw
+  var extra = List.filled(solar.size, 0)
+  for at, node in nodes {
+    invariant every earlier in nodes[..at] { earlier < extra.size and extra[earlier] == top }
+
+    extra[node] = fit.kw
+  }
+
+  suspected = suspects(study, solar, extra, edit trust)
   while fit.kw > 0 {
-    lap = doubtful.filter(i => i >= start) + doubtful.filter(i => i < start)
-    kw = fit.kw
-    at = parallel.find_where(
-      lap,
-      i => not search.fits_at_each(study, study.sunny[i], solar, nodes, kw),
-    ) else break
-    start = lap[at]
+    invariant fit.kw <= top and fit.is_bounded(nodes, ceiling)
+    invariant if trust.holds { search.is_on_route(study, solar, nodes, ceiling, fit, start) }
+
+    start = failing_group(study, solar, nodes, fit.kw, start, suspected) else break
     fit = search.after_turn(study, study.sunny[start], solar, nodes, fit)
   }
 
+  proof search.ends_at_an_edge(study, solar, nodes, ceiling)
   fit
+}
+
+// Returns the sunny hours that may fail with up to its `extra` at any one node.
+pub fn suspects(study: Study, solar: [Int], extra: [Int], edit trust: Trust) -> Set<HourId> {
+  proved require solar.size == extra.size and every kw in extra { kw >= 0 }
+  claim if trust.holds {
+    old trust.holds and every node, top in extra {
+      every kw in 1..top + 1 { others_pass(study, plus(solar, node, kw), result) }
+    }
+  }
+
+  range = Range { least: solar, most: solar, extra }
+  hours = bounds.suspects(study, study.sunny_hours, range, edit trust)
+  suspected = Set.of(hours)
+  prove every node, top in extra {
+    every kw in 1..top + 1 {
+      not trust.holds or others_pass(study, plus(solar, node, kw), suspected)
+    }
+  } by {
+    bounds.others_pass(study, study.sunny_hours, range, hours, plus(solar, node, kw))
+  }
+
+  suspected
+}
+
+pub spec fn others_pass(study: Study, solar: [Int], suspected: Set<HourId>) -> Bool {
+  every hour in study.sunny_hours { suspected.has(hour) or not study.fails_in(hour, solar) }
+}
+
+// Goes once around the sunny groups from `start`, to the first that fails at any of the nodes.
+fn failing_group(
+  study: Study,
+  solar: [Int],
+  nodes: [NodeId],
+  kw: Int,
+  start: Size,
+  suspected: Set<HourId>,
+) -> Size? {
+  claim if every node in nodes { others_pass(study, plus(solar, node, kw), suspected) } {
+    search.skips_no_failure(study, solar, nodes, kw, start, result)
+  }
+
+  if first_failure(study, study.sunny[start..], solar, nodes, kw, suspected) is some(at) {
+    return start + at
+  }
+
+  first_failure(study, study.sunny[..start], solar, nodes, kw, suspected)
+}
+
+fn first_failure(
+  study: Study,
+  groups: [Group],
+  solar: [Int],
+  nodes: [NodeId],
+  kw: Int,
+  suspected: Set<HourId>,
+) -> Size? {
+  claim every group in groups[..result else groups.size] {
+    search.fits_all(study, group, solar, nodes, kw)
+      or every hour in group { not suspected.has(hour) }
+  }
+
+  parallel.find_where(groups, group => {
+    group.any(hour => suspected.has(hour))
+      and not search.fits_at_each(study, group, solar, nodes, kw)
+  })
 }

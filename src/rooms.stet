@@ -36,27 +36,14 @@ pub spec fn are_alike(nodes: [NodeId], others: [NodeId]) -> Bool {
   (every node in nodes { others.has(node) }) and every node in others { nodes.has(node) }
 }
 
-// The room can be had at each node of its street, and one more kilowatt fails at the weakest.
-pub spec fn is_room(study: Study, solar: [Int], street: Street, fit: search.Fit) -> Bool {
-  (fit.kw == 0
-      or every node in street.nodes { search.passes_in_sun(study, plus(solar, node, fit.kw)) })
-    and if fit.weakest is some(node) {
-      street.nodes.has(node) and not study.passes_all_year(plus(solar, node, fit.kw + 1))
-    } else {
-      fit.kw == max_kilowatts
-    }
-}
-
 // The study has to pass with `solar`. `likely` are sunny hours to start with, and affect only the
 // time that this takes.
 pub fn sizings(study: Study, solar: [Int], likely: [HourId], edit trust: Trust) -> List<Sizing> {
   proved require solar.size == study.network.nodes.size
   claim result.size == study.network.streets.size
   claim if trust.holds {
-    old trust.holds and every i, sized in result {
-      is_room(study, solar, study.network.streets[i], sized.fit)
-        and sized.has_true_glimpses(study, solar)
-    }
+    old trust.holds
+      and every i, sized in result { sized.is_room(study, solar, study.network.streets[i].nodes) }
   }
 
   streets = study.network.streets.map(outermost_first)
@@ -65,7 +52,15 @@ pub fn sizings(study: Study, solar: [Int], likely: [HourId], edit trust: Trust) 
   findings = find_all(study, solar, likely, streets, edit trust)
   var sizes = parallel.filled_by(streets.size, i => settled(study, solar, streets[i], findings[i]))
   unsettled = List<Size>.filled_by(streets.size, i => i).filter(i => sizes[i] is none)
-  for at, sized in searched(study, solar, unsettled.map(i => streets[i]), edit trust) {
+  others = searched(study, solar, unsettled.map(i => streets[i]), edit trust)
+  for at, sized in others {
+    invariant sizes.size == streets.size
+    invariant if trust.holds {
+      every i, entry in sizes {
+        if entry is some(known) { known.is_room(study, solar, streets[i]) }
+      }
+    }
+
     sizes[unsettled[at]] = sized
   }
 
@@ -73,6 +68,16 @@ pub fn sizings(study: Study, solar: [Int], likely: [HourId], edit trust: Trust) 
 }
 
 fn settled(study: Study, solar: [Int], nodes: [NodeId], entry: Finding?) -> Sizing? {
+  proved require is_sound(study, solar, nodes, entry)
+  claim if result is some(sized)
+      and entry is some(found)
+      and found.trust.holds
+      and finding.all_pass(study, study.distinct_hours, solar, nodes, 1, found.size) {
+    sized.is_room(study, solar, nodes)
+  }
+
+  claim result is none or entry is not none
+
   found = try entry
 
   // The laps find a whole room sooner than the solver would show that this one is enough.
@@ -86,10 +91,21 @@ fn searched(
   streets: [List<NodeId>],
   edit trust: Trust,
 ) -> List<Sizing> {
+  proved require solar.size == study.network.nodes.size
+  claim result.size == streets.size
+  claim if trust.holds {
+    old trust.holds and every i, sized in result { sized.is_room(study, solar, streets[i]) }
+  }
+
   if streets.size >= least_for_laps { return laps.sizings(study, solar, streets, edit trust) }
 
   var sizes = List<Sizing>()
-  for nodes in streets {
+  for done, nodes in streets {
+    invariant sizes.size == done
+    invariant if trust.holds {
+      old trust.holds and every i, sized in sizes { sized.is_room(study, solar, streets[i]) }
+    }
+
     fit = retrace.largest_fit(study, solar, nodes, max_kilowatts, edit trust)
     sizes.push(Sizing { fit, failures: none })
   }

@@ -1,6 +1,6 @@
 // Finds how many more whole kilowatts a node can take.
 //
-// This is the plain way, which finding.stet has to agree with and falls back on.
+// This is the plain way, which finding.stet, retrace.stet and laps.stet have to agree with.
 //
 // Solving a year is costly, and solving one group is cheap. So the search goes through the year
 // until a group fails, shrinks the size until that group passes, and goes on from there. It ends
@@ -49,8 +49,7 @@ pub spec fn is_open(study: Study, solar: [Int]) -> Bool {
   solar.size == study.network.nodes.size and study.passes_all_year(study.unbuilt())
 }
 
-// It's the size that `largest_fit` gives. Nothing proves that the search returns, so in case it
-// doesn't, this is the last size before the first that fails.
+// It's the size that `largest_fit` gives.
 pub spec fn is_answer(
   study: Study,
   solar: [Int],
@@ -58,13 +57,7 @@ pub spec fn is_answer(
   ceiling: Kilowatts,
   kw: Kilowatts,
 ) -> Bool {
-  opaque
-
-  (every other: Kilowatts {
-    other == kw or not search_gives(study, solar, nodes, ceiling, other)
-  })
-    and (search_gives(study, solar, nodes, ceiling, kw)
-      or is_last_before_failing(study, solar, nodes, ceiling, kw))
+  kw == destination(study, solar, nodes, ceiling, 0)
 }
 
 pub fn with_added(solar: [Int], node: NodeId, kw: Int) -> List<Int> {
@@ -97,16 +90,11 @@ pub fn largest_fit(study: Study, solar: [Int], nodes: [NodeId], ceiling: Kilowat
     nodes.has(node) and not passes_in_sun(study, plus(solar, node, result.kw + 1))
   }
 
-  claim if nodes.size > 0 and after_first_turn(study, solar, nodes, ceiling) returns top {
-    result.kw <= top.kw
-  }
+  claim is_answer(study, solar, nodes, ceiling, result.kw)
 
   var fit = Fit { kw: ceiling, weakest: none }, start: Size = 0
   while fit.kw > 0 {
-    invariant is_explained(study, solar, nodes, ceiling, fit)
-    invariant if nodes.size > 0 and after_first_turn(study, solar, nodes, ceiling) returns top {
-      fit.kw <= top.kw or (fit.kw == ceiling and start == 0)
-    }
+    invariant is_on_route(study, solar, nodes, ceiling, fit, start)
 
     start = failing_group(study, solar, nodes, fit.kw, start) else break
     fit = after_turn(study, study.sunny[start], solar, nodes, fit)
@@ -117,8 +105,14 @@ pub fn largest_fit(study: Study, solar: [Int], nodes: [NodeId], ceiling: Kilowat
 
 // Shrinks the size at each node in turn where the group fails with it.
 pub fn after_turn(study: Study, group: Group, solar: [Int], nodes: [NodeId], before: Fit) -> Fit {
+  claim result.kw == turned(study, group, solar, nodes, before.kw)
+  claim result.follows(study, group, solar, nodes, before)
+
   var fit = before
-  for node in nodes {
+  for i, node in nodes {
+    invariant fit.kw == turned(study, group, solar, nodes[..i], before.kw)
+    invariant fit.follows(study, group, solar, nodes, before)
+
     if fit.kw > 0 and not fits(study, group, solar, node, fit.kw) {
       fit = Fit { kw: largest_below(study, group, solar, node, fit.kw), weakest: node }
     }
@@ -129,7 +123,39 @@ pub fn after_turn(study: Study, group: Group, solar: [Int], nodes: [NodeId], bef
 
 // Where `largest_fit` stands once the brightest group has had its turn. It never goes higher again.
 pub fn after_first_turn(study: Study, solar: [Int], nodes: [NodeId], ceiling: Kilowatts) -> Fit {
+  claim is_on_route(study, solar, nodes, ceiling, result, 0)
+
   after_turn(study, study.sunny[0], solar, nodes, Fit { kw: ceiling, weakest: none })
+}
+
+// It's the fit from `before`, or a smaller one whose next kilowatt fails in the group.
+pub spec fn Fit.follows(
+  self,
+  study: Study,
+  group: Group,
+  solar: [Int],
+  nodes: [NodeId],
+  before: Fit,
+) -> Bool {
+  self == before
+    or (@kw < before.kw
+      and @weakest is some(node)
+      and nodes.has(node)
+      and not can_fit(study, group, solar, node, @kw + 1))
+}
+
+// Going on from this fit and group leads to the search's answer.
+pub spec fn is_on_route(
+  study: Study,
+  solar: [Int],
+  nodes: [NodeId],
+  ceiling: Kilowatts,
+  fit: Fit,
+  start: Int,
+) -> Bool {
+  is_explained(study, solar, nodes, ceiling, fit)
+    and destination(study, solar, nodes, fit.kw, start)
+      == destination(study, solar, nodes, ceiling, 0)
 }
 
 spec fn is_explained(study: Study, solar: [Int], nodes: [NodeId], ceiling: Int, fit: Fit) -> Bool {
@@ -139,7 +165,7 @@ spec fn is_explained(study: Study, solar: [Int], nodes: [NodeId], ceiling: Int, 
     and any group in study.sunny { not can_fit(study, group, solar, node, fit.kw + 1) }
 }
 
-spec fn can_fit(study: Study, group: Group, solar: [Int], node: NodeId, kw: Int) -> Bool {
+pub spec fn can_fit(study: Study, group: Group, solar: [Int], node: NodeId, kw: Int) -> Bool {
   study.passes_in(group, plus(solar, node, kw))
 }
 
@@ -151,38 +177,22 @@ fn fits(study: Study, group: Group, solar: [Int], node: NodeId, kw: Int) -> Bool
 
 // Goes once around the sunny groups from `start`, to the first that fails at any of the nodes.
 fn failing_group(study: Study, solar: [Int], nodes: [NodeId], kw: Int, start: Size) -> Size? {
-  claim if start < study.sunny.size
-      and any node in nodes { not can_fit(study, study.sunny[start], solar, node, kw) } {
-    result == start
-  }
-
-  claim if result is none {
-    every group in study.sunny {
-      every node in nodes { can_fit(study, group, solar, node, kw) }
-    }
-  }
+  claim skips_no_failure(study, solar, nodes, kw, start, result)
 
   if first_failure(study, study.sunny[start..], solar, nodes, kw) is some(at) { return start + at }
   first_failure(study, study.sunny[..start], solar, nodes, kw)
 }
 
 fn first_failure(study: Study, groups: [Group], solar: [Int], nodes: [NodeId], kw: Int) -> Size? {
-  claim if groups.size > 0
-      and any node in nodes { not can_fit(study, groups[0], solar, node, kw) } {
-    result == 0
-  }
-
-  claim if result is none {
-    every group in groups {
-      every node in nodes { can_fit(study, group, solar, node, kw) }
-    }
+  claim every group in groups[..result else groups.size] {
+    fits_all(study, group, solar, nodes, kw)
   }
 
   parallel.find_where(groups, group => not fits_at_each(study, group, solar, nodes, kw))
 }
 
 pub fn fits_at_each(study: Study, group: Group, solar: [Int], nodes: [NodeId], kw: Int) -> Bool {
-  claim result == every node in nodes { can_fit(study, group, solar, node, kw) }
+  claim result == fits_all(study, group, solar, nodes, kw)
 
   for node in nodes {
     if not fits(study, group, solar, node, kw) { return false }
@@ -202,10 +212,13 @@ fn largest_below(
 ) -> Kilowatts {
   proved require too_large > 0 and not can_fit(study, group, solar, node, too_large)
   claim result < too_large and not can_fit(study, group, solar, node, result + 1)
+  claim result == bisected(study, group, solar, node, 0, too_large)
 
   var low: Kilowatts = 0, high = too_large
   while high - low > 1 {
     invariant low < high <= too_large and not can_fit(study, group, solar, node, high)
+    invariant bisected(study, group, solar, node, low, high)
+      == bisected(study, group, solar, node, 0, too_large)
 
     kw = next_size(low, high)
     if fits(study, group, solar, node, kw) { low = kw } else { high = kw }

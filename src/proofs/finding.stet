@@ -74,9 +74,8 @@ proof fn repeats_pass_throughout(study: Study, solar: [Int], nodes: [NodeId], en
 // where all pass, or from there up to `lasts_to`, where all fail.
 proof fn any_route_ends_here(found: Finding, study: Study, solar: [Int], nodes: [NodeId]) {
   require found.is_sound(study, solar, nodes)
-  require if search.largest_fit(study, solar, nodes, found.ceiling) returns plain {
-    plain.kw <= found.lasts_to or found.lasts_to >= found.ceiling
-  }
+  require found.lasts_to >= found.ceiling
+    or search.destination(study, solar, nodes, found.ceiling, 0) <= found.lasts_to
 
   claim if found.trust.holds
       and search.is_open(study, solar)
@@ -90,6 +89,7 @@ proof fn any_route_ends_here(found: Finding, study: Study, solar: [Int], nodes: 
     return
   }
 
+  search.ends_at_an_edge(study, solar, nodes, found.ceiling)
   if not found.is_blank() {
     prove every kw in found.size..max(found.size, found.lasts_to) + 1 {
       not search.passes_in_sun(study, plus(solar, nodes[found.turn.1], kw))

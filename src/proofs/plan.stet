@@ -10,21 +10,48 @@ proof fn totals_agree(study: Study, decisions: [Decision], approvals: [Roof]) {
   claim solar_of(study, decisions) == built(study, approvals)
 }
 
+proof fn remaining_agree(study: Study, decisions: [Decision], approvals: [Roof]) {
+  require decisions.size == approvals.size
+  require every i, roof in approvals {
+    roof.node == decisions[i].application.node and roof.kw == decisions[i].kw
+  }
+
+  claim remaining_of(study, decisions) == built(study, approvals)
+}
+
 proof fn fit_is_fair(study: Study, earlier: [Int], sized: Sizing, decision: Decision) {
   require earlier.size == study.network.nodes.size, decision.first_kw() == sized.fit.kw
-  require if decision.gave_back is none {
-    has_limit(study, earlier, sized, decision.limit)
-  } else {
-    decision.limit is none
-  }
+  require decision.gave_back is not none
+    or decision.cut_from is not none
+    or has_limit(study, earlier, sized, decision.limit)
 
   claim if study.passes_all_year(study.unbuilt())
       and sized.fit.is_right(study, earlier, [decision.application.node], decision.application.kw)
       and sized.has_true_glimpses(study, earlier) {
-    is_fair(study, earlier, decision)
+    is_fair(study, earlier, decision) and is_searched(study, earlier, decision)
   }
 
   sun_decides(study, plus(earlier, decision.application.node, sized.fit.kw))
+}
+
+proof fn fit_is_fair_again(study: Study, remaining: [Int], sized: Sizing, decision: Decision) {
+  require remaining.size == study.network.nodes.size, decision.kw == sized.fit.kw
+  require decision.cut_from is none
+    or (decision.kw < decision.second_request()
+      and has_limit(study, remaining, sized, decision.limit))
+
+  claim if study.passes_all_year(study.unbuilt())
+      and sized.fit.is_right(
+        study,
+        remaining,
+        [decision.application.node],
+        decision.second_request(),
+      )
+      and sized.has_true_glimpses(study, remaining) {
+    is_fair_again(study, remaining, decision) and is_searched_again(study, remaining, decision)
+  }
+
+  sun_decides(study, plus(remaining, decision.application.node, sized.fit.kw))
 }
 
 // The dark hours pass too, since they do without new solar.
@@ -33,14 +60,13 @@ proof fn fit_is_room(study: Study, solar: [Int], street: Street, sized: Sizing, 
   require room.street == street.name, room.kw == sized.fit.kw, room.weakest == sized.fit.weakest
   claim if study.passes_all_year(study.unbuilt())
       and study.passes_all_year(solar)
-      and rooms.is_room(study, solar, street, sized.fit)
-      and sized.has_true_glimpses(study, solar) {
+      and sized.is_room(study, solar, street.nodes) {
     is_room(study, solar, street, room)
   }
 
   if not (study.passes_all_year(study.unbuilt())
       and study.passes_all_year(solar)
-      and rooms.is_room(study, solar, street, sized.fit)) {
+      and sized.is_room(study, solar, street.nodes)) {
     return
   }
 
@@ -63,17 +89,25 @@ proof fn same_queue_same_sizes(study: Study, one: [Decision], other: [Decision],
 
   // The earlier sizes agree, so both are answers to the same question.
   prove solar_of(study, one[..last]) == solar_of(study, other[..last])
-  asked = one[last].application
+}
 
-  // The search has only one answer to it.
-  search.has_one_answer(
-    study,
-    solar_of(study, one[..last]),
-    [asked.node],
-    asked.kw,
-    one[last].first_kw(),
-    other[last].first_kw(),
-  )
+// The same, of the second turn.
+proof fn same_requests_same_sizes(study: Study, one: [Decision], other: [Decision], count: Int) {
+  require 0 <= count <= one.size,
+    count <= other.size,
+    are_searched(study, one),
+    are_searched(study, other)
+  require every i in 0..count {
+    one[i].application.node == other[i].application.node
+      and one[i].second_request() == other[i].second_request()
+  }
+
+  claim every i in 0..count { one[i].kw == other[i].kw }
+
+  if count == 0 { return }
+  last = count - 1
+  same_requests_same_sizes(study, one, other, last)
+  prove remaining_of(study, one[..last]) == remaining_of(study, other[..last])
 }
 
 spec fn is_decided(study: Study, applications: [Application], found: Assessment) -> Bool {
