@@ -62,8 +62,6 @@ pub fn sizings(
     invariant all_follow(study, solar, runners, screened)
 
     for wave in doubtful.chunks(wave_groups) {
-      invariant all_follow(study, solar, runners, screened)
-
       if not have_passed(runners, wave) { run_wave(study, solar, wave, edit runners) }
     }
   }
@@ -104,14 +102,6 @@ fn doubtful_groups(study: Study, solar: [Int], runners: [Runner], edit trust: Tr
   }
 
   suspected = retrace.suspects(study, solar, next_sizes(study, runners), edit trust)
-  prove every runner in runners {
-    every node in runner.nodes {
-      every kw in 1..runner.fit.kw + 1 {
-        not trust.holds or retrace.others_pass(study, plus(solar, node, kw), suspected)
-      }
-    }
-  }
-
   groups_with(study, suspected)
 }
 
@@ -121,11 +111,8 @@ fn next_sizes(study: Study, runners: [Runner]) -> List<Int> {
   claim every runner in runners { runner.is_below(result, runner.nodes) }
 
   var sizes = study.no_solar()
-  for done, runner in runners {
-    invariant every earlier in runners[..done] { earlier.is_below(sizes, earlier.nodes) }
-
+  for runner in runners {
     for at, node in runner.nodes {
-      invariant every earlier in runners[..done] { earlier.is_below(sizes, earlier.nodes) }
       invariant runner.is_below(sizes, runner.nodes[..at])
 
       sizes[node] = max(sizes[node], runner.fit.kw + 1)

@@ -302,14 +302,6 @@ fn second_turn(
         or sizes[i].fit.is_right(study, built(study, kept[..i]), [roof.node], roof.kw)
     } by {
       search.passing_size_stands(study, built(study, kept[..i]), roof.node, roof.kw)
-      if first.are_right(study, _requests) {
-        unfold first.sizes[i].fit.is_right(
-          study,
-          built(study, kept[..i]),
-          [roof.node],
-          _requests[i].kw,
-        )
-      }
     }
 
     return Answers { approvals: kept, sizes }

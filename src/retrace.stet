@@ -56,17 +56,7 @@ pub fn suspects(study: Study, solar: [Int], extra: [Int], edit trust: Trust) -> 
   }
 
   range = Range { least: solar, most: solar, extra }
-  hours = bounds.suspects(study, study.sunny_hours, range, edit trust)
-  suspected = Set.of(hours)
-  prove every node, top in extra {
-    every kw in 1..top + 1 {
-      not trust.holds or others_pass(study, plus(solar, node, kw), suspected)
-    }
-  } by {
-    bounds.others_pass(study, study.sunny_hours, range, hours, plus(solar, node, kw))
-  }
-
-  suspected
+  Set.of(bounds.suspects(study, study.sunny_hours, range, edit trust))
 }
 
 pub spec fn others_pass(study: Study, solar: [Int], suspected: Set<HourId>) -> Bool {

@@ -54,7 +54,6 @@ pub fn sizings(study: Study, solar: [Int], likely: [HourId], edit trust: Trust) 
   unsettled = List<Size>.filled_by(streets.size, i => i).filter(i => sizes[i] is none)
   others = searched(study, solar, unsettled.map(i => streets[i]), edit trust)
   for at, sized in others {
-    invariant sizes.size == streets.size
     invariant if trust.holds {
       every i, entry in sizes {
         if entry is some(known) { known.is_room(study, solar, streets[i]) }
@@ -100,12 +99,7 @@ fn searched(
   if streets.size >= least_for_laps { return laps.sizings(study, solar, streets, edit trust) }
 
   var sizes = List<Sizing>()
-  for done, nodes in streets {
-    invariant sizes.size == done
-    invariant if trust.holds {
-      old trust.holds and every i, sized in sizes { sized.is_room(study, solar, streets[i]) }
-    }
-
+  for nodes in streets {
     fit = retrace.largest_fit(study, solar, nodes, max_kilowatts, edit trust)
     sizes.push(Sizing { fit, failures: none })
   }

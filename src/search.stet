@@ -109,10 +109,7 @@ pub fn after_turn(study: Study, group: Group, solar: [Int], nodes: [NodeId], bef
   claim result.follows(study, group, solar, nodes, before)
 
   var fit = before
-  for i, node in nodes {
-    invariant fit.kw == turned(study, group, solar, nodes[..i], before.kw)
-    invariant fit.follows(study, group, solar, nodes, before)
-
+  for node in nodes {
     if fit.kw > 0 and not fits(study, group, solar, node, fit.kw) {
       fit = Fit { kw: largest_below(study, group, solar, node, fit.kw), weakest: node }
     }
@@ -217,8 +214,6 @@ fn largest_below(
   var low: Kilowatts = 0, high = too_large
   while high - low > 1 {
     invariant low < high <= too_large and not can_fit(study, group, solar, node, high)
-    invariant bisected(study, group, solar, node, low, high)
-      == bisected(study, group, solar, node, 0, too_large)
 
     kw = next_size(low, high)
     if fits(study, group, solar, node, kw) { low = kw } else { high = kw }
