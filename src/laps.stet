@@ -1,4 +1,4 @@
-// Takes the route of search.stet for many streets at once, as retrace.stet does for one.
+// Takes the route of search.stet for the streets that finding.stet can't settle.
 //
 // They go around the sunny groups together, so that one sketch of a group serves them all. A probe
 // then decides most of the sizes that the search tries, and only the close calls are solved.
@@ -51,6 +51,8 @@ pub fn sizings(
   claim if trust.holds {
     old trust.holds and every i, sized in result { sized.is_room(study, solar, streets[i]) }
   }
+
+  if streets.is_empty() { return [] }
 
   var runners = streets.map(nodes => Runner { nodes, trust: Trust() })
 

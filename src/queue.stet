@@ -216,7 +216,7 @@ fn answer_one(
     return Answer { sized, found }
   }
 
-  fit = retrace.largest_fit(study, solar, [request.node], request.kw, edit trust)
+  fit = retrace.largest_fit(study, solar, request.node, request.kw, edit trust)
   Answer { sized: Sizing { fit, failures: none }, found: none }
 }
 

@@ -1,4 +1,4 @@
-// Takes the route of search.stet, for a size that finding.stet can't settle.
+// Takes the route of search.stet, for an application that finding.stet can't settle.
 //
 // It tries the same sizes in the same groups, so it needs no reason why other routes would end at
 // the same place. It only leaves out the groups that the screen clears, which are nearly all.
@@ -10,39 +10,35 @@ import ./search { Fit, Kilowatts, plus }
 import ./study { Study }
 import ./year { Group, HourId }
 
-// Returns what `search.largest_fit` would.
+// Returns what `search.largest_fit` would, at one node.
 pub fn largest_fit(
   study: Study,
   solar: [Int],
-  nodes: [NodeId],
+  node: NodeId,
   ceiling: Kilowatts,
   edit trust: Trust,
 ) -> Fit {
-  claim result.is_bounded(nodes, ceiling)
+  claim result.is_bounded([node], ceiling)
   claim if trust.holds {
-    old trust.holds and result.is_right(study, solar, nodes, ceiling)
+    old trust.holds and result.is_right(study, solar, [node], ceiling)
   }
 
   // The screen would clear little at the ceiling, and the brightest group gets near the answer.
-  var fit = search.after_first_turn(study, solar, nodes, ceiling), start: Size = 0
+  var fit = search.after_first_turn(study, solar, [node], ceiling), start: Size = 0
   spec top = fit.kw
-  var extra = List.filled(solar.size, 0)
-  for at, node in nodes {
-    invariant every earlier in nodes[..at] { earlier < extra.size and extra[earlier] == top }
-
-    extra[node] = fit.kw
-  }
-
+  extra = search.with_added(List.filled(solar.size, 0), node, fit.kw)
   suspected = suspects(study, solar, extra, edit trust)
   while fit.kw > 0 {
-    invariant fit.kw <= top and fit.is_bounded(nodes, ceiling)
-    invariant if trust.holds { search.is_on_route(study, solar, nodes, ceiling, fit, start) }
+    invariant fit.kw <= top and fit.is_bounded([node], ceiling)
+    invariant if trust.holds {
+      search.is_on_route(study, solar, [node], ceiling, fit, start)
+    }
 
-    start = failing_group(study, solar, nodes, fit.kw, start, suspected) else break
-    fit = search.after_turn(study, study.sunny[start], solar, nodes, fit)
+    start = failing_group(study, solar, node, fit.kw, start, suspected) else break
+    fit = search.after_turn(study, study.sunny[start], solar, [node], fit)
   }
 
-  proof search.ends_at_an_edge(study, solar, nodes, ceiling)
+  proof search.ends_at_an_edge(study, solar, [node], ceiling)
   fit
 }
 
@@ -63,41 +59,41 @@ pub spec fn others_pass(study: Study, solar: [Int], suspected: Set<HourId>) -> B
   every hour in study.sunny_hours { suspected.has(hour) or not study.fails_in(hour, solar) }
 }
 
-// Goes once around the sunny groups from `start`, to the first that fails at any of the nodes.
+// Goes once around the sunny groups from `start`, to the first that fails.
 fn failing_group(
   study: Study,
   solar: [Int],
-  nodes: [NodeId],
+  node: NodeId,
   kw: Int,
   start: Size,
   suspected: Set<HourId>,
 ) -> Size? {
-  claim if every node in nodes { others_pass(study, plus(solar, node, kw), suspected) } {
-    search.skips_no_failure(study, solar, nodes, kw, start, result)
+  claim if others_pass(study, plus(solar, node, kw), suspected) {
+    search.skips_no_failure(study, solar, [node], kw, start, result)
   }
 
-  if first_failure(study, study.sunny[start..], solar, nodes, kw, suspected) is some(at) {
+  if first_failure(study, study.sunny[start..], solar, node, kw, suspected) is some(at) {
     return start + at
   }
 
-  first_failure(study, study.sunny[..start], solar, nodes, kw, suspected)
+  first_failure(study, study.sunny[..start], solar, node, kw, suspected)
 }
 
 fn first_failure(
   study: Study,
   groups: [Group],
   solar: [Int],
-  nodes: [NodeId],
+  node: NodeId,
   kw: Int,
   suspected: Set<HourId>,
 ) -> Size? {
   claim every group in groups[..result else groups.size] {
-    search.fits_all(study, group, solar, nodes, kw)
+    search.fits_all(study, group, solar, [node], kw)
       or every hour in group { not suspected.has(hour) }
   }
 
   parallel.find_where(groups, group => {
     group.any(hour => suspected.has(hour))
-      and not search.fits_at_each(study, group, solar, nodes, kw)
+      and not search.fits_at_each(study, group, solar, [node], kw)
   })
 }

@@ -6,9 +6,9 @@ test "the fit is the plain search's" (seed: u64, kind: feeders.Kind?, kw: u16) {
   (study, solar) = feeders.passing_case(seed, kind) else return
   ceiling: Kilowatts = if kw % 2 == 0 { search.max_kilowatts } else { kw % 512 }
   var trust = Trust()
-  for street in study.network.streets.first_items(3) {
-    expect largest_fit(study, solar, street.nodes, ceiling, edit trust)
-      == search.largest_fit(study, solar, street.nodes, ceiling)
+  for node in max(1, solar.size - 6)..solar.size {
+    expect largest_fit(study, solar, node, ceiling, edit trust)
+      == search.largest_fit(study, solar, [node], ceiling)
   }
 }
 
@@ -16,5 +16,5 @@ test "the fit is the plain search's" (seed: u64, kind: feeders.Kind?, kw: u16) {
 test "a group that passed at a larger size is checked again at a smaller one" {
   var hours = "dim,0.2,1,0\n", trust = Trust()
   for h in 0..8 { hours.add("bright{h},0.3,1,0\n") }
-  expect largest_fit(samples.one_line("1,2.7,1000", hours), [0, 0], [1], 700, edit trust).kw == 231
+  expect largest_fit(samples.one_line("1,2.7,1000", hours), [0, 0], 1, 700, edit trust).kw == 231
 }

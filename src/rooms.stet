@@ -11,7 +11,6 @@ import ./finding { Finding, Sizing }
 import ./grid { NodeId, Street }
 import ./laps
 import ./probe { Probe }
-import ./retrace
 import ./screen { Range }
 import ./search { max_kilowatts, plus }
 import ./sketch { Sketch }
@@ -21,9 +20,6 @@ import ./year { HourId, groups, lanes }
 // How many hours are sketched at once, and how many jobs the streets are shared among.
 const wave_hours = 4 * lanes
 const jobs = 32
-
-// Fewer streets than this wouldn't keep the cores busy, or repay their sketches.
-const least_for_laps = 4
 
 // The weakest node is usually far out, and trying it first saves narrowing down the others.
 pub fn outermost_first(street: Street) -> List<NodeId> {
@@ -52,7 +48,7 @@ pub fn sizings(study: Study, solar: [Int], likely: [HourId], edit trust: Trust) 
   findings = find_all(study, solar, likely, streets, edit trust)
   var sizes = parallel.filled_by(streets.size, i => settled(study, solar, streets[i], findings[i]))
   unsettled = List<Size>.filled_by(streets.size, i => i).filter(i => sizes[i] is none)
-  others = searched(study, solar, unsettled.map(i => streets[i]), edit trust)
+  others = laps.sizings(study, solar, unsettled.map(i => streets[i]), edit trust)
   for at, sized in others {
     invariant if trust.holds {
       every i, entry in sizes {
@@ -82,29 +78,6 @@ fn settled(study: Study, solar: [Int], nodes: [NodeId], entry: Finding?) -> Sizi
   // The laps find a whole room sooner than the solver would show that this one is enough.
   if found.lasts_to < max_kilowatts { return none }
   found.sizing(study, solar, nodes)
-}
-
-fn searched(
-  study: Study,
-  solar: [Int],
-  streets: [List<NodeId>],
-  edit trust: Trust,
-) -> List<Sizing> {
-  proved require solar.size == study.network.nodes.size
-  claim result.size == streets.size
-  claim if trust.holds {
-    old trust.holds and every i, sized in result { sized.is_room(study, solar, streets[i]) }
-  }
-
-  if streets.size >= least_for_laps { return laps.sizings(study, solar, streets, edit trust) }
-
-  var sizes = List<Sizing>()
-  for nodes in streets {
-    fit = retrace.largest_fit(study, solar, nodes, max_kilowatts, edit trust)
-    sizes.push(Sizing { fit, failures: none })
-  }
-
-  sizes
 }
 
 // Takes every distinct hour into account. A finding is none once the bounds have given up on its

@@ -25,9 +25,8 @@ def check(name, expected):
 radial.write("farm", ["Farm,p397,10000"])
 check("farm", "b42d4ab1e061d5a0")
 
-radial.write(
-    "roads",
-    [f"A{s},h{s}-0,70" for s in range(4, 801, 4)],
+full = [f"A{s},h{s}-0,70" for s in range(4, 801, 4)]
+rural = dict(
     feeders=5,
     streets=800,
     houses=8,
@@ -38,6 +37,11 @@ radial.write(
     service="0.01,0.003,200",
     load="1.32,0.45",
     is_chain=False,
-    road_poles=10,
 )
+radial.write("roads", full, road_poles=10, **rural)
 check("roads", "b3eb514fda857f1a")
+
+# The whole trunk is one road.
+radial.write("road", full, road_poles=1000, **rural)
+radial.edit_year("road", "clipped")
+check("road", "f0aad8504d6dfebf")

@@ -73,13 +73,16 @@ def write_any(folder, seed, streets):
         road_poles=rng.choice([None, 1, 10, 40]),
     )
 
-    # The inverters may clip, so that hundreds of hours tie, or each month may repeat one day.
+    edit_year(folder, rng.choice(["plain", "plain", "clipped", "typical"]))
+    return rng.choice([[], [], ["--min-voltage", "0.9", "--max-voltage", "1.1"]])
+
+
+def edit_year(folder, kind):
+    """The inverters may clip, so that hundreds of hours tie, or each month may repeat one day."""
     hours = Path(folder, "hours.csv")
     header, *rows = [line.split(",") for line in hours.read_text().splitlines()]
-    kind = rng.choice(["plain", "plain", "clipped", "typical"])
     if kind == "clipped":
         rows = [[label, min(sun, "0.700"), *rest] for label, sun, *rest in rows]
     if kind == "typical":
         rows = [[row[0], *rows[n // 720 * 720 + n % 24][1:]] for n, row in enumerate(rows)]
     hours.write_text("".join(",".join(row) + "\n" for row in [header, *rows]))
-    return rng.choice([[], [], ["--min-voltage", "0.9", "--max-voltage", "1.1"]])
