@@ -2,10 +2,10 @@
 
 ## Open questions about the spec
 - **Should a second withdrawal be able to undo a cut that the first one caused?** Each run starts
-  from the approvals with nobody withdrawn, as the ticket says. So A-3 can have 195 kW, then 189 once
-  A-1 withdraws, and then 195 again once its neighbor A-2 does too. "A withdrawal raises nobody's
-  approval" is taken to mean above the first answer, as in rule 17. To keep the 189, a run would
-  need to be told the order of the withdrawals.
+  from the approvals with nobody withdrawn, as the ticket says. So A-3 can have 195 kW, then 189
+  once A-1 withdraws, and then 195 again once its neighbor A-2 does too. "A withdrawal raises
+  nobody's approval" is taken to mean above the first answer, as in rule 17. To keep the 189, a run
+  would need to be told the order of the withdrawals.
 
 ## Rules that must always hold
 1. With all the approved solar built, nobody's voltage is out of range and no line or transformer
@@ -44,13 +44,15 @@
 - A street's room is its weakest node's.
 - An application may get part of what it asked for, and that part is then held for it.
 - Bounds may decide a trial in place of the solver, so long as rule 8 holds. The owner doesn't want
-  them proved, or the slow studies that README.md lists made faster. That was said before there were
-  offers, which have to take seconds for a year of the 2,201-node feeder at `--flexible 5`.
+  them proved, or the other slow studies that README.md lists made faster. But offers have to take
+  seconds for a year of the 2,201-node feeder at `--flexible 5`. Studies like the two in REVIEWS.md,
+  with a farm that's cut or a trunk that has street names, should take under 10 s on four cores.
 - A request for 7.6 kW can get 7 at most. Its limit is left blank if it gets all 7.
 - Each approval assumes that the earlier ones are built in full: all of them at its first turn, and
   those that remain at its second.
-- A size passes and the next one fails, but on a very reactive line a much larger size could pass
-  again. The search doesn't look for that, though it does try the full request first.
+- A size passes and the next one fails, but on a very reactive line, or once a farm has been cut for
+  voltage, a larger size could pass again. The search doesn't look for that, though it does try the
+  full request first.
 - If several hours are equally far beyond a limit, the first in hours.csv is reported. An hour that
   doesn't converge counts as the furthest.
 - The substation has to feed something, and a line or transformer is never turned around.
@@ -59,6 +61,8 @@
   and a column's name that's repeated, even if that column is ignored.
 - Spaces and tabs around a cell are dropped. A name that starts or ends with any other space, such
   as a no-break or a zero-width one, is refused.
+- A line ends at a line feed, so a quoted cell may hold a carriage return. An open quote is reported
+  before any other mistake in its file's rows.
 - A study's file may be a named pipe, but not a link that leads out of its folder.
 - No number may be beyond 1e9 in size, and a tap or a per-unit voltage has to be from 0.5 to 1.5.
   The search for a street's room stops at 1e9 kW, and the report says so.

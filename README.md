@@ -112,9 +112,10 @@ The queue is first answered as if nobody had withdrawn. Then those who remain ha
 order, each asking for what it was approved, on top of the earlier ones that remain. One that keeps
 its size keeps its row, with the limit that it met at its first turn.
 
-**A withdrawal can cut a later approval.** One roof's solar can raise the voltage at the others, which
-lowers their current, and a later approval may have fitted only with that help. It's cut even if
-still later solar would make up for the loss. Its row has the limit that it met at its second turn:
+**A withdrawal can cut a later approval.** One roof's solar can raise the voltage at the others,
+which lowers their current, and a later approval may have fitted only with that help. It's cut even
+if still later solar would make up for the loss. Its row has the limit that it met at its second
+turn:
 
 ```text
 A-1          field       800            0                 withdrawn, gave back 800 kW
@@ -147,8 +148,8 @@ earlier one only in the case of the letters A to Z. Names of other kinds are com
 A `kv` above 200 is refused at any node but the substation, since it's likely to be in volts. The
 message gives the first such line.
 
-A quoted cell has to end on the line where it starts, even in a column that's ignored, and is refused
-at that line if it doesn't. Otherwise two ditto marks would hide the rows between them.
+A quoted cell has to end on the line where it starts, even in a column that's ignored, and is
+refused at that line if it doesn't. Otherwise two ditto marks would hide the rows between them.
 
 The model is balanced three-phase, with constant-power loads, fixed taps and new solar at unity
 power factor. Powers are totals for the three phases.
@@ -159,6 +160,13 @@ power factor. Powers are totals for the three phases.
   limit such as `--max-voltage 1.05001` gets past that.
 - **Only the given hours are checked.** On a very reactive line, the voltage can rise with output
   and then fall. So with less than a year, a size or a room there can be unsafe at lower output.
+- **Any 8,760 rows count as a year,** even if they're quarter hours. With fewer, only the report
+  has a warning, and the schedule doesn't.
+- **Asking for more can get less,** and a request that's within a street's room can be cut. That
+  happens on very reactive lines, and on ordinary ones too once a farm has been cut for voltage,
+  since a size can then fail while a larger one passes.
+- **Loads are taken as written.** One that's listed twice counts twice, and existing solar without
+  its minus is a load. Either can make the approvals too large.
 - **The phases are taken to be balanced.** Roofs that are crowded onto one phase raise its voltage
   by more than is reported.
 - **Any difference but the case of A to Z makes another street,** with a room of its own. So
@@ -186,6 +194,7 @@ for the bounds goes to the solver.
 | Rule hours out of a search | An hour that repeats an earlier one is left out (year.stet). One sweep clears the hours that pass with any solar in a range (screen.stet). |
 | Try a size in the few hours left | A *sketch* has tight bounds on every limb of the tree (sketch.stet, beyond.stet), so a trial looks only at the path to its node (probe.stet). |
 | Find the sizes | finding.stet narrows one down, for the applications (queue.stet) and the streets (rooms.stet). |
+| Find a size that the bounds can't narrow down | It takes the plain search's own route, without the hours that the screen clears (retrace.stet). Streets take it together, and share sketches (laps.stet). |
 | Name each limit | It's read off the bounds if they fix every printed digit (glimpse.stet), and else solved (reasons.stet). |
 | Check some of them | The solver confirms up to 32 of the cuts and rooms (audit.stet). |
 | Try the size of an offer | The screen clears most hours, and the solver takes the rest, each with the offers that are on in it (offers.stet). |
@@ -201,22 +210,34 @@ With only AVX2 they take about 1.7 times as long.
 | 2,201 | 150 | 2,000 meters, in 105 MB | 39 ms | 58 MB |
 | 22,001 | 5,000, most of them cut | 12 shapes | 0.24 s | 65 MB |
 
-The bounds need a network that's well clear of voltage collapse, even at its lowest allowed voltage.
-Without that, as with `--min-voltage 0.5`, sizes come from the plain search, and the first row takes
-about a minute. Lines with four times as much reactance as resistance, at limits of 0.9 and 1.1,
-take the second row to 13 s. Time also grows much faster than the input in these cases:
+Sizes take longer once a farm or some full transformers have used up a limit, since a kilowatt then
+hardly moves it, and many calls are too close for the bounds. These are for a year of the studies
+that test/radial.py writes.
 
 | Study | Time |
 |-|-|
-| The second row, with hundreds of hours that differ by only 1e-7 | 1 s |
+| 4,802 nodes, after a farm is cut | 0.9 s |
+| The same with 9,602 nodes | 8 s |
+| 8,002 nodes, with 200 full transformers and the trunk named as 81 roads | 1 s |
+| The same with 800 roads | 4 s |
+| The same with clipped sun, so that hundreds of hours tie, and 81 or 800 roads | 6 or 16 s |
+| 200 random studies of 4,802 nodes, with up to 805 applications | 0.3 s for the median, and under 6 s for all but one, which takes 10 s |
+
+The bounds need a network that's well clear of voltage collapse, even at its lowest allowed voltage.
+Without that, the solver does more of the work. At limits of 0.5 and 1.5, the suburban feeder's
+first row takes 4 s. Time also grows much faster than the input in these cases:
+
+| Study | Time |
+|-|-|
+| The suburban feeder's second row, with hundreds of hours that differ by only 1e-7 | 1 s |
 | One chain of 4,000 nodes, with 1,000 applications | 8 s |
 | One node that feeds 8,000 others, with 2,000 applications | 5 s |
-| The last row, with one approval withdrawn, so that most streets have a little room | 5 to 20 s |
+| Its last row, with one approval withdrawn, so that most streets have a little room | 5 to 20 s |
 
 Offers take far longer than approvals, since each size that's tried is solved in every hour that's
-near a limit. At `--flexible 5`, the second row takes 1.5 s, or about 20 s if the screen clears
-nothing, and 27 s if every application asks for 1,000 kW. A feeder of 8,801 nodes with 2,000
-applications takes 46 s, and the last row takes more than three minutes.
+near a limit. At `--flexible 5`, the suburban feeder's second row takes 1.5 s, or about 20 s if the
+screen clears nothing, and 27 s if every application asks for 1,000 kW. A feeder of 8,801 nodes with
+2,000 applications takes 46 s, and the last row takes more than three minutes.
 
 An hour takes four times the memory if its line has quotes, or its values don't all fit a range such
 as -32.767 to 32.767.
@@ -263,13 +284,15 @@ a limit.
   and that check is proved to keep every hour that doesn't converge, and one that fails if any does.
 - If a network already fails, in any hour, its report says so, and it gets nothing. The rest of this
   list is about the other networks.
-- Each approval above 0 passes all year, on top of the earlier ones, withdrawn or not.
-- An application is cut only if one more kilowatt would break a limit at its turn, in the hour and
-  at the equipment that are named, with the value that's shown.
-- Each approval is the size that the plain search, which uses no bounds, gives after the earlier
-  approvals. So adding applications to the end of the queue changes no earlier approval.
-- A withdrawal never raises anybody's approval. The others keep their sizes, and what's given back
-  is what had been approved.
+- At each turn, a size above 0 passes all year on top of the earlier approvals: all of them at its
+  first turn, and those that remain at its second.
+- An application is cut only if one more kilowatt would break a limit at that turn. A row's limit is
+  from the last turn that cut it, and is broken in the hour and at the equipment that are named,
+  with the value that's shown.
+- At both turns, each size is the one that the plain search, which uses no bounds, gives after the
+  earlier approvals. So neither a later application nor its withdrawal changes an earlier approval.
+- Whoever withdraws, nobody has more than if nobody had. That size is the one that a row says was
+  given back, or cut from.
 - A street's room passes all year at each of its nodes. One more kilowatt at the weakest breaks the
   limit that's named, unless the room is the search's ceiling.
 - An offer above 0 is off in every sunny hour that would fail with it. It's all that was refused if
@@ -278,7 +301,8 @@ a limit.
   only the screen.
 
 That's about the sizes in the report, and one kilowatt more. Nothing says that every smaller size
-passes, or that every larger one fails, and on a very reactive line that may not be so.
+passes, or that every larger one fails, and beside a farm or on a very reactive line that may not be
+so.
 
 **Checked on every run:** besides the whole year, up to 32 of the cuts and rooms go to the
 double-precision solver, with no bounds involved. Each has to pass at its weakest node in the hour
@@ -294,15 +318,16 @@ pass. That check is proved to leave no hour out.
 - That a limit names the *worst* of the hours that fail, and that a later application doesn't change
   which. That a room and its weakest node are the plain search's, and that the table of extremes is
   right. The whole assessment is compared with a plain one (src/plain.tests), on random studies of
-  up to 160 nodes, 400 hours or 200 applications, and with three saved reports at full size.
+  up to 160 nodes, 400 hours or 200 applications, and with six saved reports at full size and 60
+  of 1,802 nodes.
 - That an offer's limit is that of its *worst* hour off, and that the tables with the offers and the
   schedule show what was found. The offers are compared with their rules, an hour at a time, on
   random studies, and with one saved report at full size.
-- That a withdrawal gets a report unless its name is unknown or the remaining approvals break a
-  limit. That it changes no other application's limiting hour or limit, and nothing in the report of
-  a network that already fails. Withdrawals are compared with the plain assessment, and checked with
-  the two separate solvers.
+- That a withdrawal of a known name gets a report. That it changes the limiting hour or limit of no
+  application that keeps its size, and nothing in the report of a network that already fails.
+  Withdrawals are compared with the plain assessment, and checked with the two separate solvers.
 - That the program finishes, and that its own checks never stop it.
 - The solver's voltages and currents, and its test for convergence. They are compared with closed
   forms, with the published 33-bus feeder of Baran and Wu, and with two separate plain solvers.
-- Reading the files, the quick way and the plain, wording the report, and the tables of `--hour`.
+- Reading the files, the quick way and the plain, which includes refusing volts and open quotes.
+  Wording the report, and the tables of `--hour`.
