@@ -222,6 +222,7 @@ that test/radial.py writes.
 | The same with 800 roads | 4 s |
 | The same with clipped sun, so that hundreds of hours tie, and 81 or 800 roads | 6 or 16 s |
 | 200 random studies of 4,802 nodes, with up to 805 applications | 0.3 s for the median, and under 6 s for all but one, which takes 10 s |
+| The slowest of those, which have clipped sun or repeated days, with a farm withdrawn | up to 16 s |
 
 The bounds need a network that's well clear of voltage collapse, even at its lowest allowed voltage.
 Without that, the solver does more of the work. At limits of 0.5 and 1.5, the suburban feeder's

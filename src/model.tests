@@ -51,6 +51,20 @@ pub fn any_sample(seed: u64) -> Sample {
   Sample { sites, hours }
 }
 
+// A long trunk feeds four small transformers. Solar on one raises the voltage of the others, and so
+// lets them export more.
+pub fn forked_sample(seed: u64) -> Sample {
+  var rng = random.new(seed)
+  trunk = Site { parent: 0, kv: 11.0, link: :line(12.0, 6.0, 200.0), kw: 0.0, kvar: 0.0, shape: 0 }
+  var sites: List<Site> = [trunk, trunk]
+  for _ in 0..4 {
+    link: Link = :transformer(50.0 + 50.0 * rng.float(), 1.2, 4.0, 1.0)
+    sites.push(Site { parent: 1, kv: 0.4, link, kw: 5.0 * rng.float(), kvar: 1.0, shape: 0 })
+  }
+
+  Sample { sites, hours: any_sample(seed).hours.map(hour => Weather { ..hour, source: 1.0 }) }
+}
+
 // The nodes are listed backward, and those that are even are on one street and the odd on another.
 pub fn Sample.nodes_csv(self) -> Text {
   var text = "node,kv,street\n"

@@ -258,7 +258,7 @@ test "a withdrawal changes a row only to cut it, and the plain solver finds each
   seed: u64,
   requests: Requests,
 ) {
-  sample = model.any_sample(seed)
+  sample = if each(false, true) { model.forked_sample(seed) } else { model.any_sample(seed) }
   study = samples.study_of(sample)
   applications = applications_of(study, requests)
   withdrawn = feeders.any_withdrawn(applications, seed)
