@@ -1273,7 +1273,6 @@ test "a withdrawal can cut an approval for high voltage" with scenarios {
   })
 }
 
-// NOTES.md asks the owner about this.
 test "a second withdrawal can undo the cut that the first one caused" with scenarios {
   with_field_and_depot(() => {
     replace_in("s/applications.csv", "A-2,depot,400", "A-2,depot,100\nA-3,depot,400")
