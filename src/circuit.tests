@@ -1,7 +1,9 @@
-const network = Grid.read(
-  "node,kv,street\nsub,11,\nnear,1,\nfar,1,\nshop,1,",
-  "line,from,to,r_ohms,x_ohms,amps\nL1,near,far,3,-4,100\nL2,near,shop,0,0,100",
-  "transformer,from,to,kva,r_percent,x_percent,tap\nT1,sub,near,200,1,4,1.25",
+import ./inputs
+
+const network = inputs.network(
+  "sub,11,\nnear,1,\nfar,1,\nshop,1,",
+  "L1,near,far,3,-4,100\nL2,near,shop,0,0,100",
+  "T1,sub,near,200,1,4,1.25",
 )
 
 fn circuit_of(loads: [Load]) -> Circuit {

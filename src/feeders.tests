@@ -3,17 +3,17 @@
 // limits.
 import random
 import ./grid { Grid }
+import ./inputs
 import ./limits { Limits }
 import ./plan { Application }
 import ./search
 import ./study { Study }
-import ./year { Hour, Year }
+import ./year { Hour }
 
 fn among(edit rng: random.Rng, choices: [F64]) -> F64 { choices[rng.below(choices.size)] }
 
 fn any_network(edit rng: random.Rng, size: Int) -> Grid {
-  var nodes = "node,kv,street\nn0,1,\n", lines = "line,from,to,r_ohms,x_ohms,amps\n"
-  var transformers = "transformer,from,to,kva,r_percent,x_percent,tap\n"
+  var nodes = "n0,1,\n", lines = "", transformers = ""
   ohms = among(edit rng, [0.05, 0.2, 0.2, 1.0])
   reactive = among(edit rng, [0.0, 0.5, 0.5, 1.0, 3.0])
   amps = among(edit rng, [40.0, 100.0, 300.0, 1e6])
@@ -30,7 +30,7 @@ fn any_network(edit rng: random.Rng, size: Int) -> Grid {
     }
   }
 
-  Grid.read(nodes, lines, transformers)
+  inputs.network(nodes, lines, transformers)
 }
 
 pub fn any_study(seed: u64) -> Study {
@@ -38,7 +38,7 @@ pub fn any_study(seed: u64) -> Study {
   size = rng.between(2, 14)
   network = any_network(edit rng, size)
 
-  var loads = "node,kw,kvar,shape\n"
+  var loads = ""
   kw = among(edit rng, [0.0, 2.0, 2.0, 6.0, 60.0])
   for _ in 0..rng.below(2 * size) {
     (node, shape) = (rng.between(1, size - 1), ["a", "b", "sun"][rng.below(3)])
@@ -59,7 +59,7 @@ pub fn any_study(seed: u64) -> Study {
 
   band = among(edit rng, [0.05, 0.05, 0.05, 0.1, 0.5])
   allowed = Limits { min_voltage: 1.0 - band, max_voltage: 1.0 + band }
-  Study(network, Year.read(network, loads, hours), allowed)
+  Study(network, inputs.year(network, loads, hours), allowed)
 }
 
 // Solar at a few nodes, from a little to far too much.
@@ -89,8 +89,7 @@ pub data Extent { nodes: Int, hours: Int }
 // A tree that is nearly a chain, with short side branches. Its impedances shrink as it grows, so
 // that it usually passes without new solar.
 fn deep_network(edit rng: random.Rng, size: Int) -> Grid {
-  var nodes = "node,kv,street\nn0,1,\n", lines = "line,from,to,r_ohms,x_ohms,amps\n"
-  var transformers = "transformer,from,to,kva,r_percent,x_percent,tap\n"
+  var nodes = "n0,1,\n", lines = "", transformers = ""
   ohms = among(edit rng, [1.0, 2.0, 4.0]) / F64(size)
   reactive = among(edit rng, [0.0, 0.5, 1.0, 3.0])
   amps = among(edit rng, [60.0, 150.0, 1e6])
@@ -107,7 +106,7 @@ fn deep_network(edit rng: random.Rng, size: Int) -> Grid {
     }
   }
 
-  Grid.read(nodes, lines, transformers)
+  inputs.network(nodes, lines, transformers)
 }
 
 // Every hour that has sun is bright, and each shape is light in different hours. So many hours are
@@ -117,7 +116,7 @@ pub fn crowded_study(seed: u64, most: Extent) -> Study {
   size = rng.between(most.nodes / 2, most.nodes)
   network = deep_network(edit rng, size)
 
-  var loads = "node,kw,kvar,shape\n"
+  var loads = ""
   kw = among(edit rng, [2.0, 15.0, 40.0]) / F64(size)
   for node in 1..size {
     shape = ["a", "b", "c"][rng.below(3)]
@@ -132,7 +131,8 @@ pub fn crowded_study(seed: u64, most: Extent) -> Study {
     hours.add("h{h},{sun},{1.01 + swing * rng.float()},{levels}\n")
   }
 
-  Study(network, Year.read(network, loads, hours), Limits { min_voltage: 0.95, max_voltage: 1.05 })
+  allowed = Limits { min_voltage: 0.95, max_voltage: 1.05 }
+  Study(network, inputs.year(network, loads, hours), allowed)
 }
 
 // Any of these powers of ten.
@@ -143,8 +143,7 @@ fn magnitude(edit rng: random.Rng, exponents: [Int]) -> F64 {
 // The same kind of network at a very different scale, with taps that undo each other, reactances
 // that cancel, and ratings from tight to none. `size` is how many kilowatts strain it.
 fn odd_network(edit rng: random.Rng, nodes_count: Int, size: F64) -> Grid {
-  var nodes = "node,kv,street\nn0,1,\n", lines = "line,from,to,r_ohms,x_ohms,amps\n"
-  var transformers = "transformer,from,to,kva,r_percent,x_percent,tap\n"
+  var nodes = "n0,1,\n", lines = "", transformers = ""
   var scales: List<F64> = [1.0], reactances: List<F64> = [0.0]
   (tap_range, reactive) = (among(edit rng, [0.0, 0.03, 0.25]), among(edit rng, [0.0, 1.0, 8.0]))
   is_star = rng.chance(0.2)
@@ -168,7 +167,7 @@ fn odd_network(edit rng: random.Rng, nodes_count: Int, size: F64) -> Grid {
     }
   }
 
-  Grid.read(nodes, lines, transformers)
+  inputs.network(nodes, lines, transformers)
 }
 
 // Valid studies that no engineer would write, to strain the bounds' allowances for rounding. The
@@ -178,7 +177,7 @@ pub fn odd_study(seed: u64) -> Study {
   (count, size) = (rng.between(2, 9), magnitude(edit rng, [-4, 0, 1, 2, 2, 4, 7]))
   network = odd_network(edit rng, count, size)
 
-  var loads = "node,kw,kvar,shape\n"
+  var loads = ""
   for _ in 0..rng.below(count + 1) {
     (node, shape) = (rng.between(1, count - 1), ["a", "b", "sun"][rng.below(3)])
     power = size * among(edit rng, [0.0, 0.01, 0.1, 0.3])
@@ -205,7 +204,7 @@ pub fn odd_study(seed: u64) -> Study {
   }
 
   allowed = Limits { min_voltage: 1.0 - below, max_voltage: 1.0 + above }
-  Study(network, Year.read(network, loads, hours), allowed)
+  Study(network, inputs.year(network, loads, hours), allowed)
 }
 
 // A long reactive line, with capacitors that hold every node near its nominal voltage. So its one
@@ -213,18 +212,18 @@ pub fn odd_study(seed: u64) -> Study {
 // From about 785 kW, it doesn't.
 pub fn compensated_study(seed: u64) -> Study {
   var rng = random.new(seed)
-  var nodes = "node,kv,street\nn0,1,\n", lines = "line,from,to,r_ohms,x_ohms,amps\n"
+  var nodes = "n0,1,\n", lines = ""
   (stretches, kw) = (rng.between(20, 60), 500.0 + 400.0 * rng.float())
   ohms = 1.0 / F64(stretches)
-  var loads = "node,kw,kvar,shape\nn{stretches},{kw},0,sun\n"
+  var loads = "n{stretches},{kw},0,sun\n"
   for n in 1..=stretches {
     nodes.add("n{n},1,\n")
     lines.add("L{n},n{n - 1},n{n},0,{ohms},1e6\n")
     loads.add("n{n},0,{-kw * kw * ohms / (if n == stretches { 2000.0 } else { 1000.0 })},sun\n")
   }
 
-  network = Grid.read(nodes, lines, "transformer,from,to,kva,r_percent,x_percent,tap")
-  modeled = Year.read(network, loads, "hour,sun,source_pu\nnoon,1,1")
+  network = inputs.network(nodes, lines)
+  modeled = inputs.year(network, loads, "hour,sun,source_pu\nnoon,1,1")
   Study(network, modeled, Limits { min_voltage: 0.99, max_voltage: 1.01 })
 }
 
@@ -232,16 +231,16 @@ pub fn compensated_study(seed: u64) -> Study {
 // one raises the voltage of the others, and so lets them export more.
 pub fn forked_study(seed: u64) -> Study {
   var rng = random.new(seed)
-  var nodes = "node,kv,street\nn0,1,\nn1,1,\n"
-  var lines = "line,from,to,r_ohms,x_ohms,amps\nL1,n0,n1,{0.2 * rng.float()},0.1,1000\n"
+  var nodes = "n0,1,\nn1,1,\n"
+  var lines = "L1,n0,n1,{0.2 * rng.float()},0.1,1000\n"
   for n in 2..6 {
     nodes.add("n{n},1,s{n}\n")
     lines.add("L{n},n1,n{n},0.01,0,{20.0 + 10.0 * rng.float()}\n")
   }
 
-  network = Grid.read(nodes, lines, "transformer,from,to,kva,r_percent,x_percent,tap")
+  network = inputs.network(nodes, lines)
   hours = "hour,sun,source_pu\nhazy,0.99,{0.985 + 0.01 * rng.float()}\nnoon,1,1\nnight,0,1"
-  modeled = Year.read(network, "node,kw,kvar,shape", hours)
+  modeled = inputs.year(network, "", hours)
   Study(network, modeled, Limits { min_voltage: 0.95, max_voltage: 1.05 })
 }
 
@@ -270,10 +269,9 @@ pub fn Kind.study(self, seed: u64) -> Study {
 // are close calls, and a larger one may pass where a smaller one fails.
 pub fn farm_study(seed: u64) -> (Study, List<Int>) {
   var rng = random.new(seed)
-  var nodes = "node,kv,street\nn0,110,\nn1,20,\nn2,20,\n", loads = "node,kw,kvar,shape\n"
-  var lines = "line,from,to,r_ohms,x_ohms,amps\nL2,n1,n2,3,3,400\n"
-  var transformers = "transformer,from,to,kva,r_percent,x_percent,tap\n"
-  transformers.add("Main,n0,n1,10000,0.5,{7.0 + 4.0 * rng.float()},1\n")
+  var nodes = "n0,110,\nn1,20,\nn2,20,\n", loads = ""
+  var lines = "L2,n1,n2,3,3,400\n"
+  var transformers = "Main,n0,n1,10000,0.5,{7.0 + 4.0 * rng.float()},1\n"
   for s in 0..rng.between(1, 5) {
     (pole, house) = (3 + 2 * s, 4 + 2 * s)
     nodes.add("n{pole},20,{if rng.chance(0.5) { "s{s}" } else { "" }}\nn{house},0.4,s{s}\n")
@@ -288,9 +286,9 @@ pub fn farm_study(seed: u64) -> (Study, List<Int>) {
     hours.add("h{h},{0.885 - haze * rng.float()},1.02,{1.0 - swing * rng.float()}\n")
   }
 
-  network = Grid.read(nodes, lines, transformers)
+  network = inputs.network(nodes, lines, transformers)
   allowed = Limits { min_voltage: 0.95, max_voltage: 1.05 }
-  study = Study(network, Year.read(network, loads, hours), allowed)
+  study = Study(network, inputs.year(network, loads, hours), allowed)
   farm = network.nodes.find_where(node => node.name == "n2") else panic("it's listed")
   kw = search.largest_fit(study, study.no_solar(), [farm], 10_000).kw
   (study, search.with_added(study.no_solar(), farm, kw))

@@ -1,20 +1,16 @@
+import ./inputs
 import ./model
 import ./year { Year, group, groups }
 
-const no_transformers = "transformer,from,to,kva,r_percent,x_percent,tap"
-
 fn solve_hours(network: Grid, loads: Str, hours: Str) -> [Outcome; lanes] {
-  given = Year.read(network, "node,kw,kvar,shape\n{loads}", "hour,sun,source_pu,use\n{hours}")
+  given = inputs.year(network, loads, "hour,sun,source_pu,use\n{hours}")
   block = given.block(group(List<Size>.filled_by(given.hours.size, id => id)))
   solve(network, given.loads, block, List.filled(network.nodes.size, 0))
 }
 
 // A 1 kV line of 1 ohm. P kW at its end give V * (1 - V) = P / 1000, so it can carry 250 kW at
 // most.
-fn one_line() -> Grid {
-  lines = "line,from,to,r_ohms,x_ohms,amps\nL,sub,end,1,0,100"
-  Grid.read("node,kv,street\nsub,1,\nend,1,", lines, no_transformers)
-}
+fn one_line() -> Grid { inputs.network("sub,1,\nend,1,", "L,sub,end,1,0,100") }
 
 test "one line gives the textbook voltage and current, in both directions" {
   outcomes = solve_hours(one_line(), "end,1,0,use", "load,0,1,90\nexport,1,1,-110")
@@ -55,7 +51,7 @@ const baran_wu = """
   """
 
 test "the 33-bus feeder has its published 0.91309 pu at bus 18, and 210.4 A at its head" {
-  var nodes = "node,kv,street\n1,12.66,\n", lines = "line,from,to,r_ohms,x_ohms,amps\n", loads = ""
+  var nodes = "1,12.66,\n", lines = "", loads = ""
   for i, entry in baran_wu.replace("\n", ";").split(';').list() {
     [parent, r, x, kw, kvar] = entry.words().list() else panic("each has five numbers")
     bus = i + 2
@@ -64,7 +60,7 @@ test "the 33-bus feeder has its published 0.91309 pu at bus 18, and 210.4 A at i
     loads.add("{bus},{kw},{kvar},use\n")
   }
 
-  network = Grid.read(nodes, lines, no_transformers)
+  network = inputs.network(nodes, lines)
   :converged(found) = solve_hours(network, loads, "peak,1,1,1")[0] else panic("it converges")
   expect network.nodes[found.lowest_voltage.node].name == "18"
   expect found.lowest_voltage.value.to_fixed(5) == "0.91309"

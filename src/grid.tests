@@ -1,16 +1,17 @@
 import random
+import ./inputs
 
 const four_nodes = "far,0.4,Elm\nsub,11,\nnear,0.4,Elm\nshop,0.4,Oak"
 const two_lines = "L1,near,far,0.16,0.08,100\nL2,near,shop,0,0,100"
 const one_transformer = "T1,sub,near,200,1,4,1.025"
 
 fn grid_of(nodes: Str, lines: Str, transformers: Str, named: Str? = "sub") -> Grid {
-  Grid.read(
-    "node,kv,street\n{nodes}",
-    "line,from,to,r_ohms,x_ohms,amps\n{lines}",
-    "transformer,from,to,kva,r_percent,x_percent,tap\n{transformers}",
-    named,
-  )
+  inputs.network(nodes, lines, transformers, named)
+}
+
+test "a file may be just a header, with no line ending" {
+  (nodes, lines) = (inputs.nodes_csv("sub,1,\nend,1,"), inputs.lines_csv("L,sub,end,1,0,100"))
+  expect Grid.read(nodes, lines, inputs.transformers_csv("").trim_end()).nodes.size == 2
 }
 
 test "nodes are put in order from the substation, and streets stay in the file's order" {

@@ -2,6 +2,7 @@
 // program's, and takes another route: one hour at a time, in volts and watts, by summing powers and
 // losses (the DistFlow equations) instead of complex currents.
 import random
+import ./inputs
 
 pub type Link =
   | line(r_ohms: F64, x_ohms: F64, amps: F64)
@@ -67,7 +68,7 @@ pub fn forked_sample(seed: u64) -> Sample {
 
 // The nodes are listed backward, and those that are even are on one street and the odd on another.
 pub fn Sample.nodes_csv(self) -> Text {
-  var text = "node,kv,street\n"
+  var text = inputs.nodes_csv("")
   for n, site in reverse @sites {
     street = if n == 0 { "" } else if n % 2 == 0 { "Even" } else { "Odd" }
     text.add("n{n},{site.kv},{street}\n")
@@ -77,7 +78,7 @@ pub fn Sample.nodes_csv(self) -> Text {
 }
 
 pub fn Sample.lines_csv(self) -> Text {
-  var text = "line,from,to,r_ohms,x_ohms,amps\n"
+  var text = inputs.lines_csv("")
   for n, site in @sites {
     if n > 0 and site.link is :line(r, x, amps) {
       text.add("L{n},n{site.parent},n{n},{r},{x},{amps}\n")
@@ -88,7 +89,7 @@ pub fn Sample.lines_csv(self) -> Text {
 }
 
 pub fn Sample.transformers_csv(self) -> Text {
-  var text = "transformer,from,to,kva,r_percent,x_percent,tap\n"
+  var text = inputs.transformers_csv("")
   for n, site in @sites {
     if site.link is :transformer(kva, r, x, tap) {
       text.add("T{n},n{site.parent},n{n},{kva},{r},{x},{tap}\n")
@@ -99,7 +100,7 @@ pub fn Sample.transformers_csv(self) -> Text {
 }
 
 pub fn Sample.loads_csv(self) -> Text {
-  var text = "node,kw,kvar,shape\n"
+  var text = inputs.loads_csv("")
   for n, site in @sites {
     if n > 0 { text.add("n{n},{site.kw},{site.kvar},shape{site.shape}\n") }
   }

@@ -1,8 +1,7 @@
 import ./feeders
-import ./grid { Grid }
+import ./inputs
 import ./limits { Limits }
 import ./samples
-import ./year { Year }
 
 fn answered(study: Study, requests: [Roof], suspected: [HourId]) -> List<Sizing> {
   var trust = Trust()
@@ -36,11 +35,8 @@ test "an hour that isn't watched at first still cuts, and is named" {
 
 // Each line takes 52.5 kW of export, less what its one odd hour already sends.
 test "hours in different waves of review each cut their own application" {
-  network = Grid.read(
-    "node,kv,street\nsub,1,\na,1,\nb,1,\nc,1,",
-    "line,from,to,r_ohms,x_ohms,amps\nA,sub,a,1,0,100\nB,sub,b,1,0,100\nC,sub,c,1,0,100",
-    "transformer,from,to,kva,r_percent,x_percent,tap",
-  )
+  network =
+    inputs.network("sub,1,\na,1,\nb,1,\nc,1,", "A,sub,a,1,0,100\nB,sub,b,1,0,100\nC,sub,c,1,0,100")
 
   odd = each([20, 70, 140], [140, 70, 20], [8, 39, 40], [149, 148, 147])
   var hours = "hour,sun,source_pu,a,b,c\n"
@@ -48,7 +44,7 @@ test "hours in different waves of review each cut their own application" {
     hours.add("h{h},1,1,{odd.map(at => "{Int(at == h)}").join(",")}\n")
   }
 
-  modeled = Year.read(network, "node,kw,kvar,shape\na,-1,0,a\nb,-2,0,b\nc,-3,0,c", hours)
+  modeled = inputs.year(network, "a,-1,0,a\nb,-2,0,b\nc,-3,0,c", hours)
   study = Study(network, modeled, Limits { min_voltage: 0.95, max_voltage: 1.05 })
   requests = List.filled_by(3, i => Roof { node: i + 1, kw: 60 })
   found = answered(study, requests, study.sunny_hours)

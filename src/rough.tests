@@ -1,5 +1,5 @@
 import ./feeders
-import ./grid { Grid }
+import ./inputs
 import ./limits { Limits }
 import ./samples
 import ./study { Study }
@@ -34,17 +34,10 @@ test "an ordinary hour has close bounds, and one that's overloaded or extreme ha
 }
 
 test "a tap that raises a voltage widens its bounds too" {
-  network = Grid.read(
-    "node,kv,street\nsub,1,\nbus,1,\nend,1,",
-    "line,from,to,r_ohms,x_ohms,amps",
-    "transformer,from,to,kva,r_percent,x_percent,tap\nA,sub,bus,100,0,0,1.5\nB,bus,end,100,10,0,1.5",
-  )
+  network =
+    inputs.network("sub,1,\nbus,1,\nend,1,", "", "A,sub,bus,100,0,0,1.5\nB,bus,end,100,10,0,1.5")
 
-  modeled = Year.read(
-    network,
-    "node,kw,kvar,shape\nend,{each(10, 30, 90)},0,sun",
-    "hour,sun,source_pu\nnoon,1,0.5",
-  )
+  modeled = inputs.year(network, "end,{each(10, 30, 90)},0,sun", "hour,sun,source_pu\nnoon,1,0.5")
   study = Study(network, modeled, Limits { min_voltage: 0.5, max_voltage: 1.5 })
   estimate = estimates(study.circuit, study.walk, modeled, [0], [0, 0, 0], 2e-3)[0]
   :converged(found) = study.survey([0, 0, 0])[0].outcome else panic("the load is light")

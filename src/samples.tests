@@ -1,5 +1,6 @@
 // Studies that several modules' tests use.
 import ./grid { Grid }
+import ./inputs
 import ./limits { Limits }
 import ./model { Sample }
 import ./study { Study }
@@ -15,12 +16,7 @@ pub fn study_of(sample: Sample) -> Study {
 // One 1 kV line, given as "r_ohms,x_ohms,amps", to node 1. Each row of `hours` is
 // "hour,sun,source_pu,kw", where kw is the load at that node.
 pub fn one_line(line: Str, hours: Str) -> Study {
-  network = Grid.read(
-    "node,kv,street\nsub,1,\nend,1,Elm",
-    "line,from,to,r_ohms,x_ohms,amps\nL,sub,end,{line}",
-    "transformer,from,to,kva,r_percent,x_percent,tap",
-  )
-
-  year = Year.read(network, "node,kw,kvar,shape\nend,1,0,kw", "hour,sun,source_pu,kw\n{hours}")
+  network = inputs.network("sub,1,\nend,1,Elm", "L,sub,end,{line}")
+  year = inputs.year(network, "end,1,0,kw", "hour,sun,source_pu,kw\n{hours}")
   Study(network, year, usual)
 }

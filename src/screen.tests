@@ -1,6 +1,6 @@
 import random
 import ./feeders
-import ./grid { Grid }
+import ./inputs
 import ./limits { Limits }
 import ./samples
 import ./search
@@ -76,13 +76,10 @@ test "an hour that has a solution within the limits isn't cleared unless the sol
 
 // What the second line loses in kvar flows through the first, and raises the voltage between them.
 test "an hour isn't cleared if losses raise its voltage through a series capacitor" {
-  network = Grid.read(
-    "node,kv,street\nsub,1,\nmiddle,1,\nend,1,",
-    "line,from,to,r_ohms,x_ohms,amps\nC,sub,middle,0,-2,100\nL,middle,end,0,2,100",
-    "transformer,from,to,kva,r_percent,x_percent,tap",
-  )
+  network =
+    inputs.network("sub,1,\nmiddle,1,\nend,1,", "C,sub,middle,0,-2,100\nL,middle,end,0,2,100")
 
-  modeled = Year.read(network, "node,kw,kvar,shape", "hour,sun,source_pu\nnoon,1,1")
+  modeled = inputs.year(network, "", "hour,sun,source_pu\nnoon,1,1")
   study = Study(network, modeled, Limits { min_voltage: 0.95, max_voltage: 1.005 })
   expect study.worst_breach(study.survey([0, 0, 60]))?.cause is some(:high_voltage(_))
   expect suspects_between(study, [0, 0, 60], [0, 0, 60]) == [0]

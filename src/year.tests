@@ -1,11 +1,8 @@
-fn year_of(loads: Str, hours: Str) -> Year {
-  network = Grid.read(
-    "node,kv,street\nsub,0.4,\nhouse,0.4,Elm",
-    "line,from,to,r_ohms,x_ohms,amps\nL1,sub,house,1,1,1",
-    "transformer,from,to,kva,r_percent,x_percent,tap",
-  )
+import ./inputs
 
-  Year.read(network, "node,kw,kvar,shape\n{loads}", "hour,sun,source_pu,homes,note\n{hours}")
+fn year_of(loads: Str, hours: Str) -> Year {
+  network = inputs.network("sub,0.4,\nhouse,0.4,Elm", "L1,sub,house,1,1,1")
+  inputs.year(network, loads, "hour,sun,source_pu,homes,note\n{hours}")
 }
 
 test "loads share shapes, and existing solar is a negative load that follows the sun" {
