@@ -6,7 +6,9 @@ import ./grid { Grid }
 import ./inputs
 import ./limits { Limits }
 import ./plan { Application }
-import ./search
+import ./roofs { Roof }
+import ./samples
+import ./search { Kilowatts }
 import ./study { Study }
 import ./year { Hour }
 
@@ -71,6 +73,21 @@ pub fn any_solar(study: Study, seed: u64) -> List<Int> {
   }
 
   solar
+}
+
+// Applications at random nodes, with the sizes that `any_kw` draws.
+pub fn any_queue(
+  study: Study,
+  count: Int,
+  edit rng: random.Rng,
+  any_kw: fn(edit random.Rng) -> Int,
+) -> List<Application> {
+  requests = List.filled_by(count, _ => {
+    kw: Kilowatts = any_kw(edit rng)
+    Roof { node: rng.between(1, study.network.nodes.size - 1), kw }
+  })
+
+  samples.applications(study, requests)
 }
 
 // The names of about a third of the applications.
@@ -289,7 +306,7 @@ pub fn farm_study(seed: u64) -> (Study, List<Int>) {
   network = inputs.network(nodes, lines, transformers)
   allowed = Limits { min_voltage: 0.95, max_voltage: 1.05 }
   study = Study(network, inputs.year(network, loads, hours), allowed)
-  farm = network.nodes.find_where(node => node.name == "n2") else panic("it's listed")
+  farm = samples.node_called(study, "n2")
   kw = search.largest_fit(study, study.no_solar(), [farm], 10_000).kw
   (study, search.with_added(study.no_solar(), farm, kw))
 }

@@ -6,7 +6,7 @@ import ./samples
 // The line takes 52.5 kW of export, so 52 kW are approved if the brightest hour has a sun of 1.
 fn offers_on_line(hours: Str, sizes: [Kilowatts], allowed: Percent) -> Text {
   study = samples.one_line("1,0,100", hours)
-  applications = sizes.map(kw => Application { name: "", node: 1, asked_kw: F64(kw), kw })
+  applications = samples.applications(study, sizes.map(kw => Roof { node: 1, kw }))
   offered = offers_of(study, plan.assess(study, applications), allowed)
   offered.map(offer => "{offer.kw} off {hours_off(offer)}").join("; ")
 }
@@ -39,7 +39,7 @@ fn breach_with(study: Study, on: [List<Int>], hour: HourId, node: Size, kw: Int)
   Breach { hour, cause: try study.limits.cause(outcome) }
 }
 
-// The hours in which the ticket says that an offer is off, and what it would break in each.
+// An offer is off in the sunny hours that fail with it. Returns what it would break in each.
 fn breaches_with(study: Study, on: [List<Int>], node: Size, kw: Int) -> List<Breach> {
   List<HourId>.filled_by(on.size, hour => hour).filter_map(hour => {
     if kw > 0 and study.year.hours[hour].sun > 0.0 {
@@ -55,7 +55,7 @@ fn percent_lost(study: Study, off: [Breach]) -> F64 {
   100.0 * (off.sum(breach => hours[breach.hour].sun) / hours.sum(hour => hour.sun))
 }
 
-// Follows the ticket's words, one hour at a time.
+// Follows the rules for offers in README.md, one hour at a time.
 fn check_offers(study: Study, found: Assessment, allowed: Percent) {
   offered = offers_of(study, found, allowed)
   cut = found.decisions.filter(decision => decision.limit is not none)
@@ -89,16 +89,14 @@ fn check_offers(study: Study, found: Assessment, allowed: Percent) {
 }
 
 fn any_queue(study: Study, edit rng: random.Rng) -> List<Application> {
-  List.filled_by(rng.between(2, 6), i => {
-    kw: Kilowatts = rng.below(1 << [4, 6, 7, 8, 9, 29][rng.below(6)])
-    node = rng.between(1, study.network.nodes.size - 1)
-    Application { name: "a{i}", node, asked_kw: F64(kw) + 0.5, kw }
+  feeders.any_queue(study, rng.between(2, 6), edit rng, (edit source) => {
+    source.below(1 << [4, 6, 7, 8, 9, 29][source.below(6)])
   })
 }
 
 fn any_percent(edit rng: random.Rng) -> Percent { [1.0, 5.0, 20.0, 50.0, 95.0][rng.below(5)] }
 
-test "each offer follows the ticket's rules, and every hour passes with them" (seed: u64) {
+test "each offer follows the rules, and every hour passes with them" (seed: u64) {
   set_time_limit(120s)
   study = each(feeders.Kind.all).study(seed)
   var rng = random.new(~seed)

@@ -9,13 +9,15 @@ import ./search { with_added }
 data Request { site: u8, kw: u8 }
 type Requests = List<Request> where it.size <= 6
 
-fn applications_of(study: Study, requests: [Request]) -> List<Application> {
-  var text = "application,node,kw\n"
-  for i, request in requests {
-    text.add("a{i},n{1 + Int(request.site) % (study.network.nodes.size - 1)},{request.kw}.5\n")
-  }
+fn roofs_of(study: Study, requests: [Request]) -> List<Roof> {
+  requests.map(request => {
+    site = 1 + Int(request.site) % (study.network.nodes.size - 1)
+    Roof { node: samples.node_called(study, "n{site}"), kw: request.kw }
+  })
+}
 
-  read_applications(study.network, text)
+fn applications_of(study: Study, requests: [Request]) -> List<Application> {
+  samples.applications(study, roofs_of(study, requests))
 }
 
 fn site_of(study: Study, node: NodeId) -> Int { model.site_number(study.network.nodes[node].name) }
@@ -121,9 +123,9 @@ test "a street's room can be had at each of its nodes, and no more at the weakes
 }
 
 fn approvals(hours: Str, sizes: [Kilowatts]) -> List<Int> {
-  applications = sizes.map(kw => Application { name: "", node: 1, asked_kw: F64(kw), kw })
-  assess(samples.one_line("1,0,100", hours), applications).decisions
-    .map(decision => Int(decision.kw))
+  study = samples.one_line("1,0,100", hours)
+  applications = samples.applications(study, sizes.map(kw => Roof { node: 1, kw }))
+  assess(study, applications).decisions.map(decision => Int(decision.kw))
 }
 
 test "the first to ask is served first, even if the others are smaller" {
@@ -162,7 +164,7 @@ test "no size is tried in an hour that repeats an earlier one" (seed: u64, reque
   if study.worst_breach(study.survey(study.no_solar())) is not none { return }
 
   var trust = Trust()
-  asked = applications_of(study, requests).map(one => Roof { node: one.node, kw: one.kw })
+  asked = roofs_of(study, requests)
   suspected = queue.suspects(study, asked, edit trust)
   expect suspected.all(hour => hour < once.year.hours.size)
 
@@ -178,10 +180,8 @@ test "an odd study gets the plain search's answers" (seed: u64) {
   set_time_limit(120s)
   study = feeders.odd_study(seed)
   var rng = random.new(~seed)
-  applications = List.filled_by(rng.below(7), i => {
-    kw: Kilowatts = rng.below(1 << [1, 4, 4, 7, 7, 14, 29][rng.below(7)])
-    node = rng.between(1, study.network.nodes.size - 1)
-    Application { name: "a{i}", node, asked_kw: F64(kw) + 0.5, kw }
+  applications = feeders.any_queue(study, rng.below(7), edit rng, (edit source) => {
+    source.below(1 << [1, 4, 4, 7, 7, 14, 29][source.below(7)])
   })
 
   check_against_plain(study, applications)
@@ -191,10 +191,8 @@ test "an odd study gets the plain search's answers" (seed: u64) {
 fn crowded_case(seed: u64, most: Extent, queue_size: Int) -> (Study, List<Application>) {
   study = feeders.crowded_study(seed, most)
   var rng = random.new(~seed)
-  applications = List.filled_by(queue_size, i => {
-    kw: Kilowatts = rng.between(0, if rng.chance(0.03) { 100 } else { 800 / queue_size })
-    node = rng.between(1, study.network.nodes.size - 1)
-    Application { name: "a{i}", node, asked_kw: F64(kw) + 0.5, kw }
+  applications = feeders.any_queue(study, queue_size, edit rng, (edit source) => {
+    source.between(0, if source.chance(0.03) { 100 } else { 800 / queue_size })
   })
 
   (study, applications)
@@ -338,7 +336,7 @@ test "beside a farm that's cut for voltage, every answer is the plain search's" 
 ) {
   set_time_limit(120s)
   (study, _) = feeders.farm_study(seed)
-  applications = read_applications(study.network, "application,node,kw\nfarm,n2,10000")
-    + applications_of(study, requests)
+  farm = Roof { node: samples.node_called(study, "n2"), kw: 10_000 }
+  applications = samples.applications(study, [farm] + roofs_of(study, requests))
   check_against_plain(study, applications, feeders.any_withdrawn(applications, seed))
 }
