@@ -1,21 +1,139 @@
 // These tests run the real main on a simulated machine.
 import random
 import server/scenarios { CommandResult, read_file, run_command, write_file }
+import ./inputs
+
+// The rows of a study's files. Only `hours` has its header, since that names the shapes.
+data Folder {
+  nodes: Text,
+  lines: Text,
+  transformers: Text = "",
+  loads: Text = "",
+  hours: Text,
+  applications: Text = "",
+}
+
+// Each file's path and contents.
+fn Folder.files(self) -> List<(Text, Text)> {
+  [
+    ("s/nodes.csv", inputs.nodes_csv(@nodes)),
+    ("s/lines.csv", inputs.lines_csv(@lines)),
+    ("s/transformers.csv", inputs.transformers_csv(@transformers)),
+    ("s/loads.csv", inputs.loads_csv(@loads)),
+    ("s/hours.csv", @hours),
+    ("s/applications.csv", inputs.applications_csv(@applications)),
+  ]
+}
+
+// Runs the scene on a machine that has the study in its folder s.
+fn with_study(study: Folder, scene: fn()) {
+  texts = study.files()
+  files = texts.map(((path, text)) => (path[..], text.bytes))
+  scenarios.run(main, autostart: false, files: files, scene)
+}
+
+fn write_applications(rows: Str) {
+  write_file("s/applications.csv", inputs.applications_csv(rows))
+}
+
+fn replace_in(path: Str, before: Str, after: Str) {
+  text = read_file(path) else panic("the study has this file")
+  expect text.contains(before)
+  write_file(path, text.replace(before, after))
+}
+
+fn refusal(message: Str) -> CommandResult {
+  CommandResult { exit_code: 2, stderr: "solar-room: {message}\n" }
+}
 
 // Each line is 1 ohm at 1 kV, so P kW of export raises the end of one to V * (V - 1) = P / 1000.
 // That is 1.05 pu at 52.5 kW. The transformer has no impedance, and carries 70 kW.
-const small_study: [(Str, Str)] = [
-  ("s/nodes.csv", "node,kv,street\nsub,11,\nbus,1,\nelm,1,Elm Street\noak,1,Oak Road\n"),
-  ("s/lines.csv", "line,from,to,r_ohms,x_ohms,amps\nE,bus,elm,1,0,100\nO,bus,oak,1,0,100\n"),
-  ("s/transformers.csv", "transformer,from,to,kva,r_percent,x_percent,tap\nT,sub,bus,70,0,0,1\n"),
-  ("s/loads.csv", "node,kw,kvar,shape\nelm,20,0,homes\n"),
-  ("s/hours.csv", "hour,sun,source_pu,homes\ndawn,0.1,1,0.5\nnoon,1,1,0\nnight,0,1,1\n"),
-  ("s/applications.csv", "application,node,kw\nAnn,elm,10\nBo,elm,60\nCy,oak,5.8\n"),
-]
+const small_study = Folder {
+  nodes: "sub,11,\nbus,1,\nelm,1,Elm Street\noak,1,Oak Road\n",
+  lines: "E,bus,elm,1,0,100\nO,bus,oak,1,0,100\n",
+  transformers: "T,sub,bus,70,0,0,1\n",
+  loads: "elm,20,0,homes\n",
+  hours: "hour,sun,source_pu,homes\ndawn,0.1,1,0.5\nnoon,1,1,0\nnight,0,1,1\n",
+  applications: "Ann,elm,10\nBo,elm,60\nCy,oak,5.8\n",
+}
 
-fn with_study(scene: fn()) {
-  files = small_study.map(((path, text)) => (path, text.bytes))
-  scenarios.run(main, autostart: false, files: files, scene)
+// A trunk feeds a transformer, and then the two nodes of Elm Street.
+const hamlet = Folder {
+  nodes: "sub,11,\ncross,11,\ngreen,0.4,\nelm-1,0.4,Elm Street\nelm-2,0.4,Elm Street\n",
+  lines: """
+    trunk,sub,cross,6,4,200
+    E1,green,elm-1,0.032,0.008,200
+    E2,elm-1,elm-2,0.048,0.012,200
+
+    """,
+  transformers: "T1,cross,green,250,1.3,3.8,1\n",
+  loads: "elm-1,12,3,homes\nelm-2,9,2,homes\n",
+  hours: "hour,sun,source_pu,homes\nnoon,0.9,1.02,0.2\nevening,0,1.02,1\n",
+  applications: "A-1,elm-1,12\nA-2,elm-2,80\n",
+}
+
+// The hamlet shares its trunk with Mill Lane, and elm-2 reaches its limit at noon.
+const two_streets = Folder {
+  nodes: hamlet.nodes + "farm,0.4,\nmill-1,0.4,Mill Lane\n",
+  lines: hamlet.lines + "M1,farm,mill-1,0.016,0.004,200\n",
+  transformers: hamlet.transformers + "T2,cross,farm,50,2.2,3.3,0.99\n",
+  loads: hamlet.loads + "mill-1,14,3,homes\n",
+  hours: """
+    hour,sun,source_pu,homes
+    08:00,0.3,1.02,0.5
+    10:00,0.7,1.02,0.3
+    12:00,0.9,1.02,0.2
+    14:00,0.8,1.02,0.25
+    16:00,0.6,1.02,0.4
+    17:00,0.3,1.02,0.6
+    20:00,0,1.02,1
+
+    """,
+  applications: "A-1,elm-1,12\nA-2,elm-2,70\nA-3,mill-1,20\nA-4,elm-1,7.6\n",
+}
+
+// A trunk feeds a large transformer at the field, and a small one at the depot.
+const field_and_depot = Folder {
+  nodes: "sub,11,\ncross,11,\nfield,0.4,Field Road\ndepot,0.4,Depot Road\n",
+  lines: "trunk,sub,cross,4,2,200\n",
+  transformers: "T1,cross,field,1000,1,5,1\nT2,cross,depot,250,1.3,3.8,1\n",
+  loads: "depot,18,5,works\nfield,10,2,works\n",
+  hours: """
+    hour,sun,source_pu,works
+    09:00,0.5,1,0.6
+    12:00,0.9,1,0.3
+    15:00,0.6,1,0.5
+    20:00,0,0.995,1
+
+    """,
+  applications: "A-1,field,800\nA-2,depot,400\n",
+}
+
+// One long and very reactive line.
+const moor = Folder {
+  nodes: "sub,11,\nfar,11,Moor Road\n",
+  lines: "long,sub,far,20,60,9000\n",
+  loads: "far,30,8,homes\n",
+  hours: """
+    hour,sun,source_pu,homes
+    dawn,0.02,1.02,0.5
+    morning,0.05,1.02,0.4
+    forenoon,0.06,1.02,0.3
+    noon,0.5,1.02,0.2
+    evening,0,1.02,1
+
+    """,
+  applications: "A-1,far,4000\n",
+}
+
+// Two feeders share a reactive transformer. One has a solar farm, and the other has Elm Street.
+const farm_and_elm = Folder {
+  nodes: "sub,110,\nbus,20,\nfield,20,\npole,20,\nelm,0.4,Elm Street\n",
+  lines: "L1,bus,field,1,1,400\nL2,bus,pole,3,3,400\n",
+  transformers: "Main,sub,bus,10000,0.5,14,1\nT1,pole,elm,1000,1.6,4,1\n",
+  loads: "elm,20,5,works\nfield,10,2,works\n",
+  hours: "hour,sun,source_pu,works\n12:00,0.9,1.035,0.3\n20:00,0,1.02,1\n",
+  applications: "A-1,field,5000\nA-2,elm,1000\n",
 }
 
 test "the whole report" with scenarios {
@@ -40,15 +158,18 @@ test "the whole report" with scenarios {
 
     """
 
-  with_study(() => {
+  with_study(small_study, () => {
     expect run_command("s") == CommandResult { stdout: expected }
   })
 }
 
 test "the substation's name can't break the report's first line" with scenarios {
-  with_study(() => {
+  with_study(small_study, () => {
     clean = run_command("s").stdout
-    for (path, text) in small_study { write_file(path, text.replace("sub,", "\"a\rb\u{1b}c\",")) }
+    for (path, text) in small_study.files() {
+      write_file(path, text.replace("sub,", "\"a\rb\u{1b}c\","))
+    }
+
     expect run_command("s").stdout == clean.replace("from sub,", "from a\u{fffd}b\u{fffd}c,")
   })
 }
@@ -63,7 +184,7 @@ test "one hour can be shown in detail" with scenarios {
 
     """
 
-  with_study(() => {
+  with_study(small_study, () => {
     expect run_command("s --hour noon").stdout == "{run_command("s").stdout}\n{expected}"
     expect run_command("s --hour dusk") == refusal("hours.csv: there is no hour called dusk")
   })
@@ -71,7 +192,7 @@ test "one hour can be shown in detail" with scenarios {
 
 // A line reaches 1.02 pu at 20.4 kW.
 test "a lower --max-voltage cuts sooner" with scenarios {
-  with_study(() => {
+  with_study(small_study, () => {
     printed = run_command("s --max-voltage 1.02").stdout
     expect printed.contains("with voltage limits of 0.95 and 1.02 pu.\n")
     expect printed.contains("Bo           elm         60           10  noon           high voltage")
@@ -79,7 +200,7 @@ test "a lower --max-voltage cuts sooner" with scenarios {
 }
 
 test "a substation at exactly the highest voltage needs a slightly higher limit" with scenarios {
-  with_study(() => {
+  with_study(small_study, () => {
     write_file("s/hours.csv", "hour,sun,source_pu,homes\nnoon,1,1,0\nnight,0,1.05,1\n")
     result = run_command("s")
     expect result.exit_code == 1
@@ -91,7 +212,7 @@ test "a substation at exactly the highest voltage needs a slightly higher limit"
 test "a year that's one hour short gets the warning" with scenarios {
   count = each(8759, 8760)
   rows = List.filled_by(count, hour => "h{hour},{Int(hour == 0)},1,0\n")
-  with_study(() => {
+  with_study(small_study, () => {
     write_file("s/hours.csv", "hour,sun,source_pu,homes\n{rows.join("")}")
     result = run_command("s")
     expect result.exit_code == 0 and result.stdout.contains("Warning:") == (count == 8759)
@@ -99,7 +220,7 @@ test "a year that's one hour short gets the warning" with scenarios {
 }
 
 test "a network that fails in the dark has no room" with scenarios {
-  with_study(() => {
+  with_study(small_study, () => {
     result = run_command("s --min-voltage 0.98")
     expect result.exit_code == 1
     expect result.stdout.starts_with("Modeled 3 hours at 4 nodes fed from sub, with voltage ")
@@ -110,7 +231,7 @@ test "a network that fails in the dark has no room" with scenarios {
 }
 
 test "an hour that doesn't converge is reported" with scenarios {
-  with_study(() => {
+  with_study(small_study, () => {
     write_file("s/hours.csv", "hour,sun,source_pu,homes\nnoon,1,1,0\nnight,0,1,20\n")
     result = run_command("s --hour night")
     expect result.stdout.ends_with("The chosen hour doesn't converge.\n")
@@ -121,30 +242,26 @@ test "an hour that doesn't converge is reported" with scenarios {
 }
 
 test "a room that reaches the search's ceiling says so" with scenarios {
-  with_study(() => {
+  with_study(small_study, () => {
     write_file("s/hours.csv", "hour,sun,source_pu,homes\nfaint,1e-12,1,0\n")
     expect run_command("s").stdout.contains("1000000000                 none up to this size\n")
   })
 }
 
-fn refusal(message: Str) -> CommandResult {
-  CommandResult { exit_code: 2, stderr: "solar-room: {message}\n" }
-}
-
 test "bad input is refused, with no report" with scenarios {
-  with_study(() => {
+  with_study(small_study, () => {
     expect run_command("x") == refusal(`"x/nodes.csv": no such file or folder`)
     expect run_command("s --max-voltage 0.9").exit_code == 2
     expect run_command("s --max-voltage 105").exit_code == 2
-    write_file("s/applications.csv", "application,node,kw\nAnn,elm,4\nAnn,oak,4\n")
+    write_applications("Ann,elm,4\nAnn,oak,4\n")
     expect run_command("s") == refusal("applications.csv:3: Ann is listed twice")
-    write_file("s/loads.csv", "node,kw,kvar,shape\nash,1,0,homes\n")
+    write_file("s/loads.csv", inputs.loads_csv("ash,1,0,homes\n"))
     expect run_command("s") == refusal("loads.csv:2: ash isn't in nodes.csv")
   })
 }
 
 test "a mistake in hours.csv is explained, wherever it is" with scenarios {
-  with_study(() => {
+  with_study(small_study, () => {
     good = "hour,sun,source_pu,homes\nnoon,1,1,0\n"
     write_file("s/hours.csv", "{good}dusk,0,1,many\n")
     expect run_command("s") == refusal("hours.csv:3: homes: must be a number from -1e9 to 1e9")
@@ -156,11 +273,11 @@ test "a mistake in hours.csv is explained, wherever it is" with scenarios {
 }
 
 test "a no-break space can't split a street, or get an application in twice" with scenarios {
-  with_study(() => {
-    write_file("s/applications.csv", "application,node,kw\nAnn,elm,4\nAnn\u{a0},elm,4\n")
+  with_study(small_study, () => {
+    write_applications("Ann,elm,4\nAnn\u{a0},elm,4\n")
     expect run_command("s")
       == refusal("applications.csv:3: application: starts or ends with an invisible character")
-    write_file("s/nodes.csv", "node,kv,street\nsub,11,\nbus,1,Elm\nelm,1,Elm\u{a0}\noak,1,\n")
+    write_file("s/nodes.csv", inputs.nodes_csv("sub,11,\nbus,1,Elm\nelm,1,Elm\u{a0}\noak,1,\n"))
     expect run_command("s")
       == refusal("nodes.csv:4: street: starts or ends with an invisible character")
   })
@@ -170,7 +287,8 @@ test "a no-break space can't split a street, or get an application in twice" wit
 // that line would begin.
 fn spoil_cell(seed: u64, bytes: [u8]) -> Text {
   var rng = random.new(seed)
-  (path, text) = small_study[rng.below(small_study.size)]
+  files = small_study.files()
+  (path, text) = files[rng.below(files.size)]
   var rows = text.lines().map(line => line.split(',').map(cell => copy cell.bytes))
   row = rng.between(1, rows.size - 1)
   edit cell = rows[row][rng.below(rows[0].size)]
@@ -197,7 +315,7 @@ const invisible = [
 
 test "what can't be seen around a cell changes nothing, or is refused at its line" (seed: u64)
     with scenarios {
-  with_study(() => {
+  with_study(small_study, () => {
     clean = run_command("s")
     place = spoil_cell(seed, invisible[Int(seed % u64(invisible.size))])
     result = run_command("s")
@@ -206,8 +324,8 @@ test "what can't be seen around a cell changes nothing, or is refused at its lin
 }
 
 test "a file in Windows-1252 is refused at the first line that shows it" with scenarios {
-  with_study(() => {
-    nodes = "node,kv,street\nsub,11,\nbus,1,\nelm,1,Ulmenstra"
+  with_study(small_study, () => {
+    nodes = inputs.nodes_csv("sub,11,\nbus,1,\nelm,1,Ulmenstra")
     write_file("s/nodes.csv", concat([nodes, [u8(0xdf)], "e\noak,1,Eichenweg\n"]))
     expect run_command("s") == refusal("nodes.csv:4: this isn't UTF-8 text")
   })
@@ -215,49 +333,11 @@ test "a file in Windows-1252 is refused at the first line that shows it" with sc
 
 test "bytes that aren't UTF-8 are refused at their line, in any file" (seed: u64) with scenarios {
   broken: [List<u8>] = [[0xe9], [0x80], [0xff, 0xfe], [0xe2, 0x82], [0xed, 0xa0, 0x80]]
-  with_study(() => {
+  with_study(small_study, () => {
     place = spoil_cell(seed, broken[Int(seed % u64(broken.size))])
     expect run_command("s")
       == CommandResult { exit_code: 2, stderr: "{place}this isn't UTF-8 text\n" }
   })
-}
-
-// A trunk feeds a transformer, and then the two nodes of Elm Street.
-const hamlet: [(Str, Str)] = [
-  (
-    "s/nodes.csv",
-    "node,kv,street\nsub,11,\ncross,11,\ngreen,0.4,\nelm-1,0.4,Elm Street\nelm-2,0.4,Elm Street\n",
-  ),
-  (
-    "s/lines.csv",
-    """
-      line,from,to,r_ohms,x_ohms,amps
-      trunk,sub,cross,6,4,200
-      E1,green,elm-1,0.032,0.008,200
-      E2,elm-1,elm-2,0.048,0.012,200
-
-      """,
-  ),
-  (
-    "s/transformers.csv",
-    "transformer,from,to,kva,r_percent,x_percent,tap\nT1,cross,green,250,1.3,3.8,1\n",
-  ),
-  ("s/loads.csv", "node,kw,kvar,shape\nelm-1,12,3,homes\nelm-2,9,2,homes\n"),
-  ("s/hours.csv", "hour,sun,source_pu,homes\nnoon,0.9,1.02,0.2\nevening,0,1.02,1\n"),
-  ("s/applications.csv", "application,node,kw\nA-1,elm-1,12\nA-2,elm-2,80\n"),
-]
-
-fn with_hamlet(scene: fn()) {
-  with_study(() => {
-    for (path, text) in hamlet { write_file(path, text) }
-    scene()
-  })
-}
-
-fn replace_in(path: Str, before: Str, after: Str) {
-  text = read_file(path) else panic("the study has this file")
-  expect text.contains(before)
-  write_file(path, text.replace(before, after))
 }
 
 fn backward_refusal(place: Str, equipment: Str, node: Str) -> CommandResult {
@@ -268,14 +348,14 @@ fn backward_refusal(place: Str, equipment: Str, node: Str) -> CommandResult {
 }
 
 test "a first line that's written backward is refused" with scenarios {
-  with_hamlet(() => {
+  with_study(hamlet, () => {
     replace_in("s/lines.csv", "trunk,sub,cross", "trunk,cross,sub")
     expect run_command("s") == backward_refusal("lines.csv:2", "line trunk", "sub")
   })
 }
 
 test "a first transformer that's written backward is refused" with scenarios {
-  with_hamlet(() => {
+  with_study(hamlet, () => {
     replace_in("s/nodes.csv", "sub,11", "sub,33")
     replace_in("s/lines.csv", "trunk,sub,cross,6,4,200\n", "")
     replace_in("s/transformers.csv", "3.8,1\n", "3.8,1\nT0,cross,sub,1000,1,7,1\n")
@@ -303,9 +383,9 @@ test "a study that lists another node first needs --substation" with scenarios {
 
     """
 
-  with_hamlet(() => {
+  with_study(hamlet, () => {
     rows = "cross,11,\nelm-1,0.4,Elm Street\nelm-2,0.4,Elm Street\ngreen,0.4,\nsub,11,\n"
-    write_file("s/nodes.csv", "node,kv,street\n{rows}")
+    write_file("s/nodes.csv", inputs.nodes_csv(rows))
     expect run_command("s") == backward_refusal("lines.csv:2", "line trunk", "cross")
     expect run_command("s --substation sub") == CommandResult { stdout: expected }
     replace_in("s/lines.csv", "trunk,sub,cross", "trunk,cross,sub")
@@ -314,7 +394,7 @@ test "a study that lists another node first needs --substation" with scenarios {
 }
 
 test "--substation has to match a node exactly" with scenarios {
-  with_hamlet(() => {
+  with_study(hamlet, () => {
     expect run_command("s --substation Sub") == refusal("nodes.csv: there is no node called Sub")
   })
 }
@@ -338,18 +418,15 @@ fn write_tree(edit rng: random.Rng, links: [Link], first: Int) {
   var order = List.filled_by(links.size + 1, n => n)
   rng.shuffle(edit order)
   order.sort_by(n => n != first)
-  var lines = "line,from,to,r_ohms,x_ohms,amps\n"
-  var transformers = "transformer,from,to,kva,r_percent,x_percent,tap\n"
+  var lines = "", transformers = ""
   for i, link in links {
     ends = "E{i},n{link.from},n{link.to}"
     if link.is_line { lines.add("{ends},1,0,100\n") } else { transformers.add("{ends},70,1,4,1\n") }
   }
 
-  write_file("s/nodes.csv", "node,kv,street\n{order.map(n => "n{n},1,\n").join("")}")
-  write_file("s/lines.csv", lines)
-  write_file("s/transformers.csv", transformers)
-  write_file("s/loads.csv", "node,kw,kvar,shape\n")
-  write_file("s/applications.csv", "application,node,kw\n")
+  nodes = order.map(n => "n{n},1,\n").join("")
+  tree = Folder { nodes, lines, transformers, hours: small_study.hours }
+  for (path, text) in tree.files() { write_file(path, text) }
 }
 
 // What a run on a tree from `any_tree` has to do, if it was told that n{given} is the substation.
@@ -369,7 +446,7 @@ fn expect_fed_from(given: Int, links: [Link], result: CommandResult) {
 }
 
 test "a tree gets a report only if it's fed from its first node" (seed: u64) with scenarios {
-  with_study(() => {
+  with_study(small_study, () => {
     var rng = random.new(seed)
     links = any_tree(edit rng)
     first = rng.between(0, links.size)
@@ -380,7 +457,7 @@ test "a tree gets a report only if it's fed from its first node" (seed: u64) wit
 
 test "--substation takes the first node's place, however the files are read" (seed: u64)
     with scenarios {
-  with_study(() => {
+  with_study(small_study, () => {
     var rng = random.new(seed)
     links = any_tree(edit rng)
     (first, named) = (rng.between(0, links.size), rng.between(0, links.size))
@@ -393,7 +470,7 @@ test "--substation takes the first node's place, however the files are read" (se
 }
 
 test "whichever links are written backward, there's no report" (seed: u64) with scenarios {
-  with_study(() => {
+  with_study(small_study, () => {
     var rng = random.new(seed), links = any_tree(edit rng)
     surely = rng.below(links.size)
     for i, edit link in links {
@@ -411,7 +488,7 @@ fn spelling_refusal(line: Int, street: Str, earlier: Str) -> CommandResult {
 }
 
 test "a street that's spelled two ways is refused" with scenarios {
-  with_hamlet(() => {
+  with_study(hamlet, () => {
     replace_in("s/nodes.csv", "elm-2,0.4,Elm Street", "elm-2,0.4,Elm street")
     expect run_command("s") == spelling_refusal(6, "Elm street", "Elm Street")
   })
@@ -438,76 +515,12 @@ test "any other difference makes another street, and other names keep their case
 
     """
 
-  with_hamlet(() => {
+  with_study(hamlet, () => {
     replace_in("s/nodes.csv", "elm-2,0.4,Elm Street", "ELM-1,0.4,Elm St")
     replace_in("s/lines.csv", "elm-2", "ELM-1")
     replace_in("s/loads.csv", "elm-2", "ELM-1")
     replace_in("s/applications.csv", "A-2,elm-2,80", "a-1,ELM-1,10")
     expect run_command("s") == CommandResult { stdout: expected }
-  })
-}
-
-// Two streets share a trunk, and elm-2 reaches its limit at noon.
-const two_streets: [(Str, Str)] = [
-  (
-    "s/nodes.csv",
-    """
-      node,kv,street
-      sub,11,
-      cross,11,
-      green,0.4,
-      elm-1,0.4,Elm Street
-      elm-2,0.4,Elm Street
-      farm,0.4,
-      mill-1,0.4,Mill Lane
-
-      """,
-  ),
-  (
-    "s/lines.csv",
-    """
-      line,from,to,r_ohms,x_ohms,amps
-      trunk,sub,cross,6,4,200
-      E1,green,elm-1,0.032,0.008,200
-      E2,elm-1,elm-2,0.048,0.012,200
-      M1,farm,mill-1,0.016,0.004,200
-
-      """,
-  ),
-  (
-    "s/transformers.csv",
-    """
-      transformer,from,to,kva,r_percent,x_percent,tap
-      T1,cross,green,250,1.3,3.8,1
-      T2,cross,farm,50,2.2,3.3,0.99
-
-      """,
-  ),
-  ("s/loads.csv", "node,kw,kvar,shape\nelm-1,12,3,homes\nelm-2,9,2,homes\nmill-1,14,3,homes\n"),
-  (
-    "s/hours.csv",
-    """
-      hour,sun,source_pu,homes
-      08:00,0.3,1.02,0.5
-      10:00,0.7,1.02,0.3
-      12:00,0.9,1.02,0.2
-      14:00,0.8,1.02,0.25
-      16:00,0.6,1.02,0.4
-      17:00,0.3,1.02,0.6
-      20:00,0,1.02,1
-
-      """,
-  ),
-  (
-    "s/applications.csv",
-    "application,node,kw\nA-1,elm-1,12\nA-2,elm-2,70\nA-3,mill-1,20\nA-4,elm-1,7.6\n",
-  ),
-]
-
-fn with_two_streets(scene: fn()) {
-  with_study(() => {
-    for (path, text) in two_streets { write_file(path, text) }
-    scene()
   })
 }
 
@@ -553,7 +566,7 @@ test "the whole report, with offers of all that was refused" with scenarios {
 
     """
 
-  with_two_streets(() => {
+  with_study(two_streets, () => {
     expect run_command("s --flexible 50") == CommandResult { stdout: expected }
   })
 }
@@ -573,7 +586,7 @@ test "an offer may lose exactly what's allowed" with scenarios {
 
     """
 
-  with_two_streets(() => { expect_offers("s", "25", expected) })
+  with_study(two_streets, () => { expect_offers("s", "25", expected) })
 }
 
 test "an offer is 0 if one kilowatt would lose too much" with scenarios {
@@ -590,11 +603,8 @@ test "an offer is 0 if one kilowatt would lose too much" with scenarios {
 
     """
 
-  with_two_streets(() => {
-    write_file(
-      "s/applications.csv",
-      "application,node,kw\nA-1,elm-1,12\nA-2,elm-2,70\nA-3,mill-1,20\n",
-    )
+  with_study(two_streets, () => {
+    write_applications("A-1,elm-1,12\nA-2,elm-2,70\nA-3,mill-1,20\n")
     expect_offers("s", "24.9", expected)
   })
 }
@@ -624,11 +634,8 @@ test "an hour in detail has the offers that are on in it" with scenarios {
 
     """
 
-  with_two_streets(() => {
-    write_file(
-      "s/applications.csv",
-      "application,node,kw\nA-1,mill-1,66\nA-2,elm-2,75\nA-3,elm-2,9\nA-4,elm-1,4\n",
-    )
+  with_study(two_streets, () => {
+    write_applications("A-1,mill-1,66\nA-2,elm-2,75\nA-3,elm-2,9\nA-4,elm-1,4\n")
     expect_offers("s --hour 14:00", "50", expected)
   })
 }
@@ -646,26 +653,7 @@ test "an offer is off in an hour that doesn't converge with it" with scenarios {
 
     """
 
-  with_two_streets(() => {
-    write_file("s/nodes.csv", "node,kv,street\nsub,11,\nfar,11,Moor Road\n")
-    write_file("s/lines.csv", "line,from,to,r_ohms,x_ohms,amps\nlong,sub,far,20,60,9000\n")
-    write_file("s/transformers.csv", "transformer,from,to,kva,r_percent,x_percent,tap\n")
-    write_file("s/loads.csv", "node,kw,kvar,shape\nfar,30,8,homes\n")
-    write_file(
-      "s/hours.csv",
-      """
-        hour,sun,source_pu,homes
-        dawn,0.02,1.02,0.5
-        morning,0.05,1.02,0.4
-        forenoon,0.06,1.02,0.3
-        noon,0.5,1.02,0.2
-        evening,0,1.02,1
-
-        """,
-    )
-    write_file("s/applications.csv", "application,node,kw\nA-1,far,4000\n")
-    expect_offers("s", "80", expected)
-  })
+  with_study(moor, () => { expect_offers("s", "80", expected) })
 }
 
 test "if nobody is cut, the offers have just a header" with scenarios {
@@ -680,15 +668,15 @@ test "if nobody is cut, the offers have just a header" with scenarios {
 
     """
 
-  with_study(() => {
-    write_file("s/applications.csv", "application,node,kw\nCy,oak,5.8\n")
+  with_study(small_study, () => {
+    write_applications("Cy,oak,5.8\n")
     expect_offers("s", "5", expected)
   })
 }
 
 test "an offer is never off in the dark" with scenarios {
-  with_study(() => {
-    write_file("s/applications.csv", "application,node,kw\nAnn,elm,60\n")
+  with_study(small_study, () => {
+    write_applications("Ann,elm,60\n")
     expect run_command("s --flexible 95 --hour night").stdout
       .contains("\nelm           60  0.97958 pu")
   })
@@ -696,7 +684,7 @@ test "an offer is never off in the dark" with scenarios {
 
 test "a network that already fails gets no offers" with scenarios {
   command = "s --min-voltage 0.95 --max-voltage 1.01{each("", " --hour 12:00")}"
-  with_two_streets(() => {
+  with_study(two_streets, () => {
     before = run_command(command)
     expect before.exit_code == 1 and run_command("{command} --flexible 50") == before
   })
@@ -704,7 +692,7 @@ test "a network that already fails gets no offers" with scenarios {
 
 test "--flexible has to be above 0 and below 100" with scenarios {
   percent = each("0", "100", "-5", "100.5", "5%", "five", "nan", "inf", "")
-  with_study(() => {
+  with_study(small_study, () => {
     result = run_command("s --flexible={percent}")
     expect result.exit_code == 2 and result.stdout == "" and result.stderr.contains("--flexible")
   })
@@ -720,7 +708,7 @@ test "--schedule lists each offer's hours off" with scenarios {
     "",
   ].join("\n")
 
-  with_two_streets(() => {
+  with_study(two_streets, () => {
     replace_in("s/hours.csv", "12:00", `"June 10, 12:00"`)
     replace_in("s/applications.csv", "A-2", `"Hall ""B"""`)
     expect run_command("s --flexible 50 --schedule") == CommandResult { stdout: expected }
@@ -731,16 +719,16 @@ test "--schedule lists each offer's hours off" with scenarios {
 
 test "the schedule's names are exact, and its hours are in the order of hours.csv" with scenarios {
   name = each("=A 1", "a\tb\u{1b}c", "é;'#", "\"a,b\"", "\"a\rb\"", "\"a\"\"b\"")
-  with_study(() => {
+  with_study(small_study, () => {
     write_file("s/hours.csv", "hour,sun,source_pu,homes\n{name},0.9,1,0\n1,0.5,1,0\n0,1,1,0\n")
-    write_file("s/applications.csv", "application,node,kw\n{name},elm,60\n")
+    write_applications("{name},elm,60\n")
     expect run_command("s --flexible 80 --schedule").stdout
       == "application,hour,lost_kwh\n{name},{name},7.200\n{name},0,8.000\n"
   })
 }
 
 test "a network that already fails has a schedule of just the header, and says why" with scenarios {
-  with_study(() => {
+  with_study(small_study, () => {
     expect run_command("s --min-voltage 0.98 --flexible 5 --schedule") == CommandResult {
       exit_code: 1,
       stdout: "application,hour,lost_kwh\n",
@@ -755,7 +743,7 @@ test "a network that already fails has a schedule of just the header, and says w
 }
 
 test "--schedule needs --flexible, and can't go with --hour" with scenarios {
-  with_study(() => {
+  with_study(small_study, () => {
     expect run_command("s --schedule") == refusal("--schedule needs --flexible (see --help)")
     expect run_command("s --flexible 5 --schedule --hour noon")
       == refusal("--schedule can't be used with --hour (see --help)")
@@ -785,7 +773,7 @@ test "a withdrawal frees room, and changes nobody else's answer" with scenarios 
 
     """
 
-  with_two_streets(() => {
+  with_study(two_streets, () => {
     expect run_command("s --withdrawn A-1") == CommandResult { stdout: expected }
   })
 }
@@ -823,7 +811,7 @@ test "an application that was cut can withdraw, and an hour in detail leaves it 
 
     """
 
-  with_two_streets(() => {
+  with_study(two_streets, () => {
     expect run_command("s --withdrawn A-2 --hour 12:00") == CommandResult { stdout: expected }
   })
 }
@@ -852,7 +840,7 @@ test "several can withdraw, in any order, and a name that's given twice counts o
 
     """
 
-  with_two_streets(() => {
+  with_study(two_streets, () => {
     expect run_command("s --withdrawn A-4 --withdrawn A-1 --withdrawn A-4")
       == CommandResult { stdout: expected }
   })
@@ -873,12 +861,12 @@ test "the offers are made on top of the approvals that remain" with scenarios {
 
     """
 
-  with_two_streets(() => { expect_offers("s --withdrawn A-1", "50", expected) })
+  with_study(two_streets, () => { expect_offers("s --withdrawn A-1", "50", expected) })
 }
 
 test "a withdrawn application has no offer, and isn't in the schedule" with scenarios {
   command = "s --withdrawn A-3 --withdrawn A-1 --flexible 50"
-  with_two_streets(() => {
+  with_study(two_streets, () => {
     expect run_command("{command} --schedule")
       == CommandResult { stdout: "application,hour,lost_kwh\nA-2,12:00,12.600\nA-4,14:00,5.600\n" }
     expect run_command(command).stdout.lines().count(line => line.starts_with("A-3 ")) == 1
@@ -912,7 +900,7 @@ test "a network that already fails prints the same with a withdrawal" with scena
     """
 
   command = "s --min-voltage 0.95 --max-voltage 1.01"
-  with_two_streets(() => {
+  with_study(two_streets, () => {
     expect run_command("{command} --withdrawn A-2")
       == CommandResult { exit_code: 1, stdout: expected }
     expect run_command("{command} --withdrawn A-2 --flexible 50 --schedule")
@@ -922,7 +910,7 @@ test "a network that already fails prints the same with a withdrawal" with scena
 
 test "--withdrawn has to match an application exactly, even if the network fails" with scenarios {
   (name, limit) = (each("a-2", "A-", "A-1,A-2", "elm-1"), each("", " --max-voltage 1.01"))
-  with_two_streets(() => {
+  with_study(two_streets, () => {
     expect run_command("s --withdrawn A-1 --withdrawn {name}{limit}")
       == refusal("applications.csv: there is no application called {name}")
   })
@@ -933,53 +921,15 @@ test "--withdrawn has to match an application exactly, even if the network fails
 test "a withdrawal that would leave an approval beyond a limit gets a report, with any option"
     with scenarios {
   options = each("", " --hour 20:00", " --flexible 50", " --flexible 50 --schedule")
-  with_two_streets(() => {
+  with_study(two_streets, () => {
     replace_in("s/transformers.csv", "farm,50,", "farm,50.1,")
-    write_file("s/applications.csv", "application,node,kw\nA-1,elm-1,60\nA-2,mill-1,70\n")
+    write_applications("A-1,elm-1,60\nA-2,mill-1,70\n")
     for names in ["A-1", "A-2", "A-1 --withdrawn A-2"] {
       expect run_command("s --withdrawn {names}{options}").exit_code == 0
     }
 
     expect run_command("s --withdrawn A-1").stdout
       .contains(" 60  12:00          overload, 100.19%, on transformer T2, cut from 61 kW\n")
-  })
-}
-
-// A trunk feeds a large transformer at the field, and a small one at the depot.
-const field_and_depot: [(Str, Str)] = [
-  (
-    "s/nodes.csv",
-    "node,kv,street\nsub,11,\ncross,11,\nfield,0.4,Field Road\ndepot,0.4,Depot Road\n",
-  ),
-  ("s/lines.csv", "line,from,to,r_ohms,x_ohms,amps\ntrunk,sub,cross,4,2,200\n"),
-  (
-    "s/transformers.csv",
-    """
-      transformer,from,to,kva,r_percent,x_percent,tap
-      T1,cross,field,1000,1,5,1
-      T2,cross,depot,250,1.3,3.8,1
-
-      """,
-  ),
-  ("s/loads.csv", "node,kw,kvar,shape\ndepot,18,5,works\nfield,10,2,works\n"),
-  (
-    "s/hours.csv",
-    """
-      hour,sun,source_pu,works
-      09:00,0.5,1,0.6
-      12:00,0.9,1,0.3
-      15:00,0.6,1,0.5
-      20:00,0,0.995,1
-
-      """,
-  ),
-  ("s/applications.csv", "application,node,kw\nA-1,field,800\nA-2,depot,400\n"),
-]
-
-fn with_field_and_depot(scene: fn()) {
-  with_study(() => {
-    for (path, text) in field_and_depot { write_file(path, text) }
-    scene()
   })
 }
 
@@ -990,7 +940,7 @@ fn volts_refusal(line: Int) -> CommandResult {
 }
 
 test "volts in the kv column are refused" with scenarios {
-  with_field_and_depot(() => {
+  with_study(field_and_depot, () => {
     replace_in("s/nodes.csv", "depot,0.4", "depot,400")
     expect run_command("s") == volts_refusal(5)
   })
@@ -1018,7 +968,7 @@ test "a substation may be above 200 kV, and a quoted cell may hold commas and qu
 
     """
 
-  with_field_and_depot(() => {
+  with_study(field_and_depot, () => {
     replace_in("s/nodes.csv", "sub,11,", "sub,400,\ngrid,200,")
     replace_in("s/lines.csv", "trunk,sub,cross,4,2,200\n", "")
     replace_in(
@@ -1039,7 +989,7 @@ const wrong_kv = ["200.001", "230", "4e2", "11000", "1e9"]
 
 test "any tree is refused at the first node above 200 kV, apart from its substation" (seed: u64)
     with scenarios {
-  with_study(() => {
+  with_study(small_study, () => {
     var rng = random.new(seed)
     links = any_tree(edit rng)
     write_tree(edit rng, links, 0)
@@ -1049,7 +999,7 @@ test "any tree is refused at the first node above 200 kV, apart from its substat
     is_named = order[0] != 0 or rng.chance(0.5)
     levels = order.map(_ => (if rng.chance(0.3) { wrong_kv } else { right_kv })[rng.below(5)])
     rows = List.filled_by(order.size, i => "n{order[i]},{levels[i]},\n")
-    write_file("s/nodes.csv", "node,kv,street\n{rows.join("")}")
+    write_file("s/nodes.csv", inputs.nodes_csv(rows.join("")))
 
     result = run_command(if is_named { "s --substation n0" } else { "s" })
     for i, kv in levels {
@@ -1084,7 +1034,7 @@ test "ditto marks can't hide applications" with scenarios {
 
     """
 
-  with_field_and_depot(() => {
+  with_study(field_and_depot, () => {
     write_file("s/applications.csv", applications)
     expect run_command("s") == quote_refusal("applications.csv", 3)
   })
@@ -1101,7 +1051,7 @@ test "ditto marks can't hide hours" with scenarios {
 
     """
 
-  with_field_and_depot(() => {
+  with_study(field_and_depot, () => {
     write_file("s/hours.csv", hours)
     expect run_command("s") == quote_refusal("hours.csv", 4)
   })
@@ -1113,9 +1063,10 @@ const open_notes = [`"`, `"barn`, `"""`, `"6"" rails`, "\"two\nlines\"", "\"two\
 test "in any file, quotes within a line change nothing, and others are refused where they start" (
   seed: u64,
 ) with scenarios {
-  with_field_and_depot(() => {
+  with_study(field_and_depot, () => {
     var rng = random.new(seed), expected = run_command("s")
-    (path, plain) = field_and_depot[rng.below(field_and_depot.size)]
+    files = field_and_depot.files()
+    (path, plain) = files[rng.below(files.size)]
     column = rng.between(0, plain.lines()[0].count(",") + 1)
     ending = if rng.chance(0.5) { "\n" } else { "\r\n" }
     var text = if rng.chance(0.2) { "\u{feff}" } else { "" }
@@ -1156,7 +1107,7 @@ test "an approval that needed the withdrawn solar is cut" with scenarios {
 
     """
 
-  with_field_and_depot(() => {
+  with_study(field_and_depot, () => {
     expect run_command("s --withdrawn A-1") == CommandResult { stdout: expected }
   })
 }
@@ -1183,7 +1134,7 @@ test "it's cut even if later solar would make up for the loss" with scenarios {
 
     """
 
-  with_field_and_depot(() => {
+  with_study(field_and_depot, () => {
     replace_in("s/applications.csv", "depot,400", "depot,293\nA-3,cross,900")
     expect run_command("s --min-voltage 0.9 --max-voltage 1.1 --withdrawn A-1")
       == CommandResult { stdout: expected }
@@ -1220,7 +1171,7 @@ test "what a withdrawal cuts counts as refused, for an offer" with scenarios {
 
     """
 
-  with_field_and_depot(() => {
+  with_study(field_and_depot, () => {
     replace_in("s/applications.csv", "depot,400", "depot,293")
     expect run_command("s --withdrawn A-1 --flexible 50") == CommandResult { stdout: expected }
   })
@@ -1248,33 +1199,13 @@ test "a withdrawal can cut an approval for high voltage" with scenarios {
 
     """
 
-  with_study(() => {
-    write_file(
-      "s/nodes.csv",
-      "node,kv,street\nsub,110,\nbus,20,\nfield,20,\npole,20,\nelm,0.4,Elm Street\n",
-    )
-    write_file(
-      "s/lines.csv",
-      "line,from,to,r_ohms,x_ohms,amps\nL1,bus,field,1,1,400\nL2,bus,pole,3,3,400\n",
-    )
-    write_file(
-      "s/transformers.csv",
-      """
-        transformer,from,to,kva,r_percent,x_percent,tap
-        Main,sub,bus,10000,0.5,14,1
-        T1,pole,elm,1000,1.6,4,1
-
-        """,
-    )
-    write_file("s/loads.csv", "node,kw,kvar,shape\nelm,20,5,works\nfield,10,2,works\n")
-    write_file("s/hours.csv", "hour,sun,source_pu,works\n12:00,0.9,1.035,0.3\n20:00,0,1.02,1\n")
-    write_file("s/applications.csv", "application,node,kw\nA-1,field,5000\nA-2,elm,1000\n")
+  with_study(farm_and_elm, () => {
     expect run_command("s --withdrawn A-1") == CommandResult { stdout: expected }
   })
 }
 
 test "a second withdrawal can undo the cut that the first one caused" with scenarios {
-  with_field_and_depot(() => {
+  with_study(field_and_depot, () => {
     replace_in("s/applications.csv", "A-2,depot,400", "A-2,depot,100\nA-3,depot,400")
     expect approved_for("A-3", "s") == "195"
     expect approved_for("A-3", "s --withdrawn A-1") == "189"
