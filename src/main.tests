@@ -79,6 +79,15 @@ pub const hamlet = Folder {
   applications: "A-1,elm-1,12\nA-2,elm-2,80\n",
 }
 
+// The hamlet has a raised tap and some existing solar, and A-1 asks for less than a kilowatt.
+pub const tapped_hamlet = Folder {
+  ..hamlet,
+  transformers: "T1,cross,green,250,1.3,3.8,1.0125\n",
+  loads: hamlet.loads + "elm-2,-14,0,sun\n",
+  hours: "hour,sun,source_pu,homes\nmorning,0.6,1.01,0.1\nnoon,0.9,1.01,0.4\nevening,0,1,1\n",
+  applications: "A-1,elm-1,0.8\nA-2,elm-2,60\n",
+}
+
 // The hamlet shares its trunk with Mill Lane, and elm-2 reaches its limit at noon.
 pub const two_streets = Folder {
   nodes: hamlet.nodes + "farm,0.4,\nmill-1,0.4,Mill Lane\n",
@@ -141,4 +150,15 @@ pub const farm_and_elm = Folder {
   loads: "elm,20,5,works\nfield,10,2,works\n",
   hours: "hour,sun,source_pu,works\n12:00,0.9,1.035,0.3\n20:00,0,1.02,1\n",
   applications: "A-1,field,5000\nA-2,elm,1000\n",
+}
+
+// The same, where the farm is cut for voltage. Solar on Elm Street first raises the farm's voltage,
+// and then lowers it.
+pub const cut_farm_and_elm = Folder {
+  ..farm_and_elm,
+  lines: "L1,bus,field,3,3,400\nL2,bus,pole,3,3,400\n",
+  transformers: "Main,sub,bus,10000,0.5,8,1\nT1,pole,elm,315,1.2,3.5,1\n",
+  loads: "elm,4,1,homes\n",
+  hours: "hour,sun,source_pu,homes\n09:00,0.5,1.015,0.5\n12:00,0.9,1.015,0.2\n20:00,0,1.01,1\n",
+  applications: "Farm,field,10000\nA-1,elm,50\n",
 }

@@ -2,7 +2,9 @@
 import random
 import server/scenarios { CommandResult, run_command, write_file }
 import /src/inputs
-import /src/main { field_and_depot, refusal, small_study, with_study, write_applications }
+import /src/main {
+  field_and_depot, refusal, small_study, tapped_hamlet, with_study, write_applications,
+}
 
 fn quote_refusal(file: Str, line: Int) -> CommandResult {
   refusal("{file}:{line}: a quoted cell starts here, and runs past the end of the line")
@@ -40,6 +42,36 @@ const invisible = [
 
 const whole_notes = ["", "barn", `""`, `""""`, `"barn, 6"" rails"`, "\"a\rb\""]
 const open_notes = [`"`, `"barn`, `"""`, `"6"" rails`, "\"two\nlines\"", "\"two\r\n\r\nlines\""]
+
+test "files may have a byte order mark, CR LF, spaces and any order of columns" with scenarios {
+  expected = """
+    Modeled 3 hours at 5 nodes fed from sub, with voltage limits of 0.95 and 1.05 pu.
+    Warning: that is less than a year, and other hours may leave less room.
+
+    Application  Node   Asked kW  Approved kW  Limiting hour  Limit
+    A-1          elm-1       0.8            0
+    A-2          elm-2        60           46  noon           high voltage, 1.05005 pu, at elm-2 (line E2)
+
+    Street      Weakest node  Room kW  Limiting hour  Limit
+    Elm Street  elm-2               0  noon           high voltage, 1.05005 pu, at elm-2 (line E2)
+    Streets share equipment, so their rooms don't add up.
+
+    With the approvals       Value  Hour     Where
+    Highest voltage     1.04955 pu  noon     elm-2 (line E2)
+    Lowest voltage      0.99878 pu  evening  cross (line trunk)
+    Heaviest loading        34.66%  noon     line E2
+
+    """
+
+  with_study(tapped_hamlet, () => {
+    for (path, text) in tapped_hamlet.files() {
+      rows = text.lines().map(row => row.split(',').list().reversed().join(", "))
+      write_file(path, "\u{feff}{rows.join("\r\n")}\r\n")
+    }
+
+    expect run_command("s") == CommandResult { stdout: expected }
+  })
+}
 
 test "bad input is refused, with no report" with scenarios {
   with_study(small_study, () => {

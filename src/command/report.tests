@@ -1,6 +1,6 @@
 // The report, and the options that change its limits or add an hour in detail.
 import server/scenarios { CommandResult, run_command, write_file }
-import /src/main { refusal, small_study, with_study }
+import /src/main { cut_farm_and_elm, refusal, replace_in, small_study, tapped_hamlet, with_study }
 
 test "the whole report" with scenarios {
   expected = """
@@ -107,9 +107,121 @@ test "an hour that doesn't converge is reported" with scenarios {
   })
 }
 
+test "a network that fails gives every row its limit, and can show an hour" with scenarios {
+  expected = """
+    Modeled 3 hours at 5 nodes fed from sub, with voltage limits of 0.95 and 1.05 pu.
+    Warning: that is less than a year, and other hours may leave less room.
+
+    The network fails without any new solar, so nothing can be approved:
+    evening  low voltage, 0.93795 pu, at elm-2 (line E2)
+
+    Application  Node   Asked kW  Approved kW  Limiting hour  Limit
+    A-1          elm-1       0.8            0  evening        low voltage, 0.93795 pu, at elm-2 (line E2)
+    A-2          elm-2        60            0  evening        low voltage, 0.93795 pu, at elm-2 (line E2)
+
+    Street      Weakest node  Room kW  Limiting hour  Limit
+    Elm Street                      0  evening        low voltage, 0.93795 pu, at elm-2 (line E2)
+    Streets share equipment, so their rooms don't add up.
+
+    With the approvals       Value  Hour     Where
+    Highest voltage     1.02654 pu  morning  elm-2 (line E2)
+    Lowest voltage      0.93795 pu  evening  elm-2 (line E2)
+    Heaviest loading        65.95%  evening  line E1
+
+    With the approvals, in hour evening:
+    Node   Approved kW     Voltage  Loading  Fed by
+    cross            0  0.96480 pu    2.43%  line trunk
+    green            0  0.96894 pu   36.55%  transformer T1
+    elm-1            0  0.95010 pu   65.95%  line E1
+    elm-2            0  0.93795 pu   28.38%  line E2
+
+    """
+
+  with_study(tapped_hamlet, () => {
+    replace_in("s/hours.csv", "evening,0,1,1", "evening,0,0.97,4")
+    expect run_command("s --hour evening") == CommandResult { exit_code: 1, stdout: expected }
+  })
+}
+
+test "an hour that doesn't converge limits every row, and isn't in the extremes" with scenarios {
+  expected = """
+    Modeled 4 hours at 5 nodes fed from sub, with voltage limits of 0.95 and 1.05 pu.
+    Warning: that is less than a year, and other hours may leave less room.
+
+    The network fails without any new solar, so nothing can be approved:
+    night  the voltages don't converge
+
+    Application  Node   Asked kW  Approved kW  Limiting hour  Limit
+    A-1          elm-1       0.8            0  night          the voltages don't converge
+    A-2          elm-2        60            0  night          the voltages don't converge
+
+    Street      Weakest node  Room kW  Limiting hour  Limit
+    Elm Street                      0  night          the voltages don't converge
+    Streets share equipment, so their rooms don't add up.
+
+    With the approvals       Value  Hour     Where
+    Highest voltage     1.02654 pu  morning  elm-2 (line E2)
+    Lowest voltage      0.99878 pu  evening  cross (line trunk)
+    Heaviest loading        15.52%  evening  line E1
+    That leaves out 1 hour that didn't converge.
+
+    """
+
+  with_study(tapped_hamlet, () => {
+    write_file("s/hours.csv", tapped_hamlet.hours + "night,0,1,60\n")
+    expect run_command("s") == CommandResult { exit_code: 1, stdout: expected }
+  })
+}
+
 test "a room that reaches the search's ceiling says so" with scenarios {
   with_study(small_study, () => {
     write_file("s/hours.csv", "hour,sun,source_pu,homes\nfaint,1e-12,1,0\n")
     expect run_command("s").stdout.contains("1000000000                 none up to this size\n")
+  })
+}
+
+test "beside a farm that was cut, a small request is cut and a larger one isn't" with scenarios {
+  for_50_kw = """
+    Modeled 3 hours at 5 nodes fed from sub, with voltage limits of 0.95 and 1.05 pu.
+    Warning: that is less than a year, and other hours may leave less room.
+
+    Application  Node   Asked kW  Approved kW  Limiting hour  Limit
+    Farm         field     10000         5486  12:00          high voltage, 1.05000 pu, at field (line L1)
+    A-1          elm          50           15  12:00          high voltage, 1.05000 pu, at field (line L1)
+
+    Street      Weakest node  Room kW  Limiting hour  Limit
+    Elm Street  elm                 0  12:00          high voltage, 1.05000 pu, at field (line L1)
+    Streets share equipment, so their rooms don't add up.
+
+    With the approvals       Value  Hour   Where
+    Highest voltage     1.05000 pu  12:00  field (line L1)
+    Lowest voltage      1.00969 pu  20:00  elm (transformer T1)
+    Heaviest loading        47.15%  12:00  transformer Main
+
+    """
+
+  for_300_kw = """
+    Modeled 3 hours at 5 nodes fed from sub, with voltage limits of 0.95 and 1.05 pu.
+    Warning: that is less than a year, and other hours may leave less room.
+
+    Application  Node   Asked kW  Approved kW  Limiting hour  Limit
+    Farm         field     10000         5486  12:00          high voltage, 1.05000 pu, at field (line L1)
+    A-1          elm         300          300
+
+    Street      Weakest node  Room kW  Limiting hour  Limit
+    Elm Street  elm                61  12:00          overload, 100.27%, on transformer T1
+    Streets share equipment, so their rooms don't add up.
+
+    With the approvals       Value  Hour   Where
+    Highest voltage     1.04998 pu  12:00  field (line L1)
+    Lowest voltage      1.00969 pu  20:00  elm (transformer T1)
+    Heaviest loading        83.23%  12:00  transformer T1
+
+    """
+
+  with_study(cut_farm_and_elm, () => {
+    expect run_command("s") == CommandResult { stdout: for_50_kw }
+    replace_in("s/applications.csv", "elm,50", "elm,300")
+    expect run_command("s") == CommandResult { stdout: for_300_kw }
   })
 }

@@ -250,11 +250,67 @@ test "a withdrawal that would leave an approval beyond a limit gets a report, wi
 }
 
 test "a second withdrawal can undo the cut that the first one caused" with scenarios {
+  expected = """
+    Modeled 4 hours at 4 nodes fed from sub, with voltage limits of 0.95 and 1.05 pu.
+    Warning: that is less than a year, and other hours may leave less room.
+
+    Application  Node   Asked kW  Approved kW  Limiting hour  Limit
+    A-1          field       800            0                 withdrawn, gave back 800 kW
+    A-2          depot       100            0                 withdrawn, gave back 100 kW
+    A-3          depot       400          195  12:00          overload, 100.15%, on transformer T2
+
+    Street      Weakest node  Room kW  Limiting hour  Limit
+    Field Road  field            1165  12:00          overload, 100.03%, on transformer T1
+    Depot Road  depot              94  12:00          overload, 100.23%, on transformer T2
+    Streets share equipment, so their rooms don't add up.
+
+    With the approvals       Value  Hour   Where
+    Highest voltage     1.01351 pu  12:00  depot (transformer T2)
+    Lowest voltage      0.99224 pu  20:00  depot (transformer T2)
+    Heaviest loading        67.14%  12:00  transformer T2
+
+    """
+
   with_study(field_and_depot, () => {
-    replace_in("s/applications.csv", "A-2,depot,400", "A-2,depot,100\nA-3,depot,400")
+    write_applications("A-1,field,800\nA-2,depot,100\nA-3,depot,400\n")
     expect approved_for("A-3", "s") == "195"
     expect approved_for("A-3", "s --withdrawn A-1") == "189"
-    expect approved_for("A-3", "s --withdrawn A-1 --withdrawn A-2") == "195"
+    expect run_command("s --withdrawn A-1 --withdrawn A-2") == CommandResult { stdout: expected }
+  })
+}
+
+test "a second turn can keep a whole request, make a cut, and keep an earlier cut" with scenarios {
+  expected = """
+    Modeled 4 hours at 4 nodes fed from sub, with voltage limits of 0.95 and 1.05 pu.
+    Warning: that is less than a year, and other hours may leave less room.
+
+    Application  Node   Asked kW  Approved kW  Limiting hour  Limit
+    A-1          field       800            0                 withdrawn, gave back 800 kW
+    A-2          depot     100.5          100
+    A-3          depot       400          189  12:00          overload, 100.23%, on transformer T2, cut from 195 kW
+    A-4          field       900          292  12:00          high voltage, 1.05000 pu, at depot (transformer T2)
+
+    Street      Weakest node  Room kW  Limiting hour  Limit
+    Field Road  field             816  12:00          high voltage, 1.05002 pu, at depot (transformer T2)
+    Depot Road  depot               2  12:00          overload, 100.11%, on transformer T2
+    Streets share equipment, so their rooms don't add up.
+
+    With the approvals       Value  Hour   Where
+    Highest voltage     1.02829 pu  12:00  depot (transformer T2)
+    Lowest voltage      0.99224 pu  20:00  depot (transformer T2)
+    Heaviest loading        99.08%  12:00  transformer T2
+
+    With the approvals, in hour 12:00:
+    Node   Approved kW     Voltage  Loading  Fed by
+    cross            0  1.01633 pu   13.19%  line trunk
+    field          292  1.01877 pu   25.50%  transformer T1
+    depot          289  1.02829 pu   99.08%  transformer T2
+
+    """
+
+  with_study(field_and_depot, () => {
+    write_applications("A-1,field,800\nA-2,depot,100.5\nA-3,depot,400\nA-4,field,900\n")
+    expect run_command("s --withdrawn A-1 --hour 12:00") == CommandResult { stdout: expected }
   })
 }
 
@@ -318,5 +374,14 @@ test "what a withdrawal cuts counts as refused, for an offer" with scenarios {
   with_study(field_and_depot, () => {
     replace_in("s/applications.csv", "depot,400", "depot,293")
     expect run_command("s --withdrawn A-1 --flexible 50") == CommandResult { stdout: expected }
+  })
+}
+
+test "the schedule has the kilowatts that were cut at both turns" with scenarios {
+  expected = "application,hour,lost_kwh\nA-3,12:00,189.900\nA-3,15:00,126.600\n"
+  with_study(field_and_depot, () => {
+    write_applications("A-1,field,800\nA-2,depot,100\nA-3,depot,400\n")
+    expect run_command("s --withdrawn A-1 --flexible 80 --schedule")
+      == CommandResult { stdout: expected }
   })
 }
