@@ -19,19 +19,20 @@ import ./year { HourId, Lane, lanes }
 // Why a sketch gave no answer. One that's worn may give one once it's refreshed.
 pub type Doubt = worn | hopeless
 
-// A position in `Study.sunny`, and one in the list of nodes. The search tries them in this order.
-type Turn = (Size, Size)
+// A stop on the search's route is a position in `Study.sunny`, and one in the list of nodes. The
+// search comes to them in this order.
+type Stop = (Size, Size)
 
 // `size` is the least that has been found to fail, or the ceiling + 1. `failures` has every hour so
-// far that fails at that size, and `turn` is the first. Any glimpse is of the trial at that turn's
-// node.
+// far that fails at that size, and `stop` is the first to fail with it. Any glimpse is of the trial
+// at that stop's node.
 pub type Finding {
   pub readonly ceiling: Kilowatts,
   pub readonly size: Int,
   pub readonly failures: List<Failure> = [],
   pub readonly trust: Trust,
-  turn: Turn = (0, 0),
-  pub readonly lasts_to: Int,  // That turn also fails at every larger size up to this.
+  stop: Stop = (0, 0),
+  pub readonly lasts_to: Int,  // That stop also fails at every larger size up to this.
 }
 
 pub fn Finding.new(ceiling: Kilowatts) -> Finding {
@@ -46,7 +47,7 @@ pub spec fn Finding.is_blank(self) -> Bool { @size == @ceiling + 1 and @failures
 pub spec fn Finding.is_sound(self, study: Study, solar: [Int], nodes: [NodeId]) -> Bool {
   if not @is_formed(nodes) { return false }
   if @is_blank() or not @trust.holds { return true }
-  node = nodes[@turn.1]
+  node = nodes[@stop.1]
   all_fail(study, solar, node, @size, max(@size, @lasts_to) + 1)
     and glimpse.are_true(study, @failures, plus(solar, node, @size))
 }
@@ -78,23 +79,24 @@ fn Finding.fit(self, study: Study, solar: [Int], nodes: [NodeId]) -> Fit? {
   proved require @is_sound(study, solar, nodes)
   claim if result is some(fit) {
     fit.kw == @size - 1
-      and fit.weakest == (if @is_blank() { none } else { some(nodes[@turn.1]) })
+      and fit.weakest == (if @is_blank() { none } else { some(nodes[@stop.1]) })
       and (not @trust.holds or is_right_if_cleared(study, solar, nodes, @ceiling, fit))
   }
 
   // The bounds are lost at very large sizes, unless a rating rules those out.
   if @lasts_to < @ceiling
-      and search.after_first_turn(study, solar, nodes, @ceiling).kw > @lasts_to {
+      and search.after_brightest_group(study, solar, nodes, @ceiling).kw > @lasts_to {
     return none
   }
 
   proof repeats_pass_throughout(study, solar, nodes, @size)
   proof any_route_ends_here(self, study, solar, nodes)
-  Fit { kw: @size - 1, weakest: if @size <= @ceiling { nodes[@turn.1] } else { none } }
+  Fit { kw: @size - 1, weakest: if @size <= @ceiling { nodes[@stop.1] } else { none } }
 }
 
 // A size, and the hours that may fail with one more kilowatt at its weakest node. `failures` is
-// none if the size came from the search, so that any sunny hour may.
+// none if they aren't listed, so that any sunny hour may. retrace.stet never lists them, and
+// laps.stet doesn't if there are too many.
 pub data Sizing { fit: Fit, failures: List<Failure>? }
 
 pub spec fn Sizing.has_true_glimpses(self, study: Study, solar: [Int]) -> Bool {
@@ -167,7 +169,7 @@ pub fn Finding.narrow(edit self, study: Study, drawn: Sketch, nodes: [NodeId], e
   self = take job.found
 }
 
-// `lane` is the one that has the finding's turn, if this sketch has changed that.
+// `lane` is the one that has the finding's stop, if this sketch has changed that.
 type Job {
   study: read Study,
   drawn: read Sketch,
@@ -206,7 +208,7 @@ fn Job.passes(edit self, least: Int, most: Int, edit tool: Probe) -> Bool {
   least > most or @judge(least, most, edit tool).passing == all_lanes
 }
 
-fn Job.turn(self, lane: Size, position: Size) -> Turn {
+fn Job.stop_at(self, lane: Size, position: Size) -> Stop {
   (@study.group_of[@drawn.hours[lane]], position)
 }
 
@@ -245,7 +247,7 @@ fn Job.adds_nothing(self, position: Size, doubtful: Lanes) -> Bool {
 
   every lane in 0..lanes {
     not probe.has(doubtful, lane)
-      or (@found.has(@drawn.hours[lane]) and @turn(lane, position) >= @found.turn)
+      or (@found.has(@drawn.hours[lane]) and @stop_at(lane, position) >= @found.stop)
   }
 }
 
@@ -329,12 +331,12 @@ fn Job.record(edit self, position: Size, size: Int, failing: Lanes, tool: Probe)
     @found.failures.clear()
   }
 
-  earlier = @found.turn.1
+  earlier = @found.stop.1
   for lane, hour in @drawn.hours {
     invariant if @found.failures.is_empty() {
       every k in 0..lane { not probe.has(failing, k) }
     } else {
-      @has_true_size() and (@found.turn.1 == position or @found.turn.1 == earlier)
+      @has_true_size() and (@found.stop.1 == position or @found.stop.1 == earlier)
     }
 
     invariant every failure in @found.failures {
@@ -342,14 +344,14 @@ fn Job.record(edit self, position: Size, size: Int, failing: Lanes, tool: Probe)
     }
 
     if not probe.has(failing, lane) { continue }
-    if @found.failures.is_empty() or @turn(lane, position) < @found.turn {
-      (@found.turn, @lane) = (@turn(lane, position), lane)
+    if @found.failures.is_empty() or @stop_at(lane, position) < @found.stop {
+      (@found.stop, @lane) = (@stop_at(lane, position), lane)
     }
 
     if not @found.has(hour) { @found.failures.push(Failure { hour, glimpse: none }) }
   }
 
-  if @found.turn.1 != position { return }
+  if @found.stop.1 != position { return }
   seen = bounds.glimpses(@study, @drawn, size, failing, tool, edit @found.trust)
   @found.failures = @found.failures.map(failure => {
     if @drawn.hours.find(failure.hour) is some(lane) and probe.has(failing, lane) {
@@ -364,13 +366,13 @@ fn Job.record(edit self, position: Size, size: Int, failing: Lanes, tool: Probe)
 
 // Returns how far a lane that fails at the finding's size can be shown to go on failing.
 fn Job.lasts_to(edit self, lane: Lane, edit tool: Probe) -> Int {
-  proved require @found.turn.1 < @nodes.size and @found.size >= 1
+  proved require @found.stop.1 < @nodes.size and @found.size >= 1
   claim @has_only_judged(old self)
   claim if succeeds and @found.trust.holds {
-    all_fail(@study, @drawn.solar, @nodes[@found.turn.1], @found.size + 1, result + 1)
+    all_fail(@study, @drawn.solar, @nodes[@found.stop.1], @found.size + 1, result + 1)
   }
 
-  position = @found.turn.1
+  position = @found.stop.1
   var at = @found.size + 1, stride = 4, solves = 0
   if at <= @found.ceiling { tool.aim(@study.circuit, @drawn, [@nodes[position]]) }
   for _ in 0..most_tries_above {

@@ -193,7 +193,7 @@ fn Runner.pass(edit self, study: Study, drawn: Sketch, position: Size, edit tool
   }
 }
 
-// Gives each node its turn, as `search.after_turn` does. Returns whether the size changed.
+// Tries the group at each node, as `search.after_group` does. Returns whether the size changed.
 fn Runner.shrink(edit self, study: Study, drawn: Sketch, edit tool: Probe) -> Bool {
   claim @follows(old self) and identical(@passed, old @passed)
   claim if @trust.holds and (old self).is_explained(study, drawn.solar) {

@@ -130,7 +130,8 @@ pub fn sizings(study: Study, requests: [Roof], suspected: [HourId], edit trust: 
   }
 }
 
-// `found` is none if the size came from the search, which needs no review.
+// `found` is none if the size came from retrace.stet. That takes every sunny hour into account, so
+// it needs no review.
 data Answer { sized: Sizing, found: Finding? }
 
 // The answers as far as the watched hours go.

@@ -24,7 +24,7 @@ pub fn largest_fit(
   }
 
   // The screen would clear little at the ceiling, and the brightest group gets near the answer.
-  var fit = search.after_first_turn(study, solar, [node], ceiling), start: Size = 0
+  var fit = search.after_brightest_group(study, solar, [node], ceiling), start: Size = 0
   spec top = fit.kw
   extra = search.with_added(List.filled(solar.size, 0), node, fit.kw)
   suspected = suspects(study, solar, extra, edit trust)
@@ -35,7 +35,7 @@ pub fn largest_fit(
     }
 
     start = failing_group(study, solar, node, fit.kw, start, suspected) else break
-    fit = search.after_turn(study, study.sunny[start], solar, [node], fit)
+    fit = search.after_group(study, study.sunny[start], solar, [node], fit)
   }
 
   proof search.ends_at_an_edge(study, solar, [node], ceiling)

@@ -45,7 +45,7 @@ pub fn suspects(
     },
   )
 
-  // High voltage and the other limits take turns, since different hours are worst for each.
+  // High voltage and the other limits alternate, since different hours are worst for each.
   var ranks = List<Int?>.filled(hours.size, none)
   rank_by(edit ranks, excesses.map(excess => excess.high), 0)
   rank_by(edit ranks, excesses.map(excess => excess.other), 1)
@@ -129,7 +129,7 @@ inline fn center_row(edit least: Wide, edit most: Wide) {
   for k in 0..width { most[k] = 0.5 * (high[k] - low[k]) }
 }
 
-fn rank_by(edit ranks: [Int?], excesses: [F32], turn: Int) {
+fn rank_by(edit ranks: [Int?], excesses: [F32], offset: Int) {
   var beyond = List<Size>()
   for i, excess in excesses {
     if not excess < 0.0 { beyond.push(i) }
@@ -137,7 +137,7 @@ fn rank_by(edit ranks: [Int?], excesses: [F32], turn: Int) {
 
   beyond.sort_by_int(i => -Int(excesses[i].bits()))
   for position, i in beyond {
-    rank = 2 * position + turn
+    rank = 2 * position + offset
     ranks[i] = min(rank, ranks[i] else rank)
   }
 }

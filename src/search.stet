@@ -97,15 +97,15 @@ pub fn largest_fit(study: Study, solar: [Int], nodes: [NodeId], ceiling: Kilowat
     invariant is_on_route(study, solar, nodes, ceiling, fit, start)
 
     start = failing_group(study, solar, nodes, fit.kw, start) else break
-    fit = after_turn(study, study.sunny[start], solar, nodes, fit)
+    fit = after_group(study, study.sunny[start], solar, nodes, fit)
   }
 
   fit
 }
 
-// Shrinks the size at each node in turn where the group fails with it.
-pub fn after_turn(study: Study, group: Group, solar: [Int], nodes: [NodeId], before: Fit) -> Fit {
-  claim result.kw == turned(study, group, solar, nodes, before.kw)
+// Goes through the nodes in order, and shrinks the size at each where the group fails with it.
+pub fn after_group(study: Study, group: Group, solar: [Int], nodes: [NodeId], before: Fit) -> Fit {
+  claim result.kw == shrunk(study, group, solar, nodes, before.kw)
   claim result.follows(study, group, solar, nodes, before)
 
   var fit = before
@@ -118,11 +118,16 @@ pub fn after_turn(study: Study, group: Group, solar: [Int], nodes: [NodeId], bef
   fit
 }
 
-// Where `largest_fit` stands once the brightest group has had its turn. It never goes higher again.
-pub fn after_first_turn(study: Study, solar: [Int], nodes: [NodeId], ceiling: Kilowatts) -> Fit {
+// Where `largest_fit` stands after its first group, the brightest. It never goes higher again.
+pub fn after_brightest_group(
+  study: Study,
+  solar: [Int],
+  nodes: [NodeId],
+  ceiling: Kilowatts,
+) -> Fit {
   claim is_on_route(study, solar, nodes, ceiling, result, 0)
 
-  after_turn(study, study.sunny[0], solar, nodes, Fit { kw: ceiling, weakest: none })
+  after_group(study, study.sunny[0], solar, nodes, Fit { kw: ceiling, weakest: none })
 }
 
 // It's the fit from `before`, or a smaller one whose next kilowatt fails in the group.

@@ -2,7 +2,7 @@
 part of finding
 
 spec fn Finding.is_formed(self, nodes: [NodeId]) -> Bool {
-  @is_blank() or (1 <= @size <= @ceiling and not @failures.is_empty() and @turn.1 < nodes.size)
+  @is_blank() or (1 <= @size <= @ceiling and not @failures.is_empty() and @stop.1 < nodes.size)
 }
 
 // Some hour fails at each size from `from` up to but not including `end`.
@@ -11,16 +11,16 @@ spec fn all_fail(study: Study, solar: [Int], node: NodeId, from: Int, end: Int) 
 }
 
 spec fn Job.is_sound(self) -> Bool {
-  @has_true_size() and every failure in @found.failures { @is_glimpsed_at(@found.turn.1, failure) }
+  @has_true_size() and every failure in @found.failures { @is_glimpsed_at(@found.stop.1, failure) }
 }
 
-// Once this sketch has the turn, `lasts_to` is out of date until the job ends.
+// Once this sketch has the finding's stop, `lasts_to` is out of date until the job ends.
 spec fn Job.has_true_size(self) -> Bool {
   if not @found.is_formed(@nodes) { return false }
   if @found.is_blank() { return @lane is none }
   last = if @lane is none { max(@found.size, @found.lasts_to) } else { @found.size }
   not @found.trust.holds
-    or all_fail(@study, @drawn.solar, @nodes[@found.turn.1], @found.size, last + 1)
+    or all_fail(@study, @drawn.solar, @nodes[@found.stop.1], @found.size, last + 1)
 }
 
 spec fn Job.is_glimpsed_at(self, position: Size, failure: Failure) -> Bool {
@@ -40,7 +40,7 @@ spec fn Job.has_only_judged(self, earlier: Job) -> Bool {
   @follows(earlier)
     and @lane == earlier.lane
     and @found.size == earlier.found.size
-    and @found.turn == earlier.found.turn
+    and @found.stop == earlier.found.stop
     and @found.lasts_to == earlier.found.lasts_to
     and identical(@found.failures, earlier.found.failures)
 }
@@ -92,9 +92,9 @@ proof fn any_route_ends_here(found: Finding, study: Study, solar: [Int], nodes: 
   search.ends_at_an_edge(study, solar, nodes, found.ceiling)
   if not found.is_blank() {
     prove every kw in found.size..max(found.size, found.lasts_to) + 1 {
-      not search.passes_in_sun(study, plus(solar, nodes[found.turn.1], kw))
+      not search.passes_in_sun(study, plus(solar, nodes[found.stop.1], kw))
     } by {
-      sun_decides(study, plus(solar, nodes[found.turn.1], kw))
+      sun_decides(study, plus(solar, nodes[found.stop.1], kw))
     }
   }
 }

@@ -21,7 +21,7 @@ spec fn Answer.is_right_so_far(self, study: Study, solar: [Int], request: Roof) 
   finding.is_right_if_cleared(study, solar, [request.node], request.kw, @sized.fit)
 }
 
-// The hour passes at every size up to the answer, unless that came from the search.
+// The hour passes at every size up to the answer, unless that came from retrace.stet.
 spec fn Answer.is_allowed_by(self, study: Study, solar: [Int], node: NodeId, hour: HourId) -> Bool {
   @found is none
     or every kw in 1..@sized.fit.kw + 1 { not study.fails_in(hour, plus(solar, node, kw)) }

@@ -12,7 +12,7 @@ pub spec fn destination(study: Study, solar: [Int], nodes: [NodeId], kw: Int, st
 
   if kw <= 0 { return kw }
   at = next_failing(study, solar, nodes, kw, start) else return kw
-  destination(study, solar, nodes, turned(study, study.sunny[at], solar, nodes, kw), at)
+  destination(study, solar, nodes, shrunk(study, study.sunny[at], solar, nodes, kw), at)
 }
 
 pub spec fn fits_all(study: Study, group: Group, solar: [Int], nodes: [NodeId], kw: Int) -> Bool {
@@ -65,14 +65,14 @@ spec fn failing_from(study: Study, solar: [Int], nodes: [NodeId], kw: Int, from:
   failing_from(study, solar, nodes, kw, from + 1)
 }
 
-// The size once each node has had its turn in a group.
-pub spec fn turned(study: Study, group: Group, solar: [Int], nodes: [NodeId], kw: Int) -> Int {
+// The size once a group has been tried at each node, in order.
+pub spec fn shrunk(study: Study, group: Group, solar: [Int], nodes: [NodeId], kw: Int) -> Int {
   claim kw < 0 or 0 <= result <= kw
   claim (result == kw) == (kw <= 0 or fits_all(study, group, solar, nodes, kw))
   claim result == kw or not fits_all(study, group, solar, nodes, result + 1)
 
   node = nodes.last() else return kw
-  so_far = turned(study, group, solar, nodes[..nodes.size - 1], kw)
+  so_far = shrunk(study, group, solar, nodes[..nodes.size - 1], kw)
   if so_far <= 0 or can_fit(study, group, solar, node, so_far) { return so_far }
   bisected(study, group, solar, node, 0, so_far)
 }
