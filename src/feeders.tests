@@ -5,6 +5,7 @@ import random
 import ./grid { Grid }
 import ./inputs
 import ./limits { Limits }
+import ./plain
 import ./plan { Application }
 import ./roofs { Roof }
 import ./samples
@@ -315,5 +316,5 @@ pub fn farm_study(seed: u64) -> (Study, List<Int>) {
 pub fn passing_case(seed: u64, kind: Kind?) -> (Study, List<Int>)? {
   study = (kind else return farm_study(seed)).study(seed)
   solar = any_solar(study, seed).map(kw => kw % 8)
-  if study.worst_breach(study.survey(solar)) is none { (study, solar) } else { none }
+  if study.worst_breach(plain.solve_year(study, solar)) is none { (study, solar) } else { none }
 }

@@ -1,4 +1,5 @@
 import ./feeders
+import ./plain
 import ./samples
 
 // Narrows on every sunny hour, in the opposite order to the search's.
@@ -19,9 +20,8 @@ test "a finding's fit is the search's, and it has every hour that fails" (seed: 
     found = find(study, solar, street.nodes, ceiling) else continue
     fit = found.fit(study, solar, street.nodes) else continue
     expect fit == search.largest_fit(study, solar, street.nodes, ceiling)
-    for solved in study.survey_sunny(
-      search.with_added(solar, fit.weakest else continue, found.size)
-    ) {
+    more = search.with_added(solar, fit.weakest else continue, found.size)
+    for solved in plain.solve_sunny(study, more) {
       expect found.has(solved.hour) or study.limits.allow(solved.outcome)
     }
   }

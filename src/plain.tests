@@ -4,14 +4,25 @@ import ./bounds { Trust }
 import ./grid { NodeId }
 import ./plan { Application, Assessment, Decision, Room }
 import ./search { Fit, with_added }
-import ./study { Breach, Study }
+import ./study { Breach, Solved, Study }
+import ./year { groups }
+
+// Solves every hour in full, and returns them in order.
+pub fn solve_year(study: Study, solar: [Int]) -> List<Solved> {
+  study.solve_all(study.sunny + groups(study.dark_hours), solar)
+}
+
+// The same, of the hours that new solar can change.
+pub fn solve_sunny(study: Study, solar: [Int]) -> List<Solved> {
+  study.solve_all(study.sunny, solar)
+}
 
 pub fn assess(
   study: Study,
   applications: [Application],
   withdrawn: Set<Text> = Set(),
 ) -> Assessment {
-  before = study.survey(study.no_solar())
+  before = solve_year(study, study.no_solar())
   if study.worst_breach(before) is some(breach) {
     decisions = applications.map(application => Decision { application, kw: 0, limit: breach })
     rooms = study.network.streets.map(street => Room {
@@ -57,7 +68,7 @@ pub fn assess(
     solar[application.node] += fit.kw
   }
 
-  hours = study.survey(solar)
+  hours = solve_year(study, solar)
   rooms = study.network.streets.map(street => {
     nodes: List<NodeId> = street.nodes.sorted_by(node => -node)
     fit = search.largest_fit(study, solar, nodes, search.max_kilowatts)
@@ -81,6 +92,7 @@ pub fn assess(
 }
 
 fn limit_of(study: Study, solar: [Int], fit: Fit) -> Breach? {
-  worst = try study.worst_breach(study.survey_sunny(with_added(solar, try fit.weakest, fit.kw + 1)))
+  more = with_added(solar, try fit.weakest, fit.kw + 1)
+  worst = try study.worst_breach(solve_sunny(study, more))
   Breach { ..worst, cause: worst.cause.rounded() }
 }

@@ -161,7 +161,7 @@ test "a study that repeats hours gets the plain search's answers" (seed: u64, re
 test "no size is tried in an hour that repeats an earlier one" (seed: u64, requests: Requests) {
   once = each(feeders.Kind.all).study(seed)
   study = feeders.with_repeats(once, seed)
-  if study.worst_breach(study.survey(study.no_solar())) is not none { return }
+  if study.worst_breach(plain.solve_year(study, study.no_solar())) is not none { return }
 
   var trust = Trust()
   asked = roofs_of(study, requests)
@@ -320,7 +320,7 @@ test "whoever withdraws, each approval is safe without the later ones, and no ea
   var solar = study.no_solar()
   for i, decision in after {
     solar[decision.application.node] += decision.kw
-    expect study.worst_breach(study.survey(solar)) is none
+    expect study.worst_breach(plain.solve_year(study, solar)) is none
     expect decision.kw <= before[i].kw
 
     so_far = applications[..i + 1]

@@ -1,6 +1,7 @@
 import ./feeders
 import ./inputs
 import ./limits { Limits }
+import ./plain
 import ./samples
 
 fn answered(study: Study, requests: [Roof], suspected: [HourId]) -> List<Sizing> {
@@ -14,7 +15,7 @@ fn sizes(study: Study, requests: [Roof], suspected: [HourId]) -> List<Int> {
 
 test "the order of the suspects makes no difference" (seed: u64, asked: [(u8, u8); 6]) {
   study = feeders.any_study(seed)
-  if study.worst_breach(study.survey(study.no_solar())) is not none { return }
+  if study.worst_breach(plain.solve_year(study, study.no_solar())) is not none { return }
   nodes = study.network.nodes.size
   requests = asked.map(((at, kw)) => Roof { node: 1 + Int(at) % (nodes - 1), kw })
   var trust = Trust()

@@ -1,3 +1,4 @@
+import ./plain
 import ./samples
 import ./search { Fit }
 
@@ -17,7 +18,7 @@ test "each question has its own earlier approvals and its own hours" {
   }
 
   found = breaches(study, questions)
-  expected = study.worst_breach(study.survey([0, 53]))
+  expected = study.worst_breach(plain.solve_year(study, [0, 53]))
     .map(worst => Breach { ..worst, cause: worst.cause.rounded() })
   expect expected?.hour == 1
   expect found[0] is none and found[1..] == List.filled(9, expected)

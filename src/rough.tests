@@ -1,6 +1,7 @@
 import ./feeders
 import ./inputs
 import ./limits { Limits }
+import ./plain
 import ./samples
 import ./study { Study }
 
@@ -9,7 +10,7 @@ fn Bounds.hold(self, value: F64) -> Bool { @least <= value <= @most }
 test "an hour that has bounds converges to values within them" (seed: u64, is_close: Bool) {
   study = each(feeders.Kind.all).study(seed)
   solar = feeders.any_solar(study, seed)
-  hours = study.survey(solar)
+  hours = plain.solve_year(study, solar)
   tolerance: F32 = if is_close { 1e-6 } else { 2e-3 }
   ids = hours.map(solved => solved.hour)
   for estimate in estimates(study.circuit, study.walk, study.year, ids, solar, tolerance) {
@@ -40,7 +41,7 @@ test "a tap that raises a voltage widens its bounds too" {
   modeled = inputs.year(network, "end,{each(10, 30, 90)},0,sun", "hour,sun,source_pu\nnoon,1,0.5")
   study = Study(network, modeled, Limits { min_voltage: 0.5, max_voltage: 1.5 })
   estimate = estimates(study.circuit, study.walk, modeled, [0], [0, 0, 0], 2e-3)[0]
-  :converged(found) = study.survey([0, 0, 0])[0].outcome else panic("the load is light")
+  :converged(found) = plain.solve_year(study, [0, 0, 0])[0].outcome else panic("the load is light")
   expect estimate.gauges is some(bounds)
     and bounds.highest_voltage.hold(found.highest_voltage.value)
 }

@@ -2,6 +2,7 @@ import random
 import ./feeders
 import ./inputs
 import ./limits { Limits }
+import ./plain
 import ./samples
 import ./search
 import ./study { Study }
@@ -19,7 +20,7 @@ test "an hour that's cleared passes with any solar in the range" (seed: u64) {
   doubtful = suspects_between(study, least, most)
   between = List.filled_by(most.size, node => rng.between(least[node], most[node]))
   for solar in [least, between, most] {
-    for solved in study.survey_sunny(solar) {
+    for solved in plain.solve_sunny(study, solar) {
       expect doubtful.has(solved.hour) or study.limits.allow(solved.outcome)
     }
   }
@@ -34,7 +35,7 @@ test "an hour that's cleared passes with the extra solar at any one node" (seed:
   doubtful = suspects(study.circuit, study.walk, study.year, study.sunny_hours, range)
   for node, extra in range.extra {
     kw = if rng.chance(0.7) { extra } else { rng.between(0, extra) }
-    for solved in study.survey_sunny(search.with_added(solar, node, kw)) {
+    for solved in plain.solve_sunny(study, search.with_added(solar, node, kw)) {
       expect doubtful.has(solved.hour) or study.limits.allow(solved.outcome)
     }
   }
@@ -70,7 +71,7 @@ test "an hour that fails by a hair isn't cleared" (seed: u64, is_high: Bool) {
 test "an hour that has a solution within the limits isn't cleared unless the solver finds it" {
   line = samples.one_line("1,0,1e6", "heavy,1,1,247.5")
   study = Study(line.network, line.year, Limits { min_voltage: 0.5, max_voltage: 1.5 })
-  expect study.survey([0, 0])[0].outcome is :unconverged
+  expect plain.solve_year(study, [0, 0])[0].outcome is :unconverged
   expect suspects_between(study, [0, 0], [0, 0]) == [0]
 }
 
@@ -81,6 +82,6 @@ test "an hour isn't cleared if losses raise its voltage through a series capacit
 
   modeled = inputs.year(network, "", "hour,sun,source_pu\nnoon,1,1")
   study = Study(network, modeled, Limits { min_voltage: 0.95, max_voltage: 1.005 })
-  expect study.worst_breach(study.survey([0, 0, 60]))?.cause is some(:high_voltage(_))
+  expect study.worst_breach(plain.solve_year(study, [0, 0, 60]))?.cause is some(:high_voltage(_))
   expect suspects_between(study, [0, 0, 60], [0, 0, 60]) == [0]
 }

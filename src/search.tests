@@ -1,4 +1,5 @@
 import ./limits { Limits }
+import ./plain
 import ./samples
 
 fn room(line: Str, hours: Str, ceiling: Kilowatts) -> Int {
@@ -48,6 +49,6 @@ test "a size that doesn't converge isn't approved, even with no limit in the way
   study = samples.one_line("1,2,1e6", "noon,1,1,0")
   wide = Study(study.network, study.year, Limits { min_voltage: 0.5, max_voltage: 1.5 })
   fit = largest_fit(wide, wide.no_solar(), [1], 10_000)
-  expect wide.survey([0, fit.kw])[0].outcome is :converged(_)
-  expect wide.survey([0, fit.kw + 1])[0].outcome is :unconverged
+  expect plain.solve_year(wide, [0, fit.kw])[0].outcome is :converged(_)
+  expect plain.solve_year(wide, [0, fit.kw + 1])[0].outcome is :unconverged
 }

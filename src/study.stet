@@ -239,18 +239,6 @@ inline fn row_at(solar: [List<Int>], node: Size) -> year.Row {
   row
 }
 
-// Solves every hour, and returns them in order.
-pub fn Study.survey(self, solar: [Int]) -> List<Solved> {
-  @solve_all(@sunny + groups(@dark_hours), solar)
-}
-
-// Solves the hours that new solar can change, and returns them in order.
-pub fn Study.survey_sunny(self, solar: [Int]) -> List<Solved> {
-  claim @are_solved(result, solar)
-
-  @solve_all(@sunny, solar)
-}
-
 // Solves one hour in detail. Returns none if it doesn't converge.
 pub fn Study.readings(self, hour: HourId, solar: [Int]) -> List<Reading>? {
   flow.readings(@network, @year.loads, @year.block(group([hour])), solar)

@@ -1,16 +1,17 @@
 import ./model
+import ./plain
 import ./samples
 
-test "a survey has each hour once, in order" (seed: u64) {
+test "a year that's solved has each hour once, in order" (seed: u64) {
   sample = model.any_sample(seed)
   study = samples.study_of(sample)
-  hours = study.survey(study.no_solar()).map(solved => solved.hour)
+  hours = plain.solve_year(study, study.no_solar()).map(solved => solved.hour)
   expect hours == List<HourId>.filled_by(sample.hours.size, id => id)
 }
 
 fn worst_hour(hours: Str) -> Text {
   study = samples.one_line("1,0,100", hours)
-  breach = study.worst_breach(study.survey(study.no_solar())) else return "none"
+  breach = study.worst_breach(plain.solve_year(study, study.no_solar())) else return "none"
   study.year.hours[breach.hour].label
 }
 

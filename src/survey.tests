@@ -1,4 +1,5 @@
 import ./feeders
+import ./plain
 import ./report
 
 test "the contenders give the same extremes and the same worst hour as every hour does" (
@@ -6,7 +7,7 @@ test "the contenders give the same extremes and the same worst hour as every hou
 ) {
   study = each(feeders.Kind.all).study(seed)
   solar = feeders.any_solar(study, seed)
-  all = study.survey(solar)
+  all = plain.solve_year(study, solar)
   var trust = Trust()
   estimated = estimates(study, all.map(solved => solved.hour), solar, edit trust)
   few = extreme_hours(study, estimated, solar, edit trust)
