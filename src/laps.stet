@@ -15,7 +15,7 @@ import ./roofs { Roof }
 import ./search { Fit, Kilowatts, max_kilowatts, plus, with_added }
 import ./sketch { Sketch }
 import ./study { Study }
-import ./year { Group, HourId, Lane, group, lanes }
+import ./year { Group, HourId, Lane, lanes }
 
 // How many groups are sketched at once, and how many jobs the streets are shared among.
 const wave_groups = 4
@@ -333,7 +333,6 @@ fn first_failure(
 }
 
 fn first_solved_failure(study: Study, solar: [Int], trials: [Roof], calls: [CloseCall]) -> Size? {
-  require calls.size <= lanes
   claim if result is some(at) {
     any call in calls {
       call.position == at and call.is_failing(study, solar, trials)
@@ -343,11 +342,14 @@ fn first_solved_failure(study: Study, solar: [Int], trials: [Roof], calls: [Clos
   }
 
   if calls.is_empty() { return none }
-  in_lanes = List.filled_by(lanes, lane => calls[min(lane, calls.size - 1)])
-  outcomes = study.solve_each(
-    group(in_lanes.map(call => call.hour)),
-    in_lanes.map(call => with_added(solar, trials[call.position].node, trials[call.position].kw)),
-  )
+  hours = study.solve_trials(calls.map(call => call.hour), i => {
+    trial = trials[calls[i].position]
+    with_added(solar, trial.node, trial.kw)
+  })
 
-  in_lanes[try outcomes.find_where(outcome => not study.limits.allow(outcome))].position
+  prove every i, call in calls {
+    call.is_failing(study, solar, trials) == not study.limits.allow(hours[i].outcome)
+  }
+
+  calls[try hours.find_where(solved => not study.limits.allow(solved.outcome))].position
 }

@@ -4,7 +4,6 @@
 // The screen clears most hours, and the solver decides all the others.
 part proofs/offers
 
-import parallel
 import ./bounds { Trust }
 import ./grid { NodeId, substation }
 import ./plan { Application, Decision }
@@ -12,7 +11,7 @@ import ./roofs { Roof }
 import ./screen { Range }
 import ./search { Kilowatts, plus, with_added }
 import ./study { Breach, Solved, Study }
-import ./year { HourId, Year, groups, lanes }
+import ./year { HourId, Year }
 
 pub type Percent = F64 where 0.0 < it < 100.0, "must be above 0 and below 100"
 
@@ -262,13 +261,8 @@ fn solve(
       and identical(solved.outcome, study.outcome(hours[i], solar))
   }
 
-  outcomes = parallel.map(groups(hours), ids => {
-    solar = ids.map(hour => with_added(running(approved, offered, hour), added.node, added.kw))
-    study.solve_each(ids, solar)
-  })
-
-  List.filled_by(hours.size, i => Solved {
-    hour: hours[i],
-    outcome: outcomes[i / lanes][i % lanes],
-  })
+  study.solve_trials(
+    hours,
+    i => with_added(running(approved, offered, hours[i]), added.node, added.kw),
+  )
 }

@@ -3,7 +3,6 @@
 // Most sizes have only an hour or two that can fail, and their glimpses usually settle it. The rest
 // are solved with an hour and a solar of its own in each lane, which doesn't depend on its
 // neighbors.
-import parallel
 import ./bounds { Trust }
 import ./finding { Sizing }
 import ./glimpse
@@ -12,7 +11,7 @@ import ./roofs { Roof, built }
 import ./screen { Range }
 import ./search { plus }
 import ./study { Breach, Solved, Study }
-import ./year { HourId, group, groups, lanes }
+import ./year { HourId, groups }
 
 // A size that was found with the `earlier` approvals built.
 pub data Question { earlier: [Roof], sized: Sizing }
@@ -106,20 +105,16 @@ fn solve_all(study: Study, questions: [Question], trials: [Trial]) -> List<List<
   claim result.size == questions.size
   claim every i, question in questions { question.is_solved(study, result[i]) }
 
-  outcomes = parallel.filled_by(trials.size.ceil_div(lanes), first => {
-    in_lanes = List.filled_by(lanes, lane => trials[min(first * lanes + lane, trials.size - 1)])
-    hours = group(in_lanes.map(trial => trial.hour))
-    study.solve_each(hours, in_lanes.map(trial => questions[trial.position].with_one_more(study)))
-  })
+  hours = study.solve_trials(
+    trials.map(trial => trial.hour),
+    i => questions[trials[i].position].with_one_more(study),
+  )
 
   var solved = List<List<Solved>>.filled(questions.size, [])
   for i, trial in trials {
     invariant every at, question in questions { question.is_solved(study, solved[at]) }
 
-    solved[trial.position].push(Solved {
-      hour: trial.hour,
-      outcome: outcomes[i / lanes][i % lanes],
-    })
+    solved[trial.position].push(hours[i])
   }
 
   solved

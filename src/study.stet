@@ -239,6 +239,25 @@ inline fn row_at(solar: [List<Int>], node: Size) -> year.Row {
   row
 }
 
+// Solves each of any number of hours with the solar that `solar_at` gives for its position. They go
+// side by side in the lanes, and on all cores.
+pub fn Study.solve_trials(
+  self,
+  hours: [HourId],
+  solar_at: pure fn(Size) -> List<Int>,
+) -> List<Solved> {
+  outcomes = parallel.filled_by(hours.size.ceil_div(lanes), batch => {
+    // The last trial fills any spare lanes.
+    in_lanes = List<Size>.filled_by(lanes, lane => min(batch * lanes + lane, hours.size - 1))
+    @solve_each(group(in_lanes.map(i => hours[i])), in_lanes.map(i => solar_at(i)))
+  })
+
+  List.filled_by(hours.size, i => Solved {
+    hour: hours[i],
+    outcome: outcomes[i / lanes][i % lanes],
+  })
+}
+
 // Solves one hour in detail. Returns none if it doesn't converge.
 pub fn Study.readings(self, hour: HourId, solar: [Int]) -> List<Reading>? {
   flow.readings(@network, @year.loads, @year.block(group([hour])), solar)
