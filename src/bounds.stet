@@ -87,6 +87,41 @@ pub fn suspects(study: Study, hours: [HourId], range: Range, edit trust: Trust) 
   found
 }
 
+// Returns those of `hours` that may fail with `solar`, and up to its `extra` at any one node.
+pub fn suspects_with_extra(
+  study: Study,
+  hours: [HourId],
+  solar: [Int],
+  take extra: List<Int>,
+  edit trust: Trust,
+) -> List<HourId> {
+  proved require solar.size == extra.size and every kw in extra { kw >= 0 }
+  claim if trust.holds {
+    old trust.holds and every node, top in old extra {
+      every kw in 1..top + 1 {
+        every hour in hours {
+          result.has(hour) or not study.fails_in(hour, plus(solar, node, kw))
+        }
+      }
+    }
+  }
+
+  range = Range { least: solar, most: solar, extra }
+  left = suspects(study, hours, range, edit trust)
+  prove every node, top in range.extra {
+    every kw in 1..top + 1 {
+      not trust.holds or every hour in hours {
+        left.has(hour) or not study.fails_in(hour, plus(solar, node, kw))
+      }
+    }
+  } by {
+    // The range covers each size up to the top, at any one node.
+    others_pass(study, hours, range, left, plus(solar, node, kw))
+  }
+
+  left
+}
+
 // This is only for the tested claim.
 fn passes_at_corners(study: Study, hours: [HourId], range: Range) -> Bool {
   var corners: List<List<Int>> = [range.least, range.most]

@@ -10,10 +10,10 @@ import ./finding { Sizing }
 import ./glimpse { Failure }
 import ./grid { NodeId }
 import ./probe { Probe, all_lanes }
-import ./retrace
 import ./roofs { Roof }
 import ./search { Fit, Kilowatts, max_kilowatts, plus, with_added }
 import ./sketch { Sketch }
+import ./streets { sizes_by_node }
 import ./study { Study }
 import ./year { Group, HourId, Lane, lanes }
 
@@ -103,25 +103,10 @@ fn doubtful_groups(study: Study, solar: [Int], runners: [Runner], edit trust: Tr
     old trust.holds and every runner in runners { runner.is_screened(study, solar, result) }
   }
 
-  suspected = retrace.suspects(study, solar, next_sizes(study, runners), edit trust)
-  groups_with(study, suspected)
-}
-
-// One more kilowatt than its street has now, at each node.
-fn next_sizes(study: Study, runners: [Runner]) -> List<Int> {
-  claim result.size == study.network.nodes.size and every kw in result { kw >= 0 }
-  claim every runner in runners { runner.is_below(result, runner.nodes) }
-
-  var sizes = study.no_solar()
-  for runner in runners {
-    for at, node in runner.nodes {
-      invariant runner.is_below(sizes, runner.nodes[..at])
-
-      sizes[node] = max(sizes[node], runner.fit.kw + 1)
-    }
-  }
-
-  sizes
+  next_sizes = runners.map(runner => runner.fit.kw + 1)
+  extra = sizes_by_node(study, runners.map(runner => runner.nodes), next_sizes)
+  suspected = bounds.suspects_with_extra(study, study.sunny_hours, solar, extra, edit trust)
+  groups_with(study, Set.of(suspected))
 }
 
 // Returns the positions of the sunny groups that have any of these hours.

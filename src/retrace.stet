@@ -5,7 +5,6 @@
 import parallel
 import ./bounds { Trust }
 import ./grid { NodeId }
-import ./screen { Range }
 import ./search { Fit, Kilowatts, plus }
 import ./study { Study }
 import ./year { Group, HourId }
@@ -27,7 +26,7 @@ pub fn largest_fit(
   var fit = search.after_brightest_group(study, solar, [node], ceiling), start: Size = 0
   spec top = fit.kw
   extra = search.with_added(List.filled(solar.size, 0), node, fit.kw)
-  suspected = suspects(study, solar, extra, edit trust)
+  suspected = Set.of(bounds.suspects_with_extra(study, study.sunny_hours, solar, extra, edit trust))
   while fit.kw > 0 {
     invariant fit.kw <= top and fit.is_bounded([node], ceiling)
     invariant if trust.holds {
@@ -42,20 +41,7 @@ pub fn largest_fit(
   fit
 }
 
-// Returns the sunny hours that may fail with up to its `extra` at any one node.
-pub fn suspects(study: Study, solar: [Int], extra: [Int], edit trust: Trust) -> Set<HourId> {
-  proved require solar.size == extra.size and every kw in extra { kw >= 0 }
-  claim if trust.holds {
-    old trust.holds and every node, top in extra {
-      every kw in 1..top + 1 { others_pass(study, plus(solar, node, kw), result) }
-    }
-  }
-
-  range = Range { least: solar, most: solar, extra }
-  Set.of(bounds.suspects(study, study.sunny_hours, range, edit trust))
-}
-
-pub spec fn others_pass(study: Study, solar: [Int], suspected: Set<HourId>) -> Bool {
+spec fn others_pass(study: Study, solar: [Int], suspected: Set<HourId>) -> Bool {
   every hour in study.sunny_hours { suspected.has(hour) or not study.fails_in(hour, solar) }
 }
 

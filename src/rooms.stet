@@ -11,9 +11,9 @@ import ./finding { Finding, Sizing }
 import ./grid { NodeId, Street }
 import ./laps
 import ./probe { Probe }
-import ./screen { Range }
 import ./search { max_kilowatts, plus }
 import ./sketch { Sketch }
+import ./streets { sizes_by_node }
 import ./study { Study }
 import ./year { HourId, groups, lanes }
 
@@ -212,42 +212,9 @@ fn uncleared(
     }
   }
 
-  range = Range { least: solar, most: solar, extra: tops_by_node(study, streets, findings) }
-  left = bounds.suspects(study, hours, range, edit trust)
-
-  // The range covers each size up to a street's top, at any one of its nodes.
-  prove every node, extra in range.extra {
-    every kw in 1..extra + 1 {
-      not trust.holds or every hour in hours {
-        left.has(hour) or not study.fails_in(hour, plus(solar, node, kw))
-      }
-    }
-  } by {
-    // The hours that weren't left pass with any solar in the range.
-    bounds.others_pass(study, hours, range, left, plus(solar, node, kw))
-  }
-
-  left
+  tops = sizes_by_node(study, streets, findings.map(top_of))
+  bounds.suspects_with_extra(study, hours, solar, tops, edit trust)
 }
 
-// The largest size that still has to be tried at each node.
-fn tops_by_node(study: Study, streets: [List<NodeId>], findings: [Finding?]) -> List<Int> {
-  claim result.size == study.network.nodes.size and every kw in result { kw >= 0 }
-  claim every i, nodes in streets {
-    i < findings.size and reach(result, nodes, top_of(findings[i]))
-  }
-
-  var tops = study.no_solar()
-  for i, nodes in streets {
-    top = top_of(findings[i])
-    for at, node in nodes {
-      invariant reach(tops, nodes[..at], top)
-
-      tops[node] = max(tops[node], top)
-    }
-  }
-
-  tops
-}
-
+// The largest size that still has to be tried.
 fn top_of(entry: Finding?) -> Int { entry?.top() else 0 }

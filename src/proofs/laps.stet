@@ -38,10 +38,6 @@ spec fn Runner.is_screened(self, study: Study, solar: [Int], doubtful: [Size]) -
   }
 }
 
-spec fn Runner.is_below(self, sizes: [Int], nodes: [NodeId]) -> Bool {
-  every node in nodes { node < sizes.size and sizes[node] > @fit.kw }
-}
-
 spec fn are_drawn(study: Study, solar: [Int], wave: [Size], sketches: [Sketch]) -> Bool {
   sketches.size == wave.size and every i, position in wave {
     position < study.sunny.size

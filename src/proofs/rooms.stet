@@ -51,7 +51,3 @@ spec fn is_narrowed(
       every hour in drawn.hours { clears(study, solar, nodes, after, hour) }
     }
 }
-
-spec fn reach(tops: [Int], nodes: [NodeId], top: Int) -> Bool {
-  every node in nodes { node < tops.size and tops[node] >= top }
-}

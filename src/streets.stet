@@ -1,0 +1,26 @@
+// What rooms.stet and laps.stet share, as each takes many streets through the same hours at once.
+// Throughout, a street is just a list of its nodes.
+import ./grid { NodeId }
+import ./study { Study }
+
+// Each street has a size. Returns the size at each node, or 0 if it's on none of them.
+pub fn sizes_by_node(study: Study, streets: [List<NodeId>], sizes: [Int]) -> List<Int> {
+  proved require sizes.size == streets.size
+  claim result.size == study.network.nodes.size and every kw in result { kw >= 0 }
+  claim every i, nodes in streets { reach(result, nodes, sizes[i]) }
+
+  var by_node = study.no_solar()
+  for i, nodes in streets {
+    for at, node in nodes {
+      invariant reach(by_node, nodes[..at], sizes[i])
+
+      by_node[node] = max(by_node[node], sizes[i])
+    }
+  }
+
+  by_node
+}
+
+spec fn reach(by_node: [Int], nodes: [NodeId], size: Int) -> Bool {
+  every node in nodes { node < by_node.size and by_node[node] >= size }
+}
