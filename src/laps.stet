@@ -13,13 +13,12 @@ import ./probe { Probe, all_lanes }
 import ./roofs { Roof }
 import ./search { Fit, Kilowatts, max_kilowatts, plus, with_added }
 import ./sketch { Sketch }
-import ./streets { sizes_by_node }
+import ./streets { advance, sizes_by_node }
 import ./study { Study }
 import ./year { Group, HourId, Lane, lanes }
 
-// How many groups are sketched at once, and how many jobs the streets are shared among.
+// How many groups are sketched at once.
 const wave_groups = 4
-const jobs = 32
 
 // A probe of a whole street is only a shortcut, so it gets fewer sweeps than one of a node.
 const sweeps_for_street = 2
@@ -125,15 +124,8 @@ fn run_wave(study: Study, solar: [Int], wave: [Size], edit runners: [Runner]) {
 
   sketches = parallel.map(wave, position => Sketch(study, study.sunny[position], solar))
   earlier = copy runners
-  runners.parallel_chunks(runners.size.ceil_div(jobs), (first, edit part) => {
-    invariant every i in 0..min(first, earlier.size) {
-      runners[i].follows(earlier[i]) and runners[i].is_sound(study, solar)
-    }
-
-    var tool = Probe(study.circuit)
-    for i, edit runner in part {
-      runner = earlier[first + i].after_wave(study, solar, wave, sketches, edit tool)
-    }
+  advance(study, edit runners, (at, edit tool) => {
+    earlier[at].after_wave(study, solar, wave, sketches, edit tool)
   })
 }
 

@@ -13,13 +13,12 @@ import ./laps
 import ./probe { Probe }
 import ./search { max_kilowatts, plus }
 import ./sketch { Sketch }
-import ./streets { sizes_by_node }
+import ./streets { advance, sizes_by_node }
 import ./study { Study }
 import ./year { HourId, groups, lanes }
 
-// How many hours are sketched at once, and how many jobs the streets are shared among.
+// How many hours are sketched at once.
 const wave_hours = 4 * lanes
-const jobs = 32
 
 // The weakest node is usually far out, and trying it first saves narrowing down the others.
 pub fn outermost_first(street: Street) -> List<NodeId> {
@@ -162,15 +161,12 @@ fn narrow_all(
   sketches = parallel.map(groups(hours), group => Sketch(study, group, solar))
   prove every hour in hours { sketches.any(drawn => drawn.hours.has(hour)) }
   earlier = copy findings
-  findings.parallel_chunks(findings.size.ceil_div(jobs), (first, edit part) => {
-    invariant every i in 0..min(first, streets.size) {
+  advance(study, edit findings, (at, edit tool) => {
+    invariant every i in 0..min(at, streets.size) {
       is_narrowed(study, solar, streets[i], sketches, earlier[i], findings[i])
     }
 
-    var tool = Probe(study.circuit)
-    for i, edit entry in part {
-      entry = narrowed(study, solar, sketches, streets[first + i], earlier[first + i], edit tool)
-    }
+    narrowed(study, solar, sketches, streets[at], earlier[at], edit tool)
   })
 }
 
