@@ -31,6 +31,9 @@ pub spec fn are_alike(nodes: [NodeId], others: [NodeId]) -> Bool {
   (every node in nodes { others.has(node) }) and every node in others { nodes.has(node) }
 }
 
+// A street's room comes from its finding, or else from the laps, where it has this position.
+type Route = found(Sizing) | lapped(Size)
+
 // The study has to pass with `solar`. `likely` are sunny hours to start with, and affect only the
 // time that this takes.
 pub fn sizings(study: Study, solar: [Int], likely: [HourId], edit trust: Trust) -> List<Sizing> {
@@ -45,20 +48,36 @@ pub fn sizings(study: Study, solar: [Int], likely: [HourId], edit trust: Trust) 
   if streets.is_empty() { return [] }
 
   findings = find_all(study, solar, likely, streets, edit trust)
-  var sizes = parallel.filled_by(streets.size, i => settled(study, solar, streets[i], findings[i]))
-  unsettled = List<Size>.filled_by(streets.size, i => i).filter(i => sizes[i] is none)
-  others = laps.sizings(study, solar, unsettled.map(i => streets[i]), edit trust)
-  for at, sized in others {
-    invariant if trust.holds {
-      every i, entry in sizes {
-        if entry is some(known) { known.is_room(study, solar, streets[i]) }
-      }
-    }
+  known = parallel.filled_by(streets.size, i => settled(study, solar, streets[i], findings[i]))
+  (routes, unsettled) = routes_of(streets, known)
+  lapped = laps.sizings(study, solar, unsettled, edit trust)
+  routes.map(route => match route {
+    :found(sized) => sized
+    :lapped(position) => lapped[position]
+  })
+}
 
-    sizes[unsettled[at]] = sized
+// Returns each street's route, and the streets that go to the laps.
+fn routes_of(streets: [List<NodeId>], known: [Sizing?]) -> (List<Route>, List<List<NodeId>>) {
+  proved require known.size == streets.size
+  claim result.0.size == streets.size and every i, route in result.0 {
+    match route {
+      :found(sized) => identical(known[i], some(sized))
+      :lapped(position) => position < result.1.size and result.1[position] == streets[i]
+    }
   }
 
-  sizes.map(sized => sized else panic("each was found or searched"))
+  var routes = List<Route>(), unsettled = List<List<NodeId>>()
+  for i, nodes in streets {
+    if known[i] is some(sized) {
+      routes.push(:found(sized))
+    } else {
+      routes.push(:lapped(unsettled.size))
+      unsettled.push(nodes)
+    }
+  }
+
+  (routes, unsettled)
 }
 
 fn settled(study: Study, solar: [Int], nodes: [NodeId], entry: Finding?) -> Sizing? {
