@@ -2,11 +2,11 @@
 // plain. They have long lines, taps, negative reactance, loads that cancel, loose ratings and wide
 // limits.
 import random
+import ./decision { Application }
 import ./grid { Grid }
 import ./inputs
 import ./limits { Limits }
 import ./plain
-import ./plan { Application }
 import ./roofs { Roof }
 import ./samples
 import ./search { Kilowatts }

@@ -4,11 +4,12 @@
 import cli
 import io
 import system
+import ./decision { Application }
 import ./grid { Grid }
 import ./hours_file
 import ./limits { Limits }
 import ./offers { Percent }
-import ./plan { Application }
+import ./plan
 import ./report
 import ./study { Study }
 import ./tables { Mistake, PerUnit, text_of }
@@ -163,7 +164,7 @@ fn run(options: Options) -> Output {
 
   claim before report.decisions(_, decided) {
     every decision in decided {
-      decision.kw == 0 or not options.withdrawn.has(decision.application.name)
+      decision.kw() == 0 or not options.withdrawn.has(decision.application.name)
     }
   }
 

@@ -5,8 +5,8 @@
 part proofs/offers
 
 import ./bounds { Trust }
+import ./decision { Application, Decision }
 import ./grid { NodeId, substation }
-import ./plan { Application, Decision }
 import ./roofs { Roof }
 import ./screen { Range }
 import ./search { Kilowatts, plus, with_added }
@@ -77,7 +77,7 @@ pub fn assess(study: Study, approved: [Int], decisions: [Decision], allowed: Per
   }
 
   spec was_cut = decisions.filter(
-    decision => decision.gave_back is none and decision.kw < decision.application.kw
+    decision => decision.change is not :withdrawn and decision.kw() < decision.application.kw
   )
   claim result.offers.size == was_cut.size and every i, offer in result.offers {
     offer.is_sound(study, approved, result.offers[..i], was_cut[i], allowed)
@@ -86,14 +86,14 @@ pub fn assess(study: Study, approved: [Int], decisions: [Decision], allowed: Per
   // Each offer is to an application that hasn't withdrawn.
   claim every offer in result.offers {
     any decision in decisions {
-      decision.gave_back is none and identical(decision.application, offer.application)
+      decision.change is not :withdrawn and identical(decision.application, offer.application)
     }
   }
 
   claim if result.trust.holds { are_offers(study, approved, was_cut, allowed, result.offers) }
 
   cut = decisions.filter(
-    decision => decision.gave_back is none and decision.kw < decision.application.kw
+    decision => decision.change is not :withdrawn and decision.kw() < decision.application.kw
   )
   var offered = List<Offer>(), trust = Trust()
   for done, decision in cut {
@@ -122,14 +122,14 @@ fn offer_to(
   allowed: Percent,
   edit trust: Trust,
 ) -> Offer {
-  proved require decision.kw < decision.application.kw
+  proved require decision.kw() < decision.application.kw
   claim result.is_sound(study, approved, earlier, decision, allowed)
   claim if trust.holds {
     old trust.holds and result.is_fair(study, approved, earlier, decision, allowed)
   }
 
   asked = decision.application
-  refused: Kilowatts = asked.kw - decision.kw
+  refused: Kilowatts = asked.kw - decision.kw()
   whole = trial(study, approved, earlier, asked, refused, edit trust)
   if is_allowed(whole.loss(study.year), allowed) { return whole }
 

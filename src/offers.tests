@@ -58,12 +58,12 @@ fn percent_lost(study: Study, off: [Breach]) -> F64 {
 // Follows the rules for offers in README.md, one hour at a time.
 fn check_offers(study: Study, found: Assessment, allowed: Percent) {
   offered = offers_of(study, found, allowed)
-  cut = found.decisions.filter(decision => decision.limit is not none)
+  cut = found.decisions.filter(decision => decision.limit() is not none)
   expect offered.map(offer => offer.application) == cut.map(decision => decision.application)
 
   var on = List.filled(study.year.hours.size, found.solar)
   for i, offer in offered {
-    (node, refused) = (offer.application.node, offer.application.kw - cut[i].kw)
+    (node, refused) = (offer.application.node, offer.application.kw - cut[i].kw())
     off = breaches_with(study, on, node, offer.kw)
     expect hours_off(offer) == off.map(breach => Int(breach.hour))
     expect offer.limit == off.min_by(breach => -study.limits.excess(breach.cause))

@@ -1,8 +1,9 @@
 // The plain way to assess a study, which the quick way has to agree with. It searches for every
 // size by solving every sunny hour, and uses no estimate, screen or sketch.
 import ./bounds { Trust }
+import ./decision { Application, Approval, Decision }
 import ./grid { NodeId }
-import ./plan { Application, Assessment, Decision, Room }
+import ./plan { Assessment, Room }
 import ./search { Fit, with_added }
 import ./study { Breach, Solved, Study }
 import ./year { groups }
@@ -24,7 +25,8 @@ pub fn assess(
 ) -> Assessment {
   before = solve_year(study, study.no_solar())
   if study.worst_breach(before) is some(breach) {
-    decisions = applications.map(application => Decision { application, kw: 0, limit: breach })
+    first = Approval { kw: 0, limit: breach }
+    decisions = applications.map(application => Decision { application, first })
     rooms = study.network.streets.map(street => Room {
       street: street.name,
       kw: 0,
@@ -46,23 +48,23 @@ pub fn assess(
   var solar = study.no_solar(), decisions = List<Decision>()
   for application in applications {
     fit = search.largest_fit(study, solar, [application.node], application.kw)
-    decisions.push(Decision { application, kw: fit.kw, limit: limit_of(study, solar, fit) })
+    first = Approval { kw: fit.kw, limit: limit_of(study, solar, fit) }
+    decisions.push(Decision { application, first })
     solar[application.node] += fit.kw
   }
 
   // Those who remain are answered again, in order, each asking for what it was approved.
   solar = study.no_solar()
   for edit decision in decisions {
-    (application, approved) = (decision.application, decision.kw)
+    (application, approved) = (decision.application, decision.first.kw)
     if withdrawn.has(application.name) {
-      decision = Decision { application, kw: 0, limit: none, gave_back: approved }
+      decision.change = :withdrawn
       continue
     }
 
     fit = search.largest_fit(study, solar, [application.node], approved)
     if fit.kw < approved {
-      limit = limit_of(study, solar, fit)
-      decision = Decision { application, kw: fit.kw, limit, cut_from: approved }
+      decision.change = :cut(fit.kw, limit_of(study, solar, fit) else panic("a cut has a limit"))
     }
 
     solar[application.node] += fit.kw

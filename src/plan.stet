@@ -6,6 +6,10 @@ import csv
 import parallel
 import ./audit
 import ./bounds { Trust, are_estimates }
+import ./decision {
+  Application, Approval, Change, Decision, Turn, are_fair, are_searched, is_fair, is_searched,
+  solar_of,
+}
 import ./finding { Sizing }
 import ./grid { Grid, NodeId, Street }
 import ./queue { Answers }
@@ -17,28 +21,6 @@ import ./search { Fit, Kilowatts, plus }
 import ./study { Breach, Solved, Study, dark_ignores_solar, sun_decides }
 import ./survey
 import ./tables { Name, Positive }
-
-// `kw` is the whole part of `asked_kw`, since a fraction of a kilowatt can't be approved.
-pub data Application { name: Text, node: NodeId, asked_kw: F64, kw: Kilowatts }
-
-// `limit` is what one more kilowatt would break. It's none if every whole kilowatt was approved.
-// A withdrawn application has no kilowatts and no limit, and `gave_back` is what it was approved.
-// One that's cut at its second turn has that turn's limit, and `cut_from` is what it was approved.
-pub data Decision {
-  application: Application,
-  kw: Kilowatts,
-  limit: Breach?,
-  gave_back: Kilowatts? = none,
-  cut_from: Kilowatts? = none,
-}
-
-// What it was approved at its first turn.
-spec fn Decision.first_kw(self) -> Kilowatts { @gave_back else (@cut_from else @kw) }
-
-// What it asks for at its second turn.
-spec fn Decision.second_request(self) -> Kilowatts {
-  if @gave_back is none { @first_kw() } else { 0 }
-}
 
 // The most that one more application could have, at any node of a street. `weakest` is a node that
 // can't take one more kilowatt, and `limit` is what that would break.
@@ -96,26 +78,25 @@ pub fn assess(
   // Those who withdrew have nothing, and nobody else gives anything back.
   claim every decision in result.decisions {
     if withdrawn.has(decision.application.name) and result.existing is none {
-      decision.gave_back is not none and decision.kw == 0 and decision.limit is none
+      decision.change is :withdrawn and decision.kw() == 0 and decision.limit() is none
     } else {
-      decision.gave_back is none
+      decision.change is not :withdrawn
     }
   }
 
   // Nobody has a second cut unless somebody withdrew.
   claim applications.any(application => withdrawn.has(application.name))
-    or every decision in result.decisions { decision.cut_from is none }
+    or every decision in result.decisions { decision.change is not :cut(_, _) }
 
   // Nobody is cut without cause, and no approval needs a later one.
   claim if result.trust.holds and result.existing is none {
-    every i, decision in result.decisions {
-      is_fair(study, solar_of(study, result.decisions[..i]), decision)
-        and is_fair_again(study, remaining_of(study, result.decisions[..i]), decision)
-    }
+    are_fair(study, result.decisions, :first) and are_fair(study, result.decisions, :second)
   }
 
   // Each size is the plain search's, which knows nothing of later applications or withdrawals.
-  claim if result.trust.holds and result.existing is none { are_searched(study, result.decisions) }
+  claim if result.trust.holds and result.existing is none {
+    are_searched(study, result.decisions, :first) and are_searched(study, result.decisions, :second)
+  }
 
   // A network that already fails gets nothing, and no other is refused outright.
   claim if result.trust.holds and result.existing is none { study.passes_all_year(study.unbuilt()) }
@@ -123,7 +104,7 @@ pub fn assess(
   claim if result.existing is some(breach) {
     study.has_breach(breach, study.unbuilt())
       and (every decision in result.decisions {
-        decision.kw == 0 and identical(decision.limit, some(breach))
+        decision.kw() == 0 and identical(decision.limit(), some(breach))
       })
       and every room in result.rooms { room.kw == 0 and identical(room.limit, some(breach)) }
   }
@@ -176,15 +157,16 @@ pub fn assess(
   left = rooms.sizings(study, solar, survey.likely_hours(sunny), edit trust)
   (cuts, second_cuts, bounding) = limits_of(study, answered, again, left)
   decisions = List.filled_by(applications.size, i => {
-    (application, first_kw) = (applications[i], answered.approvals[i].kw)
-    kw = again.approvals[i].kw
-    if withdrawn.has(application.name) {
-      Decision { application, kw, limit: none, gave_back: first_kw }
-    } else if kw < first_kw {
-      Decision { application, kw, limit: second_cuts[i], cut_from: first_kw }
+    change: Change = if withdrawn.has(applications[i].name) {
+      :withdrawn
+    } else if second_cuts[i] is some(limit) {
+      :cut(again.approvals[i].kw, limit)
     } else {
-      Decision { application, kw, limit: cuts[i] }
+      :kept
     }
+
+    first = Approval { kw: answered.approvals[i].kw, limit: cuts[i] }
+    Decision { application: applications[i], first, change }
   })
 
   streets = List.filled_by(left.size, i => Room {
@@ -194,24 +176,8 @@ pub fn assess(
     limit: bounding[i],
   })
 
-  prove every i, decision in decisions {
-    earlier = solar_of(study, decisions[..i])
-    not trust.holds or (is_fair(study, earlier, decision) and is_searched(study, earlier, decision))
-  } by {
-    totals_agree(study, decisions[..i], answered.approvals[..i])
-    fit_is_fair(study, built(study, answered.approvals[..i]), answered.sizes[i], decision)
-  }
-
-  prove every i, decision in decisions {
-    remaining = remaining_of(study, decisions[..i])
-    not trust.holds
-      or (is_fair_again(study, remaining, decision)
-        and is_searched_again(study, remaining, decision))
-  } by {
-    remaining_agree(study, decisions[..i], again.approvals[..i])
-    fit_is_fair_again(study, built(study, again.approvals[..i]), again.sizes[i], decision)
-  }
-
+  proof turn_is_fair(study, decisions, :first, requests, answered, cuts)
+  proof turn_is_fair(study, decisions, :second, kept, again, second_cuts)
   prove every i, room in streets {
     not trust.holds or is_room(study, solar, study.network.streets[i], room)
   } by {
@@ -239,7 +205,7 @@ pub proof fn earlier_approvals_stand(
       and assess(study, all, gone) returns together
       and alone.trust.holds
       and together.trust.holds {
-    every i in 0..first.size { together.decisions[i].kw == alone.decisions[i].kw }
+    every i in 0..first.size { together.decisions[i].kw() == alone.decisions[i].kw() }
   }
 
   if assess(study, first, gone_first) returns alone
@@ -248,7 +214,7 @@ pub proof fn earlier_approvals_stand(
       and together.trust.holds {
     same_start_same_sizes(study, first, all, alone, together)
     if alone.existing is none and together.existing is none {
-      same_requests_same_sizes(study, alone.decisions, together.decisions, first.size)
+      same_requests_same_sizes(study, alone.decisions, together.decisions, :second, first.size)
     }
   }
 }
@@ -268,7 +234,7 @@ pub proof fn withdrawals_raise_nothing(
       and before.trust.holds
       and after.trust.holds {
     every i, decision in after.decisions {
-      decision.kw <= before.decisions[i].kw and decision.first_kw() == before.decisions[i].kw
+      decision.kw() <= before.decisions[i].kw() and decision.first.kw == before.decisions[i].kw()
     }
   }
 
@@ -407,7 +373,8 @@ fn refuse_all(
   take hours: List<Solved>,
   trust: Trust,
 ) -> Assessment {
-  decisions = applications.map(application => Decision { application, kw: 0, limit: breach })
+  first = Approval { kw: 0, limit: breach }
+  decisions = applications.map(application => Decision { application, first })
   closed = study.network.streets.map(street => Room {
     street: street.name,
     kw: 0,
@@ -430,17 +397,18 @@ fn refuse_all(
 spec fn answers(decisions: [Decision], applications: [Application]) -> Bool {
   decisions.size == applications.size and every i in 0..decisions.size {
     identical(decisions[i].application, applications[i])
-      and decisions[i].kw <= decisions[i].first_kw() <= applications[i].kw
-      and (decisions[i].cut_from is none) == (decisions[i].kw == decisions[i].second_request())
+      and decisions[i].kw() <= decisions[i].first.kw <= applications[i].kw
+      and (decisions[i].change is :cut(_, _))
+        == (decisions[i].kw() != decisions[i].request(:second))
   }
 }
 
 // The solar that's modeled at each node is exactly what was approved there.
 spec fn adds_up(decisions: [Decision], solar: [Int]) -> Bool {
-  (every decision in decisions { decision.kw == 0 or decision.application.node < solar.size })
+  (every decision in decisions { decision.kw() == 0 or decision.application.node < solar.size })
     and every node in 0..solar.size {
       solar[node] == decisions.sum(decision => if decision.application.node == node {
-        Int(decision.kw)
+        Int(decision.kw())
       } else {
         0
       })
@@ -449,82 +417,7 @@ spec fn adds_up(decisions: [Decision], solar: [Int]) -> Bool {
 
 // If anything is approved, every hour of the year passes with all of it built.
 spec fn is_safe(study: Study, decisions: [Decision], solar: [Int]) -> Bool {
-  (every decision in decisions { decision.kw == 0 }) or study.passes_all_year(solar)
-}
-
-// What's approved passes all year on top of the `earlier` solar. An application is cut only if one
-// more kilowatt would break a limit, in the hour and at the equipment that it's given as a reason.
-// One that's withdrawn is given none, and one that's cut again is given that cut's.
-spec fn is_fair(study: Study, earlier: [Int], decision: Decision) -> Bool {
-  opaque
-
-  asked = decision.application
-  kw = decision.first_kw()
-  (kw == 0 or study.passes_all_year(plus(earlier, asked.node, kw)))
-    and if decision.gave_back is not none or decision.cut_from is not none {
-      kw == asked.kw or not study.passes_all_year(plus(earlier, asked.node, kw + 1))
-    } else if decision.limit is some(breach) {
-      kw < asked.kw and study.has_rounded_breach(breach, plus(earlier, asked.node, kw + 1))
-    } else {
-      kw == asked.kw
-    }
-}
-
-// The same, at its second turn, on top of the earlier solar that's `remaining`.
-spec fn is_fair_again(study: Study, remaining: [Int], decision: Decision) -> Bool {
-  opaque
-
-  node = decision.application.node
-  (decision.kw == 0 or study.passes_all_year(plus(remaining, node, decision.kw)))
-    and (decision.cut_from is none
-      or (decision.limit is some(breach)
-        and study.has_rounded_breach(breach, plus(remaining, node, decision.kw + 1))))
-}
-
-spec fn are_searched(study: Study, decisions: [Decision]) -> Bool {
-  every i, decision in decisions {
-    is_searched(study, solar_of(study, decisions[..i]), decision)
-      and is_searched_again(study, remaining_of(study, decisions[..i]), decision)
-  }
-}
-
-spec fn is_searched(study: Study, earlier: [Int], decision: Decision) -> Bool {
-  search.is_answer(
-    study,
-    earlier,
-    [decision.application.node],
-    decision.application.kw,
-    decision.first_kw(),
-  )
-}
-
-spec fn is_searched_again(study: Study, remaining: [Int], decision: Decision) -> Bool {
-  search.is_answer(
-    study,
-    remaining,
-    [decision.application.node],
-    decision.second_request(),
-    decision.kw,
-  )
-}
-
-// The solar that these have after their second turns.
-spec fn remaining_of(study: Study, decisions: [Decision]) -> [Int] {
-  range_list(0, study.network.nodes.size).map(node => {
-    decisions.sum(decision => if decision.application.node == node { Int(decision.kw) } else { 0 })
-  })
-}
-
-// The solar that these were approved at their first turns, whether or not they have withdrawn
-// since.
-spec fn solar_of(study: Study, decisions: [Decision]) -> [Int] {
-  range_list(0, study.network.nodes.size).map(node => {
-    decisions.sum(decision => if decision.application.node == node {
-      Int(decision.first_kw())
-    } else {
-      0
-    })
-  })
+  (every decision in decisions { decision.kw() == 0 }) or study.passes_all_year(solar)
 }
 
 // The room passes all year at each node of its street. One more kilowatt at the weakest breaks the

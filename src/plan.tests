@@ -64,17 +64,17 @@ test "the plain solver finds each approval safe, and one more kilowatt unsafe" (
   var solar = List.filled(sample.sites.size, 0)
   if found.existing is some(breach) {
     check_limit(sample, study, solar, breach)
-    expect found.decisions.all(decision => decision.kw == 0 and decision.limit == breach)
+    expect found.decisions.all(decision => decision.kw() == 0 and decision.limit() == breach)
     return
   }
 
   for i, decision in found.decisions {
     site = site_of(study, decision.application.node)
-    solar[site] += decision.kw
+    solar[site] += decision.kw()
     expect plain_excess(sample, solar) < 0.0
-    expect decision.kw <= requests[i].kw
-    expect (decision.limit is none) == (decision.kw == requests[i].kw)
-    if decision.limit is some(breach) {
+    expect decision.kw() <= requests[i].kw
+    expect (decision.limit() is none) == (decision.kw() == requests[i].kw)
+    if decision.limit() is some(breach) {
       var more = copy solar
       more[site] += 1
       check_limit(sample, study, more, breach)
@@ -108,7 +108,7 @@ test "a street's room can be had at each of its nodes, and no more at the weakes
 
   var solar = List.filled(sample.sites.size, 0)
   for decision in found.decisions {
-    solar[site_of(study, decision.application.node)] += decision.kw
+    solar[site_of(study, decision.application.node)] += decision.kw()
   }
 
   for i, room in found.rooms {
@@ -125,7 +125,7 @@ test "a street's room can be had at each of its nodes, and no more at the weakes
 fn approvals(hours: Str, sizes: [Kilowatts]) -> List<Int> {
   study = samples.one_line("1,0,100", hours)
   applications = samples.applications(study, sizes.map(kw => Roof { node: 1, kw }))
-  assess(study, applications).decisions.map(decision => Int(decision.kw))
+  assess(study, applications).decisions.map(decision => Int(decision.kw()))
 }
 
 test "the first to ask is served first, even if the others are smaller" {
@@ -226,8 +226,8 @@ test "crowded studies have approvals and cuts, and more suspects than three wave
     decisions = assess(study, applications).decisions
     requests = applications.map(asked => Roof { node: asked.node, kw: asked.kw })
     var trust = Trust()
-    if decisions.any(decision => decision.kw > 0)
-        and decisions.any(decision => decision.limit is not none)
+    if decisions.any(decision => decision.kw() > 0)
+        and decisions.any(decision => decision.limit() is not none)
         and queue.suspects(study, requests, edit trust).size > 100 {
       telling += 1
     }
@@ -269,13 +269,15 @@ test "a withdrawal changes a row only to cut it, and the plain solver finds each
   var solar = List.filled(sample.sites.size, 0)
   for i, earlier in before.decisions {
     (decision, site) = (after.decisions[i], site_of(study, earlier.application.node))
-    solar[site] += decision.kw
+    solar[site] += decision.kw()
     expect plain_excess(sample, solar) < 0.0
     if withdrawn.has(earlier.application.name) {
-      expect decision.kw == 0 and decision.gave_back == earlier.kw
-    } else if decision.kw < earlier.kw {
-      expect decision.cut_from == earlier.kw
-      breach = decision.limit else panic("a cut has a limit")
+      expect decision.kw() == 0
+        and decision.change is :withdrawn
+        and decision.first == earlier.first
+    } else if decision.kw() < earlier.kw() {
+      expect decision.change is :cut(_, _) and decision.first == earlier.first
+      breach = decision.limit() else panic("a cut has a limit")
       check_limit(sample, study, with_added(solar, site, 1), breach)
     } else {
       expect decision == earlier
@@ -301,9 +303,9 @@ test "some withdrawals from full lines cut another approval, and some don't" {
   for seed in 0..40 {
     (study, applications, withdrawn) = filled_case(u64(seed))
     decisions = assess(study, applications, withdrawn).decisions
-    if decisions.any(decision => decision.cut_from is not none) {
+    if decisions.any(decision => decision.change is :cut(_, _)) {
       cutting += 1
-    } else if decisions.any(decision => (decision.gave_back else 0) > 0) {
+    } else if decisions.any(decision => decision.change is :withdrawn and decision.first.kw > 0) {
       harmless += 1
     }
   }
@@ -319,9 +321,9 @@ test "whoever withdraws, each approval is safe without the later ones, and no ea
   after = assess(study, applications, withdrawn).decisions
   var solar = study.no_solar()
   for i, decision in after {
-    solar[decision.application.node] += decision.kw
+    solar[decision.application.node] += decision.kw()
     expect study.worst_breach(plain.solve_year(study, solar)) is none
-    expect decision.kw <= before[i].kw
+    expect decision.kw() <= before[i].kw()
 
     so_far = applications[..i + 1]
     gone = Set.of(so_far.map(one => one.name).filter(name => withdrawn.has(name)))

@@ -1,12 +1,13 @@
 // Words the results for an engineer.
 import csv
 import unicode
+import ./decision { Decision }
 import ./figures { per_unit, percent }
 import ./flow { Extreme, Extremes }
 import ./grid { Grid, NodeId, substation }
 import ./limits { Cause }
 import ./offers { Offer }
-import ./plan { Decision, Room }
+import ./plan { Room }
 import ./study { Breach, Solved, Study }
 import ./year { HourId }
 
@@ -45,10 +46,14 @@ pub fn decisions(study: Study, decided: [Decision]) -> Text {
   for decision in decided {
     asked = decision.application
     node = study.network.nodes[asked.node].name
-    var row: List<Text> = [asked.name, node, "{asked.asked_kw}", "{decision.kw}"]
-    if decision.limit is some(breach) { row.append(breach_cells(study, breach)) }
-    if decision.cut_from is some(kw) { row[row.size - 1].add(", cut from {kw} kW") }
-    if decision.gave_back is some(kw) { row.append(["", "withdrawn, gave back {kw} kW"]) }
+    var row: List<Text> = [asked.name, node, "{asked.asked_kw}", "{decision.kw()}"]
+    if decision.limit() is some(breach) { row.append(breach_cells(study, breach)) }
+    match decision.change {
+      :kept => {}
+      :cut(_, _) => row[row.size - 1].add(", cut from {decision.first.kw} kW")
+      :withdrawn => row.append(["", "withdrawn, gave back {decision.first.kw} kW"])
+    }
+
     rows.push(row)
   }
 

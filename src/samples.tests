@@ -1,9 +1,10 @@
 // Studies and applications that several modules' tests use.
+import ./decision { Application }
 import ./grid { Grid, NodeId }
 import ./inputs
 import ./limits { Limits }
 import ./model { Sample }
-import ./plan { Application }
+import ./plan
 import ./roofs { Roof }
 import ./study { Study }
 import ./year { Year }

@@ -85,7 +85,7 @@ spec fn Offer.is_sound(
   opaque
 
   identical(@application, cut.application)
-    and cut.kw + @kw <= cut.application.kw
+    and cut.kw() + @kw <= cut.application.kw
     and @has_cause(study, approved, earlier)
     and (@kw == 0 or is_within(loss_of(study.year, @is_off), allowed))
 }
@@ -103,7 +103,7 @@ spec fn Offer.is_fair(
   opaque
 
   site = Site { approved, earlier, node: cut.application.node }
-  refused = cut.application.kw - cut.kw
+  refused = cut.application.kw - cut.kw()
   @is_off == site.hours_off(study, @kw)
     and if site.allows(study, allowed, refused) {
       @kw == refused and @next_loss is none
@@ -152,8 +152,8 @@ pub proof fn earlier_offers_stand(
   node = cut[last].application.node
   site = Site { approved, earlier: offered[..last], node }
   other = Site { approved, earlier: others[..last], node }
-  same_search(study, allowed, site, other, 0, cut[last].application.kw - cut[last].kw)
-  same_hours_off(study, site, other, cut[last].application.kw - cut[last].kw)
+  same_search(study, allowed, site, other, 0, cut[last].application.kw - cut[last].kw())
+  same_hours_off(study, site, other, cut[last].application.kw - cut[last].kw())
   same_hours_off(study, site, other, offered[last].kw)
 }
 

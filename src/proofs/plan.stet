@@ -1,57 +1,66 @@
 // How the claims of the queue, the rooms and the reasons add up to those of an assessment.
 part of plan
 
-proof fn totals_agree(study: Study, decisions: [Decision], approvals: [Roof]) {
-  require decisions.size == approvals.size
-  require every i, roof in approvals {
-    roof.node == decisions[i].application.node and roof.kw == decisions[i].first_kw()
-  }
-
-  claim solar_of(study, decisions) == built(study, approvals)
+// The decisions have these requests at that turn, and these answers and limits.
+spec fn are_recorded(
+  decisions: [Decision],
+  turn: Turn,
+  requests: [Roof],
+  answered: Answers,
+  limits: [Breach?],
+) -> Bool {
+  decisions.size == requests.size == answered.approvals.size == limits.size
+    and every i, decision in decisions {
+      requests[i].node == decision.application.node
+        and requests[i].kw == decision.request(turn)
+        and answered.approvals[i].kw == decision.approval(turn).kw
+        and identical(limits[i], decision.approval(turn).limit)
+    }
 }
 
-proof fn remaining_agree(study: Study, decisions: [Decision], approvals: [Roof]) {
-  require decisions.size == approvals.size
-  require every i, roof in approvals {
-    roof.node == decisions[i].application.node and roof.kw == decisions[i].kw
+proof fn turn_is_fair(
+  study: Study,
+  decisions: [Decision],
+  turn: Turn,
+  requests: [Roof],
+  answered: Answers,
+  limits: [Breach?],
+) {
+  require are_recorded(decisions, turn, requests, answered, limits)
+  require have_limits(study, answered, limits)
+  claim if study.passes_all_year(study.unbuilt()) and answered.are_right(study, requests) {
+    are_fair(study, decisions, turn) and are_searched(study, decisions, turn)
   }
 
-  claim remaining_of(study, decisions) == built(study, approvals)
+  if not (study.passes_all_year(study.unbuilt()) and answered.are_right(study, requests)) { return }
+  prove every i, decision in decisions {
+    earlier = solar_of(study, decisions[..i], turn)
+    is_fair(study, earlier, decision, turn) and is_searched(study, earlier, decision, turn)
+  } by {
+    totals_agree(study, decisions[..i], turn, answered.approvals[..i])
+    fit_is_fair(study, built(study, answered.approvals[..i]), answered.sizes[i], decision, turn)
+  }
 }
 
-proof fn fit_is_fair(study: Study, earlier: [Int], sized: Sizing, decision: Decision) {
-  require earlier.size == study.network.nodes.size, decision.first_kw() == sized.fit.kw
-  require decision.gave_back is not none
-    or decision.cut_from is not none
-    or has_limit(study, earlier, sized, decision.limit)
+proof fn totals_agree(study: Study, decisions: [Decision], turn: Turn, approvals: [Roof]) {
+  require decisions.size == approvals.size
+  require every i, roof in approvals {
+    roof.node == decisions[i].application.node and roof.kw == decisions[i].approval(turn).kw
+  }
 
+  claim solar_of(study, decisions, turn) == built(study, approvals)
+}
+
+proof fn fit_is_fair(study: Study, earlier: [Int], sized: Sizing, decision: Decision, turn: Turn) {
+  require earlier.size == study.network.nodes.size, decision.approval(turn).kw == sized.fit.kw
+  require has_limit(study, earlier, sized, decision.approval(turn).limit)
   claim if study.passes_all_year(study.unbuilt())
-      and sized.fit.is_right(study, earlier, [decision.application.node], decision.application.kw)
+      and sized.fit.is_right(study, earlier, [decision.application.node], decision.request(turn))
       and sized.has_true_glimpses(study, earlier) {
-    is_fair(study, earlier, decision) and is_searched(study, earlier, decision)
+    is_fair(study, earlier, decision, turn) and is_searched(study, earlier, decision, turn)
   }
 
   sun_decides(study, plus(earlier, decision.application.node, sized.fit.kw))
-}
-
-proof fn fit_is_fair_again(study: Study, remaining: [Int], sized: Sizing, decision: Decision) {
-  require remaining.size == study.network.nodes.size, decision.kw == sized.fit.kw
-  require decision.cut_from is none
-    or (decision.kw < decision.second_request()
-      and has_limit(study, remaining, sized, decision.limit))
-
-  claim if study.passes_all_year(study.unbuilt())
-      and sized.fit.is_right(
-        study,
-        remaining,
-        [decision.application.node],
-        decision.second_request(),
-      )
-      and sized.has_true_glimpses(study, remaining) {
-    is_fair_again(study, remaining, decision) and is_searched_again(study, remaining, decision)
-  }
-
-  sun_decides(study, plus(remaining, decision.application.node, sized.fit.kw))
 }
 
 // The dark hours pass too, since they do without new solar.
@@ -75,48 +84,37 @@ proof fn fit_is_room(study: Study, solar: [Int], street: Street, sized: Sizing, 
   }
 }
 
-proof fn same_queue_same_sizes(study: Study, one: [Decision], other: [Decision], count: Int) {
-  require 0 <= count <= one.size,
-    count <= other.size,
-    are_searched(study, one),
-    are_searched(study, other)
-  require every i in 0..count { identical(one[i].application, other[i].application) }
-  claim every i in 0..count { one[i].first_kw() == other[i].first_kw() }
-
-  if count == 0 { return }
-  last = count - 1
-  same_queue_same_sizes(study, one, other, last)
-
-  // The earlier sizes agree, so both are answers to the same question.
-  prove solar_of(study, one[..last]) == solar_of(study, other[..last])
-}
-
-// The same, of the second turn.
-proof fn same_requests_same_sizes(study: Study, one: [Decision], other: [Decision], count: Int) {
-  require 0 <= count <= one.size,
-    count <= other.size,
-    are_searched(study, one),
-    are_searched(study, other)
+proof fn same_requests_same_sizes(
+  study: Study,
+  one: [Decision],
+  other: [Decision],
+  turn: Turn,
+  count: Int,
+) {
+  require 0 <= count <= one.size, count <= other.size
+  require are_searched(study, one, turn), are_searched(study, other, turn)
   require every i in 0..count {
     one[i].application.node == other[i].application.node
-      and one[i].second_request() == other[i].second_request()
+      and one[i].request(turn) == other[i].request(turn)
   }
 
-  claim every i in 0..count { one[i].kw == other[i].kw }
+  claim every i in 0..count { one[i].approval(turn).kw == other[i].approval(turn).kw }
 
   if count == 0 { return }
   last = count - 1
-  same_requests_same_sizes(study, one, other, last)
-  prove remaining_of(study, one[..last]) == remaining_of(study, other[..last])
+  same_requests_same_sizes(study, one, other, turn, last)
+
+  // The earlier sizes agree, so both are answers to the same question.
+  prove solar_of(study, one[..last], turn) == solar_of(study, other[..last], turn)
 }
 
 spec fn is_decided(study: Study, applications: [Application], found: Assessment) -> Bool {
   answers(found.decisions, applications)
     and if found.existing is some(breach) {
       study.fails_in(breach.hour, study.unbuilt())
-        and every decision in found.decisions { decision.first_kw() == 0 }
+        and every decision in found.decisions { decision.first.kw == 0 }
     } else {
-      study.passes_all_year(study.unbuilt()) and are_searched(study, found.decisions)
+      study.passes_all_year(study.unbuilt()) and are_searched(study, found.decisions, :first)
     }
 }
 
@@ -130,10 +128,10 @@ proof fn same_start_same_sizes(
   require first.size <= all.size, identical(first, all[..first.size])
   require is_decided(study, first, alone), is_decided(study, all, together)
   claim every i in 0..first.size {
-    together.decisions[i].first_kw() == alone.decisions[i].first_kw()
+    together.decisions[i].first.kw == alone.decisions[i].first.kw
   }
 
   if alone.existing is none and together.existing is none {
-    same_queue_same_sizes(study, alone.decisions, together.decisions, first.size)
+    same_requests_same_sizes(study, alone.decisions, together.decisions, :first, first.size)
   }
 }
