@@ -117,75 +117,272 @@ pub fn assess(
     every i, room in result.rooms { is_room(study, result.solar, study.network.streets[i], room) }
   }
 
-  // New solar makes no difference in the dark, so those hours are solved only once. The queue needs
-  // only one core for most of its time, so it's answered meanwhile.
+  var trust = Trust()
   requests = applications.map(application => Roof { node: application.node, kw: application.kw })
-  ((early, early_trust), (dark, dark_trust)) = parallel.both_complete(
-    () => queue.sizings_if_clear(study, requests),
-    () => dark_estimates(study),
-  )
+  (first, dark) = match first_turn(study, requests, edit trust) {
+    :answered(found, estimated) => (found, estimated)
+    :failing(breach, hours) => return refuse_all(study, applications, breach, hours, trust)
+  }
 
-  var trust = copy dark_trust
+  kept = second_requests(applications, first, withdrawn)
+  second = second_turn(study, requests, first, kept, edit trust)
+  solar = roofs.total(study, second.approvals)
+  checked = check_year(study, dark, solar)
+  trust.add(checked.trust)
+
+  left = rooms.sizings(study, solar, survey.likely_hours(checked.sunny), edit trust)
+  limits = limits_of(study, first, second, left)
+  decisions = decisions_of(applications, withdrawn, first, second, limits)
+  streets = rooms_of(study, left, limits.rooms)
+
+  proof turn_is_fair(study, decisions, :first, requests, first, limits.first_turn)
+  proof turn_is_fair(study, decisions, :second, kept, second, limits.second_turn)
+  proof rooms_are_real(study, solar, left, streets)
+
+  Assessment {
+    existing: none,
+    decisions,
+    rooms: streets,
+    solar,
+    hours: checked.hours,
+    trust,
+    check_trust: checked.trust,
+  }
+}
+
+// An estimate of each dark hour. New solar makes no difference then, so they're made only once.
+data Dark { estimates: List<Estimate>, trust: Trust }
+
+// A network that fails without any new solar has its worst hour, and its most extreme ones.
+type FirstTurn = answered(Answers, Dark) | failing(Breach, List<Solved>)
+
+// Answers the whole queue, unless the network already fails.
+fn first_turn(study: Study, requests: [Roof], edit trust: Trust) -> FirstTurn {
+  claim match result {
+    :answered(found, dark) => found.are_bounded(requests)
+      and dark.is_sound(study)
+      and (not trust.holds
+        or (study.passes_all_year(study.unbuilt()) and found.are_right(study, requests)))
+    :failing(breach, _) => study.has_breach(breach, study.unbuilt())
+  }
+
+  // The queue needs only one core for most of its time, so it's answered before the network is
+  // known to pass in the dark.
+  ((early, early_trust), dark) =
+    parallel.both_complete(() => queue.sizings_if_clear(study, requests), () => Dark.of(study))
+
+  trust.add(dark.trust)
   trust.add(early_trust)
-  if early is none or not dark.all(estimate => survey.is_clear(study, estimate)) {
-    (_, before) = survey_year(study, dark, study.no_solar(), edit trust)
-    if study.worst_breach(before) is some(breach) {
-      return refuse_all(study, applications, breach, before, trust)
-    }
+  if early is none or not dark.estimates.all(estimate => survey.is_clear(study, estimate)) {
+    before = survey_year(study, dark, study.no_solar())
+    trust.add(before.trust)
+    if study.worst_breach(before.hours) is some(breach) { return :failing(breach, before.hours) }
   }
 
   prove if trust.holds { study.passes_all_year(study.unbuilt()) }
-  answered = early else {
-    suspected = queue.suspects(study, requests, edit trust)
-    queue.sizings(study, requests, suspected, edit trust)
-  }
+  :answered(early else answer_queue(study, requests, edit trust), dark)
+}
 
-  kept = List.filled_by(applications.size, i => Roof {
+// Each asks for what it was approved, or for nothing if it has withdrawn.
+fn second_requests(
+  applications: [Application],
+  first: Answers,
+  withdrawn: Set<Text>,
+) -> List<Roof> {
+  List.filled_by(applications.size, i => Roof {
     node: applications[i].node,
-    kw: if withdrawn.has(applications[i].name) { 0 } else { answered.approvals[i].kw },
+    kw: if withdrawn.has(applications[i].name) { 0 } else { first.approvals[i].kw },
   })
+}
 
-  again = second_turn(study, requests, answered, kept, edit trust)
-  solar = roofs.total(study, again.approvals)
+// Answers those who remain, each of whom asks for what it has `kept`. One roof's solar can help
+// another's to fit, so without the withdrawn ones they may get less. `_requests` is only for the
+// claims.
+fn second_turn(
+  study: Study,
+  _requests: [Roof],
+  first: Answers,
+  kept: [Roof],
+  edit trust: Trust,
+) -> Answers {
+  claim result.are_bounded(kept)
+  claim kept != first.approvals or result.approvals == kept
+  claim if trust.holds { old trust.holds }
+  claim if trust.holds and first.are_right(study, _requests) { result.are_right(study, kept) }
 
-  // This check of every hour doesn't rely on the bounds that found the sizes.
-  var check_trust = copy dark_trust
-  (sunny, hours) = survey_year(study, dark, solar, edit check_trust)
-  if study.worst_breach(hours) is not none { panic("the approvals break a limit") }
-  trust.add(check_trust)
-
-  left = rooms.sizings(study, solar, survey.likely_hours(sunny), edit trust)
-  (cuts, second_cuts, bounding) = limits_of(study, answered, again, left)
-  decisions = List.filled_by(applications.size, i => {
-    change: Change = if withdrawn.has(applications[i].name) {
-      :withdrawn
-    } else if second_cuts[i] is some(limit) {
-      :cut(again.approvals[i].kw, limit)
-    } else {
-      :kept
+  // If no kilowatt was given back, each request has already passed on top of the same earlier ones.
+  // The search tries the full size first, so it would cut nobody, and would only double the time.
+  if kept == first.approvals {
+    sizes = kept.map(roof => Sizing { fit: Fit { kw: roof.kw, weakest: none }, failures: [] })
+    prove every i, roof in kept {
+      not first.are_right(study, _requests)
+        or sizes[i].fit.is_right(study, built(study, kept[..i]), [roof.node], roof.kw)
+    } by {
+      search.passing_size_stands(study, built(study, kept[..i]), roof.node, roof.kw)
     }
 
-    first = Approval { kw: answered.approvals[i].kw, limit: cuts[i] }
-    Decision { application: applications[i], first, change }
-  })
+    return Answers { approvals: kept, sizes }
+  }
 
-  streets = List.filled_by(left.size, i => Room {
+  answer_queue(study, kept, edit trust)
+}
+
+fn answer_queue(study: Study, requests: [Roof], edit trust: Trust) -> Answers {
+  suspected = queue.suspects(study, requests, edit trust)
+  queue.sizings(study, requests, suspected, edit trust)
+}
+
+fn Dark.of(study: Study) -> Dark {
+  claim result.is_sound(study)
+
+  var trust = Trust()
+  estimates = survey.estimates(study, study.dark_hours, study.no_solar(), edit trust)
+  Dark { estimates, trust }
+}
+
+// If it can be trusted, there's a true estimate of each dark hour.
+spec fn Dark.is_sound(self, study: Study) -> Bool {
+  not @trust.holds
+    or (@estimates.size == study.dark_hours.size
+      and (every i, estimate in @estimates { estimate.hour == study.dark_hours[i] })
+      and are_estimates(study, @estimates, study.unbuilt()))
+}
+
+// An estimate of each sunny hour, and the year's most extreme hours. `trust` covers just the
+// estimates behind these, and none of the bounds that found any size.
+data Surveyed { sunny: List<Estimate>, hours: List<Solved>, trust: Trust }
+
+fn survey_year(study: Study, dark: Dark, solar: [Int]) -> Surveyed {
+  proved require solar.size == study.network.nodes.size and dark.is_sound(study)
+  claim study.are_solved(result.hours, solar)
+  claim if result.trust.holds
+      and every solved in result.hours { study.limits.allow(solved.outcome) } {
+    study.passes_all_year(solar)
+  }
+
+  var trust = copy dark.trust
+  sunny = survey.estimates(study, study.sunny_hours, solar, edit trust)
+  all = dark.estimates + sunny
+  proof dark_ignores_solar(study, solar, study.unbuilt())
+  prove if dark.trust.holds {
+    every hour in 0..study.year.hours.size { all.any(estimate => estimate.hour == hour) }
+  }
+
+  hours = survey.extreme_hours(study, all, solar, edit trust)
+  Surveyed { sunny, hours, trust }
+}
+
+// The last check of every hour, with all that's approved.
+fn check_year(study: Study, dark: Dark, solar: [Int]) -> Surveyed {
+  proved require solar.size == study.network.nodes.size and dark.is_sound(study)
+  claim if result.trust.holds { study.passes_all_year(solar) }
+
+  found = survey_year(study, dark, solar)
+  if study.worst_breach(found.hours) is not none { panic("the approvals break a limit") }
+  found
+}
+
+// What one more kilowatt would break, for each application at each turn and for each street.
+data Reasons { first_turn: List<Breach?>, second_turn: List<Breach?>, rooms: List<Breach?> }
+
+fn limits_of(study: Study, first: Answers, second: Answers, left: [Sizing]) -> Reasons {
+  proved require first.sizes.size == first.approvals.size
+  proved require second.sizes.size == second.approvals.size
+  claim have_limits(study, first, result.first_turn)
+    and have_limits(study, second, result.second_turn)
+  claim result.rooms.size == left.size and every i, sized in left {
+    has_limit(study, built(study, second.approvals), sized, result.rooms[i])
+  }
+
+  (of_first, of_second) = (questions_of(first), questions_of(second))
+  of_rooms = left.map(sized => Question { earlier: second.approvals, sized })
+  found = Reasons {
+    first_turn: reasons.breaches(study, of_first),
+    second_turn: reasons.breaches(study, of_second),
+    rooms: reasons.breaches(study, of_rooms),
+  }
+
+  // The audit takes one sample from them all.
+  questions = of_first + of_second + of_rooms
+  if not audit.confirms(study, questions, found.first_turn + found.second_turn + found.rooms) {
+    panic("the solver disagrees with a size or its limit")
+  }
+
+  found
+}
+
+fn questions_of(turn: Answers) -> List<Question> {
+  proved require turn.sizes.size == turn.approvals.size
+  claim result.size == turn.sizes.size and every i, question in result {
+    question.earlier == turn.approvals[..i] and identical(question.sized, turn.sizes[i])
+  }
+
+  List.filled_by(turn.sizes.size, i => Question {
+    earlier: turn.approvals[..i],
+    sized: turn.sizes[i],
+  })
+}
+
+spec fn have_limits(study: Study, turn: Answers, limits: [Breach?]) -> Bool {
+  limits.size == turn.sizes.size == turn.approvals.size and every i, sized in turn.sizes {
+    has_limit(study, built(study, turn.approvals[..i]), sized, limits[i])
+  }
+}
+
+fn decisions_of(
+  applications: [Application],
+  withdrawn: Set<Text>,
+  first: Answers,
+  second: Answers,
+  limits: Reasons,
+) -> List<Decision> {
+  List.filled_by(applications.size, i => Decision {
+    application: applications[i],
+    first: Approval { kw: first.approvals[i].kw, limit: limits.first_turn[i] },
+    change: if withdrawn.has(applications[i].name) {
+      :withdrawn
+    } else if limits.second_turn[i] is some(limit) {
+      :cut(second.approvals[i].kw, limit)
+    } else {
+      :kept
+    },
+  })
+}
+
+fn rooms_of(study: Study, left: [Sizing], limits: [Breach?]) -> List<Room> {
+  List.filled_by(left.size, i => Room {
     street: study.network.streets[i].name,
     kw: left[i].fit.kw,
     weakest: left[i].fit.weakest,
-    limit: bounding[i],
+    limit: limits[i],
+  })
+}
+
+fn refuse_all(
+  study: Study,
+  applications: [Application],
+  breach: Breach,
+  take hours: List<Solved>,
+  trust: Trust,
+) -> Assessment {
+  first = Approval { kw: 0, limit: breach }
+  decisions = applications.map(application => Decision { application, first })
+  closed = study.network.streets.map(street => Room {
+    street: street.name,
+    kw: 0,
+    weakest: none,
+    limit: breach,
   })
 
-  proof turn_is_fair(study, decisions, :first, requests, answered, cuts)
-  proof turn_is_fair(study, decisions, :second, kept, again, second_cuts)
-  prove every i, room in streets {
-    not trust.holds or is_room(study, solar, study.network.streets[i], room)
-  } by {
-    // The rooms' own claims are only about the sunny hours.
-    fit_is_room(study, solar, study.network.streets[i], left[i], room)
+  Assessment {
+    existing: breach,
+    decisions,
+    rooms: closed,
+    solar: study.no_solar(),
+    hours,
+    trust,
+    check_trust: trust,
   }
-
-  Assessment { existing: none, decisions, rooms: streets, solar, hours, trust, check_trust }
 }
 
 // Neither a later application nor its withdrawal changes an earlier approval.
@@ -243,153 +440,6 @@ pub proof fn withdrawals_raise_nothing(
       and before.trust.holds
       and after.trust.holds {
     same_start_same_sizes(study, applications, applications, before, after)
-  }
-}
-
-// Answers those who remain, each of whom asks for what it has `kept`. One roof's solar can help
-// another's to fit, so without the withdrawn ones they may get less. `_requests` is only for the
-// claims.
-fn second_turn(
-  study: Study,
-  _requests: [Roof],
-  first: Answers,
-  kept: [Roof],
-  edit trust: Trust,
-) -> Answers {
-  claim result.are_bounded(kept)
-  claim kept != first.approvals or result.approvals == kept
-  claim if trust.holds { old trust.holds }
-  claim if trust.holds and first.are_right(study, _requests) { result.are_right(study, kept) }
-
-  if kept == first.approvals {
-    sizes = kept.map(roof => Sizing { fit: Fit { kw: roof.kw, weakest: none }, failures: [] })
-    prove every i, roof in kept {
-      not first.are_right(study, _requests)
-        or sizes[i].fit.is_right(study, built(study, kept[..i]), [roof.node], roof.kw)
-    } by {
-      search.passing_size_stands(study, built(study, kept[..i]), roof.node, roof.kw)
-    }
-
-    return Answers { approvals: kept, sizes }
-  }
-
-  suspected = queue.suspects(study, kept, edit trust)
-  queue.sizings(study, kept, suspected, edit trust)
-}
-
-// Returns the limit of each application at its first turn and at its second, and of each street.
-fn limits_of(
-  study: Study,
-  first: Answers,
-  second: Answers,
-  left: [Sizing],
-) -> (List<Breach?>, List<Breach?>, List<Breach?>) {
-  proved require first.sizes.size
-    == first.approvals.size
-    == second.approvals.size
-    == second.sizes.size
-  claim have_limits(study, first, result.0) and have_limits(study, second, result.1)
-  claim result.2.size == left.size and every i, sized in left {
-    has_limit(study, built(study, second.approvals), sized, result.2[i])
-  }
-
-  questions = questions_of(first)
-    + questions_of(second)
-    + left.map(sized => Question { earlier: second.approvals, sized })
-
-  found = reasons.breaches(study, questions)
-  if not audit.confirms(study, questions, found) {
-    panic("the solver disagrees with a size or its limit")
-  }
-
-  count = first.sizes.size
-  (found[..count], found[count..2 * count], found[2 * count..])
-}
-
-fn questions_of(turn: Answers) -> List<Question> {
-  proved require turn.sizes.size == turn.approvals.size
-  claim result.size == turn.sizes.size and every i, question in result {
-    question.earlier == turn.approvals[..i] and identical(question.sized, turn.sizes[i])
-  }
-
-  List.filled_by(turn.sizes.size, i => Question {
-    earlier: turn.approvals[..i],
-    sized: turn.sizes[i],
-  })
-}
-
-spec fn have_limits(study: Study, turn: Answers, limits: [Breach?]) -> Bool {
-  limits.size == turn.sizes.size == turn.approvals.size and every i, sized in turn.sizes {
-    has_limit(study, built(study, turn.approvals[..i]), sized, limits[i])
-  }
-}
-
-fn dark_estimates(study: Study) -> (List<Estimate>, Trust) {
-  claim if result.1.holds { are_dark(study, result.0) }
-
-  var trust = Trust()
-  estimated = survey.estimates(study, study.dark_hours, study.no_solar(), edit trust)
-  (estimated, trust)
-}
-
-// There's a true estimate of each dark hour.
-spec fn are_dark(study: Study, dark: [Estimate]) -> Bool {
-  dark.size == study.dark_hours.size
-    and (every i, estimate in dark { estimate.hour == study.dark_hours[i] })
-    and are_estimates(study, dark, study.unbuilt())
-}
-
-// Returns an estimate of each sunny hour, and the year's most extreme hours.
-fn survey_year(
-  study: Study,
-  dark: [Estimate],
-  solar: [Int],
-  edit trust: Trust,
-) -> (List<Estimate>, List<Solved>) {
-  proved require solar.size == study.network.nodes.size
-  claim study.are_solved(result.1, solar)
-  claim if trust.holds { old trust.holds }
-  claim if trust.holds
-      and are_dark(study, dark)
-      and every solved in result.1 { study.limits.allow(solved.outcome) } {
-    study.passes_all_year(solar)
-  }
-
-  sunny = survey.estimates(study, study.sunny_hours, solar, edit trust)
-  all = dark + sunny
-  proof dark_ignores_solar(study, solar, study.unbuilt())
-  prove if are_dark(study, dark) {
-    every hour in 0..study.year.hours.size { all.any(estimate => estimate.hour == hour) }
-  }
-
-  hours = survey.extreme_hours(study, all, solar, edit trust)
-  (sunny, hours)
-}
-
-fn refuse_all(
-  study: Study,
-  applications: [Application],
-  breach: Breach,
-  take hours: List<Solved>,
-  trust: Trust,
-) -> Assessment {
-  first = Approval { kw: 0, limit: breach }
-  decisions = applications.map(application => Decision { application, first })
-  closed = study.network.streets.map(street => Room {
-    street: street.name,
-    kw: 0,
-    weakest: none,
-    limit: breach,
-  })
-
-  Assessment {
-    existing: breach,
-    decisions,
-    rooms: closed,
-    solar: study.no_solar(),
-    hours,
-    trust,
-    check_trust: trust,
   }
 }
 

@@ -63,6 +63,27 @@ proof fn fit_is_fair(study: Study, earlier: [Int], sized: Sizing, decision: Deci
   sun_decides(study, plus(earlier, decision.application.node, sized.fit.kw))
 }
 
+proof fn rooms_are_real(study: Study, solar: [Int], left: [Sizing], found: [Room]) {
+  require solar.size == study.network.nodes.size
+  require found.size == left.size == study.network.streets.size
+  require every i, room in found {
+    has_limit(study, solar, left[i], room.limit)
+      and room.street == study.network.streets[i].name
+      and room.kw == left[i].fit.kw
+      and room.weakest == left[i].fit.weakest
+  }
+
+  claim every i, room in found {
+    if study.passes_all_year(study.unbuilt())
+        and study.passes_all_year(solar)
+        and left[i].is_room(study, solar, study.network.streets[i].nodes) {
+      is_room(study, solar, study.network.streets[i], room)
+    }
+  } by {
+    fit_is_room(study, solar, study.network.streets[i], left[i], room)
+  }
+}
+
 // The dark hours pass too, since they do without new solar.
 proof fn fit_is_room(study: Study, solar: [Int], street: Street, sized: Sizing, room: Room) {
   require solar.size == study.network.nodes.size, has_limit(study, solar, sized, room.limit)
