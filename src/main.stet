@@ -8,10 +8,10 @@ import ./decision { Application }
 import ./grid { Grid }
 import ./hours_file
 import ./limits { Limits }
-import ./offers { Percent }
-import ./plan
+import ./offers { Offer, Offered, Percent }
+import ./plan { Assessment }
 import ./report
-import ./study { Study }
+import ./study { Breach, Study }
 import ./tables { Mistake, PerUnit, text_of }
 import ./year { HourId, Load, LoadTable, Year }
 
@@ -107,32 +107,36 @@ fn find_withdrawn(applications: [Application], names: [Text]) -> Set<Text> {
   Set.of(names)
 }
 
+// All that the files and the options give. `detailed` is the hour of --hour.
+data Input {
+  study: Study,
+  applications: List<Application>,
+  withdrawn: Set<Text>,
+  detailed: HourId?,
+}
+
+fn read_input(options: Options) -> Input {
+  limits = Limits { min_voltage: options.min_voltage, max_voltage: options.max_voltage }
+  folder = options.folder.path()
+  study = read_study(folder, options.substation, limits)
+  waiting = text_of("applications.csv", io.read("{folder}/applications.csv"))
+  applications = plan.read_applications(study.network, waiting)
+  detailed = options.hour.map(label => find_hour(study.year, label))
+  withdrawn = find_withdrawn(applications, options.withdrawn)
+  Input { study, applications, withdrawn, detailed }
+}
+
 fn run(options: Options) -> Output {
-  // The tables are those of the assessment, which plan.stet's claims are about.
-  claim before report.decisions(_, decided) {
-    last plan.assess returned found and identical(decided, found.decisions)
-  }
+  // The substation is the one that was asked for, whichever way the files are read.
+  claim before Grid.read(_, _, _, named) { named == options.substation }
 
-  claim before report.rooms(_, streets) {
-    last plan.assess returned found and identical(streets, found.rooms)
-  }
-
-  // No report lists two streets that differ only in the case of A to Z.
-  claim before report.rooms(_, streets) {
-    every i, room in streets {
-      every j in 0..i { streets[j].street.lower_ascii() != room.street.lower_ascii() }
-    }
-  }
-
-  claim before report.heading(_, existing) {
-    last plan.assess returned found and identical(existing, found.existing)
-  }
-
-  claim before report.extremes(_, hours, stage) {
-    match stage {
-      :approvals => last plan.assess returned found and identical(hours, found.hours)
-      :offers => last offers.assess returned offered and identical(hours, offered.hours)
-    }
+  // So are the voltage limits, the applications and the withdrawals.
+  claim before plan.assess(given, asked, gone) {
+    given.limits.min_voltage == options.min_voltage
+      and given.limits.max_voltage == options.max_voltage
+      and (every name: Text { gone.has(name) == options.withdrawn.has(name) })
+      and last plan.read_applications returned listed
+      and identical(asked, listed)
   }
 
   // The offers are made on top of the assessment, and change nothing in it.
@@ -144,72 +148,42 @@ fn run(options: Options) -> Output {
       and identical(decided, found.decisions)
   }
 
-  claim before report.offers(_, listed) {
-    last offers.assess returned offered and identical(listed, offered.offers)
-  }
-
-  claim before report.schedule(_, listed) {
-    (last offers.assess returned offered and identical(listed, offered.offers))
-      or (last plan.assess returned found and found.existing is not none and listed.is_empty())
-  }
-
-  claim before plan.assess(_, asked, _) {
-    last plan.read_applications returned listed and identical(asked, listed)
-  }
-
-  // Just those who were named are withdrawn, and they have no kilowatts, firm or flexible.
-  claim before plan.assess(_, _, gone) {
-    every name: Text { gone.has(name) == options.withdrawn.has(name) }
-  }
-
-  claim before report.decisions(_, decided) {
-    every decision in decided {
-      decision.kw() == 0 or not options.withdrawn.has(decision.application.name)
-    }
-  }
-
-  claim before report.offers(_, listed) {
-    every offer in listed { not options.withdrawn.has(offer.application.name) }
-  }
-
-  claim before report.schedule(_, listed) {
-    every offer in listed { not options.withdrawn.has(offer.application.name) }
-  }
-
-  // The voltage limits are those that were asked for.
-  claim before plan.assess(given, _, _) {
-    given.limits.min_voltage == options.min_voltage
-      and given.limits.max_voltage == options.max_voltage
-  }
-
-  // So is the substation, whichever way the files are read.
-  claim before Grid.read(_, _, _, named) { named == options.substation }
-
   claim if succeeds {
     last plan.assess returned found and (result.exit_code == 0) == (found.existing is none)
   }
 
-  limits = Limits { min_voltage: options.min_voltage, max_voltage: options.max_voltage }
-  folder = options.folder.path()
-  study = read_study(folder, options.substation, limits)
-  waiting = text_of("applications.csv", io.read("{folder}/applications.csv"))
-  applications = plan.read_applications(study.network, waiting)
-  detailed = options.hour.map(label => find_hour(study.year, label))
-  withdrawn = find_withdrawn(applications, options.withdrawn)
-  found = plan.assess(study, applications, withdrawn)
-  exit_code = if found.existing is none { 0 } else { exit_network_fails }
-  flexible = if found.existing is none {
-    options.flexible.map(allowed => offers.assess(study, found.solar, found.decisions, allowed))
+  input = read_input(options)
+  found = plan.assess(input.study, input.applications, input.withdrawn)
+  if found.existing is some(breach) {
+    return failing_output(input, found, breach, options.schedule)
+  }
+
+  flexible = options.flexible.map(allowed => {
+    offers.assess(input.study, found.solar, found.decisions, allowed)
+  })
+
+  text = if options.schedule {
+    report.schedule(input.study, flexible?.offers else [])
   } else {
-    none
+    whole_report(input, found, flexible)
   }
 
-  if options.schedule {
-    text = report.schedule(study, flexible?.offers else [])
-    complaint = found.existing.map(breach => report.no_offers(study, breach))
-    return Output { text, exit_code, complaint }
+  Output { text, exit_code: 0 }
+}
+
+// A network that already fails gets no offers. A schedule has no place to say why.
+fn failing_output(input: Input, found: Assessment, breach: Breach, is_schedule: Bool) -> Output {
+  exit_code = exit_network_fails
+  if not is_schedule {
+    return Output { text: whole_report(input, found, none), exit_code }
   }
 
+  complaint = report.no_offers(input.study, breach)
+  Output { text: report.schedule(input.study, []), exit_code, complaint }
+}
+
+fn whole_report(input: Input, found: Assessment, flexible: Offered?) -> Text {
+  study = input.study
   var sections: List<Text> = [
     report.heading(study, found.existing),
     report.decisions(study, found.decisions),
@@ -217,17 +191,17 @@ fn run(options: Options) -> Output {
     report.extremes(study, found.hours),
   ]
 
-  if detailed is some(hour) { sections.push(report.one_hour(study, hour, found.solar)) }
+  if input.detailed is some(hour) { sections.push(report.one_hour(study, hour, found.solar)) }
   if flexible is some(offered) {
     sections.push(report.offers(study, offered.offers))
     sections.push(report.extremes(study, offered.hours, :offers))
-    if detailed is some(hour) {
+    if input.detailed is some(hour) {
       running = offers.running(found.solar, offered.offers, hour)
       sections.push(report.one_hour(study, hour, running, :offers))
     }
   }
 
-  Output { text: sections.join("\n"), exit_code }
+  sections.join("\n")
 }
 
 fn complain(exit_code: u8, message: Str) -> u8 {
@@ -249,4 +223,49 @@ fn main() -> u8 {
 
   if output.complaint is some(message) { return complain(output.exit_code, message) }
   output.exit_code
+}
+
+// The rules below hold for the whole program, and there's one for each table. It shows what the
+// assessment or the offers found, which the claims in plan.stet and offers.stet are about.
+
+claim before report.heading(_, existing) {
+  last plan.assess returned found and identical(existing, found.existing)
+}
+
+// Those who withdrew have no kilowatts.
+claim before report.decisions(_, decided) {
+  last plan.assess(_, _, gone) returned found
+    and identical(decided, found.decisions)
+    and every decision in decided {
+      decision.kw() == 0 or not gone.has(decision.application.name)
+    }
+}
+
+// No two streets differ only in the case of A to Z.
+claim before report.rooms(_, streets) {
+  last plan.assess returned found and identical(streets, found.rooms) and every i, room in streets {
+    every j in 0..i { streets[j].street.lower_ascii() != room.street.lower_ascii() }
+  }
+}
+
+claim before report.extremes(_, hours, stage) {
+  match stage {
+    :approvals => last plan.assess returned found and identical(hours, found.hours)
+    :offers => last offers.assess returned offered and identical(hours, offered.hours)
+  }
+}
+
+claim before report.offers(_, listed) { are_offered(listed) }
+
+claim before report.schedule(_, listed) {
+  are_offered(listed)
+    or (last plan.assess returned found and found.existing is not none and listed.is_empty())
+}
+
+// These are the offers that were made, and none is to an application that withdrew.
+spec fn are_offered(listed: [Offer]) -> Bool {
+  last offers.assess returned offered
+    and identical(listed, offered.offers)
+    and last plan.assess(_, _, gone) returned _
+    and every offer in listed { not gone.has(offer.application.name) }
 }
