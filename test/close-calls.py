@@ -22,10 +22,10 @@ def check(name, expected):
     assert hashlib.sha256(report).hexdigest().startswith(expected), report.decode()
 
 
-radial.write("farm", ["Farm,p397,10000"])
+radial.write("farm", [("Farm", "p397", 10000)])
 check("farm", "b42d4ab1e061d5a0")
 
-full = [f"A{s},h{s}-0,70" for s in range(4, 801, 4)]
+full = [(f"A{s}", f"h{s}-0", 70) for s in range(4, 801, 4)]
 rural = dict(
     feeders=5,
     streets=800,
@@ -42,6 +42,5 @@ radial.write("roads", full, road_poles=10, **rural)
 check("roads", "b3eb514fda857f1a")
 
 # The whole trunk is one road.
-radial.write("road", full, road_poles=1000, **rural)
-radial.edit_year("road", "clipped")
+radial.write("road", full, road_poles=1000, year="clipped", **rural)
 check("road", "f0aad8504d6dfebf")

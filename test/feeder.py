@@ -7,7 +7,8 @@ import argparse
 import datetime
 import math
 import random
-from pathlib import Path
+
+import study_files
 
 SHARED_SHAPES = 12
 
@@ -35,7 +36,9 @@ def network(rng, streets):
     return nodes, lines, transformers, houses
 
 
-def hours(rng, columns, is_metered):
+def hours(rng, shapes, is_metered):
+    yield "hour", "sun", "source_pu", *shapes
+    columns = len(shapes)
     habits = [(rng.uniform(6, 9), rng.uniform(17, 21), rng.uniform(0.1, 0.3)) for _ in range(SHARED_SHAPES)]
     cloud = drift = 0
     for n in range(8760):
@@ -75,19 +78,10 @@ def write(folder, streets, queue, is_metered, seed=1):
     if queue > 2.5 * streets:  # A large roof at the far end of a street uses up the line's room.
         applications[int(2.5 * streets)] = ("Farm", houses[-1], 100)
 
-    Path(folder).mkdir(parents=True, exist_ok=True)
-    for name, header, rows in [
-        ("nodes", "node,kv,street", nodes),
-        ("lines", "line,from,to,r_ohms,x_ohms,amps", lines),
-        ("transformers", "transformer,from,to,kva,r_percent,x_percent,tap", transformers),
-        ("loads", "node,kw,kvar,shape", loads),
-        ("applications", "application,node,kw", applications),
-        ("hours", ",".join(["hour,sun,source_pu", *shapes]), hours(random.Random(seed), len(shapes), is_metered)),
-    ]:
-        with open(f"{folder}/{name}.csv", "w") as file:
-            print(header, file=file)
-            for row in rows:
-                print(*row, sep=",", file=file)
+    year = hours(random.Random(seed), shapes, is_metered)
+    study_files.write(
+        folder, year, nodes=nodes, lines=lines, transformers=transformers, loads=loads, applications=applications
+    )
 
 
 if __name__ == "__main__":

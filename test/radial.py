@@ -1,12 +1,11 @@
 """Writes a made-up substation with several feeders, and a whole year of hours, as a study.
 
-Each pole of a feeder has a transformer and a street. The defaults are the second review's study.
+Each pole of a feeder has a transformer and a street. By default there are 4,802 nodes, on
+two feeders of 200 poles, and each street is a chain of ten houses.
 """
 import random
-import subprocess
-from pathlib import Path
 
-YEAR = Path(__file__).parent / "../example/year.awk"
+import study_files
 
 
 def write(
@@ -23,29 +22,27 @@ def write(
     load="1.5,0.5",
     is_chain=True,
     road_poles=None,
+    year="plain",
 ):
-    nodes, lines, loads = [f"sub,{kv[0]},", f"p0,{kv[1]},"], [], []
-    transformers = [f"Main,sub,p0,{main},1"]
+    """Each piece of equipment, and the load, is given as the cells that follow its nodes in its file.
+
+    With `road_poles`, the trunk is named as roads of that many poles. `year` is a kind for `hours`.
+    """
+    nodes, lines, loads = [("sub", kv[0], ""), ("p0", kv[1], "")], [], []
+    transformers = [("Main", "sub", "p0", main, 1)]
     for s in range(1, streets + 1):
         road = f"Road {s // road_poles}" if road_poles else ""
-        nodes += [f"p{s},{kv[1]},{road}", f"h{s}-0,0.4,St {s}"]
-        lines.append(f"P{s},p{max(s - feeders, 0)},p{s},{trunk}")
-        transformers.append(f"T{s},p{s},h{s}-0,{transformer},1")
+        nodes += [(f"p{s}", kv[1], road), (f"h{s}-0", 0.4, f"St {s}")]
+        lines.append((f"P{s}", f"p{max(s - feeders, 0)}", f"p{s}", trunk))
+        transformers.append((f"T{s}", f"p{s}", f"h{s}-0", transformer, 1))
         for h in range(1, houses + 1):
-            nodes.append(f"h{s}-{h},0.4,St {s}")
-            lines.append(f"L{s}-{h},h{s}-{h - 1 if is_chain else 0},h{s}-{h},{service}")
-            loads.append(f"h{s}-{h},{load},homes")
+            nodes.append((f"h{s}-{h}", 0.4, f"St {s}"))
+            lines.append((f"L{s}-{h}", f"h{s}-{h - 1 if is_chain else 0}", f"h{s}-{h}", service))
+            loads.append((f"h{s}-{h}", load, "homes"))
 
-    Path(folder).mkdir(parents=True, exist_ok=True)
-    Path(folder, "hours.csv").write_bytes(subprocess.check_output(["awk", "-f", YEAR]))
-    for name, header, rows in [
-        ("nodes", "node,kv,street", nodes),
-        ("lines", "line,from,to,r_ohms,x_ohms,amps", lines),
-        ("transformers", "transformer,from,to,kva,r_percent,x_percent,tap", transformers),
-        ("loads", "node,kw,kvar,shape", loads),
-        ("applications", "application,node,kw", applications),
-    ]:
-        Path(folder, f"{name}.csv").write_text("\n".join([header, *rows]) + "\n")
+    study_files.write(
+        folder, hours(year), nodes=nodes, lines=lines, transformers=transformers, loads=loads, applications=applications
+    )
 
 
 def write_any(folder, seed, streets):
@@ -61,7 +58,7 @@ def write_any(folder, seed, streets):
     queue = rng.choice([farms[:1], farms + roofs, rng.sample(farms + roofs, len(roofs)), full])
     write(
         folder,
-        [f"A{a},{node},{kw}" for a, (node, kw) in enumerate(queue)],
+        [(f"A{a}", node, kw) for a, (node, kw) in enumerate(queue)],
         feeders=rng.choice([1, 2, 2, 3, 5]),
         streets=streets,
         kv=(110, rng.choice([20, 20, 33])),
@@ -71,18 +68,17 @@ def write_any(folder, seed, streets):
         load=f"{rng.uniform(0.8, 1.6):.2f},0.4",
         is_chain=rng.random() < 0.5,
         road_poles=rng.choice([None, 1, 10, 40]),
+        year=rng.choice(["plain", "plain", "clipped", "typical"]),
     )
 
-    edit_year(folder, rng.choice(["plain", "plain", "clipped", "typical"]))
     return rng.choice([[], [], ["--min-voltage", "0.9", "--max-voltage", "1.1"]])
 
 
-def edit_year(folder, kind):
-    """The inverters may clip, so that hundreds of hours tie, or each month may repeat one day."""
-    hours = Path(folder, "hours.csv")
-    header, *rows = [line.split(",") for line in hours.read_text().splitlines()]
+def hours(kind):
+    """The example's year. If it's "clipped", hundreds of hours tie, and if "typical", each month repeats one day."""
+    header, *rows = study_files.example_year()
     if kind == "clipped":
         rows = [[label, min(sun, "0.700"), *rest] for label, sun, *rest in rows]
     if kind == "typical":
         rows = [[row[0], *rows[n // 720 * 720 + n % 24][1:]] for n, row in enumerate(rows)]
-    hours.write_text("".join(",".join(row) + "\n" for row in [header, *rows]))
+    return [header, *rows]

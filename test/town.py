@@ -12,7 +12,9 @@ import subprocess
 import sys
 import time
 from collections import Counter
-from pathlib import Path
+
+sys.dont_write_bytecode = True
+import study_files
 
 STREETS = int(sys.argv[1]) if len(sys.argv) > 1 else 12
 ROOT3 = 3**0.5
@@ -41,19 +43,11 @@ for s in range(STREETS):
 applications = [(f"A{a}", rng.choice(loads)[0], rng.randint(4, 30)) for a in range(5 * STREETS)]
 applications[1] = ("Warehouse", "s0-0", 400)  # This is more than any of the transformers can take.
 
-os.makedirs("town", exist_ok=True)
-for name, header, rows in [
-    ("nodes", "node,kv,street", nodes),
-    ("lines", "line,from,to,r_ohms,x_ohms,amps", lines),
-    ("transformers", "transformer,from,to,kva,r_percent,x_percent,tap", transformers),
-    ("loads", "node,kw,kvar,shape", loads),
-    ("applications", "application,node,kw", applications),
-]:
-    with open(f"town/{name}.csv", "w") as file:
-        csv.writer(file).writerows([header.split(","), *rows])
-year = subprocess.check_output(["awk", "-f", Path(__file__).parent / "../example/year.awk"], text=True)
-Path("town/hours.csv").write_text(year)
-hours = {row["hour"]: row for row in csv.DictReader(year.splitlines())}
+year = study_files.example_year()
+study_files.write(
+    "town", year, "\r\n", nodes=nodes, lines=lines, transformers=transformers, loads=loads, applications=applications
+)
+hours = {row[0]: dict(zip(year[0], row)) for row in year[1:]}
 
 started = time.time()
 report = subprocess.check_output([os.environ["PROGRAM"], "town"], text=True)
