@@ -1,29 +1,20 @@
 #!/usr/bin/env python3
 """Times $PROGRAM on the three studies of a suburban feeder that it's tuned on.
 
-Each report has to be the one that was printed before tuning, when every size was solved for every
-sunny hour. The first line didn't name the substation then.
+Each report has to be the one that was printed when every size was solved for every sunny hour.
 """
-import hashlib
-import os
-import subprocess
 import sys
 import tempfile
-import time
 
 sys.dont_write_bytecode = True
 import feeder
+import timed
 
 for name, queue, is_metered, expected in [
-    ("150 applications", 150, False, "552570aafdf35177"),
-    ("500 applications", 500, False, "991e433950a1fde5"),
-    ("metered loads", 150, True, "141f9fc948790b49"),
+    ("150 applications", 150, False, "b6b3a4369597f365"),
+    ("500 applications", 500, False, "f062b5e9b9c0c68f"),
+    ("metered loads", 150, True, "77b7aae415fff913"),
 ]:
     with tempfile.TemporaryDirectory(dir=".") as folder:
         feeder.write(folder, 100, queue, is_metered)
-        started = time.time()
-        report = subprocess.check_output([os.environ["PROGRAM"], folder])
-        print(f"{name}: {time.time() - started:.3f} s")
-        before, named, after = report.partition(b" fed from sub")
-        assert named and before == b"Modeled 8,760 hours at 2,201 nodes"
-        assert hashlib.sha256(before + after).hexdigest().startswith(expected), report.decode()
+        timed.check(name, expected, folder)

@@ -10,11 +10,11 @@ import random
 import re
 import subprocess
 import sys
-import time
 from collections import Counter
 
 sys.dont_write_bytecode = True
 import study_files
+import timed
 
 STREETS = int(sys.argv[1]) if len(sys.argv) > 1 else 12
 ROOT3 = 3**0.5
@@ -49,9 +49,7 @@ study_files.write(
 )
 hours = {row[0]: dict(zip(year[0], row)) for row in year[1:]}
 
-started = time.time()
-report = subprocess.check_output([os.environ["PROGRAM"], "town"], text=True)
-print(f"{len(nodes)} nodes and {len(applications)} applications in {time.time() - started:.1f} s")
+report = timed.run(f"{len(nodes)} nodes and {len(applications)} applications", "town").decode()
 
 
 def excess(label, solar):

@@ -3,15 +3,13 @@
 
 The repeats add nothing, so the answers have to be those of the day alone, and come about as soon.
 """
-import os
 import re
-import subprocess
 import sys
-import time
 from pathlib import Path
 
 sys.dont_write_bytecode = True
 import feeder
+import timed
 
 feeder.write("feeder", 1000, 5000, False)
 hours = Path("feeder/hours.csv")
@@ -21,11 +19,9 @@ day = [row.split(",", 1)[1] for row in year[170 * 24 : 171 * 24]]
 
 def answers(days):
     hours.write_text("\n".join([header] + [f"h{n},{row}" for n, row in enumerate(day * days)]))
-    started = time.time()
 
     # This takes under a second, or minutes if each repeat is solved for each cut.
-    report = subprocess.check_output([os.environ["PROGRAM"], "feeder"], text=True, timeout=30)
-    print(f"{24 * days} hours: {time.time() - started:.2f} s")
+    report = timed.run(f"{24 * days} hours", "feeder", timeout=30).decode()
     _, decisions, rooms, extremes = report.split("\n\n")
     assert decisions.count("high voltage") > 1000
 

@@ -1,29 +1,19 @@
 #!/usr/bin/env python3
-"""Times $PROGRAM on studies whose sizes are too close to a limit for the bounds to call.
+"""Times $PROGRAM on three large studies whose sizes are too close to a limit for the bounds to call.
 
 Each report has to be the one that was printed when such a size was solved for every sunny hour.
 """
-import hashlib
-import os
-import subprocess
 import sys
-import time
 
 sys.dont_write_bytecode = True
 import radial
+import timed
 
-
-def check(name, expected):
-    started = time.time()
-
-    # Each takes a few seconds alone, or minutes if the whole year is solved for each street.
-    report = subprocess.check_output([os.environ["PROGRAM"], name], timeout=60)
-    print(f"{name}: {time.time() - started:.1f} s")
-    assert hashlib.sha256(report).hexdigest().startswith(expected), report.decode()
-
+# Each takes a few seconds alone, or minutes if the whole year is solved for each street.
+TIMEOUT = 60
 
 radial.write("farm", [("Farm", "p397", 10000)])
-check("farm", "b42d4ab1e061d5a0")
+timed.check("farm", "b42d4ab1e061d5a0", "farm", timeout=TIMEOUT)
 
 full = [(f"A{s}", f"h{s}-0", 70) for s in range(4, 801, 4)]
 rural = dict(
@@ -39,8 +29,8 @@ rural = dict(
     is_chain=False,
 )
 radial.write("roads", full, road_poles=10, **rural)
-check("roads", "b3eb514fda857f1a")
+timed.check("roads", "b3eb514fda857f1a", "roads", timeout=TIMEOUT)
 
 # The whole trunk is one road.
 radial.write("road", full, road_poles=1000, year="clipped", **rural)
-check("road", "f0aad8504d6dfebf")
+timed.check("road", "f0aad8504d6dfebf", "road", timeout=TIMEOUT)
