@@ -1,11 +1,16 @@
 # solar-room
 
-Finds how much more rooftop solar a branching power line can take. It solves the line's voltages
-for every hour of a year, answers the waiting applications in order, and reports the room that is
-left on each street.
+This command is for engineers who answer applications for rooftop solar. Too much solar on a power
+line pushes the neighbors' voltage too high, or overloads a line or a transformer. Given a branching
+line, its loads and a year of sunshine, the command works out the voltages and currents in every
+hour. It answers the waiting applications in order, and reports the room left on each street.
+
+## Try it
+From the project's folder, build the program, make up a year of hours for the example village, and
+run the study:
 
     stet build -o tmp/solar-room
-    awk -f example/year.awk > example/village/hours.csv    # a made-up year
+    awk -f example/year.awk > example/village/hours.csv
     tmp/solar-room example/village
 
 ```text
@@ -31,10 +36,61 @@ Lowest voltage      0.99032 pu  2027-12-17 19:00  mill-2 (line M2)
 Heaviest loading        98.70%  2027-06-10 12:00  transformer T2
 ```
 
-The limit is what *one more* kilowatt would break, in the hour that would be furthest beyond it. A
-street's room is what one more application could have at any node of that street.
+Voltages are in *pu*, or "per unit", which is a fraction of a node's nominal voltage. So 1.05 pu is
+5% above it, or 420 V on a 400 V line. A *loading* is a current as a percentage of the equipment's
+rating. An hour *passes* if its voltages can be solved, and no voltage or loading is beyond a limit.
 
-| Option | |
+- The first table answers the applications. Each gets all that it asked for, or else is *cut* to a
+  part, which is then held for it. The limit is what *one more* kilowatt would break, in the hour
+  that would be furthest beyond it. So A-105 gets 18 kW, since 19 would take elm-3 above 1.05 pu.
+- The second has each street's *room*, which is what one more application could have at any node of
+  that street.
+- The third shows how near the year comes to each limit, with all the approvals built.
+
+## What you can rely on
+Stet's compiler proves these of the answers, for any study:
+- **Nobody gets more than they asked for,** and each approval is a whole number of kilowatts.
+- **The approvals are safe together.** If anything is approved, every hour that you gave passes with
+  all of it built. An hour whose voltages don't converge never counts as a pass.
+- **Nobody is cut without cause.** One more kilowatt would break the limit that the report names.
+- **The queue's order holds.** A later application never changes an earlier approval, and nor does
+  its withdrawal.
+- **A street's room can really be had,** at any node of that street.
+
+All but the first rest on an assumption. To save time, the program settles most hours by quick
+calculations, called *bounds*, in place of its full solver. That the bounds agree with the solver is
+only tested. So is that the solver matches the physics, that the files are read correctly, and that
+the report's words show what was found. "What's proved, and what's tested" has the details, and
+"Limits of the answers" says what the model leaves out.
+
+## The input
+A study is a folder of six CSV files in UTF-8, with header rows. Other columns are ignored. A
+*node* is any point where lines meet or end, such as a pole or a house. The lines and transformers
+have to form a tree that is fed from one node, the substation.
+
+| File | Columns | Notes |
+|-|-|-|
+| nodes.csv | `node,kv,street` | `kv` is the nominal line-to-line voltage, in kilovolts. `street` may be blank. The first node is the substation, unless `--substation` names another. |
+| lines.csv | `line,from,to,r_ohms,x_ohms,amps` | `from` is the substation's side. Ohms and rated amps are for one phase. |
+| transformers.csv | `transformer,from,to,kva,r_percent,x_percent,tap` | A `tap` of 1.025 raises the `to` side by 2.5%. The impedance and the rating apply on that side. |
+| loads.csv | `node,kw,kvar,shape` | A load draws its kW and kvar times the column of hours.csv that `shape` names. For metered data, give each load its own column. **Existing solar is a negative `kw`** with the shape `sun`. |
+| hours.csv | `hour,sun,source_pu`, and the shapes | `hour` is any label. `sun` is the kW that each approved kW produces. `source_pu` is the substation's voltage, in pu. |
+| applications.csv | `application,node,kw` | The rows are in the order of the queue. |
+
+A line or transformer whose `to` is the substation is refused. So is a street that differs from an
+earlier one only in the case of the letters A to Z. Names of other kinds are compared exactly.
+
+A `kv` above 200 is refused at any node but the substation, since it's likely to be in volts. The
+message gives the first such line.
+
+A quoted cell has to end on the line where it starts, even in a column that's ignored, and is
+refused at that line if it doesn't. Otherwise two ditto marks would hide the rows between them.
+
+The model is balanced three-phase, with constant-power loads, fixed taps and new solar at unity
+power factor. Powers are totals for the three phases.
+
+## Options and exit codes
+| Option | Meaning |
 |-|-|
 | `--substation NODE` | The node that feeds the rest, by its exact name, if it isn't first in nodes.csv |
 | `--min-voltage 0.95`, `--max-voltage 1.05` | The range allowed at every node but the substation, per unit |
@@ -43,10 +99,13 @@ street's room is what one more application could have at any node of that street
 | `--schedule` | Print the offers' hours off in place of the report. It needs `--flexible`, and can't go with `--hour` |
 | `--withdrawn NAME` | Take away the approval of the application with this exact name. It may be given many times |
 
-It exits with 0 after a report, 1 if the network fails without any new solar (then nothing is
-approved), 2 for bad input, and 3 if the report couldn't be written, or 141 if that's because a pipe
-was closed. If its own last check fails, which would be a bug, it prints no report and exits with
-101.
+| Exit code | Meaning |
+|-|-|
+| 0 | The report or the schedule was printed. |
+| 1 | The network fails without any new solar. Nothing is then approved, even far from the trouble, and even if new solar would cure it. |
+| 2 | The input or an option was refused. |
+| 3 | The report couldn't be written. It's 141 if that's because a pipe was closed. |
+| 101 | The program's own last check failed, which would be a bug. No report is printed. |
 
 ## Flexible offers
 An application that was cut may be able to have more, if it's switched off for a few hours a year.
@@ -115,7 +174,7 @@ its size keeps its row, with the limit that it met at its first turn.
 **A withdrawal can cut a later approval.** One roof's solar can raise the voltage at the others,
 which lowers their current, and a later approval may have fitted only with that help. It's cut even
 if still later solar would make up for the loss. Its row has the limit that it met at its second
-turn:
+turn, as in these rows from another study:
 
 ```text
 A-1          field       800            0                 withdrawn, gave back 800 kW
@@ -129,30 +188,6 @@ without the option.
 
 Each run starts from the first answers. So withdrawing another application can undo a cut, though
 nobody ever has more than with no withdrawals.
-
-## The input
-A study is a folder of six CSV files in UTF-8, with header rows. Other columns are ignored.
-
-| File | Columns | |
-|-|-|-|
-| nodes.csv | `node,kv,street` | `kv` is the nominal line-to-line voltage, in kilovolts. `street` may be blank. The first node is the substation, unless `--substation` names another. |
-| lines.csv | `line,from,to,r_ohms,x_ohms,amps` | `from` is the substation's side. Ohms and rated amps are for one phase. |
-| transformers.csv | `transformer,from,to,kva,r_percent,x_percent,tap` | A `tap` of 1.025 raises the `to` side by 2.5%. The impedance and the rating apply on that side. |
-| loads.csv | `node,kw,kvar,shape` | A load draws its kW and kvar times the column of hours.csv that `shape` names. For metered data, give each load its own column. **Existing solar is a negative `kw`** with the shape `sun`. |
-| hours.csv | `hour,sun,source_pu`, and the shapes | `hour` is any label. `sun` is the kW that each approved kW produces. `source_pu` is the substation's voltage. |
-| applications.csv | `application,node,kw` | In the order of the queue. |
-
-A line or transformer whose `to` is the substation is refused. So is a street that differs from an
-earlier one only in the case of the letters A to Z. Names of other kinds are compared exactly.
-
-A `kv` above 200 is refused at any node but the substation, since it's likely to be in volts. The
-message gives the first such line.
-
-A quoted cell has to end on the line where it starts, even in a column that's ignored, and is
-refused at that line if it doesn't. Otherwise two ditto marks would hide the rows between them.
-
-The model is balanced three-phase, with constant-power loads, fixed taps and new solar at unity
-power factor. Powers are totals for the three phases.
 
 ## Limits of the answers
 - **An hour has to be 1e-6 inside each limit.** So a substation that's held at exactly the highest
@@ -179,11 +214,110 @@ power factor. Powers are totals for the three phases.
   though the rooms show them. For that, start a new queue, with the remaining approvals as existing
   solar.
 
+## What's proved, and what's tested
+The proofs are about the answers behind a report or a schedule, for the study as it was read. They
+don't promise that a run prints one, since it may be refused or be very slow.
+
+The solver decides whether an hour passes. It has to converge with every value inside its limit, and
+the hour does pass if they're all 2e-6 inside. So a value that *fails* or *breaks a limit* may be on
+the limit, or a hair inside it. Several rules below mention the *plain search*, which finds a size
+by solving every sunny hour in full, with no bounds.
+
+### Proved
+**The input**
+- The voltage limits are those of the options. The network is fed from the node that `--substation`
+  names, or else from the first in nodes.csv.
+- No two streets in the answers differ only in the case of A to Z.
+- Just the applications that are named are withdrawn, and a name is refused just if none has it.
+
+**The answers**
+- Each application gets one answer, in order, in whole kilowatts and no more than it asked for.
+- The solar that's modeled at each node is exactly what remains approved there.
+- A withdrawn application has 0 kW and no offer.
+- If the report says that the network already fails, then it does, in that hour and at that
+  equipment, and nobody gets an approval, any room or an offer.
+
+**The offers**
+- Each application that was cut and isn't withdrawn gets one offer, in order, of no more than it was
+  refused. The approvals and rooms are worked out without the offers.
+- No offer loses more than is allowed. It's off only in sunny hours that fail with it, on top of the
+  approvals and the earlier offers that are on. Its limit is what it would break in one of them.
+
+**The solver**
+- An hour that the solver is given never passes if it doesn't converge, and is never overlooked if
+  it fails. Its answer doesn't depend on which other hours are solved beside it.
+- Every hour is listed as sunny or dark, and new solar makes no difference in a dark one.
+- An hour that's left out because it repeats an earlier one passes if that one does.
+
+### Proved, if the bounds were right
+src/bounds.stet says exactly what is assumed of each kind of bound.
+
+- If a network already fails, in any hour, its report says so, and it gets nothing. The rest of this
+  list is about the other networks.
+- If anything is approved, every hour passes with all the approvals that remain. This holds because
+  the program checks it on every run, with none of the bounds that found the sizes. The check is
+  proved to notice if any hour fails, provided that its own rough solution of each hour is as close
+  as it says.
+- At each turn, a size above 0 passes all year on top of the earlier approvals. That means all of
+  them at the first turn, and those that remain at the second.
+- An application is cut only if one more kilowatt would break a limit at that turn. A row's limit is
+  from the last turn that cut it, and is broken in the hour and at the equipment that are named,
+  with the value that's shown.
+- At both turns, each size is the one that the plain search gives after the earlier approvals. So
+  neither a later application nor its withdrawal changes an earlier approval.
+- Whoever withdraws, nobody has more than if nobody had. That size is the one that a row says was
+  given back, or cut from.
+- A street's room passes all year at each of its nodes. One more kilowatt at the weakest breaks the
+  limit that's named, unless the room is the search's ceiling of 1e9 kW.
+- An offer above 0 is off in every sunny hour that would fail with it. It's all that was refused if
+  that loss is allowed, and otherwise one more kilowatt would lose too much. With the same
+  approvals, a later offer changes neither the size nor the hours off of an earlier one. These
+  assume only that the hours which the bounds ruled out really pass.
+
+That's about the sizes in the report, and one kilowatt more. Nothing says that every smaller size
+passes, or that every larger one fails, and beside a farm or on a very reactive line that may not be
+so.
+
+### Checked on every run, with no bounds
+- Up to 32 of the cuts and rooms go to the solver. Each has to pass at its weakest node in the hour
+  that's named, and one more kilowatt has to break just the limit that's named. That doesn't cover
+  their other hours or nodes, or the rest of a longer report.
+- With `--flexible`, the solver takes every hour of the year, with the approvals and the offers that
+  are on in it, and each has to pass. That check is proved to leave no hour out.
+
+### Only tested
+- **The bounds** are compared with the solver on ordinary networks, deep trees and studies with
+  extreme values, and on many of the calls that other tests make.
+- **The solver's** voltages, currents and test for convergence are compared with closed forms, with
+  the published 33-bus feeder of Baran and Wu, and with two separate plain solvers.
+- **Reading the files** is only tested, down to which nodes are on each street. So is refusing a
+  mistake at the right line, such as a line that's written backward, a street that's spelled two
+  ways, volts or an open quote, and refusing nothing else.
+- **Which hour and node are named.** Tests check that a limit names the *worst* of the hours that
+  fail, and that a later application doesn't change which. They check that a room and its weakest
+  node are the plain search's, and that the table of extremes is right. For that, all the answers
+  are compared with the plain search's (src/plain.tests) on random studies of up to 160 nodes, 400
+  hours or 200 applications, and with six saved reports at full size and 60 of 1,802 nodes.
+- **Offers** are compared with their rules, an hour at a time, on random studies, and with one saved
+  report at full size. Only those tests show that an offer's limit is from its *worst* hour off.
+- **Withdrawals** are compared with the plain search, and checked with the two separate solvers.
+  Only tests show that withdrawing a known name gets a report, that an application which keeps its
+  size keeps its limit, and that nothing changes in the report of a network that already fails.
+- **The wording** of the report and the schedule is only tested, and so are the tables of `--hour`.
+- **That the program finishes,** and that its own checks never stop it, is only tested.
+
+To run the proofs and the tests, use the commands below. The scripts in test/ time the program, and
+can miss their limits without `--thorough`.
+
+    stet prove --thorough
+    stet test --thorough --scripts
+
 ## How it works
 Each SIMD lane solves one hour. It sums currents toward the substation and passes voltage drops back
 outward, until they agree. src/flow.stet does that for eight hours in double precision, until no
 voltage moves by more than 1e-7 pu, and an hour that hasn't converged after 50 sweeps fails.
-src/search.stet finds a size by solving every sunny hour that way. Those two define every answer.
+src/search.stet is the plain search. Those two define every answer, and src/plan.stet puts the
+answers together.
 
 Nearly all of that work is skipped, wherever bounds show what it would find. A call that's too close
 for the bounds goes to the solver.
@@ -191,8 +325,8 @@ for the bounds goes to the solver.
 | Job | How |
 |-|-|
 | Solve the year with the approvals | Every hour is swept in single precision, sixteen at a time, with a bound on the error (rough.stet). Only those that may hold an extreme are solved in full (survey.stet). |
-| Rule hours out of a search | An hour that repeats an earlier one is left out (year.stet). One sweep clears the hours that pass with any solar in a range (screen.stet). |
-| Try a size in the few hours left | A *sketch* has tight bounds on every limb of the tree (sketch.stet, beyond.stet), so a trial looks only at the path to its node (probe.stet). |
+| Rule hours out of a search | An hour that repeats an earlier one is left out (year.stet). The *screen* is one sweep that clears the hours that pass with any solar in a range (screen.stet). |
+| Try a size in the few hours left | A *sketch* has tight bounds on every limb of the tree (sketch.stet, beyond.stet), so a *probe* looks only at the path to its node (probe.stet). |
 | Find the sizes | finding.stet narrows one down, for the applications (queue.stet) and the streets (rooms.stet). |
 | Find a size that the bounds can't narrow down | It takes the plain search's own route, without the hours that the screen clears (retrace.stet). Streets take it together, and share sketches (laps.stet). |
 | Name each limit | It's read off the bounds if they fix every printed digit (glimpse.stet), and else solved (reasons.stet). |
@@ -200,8 +334,9 @@ for the bounds goes to the solver.
 | Try the size of an offer | The screen clears most hours, and the solver takes the rest, each with the offers that are on in it (offers.stet). |
 | Read hours.csv | In parts on all cores, with short decimals kept in two bytes each (hours_file.stet). |
 
-These are for a year of the suburban feeder that test/feeder.py writes, on four cores with AVX-512.
-With only AVX2 they take about 1.7 times as long.
+## How long it takes
+An ordinary study takes well under a second. These times are for a year of the suburban feeder that
+test/feeder.py writes, on four cores with AVX-512. With only AVX2 they're about 1.7 times as long.
 
 | Nodes | Applications | Loads | Time | Memory |
 |-|-|-|-|-|
@@ -233,7 +368,7 @@ first row takes 4 s. Time also grows much faster than the input in these cases:
 | The suburban feeder's second row, with hundreds of hours that differ by only 1e-7 | 1 s |
 | One chain of 4,000 nodes, with 1,000 applications | 8 s |
 | One node that feeds 8,000 others, with 2,000 applications | 5 s |
-| Its last row, with one approval withdrawn, so that most streets have a little room | 5 to 20 s |
+| The suburban feeder's last row, with one approval withdrawn, so that most streets have a little room | 5 to 20 s |
 
 Offers take far longer than approvals, since each size that's tried is solved in every hour that's
 near a limit. At `--flexible 5`, the suburban feeder's second row takes 1.5 s, or about 20 s if the
@@ -242,93 +377,3 @@ screen clears nothing, and 27 s if every application asks for 1,000 kW. A feeder
 
 An hour takes four times the memory if its line has quotes, or its values don't all fit a range such
 as -32.767 to 32.767.
-
-## What's proved, and what's tested
-The proofs are about the answers behind a report or a schedule, which come from `plan.assess` and
-`offers.assess`. They don't promise that a run prints one: it may be refused, or be very slow.
-
-They also take the study as it was read. That it matches the files, down to which nodes are on each
-street, is only tested, apart from the rules below on the substation and on street names.
-
-An hour *passes* only if the solver converges in it, with every value inside its limit, and it does
-pass if they're all 2e-6 inside. So a value that *fails* or *breaks a limit* may be on the limit, or
-a hair inside it. That the solver matches the physics is only tested.
-
-**Proved:**
-- Each application gets one answer, in order: whole kilowatts, and no more than it asked for.
-- The voltage limits are those of the options.
-- A network that's read has its source at the node that `--substation` names, or else at the first
-  in nodes.csv. Refusing a line that's written backward is only tested.
-- No two streets in the answers differ only in the case of A to Z. That such a study is refused, at
-  the right line, and that no other is refused for its spelling, is only tested.
-- The solar that's modeled at each node is exactly what remains approved there.
-- A withdrawn application has 0 kW among the answers, and no offer. Just those that are named are
-  withdrawn, and a name is refused just if no application has it.
-- Every hour is listed as sunny or dark, and new solar makes no difference in a dark one. The
-  double-precision solver gives an hour the same answer in any lane, beside any other hours.
-- An hour that's left out as a repeat passes if the one that it repeats does.
-- An hour that the solver is given never passes if it doesn't converge, and is never overlooked if
-  it fails. Most hours are cleared by bounds instead, and for those, see the next list.
-- If the report says that the network already fails, then it does, in that hour and at that
-  equipment, and nobody gets an approval, any room or an offer.
-- With `--flexible`, each application that was cut and isn't withdrawn gets one offer, in order, of
-  no more than it was refused. The approvals and rooms are worked out without the offers.
-- No offer loses more than is allowed. It's off only in sunny hours that fail with it, on top of the
-  approvals and the earlier offers that are on. Its limit is what it would break in one of them.
-
-**Proved if the bounds that the run used were right.** Bounds are the shortcuts that spare the
-solver most of its work, and they aren't proved. src/bounds.stet says what is assumed of each of the
-four kinds: the rough solver's *estimates*, the *screen*, a probe's *verdicts* and the *glimpses* of
-a limit.
-- If anything is approved, every hour of the year, sunny or dark, passes with all the approvals
-  that remain. This needs only the estimates. It holds because the program checks it on every run,
-  and that check is proved to keep every hour that doesn't converge, and one that fails if any does.
-- If a network already fails, in any hour, its report says so, and it gets nothing. The rest of this
-  list is about the other networks.
-- At each turn, a size above 0 passes all year on top of the earlier approvals: all of them at its
-  first turn, and those that remain at its second.
-- An application is cut only if one more kilowatt would break a limit at that turn. A row's limit is
-  from the last turn that cut it, and is broken in the hour and at the equipment that are named,
-  with the value that's shown.
-- At both turns, each size is the one that the plain search, which uses no bounds, gives after the
-  earlier approvals. So neither a later application nor its withdrawal changes an earlier approval.
-- Whoever withdraws, nobody has more than if nobody had. That size is the one that a row says was
-  given back, or cut from.
-- A street's room passes all year at each of its nodes. One more kilowatt at the weakest breaks the
-  limit that's named, unless the room is the search's ceiling.
-- An offer above 0 is off in every sunny hour that would fail with it. It's all that was refused if
-  that loss is allowed, and otherwise one more kilowatt would lose too much. With the same
-  approvals, a later offer changes neither the size nor the hours off of an earlier one. These need
-  only the screen.
-
-That's about the sizes in the report, and one kilowatt more. Nothing says that every smaller size
-passes, or that every larger one fails, and beside a farm or on a very reactive line that may not be
-so.
-
-**Checked on every run:** besides the whole year, up to 32 of the cuts and rooms go to the
-double-precision solver, with no bounds involved. Each has to pass at its weakest node in the hour
-that's named, and one more kilowatt has to break just the limit that's named. That doesn't cover
-their other hours or nodes, or the rest of a longer report. With `--flexible`, that solver also
-takes every hour of the year, with the approvals and the offers that are on in it, and each has to
-pass. That check is proved to leave no hour out.
-
-**Only tested:**
-- **The bounds.** Each kind is compared with the solver on ordinary networks, deep trees and studies
-  with extreme values, and on many of the calls that other tests make. That includes giving each
-  hour one of the sixteen single-precision lanes.
-- That a limit names the *worst* of the hours that fail, and that a later application doesn't change
-  which. That a room and its weakest node are the plain search's, and that the table of extremes is
-  right. The whole assessment is compared with a plain one (src/plain.tests), on random studies of
-  up to 160 nodes, 400 hours or 200 applications, and with six saved reports at full size and 60
-  of 1,802 nodes.
-- That an offer's limit is that of its *worst* hour off, and that the tables with the offers and the
-  schedule show what was found. The offers are compared with their rules, an hour at a time, on
-  random studies, and with one saved report at full size.
-- That a withdrawal of a known name gets a report. That it changes the limiting hour or limit of no
-  application that keeps its size, and nothing in the report of a network that already fails.
-  Withdrawals are compared with the plain assessment, and checked with the two separate solvers.
-- That the program finishes, and that its own checks never stop it.
-- The solver's voltages and currents, and its test for convergence. They are compared with closed
-  forms, with the published 33-bus feeder of Baran and Wu, and with two separate plain solvers.
-- Reading the files, the quick way and the plain, which includes refusing volts and open quotes.
-  Wording the report, and the tables of `--hour`.
