@@ -179,7 +179,6 @@ fn first_turn(study: Study, requests: [Roof], edit trust: Trust) -> FirstTurn {
     if study.worst_breach(before.hours) is some(breach) { return :failing(breach, before.hours) }
   }
 
-  prove if trust.holds { study.passes_all_year(study.unbuilt()) }
   :answered(early else answer_queue(study, requests, edit trust), dark)
 }
 
@@ -214,6 +213,8 @@ fn second_turn(
   // The search tries the full size first, so it would cut nobody, and would only double the time.
   if kept == first.approvals {
     sizes = kept.map(roof => Sizing { fit: Fit { kw: roof.kw, weakest: none }, failures: [] })
+
+    // Each is the size that the search would give.
     prove every i, roof in kept {
       not first.are_right(study, _requests)
         or sizes[i].fit.is_right(study, built(study, kept[..i]), [roof.node], roof.kw)

@@ -20,20 +20,14 @@ pub fn advance<T>(study: Study, edit states: [T], next: pure fn(Int, edit Probe)
 pub fn sizes_by_node(study: Study, streets: [List<NodeId>], sizes: [Int]) -> List<Int> {
   proved require sizes.size == streets.size
   claim result.size == study.network.nodes.size and every kw in result { kw >= 0 }
-  claim every i, nodes in streets { reach(result, nodes, sizes[i]) }
+  claim every i, nodes in streets {
+    every node in nodes { node < result.size and result[node] >= sizes[i] }
+  }
 
   var by_node = study.no_solar()
   for i, nodes in streets {
-    for at, node in nodes {
-      invariant reach(by_node, nodes[..at], sizes[i])
-
-      by_node[node] = max(by_node[node], sizes[i])
-    }
+    for node in nodes { by_node[node] = max(by_node[node], sizes[i]) }
   }
 
   by_node
-}
-
-spec fn reach(by_node: [Int], nodes: [NodeId], size: Int) -> Bool {
-  every node in nodes { node < by_node.size and by_node[node] >= size }
 }
