@@ -48,7 +48,8 @@ rating. An hour *passes* if its voltages can be solved, and no voltage or loadin
 - The third shows how near the year comes to each limit, with all the approvals built.
 
 ## What you can rely on
-Stet's compiler proves these of the answers, for any study:
+If the network fails even without new solar, the report says so and approves nothing. For any other
+network, Stet's compiler proves these of the answers:
 - **Nobody gets more than they asked for,** and each approval is a whole number of kilowatts.
 - **The approvals are safe together.** If anything is approved, every hour that you gave passes with
   all of it built. An hour whose voltages don't converge never counts as a pass.
